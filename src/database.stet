@@ -1,0 +1,15 @@
+// The tables. Every statement in the program is checked against them.
+import server/db
+import server/idempotency_sql
+
+pub type Migrations {}
+
+// At startup the server runs any of these that it hasn't run before. To change a table, add a step
+// at the end, and never edit one that has run.
+pub Migrations is db.Schema {
+  steps = [
+    db.app_id("3b3f9fd631523867"),
+    idempotency_sql.create_table,
+    db.step("create_line", "create table line (code text primary key, name text not null)"),
+  ]
+}

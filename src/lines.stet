@@ -1,0 +1,24 @@
+// The shipping lines that the terminal bills.
+import error
+import json { Json }
+import server/db { Tx }
+import server/http { Created }
+import server/verbs { Verbs }
+import ./access { Planner }
+import ./names { LineCode, Name }
+
+pub fn add_routes(edit router: http.Router<Text>) { router.change("POST /lines", add_line) }
+
+data NewLine is Json { code: LineCode, name: Name }
+
+fn add_line(planner: Planner, edit tx: Tx, new: NewLine) -> Created<()> {
+  added = tx.execute_and_count("""
+    insert into {access.lines(planner)} (code, name) values ({new.code}, {new.name})
+    on conflict (code) do nothing
+    """)
+  if added == 0 {
+    fail error.conflict("another line has that code", code: "code_taken")
+  }
+
+  Created(())
+}

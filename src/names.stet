@@ -1,0 +1,11 @@
+// The names and free text that come in with requests.
+
+// A shipping line's code, such as MSC.
+pub type LineCode = Text
+  where 2 <= it.size <= 8 and it.bytes.all(is_capital_or_digit),
+    "must be 2 to 8 capital letters or digits"
+
+pub type Name = Text
+  where not it.is_blank() and it.char_count() <= 100, "must be 1 to 100 characters"
+
+fn is_capital_or_digit(byte: u8) -> Bool { byte is 'A'..='Z' | '0'..='9' }
