@@ -11,5 +11,18 @@ pub Migrations is db.Schema {
     db.app_id("3b3f9fd631523867"),
     idempotency_sql.create_table,
     db.step("create_line", "create table line (code text primary key, name text not null)"),
+    db.step(
+      "create_account",
+      """
+        create table account (
+          id bigserial primary key,
+          name text not null,
+          role text not null check (role in ('agent', 'clerk', 'planner')),
+          line text references line,
+          token_hash bytea unique,
+          constraint only_agents_have_lines check ((role = 'agent') = (line is not null)));
+        insert into account (name, role) values ('admin', 'planner')
+        """,
+    ),
   ]
 }

@@ -22,3 +22,9 @@ fn add_line(planner: Planner, edit tx: Tx, new: NewLine) -> Created<()> {
 
   Created(())
 }
+
+pub fn check_known(edit tx: Tx, planner: Planner, line: LineCode) {
+  if tx.one<Text>("select code from {access.lines(planner)} where code = {line}") is none {
+    fail error.not_found("no line has that code")
+  }
+}
