@@ -1,6 +1,7 @@
 // Who is calling, and which rows they may reach. A statement takes each table from one of these
 // functions, so a handler can't forget the rule.
 
+import error
 import json { Json }
 import keys
 import sql { Row }
@@ -43,11 +44,16 @@ pub fn sign_in(request: http.SignInRequest, admin_token: keys.Key) -> auth.SignI
 }
 
 // Anyone who's signed in. It has a line if they're an agent.
-pub check User { pub id: Int, pub line: LineCode? }
+pub check User { pub id: Int, pub role: Role, pub line: LineCode? }
 
 fn user_of(edit tx: Tx, by: SignedIn<Text>) -> User {
   account = row.required(tx.one<Account>("select * from {Accounts.readable(by.owner())}"))
-  User { id: account.id, line: account.line }
+  User { id: account.id, role: account.role, line: account.line }
+}
+
+pub User is verbs.Caller<Text> {
+  checks = []
+  fn admit(take by: SignedIn<Text>, _given: (), edit tx: Tx) -> User { user_of(edit tx, by) }
 }
 
 pub check Planner { pub user: User }
@@ -58,6 +64,21 @@ pub Planner is verbs.Caller<Text> {
 
   fn admit(take by: SignedIn<Text>, _given: (), edit tx: Tx) -> Planner {
     Planner { user: user_of(edit tx, by) }
+  }
+}
+
+// Someone who may act for the line in the path, which is one of its agents or a planner.
+pub check ForLine { pub user: User, pub line: LineCode }
+
+pub data LineInPath { line: LineCode }
+
+pub ForLine is verbs.Caller<Text> {
+  checks = ["the line's agent, or a planner"]
+
+  fn admit(take by: SignedIn<Text>, given: LineInPath, edit tx: Tx) -> ForLine {
+    user = user_of(edit tx, by)
+    if user.role != :planner and user.line != given.line { fail error.forbidden() }
+    ForLine { user, line: given.line }
   }
 }
 
@@ -76,3 +97,57 @@ pub type Lines {}
 Lines is tables.Shared { name = "line" }
 
 pub fn lines(_: Planner) -> sql.Writable<Lines, sql.Everyone> { Lines.rows() }
+
+// ## Calls
+
+pub type Calls {}
+Calls is tables.Shared { name = "call" }
+
+// Staff see every call, and an agent those that their line takes part in.
+fn calls_of(user: User) -> sql.Writable<Calls, sql.Everyone> {
+  line = user.line else return Calls.rows()
+  Calls.rows().where("id in (select rate.call_id from {RateRows.rows()} where rate.line = {line})")
+}
+
+pub fn calls(user: User) -> sql.Rows<Calls> { calls_of(user).read_only() }
+
+pub fn new_calls(_: Planner) -> sql.Writable<Calls, sql.Everyone> { Calls.rows() }
+
+// A call that the user may see.
+pub check Call { pub id: Int, pub opened_at: Moment, pub is_closed: Bool }
+
+// A call that's open, and stays locked until the transaction ends. Every write to a call's rows
+// needs one, so its writers take turns, and none of them can slip in as it closes.
+pub check OpenCall { pub call: Call }
+
+data CallRow is Row { id: Int, opened_at: Moment, closed_at: Moment? }
+
+fn call_of(found: CallRow) -> Call {
+  Call { id: found.id, opened_at: found.opened_at, is_closed: found.closed_at is not none }
+}
+
+pub fn find_call(edit tx: Tx, user: User, id: Int) -> Call {
+  call_of(error.found(tx.find<CallRow>(calls_of(user), id)))
+}
+
+pub fn lock_open_call(edit tx: Tx, user: User, id: Int) -> OpenCall {
+  call = call_of(error.found(tx.find_for_update<CallRow>(calls_of(user), id)))
+  if call.is_closed {
+    fail error.conflict("the call has closed", code: "call_closed")
+  }
+
+  OpenCall { call }
+}
+
+// ## A call's rows
+
+pub type RateRows {}
+RateRows is tables.Shared { name = "rate" }
+
+pub fn rates(call: Call, caller: ForLine) -> sql.Rows<RateRows> {
+  RateRows.rows().where("call_id = {call.id} and line = {caller.line}").read_only()
+}
+
+pub fn rates_to_change(_: Planner, open: OpenCall) -> sql.Writable<RateRows, sql.Everyone> {
+  RateRows.rows().restrict_to("call_id = {open.call.id}")
+}

@@ -24,5 +24,24 @@ pub Migrations is db.Schema {
         insert into account (name, role) values ('admin', 'planner')
         """,
     ),
+    db.step(
+      "create_call",
+      """
+        create table call (
+          id bigserial primary key,
+          ship text not null,
+          opened_at timestamptz not null default now(),
+          closed_at timestamptz);
+        create table rate (
+          call_id bigint not null references call,
+          line text not null references line,
+          discharge numeric(9, 2) not null,
+          load numeric(9, 2) not null,
+          shift numeric(9, 2) not null,
+          restow numeric(9, 2) not null,
+          primary key (call_id, line));
+        create index rate_by_line on rate (line, call_id)
+        """,
+    ),
   ]
 }

@@ -64,3 +64,46 @@ test "an agent has a known line, and staff have none" {
     expect planner().post("/accounts", `{"name":"Al","role":"agent","line":"TAN"}`).status() == 404
   })
 }
+
+const rates: Str = `{"discharge":100.00,"load":110.00,"shift":60.00,"restow":150.50}`
+
+// Returns the call's path.
+fn open_call(lines: [Str]) -> Text {
+  call = "/calls/{planner().post("/calls", `{"ship":"Northern Star"}`).int_at("id")}"
+  for line in lines {
+    expect planner().put("{call}/lines/{line}/rates", rates).status() == 204
+  }
+
+  call
+}
+
+test "an agent sees only their line's calls and rates" {
+  with_server(() => {
+    (red, blue, clerk) = (add_agent("RED"), add_agent("BLUE"), add_clerk())
+    (both, only_red) = (open_call(["RED", "BLUE"]), open_call(["RED"]))
+
+    expect clerk.get("/calls").int_at("items.size") == 2
+    expect blue.get("/calls").int_at("items.size") == 1
+    expect red.get(only_red).text_at("ship") == "Northern Star"
+    expect blue.get(only_red).status() == 404
+
+    expect red.get("{both}/lines/RED/rates").body == rates
+    for client in [blue, clerk] { expect client.get("{both}/lines/RED/rates").status() == 403 }
+    expect planner().get("{only_red}/lines/BLUE/rates").status() == 404
+  })
+}
+
+test "only a planner sets rates, which are whole cents and never negative" {
+  with_server(() => {
+    red = add_agent("RED")
+    call = open_call(["RED"])
+    path = "{call}/lines/RED/rates"
+
+    expect red.put(path, rates).status() == 403
+    expect planner().put(path, rates.replace("60.00", "-1")).status() == 400
+    expect planner().put(path, rates.replace("60.00", "0.001")).status() == 400
+    expect planner().put("{call}/lines/TAN/rates", rates).status() == 404
+    expect planner().put(path, rates.replace("60.00", "1000000")).status() == 204
+    expect red.get(path).json_at("shift") == "1000000.00"
+  })
+}
