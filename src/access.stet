@@ -56,10 +56,22 @@ pub User is verbs.Caller<Text> {
   fn admit(take by: SignedIn<Text>, _given: (), edit tx: Tx) -> User { user_of(edit tx, by) }
 }
 
+// A clerk or a planner.
+pub check Clerk { pub user: User }
+
+pub Clerk is verbs.Caller<Text> {
+  checks = ["clerk"]
+  role = Int(Role.clerk)
+
+  fn admit(take by: SignedIn<Text>, _given: (), edit tx: Tx) -> Clerk {
+    Clerk { user: user_of(edit tx, by) }
+  }
+}
+
 pub check Planner { pub user: User }
 
 pub Planner is verbs.Caller<Text> {
-  checks = ["planner"]
+  checks = ["clerk", "planner"]
   role = Int(Role.planner)
 
   fn admit(take by: SignedIn<Text>, _given: (), edit tx: Tx) -> Planner {
@@ -150,4 +162,15 @@ pub fn rates(call: Call, caller: ForLine) -> sql.Rows<RateRows> {
 
 pub fn rates_to_change(_: Planner, open: OpenCall) -> sql.Writable<RateRows, sql.Everyone> {
   RateRows.rows().restrict_to("call_id = {open.call.id}")
+}
+
+pub type Arrivals {}
+Arrivals is tables.Shared { name = "arrival" }
+
+pub fn arrivals(call: Call) -> sql.Rows<Arrivals> {
+  Arrivals.rows().where("call_id = {call.id}").read_only()
+}
+
+pub fn arrivals_to_change(_: Planner, open: OpenCall) -> sql.Writable<Arrivals, sql.Everyone> {
+  Arrivals.rows().restrict_to("call_id = {open.call.id}")
 }

@@ -43,5 +43,17 @@ pub Migrations is db.Schema {
         create index rate_by_line on rate (line, call_id)
         """,
     ),
+    // A box that's only passing through may belong to a line that the terminal doesn't know.
+    db.step(
+      "create_arrival",
+      """
+        create table arrival (
+          call_id bigint not null references call,
+          container text not null,
+          line text not null,
+          slot text not null,
+          primary key (call_id, container))
+        """,
+    ),
   ]
 }

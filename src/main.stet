@@ -2,6 +2,8 @@
 // the lines. Any number of copies can share the database. NOTES.md has the rules.
 
 import cores
+import error
+import json
 import keys
 import settings
 import system
@@ -10,6 +12,7 @@ import server/db { Db, Tx }
 import server/http
 import ./access { Role }
 import ./accounts
+import ./arrival
 import ./calls
 import ./database
 import ./lines
@@ -18,7 +21,24 @@ fn add_routes(edit router: http.Router<Text>) {
   lines.add_routes(edit router)
   accounts.add_routes(edit router)
   calls.add_routes(edit router)
+
+  // These read or write a whole ship's worth of boxes.
+  router.with(http.Options { max_body: 4 << 20, cpu: 10s }, group => {
+    arrival.add_routes(edit group)
+  })
+
   router.health("/healthz", () => true)
+}
+
+// A refusal's sentence can name a caller's box or slot, which its logged message mustn't.
+fn error_response(request: http.Request, failure: error.Error) -> http.Response {
+  (sentence, values) = failure.sentence() else return http.json_errors(request, failure)
+  var message = copy sentence
+  for (name, value) in values { message = message.replace("\{{name}}", value) }
+  http.json(
+    failure.status,
+    json.object().put("error", message).put("code", failure.client_code()).finish(),
+  )
 }
 
 // HOSTS lists the names that the server answers to, and DATABASE_URL names the database.
@@ -51,7 +71,7 @@ fn main() {
         port,
         http_config,
         request => access.sign_in(request, admin_token),
-        http.json_errors,
+        error_response,
         add_routes,
       )
     }

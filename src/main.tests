@@ -107,3 +107,29 @@ test "only a planner sets rates, which are whole cents and never negative" {
     expect red.get(path).json_at("shift") == "1000000.00"
   })
 }
+
+// RED's first box is under BLUE's, and its second stands alone.
+const plan: Str = """
+  \{"boxes":[
+    \{"container":"REDU0000001","line":"RED","slot":"020182"},
+    \{"container":"BLUU0000001","line":"BLUE","slot":"020184"},
+    \{"container":"REDU0000002","line":"RED","slot":"060182"}]}
+  """
+
+test "an arrival plan has each box once, in a slot of its own, and can be replaced" {
+  with_server(() => {
+    (red, clerk) = (add_agent("RED"), add_clerk())
+    path = "{open_call(["RED"])}/arrival"
+
+    expect clerk.put(path, plan).status() == 403 and red.get(path).status() == 403
+    expect planner().put(path, plan.replace("BLUU", "REDU")).status() == 400
+    expect planner().put(path, plan.replace("BLUU", "BLU")).status() == 400
+    clash = planner().put(path, plan.replace("060182", "030182"))
+    expect clash.status() == 400 and clash.text_at("error") == "two boxes overlap at 030182"
+
+    expect planner().put(path, plan).status() == 204
+    expect planner().put(path, plan.replace("060182", "060282")).status() == 204
+    expect clerk.get(path).int_at("boxes.size") == 3
+    expect clerk.get(path).text_at("boxes.2.slot") == "060282"
+  })
+}

@@ -9,3 +9,15 @@ pub type Name = Text
   where not it.is_blank() and it.char_count() <= 100, "must be 1 to 100 characters"
 
 fn is_capital_or_digit(byte: u8) -> Bool { byte is 'A'..='Z' | '0'..='9' }
+
+// The check digit isn't tested, since a box that's painted with a wrong one still has to be moved.
+pub type Container = Text
+  where is_container_number(it), "must be four capital letters and seven digits"
+
+fn is_container_number(text: Str) -> Bool {
+  text.size == 11
+    and text.bytes[..4].all(byte => byte is 'A'..='Z')
+    and text.bytes[4..].all(byte => byte.is_digit())
+}
+
+pub fn has_repeat(containers: [Container]) -> Bool { Set.of(containers).size < containers.size }

@@ -1,0 +1,46 @@
+// The arrival plan, which says where each box stood when the ship came in.
+import error
+import json { Json }
+import sql { Row }
+import server/db { Tx }
+import server/http
+import server/verbs { Verbs }
+import ./access { Call, Clerk, Planner }
+import ./events { Arrival }
+import ./names
+import ./slots { Spot }
+
+pub fn add_routes(edit router: http.Router<Text>) {
+  router.change("PUT /calls/:id/arrival", replace_plan)
+  router.query("GET /calls/:id/arrival", show_plan)
+}
+
+data Plan is Json { boxes: List<Arrival> }
+data ArrivalRow is Row { call_id: Int, box: Arrival }
+
+// A plan can be corrected for as long as the call is open.
+fn replace_plan(planner: Planner, edit tx: Tx, id: Int, plan: Plan) {
+  error.check(
+    not names.has_repeat(plan.boxes.map(box => box.container)),
+    "a container is in the plan twice",
+  )
+  spots = plan.boxes.map(box => Spot { container: box.container, slot: box.slot })
+  if slots.first_clash(spots) is some(slot) {
+    fail error.with_sentence(error.bad_request(code: "slot_taken"), `two boxes overlap at {slot}`, [
+      ("slot", "{slot}"),
+    ])
+  }
+
+  open = access.lock_open_call(edit tx, planner.user, id)
+  rows = access.arrivals_to_change(planner, open)
+  tx.execute("delete from {rows}")
+  _ = tx.insert_all(rows, plan.boxes.map(box => ArrivalRow { call_id: id, box }))
+}
+
+fn show_plan(clerk: Clerk, edit tx: Tx, id: Int) -> Plan {
+  Plan { boxes: read_plan(edit tx, access.find_call(edit tx, clerk.user, id)) }
+}
+
+pub fn read_plan(edit tx: Tx, call: Call) -> List<Arrival> {
+  tx.all<Arrival>("select * from {access.arrivals(call)} order by slot")
+}
