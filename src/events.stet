@@ -6,3 +6,9 @@ import ./slots { Slot }
 
 // A box that was aboard when the ship arrived.
 pub data Arrival is Json, Row { container: Container, line: LineCode, slot: Slot }
+
+// What a line asks for one box. Withdrawing takes it off the line's lists.
+pub type Order = discharge | load(Slot) | withdraw
+
+// One entry of a list or of an amendment. A call's entries are numbered as they're received.
+pub data Change { number: Int, at: Moment, line: LineCode, container: Container, order: Order }
