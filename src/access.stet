@@ -151,6 +151,19 @@ pub fn lock_open_call(edit tx: Tx, user: User, id: Int) -> OpenCall {
   OpenCall { call }
 }
 
+pub data Stamp is Row { first_number: Int, at: Moment }
+
+// Numbers a call's next entries, and gives them a time that's never before an earlier entry's, even
+// if this transaction began first or the clock was set back.
+pub fn stamp(edit tx: Tx, open: OpenCall, count: Int) -> Stamp {
+  row.required(tx.execute_one<Stamp>("""
+    update {Calls.rows()}
+    set entries = entries + {count}, last_entry_at = greatest(last_entry_at, now())
+    where id = {open.call.id}
+    returning entries - {count} + 1 as first_number, last_entry_at as at
+    """))
+}
+
 // ## A call's rows
 
 pub type RateRows {}
@@ -173,4 +186,16 @@ pub fn arrivals(call: Call) -> sql.Rows<Arrivals> {
 
 pub fn arrivals_to_change(_: Planner, open: OpenCall) -> sql.Writable<Arrivals, sql.Everyone> {
   Arrivals.rows().restrict_to("call_id = {open.call.id}")
+}
+
+pub type Changes {}
+Changes is tables.Shared { name = "list_change" }
+
+// Every line's, since one line's bill depends on the others' lists. Don't send these to an agent.
+pub fn changes(call: Call) -> sql.Rows<Changes> {
+  Changes.rows().where("call_id = {call.id}").read_only()
+}
+
+pub fn changes_to_add(caller: ForLine, open: OpenCall) -> sql.Writable<Changes, sql.Everyone> {
+  Changes.rows().restrict_to("call_id = {open.call.id} and line = {caller.line}")
 }

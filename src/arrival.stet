@@ -6,7 +6,9 @@ import server/db { Tx }
 import server/http
 import server/verbs { Verbs }
 import ./access { Call, Clerk, Planner }
+import ./amendments
 import ./events { Arrival }
+import ./lists
 import ./names
 import ./slots { Spot }
 
@@ -32,6 +34,9 @@ fn replace_plan(planner: Planner, edit tx: Tx, id: Int, plan: Plan) {
   }
 
   open = access.lock_open_call(edit tx, planner.user, id)
+  listed = lists.read_listed(edit tx, open.call)
+  amendments.check_plan(plan.boxes, listed) catch refusal { fail lists.conflict_for(refusal) }
+
   rows = access.arrivals_to_change(planner, open)
   tx.execute("delete from {rows}")
   _ = tx.insert_all(rows, plan.boxes.map(box => ArrivalRow { call_id: id, box }))

@@ -65,3 +65,8 @@ pub fn rates_of(edit tx: Tx, call: Call, caller: ForLine) -> Rates {
   tx.one<Rates>("select * from {access.rates(call, caller)}")
     else fail error.not_found("that line has no rates for this call")
 }
+
+// A 409 whose sentence has `subject` in place of `{it}`.
+pub fn conflict(code: Literal, sentence: Literal, subject: Str) -> error.Error {
+  error.with_sentence(error.conflict(code: "{code}"), sentence, [("it", copy subject)])
+}

@@ -55,5 +55,25 @@ pub Migrations is db.Schema {
           primary key (call_id, container))
         """,
     ),
+    db.step(
+      "create_list_change",
+      """
+        alter table call
+          add column entries bigint not null default 0,
+          add column last_entry_at timestamptz not null default now();
+        create table list_change (
+          call_id bigint not null,
+          number bigint not null,
+          at timestamptz not null,
+          line text not null,
+          container text not null,
+          action text not null check (action in ('discharge', 'load', 'withdraw')),
+          slot text,
+          recorded_by bigint not null references account,
+          primary key (call_id, number),
+          foreign key (call_id, line) references rate,
+          constraint only_loads_have_slots check ((action = 'load') = (slot is not null)))
+        """,
+    ),
   ]
 }

@@ -16,6 +16,7 @@ import ./arrival
 import ./calls
 import ./database
 import ./lines
+import ./lists
 
 fn add_routes(edit router: http.Router<Text>) {
   lines.add_routes(edit router)
@@ -25,6 +26,7 @@ fn add_routes(edit router: http.Router<Text>) {
   // These read or write a whole ship's worth of boxes.
   router.with(http.Options { max_body: 4 << 20, cpu: 10s }, group => {
     arrival.add_routes(edit group)
+    lists.add_routes(edit group)
   })
 
   router.health("/healthz", () => true)

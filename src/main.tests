@@ -1,6 +1,7 @@
 // These tests run the real server beside an empty database, on a simulated network and clock.
 import json
 import keys { FakeKeys }
+import tasks
 import server/db { Schema }
 import server/scenarios { Reply, TestClient, anonymous, as_user }
 import server/test_db
@@ -131,5 +132,69 @@ test "an arrival plan has each box once, in a slot of its own, and can be replac
     expect planner().put(path, plan.replace("060182", "060282")).status() == 204
     expect clerk.get(path).int_at("boxes.size") == 3
     expect clerk.get(path).text_at("boxes.2.slot") == "060282"
+  })
+}
+
+// A call that has the usual plan, and everyone who works on it.
+type Berth { call: Text, clerk: TestClient, red: TestClient, blue: TestClient }
+
+fn Berth.new() -> Berth {
+  (clerk, red, blue) = (add_clerk(), add_agent("RED"), add_agent("BLUE"))
+  call = open_call(["RED", "BLUE"])
+  expect planner().put("{call}/arrival", plan).status() == 204
+  Berth { call, clerk, red, blue }
+}
+
+fn Berth.amend(self, line: Str, amendment: Str) -> Reply {
+  agent = if line == "RED" { @red } else { @blue }
+  agent.post("{@call}/lines/{line}/lists", amendment)
+}
+
+fn load_list(container: Str, slot: Str) -> Text {
+  `{"load":[` + json.object().put("container", container).put("slot", slot).finish() + "]}"
+}
+
+test "a line amends its own lists, and an amendment is taken whole or not at all" {
+  with_server(() => {
+    berth = Berth()
+    path = "{berth.call}/lines/RED/lists"
+    first = `{"discharge":["REDU0000001"],"load":[{"container":"REDU0000003","slot":"100182"}]}`
+    expect berth.amend("RED", first).int_at("changes") == 2
+    expect berth.amend("RED", first).int_at("changes") == 0
+    expect berth.red.get(path).body == first
+    expect berth.blue.get("{berth.call}/lines/BLUE/lists").body == `{"discharge":[],"load":[]}`
+    for client in [berth.blue, berth.clerk] {
+      expect client.get(path).status() == 403 and client.post(path, first).status() == 403
+    }
+
+    refused = berth.amend("RED", `{"discharge":["REDU0000002"],"withdraw":["REDU0000009"]}`)
+    expect refused.status() == 409 and refused.text_at("code") == "not_listed"
+    expect refused.text_at("error") == "REDU0000009 isn't on this line's lists"
+    twice = `{"discharge":["REDU0000001"],"withdraw":["REDU0000001"]}`
+    expect berth.amend("RED", twice).status() == 400
+    expect berth.red.get(path).body == first
+
+    expect planner().post(path, `{"withdraw":["REDU0000001"]}`).int_at("changes") == 1
+    expect berth.red.get(path).int_at("discharge.size") == 0
+  })
+}
+
+test "a new arrival plan can't contradict the lists" {
+  with_server(() => {
+    berth = Berth()
+    _ = berth.amend("BLUE", `{"discharge":["BLUU0000001"]}`)
+    refused = planner().put("{berth.call}/arrival", plan.replace("BLUE", "RED"))
+    expect refused.text_at("code") == "not_in_plan"
+  })
+}
+
+test "when two lines ask for one slot at once, only one gets it" {
+  with_server(() => {
+    (berth, lines) = (Berth(), ["RED", "BLUE"])
+    statuses = tasks.map_index(2, i => {
+      berth.amend(lines[i], load_list("NEWU000000{i}", "100182")).status()
+    })
+
+    expect statuses.sorted() == [200, 409]
   })
 }

@@ -1,4 +1,5 @@
 // Positions on a ship, and which of them lie over one another.
+import json { Json }
 import ./names { Container }
 
 type Bay = Int where 1 <= it <= 99
@@ -32,7 +33,7 @@ pub fn Slot.shares_stack(self, other: Slot) -> Bool {
   @row == other.row and ours.0 <= theirs.1 and theirs.0 <= ours.1
 }
 
-pub data Spot { container: Container, slot: Slot }
+pub data Spot is Json { container: Container, slot: Slot }
 
 // Boxes and their slots, kept so that it's quick to find those in one stack.
 pub type Stacks { by_bay_and_row: Map<(Int, Int), List<Spot>> = Map() }

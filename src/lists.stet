@@ -1,0 +1,151 @@
+// The lines' loading and unloading lists. Every change to them is kept, with its time.
+import error
+import json { Json }
+import sql { Row }
+import server/db { Tx }
+import server/http
+import server/row
+import server/verbs { Verbs }
+import ./access { Call, ForLine }
+import ./amendments { Entry, Refusal }
+import ./arrival
+import ./calls
+import ./events { Change, Order }
+import ./names { Container, LineCode }
+import ./slots { Slot, Spot }
+
+pub fn add_routes(edit router: http.Router<Text>) {
+  router.change("POST /calls/:id/lines/:line/lists", amend)
+  router.query("GET /calls/:id/lines/:line/lists", show_lists)
+}
+
+// About twice what it takes to empty and refill the largest ship. Planners aren't held to it, so a
+// line that reaches it can still be worked.
+const max_changes_by_line = 100_000
+
+// A line's first list is just its first amendment.
+data Amendment is Json {
+  discharge: List<Container> = [],
+  load: List<Spot> = [],
+  withdraw: List<Container> = [],
+}
+
+fn Amendment.entries(self) -> List<Entry> {
+  @discharge.map(container => Entry { container, order: :discharge })
+    + @load.map(spot => Entry { container: spot.container, order: :load(spot.slot) })
+    + @withdraw.map(container => Entry { container, order: :withdraw })
+}
+
+data Amended is Json { changes: Int }
+
+fn amend(caller: ForLine, edit tx: Tx, id: Int, amendment: Amendment) -> Amended {
+  entries = amendment.entries()
+  error.check(
+    not names.has_repeat(entries.map(entry => entry.container)),
+    "a container is in the amendment twice",
+  )
+
+  open = access.lock_open_call(edit tx, caller.user, id)
+  _ = calls.rates_of(edit tx, open.call, caller)
+  plan = arrival.read_plan(edit tx, open.call)
+  listed = read_listed(edit tx, open.call)
+  accepted = amendments.accept(plan, listed, caller.line, entries) catch refusal {
+    fail conflict_for(refusal)
+  }
+
+  rows = access.changes_to_add(caller, open)
+  earlier = row.required(tx.one<Int>("select count(*) from {rows}"))
+  if caller.user.role == :agent and earlier + accepted.size > max_changes_by_line {
+    fail error.conflict("this line has changed its lists too often", code: "too_many_changes")
+  }
+
+  stamp = access.stamp(edit tx, open, accepted.size)
+  var changes = List<SavedChange>()
+  for index, entry in accepted {
+    change = ChangeRow.new(stamp.first_number + index, stamp.at, caller.line, entry)
+    changes.push(SavedChange { call_id: id, recorded_by: caller.user.id, change })
+  }
+
+  Amended { changes: tx.insert_all(rows, changes) }
+}
+
+pub fn conflict_for(refusal: Refusal) -> error.Error {
+  match refusal {
+    :not_in_plan(container) => calls.conflict(
+      "not_in_plan",
+      `{it} isn't in the arrival plan under the line that lists it`,
+      container,
+    )
+    :arrived_aboard(container) => calls.conflict(
+      "arrived_aboard",
+      `{it} can't both arrive on the ship and be loaded`,
+      container,
+    )
+    :listed_by_another(container) =>
+      calls.conflict("listed_by_another", `{it} is on another line's list`, container)
+    :not_listed(container) =>
+      calls.conflict("not_listed", `{it} isn't on this line's lists`, container)
+    :slot_taken(slot) => calls.conflict("slot_taken", `two loads would overlap at {it}`, "{slot}")
+  }
+}
+
+data Lists is Json { discharge: List<Container> = [], load: List<Spot> = [] }
+
+fn show_lists(caller: ForLine, edit tx: Tx, id: Int) -> Lists {
+  call = access.find_call(edit tx, caller.user, id)
+  _ = calls.rates_of(edit tx, call, caller)
+  var lists = Lists {}
+  for change in read_listed(edit tx, call) {
+    if change.line != caller.line { continue }
+    match change.order {
+      :discharge => lists.discharge.push(change.container)
+      :load(slot) => lists.load.push(Spot { container: change.container, slot })
+      :withdraw => {}
+    }
+  }
+
+  lists
+}
+
+// ## Storage
+
+type Action = discharge | load | withdraw
+Action is Row
+
+data ChangeRow is Row {
+  number: Int,
+  at: Moment,
+  line: LineCode,
+  container: Container,
+  action: Action,
+  slot: Slot?,
+}
+
+data SavedChange is Row { call_id: Int, recorded_by: Int, change: ChangeRow }
+
+fn ChangeRow.new(number: Int, at: Moment, line: LineCode, entry: Entry) -> ChangeRow {
+  blank = ChangeRow { number, at, line, container: entry.container, action: :withdraw, slot: none }
+  match entry.order {
+    :discharge => ChangeRow { ..blank, action: :discharge }
+    :load(slot) => ChangeRow { ..blank, action: :load, slot }
+    :withdraw => blank
+  }
+}
+
+fn ChangeRow.change(self) -> Change {
+  order: Order = match @action {
+    :discharge => :discharge
+    :load => :load(@slot else panic("a constraint gives every load a slot"))
+    :withdraw => :withdraw
+  }
+
+  Change { number: @number, at: @at, line: @line, container: @container, order }
+}
+
+// The latest change to each box that's on any line's lists.
+pub fn read_listed(edit tx: Tx, call: Call) -> List<Change> {
+  latest = tx.all<ChangeRow>("""
+    select distinct on (container) * from {access.changes(call)} order by container, number desc
+    """)
+  latest.filter(found => found.action != :withdraw).map(found => found.change())
+}
