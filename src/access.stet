@@ -199,3 +199,25 @@ pub fn changes(call: Call) -> sql.Rows<Changes> {
 pub fn changes_to_add(caller: ForLine, open: OpenCall) -> sql.Writable<Changes, sql.Everyone> {
   Changes.rows().restrict_to("call_id = {open.call.id} and line = {caller.line}")
 }
+
+pub type Lifts {}
+Lifts is tables.Shared { name = "lift" }
+
+pub fn lifts(call: Call) -> sql.Rows<Lifts> {
+  Lifts.rows().where("call_id = {call.id}").read_only()
+}
+
+pub fn lifts_to_add(_: Clerk, open: OpenCall) -> sql.Writable<Lifts, sql.Everyone> {
+  Lifts.rows().restrict_to("call_id = {open.call.id}")
+}
+
+pub type Notes {}
+Notes is tables.Shared { name = "lift_note" }
+
+pub fn notes(call: Call) -> sql.Rows<Notes> {
+  Notes.rows().where("call_id = {call.id}").read_only()
+}
+
+pub fn notes_to_add(open: OpenCall) -> sql.Writable<Notes, sql.Everyone> {
+  Notes.rows().restrict_to("call_id = {open.call.id}")
+}

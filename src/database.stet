@@ -75,5 +75,30 @@ pub Migrations is db.Schema {
           constraint only_loads_have_slots check ((action = 'load') = (slot is not null)))
         """,
     ),
+    db.step(
+      "create_lift",
+      """
+        create table lift (
+          call_id bigint not null references call,
+          number bigint not null,
+          at timestamptz not null,
+          crane text not null,
+          container text not null,
+          from_slot text,
+          to_slot text,
+          recorded_by bigint not null references account,
+          primary key (call_id, number),
+          constraint lift_moves check (from_slot is distinct from to_slot));
+        create table lift_note (
+          call_id bigint not null,
+          lift bigint not null,
+          kind text not null,
+          reason text not null,
+          at timestamptz not null default now(),
+          recorded_by bigint not null references account,
+          primary key (call_id, lift, kind),
+          foreign key (call_id, lift) references lift)
+        """,
+    ),
   ]
 }

@@ -12,3 +12,12 @@ pub type Order = discharge | load(Slot) | withdraw
 
 // One entry of a list or of an amendment. A call's entries are numbered as they're received.
 pub data Change { number: Int, at: Moment, line: LineCode, container: Container, order: Order }
+
+pub type Move = off(Slot) | on(Slot) | shift(from: Slot, to: Slot)
+
+// None stands for the quay.
+pub fn Move.between(from: Slot?, to: Slot?) -> Move? {
+  start = from else return :on(try to)
+  end = to else return :off(start)
+  if start == end { none } else { :shift(start, end) }
+}

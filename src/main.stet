@@ -15,6 +15,7 @@ import ./accounts
 import ./arrival
 import ./calls
 import ./database
+import ./lifts
 import ./lines
 import ./lists
 
@@ -29,6 +30,7 @@ fn add_routes(edit router: http.Router<Text>) {
     lists.add_routes(edit group)
   })
 
+  lifts.add_routes(edit router)
   router.health("/healthz", () => true)
 }
 

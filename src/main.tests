@@ -3,7 +3,7 @@ import json
 import keys { FakeKeys }
 import tasks
 import server/db { Schema }
-import server/scenarios { Reply, TestClient, anonymous, as_user }
+import server/scenarios { Reply, TestClient, anonymous, as_user, wait }
 import server/test_db
 
 with scenarios
@@ -196,5 +196,75 @@ test "when two lines ask for one slot at once, only one gets it" {
     })
 
     expect statuses.sorted() == [200, 409]
+  })
+}
+
+const why: Str = `{"reason":"as the foreman says"}`
+
+// The quay is written "quay".
+fn lift_body(container: Str, from: Str, to: Str, at: Moment? = none) -> Text {
+  var body = json.object().put("crane", "QC1").put("container", container)
+  if from != "quay" { body = body.put("from", from) }
+  if to != "quay" { body = body.put("to", to) }
+  if at is some(time) { body = body.put("at", time) }
+  body.finish()
+}
+
+// Returns the lift's number.
+fn Berth.lift(self, container: Str, from: Str, to: Str, at: Moment? = none) -> Int {
+  @clerk.post("{@call}/lifts", lift_body(container, from, to, at)).int_at("number")
+}
+
+test "a lift goes somewhere, at a time during the call, and is recorded by staff" {
+  with_server(() => {
+    berth = Berth()
+    path = "{berth.call}/lifts"
+    wait(1h)
+    expect berth.red.post(path, lift_body("REDU0000002", "060182", "quay")).status() == 403
+    expect berth.red.get(path).status() == 403
+    for refused in [
+      lift_body("REDU0000002", "quay", "quay"),
+      lift_body("REDU0000002", "060182", "060182"),
+      lift_body("REDU0000002", "060182", "quay", Clock.now() - 2h),
+      lift_body("REDU0000002", "060182", "quay", Clock.now() + 2m),
+    ] {
+      expect berth.clerk.post(path, refused).status() == 400
+    }
+
+    expect berth.lift("REDU0000002", "060182", "quay", Clock.now() - 30m) == 1
+    expect berth.clerk.get(path).text_at("items.0.from") == "060182"
+  })
+}
+
+test "a voided lift stays on record, with who voided it and why" {
+  with_server(() => {
+    berth = Berth()
+    number = berth.lift("REDU0000002", "060182", "quay")
+    expect berth.clerk.post("{berth.call}/lifts/{number}/void", `{"reason":" "}`).status() == 400
+    expect berth.clerk.post("{berth.call}/lifts/99/void", why).status() == 404
+    expect berth.clerk.post("{berth.call}/lifts/{number}/void", why).status() == 204
+
+    notes = berth.clerk.get("{berth.call}/notes")
+    expect notes.text_at("items.0.reason") == "as the foreman says"
+    expect notes.int_at("items.0.recorded_by") == 2
+    expect berth.clerk.get("{berth.call}/lifts").int_at("items.size") == 1
+  })
+}
+
+test "cranes that record at once each get a number of their own" {
+  with_server(() => {
+    berth = Berth()
+    numbers = tasks.map_index(4, i => berth.lift("NEWU000000{i}", "quay", "100{i}82"))
+    expect numbers.sorted() == [1, 2, 3, 4]
+  })
+}
+
+test "a retry doesn't record a lift twice, even if a reply is lost" {
+  with_server(() => {
+    (clerk, path) = (add_clerk().with_header("idempotency-key", "k"), "{open_call([])}/lifts")
+    body = lift_body("NEWU0000001", "quay", "100182")
+    _ = simulate(only: [:lost_reply], () => clerk.post(path, body))
+    expect clerk.post(path, body).status() == 201
+    expect clerk.get(path).int_at("items.size") == 1
   })
 }

@@ -8,6 +8,9 @@ pub type LineCode = Text
 pub type Name = Text
   where not it.is_blank() and it.char_count() <= 100, "must be 1 to 100 characters"
 
+pub type Reason = Text
+  where not it.is_blank() and it.char_count() <= 1000, "must be 1 to 1000 characters"
+
 fn is_capital_or_digit(byte: u8) -> Bool { byte is 'A'..='Z' | '0'..='9' }
 
 // The check digit isn't tested, since a box that's painted with a wrong one still has to be moved.

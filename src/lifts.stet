@@ -1,0 +1,105 @@
+// The crane clerks' record. A lift is never edited or deleted. A wrong one is voided by a note.
+import error
+import json { Json }
+import sql { Row }
+import server/db { Page, Tx }
+import server/http { Created }
+import server/owned
+import server/verbs { Verbs }
+import ./access { Clerk, OpenCall, User }
+import ./events { Move }
+import ./names { Container, Name, Reason }
+import ./slots { Slot }
+
+pub fn add_routes(edit router: http.Router<Text>) {
+  router.change("POST /calls/:id/lifts", record_lift)
+  router.query("GET /calls/:id/lifts", list_lifts)
+  router.change("POST /calls/:id/lifts/:number/void", void_lift)
+  router.query("GET /calls/:id/notes", list_notes)
+}
+
+// How far ahead of the server's clock a clerk's may be.
+const max_clock_lead = 1m
+
+// With no `from` the box came from the quay, and with no `to` it went there. `at` is for a lift
+// that's recorded some time after it was made.
+data NewLift is Json {
+  crane: Name,
+  container: Container,
+  from: Slot? = none,
+  to: Slot? = none,
+  at: Moment? = none,
+}
+
+data Recorded is Json { number: Int }
+
+fn record_lift(clerk: Clerk, edit tx: Tx, id: Int, new: NewLift) -> Created<Recorded> {
+  error.check(
+    Move.between(new.from, new.to) is not none,
+    "a lift needs a `from`, a `to` or both, and they have to differ",
+  )
+
+  open = access.lock_open_call(edit tx, clerk.user, id)
+  stamp = access.stamp(edit tx, open, 1)
+  at = new.at else stamp.at
+  error.check(at >= open.call.opened_at, "the lift's time is before the call was opened")
+  error.check(at <= stamp.at + max_clock_lead, "the lift's time is in the future")
+
+  tx.execute("""
+    insert into {access.lifts_to_add(clerk, open)}
+      (call_id, number, at, crane, container, from_slot, to_slot, recorded_by)
+    values ({id}, {stamp.first_number}, {at}, {new.crane}, {new.container}, {new.from}, {new.to},
+      {clerk.user.id})
+    """)
+  Created(Recorded { number: stamp.first_number })
+}
+
+data LiftView is Json {
+  number: Int,
+  at: Moment,
+  crane: Text,
+  container: Container,
+  from: Slot?,
+  to: Slot?,
+  recorded_by: Int,
+}
+
+LiftView is Row {
+  from as "from_slot"
+  to as "to_slot"
+}
+
+fn list_lifts(clerk: Clerk, edit tx: Tx, id: Int, paging: owned.Wanted<1000>) -> Page<LiftView> {
+  call = access.find_call(edit tx, clerk.user, id)
+  tx.page<LiftView>(access.lifts(call), "number", paging.page())
+}
+
+// ## Notes on lifts
+
+pub type NoteKind = voided
+pub NoteKind is Json
+pub NoteKind is Row
+
+data Why is Json { reason: Reason }
+
+fn void_lift(clerk: Clerk, edit tx: Tx, id: Int, number: Int, why: Why) {
+  open = access.lock_open_call(edit tx, clerk.user, id)
+  add_note(edit tx, clerk.user, open, number, :voided, why.reason)
+}
+
+// If the lift has such a note already, that one stands.
+pub fn add_note(edit tx: Tx, by: User, open: OpenCall, lift: Int, kind: NoteKind, reason: Reason) {
+  _ = error.found(tx.one<Int>("select number from {access.lifts(open.call)} where number = {lift}"))
+  tx.execute("""
+    insert into {access.notes_to_add(open)} (call_id, lift, kind, reason, recorded_by)
+    values ({open.call.id}, {lift}, {kind}, {reason}, {by.id})
+    on conflict (call_id, lift, kind) do nothing
+    """)
+}
+
+data NoteView is Json, Row { lift: Int, kind: NoteKind, reason: Text, at: Moment, recorded_by: Int }
+
+fn list_notes(clerk: Clerk, edit tx: Tx, id: Int, paging: owned.Wanted<1000>) -> Page<NoteView> {
+  call = access.find_call(edit tx, clerk.user, id)
+  tx.page<NoteView>(access.notes(call), "lift, kind", paging.page())
+}
