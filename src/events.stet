@@ -21,3 +21,14 @@ pub fn Move.between(from: Slot?, to: Slot?) -> Move? {
   end = to else return :off(start)
   if start == end { none } else { :shift(start, end) }
 }
+
+// Where the box ends up, or none for the quay.
+pub fn Move.destination(self) -> Slot? {
+  match self {
+    :off(_) => none
+    :on(to) | :shift(_, to) => to
+  }
+}
+
+// Lifts and changes share one series of numbers, which orders those that have the same time.
+pub data Lift { number: Int, at: Moment, container: Container, move: Move }

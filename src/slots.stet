@@ -44,6 +44,15 @@ pub fn Stacks.add(edit self, container: Container, slot: Slot) {
   @by_bay_and_row.get_or_insert((slot.bay, slot.row), []).push(Spot { container, slot })
 }
 
+// None stands for no slot at all.
+pub fn Stacks.move(edit self, container: Container, from: Slot?, to: Slot?) {
+  if from is some(slot) {
+    @by_bay_and_row[(slot.bay, slot.row)].retain(spot => spot.container != container)
+  }
+
+  if to is some(slot) { @add(container, slot) }
+}
+
 // The boxes that are over, under or in the slot.
 pub fn Stacks.in_stack(self, slot: Slot) -> List<Spot> {
   var found = List<Spot>()

@@ -1,0 +1,17 @@
+// A job is one piece of crane work on one box, and has one or two lifts.
+import json { Json }
+import ./names { Container }
+
+pub type Kind =
+  | discharge
+  | load
+  | shift       // from one slot to another
+  | restow      // off the ship, and back on
+  | wrong_load  // onto the ship against the lists, and off again
+
+pub Kind is Json
+
+// `first` and `second` are lifts' numbers.
+pub data Job { kind: Kind, container: Container, first: Int, second: Int? = none }
+
+pub fn Job.is_complete(self) -> Bool { @kind is not (:restow | :wrong_load) or @second is not none }

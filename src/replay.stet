@@ -1,0 +1,99 @@
+// Works out a call's jobs by going through its lifts and list changes in order of time. Nothing is
+// carried over from one replay to the next, so a lift that's recorded late simply takes its place.
+import json { Json }
+import ./events { Arrival, Change, Lift }
+import ./jobs { Job }
+import ./names { Container }
+import ./slots { Slot, Stacks }
+import ./units { Unit }
+
+// Why a lift can't have happened as it's recorded.
+pub type Problem = not_in_that_slot | already_aboard | slot_occupied | under_another_box
+pub Problem is Json
+
+pub data Unexplained is Json { lift: Int, container: Container, problem: Problem }
+
+pub data Outcome { jobs: List<Job>, unexplained: List<Unexplained> }
+
+pub data History { plan: List<Arrival>, changes: List<Change>, lifts: List<Lift> }
+
+type Event = change(Change) | lift(Lift)
+
+fn Event.order(self) -> (Moment, Int) {
+  match self {
+    :change(change) => (change.at, change.number)
+    :lift(lift) => (lift.at, lift.number)
+  }
+}
+
+pub fn History.replay(self) -> Outcome {
+  var events = @changes.map(change => Event.change(change)) + @lifts.map(lift => Event.lift(lift))
+  events.sort_by(event => event.order())
+
+  var ship = Ship(@plan)
+  for event in events {
+    match event {
+      :change(change) => ship.amend(change)
+      :lift(lift) => ship.lift(lift)
+    }
+  }
+
+  var all_jobs = ship.finished + ship.units.filter_map((_, unit) => unit.unpaired)
+  all_jobs.sort_by(job => job.first)
+  Outcome { jobs: all_jobs, unexplained: ship.unexplained }
+}
+
+type Ship {
+  units: Map<Container, Unit> = Map(),
+  aboard: Stacks = Stacks(),
+  finished: List<Job> = [],
+  unexplained: List<Unexplained> = [],
+}
+
+fn Ship.new(plan: [Arrival]) -> Ship {
+  var ship = Ship {}
+  for box in plan {
+    ship.units[box.container] = Unit.arrived(box.slot)
+    ship.aboard.add(box.container, box.slot)
+  }
+
+  ship
+}
+
+fn Ship.amend(edit self, change: Change) {
+  edit unit = @units.get_or_insert(change.container, Unit.ashore())
+  if unit.amend(change) is some(job) { @finished.push(job) }
+}
+
+// An unexplained lift doesn't move its box, since it's not known what really happened.
+fn Ship.lift(edit self, lift: Lift) {
+  if @problem_with(lift) is some(problem) {
+    @unexplained.push(Unexplained { lift: lift.number, container: lift.container, problem })
+    return
+  }
+
+  edit unit = @units.get_or_insert(lift.container, Unit.ashore())
+  @aboard.move(lift.container, unit.slot, lift.move.destination())
+  if unit.lift(lift) is some(job) { @finished.push(job) }
+}
+
+fn Ship.problem_with(self, lift: Lift) -> Problem? {
+  current = @units.get(lift.container)?.slot
+  match lift.move {
+    :on(_) => if current is not none { return :already_aboard }
+    :off(from) | :shift(from, _) => {
+      if current != from { return :not_in_that_slot }
+      if @obstacle(lift.container, from) is some(problem) { return problem }
+    }
+  }
+
+  @obstacle(lift.container, try lift.move.destination())
+}
+
+// What stops a crane from reaching the slot, other than the box that it's lifting.
+fn Ship.obstacle(self, lifted: Container, slot: Slot) -> Problem? {
+  others = @aboard.in_stack(slot).filter(spot => spot.container != lifted)
+  if others.any(spot => spot.slot.tier == slot.tier) { return :slot_occupied }
+  if others.any(spot => spot.slot.tier > slot.tier) { return :under_another_box }
+  none
+}

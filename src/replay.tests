@@ -1,0 +1,64 @@
+import ./story
+
+// BLU1 stands on RED1.
+const stack: List<Str> = ["arrives RED1 020182", "arrives BLU1 020184"]
+
+fn jobs_after(steps: [Str]) -> List<Text> {
+  outcome = story.history(stack + steps).replay()
+  expect outcome.unexplained.is_empty()
+  outcome.jobs.map(job => story.describe(job))
+}
+
+test "a box that's taken off and put back is one job, wherever it goes back" {
+  back = each("on BLU1 020182", "on BLU1 060182")
+  expect jobs_after(["discharge RED1", "off BLU1 020184", "off RED1 020182", back])
+    == ["restow BLU1 1+3", "discharge RED1 2"]
+}
+
+test "a job stays open until its second lift" {
+  expect jobs_after(["off BLU1 020184", "on RED2 060182"])
+    == ["restow BLU1 1...", "wrong_load RED2 2..."]
+}
+
+test "a load, a shift, and a wrong load that's taken off again" {
+  expect jobs_after([
+    "load RED2 060182",
+    "on RED2 060182",
+    "on RED3 060184",
+    "shift RED3 060184 100182",
+    "off RED3 100182",
+  ]) == ["load RED2 1", "wrong_load RED3 2+4", "shift RED3 3"]
+}
+
+test "a list that follows the lift completes its job" {
+  expect jobs_after(["off BLU1 020184", "on RED2 060182", "discharge BLU1", "load RED2 060182"])
+    == ["discharge BLU1 1", "load RED2 2"]
+}
+
+test "undoing what was withdrawn is a job of its own" {
+  expect jobs_after(["discharge BLU1", "off BLU1 020184", "withdraw BLU1", "on BLU1 020184"])
+    == ["discharge BLU1 1", "load BLU1 2"]
+}
+
+test "a lift that contradicts the stacks is unexplained, and moves nothing" {
+  (step, problem) = each(
+    ("off RED9 060182", Problem.not_in_that_slot),
+    ("off BLU1 020186", Problem.not_in_that_slot),
+    ("on BLU1 060182", Problem.already_aboard),
+    ("on RED2 030184", Problem.slot_occupied),
+    ("shift BLU1 020184 020182", Problem.slot_occupied),
+    ("off RED1 020182", Problem.under_another_box),
+    ("on RED2 010102", Problem.under_another_box),
+  )
+  outcome = story.history(stack + [step, "off BLU1 020184"]).replay()
+  expect outcome.unexplained.map(found => (found.lift, found.problem)) == [(1, problem)]
+  expect outcome.jobs.map(job => story.describe(job)) == ["restow BLU1 2..."]
+}
+
+test "lifts go by their times, and by their numbers only when those tie" {
+  var history = story.history(stack + ["off RED1 020182", "off BLU1 020184"])
+  history.lifts[1].at = history.lifts[0].at
+  expect history.replay().unexplained.size == 1
+  history.lifts[1].at -= 1s
+  expect history.replay().unexplained.is_empty()
+}

@@ -1,0 +1,63 @@
+// A short way for tests to write a call's history, and to read its jobs.
+import ./events { Arrival, Change, Lift, Move, Order }
+import ./jobs { Job }
+import ./names { Container, LineCode }
+import ./replay { History }
+import ./slots { Slot }
+
+// A box is named by its line and a digit, as in "RED1".
+pub fn container(name: Str) -> Container { "{name[..3]}U000000{name[3..]}" }
+
+fn line_of(name: Str) -> LineCode { copy name[..3] }
+
+fn short_name(number: Container) -> Text { "{number[..3]}{number[10..]}" }
+
+pub fn slot(text: Str) -> Slot { Slot.read(text) else panic("that's a slot") }
+
+// Each step is one of these, and happens a minute after the last:
+//
+//     arrives BOX SLOT    discharge BOX    load BOX SLOT         withdraw BOX
+//     off BOX SLOT        on BOX SLOT      shift BOX SLOT SLOT
+//
+// Lifts are numbered from 1, and changes from 101.
+pub fn history(steps: [Str]) -> History {
+  var told = History { plan: [], changes: [], lifts: [] }
+  for index, step in steps {
+    at = Moment.epoch() + 1m * index
+    match step.words().list() {
+      ["arrives", box, place] =>
+        told.plan.push(Arrival { container: container(box), line: line_of(box), slot: slot(place) })
+      ["discharge", box] => add_change(edit told, at, box, :discharge)
+      ["load", box, place] => add_change(edit told, at, box, :load(slot(place)))
+      ["withdraw", box] => add_change(edit told, at, box, :withdraw)
+      ["off", box, from] => add_lift(edit told, at, box, :off(slot(from)))
+      ["on", box, to] => add_lift(edit told, at, box, :on(slot(to)))
+      ["shift", box, from, to] => add_lift(edit told, at, box, :shift(slot(from), slot(to)))
+      else => panic("that's not a step")
+    }
+  }
+
+  told
+}
+
+fn add_change(edit told: History, at: Moment, box: Str, order: Order) {
+  number = 101 + told.changes.size
+  told.changes.push(Change { number, at, line: line_of(box), container: container(box), order })
+}
+
+fn add_lift(edit told: History, at: Moment, box: Str, move: Move) {
+  told.lifts.push(Lift { number: 1 + told.lifts.size, at, container: container(box), move })
+}
+
+// As in "restow BLU1 1+3". An open job has "..." in place of its second lift.
+pub fn describe(job: Job) -> Text {
+  rest = if job.second is some(second) {
+    "+{second}"
+  } else if job.is_complete() {
+    ""
+  } else {
+    "..."
+  }
+
+  "{job.kind.name} {short_name(job.container)} {job.first}{rest}"
+}
