@@ -22,6 +22,14 @@ pub fn Move.between(from: Slot?, to: Slot?) -> Move? {
   if start == end { none } else { :shift(start, end) }
 }
 
+// Where the box starts, or none for the quay.
+pub fn Move.origin(self) -> Slot? {
+  match self {
+    :on(_) => none
+    :off(from) | :shift(from, _) => from
+  }
+}
+
 // Where the box ends up, or none for the quay.
 pub fn Move.destination(self) -> Slot? {
   match self {

@@ -1,5 +1,6 @@
 // A job is one piece of crane work on one box, and has one or two lifts.
 import json { Json }
+import ./causes { Cause }
 import ./names { Container }
 
 pub type Kind =
@@ -12,6 +13,6 @@ pub type Kind =
 pub Kind is Json
 
 // `first` and `second` are lifts' numbers.
-pub data Job { kind: Kind, container: Container, first: Int, second: Int? = none }
+pub data Job { kind: Kind, container: Container, first: Int, second: Int? = none, cause: Cause }
 
 pub fn Job.is_complete(self) -> Bool { @kind is not (:restow | :wrong_load) or @second is not none }

@@ -1,6 +1,7 @@
 // Works out a call's jobs by going through its lifts and list changes in order of time. Nothing is
 // carried over from one replay to the next, so a lift that's recorded late simply takes its place.
 import json { Json }
+import ./causes { Need }
 import ./events { Arrival, Change, Lift }
 import ./jobs { Job }
 import ./names { Container }
@@ -45,7 +46,9 @@ pub fn History.replay(self) -> Outcome {
 
 type Ship {
   units: Map<Container, Unit> = Map(),
-  aboard: Stacks = Stacks(),
+  aboard: Stacks = Stacks(),   // each unit's slot
+  awaited: Stacks = Stacks(),  // each unit's target
+  has_work_begun: Bool = false,
   finished: List<Job> = [],
   unexplained: List<Unexplained> = [],
 }
@@ -62,7 +65,9 @@ fn Ship.new(plan: [Arrival]) -> Ship {
 
 fn Ship.amend(edit self, change: Change) {
   edit unit = @units.get_or_insert(change.container, Unit.ashore())
-  if unit.amend(change) is some(job) { @finished.push(job) }
+  target = unit.target
+  if unit.amend(change, is_late: @has_work_begun) is some(job) { @finished.push(job) }
+  @awaited.move(change.container, target, unit.target)
 }
 
 // An unexplained lift doesn't move its box, since it's not known what really happened.
@@ -72,9 +77,25 @@ fn Ship.lift(edit self, lift: Lift) {
     return
   }
 
+  @has_work_begun = true
+  freed = @work_below(lift.container, lift.move.origin())
+  covered = @work_below(lift.container, lift.move.destination()).map(need => need.container)
+
   edit unit = @units.get_or_insert(lift.container, Unit.ashore())
-  @aboard.move(lift.container, unit.slot, lift.move.destination())
-  if unit.lift(lift) is some(job) { @finished.push(job) }
+  (slot, target) = (unit.slot, unit.target)
+  if unit.lift(lift, freed, covered) is some(job) { @finished.push(job) }
+  @aboard.move(lift.container, slot, unit.slot)
+  @awaited.move(lift.container, target, unit.target)
+}
+
+// The work on other boxes that the lifted one blocks by standing in this slot.
+fn Ship.work_below(self, lifted: Container, place: Slot?) -> List<Need> {
+  slot = place else return []
+  (@aboard.in_stack(slot) + @awaited.in_stack(slot)).filter_map(spot => {
+    unit = @units[spot.container]
+    if spot.container == lifted or spot.slot.tier > slot.tier or unit.is_as_listed() { return none }
+    unit.need(spot.container, spot.slot)
+  })
 }
 
 fn Ship.problem_with(self, lift: Lift) -> Problem? {

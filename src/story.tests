@@ -1,4 +1,5 @@
 // A short way for tests to write a call's history, and to read its jobs.
+import ./causes { Cause }
 import ./events { Arrival, Change, Lift, Move, Order }
 import ./jobs { Job }
 import ./names { Container, LineCode }
@@ -60,4 +61,12 @@ pub fn describe(job: Job) -> Text {
   }
 
   "{job.kind.name} {short_name(job.container)} {job.first}{rest}"
+}
+
+// As in "RED cargo RED1", or the name of the terminal's fault.
+pub fn describe_cause(cause: Cause) -> Text {
+  match cause {
+    :line(charge) => "{charge.line} {charge.ground.name} {short_name(charge.container)}"
+    :terminal(fault) => copy fault.name
+  }
 }

@@ -1,6 +1,8 @@
 // Follows one box through a call, and pairs its lifts into jobs.
+import ./causes { Cause, Charge, Ground, Need }
 import ./events { Change, Lift }
 import ./jobs { Job }
+import ./names { Container }
 import ./slots { Slot }
 
 pub type Unit {
@@ -9,6 +11,18 @@ pub type Unit {
 
   // Whether the lists, as they now stand, have the ship leave with it.
   pub readonly is_due_aboard: Bool = false,
+
+  // The slot that it's listed for, until it gets there. After that it may stand anywhere aboard.
+  pub readonly target: Slot? = none,
+
+  // What's charged for making way for the latest change to its listing.
+  listing: Charge? = none,
+
+  // The terminal put it where the lists didn't have it, and that hasn't been set right yet.
+  pub readonly is_misplaced: Bool = false,
+
+  // The boxes whose work it blocked at the moment that it was last put down.
+  covered: List<Container> = [],
 
   // The job of a lift that took it on or off against the lists, until a lift undoes that one.
   pub readonly unpaired: Job? = none,
@@ -20,12 +34,46 @@ pub fn Unit.arrived(slot: Slot) -> Unit { Unit { has_arrived: true, slot, is_due
 
 pub fn Unit.is_aboard(self) -> Bool { @slot is not none }
 
+pub fn Unit.is_as_listed(self) -> Bool { @is_aboard() == @is_due_aboard and @target is none }
+
+// The work that's left to do on this box, for which the crane has to reach `slot`.
+pub fn Unit.need(self, container: Container, slot: Slot) -> Need {
+  charge = if @is_misplaced { none } else { @listing }
+  Need { container, tier: slot.tier, is_for_slot: @slot != slot, charge }
+}
+
 // Returns the job that this lift completes, if any. The lift has to start from where the box is.
-pub fn Unit.lift(edit self, lift: Lift) -> Job? {
+// `freed` is the work below that slot, and `covered` names the work below the slot that it goes to.
+pub fn Unit.lift(edit self, lift: Lift, freed: [Need], covered: [Container]) -> Job? {
+  cause = @cause_of_moving(lift.container, freed)
+  job = Job { kind: :shift, container: lift.container, first: lift.number, cause }
+
   @slot = lift.move.destination()
-  job = Job { kind: :shift, container: lift.container, first: lift.number }
-  if lift.move is :shift(_, _) { return job }
-  if @unpaired.take() is some(begun) { return Job { ..begun, second: lift.number } }
+  @covered = copy covered
+  finished = if lift.move is :shift(_, _) { job } else { @cross(job) }
+
+  is_wrong_load = lift.move is :on(_) and not @is_due_aboard
+  if is_wrong_load or (@is_aboard() and @target is not none) { @is_misplaced = true }
+  @settle()
+  finished
+}
+
+// Who pays for moving the box, unless that's the load or discharge that the lists ask for.
+fn Unit.cause_of_moving(self, container: Container, freed: [Need]) -> Cause {
+  if @is_misplaced { return :terminal(:misplaced) }
+  slot = @slot else return :terminal(:not_listed)
+
+  // Discharging it would have cleared the way just as well.
+  if not @is_due_aboard { return :terminal(:no_need) }
+
+  var needs = copy freed
+  if @target is not none { needs.push(@need(container, slot)) }
+  causes.blame(needs, @covered)
+}
+
+// For a lift that has just taken the box on or off the ship.
+fn Unit.cross(edit self, job: Job) -> Job? {
+  if @unpaired.take() is some(begun) { return Job { ..begun, second: job.first } }
   if @is_aboard() == @is_due_aboard { return @as_listed(job) }
 
   @unpaired = Job { ..job, kind: if @is_aboard() { :wrong_load } else { :restow } }
@@ -33,19 +81,42 @@ pub fn Unit.lift(edit self, lift: Lift) -> Job? {
 }
 
 // Returns the job that this change completes, if it asks for a lift that has already been made.
-pub fn Unit.amend(edit self, change: Change) -> Job? {
+pub fn Unit.amend(edit self, change: Change, is_late: Bool) -> Job? {
+  ground: Ground = if is_late { :late_change } else { :cargo }
+  @listing = Charge {
+    line: change.line,
+    ground,
+    container: change.container,
+    change: change.number,
+  }
+
+  @target = if change.order is :load(slot) { slot } else { none }
   @is_due_aboard = match change.order {
     :discharge => false
     :load(_) => true
     :withdraw => @has_arrived
   }
 
+  @settle()
   if @is_aboard() != @is_due_aboard { return none }
   begun = try @unpaired.take()
   @as_listed(begun)
 }
 
-// Makes the job into the load or the discharge that the lists ask for.
-fn Unit.as_listed(self, job: Job) -> Job {
-  Job { ..job, kind: if @is_aboard() { :load } else { :discharge } }
+fn Unit.settle(edit self) {
+  if @target == @slot { @target = none }
+  if @is_as_listed() { @is_misplaced = false }
+}
+
+// Makes the job into the load or the discharge that the lists ask for. A correction stays unbilled.
+fn Unit.as_listed(self, take job: Job) -> Job {
+  job.kind = if @is_aboard() { :load } else { :discharge }
+  if job.cause is :terminal(fault) and fault.is_correction { return job }
+
+  listing = @listing else panic("only a listing makes a box due on the other side")
+  is_undoing = @is_aboard() == @has_arrived
+  Job {
+    ..job,
+    cause: :line(Charge { ..listing, ground: if is_undoing { :late_change } else { :list } }),
+  }
 }

@@ -1,0 +1,59 @@
+// Who caused a job, and so who pays for it.
+import json { Json }
+import sql { Row }
+import ./names { Container, LineCode }
+
+pub type Cause = line(Charge) | terminal(Fault)
+
+pub type Ground =
+  | list         // The line listed this very load or discharge.
+  | cargo        // The box was in the way of one that the line had listed before work began.
+  | late_change  // The line changed its lists after the call's first lift.
+
+pub Ground is Json
+pub Ground is Row
+
+// `change` is the number of the list entry that caused the job, which is about `container`.
+pub data Charge { line: LineCode, ground: Ground, container: Container, change: Int }
+
+pub table Fault  | is_correction: Bool {
+  // The box had been put where the lists didn't have it.
+  misplaced      | true
+  // It was in the way of such a box, or of the slot that such a box belongs in.
+  over_misplaced | true
+  // It had been put down in the way of work that was already listed.
+  covered_work   | true
+  // It was loaded against the lists.
+  not_listed     | false
+  // The lists and the stacks show no reason to move it.
+  no_need        | false
+}
+
+pub Fault is Json
+
+// Some work that can't be done until a box is moved.
+pub data Need {
+  container: Container,
+  tier: Int,
+  is_for_slot: Bool,  // The crane has to reach the slot that it's listed for, and not the box.
+  charge: Charge?,    // It's none if the work is to correct a box that the terminal misplaced.
+}
+
+// Decides who caused a box to be moved out of the way. `covered` has the boxes whose work it
+// blocked at the moment that it was put down. One mistake is enough to leave the move unbilled.
+pub fn blame(needs: [Need], covered: [Container]) -> Cause {
+  if needs.any(need => need.charge is none) { return :terminal(:over_misplaced) }
+  if needs.any(need => covered.has(need.container)) { return :terminal(:covered_work) }
+
+  claimants = needs.filter_map(need => (need, try need.charge))
+  (_, first) =
+    claimants.min_by(((need, charge)) => precedence(need, charge)) else return :terminal(:no_need)
+  :line(first)
+}
+
+// The lowest pays. A late change didn't cause a move that was needed already, so those come last,
+// in the order that they were made. Otherwise it's the work that the crane would come to first.
+fn precedence(need: Need, charge: Charge) -> (Bool, Int, Bool, Int, Int) {
+  is_late = charge.ground == :late_change
+  (is_late, if is_late { charge.change } else { 0 }, need.is_for_slot, -need.tier, charge.change)
+}
