@@ -6,8 +6,8 @@ import server/db { Page, Tx }
 import server/http { Created }
 import server/owned
 import server/verbs { Verbs }
-import ./access { Clerk, OpenCall, User }
-import ./events { Move }
+import ./access { Call, Clerk, OpenCall, User }
+import ./events { Lift, Move }
 import ./names { Container, Name, Reason }
 import ./slots { Slot }
 
@@ -72,6 +72,27 @@ LiftView is Row {
 fn list_lifts(clerk: Clerk, edit tx: Tx, id: Int, paging: owned.Wanted<1000>) -> Page<LiftView> {
   call = access.find_call(edit tx, clerk.user, id)
   tx.page<LiftView>(access.lifts(call), "number", paging.page())
+}
+
+data LiftRow is Row {
+  number: Int,
+  at: Moment,
+  container: Container,
+  from_slot: Slot?,
+  to_slot: Slot?,
+}
+
+data NoteRow is Row { lift: Int, kind: NoteKind }
+
+// Leaves out those that were voided.
+pub fn read_lifts(edit tx: Tx, call: Call) -> List<Lift> {
+  notes = Set.of(tx.all<NoteRow>("select lift, kind from {access.notes(call)}"))
+  tx.all<LiftRow>("select * from {access.lifts(call)}").filter_map(found => {
+    if notes.has(NoteRow { lift: found.number, kind: :voided }) { return none }
+    move = Move.between(found.from_slot, found.to_slot)
+      else panic("a constraint makes every lift go somewhere")
+    Lift { number: found.number, at: found.at, container: found.container, move }
+  })
 }
 
 // ## Notes on lifts

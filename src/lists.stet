@@ -142,6 +142,10 @@ fn ChangeRow.change(self) -> Change {
   Change { number: @number, at: @at, line: @line, container: @container, order }
 }
 
+pub fn read_changes(edit tx: Tx, call: Call) -> List<Change> {
+  tx.all<ChangeRow>("select * from {access.changes(call)}").map(found => found.change())
+}
+
 // The latest change to each box that's on any line's lists.
 pub fn read_listed(edit tx: Tx, call: Call) -> List<Change> {
   latest = tx.all<ChangeRow>("""

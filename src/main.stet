@@ -18,6 +18,7 @@ import ./database
 import ./lifts
 import ./lines
 import ./lists
+import ./progress
 
 fn add_routes(edit router: http.Router<Text>) {
   lines.add_routes(edit router)
@@ -28,6 +29,7 @@ fn add_routes(edit router: http.Router<Text>) {
   router.with(http.Options { max_body: 4 << 20, cpu: 10s }, group => {
     arrival.add_routes(edit group)
     lists.add_routes(edit group)
+    progress.add_routes(edit group)
   })
 
   lifts.add_routes(edit router)

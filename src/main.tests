@@ -268,3 +268,48 @@ test "a retry doesn't record a lift twice, even if a reply is lost" {
     expect clerk.get(path).int_at("items.size") == 1
   })
 }
+
+// Discharges RED's first box from under BLUE's, which is left on the quay. Returns the lift that
+// took BLUE's off.
+fn Berth.dig_out(self) -> Int {
+  expect @amend("RED", `{"discharge":["REDU0000001"]}`).status() == 200
+  number = @lift("BLUU0000001", "020184", "quay")
+  _ = @lift("REDU0000001", "020182", "quay")
+  number
+}
+
+fn Berth.put_back(self) { _ = @lift("BLUU0000001", "quay", "020182") }
+
+fn Berth.jobs(self) -> Reply { @clerk.get("{@call}/jobs") }
+
+test "staff see each job with its lifts and its cause" {
+  with_server(() => {
+    berth = Berth()
+    _ = berth.dig_out()
+    expect berth.jobs().json_at("jobs.0.is_complete") == "false"
+    berth.put_back()
+    expect berth.jobs().json_at("jobs.0")
+      == `{"kind":"restow","container":"BLUU0000001","lifts":[2,4],"is_complete":true,`
+        + `"cause":{"payer":"line","line":"RED","reason":"cargo","for_container":"REDU0000001"}}`
+
+    _ = berth.lift("REDU0000002", "060182", "060282")
+    expect berth.jobs().json_at("jobs.2.cause") == `{"payer":"terminal","reason":"no_need"}`
+    expect berth.red.get("{berth.call}/jobs").status() == 403
+  })
+}
+
+test "an unexplained lift is cleared by recording the missing one, or by voiding it" {
+  with_server(() => {
+    berth = Berth()
+    _ = berth.amend("RED", `{"discharge":["REDU0000001"]}`)
+    wait(10m)
+    _ = berth.lift("REDU0000001", "020182", "quay")
+    mistyped = berth.lift("REDU0000009", "060182", "quay")
+    expect berth.jobs().int_at("unexplained.size") == 2 and berth.jobs().int_at("jobs.size") == 0
+    expect berth.jobs().text_at("unexplained.0.problem") == "under_another_box"
+
+    _ = berth.lift("BLUU0000001", "020184", "quay", Clock.now() - 5m)
+    _ = berth.clerk.post("{berth.call}/lifts/{mistyped}/void", why)
+    expect berth.jobs().int_at("unexplained.size") == 0 and berth.jobs().int_at("jobs.size") == 2
+  })
+}
