@@ -135,6 +135,18 @@ test "nobody pays for a move that frees nothing, or for shifting a box that shou
   ) == ["shift BLU1 1: no_need", "discharge BLU1 2: BLU list BLU1"]
 }
 
+test "nobody pays to clear the slot of a box that's to stay ashore" {
+  expect causes_after([
+    "arrives BLU1 060182",
+    "load RED1 020182",
+    "on RED1 020182",
+    "load RED1 060182",
+    "off RED1 020182",
+    "leave",
+    "shift BLU1 060182 100182",
+  ])[1..] == ["left_ashore RED1 2: RED late_change RED1", "shift BLU1 3: no_need"]
+}
+
 test "once a line accepts the wrong slot, its next change is its own" {
   expect causes_after([
     "load RED1 020182", "on RED1 060182", "load RED1 060182", "withdraw RED1", "off RED1 060182",

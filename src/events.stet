@@ -39,4 +39,10 @@ pub fn Move.destination(self) -> Slot? {
 }
 
 // Lifts and changes share one series of numbers, which orders those that have the same time.
-pub data Lift { number: Int, at: Moment, container: Container, move: Move }
+pub data Lift {
+  number: Int,
+  at: Moment,
+  container: Container,
+  move: Move,
+  is_left_ashore: Bool = false,  // A planner has decided that the box needn't be put back.
+}

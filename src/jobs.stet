@@ -6,9 +6,10 @@ import ./names { Container }
 pub type Kind =
   | discharge
   | load
-  | shift       // from one slot to another
-  | restow      // off the ship, and back on
-  | wrong_load  // onto the ship against the lists, and off again
+  | shift        // from one slot to another
+  | restow       // off the ship, and back on
+  | left_ashore  // a restow that ends on the quay, by a planner's decision
+  | wrong_load   // onto the ship against the lists, and off again
 
 pub Kind is Json
 

@@ -84,20 +84,30 @@ data LiftRow is Row {
 
 data NoteRow is Row { lift: Int, kind: NoteKind }
 
+fn has_note(notes: Set<NoteRow>, lift: LiftRow, kind: NoteKind) -> Bool {
+  notes.has(NoteRow { lift: lift.number, kind })
+}
+
 // Leaves out those that were voided.
 pub fn read_lifts(edit tx: Tx, call: Call) -> List<Lift> {
   notes = Set.of(tx.all<NoteRow>("select lift, kind from {access.notes(call)}"))
   tx.all<LiftRow>("select * from {access.lifts(call)}").filter_map(found => {
-    if notes.has(NoteRow { lift: found.number, kind: :voided }) { return none }
+    if has_note(notes, found, :voided) { return none }
     move = Move.between(found.from_slot, found.to_slot)
       else panic("a constraint makes every lift go somewhere")
-    Lift { number: found.number, at: found.at, container: found.container, move }
+    Lift {
+      number: found.number,
+      at: found.at,
+      container: found.container,
+      move,
+      is_left_ashore: has_note(notes, found, :left_ashore),
+    }
   })
 }
 
 // ## Notes on lifts
 
-pub type NoteKind = voided
+pub type NoteKind = voided | left_ashore
 pub NoteKind is Json
 pub NoteKind is Row
 

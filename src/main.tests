@@ -313,3 +313,24 @@ test "an unexplained lift is cleared by recording the missing one, or by voiding
     expect berth.jobs().int_at("unexplained.size") == 0 and berth.jobs().int_at("jobs.size") == 2
   })
 }
+
+const leave_blue: Str = `{"container":"BLUU0000001","reason":"its door is broken"}`
+
+test "a box that was taken off remains to be put back, until a planner decides otherwise" {
+  with_server(() => {
+    berth = Berth()
+    (remaining, decide) = ("{berth.call}/remaining", "{berth.call}/left-ashore")
+    expect planner().post(decide, leave_blue).text_at("code") == "not_waiting"
+
+    number = berth.dig_out()
+    expect berth.clerk.get(remaining).body
+      == `{"can_close":false,"tasks":[{"action":"put_back","container":"BLUU0000001"}],"unexplained":[]}`
+    expect berth.red.get(remaining).status() == 403
+
+    expect berth.clerk.post(decide, leave_blue).status() == 403
+    expect planner().post(decide, leave_blue).status() == 204
+    expect berth.clerk.get(remaining).json_at("can_close") == "true"
+    expect berth.jobs().text_at("jobs.0.kind") == "left_ashore"
+    expect berth.clerk.get("{berth.call}/notes").int_at("items.0.lift") == number
+  })
+}

@@ -3,16 +3,22 @@ import json { Json }
 import server/db { Tx }
 import server/http
 import server/verbs { Verbs }
-import ./access { Call, Clerk }
+import ./access { Call, Clerk, Planner }
 import ./arrival
+import ./calls
 import ./causes { Fault, Ground }
 import ./jobs { Job, Kind }
 import ./lifts
 import ./lists
-import ./names { Container, LineCode }
+import ./names { Container, LineCode, Reason }
 import ./replay { History, Outcome, Unexplained }
+import ./units { Task }
 
-pub fn add_routes(edit router: http.Router<Text>) { router.query("GET /calls/:id/jobs", show_jobs) }
+pub fn add_routes(edit router: http.Router<Text>) {
+  router.query("GET /calls/:id/jobs", show_jobs)
+  router.query("GET /calls/:id/remaining", show_remaining)
+  router.change("POST /calls/:id/left-ashore", leave_ashore)
+}
 
 // The transaction has to be a snapshot or hold the call's lock, so that the three reads agree.
 pub fn outcome_of(edit tx: Tx, call: Call) -> Outcome {
@@ -57,4 +63,29 @@ data JobsView is Json { jobs: List<JobView>, unexplained: List<Unexplained> }
 fn show_jobs(clerk: Clerk, edit tx: Tx, id: Int) -> JobsView {
   outcome = outcome_of(edit tx, access.find_call(edit tx, clerk.user, id))
   JobsView { jobs: outcome.jobs.map(job => JobView(job)), unexplained: outcome.unexplained }
+}
+
+data Remaining is Json { can_close: Bool, tasks: List<Task>, unexplained: List<Unexplained> }
+
+fn show_remaining(clerk: Clerk, edit tx: Tx, id: Int) -> Remaining {
+  outcome = outcome_of(edit tx, access.find_call(edit tx, clerk.user, id))
+  Remaining {
+    can_close: outcome.can_close(),
+    tasks: outcome.tasks,
+    unexplained: outcome.unexplained,
+  }
+}
+
+data Decision is Json { container: Container, reason: Reason }
+
+// The decision is a note on the lift that took the box off, so it doesn't cover a later one.
+fn leave_ashore(planner: Planner, edit tx: Tx, id: Int, decision: Decision) {
+  open = access.lock_open_call(edit tx, planner.user, id)
+  outcome = outcome_of(edit tx, open.call)
+  job = outcome.jobs.first_where(job => {
+    job.container == decision.container and job.kind == :restow and not job.is_complete()
+  })
+    else fail calls.conflict("not_waiting", `{it} isn't waiting to be put back`, decision.container)
+
+  lifts.add_note(edit tx, planner.user, open, job.first, :left_ashore, decision.reason)
 }

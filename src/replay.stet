@@ -6,7 +6,7 @@ import ./events { Arrival, Change, Lift }
 import ./jobs { Job }
 import ./names { Container }
 import ./slots { Slot, Stacks }
-import ./units { Unit }
+import ./units { Task, Unit }
 
 // Why a lift can't have happened as it's recorded.
 pub type Problem = not_in_that_slot | already_aboard | slot_occupied | under_another_box
@@ -14,7 +14,10 @@ pub Problem is Json
 
 pub data Unexplained is Json { lift: Int, container: Container, problem: Problem }
 
-pub data Outcome { jobs: List<Job>, unexplained: List<Unexplained> }
+pub data Outcome { jobs: List<Job>, unexplained: List<Unexplained>, tasks: List<Task> }
+
+// An unexplained lift holds the ship too, since it may have left a box on the quay.
+pub fn Outcome.can_close(self) -> Bool { @tasks.is_empty() and @unexplained.is_empty() }
 
 pub data History { plan: List<Arrival>, changes: List<Change>, lifts: List<Lift> }
 
@@ -41,7 +44,8 @@ pub fn History.replay(self) -> Outcome {
 
   var all_jobs = ship.finished + ship.units.filter_map((_, unit) => unit.unpaired)
   all_jobs.sort_by(job => job.first)
-  Outcome { jobs: all_jobs, unexplained: ship.unexplained }
+  tasks = ship.units.filter_map((container, unit) => unit.task(container))
+  Outcome { jobs: all_jobs, unexplained: ship.unexplained, tasks }
 }
 
 type Ship {
@@ -93,7 +97,7 @@ fn Ship.work_below(self, lifted: Container, place: Slot?) -> List<Need> {
   slot = place else return []
   (@aboard.in_stack(slot) + @awaited.in_stack(slot)).filter_map(spot => {
     unit = @units[spot.container]
-    if spot.container == lifted or spot.slot.tier > slot.tier or unit.is_as_listed() { return none }
+    if spot.container == lifted or spot.slot.tier > slot.tier or unit.is_done() { return none }
     unit.need(spot.container, spot.slot)
   })
 }

@@ -62,3 +62,39 @@ test "lifts go by their times, and by their numbers only when those tie" {
   history.lifts[1].at -= 1s
   expect history.replay().unexplained.is_empty()
 }
+
+// ## What remains
+
+fn tasks_after(steps: [Str]) -> List<Text> {
+  outcome = story.history(stack + steps).replay()
+  expect outcome.can_close() == outcome.tasks.is_empty()
+  outcome.tasks.map(task => "{task.action.name} {story.short_name(task.container)}")
+}
+
+test "whatever isn't as the lists have it remains to be done" {
+  expect tasks_after([]).is_empty()
+  expect tasks_after(["discharge RED1", "load RED2 060182"]) == ["discharge RED1", "load RED2"]
+  expect tasks_after(["off BLU1 020184"]) == ["put_back BLU1"]
+  expect tasks_after(["on RED2 060182"]) == ["discharge RED2"]
+  expect tasks_after(["load RED2 060182", "on RED2 060282"]) == ["move RED2"]
+  expect tasks_after(["discharge BLU1", "off BLU1 020184", "withdraw BLU1"]) == ["load BLU1"]
+}
+
+test "a box that has reached its listed slot may stand anywhere afterward" {
+  expect tasks_after(["load RED2 060182", "on RED2 060182", "shift RED2 060182 060282"]).is_empty()
+}
+
+test "a decision covers one stay ashore" {
+  expect tasks_after(["off BLU1 020184", "leave"]).is_empty()
+  again = ["off BLU1 020184", "leave", "on BLU1 020184", "off BLU1 020184"]
+  expect tasks_after(again) == ["put_back BLU1"]
+  expect jobs_after(again) == ["restow BLU1 1+2", "restow BLU1 3..."]
+}
+
+test "listing a box that was left ashore doesn't make its line pay for a discharge" {
+  expect jobs_after(["off BLU1 020184", "leave", "discharge BLU1"]) == ["left_ashore BLU1 1"]
+}
+
+test "an unexplained lift holds the ship" {
+  expect not story.history(stack + ["off BLU1 020186"]).replay().can_close()
+}

@@ -11,7 +11,7 @@ pub fn container(name: Str) -> Container { "{name[..3]}U000000{name[3..]}" }
 
 fn line_of(name: Str) -> LineCode { copy name[..3] }
 
-fn short_name(number: Container) -> Text { "{number[..3]}{number[10..]}" }
+pub fn short_name(number: Container) -> Text { "{number[..3]}{number[10..]}" }
 
 pub fn slot(text: Str) -> Slot { Slot.read(text) else panic("that's a slot") }
 
@@ -20,7 +20,8 @@ pub fn slot(text: Str) -> Slot { Slot.read(text) else panic("that's a slot") }
 //     arrives BOX SLOT    discharge BOX    load BOX SLOT         withdraw BOX
 //     off BOX SLOT        on BOX SLOT      shift BOX SLOT SLOT
 //
-// Lifts are numbered from 1, and changes from 101.
+// "leave" is a decision to leave the last lift's box ashore. Lifts are numbered from 1, and changes
+// from 101.
 pub fn history(steps: [Str]) -> History {
   var told = History { plan: [], changes: [], lifts: [] }
   for index, step in steps {
@@ -34,6 +35,7 @@ pub fn history(steps: [Str]) -> History {
       ["off", box, from] => add_lift(edit told, at, box, :off(slot(from)))
       ["on", box, to] => add_lift(edit told, at, box, :on(slot(to)))
       ["shift", box, from, to] => add_lift(edit told, at, box, :shift(slot(from), slot(to)))
+      ["leave"] => told.lifts[told.lifts.size - 1].is_left_ashore = true
       else => panic("that's not a step")
     }
   }

@@ -1,7 +1,8 @@
 // Follows one box through a call, and pairs its lifts into jobs.
+import json { Json }
 import ./causes { Cause, Charge, Ground, Need }
 import ./events { Change, Lift }
-import ./jobs { Job }
+import ./jobs { Job, Kind }
 import ./names { Container }
 import ./slots { Slot }
 
@@ -34,7 +35,9 @@ pub fn Unit.arrived(slot: Slot) -> Unit { Unit { has_arrived: true, slot, is_due
 
 pub fn Unit.is_aboard(self) -> Bool { @slot is not none }
 
-pub fn Unit.is_as_listed(self) -> Bool { @is_aboard() == @is_due_aboard and @target is none }
+fn Unit.is_as_listed(self) -> Bool { @is_aboard() == @is_due_aboard and @target is none }
+
+pub fn Unit.is_done(self) -> Bool { @is_as_listed() or @unpaired?.kind == :left_ashore }
 
 // The work that's left to do on this box, for which the crane has to reach `slot`.
 pub fn Unit.need(self, container: Container, slot: Slot) -> Need {
@@ -50,7 +53,7 @@ pub fn Unit.lift(edit self, lift: Lift, freed: [Need], covered: [Container]) -> 
 
   @slot = lift.move.destination()
   @covered = copy covered
-  finished = if lift.move is :shift(_, _) { job } else { @cross(job) }
+  finished = if lift.move is :shift(_, _) { job } else { @cross(job, lift.is_left_ashore) }
 
   is_wrong_load = lift.move is :on(_) and not @is_due_aboard
   if is_wrong_load or (@is_aboard() and @target is not none) { @is_misplaced = true }
@@ -72,11 +75,27 @@ fn Unit.cause_of_moving(self, container: Container, freed: [Need]) -> Cause {
 }
 
 // For a lift that has just taken the box on or off the ship.
-fn Unit.cross(edit self, job: Job) -> Job? {
-  if @unpaired.take() is some(begun) { return Job { ..begun, second: job.first } }
+fn Unit.cross(edit self, job: Job, is_left_ashore: Bool) -> Job? {
+  if @unpaired.take() is some(begun) {
+    // If it was to be left ashore, putting it back uses up that decision.
+    return Job {
+      ..begun,
+      kind: if @is_aboard() { :restow } else { :wrong_load },
+      second: job.first,
+    }
+  }
+
   if @is_aboard() == @is_due_aboard { return @as_listed(job) }
 
-  @unpaired = Job { ..job, kind: if @is_aboard() { :wrong_load } else { :restow } }
+  kind: Kind = if @is_aboard() {
+    :wrong_load
+  } else if is_left_ashore {
+    :left_ashore
+  } else {
+    :restow
+  }
+
+  @unpaired = Job { ..job, kind }
   none
 }
 
@@ -100,7 +119,10 @@ pub fn Unit.amend(edit self, change: Change, is_late: Bool) -> Job? {
   @settle()
   if @is_aboard() != @is_due_aboard { return none }
   begun = try @unpaired.take()
-  @as_listed(begun)
+
+  // A line that only brings its lists into line with a planner's decision hasn't asked for the
+  // lift.
+  if begun.kind == :left_ashore { begun } else { @as_listed(begun) }
 }
 
 fn Unit.settle(edit self) {
@@ -119,4 +141,23 @@ fn Unit.as_listed(self, take job: Job) -> Job {
     ..job,
     cause: :line(Charge { ..listing, ground: if is_undoing { :late_change } else { :list } }),
   }
+}
+
+// ## What remains
+
+pub type Action = discharge | load | move | put_back
+
+// A load or a put_back with no `to` may go anywhere.
+pub data Task is Json { action: Action, container: Container, from: Slot?, to: Slot? }
+
+// What has to be done with the box before the ship can leave.
+pub fn Unit.task(self, container: Container) -> Task? {
+  if @is_done() { return none }
+  action: Action = match (@is_aboard(), @is_due_aboard) {
+    (true, true) => :move
+    (true, false) => :discharge
+    (false, _) => if @unpaired is none { :load } else { :put_back }
+  }
+
+  Task { action, container, from: @slot, to: @target }
 }
