@@ -1,6 +1,9 @@
 // What a line pays.
 import json { Json }
 import sql { Row }
+import ./causes { Ground }
+import ./jobs { Job, Kind }
+import ./names { Container, LineCode }
 
 // In the terminal's one currency.
 pub type Money = Decimal(2)
@@ -9,3 +12,49 @@ pub type Rate = Money where 0 <= it <= 1_000_000
 // What a line pays for each job of a call. A shift moves a box within the ship, and a restow takes
 // it off and puts it back.
 pub data Rates is Json, Row { discharge: Rate, load: Rate, shift: Rate, restow: Rate }
+
+// A box that was left ashore took the one lift that a discharge does.
+fn Rates.price(self, kind: Kind) -> Rate {
+  match kind {
+    :discharge | :left_ashore => @discharge
+    :load => @load
+    :shift => @shift
+    :restow => @restow
+    :wrong_load => panic("a wrong load is always the terminal's")
+  }
+}
+
+// One job on an invoice. `for_container` is the line's own box, whose listing caused the job.
+pub data Item is Json, Row {
+  kind: Kind,
+  container: Container,
+  first_lift: Int,
+  second_lift: Int?,
+  reason: Ground,
+  for_container: Container,
+  amount: Rate,
+}
+
+pub fn items_for(line: LineCode, rates: Rates, all_jobs: [Job]) -> List<Item> {
+  all_jobs.filter_map(job => item_for(line, rates, job))
+}
+
+fn item_for(line: LineCode, rates: Rates, job: Job) -> Item? {
+  :line(charge) = job.cause else return none
+  if charge.line != line or not job.is_complete() { return none }
+  Item {
+    kind: job.kind,
+    container: job.container,
+    first_lift: job.first,
+    second_lift: job.second,
+    reason: charge.ground,
+    for_container: charge.container,
+    amount: rates.price(job.kind),
+  }
+}
+
+pub data Invoice is Json { line: LineCode, is_final: Bool, total: Money, items: List<Item> }
+
+pub fn Invoice.new(line: LineCode, is_final: Bool, take items: List<Item>) -> Invoice {
+  Invoice { line, is_final, total: items.sum(item => Money(item.amount)), items }
+}

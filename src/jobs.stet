@@ -1,5 +1,6 @@
 // A job is one piece of crane work on one box, and has one or two lifts.
 import json { Json }
+import sql { Row }
 import ./causes { Cause }
 import ./names { Container }
 
@@ -12,6 +13,7 @@ pub type Kind =
   | wrong_load   // onto the ship against the lists, and off again
 
 pub Kind is Json
+pub Kind is Row
 
 // `first` and `second` are lifts' numbers.
 pub data Job { kind: Kind, container: Container, first: Int, second: Int? = none, cause: Cause }

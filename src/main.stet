@@ -15,6 +15,7 @@ import ./accounts
 import ./arrival
 import ./calls
 import ./database
+import ./invoices
 import ./lifts
 import ./lines
 import ./lists
@@ -30,6 +31,7 @@ fn add_routes(edit router: http.Router<Text>) {
     arrival.add_routes(edit group)
     lists.add_routes(edit group)
     progress.add_routes(edit group)
+    invoices.add_routes(edit group)
   })
 
   lifts.add_routes(edit router)

@@ -334,3 +334,23 @@ test "a box that was taken off remains to be put back, until a planner decides o
     expect berth.clerk.get("{berth.call}/notes").int_at("items.0.lift") == number
   })
 }
+
+fn Berth.invoice(self, line: Str) -> Reply { planner().get("{@call}/lines/{line}/invoice") }
+
+test "a line sees its own invoice grow, at its own rates" {
+  with_server(() => {
+    berth = Berth()
+    _ = planner().put("{berth.call}/lines/BLUE/rates", rates.replace("150.50", "999"))
+    _ = berth.dig_out()
+    expect berth.invoice("RED").json_at("total") == "100.00"
+    berth.put_back()
+
+    path = "{berth.call}/lines/RED/invoice"
+    expect berth.red.get(path).json_at("total") == "250.50"
+    expect berth.red.get(path).json_at("items.0")
+      == `{"kind":"restow","container":"BLUU0000001","first_lift":2,"second_lift":4,`
+        + `"reason":"cargo","for_container":"REDU0000001","amount":150.50}`
+    expect berth.invoice("BLUE").body == `{"line":"BLUE","is_final":false,"total":0.00,"items":[]}`
+    for client in [berth.blue, berth.clerk] { expect client.get(path).status() == 403 }
+  })
+}
