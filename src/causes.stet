@@ -27,6 +27,8 @@ pub table Fault  | is_correction: Bool {
   not_listed     | false
   // The lists and the stacks show no reason to move it.
   no_need        | false
+  // A planner has said so, of a mistake that the stacks can't show.
+  admitted       | true
 }
 
 pub Fault is Json

@@ -152,3 +152,24 @@ test "once a line accepts the wrong slot, its next change is its own" {
     "load RED1 020182", "on RED1 060182", "load RED1 060182", "withdraw RED1", "off RED1 060182",
   ])[1] == "discharge RED1 2: RED late_change RED1"
 }
+
+test "admitting either lift of a restow excuses that job alone" {
+  start = stack + ["discharge RED1", "off BLU1 020184"]
+  rest = each(
+    ["admit", "off RED1 020182", "on BLU1 020182"],
+    ["off RED1 020182", "on BLU1 020182", "admit"],
+  )
+  expect causes_after(start + rest)
+    == ["restow BLU1 1+3: admitted", "discharge RED1 2: RED list RED1"]
+}
+
+test "admitting a listed move excuses the way that was cleared for it too" {
+  expect causes_after(
+    work_begins + stack + ["discharge RED1", "off BLU1 020184", "off RED1 020182", "admit"]
+  )
+    == [
+      "discharge TAN9 1: TAN list TAN9",
+      "restow BLU1 2...: admitted",
+      "discharge RED1 3: admitted",
+    ]
+}

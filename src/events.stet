@@ -45,4 +45,5 @@ pub data Lift {
   container: Container,
   move: Move,
   is_left_ashore: Bool = false,  // A planner has decided that the box needn't be put back.
+  is_mistake: Bool = false,      // A planner has said that it's down to the terminal's own mistake.
 }

@@ -6,7 +6,7 @@ import server/db { Page, Tx }
 import server/http { Created }
 import server/owned
 import server/verbs { Verbs }
-import ./access { Call, Clerk, OpenCall, User }
+import ./access { Call, Clerk, OpenCall, Planner, User }
 import ./events { Lift, Move }
 import ./names { Container, Name, Reason }
 import ./slots { Slot }
@@ -15,6 +15,7 @@ pub fn add_routes(edit router: http.Router<Text>) {
   router.change("POST /calls/:id/lifts", record_lift)
   router.query("GET /calls/:id/lifts", list_lifts)
   router.change("POST /calls/:id/lifts/:number/void", void_lift)
+  router.change("POST /calls/:id/lifts/:number/mistake", admit_mistake)
   router.query("GET /calls/:id/notes", list_notes)
 }
 
@@ -101,13 +102,14 @@ pub fn read_lifts(edit tx: Tx, call: Call) -> List<Lift> {
       container: found.container,
       move,
       is_left_ashore: has_note(notes, found, :left_ashore),
+      is_mistake: has_note(notes, found, :mistake),
     }
   })
 }
 
 // ## Notes on lifts
 
-pub type NoteKind = voided | left_ashore
+pub type NoteKind = voided | left_ashore | mistake
 pub NoteKind is Json
 pub NoteKind is Row
 
@@ -116,6 +118,11 @@ data Why is Json { reason: Reason }
 fn void_lift(clerk: Clerk, edit tx: Tx, id: Int, number: Int, why: Why) {
   open = access.lock_open_call(edit tx, clerk.user, id)
   add_note(edit tx, clerk.user, open, number, :voided, why.reason)
+}
+
+fn admit_mistake(planner: Planner, edit tx: Tx, id: Int, number: Int, why: Why) {
+  open = access.lock_open_call(edit tx, planner.user, id)
+  add_note(edit tx, planner.user, open, number, :mistake, why.reason)
 }
 
 // If the lift has such a note already, that one stands.

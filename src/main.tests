@@ -354,3 +354,14 @@ test "a line sees its own invoice grow, at its own rates" {
     for client in [berth.blue, berth.clerk] { expect client.get(path).status() == 403 }
   })
 }
+
+test "a job that a planner puts down to the terminal leaves the invoice" {
+  with_server(() => {
+    berth = Berth()
+    path = "{berth.call}/lifts/{berth.dig_out()}/mistake"
+    berth.put_back()
+    for client in [berth.clerk, berth.red] { expect client.post(path, why).status() == 403 }
+    expect planner().post(path, why).status() == 204
+    expect berth.invoice("RED").json_at("total") == "100.00"
+  })
+}

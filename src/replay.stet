@@ -42,7 +42,9 @@ pub fn History.replay(self) -> Outcome {
     }
   }
 
-  var all_jobs = ship.finished + ship.units.filter_map((_, unit) => unit.unpaired)
+  mistakes = Set.of(@lifts.filter(lift => lift.is_mistake).map(lift => lift.number))
+  unpaired = ship.units.filter_map((_, unit) => unit.unpaired)
+  var all_jobs = jobs.excuse(ship.finished + unpaired, mistakes)
   all_jobs.sort_by(job => job.first)
   tasks = ship.units.filter_map((container, unit) => unit.task(container))
   Outcome { jobs: all_jobs, unexplained: ship.unexplained, tasks }

@@ -20,8 +20,8 @@ pub fn slot(text: Str) -> Slot { Slot.read(text) else panic("that's a slot") }
 //     arrives BOX SLOT    discharge BOX    load BOX SLOT         withdraw BOX
 //     off BOX SLOT        on BOX SLOT      shift BOX SLOT SLOT
 //
-// "leave" is a decision to leave the last lift's box ashore. Lifts are numbered from 1, and changes
-// from 101.
+// "leave" is a decision to leave the last lift's box ashore, and "admit" says that the last lift
+// was down to the terminal. Lifts are numbered from 1, and changes from 101.
 pub fn history(steps: [Str]) -> History {
   var told = History { plan: [], changes: [], lifts: [] }
   for index, step in steps {
@@ -36,6 +36,7 @@ pub fn history(steps: [Str]) -> History {
       ["on", box, to] => add_lift(edit told, at, box, :on(slot(to)))
       ["shift", box, from, to] => add_lift(edit told, at, box, :shift(slot(from), slot(to)))
       ["leave"] => told.lifts[told.lifts.size - 1].is_left_ashore = true
+      ["admit"] => told.lifts[told.lifts.size - 1].is_mistake = true
       else => panic("that's not a step")
     }
   }
