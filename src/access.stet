@@ -151,6 +151,13 @@ pub fn lock_open_call(edit tx: Tx, user: User, id: Int) -> OpenCall {
   OpenCall { call }
 }
 
+pub fn mark_closed(edit tx: Tx, planner: Planner, open: OpenCall) {
+  tx.must_change("""
+    update {Calls.rows()} set closed_at = now(), closed_by = {planner.user.id}
+    where id = {open.call.id}
+    """)
+}
+
 pub data Stamp is Row { first_number: Int, at: Moment }
 
 // Numbers a call's next entries, and gives them a time that's never before an earlier entry's, even
@@ -171,6 +178,10 @@ RateRows is tables.Shared { name = "rate" }
 
 pub fn rates(call: Call, caller: ForLine) -> sql.Rows<RateRows> {
   RateRows.rows().where("call_id = {call.id} and line = {caller.line}").read_only()
+}
+
+pub fn all_rates(_: Planner, call: Call) -> sql.Rows<RateRows> {
+  RateRows.rows().where("call_id = {call.id}").read_only()
 }
 
 pub fn rates_to_change(_: Planner, open: OpenCall) -> sql.Writable<RateRows, sql.Everyone> {
@@ -220,4 +231,18 @@ pub fn notes(call: Call) -> sql.Rows<Notes> {
 
 pub fn notes_to_add(open: OpenCall) -> sql.Writable<Notes, sql.Everyone> {
   Notes.rows().restrict_to("call_id = {open.call.id}")
+}
+
+pub type InvoiceItems {}
+InvoiceItems is tables.Shared { name = "invoice_item" }
+
+pub fn invoice_items(call: Call, line: LineCode) -> sql.Rows<InvoiceItems> {
+  InvoiceItems.rows().where("call_id = {call.id} and line = {line}").read_only()
+}
+
+pub fn invoice_items_to_add(
+  _: Planner,
+  open: OpenCall,
+) -> sql.Writable<InvoiceItems, sql.Everyone> {
+  InvoiceItems.rows().restrict_to("call_id = {open.call.id}")
 }

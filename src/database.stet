@@ -1,5 +1,6 @@
 // The tables. Every statement in the program is checked against them.
 import server/db
+import server/db_rules
 import server/idempotency_sql
 
 pub type Migrations {}
@@ -100,5 +101,28 @@ pub Migrations is db.Schema {
           foreign key (call_id, lift) references lift)
         """,
     ),
+    // The key keeps a job off a second invoice.
+    db.step(
+      "create_invoice_item",
+      """
+        alter table call add column closed_by bigint references account;
+        create table invoice_item (
+          call_id bigint not null,
+          line text not null,
+          kind text not null,
+          container text not null,
+          first_lift bigint not null,
+          second_lift bigint,
+          reason text not null,
+          for_container text not null,
+          amount numeric(9, 2) not null,
+          primary key (call_id, first_lift),
+          foreign key (call_id, line) references rate)
+        """,
+    ),
+    // Every lift and list change updates its call's counter, so this refuses those too.
+    db_rules.on_update("closed_call_is_final", "call", "old.closed_at is null"),
+    db_rules.on_update("invoice_item_is_final", "invoice_item", "false"),
+    db_rules.on_delete("invoice_item_is_kept", "invoice_item", "false"),
   ]
 }

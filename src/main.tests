@@ -3,7 +3,7 @@ import json
 import keys { FakeKeys }
 import tasks
 import server/db { Schema }
-import server/scenarios { Reply, TestClient, anonymous, as_user, wait }
+import server/scenarios { Reply, TestClient, anonymous, as_user, kill, start, wait }
 import server/test_db
 
 with scenarios
@@ -363,5 +363,86 @@ test "a job that a planner puts down to the terminal leaves the invoice" {
     for client in [berth.clerk, berth.red] { expect client.post(path, why).status() == 403 }
     expect planner().post(path, why).status() == 204
     expect berth.invoice("RED").json_at("total") == "100.00"
+  })
+}
+
+fn Berth.close(self) -> Reply { planner().post("{@call}/close", "") }
+
+test "a call doesn't close while a box is ashore with no decision" {
+  with_server(() => {
+    berth = Berth()
+    _ = berth.dig_out()
+    expect berth.close().text_at("code") == "work_remains"
+    expect berth.red.get(berth.call).json_at("closed_at") == "null"
+
+    _ = planner().post("{berth.call}/left-ashore", leave_blue)
+    expect berth.clerk.post("{berth.call}/close", "").status() == 403
+    expect berth.close().status() == 204
+    expect berth.invoice("RED").text_at("items.0.kind") == "left_ashore"
+  })
+}
+
+test "closing makes the drafts final, and nothing changes afterward" {
+  with_server(() => {
+    berth = Berth()
+    number = berth.dig_out()
+    berth.put_back()
+    drafts = planner().get("{berth.call}/invoices")
+    expect drafts.int_at("invoices.size") == 2 and drafts.json_at("invoices.1.total") == "250.50"
+    expect berth.close().status() == 204
+    kill()
+    start([])
+
+    for (method, path, body) in [
+      ("POST", "close", ""),
+      ("PUT", "arrival", plan),
+      ("PUT", "lines/RED/rates", rates),
+      ("POST", "lines/RED/lists", `{"discharge":["REDU0000002"]}`),
+      ("POST", "lifts", lift_body("REDU0000002", "060182", "quay")[..]),
+      ("POST", "lifts/{number}/void"[..], why),
+      ("POST", "lifts/{number}/mistake"[..], why),
+      ("POST", "left-ashore", leave_blue),
+    ] {
+      expect planner().call(method, "{berth.call}/{path}", body).text_at("code") == "call_closed"
+    }
+
+    expect planner().get("{berth.call}/invoices").body
+      == drafts.body.replace(`"is_final":false`, `"is_final":true`)
+    expect berth.invoice("RED").json_at("total") == "250.50"
+    expect berth.invoice("BLUE").int_at("items.size") == 0
+    expect berth.red.get("{berth.call}/invoices").status() == 403
+  })
+}
+
+test "the database refuses to reopen a call or to alter its invoices" {
+  with_server(() => {
+    berth = Berth()
+    _ = berth.dig_out()
+    berth.put_back()
+    with db.Pool = db.new_pool(), db.Db = test_db.of_scene() {
+      // Before the call closes, it's no rule's business.
+      expect db.execute("update call set closed_at = null") == 1
+      expect db.execute("update invoice_item set amount = 0") == 0
+      expect db.execute("delete from invoice_item") == 0
+
+      expect berth.close().status() == 204
+      expect db.execute("update call set closed_at = null") fails _
+      expect db.execute("update invoice_item set amount = 0") fails _
+      expect db.execute("delete from invoice_item") fails _
+    }
+  })
+}
+
+test "if a box is lifted off as the call closes, just one of the two is accepted" {
+  with_server(() => {
+    berth = Berth()
+    body = lift_body("BLUU0000001", "020184", "quay")
+    closer = each(0, 1)
+    statuses = simulate(only: [], () => tasks.map_index(2, i => {
+      reply = if i == closer { berth.close() } else { berth.clerk.post("{berth.call}/lifts", body) }
+      reply.status()
+    }))
+
+    expect statuses.sorted() == [201, 409] or statuses.sorted() == [204, 409]
   })
 }
