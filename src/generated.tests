@@ -1,0 +1,222 @@
+// Generated calls on a tiny ship, checked against a plain model and against the rules in NOTES.md.
+import ./billing { Money, Rates }
+import ./events { Arrival, Change, Lift, Move, Order }
+import ./names { Container }
+import ./replay { History }
+import ./slots { Slot }
+import ./story
+
+const boxes: List<Str> = ["RED1", "RED2", "BLU1", "BLU2", "RED3", "BLU3"]
+const rates = Rates { discharge: 100.00, load: 110.00, shift: 60.00, restow: 150.50 }
+
+type BoxIndex = Int where 0 <= it < 6
+type Row = Int where 0 <= it < 3
+type Tier = Int where 0 <= it < 4
+
+// The moves are all possible ones. `garbled` is recorded whether it's possible or not.
+type Step =
+  | discharge(BoxIndex)
+  | load(BoxIndex, Row, Tier)
+  | withdraw(BoxIndex)
+  | take_off(Row, is_left_ashore: Bool)
+  | put_on(BoxIndex, Row)
+  | shift(Row, Row)
+  | garbled(BoxIndex, Row, Tier, is_off: Bool)
+
+fn slot_at(row: Int, tier: Int) -> Slot { Slot { bay: 2, row, tier } }
+
+// What's really on the ship, as a pile of boxes for each row.
+type Model {
+  piles: List<List<Container>> = [[], [], []],
+  arrived: Set<Container> = Set(),
+  due: Set<Container> = Set(),      // the boxes that the ship should leave with
+  waiting: Set<Container> = Set(),  // taken off while due, and not put back or decided on
+  impossible: List<Int> = [],       // lifts' numbers
+  history: History = History { plan: [], changes: [], lifts: [] },
+}
+
+// The first four boxes arrive, in two piles.
+fn Model.new() -> Model {
+  var model = Model {}
+  for index, name in boxes[..4] {
+    (container, row) = (story.container(name), index % 2)
+    slot = slot_at(row, model.piles[row].size)
+    model.history.plan.push(Arrival { container, line: copy name[..3], slot })
+    model.piles[row].push(container)
+    model.arrived.add(container)
+    model.due.add(container)
+  }
+
+  model
+}
+
+fn Model.next_number(self) -> Int { 1 + @history.changes.size + @history.lifts.size }
+
+fn Model.is_aboard(self, container: Container) -> Bool { @piles.any(pile => pile.has(container)) }
+
+fn Model.list(edit self, box: BoxIndex, order: Order) {
+  container = story.container(boxes[box])
+  has_arrived = @arrived.has(container)
+  if (order is :discharge and not has_arrived) or (order is :load(_) and has_arrived) { return }
+
+  line = copy boxes[box][..3]
+  @history.changes.push(Change {
+    number: @next_number(),
+    at: Moment.epoch(),
+    line,
+    container,
+    order,
+  })
+
+  if order is :load(_) or (order is :withdraw and has_arrived) {
+    @due.add(container)
+  } else {
+    @due.swap_remove(container)
+    @waiting.swap_remove(container)
+  }
+}
+
+fn Model.record(edit self, container: Container, move: Move, is_left_ashore: Bool = false) {
+  @history.lifts.push(Lift {
+    number: @next_number(),
+    at: Moment.epoch(),
+    container,
+    move,
+    is_left_ashore,
+  })
+}
+
+fn Model.take_step(edit self, step: Step) {
+  match step {
+    :discharge(box) => @list(box, :discharge)
+    :load(box, row, tier) => @list(box, :load(slot_at(row, tier)))
+    :withdraw(box) => @list(box, :withdraw)
+    :take_off(row, is_left_ashore) => {
+      container = @piles[row].pop() else return
+      @record(container, :off(slot_at(row, @piles[row].size)), is_left_ashore)
+      if @due.has(container) and not is_left_ashore { @waiting.add(container) }
+    }
+    :put_on(box, row) => {
+      container = story.container(boxes[box])
+      if @is_aboard(container) { return }
+      @record(container, :on(slot_at(row, @piles[row].size)))
+      @piles[row].push(container)
+      @waiting.swap_remove(container)
+    }
+    :shift(from, to) => {
+      if from == to { return }
+      container = @piles[from].pop() else return
+      @record(container, :shift(slot_at(from, @piles[from].size), slot_at(to, @piles[to].size)))
+      @piles[to].push(container)
+    }
+    :garbled(box, row, tier, is_off) => {
+      (container, height) = (story.container(boxes[box]), @piles[row].size)
+      is_possible = if is_off {
+        tier + 1 == height and @piles[row][tier] == container
+      } else {
+        tier >= height and not @is_aboard(container)
+      }
+
+      if is_possible { return }
+      @impossible.push(@next_number())
+      @record(container, if is_off { :off(slot_at(row, tier)) } else { :on(slot_at(row, tier)) })
+    }
+  }
+}
+
+fn model_after(steps: [Step]) -> Model {
+  var model = Model()
+  for step in steps { model.take_step(step) }
+  model
+}
+
+test "each possible lift is in one job for its box, and the rest are unexplained" (
+  steps: List<Step>,
+) {
+  model = model_after(steps)
+  outcome = model.history.replay()
+  expect outcome.unexplained.map(found => found.lift) == model.impossible
+  for lift in model.history.lifts {
+    holders = outcome.jobs.filter(job => job.first == lift.number or job.second == lift.number)
+    expected: List<Container> = if model.impossible.has(lift.number) {
+      []
+    } else {
+      [lift.container]
+    }
+
+    expect holders.map(job => job.container) == expected
+  }
+}
+
+test "the boxes to put back are those that are really waiting on the quay" (steps: List<Step>) {
+  model = model_after(steps)
+  outcome = model.history.replay()
+  to_put_back = outcome.tasks.filter(task => task.action == :put_back).map(task => task.container)
+  expect Set.of(to_put_back) == model.waiting
+  if outcome.can_close() {
+    expect model.waiting.is_empty() and outcome.jobs.all(job => job.is_complete())
+    expect model.piles.all(pile => pile.all(container => model.due.has(container)))
+  }
+}
+
+test "a line pays only for its own list entries, and each buys one load or discharge at most" (
+  steps: List<Step>,
+) {
+  history = model_after(steps).history
+  all_jobs = history.replay().jobs
+  var used = Set<Int>()
+  for job in all_jobs {
+    :line(charge) = job.cause else continue
+    expect history.changes.any(change => {
+      (change.number, change.line, change.container)
+        == (charge.change, charge.line, charge.container)
+    })
+
+    if job.kind is :load | :discharge {
+      expect charge.container == job.container and not used.has(charge.change)
+      used.add(charge.change)
+    }
+  }
+}
+
+test "the order that rows are read in makes no difference" (steps: List<Step>) {
+  history = model_after(steps).history
+  backward = History {
+    ..history,
+    changes: history.changes.reversed(),
+    lifts: history.lifts.reversed(),
+  }
+
+  expect backward.replay() == history.replay()
+}
+
+fn total_of(history: History) -> Money {
+  all_jobs = history.replay().jobs
+  ["RED", "BLU"].sum(
+    line => billing.items_for(line, rates, all_jobs).sum(item => Money(item.amount))
+  )
+}
+
+// ## However badly the terminal works
+
+fn is_listing(step: Step) -> Bool { step is :discharge(_) | :load(_, _, _) | :withdraw(_) }
+
+test "once the lists are fixed, no amount of fumbling bills a box's extra moves twice" (
+  lists: List<Step>,
+  work: List<Step>,
+) {
+  steps = lists.filter(step => is_listing(step)) + work.filter(step => not is_listing(step))
+  model = model_after(steps)
+  billed = model.history.replay().jobs.filter(job => job.cause is :line(_))
+  for name in boxes {
+    container = story.container(name)
+    extra = billed.count(job => job.container == container and job.kind is not (:load | :discharge))
+
+    // Only a box that was aboard on arrival can have been in the way through no fault of a crane.
+    expect extra <= if model.arrived.has(container) { 1 } else { 0 }
+  }
+}
+
+test "lines that have listed nothing pay nothing" (work: List<Step>) {
+  expect total_of(model_after(work.filter(step => not is_listing(step))).history) == 0
+}
