@@ -2,6 +2,7 @@
 import json
 import keys { FakeKeys }
 import tasks
+import server/access_test { Customer }
 import server/db { Schema }
 import server/scenarios { Reply, TestClient, anonymous, as_user, kill, start, wait }
 import server/test_db
@@ -32,6 +33,9 @@ test "a line's code is well formed, and is used once" {
     expect add_line("RED").status() == 201
     expect add_line("RED").text_at("code") == "code_taken"
     expect add_line("red").status() == 400
+    for client in [add_clerk(), add_agent("BLUE")] {
+      expect add_line("TAN", by: client).status() == 403
+    }
   })
 }
 
@@ -52,6 +56,10 @@ test "only planners hand out tokens, and a new token ends the last one" {
   with_server(() => {
     (clerk, red) = (add_clerk(), add_agent("RED"))
     for client in [clerk, red] { expect client.post("/accounts/2/token", "").status() == 403 }
+    for client in [clerk, red] {
+      expect client.post("/accounts", `{"name":"Al","role":"planner"}`).status() == 403
+    }
+
     expect planner().post("/accounts/2/token", "").status() == 201
     expect clerk.post("/accounts/2/token", "").status() == 401
   })
@@ -445,4 +453,80 @@ test "if a box is lifted off as the call closes, just one of the two is accepted
 
     expect statuses.sorted() == [201, 409] or statuses.sorted() == [204, 409]
   })
+}
+
+test "whatever fails as a call closes, a retry leaves it closed with each job billed once" {
+  set_time_limit(5m)
+  with_server(() => {
+    berth = Berth()
+    _ = berth.dig_out()
+    berth.put_back()
+    closer = planner().with_header("idempotency-key", "close")
+    _ = simulate(() => closer.post("{berth.call}/close", ""))
+    expect closer.post("{berth.call}/close", "").status() == 204
+
+    invoice = berth.invoice("RED")
+    expect invoice.json_at("is_final") == "true" and invoice.json_at("total") == "250.50"
+  })
+}
+
+// A line with a call of its own, on which one box was loaded and then left ashore, and another is
+// waiting to be put back.
+fn set_up_line(name: Str) -> Customer {
+  line = name.upper_ascii()
+  agent = add_agent(line)
+  call = open_call([line])
+  (arrived, loaded) = ("{line[..3]}U0000001", "{line[..3]}U0000002")
+  box = json.object().put("container", arrived).put("line", line).put("slot", "020182").finish()
+  expect planner().put("{call}/arrival", `{"boxes":[` + box + "]}").status() == 204
+
+  for amendment in [
+    json.object().put("discharge", [arrived]).finish(),
+    json.object().put("withdraw", [arrived]).finish(),
+    load_list(loaded, "060182"),
+  ] {
+    expect agent.post("{call}/lines/{line}/lists", amendment).status() == 200
+  }
+
+  for lift in [
+    lift_body(arrived, "020182", "quay"),
+    lift_body(loaded, "quay", "060182"),
+    lift_body(loaded, "060182", "quay"),
+  ] {
+    expect planner().post("{call}/lifts", lift).status() == 201
+  }
+
+  decision = json.object().put("container", loaded).put("reason", name).finish()
+  expect planner().post("{call}/left-ashore", decision).status() == 204
+  for part in ["rates", "lists", "invoice"] {
+    expect agent.get("{call}/lines/{line}/{part}").status() == 200
+  }
+
+  Customer {
+    people: [agent],
+    staff: [planner()],
+    staff_only: [
+      "POST /calls",
+      "PUT /calls/:id/lines/:line/rates",
+      "/calls/:id/arrival",
+      "/calls/:id/lifts/*",
+      "/calls/:id/notes",
+      "/calls/:id/jobs",
+      "/calls/:id/remaining",
+      "/calls/:id/left-ashore",
+      "/calls/:id/invoices",
+      "/calls/:id/close",
+    ],
+  }
+}
+
+// This finds each route by itself, and fails if one line's agent can see or change another's data.
+test "each route keeps the lines apart" {
+  set_time_limit(10m)
+  access_test.run(with_server, set_up_line, [
+    :untested("/lines"),  // These are only for planners, which the first tests above check.
+    :untested("/accounts/*"),
+    // Lines lease boxes, so any of them may load one that another carried on a different call.
+    :shared_input("POST /calls/:id/lines/:line/lists", "container"),
+  ])
 }
