@@ -55,7 +55,7 @@ fn invoices_of(edit tx: Tx, call: Call, lines: [LineRates]) -> List<Invoice> {
 
 fn close_call(planner: Planner, edit tx: Tx, id: Int) {
   open = access.lock_open_call(edit tx, planner.user, id)
-  outcome = progress.outcome_of(edit tx, open.call)
+  outcome = progress.history_of(edit tx, open.call).replay()
   if not outcome.can_close() {
     fail error.conflict("there's still work to do or a lift to explain", code: "work_remains")
   }

@@ -1,4 +1,6 @@
 // How a call stands, as replayed from its record.
+import cores
+import error
 import json { Json }
 import server/db { Tx }
 import server/http
@@ -21,10 +23,18 @@ pub fn add_routes(edit router: http.Router<Text>) {
 }
 
 // The transaction has to be a snapshot or hold the call's lock, so that the three reads agree.
-pub fn outcome_of(edit tx: Tx, call: Call) -> Outcome {
+pub fn history_of(edit tx: Tx, call: Call) -> History {
   plan = arrival.read_plan(edit tx, call)
   changes = lists.read_changes(edit tx, call)
-  History { plan, changes, lifts: lifts.read_lifts(edit tx, call) }.replay()
+  History { plan, changes, lifts: lifts.read_lifts(edit tx, call) }
+}
+
+// A large call takes a few tenths of a second to replay, so reads, which screens may poll, do that
+// on a helper thread. A change isn't allowed to.
+pub fn outcome_of(edit tx: Tx, call: Call) -> Outcome {
+  history = history_of(edit tx, call)
+  cores.compute(() => history.replay())
+    else fail error.unavailable("there was no time to replay the call")
 }
 
 type CauseView = line(LineCause) | terminal(TerminalCause)
@@ -81,7 +91,7 @@ data Decision is Json { container: Container, reason: Reason }
 // The decision is a note on the lift that took the box off, so it doesn't cover a later one.
 fn leave_ashore(planner: Planner, edit tx: Tx, id: Int, decision: Decision) {
   open = access.lock_open_call(edit tx, planner.user, id)
-  outcome = outcome_of(edit tx, open.call)
+  outcome = history_of(edit tx, open.call).replay()
   job = outcome.jobs.first_where(job => {
     job.container == decision.container and job.kind == :restow and not job.is_complete()
   })

@@ -1,0 +1,145 @@
+#!/usr/bin/env python3
+"""Works a whole call of a ship that's larger than any afloat, through the built server.
+
+Each of its 1,250 stacks is 20 boxes high. RED discharges the lower 19 and loads 19 more, and BLUE's
+box on top is restowed. That's 25,000 boxes on arrival and 50,000 lifts, from six cranes at once.
+To save time, RED withdraws all but every fifth stack before work begins, unless --all is given.
+"""
+import http.client
+import json
+import os
+import subprocess
+import sys
+import time
+from concurrent.futures import ThreadPoolExecutor
+
+PORT = int(os.environ["PORT"])
+TOKEN = "a token for the largest ship"
+RATES = {"discharge": 100, "load": 110, "shift": 60, "restow": 150.5}
+CRANES = 6
+TOP = 40
+LOWER = range(2, TOP, 2)
+STACKS = [f"{bay:02}{row:02}" for bay in range(1, 100, 2) for row in range(25)]
+WORKED = STACKS if "--all" in sys.argv else STACKS[::5]
+
+
+class Client:
+    def __init__(self, token=TOKEN):
+        self.token = token
+        self.connection = http.client.HTTPConnection("127.0.0.1", PORT, timeout=60)
+
+    def send(self, method, path, body=None, status=200):
+        headers = {"authorization": f"Bearer {self.token}", "content-type": "application/json"}
+        payload = None if body is None else json.dumps(body).encode()
+        self.connection.request(method, path, payload, headers)
+        response = self.connection.getresponse()
+        text = response.read()
+        assert response.status == status, (method, path, response.status, text[:300])
+        return json.loads(text) if text else None
+
+
+def timed(method, path, body=None, status=200, token=TOKEN):
+    started = time.monotonic()
+    reply = Client(token).send(method, path, body, status)
+    print(f"{method} {path}: {time.monotonic() - started:.2f} s")
+    return reply
+
+
+def box(prefix, stack, tier):
+    return {"container": f"{prefix}U0{stack}{tier:02}", "slot": f"{stack}{tier:02}"}
+
+
+def work_stacks(call, crane):
+    client = Client()
+
+    def lift(spot, side):
+        body = {"crane": f"QC{crane}", "container": spot["container"], side: spot["slot"]}
+        client.send("POST", f"{call}/lifts", body, 201)
+
+    for stack in WORKED[crane::CRANES]:
+        lift(box("BLU", stack, TOP), "from")
+        for tier in reversed(LOWER):
+            lift(box("RED", stack, tier), "from")
+        for tier in LOWER:
+            lift(box("NEW", stack, tier), "to")
+        lift(box("BLU", stack, TOP), "to")
+
+
+def work_call():
+    call = f"/calls/{timed('POST', '/calls', {'ship': 'Leviathan'}, 201)['id']}"
+    for line in ["RED", "BLUE"]:
+        timed("POST", "/lines", {"code": line, "name": line}, 201)
+        timed("PUT", f"{call}/lines/{line}/rates", RATES, 204)
+
+    imports = [box("RED", stack, tier) for stack in STACKS for tier in LOWER]
+    exports = [box("NEW", stack, tier) for stack in STACKS for tier in LOWER]
+    plan = [{**spot, "line": "RED"} for spot in imports]
+    plan += [{**box("BLU", stack, TOP), "line": "BLUE"} for stack in STACKS]
+    timed("PUT", f"{call}/arrival", {"boxes": plan}, 204)
+    lists = {"discharge": [spot["container"] for spot in imports], "load": exports}
+    timed("POST", f"{call}/lines/RED/lists", lists)
+    assert len(timed("GET", f"{call}/remaining")["tasks"]) == len(imports) + len(exports)
+    skipped = set(STACKS) - set(WORKED)
+    withdrawn = [spot["container"] for spot in imports + exports if spot["slot"][:4] in skipped]
+    timed("POST", f"{call}/lines/RED/lists", {"withdraw": withdrawn})
+
+    started = time.monotonic()
+    with ThreadPoolExecutor(CRANES) as cranes:
+        list(cranes.map(lambda crane: work_stacks(call, crane), range(CRANES)))
+    print(f"lifts: {time.monotonic() - started:.2f} s")
+
+    report = timed("GET", f"{call}/jobs")
+    lifts = [number for job in report["jobs"] for number in job["lifts"]]
+    assert report["unexplained"] == [] and len(lifts) == len(set(lifts)) == len(WORKED) * 40
+    assert timed("GET", f"{call}/remaining")["can_close"]
+
+    draft = timed("GET", f"{call}/lines/RED/invoice")
+    timed("POST", f"{call}/close", None, 204)
+    blue, red = timed("GET", f"{call}/invoices")["invoices"]
+    assert red == {**draft, "is_final": True} and blue["total"] == 0
+    assert red["total"] == len(WORKED) * (19 * 100 + 19 * 110 + 150.5)
+
+
+def fill_quota():
+    """Sends the largest bodies, for the tallest stacks, until an agent has used up their quota."""
+    call = f"/calls/{timed('POST', '/calls', {'ship': 'Behemoth'}, 201)['id']}"
+    timed("PUT", f"{call}/lines/RED/rates", RATES, 204)
+    account = timed("POST", "/accounts", {"name": "Rae", "role": "agent", "line": "RED"}, 201)
+    agent = timed("POST", f"/accounts/{account['id']}/token", None, 201)["token"]
+
+    plan = [box("OLD", stack, tier) for stack in STACKS[:650] for tier in range(100)]
+    timed("PUT", f"{call}/arrival", {"boxes": [{**spot, "line": "RED"} for spot in plan]}, 204)
+    loads = [box("NEW", stack, tier) for stack in STACKS[:850] for tier in range(100)]
+    numbers = [spot["container"] for spot in loads]
+    lists = f"{call}/lines/RED/lists"
+    timed("POST", lists, {"load": loads}, token=agent)
+    timed("POST", lists, {"withdraw": numbers[:15_000]}, token=agent)
+    refusal = timed("POST", lists, {"withdraw": numbers[-1:]}, 409, token=agent)
+    assert refusal["code"] == "too_many_changes"
+    assert len(timed("GET", lists, token=agent)["load"]) == 70_000
+
+    timed("POST", lists, {"withdraw": numbers[15_000:]})
+    assert timed("GET", f"{call}/lines/RED/invoice", token=agent)["total"] == 0
+    timed("POST", f"{call}/close", None, 204)
+
+
+def wait_until_up():
+    for _ in range(300):
+        try:
+            return Client().connection.connect()
+        except ConnectionRefusedError:
+            time.sleep(0.1)
+    raise SystemExit("the server didn't start")
+
+
+with open("server.log", "w") as log:
+    server = subprocess.Popen(
+        [os.environ["PROGRAM"]], env={**os.environ, "ADMIN_TOKEN": TOKEN}, stdout=log, stderr=log
+    )
+    try:
+        wait_until_up()
+        work_call()
+        fill_quota()
+    finally:
+        server.terminate()
+        server.wait()
