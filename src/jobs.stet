@@ -20,6 +20,15 @@ pub data Job { kind: Kind, container: Container, first: Int, second: Int? = none
 
 pub fn Job.is_complete(self) -> Bool { @kind is not (:restow | :wrong_load) or @second is not none }
 
+// How many times the job has the lift with this number.
+pub spec fn Job.uses_of(self, lift: Int) -> Int { Int(@first == lift) + Int(@second == lift) }
+
+pub spec fn uses_in(jobs: [Job], lift: Int) -> Int { jobs.sum(job => job.uses_of(lift)) }
+
+pub spec fn uses_if_any(job: Job?, lift: Int) -> Int {
+  if job is some(found) { found.uses_of(lift) } else { 0 }
+}
+
 pub fn Job.has_lift_in(self, lifts: Set<Int>) -> Bool {
   lifts.has(@first) or (@second is some(second) and lifts.has(second))
 }
@@ -27,6 +36,17 @@ pub fn Job.has_lift_in(self, lifts: Set<Int>) -> Bool {
 // Puts down to the terminal each job that has one of these lifts. If that job carried out a list
 // entry, the jobs that made way for it go too.
 pub fn excuse(jobs: [Job], mistakes: Set<Int>) -> List<Job> {
+  // Nothing changes but who pays, and that only to the terminal.
+  claim result.size == jobs.size
+  claim every i in 0..jobs.size {
+    result[i] == jobs[i] or result[i] == Job { ..jobs[i], cause: :terminal(:admitted) }
+  }
+
+  claim every lift: Int { uses_in(result, lift) == uses_in(jobs, lift) }
+  claim every job in result {
+    if job.has_lift_in(mistakes) { job.cause is :terminal(_) }
+  }
+
   changes = Set.of(jobs.filter_map(job => {
     :line(charge) = job.cause else return none
     if job.has_lift_in(mistakes) and charge.container == job.container {

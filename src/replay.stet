@@ -3,7 +3,7 @@
 import json { Json }
 import ./causes { Need }
 import ./events { Arrival, Change, Lift }
-import ./jobs { Job }
+import ./jobs { Job, uses_if_any, uses_in }
 import ./names { Container }
 import ./slots { Slot, Stacks }
 import ./units { Task, Unit }
@@ -30,12 +30,37 @@ fn Event.order(self) -> (Moment, Int) {
   }
 }
 
-pub fn History.replay(self) -> Outcome {
+spec fn Event.is_lift(self, number: Int) -> Bool { self is :lift(lift) and lift.number == number }
+
+fn History.events(self) -> List<Event> {
+  claim every number: Int {
+    result.count(event => event.is_lift(number)) == @lifts.count(lift => lift.number == number)
+  }
+
   var events = @changes.map(change => Event.change(change)) + @lifts.map(lift => Event.lift(lift))
   events.sort_by(event => event.order())
+  events
+}
 
+pub fn History.replay(self) -> Outcome {
+  // Every lift belongs to exactly one job or appears as unexplained, and none is made up.
+  claim every number: Int {
+    uses_in(result.jobs, number) + result.unexplained.count(found => found.lift == number)
+      == @lifts.count(lift => lift.number == number)
+  }
+
+  // A call can't close while a box is waiting to be put back, or to be taken off again.
+  claim if result.can_close() {
+    every job in result.jobs { job.is_complete() }
+  }
+
+  events = @events()
   var ship = Ship(@plan)
-  for event in events {
+  for index, event in events {
+    invariant every number: Int {
+      ship.uses_of(number) == events[..index].count(past => past.is_lift(number))
+    }
+
     match event {
       :change(change) => ship.amend(change)
       :lift(lift) => ship.lift(lift)
@@ -43,11 +68,8 @@ pub fn History.replay(self) -> Outcome {
   }
 
   mistakes = Set.of(@lifts.filter(lift => lift.is_mistake).map(lift => lift.number))
-  unpaired = ship.units.filter_map((_, unit) => unit.unpaired)
-  var all_jobs = jobs.excuse(ship.finished + unpaired, mistakes)
-  all_jobs.sort_by(job => job.first)
   tasks = ship.units.filter_map((container, unit) => unit.task(container))
-  Outcome { jobs: all_jobs, unexplained: ship.unexplained, tasks }
+  Outcome { jobs: jobs.excuse(ship.jobs(), mistakes), unexplained: ship.unexplained, tasks }
 }
 
 type Ship {
@@ -58,8 +80,17 @@ type Ship {
   finished: List<Job> = [],
   unexplained: List<Unexplained> = [],
 }
+  claim every job in @finished { job.is_complete() }
+
+spec fn Ship.uses_of(self, lift: Int) -> Int {
+  uses_in(@finished, lift)
+    + @units.values().sum(unit => uses_if_any(unit.unpaired, lift))
+    + @unexplained.count(found => found.lift == lift)
+}
 
 fn Ship.new(plan: [Arrival]) -> Ship {
+  claim every number: Int { result.uses_of(number) == 0 }
+
   var ship = Ship {}
   for box in plan {
     ship.units[box.container] = Unit.arrived(box.slot)
@@ -69,7 +100,36 @@ fn Ship.new(plan: [Arrival]) -> Ship {
   ship
 }
 
+// Finished or not, in the order that they were recorded.
+fn Ship.jobs(self) -> List<Job> {
+  claim every number: Int {
+    uses_in(result, number) + @unexplained.count(found => found.lift == number) == @uses_of(number)
+  }
+
+  claim every job in result {
+    @finished.has(job) or @units.any((_, unit) => unit.unpaired == job)
+  }
+
+  var all_jobs = @finished + unpaired_jobs(@units.values())
+  all_jobs.sort_by(job => job.first)
+  all_jobs
+}
+
+fn unpaired_jobs(all_units: [Unit]) -> List<Job> {
+  claim every number: Int {
+    uses_in(result, number) == all_units.sum(unit => uses_if_any(unit.unpaired, number))
+  }
+
+  claim every job in result {
+    any unit in all_units { unit.unpaired == job }
+  }
+
+  all_units.filter_map(unit => unit.unpaired)
+}
+
 fn Ship.amend(edit self, change: Change) {
+  claim every number: Int { @uses_of(number) == (old self).uses_of(number) }
+
   edit unit = @units.get_or_insert(change.container, Unit.ashore())
   target = unit.target
   if unit.amend(change, is_late: @has_work_begun) is some(job) { @finished.push(job) }
@@ -78,6 +138,10 @@ fn Ship.amend(edit self, change: Change) {
 
 // An unexplained lift doesn't move its box, since it's not known what really happened.
 fn Ship.lift(edit self, lift: Lift) {
+  claim every number: Int {
+    @uses_of(number) == (old self).uses_of(number) + Int(number == lift.number)
+  }
+
   if @problem_with(lift) is some(problem) {
     @unexplained.push(Unexplained { lift: lift.number, container: lift.container, problem })
     return

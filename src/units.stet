@@ -2,7 +2,7 @@
 import json { Json }
 import ./causes { Cause, Charge, Ground, Need }
 import ./events { Change, Lift }
-import ./jobs { Job, Kind }
+import ./jobs { Job, uses_if_any }
 import ./names { Container }
 import ./slots { Slot }
 
@@ -28,6 +28,11 @@ pub type Unit {
   // The job of a lift that took it on or off against the lists, until a lift undoes that one.
   pub readonly unpaired: Job? = none,
 }
+  claim if @unpaired is some(job) {
+    job.second is none
+      and (@slot is not none) != @is_due_aboard
+      and if @is_due_aboard { job.kind is :restow | :left_ashore } else { job.kind is :wrong_load }
+  }
 
 pub fn Unit.ashore() -> Unit { Unit {} }
 
@@ -48,13 +53,21 @@ pub fn Unit.need(self, container: Container, slot: Slot) -> Need {
 // Returns the job that this lift completes, if any. The lift has to start from where the box is.
 // `freed` is the work below that slot, and `covered` names the work below the slot that it goes to.
 pub fn Unit.lift(edit self, lift: Lift, freed: [Need], covered: [Container]) -> Job? {
+  proved require lift.move.origin() == @slot
+  claim every number: Int {
+    uses_if_any(result, number) + uses_if_any(@unpaired, number)
+      == uses_if_any(old @unpaired, number) + Int(number == lift.number)
+  }
+
+  claim if result is some(job) { job.is_complete() }
+
   cause = @cause_of_moving(lift.container, freed)
   job = Job { kind: :shift, container: lift.container, first: lift.number, cause }
+  (finished, unpaired) = @pair(lift, job)
 
   @slot = lift.move.destination()
+  @unpaired = unpaired
   @covered = copy covered
-  finished = if lift.move is :shift(_, _) { job } else { @cross(job, lift.is_left_ashore) }
-
   is_wrong_load = lift.move is :on(_) and not @is_due_aboard
   if is_wrong_load or (@is_aboard() and @target is not none) { @is_misplaced = true }
   @settle()
@@ -74,33 +87,34 @@ fn Unit.cause_of_moving(self, container: Container, freed: [Need]) -> Cause {
   causes.blame(needs, @covered)
 }
 
-// For a lift that has just taken the box on or off the ship.
-fn Unit.cross(edit self, job: Job, is_left_ashore: Bool) -> Job? {
-  if @unpaired.take() is some(begun) {
+// Returns the job that the lift completes, and the one that's unpaired after it. `job` is what the
+// lift would be by itself, as a shift.
+fn Unit.pair(self, lift: Lift, job: Job) -> (Job?, Job?) {
+  if lift.move is :shift(_, _) { return (job, @unpaired) }
+
+  is_on = lift.move is :on(_)
+  if @unpaired is some(begun) {
     // If it was to be left ashore, putting it back uses up that decision.
-    return Job {
-      ..begun,
-      kind: if @is_aboard() { :restow } else { :wrong_load },
-      second: job.first,
-    }
+    return (
+      Job { ..begun, kind: if is_on { :restow } else { :wrong_load }, second: job.first },
+      none,
+    )
   }
 
-  if @is_aboard() == @is_due_aboard { return @as_listed(job) }
-
-  kind: Kind = if @is_aboard() {
-    :wrong_load
-  } else if is_left_ashore {
-    :left_ashore
-  } else {
-    :restow
-  }
-
-  @unpaired = Job { ..job, kind }
-  none
+  if is_on == @is_due_aboard { return (@as_listed(job), none) }
+  if is_on { return (none, Job { ..job, kind: :wrong_load }) }
+  (none, Job { ..job, kind: if lift.is_left_ashore { :left_ashore } else { :restow } })
 }
 
 // Returns the job that this change completes, if it asks for a lift that has already been made.
 pub fn Unit.amend(edit self, change: Change, is_late: Bool) -> Job? {
+  claim every number: Int {
+    uses_if_any(result, number) + uses_if_any(@unpaired, number)
+      == uses_if_any(old @unpaired, number)
+  }
+
+  claim if result is some(job) { job.is_complete() }
+
   ground: Ground = if is_late { :late_change } else { :cargo }
   @listing = Charge {
     line: change.line,
@@ -110,19 +124,18 @@ pub fn Unit.amend(edit self, change: Change, is_late: Bool) -> Job? {
   }
 
   @target = if change.order is :load(slot) { slot } else { none }
-  @is_due_aboard = match change.order {
+  is_due_aboard = match change.order {
     :discharge => false
     :load(_) => true
     :withdraw => @has_arrived
   }
 
+  asked_for = if @is_aboard() == is_due_aboard { @unpaired.take() } else { none }
+  @is_due_aboard = is_due_aboard
   @settle()
-  if @is_aboard() != @is_due_aboard { return none }
-  begun = try @unpaired.take()
 
-  // A line that only brings its lists into line with a planner's decision hasn't asked for the
-  // lift.
-  if begun.kind == :left_ashore { begun } else { @as_listed(begun) }
+  // A line that only makes its lists agree with a planner's decision hasn't asked for the lift.
+  asked_for.map(job => if job.kind == :left_ashore { job } else { @as_listed(job) })
 }
 
 fn Unit.settle(edit self) {
@@ -132,11 +145,11 @@ fn Unit.settle(edit self) {
 
 // Makes the job into the load or the discharge that the lists ask for. A correction stays unbilled.
 fn Unit.as_listed(self, take job: Job) -> Job {
-  job.kind = if @is_aboard() { :load } else { :discharge }
+  job.kind = if @is_due_aboard { :load } else { :discharge }
   if job.cause is :terminal(fault) and fault.is_correction { return job }
 
   listing = @listing else panic("only a listing makes a box due on the other side")
-  is_undoing = @is_aboard() == @has_arrived
+  is_undoing = @is_due_aboard == @has_arrived
   Job {
     ..job,
     cause: :line(Charge { ..listing, ground: if is_undoing { :late_change } else { :list } }),
