@@ -35,7 +35,30 @@ pub data Item is Json, Row {
   amount: Rate,
 }
 
+spec fn is_owed_by(job: Job, line: LineCode) -> Bool {
+  job.cause is :line(charge) and charge.line == line and job.is_complete()
+}
+
 pub fn items_for(line: LineCode, rates: Rates, all_jobs: [Job]) -> List<Item> {
+  // A line pays for each finished job that it caused, and never for the terminal's or another
+  // line's.
+  claim result.size == all_jobs.count(job => is_owed_by(job, line))
+  claim every item in result {
+    any job in all_jobs {
+      is_owed_by(job, line) and item.first_lift == job.first and item.kind == job.kind
+    }
+  }
+
+  claim every item in result {
+    match item.kind {
+      :discharge | :left_ashore => item.amount == rates.discharge
+      :load => item.amount == rates.load
+      :shift => item.amount == rates.shift
+      :restow => item.amount == rates.restow and item.second_lift is not none
+      :wrong_load => false
+    }
+  }
+
   all_jobs.filter_map(job => item_for(line, rates, job))
 }
 

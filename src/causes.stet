@@ -44,6 +44,18 @@ pub data Need {
 // Decides who caused a box to be moved out of the way. `covered` has the boxes whose work it
 // blocked at the moment that it was put down. One mistake is enough to leave the move unbilled.
 pub fn blame(needs: [Need], covered: [Container]) -> Cause {
+  claim (result is :line(_))
+    == (not needs.is_empty()
+      and needs.all(need => need.charge is not none and not covered.has(need.container)))
+  claim if result is :line(charge) { needs.any(need => need.charge == charge) }
+
+  // Nobody pays as a latecomer for a move that someone else needed first.
+  claim if result is :line(charge) and charge.ground == :late_change {
+    every need in needs {
+      need.charge is some(other) and other.ground == :late_change and other.change >= charge.change
+    }
+  }
+
   if needs.any(need => need.charge is none) { return :terminal(:over_misplaced) }
   if needs.any(need => covered.has(need.container)) { return :terminal(:covered_work) }
 

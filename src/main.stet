@@ -20,6 +20,16 @@ import ./lifts
 import ./lines
 import ./lists
 import ./progress
+import ./replay
+
+// A call only closes if its record, as read in the same transaction, leaves nothing to do.
+claim before access.mark_closed(_, _, open) inside db.change {
+  any progress.history_of(_, call) returned history {
+    call.id == open.call.id and any replay.History.replay(replayed) returned outcome {
+      replayed == history and outcome.can_close()
+    }
+  }
+}
 
 fn add_routes(edit router: http.Router<Text>) {
   lines.add_routes(edit router)

@@ -46,6 +46,8 @@ pub fn Unit.is_done(self) -> Bool { @is_as_listed() or @unpaired?.kind == :left_
 
 // The work that's left to do on this box, for which the crane has to reach `slot`.
 pub fn Unit.need(self, container: Container, slot: Slot) -> Need {
+  claim if @is_misplaced { result.charge is none }
+
   charge = if @is_misplaced { none } else { @listing }
   Need { container, tier: slot.tier, is_for_slot: @slot != slot, charge }
 }
@@ -60,6 +62,28 @@ pub fn Unit.lift(edit self, lift: Lift, freed: [Need], covered: [Container]) -> 
   }
 
   claim if result is some(job) { job.is_complete() }
+
+  // A box that's taken off while it's due aboard waits, unless that very lift has a decision.
+  claim if lift.move is :off(_) and @is_due_aboard {
+    @unpaired is some(job) and job.is_complete() == lift.is_left_ashore
+  }
+
+  // A box that's put where the lists don't have it is misplaced, until it's as they have it.
+  claim if lift.move is :on(_) and not @is_due_aboard { @is_misplaced }
+  claim if old @target is some(listed) and @is_aboard() and @slot != listed { @is_misplaced }
+  claim if old @is_misplaced { @is_misplaced or @is_as_listed() }
+
+  // Moving a misplaced box is never billed. Nor is moving a box that's to stay aboard, if it was in
+  // the way of a misplaced one or had been put in the way of listed work.
+  spec is_second = lift.move is not :shift(_, _) and old @unpaired is not none
+  spec is_clearing_a_mistake = (old @is_due_aboard)
+    and lift.move is not :on(_)
+    and freed.any(need => need.charge is none or (old @covered).has(need.container))
+  claim if not is_second and (old @is_misplaced or is_clearing_a_mistake) {
+    (result else @unpaired) is some(job) and job.is_correction()
+  }
+
+  claim if is_second { result?.cause == (old @unpaired)?.cause }
 
   cause = @cause_of_moving(lift.container, freed)
   job = Job { kind: :shift, container: lift.container, first: lift.number, cause }
@@ -115,6 +139,14 @@ pub fn Unit.amend(edit self, change: Change, is_late: Bool) -> Job? {
 
   claim if result is some(job) { job.is_complete() }
 
+  // No change to the lists turns a correction into a bill, or lets off a box that's still due.
+  claim if old @unpaired is some(begun) and begun.is_correction() {
+    (result else @unpaired)?.cause == begun.cause
+  }
+
+  claim if old @is_misplaced { @is_misplaced or @is_as_listed() }
+  claim if @is_due_aboard and not @is_aboard() { @unpaired == old @unpaired }
+
   ground: Ground = if is_late { :late_change } else { :cargo }
   @listing = Charge {
     line: change.line,
@@ -146,7 +178,7 @@ fn Unit.settle(edit self) {
 // Makes the job into the load or the discharge that the lists ask for. A correction stays unbilled.
 fn Unit.as_listed(self, take job: Job) -> Job {
   job.kind = if @is_due_aboard { :load } else { :discharge }
-  if job.cause is :terminal(fault) and fault.is_correction { return job }
+  if job.is_correction() { return job }
 
   listing = @listing else panic("only a listing makes a box due on the other side")
   is_undoing = @is_due_aboard == @has_arrived
