@@ -3,11 +3,16 @@
 ## Open questions
 The brief leaves these open. Each says what the service does until the owner decides.
 
-- **Who pays when one box is in the way of several lines?** One line pays the whole move. A list
-  that came before work began goes ahead of a late change, and then the nearest box below decides.
+- **Who pays when one box is in the way of several lines?** One line pays the whole move. Lists that
+  came before work began go first: the line with the nearest box below, or else the nearest slot.
+  Among late changes, the earliest pays.
 - **Do hatch covers count?** No. A box is only in the way of its own stack, since the service isn't
   told where a ship's covers lie. A box that's lifted to open a cover over another row isn't billed.
-- **Does the terminal get time to act on a change?** No. A change counts from when it's received.
+- **Does the terminal get time to act on a change?** No. A change counts from when it's received, so
+  a box that's loaded to its old slot a moment later is the terminal's mistake.
+- **Does a line pay if it lists a lift afterward?** Yes, as an ordinary load or discharge, since the
+  paperwork often follows a phone call. That doesn't apply to a correction, or to a box that was
+  left ashore by decision. If the line was only excusing a wrong lift, a planner marks it a mistake.
 
 ## Rules that must always hold
 1. Every lift belongs to exactly one job, or appears as unexplained.
@@ -16,3 +21,43 @@ The brief leaves these open. Each says what the service does until the owner dec
 4. A line pays only for finished work that its own lists caused, and no job is billed twice.
 5. Once a call has closed, its lifts, lists and invoices never change.
 6. A line can't see or change another line's lists, rates or invoices.
+
+## Other rules
+Lists
+- A line discharges only boxes that the arrival plan has as its own, and loads only boxes that aren't
+  in the plan or on another line's list. Two loads can't be listed for overlapping slots.
+- An amendment is taken whole or not at all. An entry that's sent again unchanged is ignored.
+- A change is late if the call's first lift came before it.
+- The arrival plan and the rates can be replaced until the call closes, and then apply to the whole
+  call. A plan that contradicts the lists is refused.
+- An agent's amendment is refused if it takes their line past 100,000 changes on a call. A planner's
+  isn't.
+
+Lifts
+- A 40-foot box (even bay) shares a stack with the odd bays on both sides. Gaps in a stack are allowed.
+- Lifts count in the order of their times, which can't be before the call was opened or more than a
+  minute ahead. Ties go by the order that they were recorded in.
+- A lift is unexplained if its box wasn't there or was already aboard, or its slot was taken or under
+  another box. It moves nothing, and holds the call open until it's voided or the record is mended.
+- A voided lift stays on record, but no longer counts as a lift. No note can be taken back.
+- A box has to reach its listed slot once. After that, like a box that arrived aboard, it may be
+  shifted or put back anywhere.
+
+Who pays
+- A load or a discharge is paid by the line that listed it, and so is undoing one that it withdraws.
+  A load into the wrong slot is still billed as one load.
+- A shift or a restow is paid by the line whose box or slot, at or below it, was listed for work at
+  that moment, even if the line withdraws that later. A line also pays to move its own box to a new
+  slot. The invoice names the box that was moved, even if it's another line's.
+- Nobody is billed for a load against the lists, for a move that frees nothing, or for shifting a box
+  that should be discharged. Nor for moving a misplaced box, a box in its way, or a box that had been
+  put over listed work, even if a line needed that move too.
+- When a planner marks a lift as a mistake, its whole job is free. If that job carried out a list
+  entry, so are the moves that made way for it.
+- A box that's left ashore is billed at the discharge rate, to whoever caused it to be taken off. The
+  decision covers that one stay ashore.
+- Amounts have two decimal places, are in one currency and have no tax. A rate is at most 1,000,000.
+
+Closing
+- A call also stays open while a listed load or discharge is undone, or a box is aboard against the
+  lists or hasn't reached its slot. To sail without some work, withdraw or amend it.
