@@ -2,7 +2,7 @@
 import error
 import json { Json }
 import server/db { Tx }
-import server/http { Created }
+import server/http
 import server/verbs { Verbs }
 import ./access { Planner }
 import ./names { LineCode, Name }
@@ -11,7 +11,7 @@ pub fn add_routes(edit router: http.Router<Text>) { router.change("POST /lines",
 
 data NewLine is Json { code: LineCode, name: Name }
 
-fn add_line(planner: Planner, edit tx: Tx, new: NewLine) -> Created<()> {
+fn add_line(planner: Planner, edit tx: Tx, new: NewLine) -> http.Response {
   added = tx.execute_and_count("""
     insert into {access.lines(planner)} (code, name) values ({new.code}, {new.name})
     on conflict (code) do nothing
@@ -20,7 +20,7 @@ fn add_line(planner: Planner, edit tx: Tx, new: NewLine) -> Created<()> {
     fail error.conflict("another line has that code", code: "code_taken")
   }
 
-  Created(())
+  http.empty(201)
 }
 
 pub fn check_known(edit tx: Tx, planner: Planner, line: LineCode) {

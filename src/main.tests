@@ -30,7 +30,8 @@ fn add_line(code: Str, by: TestClient = planner()) -> Reply {
 test "a line's code is well formed, and is used once" {
   with_server(() => {
     expect add_line("RED", by: anonymous()).status() == 401
-    expect add_line("RED").status() == 201
+    added = add_line("RED")
+    expect added.status() == 201 and added.body == ""
     expect add_line("RED").text_at("code") == "code_taken"
     expect add_line("red").status() == 400
     for client in [add_clerk(), add_agent("BLUE")] {
