@@ -43,6 +43,10 @@ pub fn items_for(line: LineCode, rates: Rates, all_jobs: [Job]) -> List<Item> {
   // A line pays for each finished job that it caused, and never for the terminal's or another
   // line's.
   claim result.size == all_jobs.count(job => is_owed_by(job, line))
+  claim every job in all_jobs {
+    if is_owed_by(job, line) { result.any(item => item.first_lift == job.first) }
+  }
+
   claim every item in result {
     any job in all_jobs {
       is_owed_by(job, line) and item.first_lift == job.first and item.kind == job.kind

@@ -20,7 +20,11 @@ pub data Job { kind: Kind, container: Container, first: Int, second: Int? = none
 
 pub fn Job.is_complete(self) -> Bool { @kind is not (:restow | :wrong_load) or @second is not none }
 
-pub fn Job.is_correction(self) -> Bool { @cause is :terminal(fault) and fault.is_correction }
+pub fn Job.is_correction(self) -> Bool {
+  claim if result { @cause is not :line(_) }
+
+  @cause is :terminal(fault) and fault.is_correction
+}
 
 // How many times the job has the lift with this number.
 pub spec fn Job.uses_of(self, lift: Int) -> Int { Int(@first == lift) + Int(@second == lift) }

@@ -84,6 +84,7 @@ pub fn Unit.lift(edit self, lift: Lift, freed: [Need], covered: [Container]) -> 
   }
 
   claim if is_second { result?.cause == (old @unpaired)?.cause }
+  claim if lift.move is :shift(_, _) { @unpaired == old @unpaired }
 
   cause = @cause_of_moving(lift.container, freed)
   job = Job { kind: :shift, container: lift.container, first: lift.number, cause }
