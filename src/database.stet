@@ -124,5 +124,56 @@ pub Migrations is db.Schema {
     db_rules.on_update("closed_call_is_final", "call", "old.closed_at is null"),
     db_rules.on_update("invoice_item_is_final", "invoice_item", "false"),
     db_rules.on_delete("invoice_item_is_kept", "invoice_item", "false"),
+    // A write to a call's rows waits for any close that's under way, and is refused once the call
+    // has closed. It's a plain trigger because db_rules.on_insert halved the rate of lifts. A new
+    // table of a call's rows needs these triggers too.
+    db.step(
+      "closed_call_takes_no_writes",
+      """
+        create function require_open_call() returns trigger language plpgsql as $$
+        declare
+          written_id bigint;
+        begin
+          for written_id in select distinct call_id from written loop
+            perform from call where id = written_id and closed_at is null for share;
+            if not found then
+              raise check_violation using message = 'the call has closed';
+            end if;
+          end loop;
+          return null;
+        end $$;
+        create function guard_rows_of_calls(rows_table regclass) returns void language plpgsql as $$
+        declare
+          event text;
+          side text;
+        begin
+          for event, side in
+            values ('insert', 'new'), ('update', 'old'), ('update', 'new'), ('delete', 'old')
+          loop
+            execute format(
+              'create trigger %I after %s on %s referencing %s table as written '
+                'for each statement execute function require_open_call()',
+              concat_ws('_', 'open_call', event, side), event, rows_table, side);
+          end loop;
+        end $$;
+        select guard_rows_of_calls(rows_table) from unnest(
+          array['rate', 'arrival', 'list_change', 'lift', 'lift_note', 'invoice_item']::regclass[]
+        ) rows_table
+        """,
+    ),
+    // With that trigger, this leaves only the transaction that closes a call to add its items.
+    db_rules.on_insert(
+      "invoice_item_added_at_closing",
+      "invoice_item",
+      "exists (select 1 from call where call.id = new.call_id and call.closed_at is not null)",
+    ),
+    db_rules.on_delete("closed_call_is_kept", "call", "old.closed_at is null"),
+    // Even while a call is open, its lifts, list changes and notes are only ever added to.
+    db_rules.on_update("lift_is_final", "lift", "false"),
+    db_rules.on_delete("lift_is_kept", "lift", "false"),
+    db_rules.on_update("list_change_is_final", "list_change", "false"),
+    db_rules.on_delete("list_change_is_kept", "list_change", "false"),
+    db_rules.on_update("lift_note_is_final", "lift_note", "false"),
+    db_rules.on_delete("lift_note_is_kept", "lift_note", "false"),
   ]
 }

@@ -1,6 +1,7 @@
 // These tests run the real server beside an empty database, on a simulated network and clock.
 import json
 import keys { FakeKeys }
+import sql
 import tasks
 import server/access_test { Customer }
 import server/db { Schema }
@@ -438,6 +439,117 @@ test "the database refuses to reopen a call or to alter its invoices" {
       expect db.execute("update call set closed_at = null") fails _
       expect db.execute("update invoice_item set amount = 0") fails _
       expect db.execute("delete from invoice_item") fails _
+    }
+  })
+}
+
+// Sends a statement straight to the database, as a route that skipped every check would.
+fn is_allowed(statement: sql.Statement) -> Bool {
+  with db.Pool = db.new_pool(), db.Db = test_db.of_scene() {
+    changed = db.execute(statement) catch _ { return false }
+    expect changed > 0
+  }
+
+  true
+}
+
+// A call that's ready to close, with rows in each table but the invoices'. TAN has rates on it, and
+// GREEN has none. The second call is empty.
+fn finished_berth() -> Berth {
+  berth = Berth()
+  _ = berth.dig_out()
+  expect planner().post("{berth.call}/left-ashore", leave_blue).status() == 204
+  for line in ["TAN", "GREEN"] { expect add_line(line).status() == 201 }
+  expect planner().put("{berth.call}/lines/TAN/rates", rates).status() == 204
+  _ = open_call([])
+  berth
+}
+
+test "the database lets a call's record, rates and plan change only until it closes" {
+  is_closed = each(false, true)
+  with_server(() => {
+    berth = finished_berth()
+    expect is_allowed("insert into arrival values (2, 'NEWU0000002', 'RED', '100282')")
+    if is_closed { expect berth.close().status() == 204 }
+
+    allowed = [
+      is_allowed("insert into lift values (1, 90, now(), 'QC1', 'NEWU0000001', null, '100182', 1)"),
+      is_allowed("insert into lift_note values (1, 2, 'voided', 'why', now(), 1)"),
+      is_allowed(
+        "insert into list_change values (1, 91, now(), 'RED', 'REDU0000002', 'discharge', null, 1)"
+      ),
+      is_allowed("insert into rate values (1, 'GREEN', 1, 1, 1, 1)"),
+      is_allowed("update rate set shift = 1 where line = 'RED'"),
+      is_allowed("delete from rate where line = 'TAN'"),
+      is_allowed("insert into arrival values (1, 'NEWU0000001', 'RED', '100182')"),
+      is_allowed("update arrival set slot = '140182' where container = 'REDU0000002'"),
+      is_allowed("update arrival set call_id = 1 where container = 'NEWU0000002'"),
+      is_allowed("update arrival set call_id = 2 where container = 'REDU0000002'"),
+      is_allowed("delete from arrival where container = 'BLUU0000001'"),
+    ]
+
+    expect allowed == List.filled(allowed.size, not is_closed)
+  })
+}
+
+test "the database lets nothing be taken back from the record, or be billed except at closing" {
+  is_closed = each(false, true)
+  with_server(() => {
+    berth = finished_berth()
+    if is_closed { expect berth.close().status() == 204 }
+
+    expect not is_allowed("update lift set crane = 'QC2'")
+    expect not is_allowed("delete from lift where container = 'REDU0000001'")
+    expect not is_allowed("update list_change set container = 'REDU0000002'")
+    expect not is_allowed("delete from list_change")
+    expect not is_allowed("update lift_note set kind = 'mistake'")
+    expect not is_allowed("delete from lift_note")
+    expect not is_allowed("""
+      insert into invoice_item
+      values (1, 'RED', 'shift', 'REDU0000002', 90, null, 'cargo', 'REDU0000001', 60)
+      """)
+
+    if is_closed { expect planner().post("/calls/2/close", "").status() == 204 }
+    expect is_allowed("delete from call where id = 2") == not is_closed
+  })
+}
+
+test "every table of a call's rows is guarded, including any that's added later" {
+  with_server(() => {
+    unguarded = test_db.rows("""
+      select table_name::text from information_schema.columns
+      where table_schema = 'public' and column_name = 'call_id' and 4 <> (
+        select count(*) from pg_trigger
+        where tgrelid = to_regclass(table_name::text) and tgfoid = 'require_open_call'::regproc)
+      """)
+    expect unguarded.is_empty()
+  })
+}
+
+// Voids the lift that took BLUE's box off, without the call's lock, and is slow to commit.
+fn void_carelessly() -> Bool {
+  db.transaction(tx => {
+    _ = tx.execute_and_count(
+      "insert into lift_note select call_id, lift, 'voided', 'why', at, 1 from lift_note"
+    )
+    for _ in 0..50 { _ = tx.one<Int>("select 1") }
+  }) catch _ {
+    return false
+  }
+
+  true
+}
+
+test "even a write that forgets the call's lock can't slip in as the call closes" {
+  with_server(() => {
+    berth = finished_berth()
+    with db.Pool = db.new_pool(), db.Db = test_db.of_scene() {
+      _ = db.one<Int>("select 1")  // so that connecting doesn't lose it the race
+      accepted = simulate(only: [], () => tasks.map_index(2, i => {
+        if i == 0 { void_carelessly() } else { berth.close().status() == 204 }
+      }))
+
+      expect accepted[0] != accepted[1]
     }
   })
 }
