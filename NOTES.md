@@ -39,6 +39,7 @@ Lifts
   minute ahead. Ties go by the order that they were recorded in.
 - A lift is unexplained if its box wasn't there or was already aboard, or its slot was taken or under
   another box. It moves nothing, and holds the call open until it's voided or the record is mended.
+- A call's lifts are numbered from 1, as they're recorded. List changes leave no gaps in those numbers.
 - A voided lift stays on record, but no longer counts as a lift. No note can be taken back.
 - A box has to reach its listed slot once. After that, like a box that arrived aboard, it may be
   shifted or put back anywhere.

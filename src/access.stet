@@ -144,12 +144,11 @@ pub fn find_call(edit tx: Tx, user: User, id: Int) -> Call {
 
 pub fn lock_open_call(edit tx: Tx, user: User, id: Int) -> OpenCall {
   call = call_of(error.found(tx.find_for_update<CallRow>(calls_of(user), id)))
-  if call.is_closed {
-    fail error.conflict("the call has closed", code: "call_closed")
-  }
-
+  if call.is_closed { fail call_closed() }
   OpenCall { call }
 }
+
+fn call_closed() -> error.Error { error.conflict("the call has closed", code: "call_closed") }
 
 pub fn mark_closed(edit tx: Tx, planner: Planner, open: OpenCall) {
   tx.must_change("""
@@ -158,7 +157,7 @@ pub fn mark_closed(edit tx: Tx, planner: Planner, open: OpenCall) {
     """)
 }
 
-pub data Stamp is Row { first_number: Int, at: Moment }
+pub data Stamp is Row { first_entry: Int, at: Moment }
 
 // Numbers a call's next entries, and gives them a time that's never before an earlier entry's, even
 // if this transaction began first or the clock was set back.
@@ -167,8 +166,31 @@ pub fn stamp(edit tx: Tx, open: OpenCall, count: Int) -> Stamp {
     update {Calls.rows()}
     set entries = entries + {count}, last_entry_at = greatest(last_entry_at, now())
     where id = {open.call.id}
-    returning entries - {count} + 1 as first_number, last_entry_at as at
+    returning entries - {count} + 1 as first_entry, last_entry_at as at
     """))
+}
+
+pub data LiftStamp is Row { number: Int, entry: Int, at: Moment }
+data StampedCall is Row { call: CallRow, stamp: LiftStamp }
+
+// Does the work of `lock_open_call` and `stamp` for one lift, and numbers it. That's one statement,
+// because the other cranes wait for as long as the lock is held.
+pub fn lock_for_lift(edit tx: Tx, clerk: Clerk, id: Int) -> (OpenCall, LiftStamp) {
+  found = tx.execute_one<StampedCall>("""
+    update {Calls.rows()}
+    set entries = entries + 1, last_lift = last_lift + 1,
+      last_entry_at = greatest(last_entry_at, now())
+    where id = {id} and closed_at is null
+    returning id, opened_at, closed_at, last_lift as number, entries as entry, last_entry_at as at
+    """) else {
+    fail if find_call(edit tx, clerk.user, id).is_closed {
+      call_closed()
+    } else {
+      error.not_found()
+    }
+  }
+
+  (OpenCall { call: call_of(found.call) }, found.stamp)
 }
 
 // ## A call's rows

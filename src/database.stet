@@ -175,5 +175,17 @@ pub Migrations is db.Schema {
     db_rules.on_delete("list_change_is_kept", "list_change", "false"),
     db_rules.on_update("lift_note_is_final", "lift_note", "false"),
     db_rules.on_delete("lift_note_is_kept", "lift_note", "false"),
+    // A lift from before this step has no entry, since its number is that too. An older build would
+    // give a lift a number that the counter has yet to reach, so it mustn't record any.
+    db.step(
+      "number_lifts_apart",
+      """
+        alter table call add column last_lift bigint not null default 0;
+        alter table lift
+          add column entry bigint,
+          add constraint lift_has_entry check (entry is not null) not valid;
+        update call set last_lift = entries where closed_at is null
+        """,
+    ).block_rollback(),
   ]
 }

@@ -38,9 +38,11 @@ pub fn Move.destination(self) -> Slot? {
   }
 }
 
-// Lifts and changes share one series of numbers, which orders those that have the same time.
+// Lines see a lift's `number`, so that only counts lifts. Its `entry` is in one series with the
+// changes' numbers, and orders those that have the same time.
 pub data Lift {
   number: Int,
+  entry: Int,
   at: Moment,
   container: Container,
   move: Move,

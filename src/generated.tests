@@ -50,7 +50,9 @@ fn Model.new() -> Model {
   model
 }
 
-fn Model.next_number(self) -> Int { 1 + @history.changes.size + @history.lifts.size }
+fn Model.next_entry(self) -> Int { 1 + @history.changes.size + @history.lifts.size }
+
+fn Model.next_lift(self) -> Int { 1 + @history.lifts.size }
 
 fn Model.is_aboard(self, container: Container) -> Bool { @piles.any(pile => pile.has(container)) }
 
@@ -61,7 +63,7 @@ fn Model.list(edit self, box: BoxIndex, order: Order) {
 
   line = copy boxes[box][..3]
   @history.changes.push(Change {
-    number: @next_number(),
+    number: @next_entry(),
     at: Moment.epoch(),
     line,
     container,
@@ -78,7 +80,8 @@ fn Model.list(edit self, box: BoxIndex, order: Order) {
 
 fn Model.record(edit self, container: Container, move: Move, is_left_ashore: Bool = false) {
   @history.lifts.push(Lift {
-    number: @next_number(),
+    number: @next_lift(),
+    entry: @next_entry(),
     at: Moment.epoch(),
     container,
     move,
@@ -118,7 +121,7 @@ fn Model.take_step(edit self, step: Step) {
       }
 
       if is_possible { return }
-      @impossible.push(@next_number())
+      @impossible.push(@next_lift())
       @record(container, if is_off { :off(slot_at(row, tier)) } else { :on(slot_at(row, tier)) })
     }
   }

@@ -40,19 +40,18 @@ fn record_lift(clerk: Clerk, edit tx: Tx, id: Int, new: NewLift) -> Created<Reco
     "a lift needs a `from`, a `to` or both, and they have to differ",
   )
 
-  open = access.lock_open_call(edit tx, clerk.user, id)
-  stamp = access.stamp(edit tx, open, 1)
+  (open, stamp) = access.lock_for_lift(edit tx, clerk, id)
   at = new.at else stamp.at
   error.check(at >= open.call.opened_at, "the lift's time is before the call was opened")
   error.check(at <= stamp.at + max_clock_lead, "the lift's time is in the future")
 
   tx.execute("""
     insert into {access.lifts_to_add(clerk, open)}
-      (call_id, number, at, crane, container, from_slot, to_slot, recorded_by)
-    values ({id}, {stamp.first_number}, {at}, {new.crane}, {new.container}, {new.from}, {new.to},
-      {clerk.user.id})
+      (call_id, number, entry, at, crane, container, from_slot, to_slot, recorded_by)
+    values ({id}, {stamp.number}, {stamp.entry}, {at}, {new.crane}, {new.container}, {new.from},
+      {new.to}, {clerk.user.id})
     """)
-  Created(Recorded { number: stamp.first_number })
+  Created(Recorded { number: stamp.number })
 }
 
 data LiftView is Json {
@@ -77,6 +76,7 @@ fn list_lifts(clerk: Clerk, edit tx: Tx, id: Int, paging: owned.Wanted<1000>) ->
 
 data LiftRow is Row {
   number: Int,
+  entry: Int?,
   at: Moment,
   container: Container,
   from_slot: Slot?,
@@ -98,6 +98,7 @@ pub fn read_lifts(edit tx: Tx, call: Call) -> List<Lift> {
       else panic("a constraint makes every lift go somewhere")
     Lift {
       number: found.number,
+      entry: found.entry else found.number,
       at: found.at,
       container: found.container,
       move,

@@ -62,7 +62,7 @@ fn amend(caller: ForLine, edit tx: Tx, id: Int, amendment: Amendment) -> Amended
   stamp = access.stamp(edit tx, open, accepted.size)
   var changes = List<SavedChange>()
   for index, entry in accepted {
-    change = ChangeRow.new(stamp.first_number + index, stamp.at, caller.line, entry)
+    change = ChangeRow.new(stamp.first_entry + index, stamp.at, caller.line, entry)
     changes.push(SavedChange { call_id: id, recorded_by: caller.user.id, change })
   }
 

@@ -241,6 +241,8 @@ test "a lift goes somewhere, at a time during the call, and is recorded by staff
       expect berth.clerk.post(path, refused).status() == 400
     }
 
+    unknown = berth.clerk.post("/calls/99/lifts", lift_body("REDU0000002", "060182", "quay"))
+    expect unknown.status() == 404
     expect berth.lift("REDU0000002", "060182", "quay", Clock.now() - 30m) == 1
     expect berth.clerk.get(path).text_at("items.0.from") == "060182"
   })
@@ -266,6 +268,38 @@ test "cranes that record at once each get a number of their own" {
     berth = Berth()
     numbers = tasks.map_index(4, i => berth.lift("NEWU000000{i}", "quay", "100{i}82"))
     expect numbers.sorted() == [1, 2, 3, 4]
+  })
+}
+
+test "a lift and a change that have the same time go in the order that they were recorded" {
+  is_listed_first = each(false, true)
+  with_server(() => {
+    berth = Berth()
+    _ = berth.amend("RED", `{"discharge":["REDU0000002"]}`)
+
+    // Entries get this time until the clock catches up with it.
+    expect is_allowed("update call set last_entry_at = now() + interval '1 hour'")
+    if is_listed_first { _ = berth.amend("RED", `{"discharge":["REDU0000001"]}`) }
+    expect berth.lift("BLUU0000001", "020184", "quay") == 1
+    if not is_listed_first { _ = berth.amend("RED", `{"discharge":["REDU0000001"]}`) }
+    expect berth.jobs().text_at("jobs.0.cause.payer")
+      == if is_listed_first { "line" } else { "terminal" }
+  })
+}
+
+test "a call that was open before lifts had their own numbers keeps its order, and carries on" {
+  inserts: List<Sql> = [
+    "insert into line values ('RED', 'Red Line')",
+    "insert into call (ship, entries) values ('Northern Star', 2)",
+    "insert into rate values (1, 'RED', 1, 1, 1, 1)",
+    "insert into arrival values (1, 'BLUU0000001', 'BLUE', '020182')",
+    "insert into list_change values (1, 1, now(), 'RED', 'REDU0000001', 'load', '020182', 1)",
+    "insert into lift values (1, 2, now(), 'QC1', 'BLUU0000001', '020182', null, 1)",
+  ]
+  test_db.run(main, database.Migrations.steps[..12], inserts: inserts, () => {
+    put_back = planner().post("/calls/1/lifts", lift_body("BLUU0000001", "quay", "060182"))
+    expect put_back.int_at("number") == 3
+    expect planner().get("/calls/1/lines/RED/invoice").int_at("items.0.first_lift") == 2
   })
 }
 
@@ -299,7 +333,7 @@ test "staff see each job with its lifts and its cause" {
     expect berth.jobs().json_at("jobs.0.is_complete") == "false"
     berth.put_back()
     expect berth.jobs().json_at("jobs.0")
-      == `{"kind":"restow","container":"BLUU0000001","lifts":[2,4],"is_complete":true,`
+      == `{"kind":"restow","container":"BLUU0000001","lifts":[1,3],"is_complete":true,`
         + `"cause":{"payer":"line","line":"RED","reason":"cargo","for_container":"REDU0000001"}}`
 
     _ = berth.lift("REDU0000002", "060182", "060282")
@@ -358,7 +392,7 @@ test "a line sees its own invoice grow, at its own rates" {
     path = "{berth.call}/lines/RED/invoice"
     expect berth.red.get(path).json_at("total") == "250.50"
     expect berth.red.get(path).json_at("items.0")
-      == `{"kind":"restow","container":"BLUU0000001","first_lift":2,"second_lift":4,`
+      == `{"kind":"restow","container":"BLUU0000001","first_lift":1,"second_lift":3,`
         + `"reason":"cargo","for_container":"REDU0000001","amount":150.50}`
     expect berth.invoice("BLUE").body == `{"line":"BLUE","is_final":false,"total":0.00,"items":[]}`
     for client in [berth.blue, berth.clerk] { expect client.get(path).status() == 403 }
@@ -473,7 +507,9 @@ test "the database lets a call's record, rates and plan change only until it clo
     if is_closed { expect berth.close().status() == 204 }
 
     allowed = [
-      is_allowed("insert into lift values (1, 90, now(), 'QC1', 'NEWU0000001', null, '100182', 1)"),
+      is_allowed(
+        "insert into lift values (1, 90, now(), 'QC1', 'NEWU0000001', null, '100182', 1, 90)"
+      ),
       is_allowed("insert into lift_note values (1, 2, 'voided', 'why', now(), 1)"),
       is_allowed(
         "insert into list_change values (1, 91, now(), 'RED', 'REDU0000002', 'discharge', null, 1)"

@@ -26,7 +26,7 @@ type Event = change(Change) | lift(Lift)
 fn Event.order(self) -> (Moment, Int) {
   match self {
     :change(change) => (change.at, change.number)
-    :lift(lift) => (lift.at, lift.number)
+    :lift(lift) => (lift.at, lift.entry)
   }
 }
 

@@ -50,7 +50,8 @@ fn add_change(edit told: History, at: Moment, box: Str, order: Order) {
 }
 
 fn add_lift(edit told: History, at: Moment, box: Str, move: Move) {
-  told.lifts.push(Lift { number: 1 + told.lifts.size, at, container: container(box), move })
+  number = 1 + told.lifts.size
+  told.lifts.push(Lift { number, entry: number, at, container: container(box), move })
 }
 
 // As in "restow BLU1 1+3". An open job has "..." in place of its second lift.
