@@ -54,7 +54,8 @@ Who pays
   that should be discharged. Nor for moving a misplaced box, a box in its way, or a box that had been
   put over listed work, even if a line needed that move too.
 - When a planner marks a lift as a mistake, its whole job is free. If that job carried out a list
-  entry, so are the moves that made way for it.
+  entry, so are the moves that made way for it, which are those charged to that same entry. No other
+  job is let off.
 - A box that's left ashore is billed at the discharge rate, to whoever caused it to be taken off. The
   decision covers that one stay ashore.
 - Amounts have two decimal places, are in one currency and have no tax. A rate is at most 1,000,000.

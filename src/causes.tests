@@ -173,3 +173,17 @@ test "admitting a listed move excuses the way that was cleared for it too" {
       "discharge RED1 3: admitted",
     ]
 }
+
+test "a move that two lines needed is excused only with the entry that it's charged to" {
+  start = stack + ["arrives TAN1 020186", "discharge RED1", "discharge BLU1", "off TAN1 020186"]
+  expect causes_after(start + ["off BLU1 020184", "off RED1 020182", "admit"]) == [
+    "restow TAN1 1...: BLU cargo BLU1",
+    "discharge BLU1 2: BLU list BLU1",
+    "discharge RED1 3: admitted",
+  ]
+  expect causes_after(start + ["off BLU1 020184", "admit", "off RED1 020182"]) == [
+    "restow TAN1 1...: admitted",
+    "discharge BLU1 2: admitted",
+    "discharge RED1 3: RED list RED1",
+  ]
+}

@@ -35,8 +35,20 @@ pub spec fn uses_if_any(job: Job?, lift: Int) -> Int {
   if job is some(found) { found.uses_of(lift) } else { 0 }
 }
 
-pub fn Job.has_lift_in(self, lifts: Set<Int>) -> Bool {
+fn Job.has_lift_in(self, lifts: Set<Int>) -> Bool {
   lifts.has(@first) or (@second is some(second) and lifts.has(second))
+}
+
+spec fn Job.is_marked(self, mistakes: Set<Int>) -> Bool {
+  mistakes.has(@first) or (@second is some(second) and mistakes.has(second))
+}
+
+// Whether the job carried out the list entry that `other` is charged to.
+spec fn Job.is_purpose_of(self, other: Job) -> Bool {
+  @cause is :line(ours)
+    and ours.container == @container
+    and other.cause is :line(theirs)
+    and theirs.change == ours.change
 }
 
 // Puts down to the terminal each job that has one of these lifts. If that job carried out a list
@@ -50,8 +62,19 @@ pub fn excuse(jobs: [Job], mistakes: Set<Int>) -> List<Job> {
 
   claim every lift: Int { uses_in(result, lift) == uses_in(jobs, lift) }
   claim every job in result {
-    if job.has_lift_in(mistakes) { job.cause is :terminal(_) }
+    if job.is_marked(mistakes) { job.cause is :terminal(_) }
   }
+
+  // A job changes just when a line would pay for it, and it's marked or made way for one that is.
+  claim every i, job in jobs {
+    (result[i] != job)
+      == (job.cause is :line(_)
+        and (job.is_marked(mistakes)
+          or any other in jobs { other.is_marked(mistakes) and other.is_purpose_of(job) }))
+  }
+
+  // The terminal never loses a bill without a planner's note.
+  claim if mistakes.is_empty() { result == jobs }
 
   changes = Set.of(jobs.filter_map(job => {
     :line(charge) = job.cause else return none
