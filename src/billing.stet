@@ -39,18 +39,28 @@ spec fn is_owed_by(job: Job, line: LineCode) -> Bool {
   job.cause is :line(charge) and charge.line == line and job.is_complete()
 }
 
+spec fn Item.describes(self, job: Job) -> Bool {
+  (@kind, @container, @first_lift, @second_lift) == (job.kind, job.container, job.first, job.second)
+    and job.cause is :line(charge)
+    and (@reason, @for_container) == (charge.ground, charge.container)
+}
+
 pub fn items_for(line: LineCode, rates: Rates, all_jobs: [Job]) -> List<Item> {
   // A line pays for each finished job that it caused, and never for the terminal's or another
   // line's.
   claim result.size == all_jobs.count(job => is_owed_by(job, line))
   claim every job in all_jobs {
-    if is_owed_by(job, line) { result.any(item => item.first_lift == job.first) }
+    if is_owed_by(job, line) { result.any(item => item.describes(job)) }
   }
 
   claim every item in result {
-    any job in all_jobs {
-      is_owed_by(job, line) and item.first_lift == job.first and item.kind == job.kind
-    }
+    any job in all_jobs { is_owed_by(job, line) and item.describes(job) }
+  }
+
+  // No job is on it twice.
+  claim every number: Int {
+    result.count(item => item.first_lift == number)
+      == all_jobs.count(job => is_owed_by(job, line) and job.first == number)
   }
 
   claim every item in result {
@@ -83,5 +93,25 @@ fn item_for(line: LineCode, rates: Rates, job: Job) -> Item? {
 pub data Invoice is Json { line: LineCode, is_final: Bool, total: Money, items: List<Item> }
 
 pub fn Invoice.new(line: LineCode, is_final: Bool, take items: List<Item>) -> Invoice {
+  claim result.line == line and result.is_final == is_final and result.items == old items
+  claim result.total == result.items.sum(item => Money(item.amount))
+
   Invoice { line, is_final, total: items.sum(item => Money(item.amount)), items }
+}
+
+pub data LineRates is Row { line: LineCode, rates: Rates }
+
+// Each line's invoice for these jobs. These are both what's shown and what's saved at closing.
+pub fn drafts(lines: [LineRates], all_jobs: [Job]) -> List<Invoice> {
+  claim result.size == lines.size
+  claim every i, party in lines {
+    result[i].line == party.line
+      and not result[i].is_final
+      and result[i].items == items_for(party.line, party.rates, all_jobs)
+      and result[i].total == result[i].items.sum(item => Money(item.amount))
+  }
+
+  lines.map(
+    party => Invoice(party.line, is_final: false, items_for(party.line, party.rates, all_jobs))
+  )
 }

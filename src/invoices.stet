@@ -6,8 +6,8 @@ import sql { Row }
 import server/db { Tx }
 import server/http
 import server/verbs { Verbs }
-import ./access { Call, ForLine, Planner }
-import ./billing { Invoice, Item, Rates }
+import ./access { Call, ForLine, OpenCall, Planner }
+import ./billing { Invoice, Item, LineRates, Money }
 import ./calls
 import ./names { LineCode }
 import ./progress
@@ -18,7 +18,6 @@ pub fn add_routes(edit router: http.Router<Text>) {
   router.change("POST /calls/:id/close", close_call)
 }
 
-data LineRates is Row { line: LineCode, rates: Rates }
 data ItemRow is Row { call_id: Int, line: LineCode, item: Item }
 
 fn show_invoice(caller: ForLine, edit tx: Tx, id: Int) -> Invoice {
@@ -40,6 +39,18 @@ fn lines_of(edit tx: Tx, planner: Planner, call: Call) -> List<LineRates> {
 }
 
 fn invoices_of(edit tx: Tx, call: Call, lines: [LineRates]) -> List<Invoice> {
+  claim if succeeds and not call.is_closed {
+    any progress.outcome_of(_, asked) returned outcome {
+      asked == call and result == billing.drafts(lines, outcome.jobs)
+    }
+  }
+
+  claim if succeeds {
+    every invoice in result {
+      invoice.total == invoice.items.sum(item => Money(item.amount))
+    }
+  }
+
   if call.is_closed {
     return lines.map(party => {
       rows = access.invoice_items(call, party.line)
@@ -47,24 +58,40 @@ fn invoices_of(edit tx: Tx, call: Call, lines: [LineRates]) -> List<Invoice> {
     })
   }
 
-  outcome = progress.outcome_of(edit tx, call)
-  lines.map(party => {
-    Invoice(party.line, is_final: false, billing.items_for(party.line, party.rates, outcome.jobs))
-  })
+  billing.drafts(lines, progress.outcome_of(edit tx, call).jobs)
 }
 
 fn close_call(planner: Planner, edit tx: Tx, id: Int) {
   open = access.lock_open_call(edit tx, planner.user, id)
+  lines = lines_of(edit tx, planner, open.call)
   outcome = progress.history_of(edit tx, open.call).replay()
   if not outcome.can_close() {
     fail error.conflict("there's still work to do or a lift to explain", code: "work_remains")
   }
 
-  items = lines_of(edit tx, planner, open.call).flat_map(party => {
-    billing.items_for(party.line, party.rates, outcome.jobs)
-      .map(item => ItemRow { call_id: id, line: party.line, item })
-  })
-
-  _ = tx.insert_all(access.invoice_items_to_add(planner, open), items)
+  save_invoices(edit tx, planner, open, billing.drafts(lines, outcome.jobs))
   access.mark_closed(edit tx, planner, open)
+}
+
+fn save_invoices(edit tx: Tx, planner: Planner, open: OpenCall, invoices: [Invoice]) {
+  _ = tx.insert_all(access.invoice_items_to_add(planner, open), rows_of(open.call.id, invoices))
+}
+
+fn rows_of(call_id: Int, invoices: [Invoice]) -> List<ItemRow> {
+  // Each item is saved once, under its own line, and nothing else is.
+  claim result.size == invoices.sum(invoice => invoice.items.size)
+  claim every invoice in invoices {
+    every item in invoice.items { result.has(ItemRow { call_id, line: invoice.line, item }) }
+  }
+
+  claim every row in result {
+    row.call_id == call_id
+      and any invoice in invoices { invoice.line == row.line and invoice.items.has(row.item) }
+  }
+
+  invoices.flat_map(invoice => invoice.items.map(item => ItemRow {
+    call_id,
+    line: invoice.line,
+    item,
+  }))
 }

@@ -13,6 +13,7 @@ import server/http
 import ./access { Role }
 import ./accounts
 import ./arrival
+import ./billing
 import ./calls
 import ./database
 import ./invoices
@@ -30,6 +31,22 @@ claim before access.mark_closed(_, _, open) inside db.change {
     }
   }
 }
+
+// The invoices that are saved are the drafts, for that same record and the rates read with it.
+claim before invoices.save_invoices(_, _, open, saved) inside db.change {
+  any progress.history_of(_, call) returned history {
+    call == open.call and any invoices.lines_of(_, _, rated) returned parties {
+      rated == call and saved == billing.drafts(parties, history.replay().jobs)
+    }
+  }
+}
+
+// A call doesn't close without them, and nothing else adds an item.
+claim before access.mark_closed(_, _, open) inside db.change {
+  any invoices.save_invoices(_, _, billed, _) returned _ { billed == open }
+}
+
+claim never uses access.invoice_items_to_add except [invoices.save_invoices]
 
 fn add_routes(edit router: http.Router<Text>) {
   lines.add_routes(edit router)

@@ -32,6 +32,10 @@ pub fn history_of(edit tx: Tx, call: Call) -> History {
 // A large call takes a few tenths of a second to replay, so reads, which screens may poll, do that
 // on a helper thread. A change isn't allowed to.
 pub fn outcome_of(edit tx: Tx, call: Call) -> Outcome {
+  claim if succeeds {
+    any history_of(_, asked) returned history { asked == call and result == history.replay() }
+  }
+
   history = history_of(edit tx, call)
   cores.compute(() => history.replay())
     else fail error.unavailable("there was no time to replay the call")
