@@ -5,7 +5,7 @@ import ./causes { Need }
 import ./events { Arrival, Change, Lift }
 import ./jobs { Job, uses_if_any, uses_in }
 import ./names { Container }
-import ./slots { Slot, Stacks }
+import ./slots { Slot, Spot, Stacks }
 import ./units { Task, Unit }
 
 // Why a lift can't have happened as it's recorded.
@@ -82,6 +82,14 @@ type Ship {
 }
   claim every job in @finished { job.is_complete() }
 
+  // The stacks have each box just where it is, and just where it's listed to go.
+  claim every spot: Spot {
+    @aboard.holds(spot) == (@units.get(spot.container)?.slot == spot.slot)
+  }
+  claim every spot: Spot {
+    @awaited.holds(spot) == (@units.get(spot.container)?.target == spot.slot)
+  }
+
 spec fn Ship.uses_of(self, lift: Int) -> Int {
   uses_in(@finished, lift)
     + @units.values().sum(unit => uses_if_any(unit.unpaired, lift))
@@ -93,8 +101,8 @@ fn Ship.new(plan: [Arrival]) -> Ship {
 
   var ship = Ship {}
   for box in plan {
+    ship.aboard.move(box.container, ship.units.get(box.container)?.slot, box.slot)
     ship.units[box.container] = Unit.arrived(box.slot)
-    ship.aboard.add(box.container, box.slot)
   }
 
   ship
@@ -158,17 +166,68 @@ fn Ship.lift(edit self, lift: Lift) {
   @awaited.move(lift.container, target, unit.target)
 }
 
+// Whether there's work left on the box for which a crane has to get to `reach`, which is the box's
+// own slot or its listed one, and a box in `slot` is in the way of that.
+spec fn is_blocked(unit: Unit, reach: Slot, slot: Slot) -> Bool {
+  not unit.is_done()
+    and (unit.slot == reach or unit.target == reach)
+    and reach.is_in_line_with(slot)
+    and reach.tier <= slot.tier
+}
+
 // The work on other boxes that the lifted one blocks by standing in this slot.
 fn Ship.work_below(self, lifted: Container, place: Slot?) -> List<Need> {
+  // None of it is missed.
+  claim every container: Container, reach: Slot {
+    if container != lifted
+        and place is some(slot)
+        and @units.get(container) is some(unit)
+        and is_blocked(unit, reach, slot) {
+      result.has(unit.need(container, reach))
+    }
+  }
+
+  // None of it is made up.
+  claim every need in result {
+    need.container != lifted
+      and place is some(slot)
+      and @units.get(need.container) is some(unit)
+      and any reach: Slot {
+        is_blocked(unit, reach, slot) and need == unit.need(need.container, reach)
+      }
+  }
+
   slot = place else return []
-  (@aboard.in_stack(slot) + @awaited.in_stack(slot)).filter_map(spot => {
+  spots = @aboard.in_stack(slot) + @awaited.in_stack(slot)
+  prove every container: Container, reach: Slot {
+    if @units.get(container) is some(unit) and is_blocked(unit, reach, slot) {
+      spots.has(Spot { container, slot: reach })
+    }
+  }
+
+  spots.filter_map(spot => {
     unit = @units[spot.container]
     if spot.container == lifted or spot.slot.tier > slot.tier or unit.is_done() { return none }
     unit.need(spot.container, spot.slot)
   })
 }
 
+// Whether no other box is in the slot or over it.
+spec fn Ship.is_clear(self, lifted: Container, place: Slot?) -> Bool {
+  slot = place else return true
+  every other: Container {
+    if other != lifted and @units.get(other)?.slot is some(its) and its.is_in_line_with(slot) {
+      its.tier < slot.tier
+    }
+  }
+}
+
 fn Ship.problem_with(self, lift: Lift) -> Problem? {
+  claim (result is none)
+    == (@units.get(lift.container)?.slot == lift.move.origin()
+      and @is_clear(lift.container, lift.move.origin())
+      and @is_clear(lift.container, lift.move.destination()))
+
   current = @units.get(lift.container)?.slot
   match lift.move {
     :on(_) => if current is not none { return :already_aboard }
@@ -183,7 +242,15 @@ fn Ship.problem_with(self, lift: Lift) -> Problem? {
 
 // What stops a crane from reaching the slot, other than the box that it's lifting.
 fn Ship.obstacle(self, lifted: Container, slot: Slot) -> Problem? {
+  claim (result is none) == @is_clear(lifted, slot)
+
   others = @aboard.in_stack(slot).filter(spot => spot.container != lifted)
+  prove every other: Container {
+    if other != lifted and @units.get(other)?.slot is some(its) and its.is_in_line_with(slot) {
+      others.has(Spot { container: other, slot: its })
+    }
+  }
+
   if others.any(spot => spot.slot.tier == slot.tier) { return :slot_occupied }
   if others.any(spot => spot.slot.tier > slot.tier) { return :under_another_box }
   none

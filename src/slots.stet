@@ -28,7 +28,25 @@ fn Slot.span(self) -> (Int, Int) {
   if @bay % 2 == 0 { (@bay - 1, @bay + 1) } else { (@bay, @bay) }
 }
 
+// A box takes up one odd bay or two.
+spec fn Slot.takes_up(self, bay: Int) -> Bool { bay % 2 == 1 and -1 <= bay - @bay <= 1 }
+
+// Whether some 20 feet of one row are under both slots.
+pub spec fn Slot.is_in_line_with(self, other: Slot) -> Bool {
+  @row == other.row
+    and ((@takes_up(@bay - 1) and other.takes_up(@bay - 1))
+      or (@takes_up(@bay) and other.takes_up(@bay))
+      or (@takes_up(@bay + 1) and other.takes_up(@bay + 1)))
+}
+
+pub spec fn Slot.overlaps(self, other: Slot) -> Bool {
+  @is_in_line_with(other) and @tier == other.tier
+}
+
 pub fn Slot.shares_stack(self, other: Slot) -> Bool {
+  claim result == @is_in_line_with(other)
+  claim result == other.is_in_line_with(self)
+
   (ours, theirs) = (@span(), other.span())
   @row == other.row and ours.0 <= theirs.1 and theirs.0 <= ours.1
 }
@@ -37,17 +55,44 @@ pub data Spot is Json { container: Container, slot: Slot }
 
 // Boxes and their slots, kept so that it's quick to find those in one stack.
 pub type Stacks { by_bay_and_row: Map<(Int, Int), List<Spot>> = Map() }
+  claim every key, spots in @by_bay_and_row {
+    every spot in spots { key == (Int(spot.slot.bay), Int(spot.slot.row)) }
+  }
 
-pub fn Stacks.new() -> Stacks { Stacks {} }
+pub spec fn Stacks.holds(self, spot: Spot) -> Bool {
+  @by_bay_and_row.get((spot.slot.bay, spot.slot.row)) is some(spots) and spots.has(spot)
+}
+
+pub fn Stacks.new() -> Stacks {
+  claim every spot: Spot { not result.holds(spot) }
+
+  Stacks {}
+}
 
 pub fn Stacks.add(edit self, container: Container, slot: Slot) {
+  claim every spot: Spot {
+    @holds(spot) == ((old self).holds(spot) or (spot.container == container and spot.slot == slot))
+  }
+
   @by_bay_and_row.get_or_insert((slot.bay, slot.row), []).push(Spot { container, slot })
 }
 
 // None stands for no slot at all.
 pub fn Stacks.move(edit self, container: Container, from: Slot?, to: Slot?) {
+  proved require if from is some(slot) { @holds(Spot { container, slot }) }
+  claim every spot: Spot {
+    @holds(spot)
+      == if spot.container == container {
+        to == spot.slot or (from != spot.slot and (old self).holds(spot))
+      } else {
+        (old self).holds(spot)
+      }
+  }
+
   if from is some(slot) {
-    @by_bay_and_row[(slot.bay, slot.row)].retain(spot => spot.container != container)
+    @by_bay_and_row[(slot.bay, slot.row)].retain(spot => {
+      spot.slot != slot or spot.container != container
+    })
   }
 
   if to is some(slot) { @add(container, slot) }
@@ -55,8 +100,16 @@ pub fn Stacks.move(edit self, container: Container, from: Slot?, to: Slot?) {
 
 // The boxes that are over, under or in the slot.
 pub fn Stacks.in_stack(self, slot: Slot) -> List<Spot> {
+  claim every spot: Spot {
+    result.has(spot) == (@holds(spot) and spot.slot.is_in_line_with(slot))
+  }
+
   var found = List<Spot>()
-  for bay in slot.bay - 2..=slot.bay + 2 {
+  for bay in slot.bay - 2..slot.bay + 3 {
+    invariant every spot: Spot {
+      found.has(spot) == (@holds(spot) and spot.slot.is_in_line_with(slot) and spot.slot.bay < bay)
+    }
+
     spots = @by_bay_and_row.get((bay, slot.row)) else continue
     found.append(spots.filter(spot => spot.slot.shares_stack(slot)))
   }
@@ -66,8 +119,17 @@ pub fn Stacks.in_stack(self, slot: Slot) -> List<Spot> {
 
 // Returns a slot that overlaps an earlier one, if there is one.
 pub fn first_clash(spots: [Spot]) -> Slot? {
+  claim (result is none) == every i in 0..spots.size {
+    every j in 0..i { not spots[j].slot.overlaps(spots[i].slot) }
+  }
+
   var stacks = Stacks()
-  for spot in spots {
+  for index, spot in spots {
+    invariant every held: Spot { stacks.holds(held) == spots[..index].has(held) }
+    invariant every i in 0..index {
+      every j in 0..i { not spots[j].slot.overlaps(spots[i].slot) }
+    }
+
     if stacks.in_stack(spot.slot).any(other => other.slot.tier == spot.slot.tier) {
       return spot.slot
     }
