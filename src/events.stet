@@ -49,3 +49,5 @@ pub data Lift {
   is_left_ashore: Bool = false,  // A planner has decided that the box needn't be put back.
   is_mistake: Bool = false,      // A planner has said that it's down to the terminal's own mistake.
 }
+
+pub type Event = change(Change) | lift(Lift)

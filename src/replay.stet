@@ -2,9 +2,10 @@
 // carried over from one replay to the next, so a lift that's recorded late simply takes its place.
 import json { Json }
 import ./causes { Need }
-import ./events { Arrival, Change, Lift }
+import ./events { Arrival, Change, Event, Lift }
 import ./jobs { Job, uses_if_any, uses_in }
 import ./names { Container }
+import ./rules { Past, Standing }
 import ./slots { Slot, Spot, Stacks }
 import ./units { Task, Unit }
 
@@ -21,24 +22,31 @@ pub fn Outcome.can_close(self) -> Bool { @tasks.is_empty() and @unexplained.is_e
 
 pub data History { plan: List<Arrival>, changes: List<Change>, lifts: List<Lift> }
 
-type Event = change(Change) | lift(Lift)
-
-fn Event.order(self) -> (Moment, Int) {
-  match self {
+fn order_of(event: Event) -> (Moment, Int) {
+  match event {
     :change(change) => (change.at, change.number)
     :lift(lift) => (lift.at, lift.entry)
   }
 }
 
-spec fn Event.is_lift(self, number: Int) -> Bool { self is :lift(lift) and lift.number == number }
+spec fn is_lift(event: Event, number: Int) -> Bool {
+  event is :lift(lift) and lift.number == number
+}
 
 fn History.events(self) -> List<Event> {
   claim every number: Int {
-    result.count(event => event.is_lift(number)) == @lifts.count(lift => lift.number == number)
+    result.count(event => is_lift(event, number)) == @lifts.count(lift => lift.number == number)
   }
 
+  // It's the whole record, in order.
+  claim is_permutation(
+    result,
+    @changes.map(change => Event.change(change)) + @lifts.map(lift => Event.lift(lift)),
+  )
+  claim every i in 1..result.size { rules.may_precede(result[i - 1], result[i]) }
+
   var events = @changes.map(change => Event.change(change)) + @lifts.map(lift => Event.lift(lift))
-  events.sort_by(event => event.order())
+  events.sort_by(event => order_of(event))
   events
 }
 
@@ -54,11 +62,26 @@ pub fn History.replay(self) -> Outcome {
     every job in result.jobs { job.is_complete() }
   }
 
+  // The unexplained lifts are just those that couldn't have happened.
+  spec past = Past { plan: @plan, events: @events() }
+  claim result.unexplained.map(found => found.lift) == past.impossible_lifts()
+
+  // Every undone load, discharge, move and put-back is in what remains, and nothing else is.
+  claim every task: Task {
+    result.tasks.has(task) == past.standing(task.container).calls_for(task)
+  }
+
+  // A finished call can close, and no other can.
+  claim result.can_close()
+    == (past.impossible_lifts().size == 0
+      and every container: Container { past.standing(container).is_finished() })
+
   events = @events()
   var ship = Ship(@plan)
   for index, event in events {
+    invariant ship.past == Past { plan: @plan, events: events[..index] }
     invariant every number: Int {
-      ship.uses_of(number) == events[..index].count(past => past.is_lift(number))
+      ship.uses_of(number) == events[..index].count(earlier => is_lift(earlier, number))
     }
 
     match event {
@@ -68,7 +91,7 @@ pub fn History.replay(self) -> Outcome {
   }
 
   mistakes = Set.of(@lifts.filter(lift => lift.is_mistake).map(lift => lift.number))
-  tasks = ship.units.filter_map((container, unit) => unit.task(container))
+  tasks = ship.tasks()
   Outcome { jobs: jobs.excuse(ship.jobs(), mistakes), unexplained: ship.unexplained, tasks }
 }
 
@@ -79,7 +102,10 @@ type Ship {
   has_work_begun: Bool = false,
   finished: List<Job> = [],
   unexplained: List<Unexplained> = [],
+  past: ProofOnly<Past>,
 }
+  claim every container: Container { standing_in(@units, container) == @past.standing(container) }
+  claim @unexplained.map(found => found.lift) == @past.impossible_lifts()
   claim every job in @finished { job.is_complete() }
 
   // The stacks have each box just where it is, and just where it's listed to go.
@@ -90,6 +116,10 @@ type Ship {
     @awaited.holds(spot) == (@units.get(spot.container)?.target == spot.slot)
   }
 
+spec fn standing_in(all_units: Map<Container, Unit>, container: Container) -> Standing {
+  if all_units.get(container) is some(unit) { unit.standing() } else { Standing {} }
+}
+
 spec fn Ship.uses_of(self, lift: Int) -> Int {
   uses_in(@finished, lift)
     + @units.values().sum(unit => uses_if_any(unit.unpaired, lift))
@@ -97,15 +127,29 @@ spec fn Ship.uses_of(self, lift: Int) -> Int {
 }
 
 fn Ship.new(plan: [Arrival]) -> Ship {
+  claim result.past == Past { plan, events: [] }
   claim every number: Int { result.uses_of(number) == 0 }
 
-  var ship = Ship {}
-  for box in plan {
+  var ship = Ship { past: proof_only(Past { plan: [], events: [] }) }
+  for index, box in plan {
+    invariant ship.past == Past { plan: plan[..index], events: [] }
+
+    ship.past = proof_only(Past { plan: plan[..index + 1], events: [] })
     ship.aboard.move(box.container, ship.units.get(box.container)?.slot, box.slot)
     ship.units[box.container] = Unit.arrived(box.slot)
   }
 
   ship
+}
+
+fn Ship.tasks(self) -> List<Task> {
+  claim every task: Task {
+    result.has(task) == @past.standing(task.container).calls_for(task)
+  }
+
+  claim result.is_empty() == every container: Container { @past.standing(container).is_finished() }
+
+  @units.filter_map((container, unit) => unit.task(container))
 }
 
 // Finished or not, in the order that they were recorded.
@@ -136,22 +180,26 @@ fn unpaired_jobs(all_units: [Unit]) -> List<Job> {
 }
 
 fn Ship.amend(edit self, change: Change) {
+  claim @past == (old @past).then(:change(change))
   claim every number: Int { @uses_of(number) == (old self).uses_of(number) }
 
   edit unit = @units.get_or_insert(change.container, Unit.ashore())
   target = unit.target
   if unit.amend(change, is_late: @has_work_begun) is some(job) { @finished.push(job) }
   @awaited.move(change.container, target, unit.target)
+  @past = proof_only(@past.then(:change(change)))
 }
 
 // An unexplained lift doesn't move its box, since it's not known what really happened.
 fn Ship.lift(edit self, lift: Lift) {
+  claim @past == (old @past).then(:lift(lift))
   claim every number: Int {
     @uses_of(number) == (old self).uses_of(number) + Int(number == lift.number)
   }
 
   if @problem_with(lift) is some(problem) {
     @unexplained.push(Unexplained { lift: lift.number, container: lift.container, problem })
+    @past = proof_only(@past.then(:lift(lift)))
     return
   }
 
@@ -164,6 +212,7 @@ fn Ship.lift(edit self, lift: Lift) {
   if unit.lift(lift, freed, covered) is some(job) { @finished.push(job) }
   @aboard.move(lift.container, slot, unit.slot)
   @awaited.move(lift.container, target, unit.target)
+  @past = proof_only(@past.then(:lift(lift)))
 }
 
 // Whether there's work left on the box for which a crane has to get to `reach`, which is the box's
@@ -212,21 +261,8 @@ fn Ship.work_below(self, lifted: Container, place: Slot?) -> List<Need> {
   })
 }
 
-// Whether no other box is in the slot or over it.
-spec fn Ship.is_clear(self, lifted: Container, place: Slot?) -> Bool {
-  slot = place else return true
-  every other: Container {
-    if other != lifted and @units.get(other)?.slot is some(its) and its.is_in_line_with(slot) {
-      its.tier < slot.tier
-    }
-  }
-}
-
 fn Ship.problem_with(self, lift: Lift) -> Problem? {
-  claim (result is none)
-    == (@units.get(lift.container)?.slot == lift.move.origin()
-      and @is_clear(lift.container, lift.move.origin())
-      and @is_clear(lift.container, lift.move.destination()))
+  claim (result is none) == @past.allows(lift)
 
   current = @units.get(lift.container)?.slot
   match lift.move {
@@ -242,7 +278,7 @@ fn Ship.problem_with(self, lift: Lift) -> Problem? {
 
 // What stops a crane from reaching the slot, other than the box that it's lifting.
 fn Ship.obstacle(self, lifted: Container, slot: Slot) -> Problem? {
-  claim (result is none) == @is_clear(lifted, slot)
+  claim (result is none) == @past.is_clear(lifted, slot)
 
   others = @aboard.in_stack(slot).filter(spot => spot.container != lifted)
   prove every other: Container {

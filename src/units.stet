@@ -4,6 +4,7 @@ import ./causes { Cause, Charge, Ground, Need }
 import ./events { Change, Lift }
 import ./jobs { Job, uses_if_any }
 import ./names { Container }
+import ./rules { Standing }
 import ./slots { Slot }
 
 pub type Unit {
@@ -33,6 +34,21 @@ pub type Unit {
       and (@slot is not none) != @is_due_aboard
       and if @is_due_aboard { job.kind is :restow | :left_ashore } else { job.kind is :wrong_load }
   }
+  claim if @target is not none { @is_due_aboard and @target != @slot }
+
+pub spec fn Unit.standing(self) -> Standing {
+  Standing {
+    has_arrived: @has_arrived,
+    slot: @slot,
+    is_due_aboard: @is_due_aboard,
+    target: @target,
+    absence: match @unpaired?.kind {
+      some(:restow) => :waiting
+      some(:left_ashore) => :left_ashore
+      else => none
+    },
+  }
+}
 
 pub fn Unit.ashore() -> Unit { Unit {} }
 
@@ -56,6 +72,7 @@ pub fn Unit.need(self, container: Container, slot: Slot) -> Need {
 // `freed` is the work below that slot, and `covered` names the work below the slot that it goes to.
 pub fn Unit.lift(edit self, lift: Lift, freed: [Need], covered: [Container]) -> Job? {
   proved require lift.move.origin() == @slot
+  claim @standing() == (old self).standing().after_lift(lift)
   claim every number: Int {
     uses_if_any(result, number) + uses_if_any(@unpaired, number)
       == uses_if_any(old @unpaired, number) + Int(number == lift.number)
@@ -91,6 +108,7 @@ pub fn Unit.lift(edit self, lift: Lift, freed: [Need], covered: [Container]) -> 
   (finished, unpaired) = @pair(lift, job)
 
   @slot = lift.move.destination()
+  if @target == @slot { @target = none }
   @unpaired = unpaired
   @covered = copy covered
   is_wrong_load = lift.move is :on(_) and not @is_due_aboard
@@ -133,6 +151,7 @@ fn Unit.pair(self, lift: Lift, job: Job) -> (Job?, Job?) {
 
 // Returns the job that this change completes, if it asks for a lift that has already been made.
 pub fn Unit.amend(edit self, change: Change, is_late: Bool) -> Job? {
+  claim @standing() == (old self).standing().after_change(change)
   claim every number: Int {
     uses_if_any(result, number) + uses_if_any(@unpaired, number)
       == uses_if_any(old @unpaired, number)
@@ -156,7 +175,6 @@ pub fn Unit.amend(edit self, change: Change, is_late: Bool) -> Job? {
     change: change.number,
   }
 
-  @target = if change.order is :load(slot) { slot } else { none }
   is_due_aboard = match change.order {
     :discharge => false
     :load(_) => true
@@ -165,6 +183,7 @@ pub fn Unit.amend(edit self, change: Change, is_late: Bool) -> Job? {
 
   asked_for = if @is_aboard() == is_due_aboard { @unpaired.take() } else { none }
   @is_due_aboard = is_due_aboard
+  @target = if change.order is :load(slot) and @slot != slot { slot } else { none }
   @settle()
 
   // A line that only makes its lists agree with a planner's decision hasn't asked for the lift.
@@ -172,7 +191,6 @@ pub fn Unit.amend(edit self, change: Change, is_late: Bool) -> Job? {
 }
 
 fn Unit.settle(edit self) {
-  if @target == @slot { @target = none }
   if @is_as_listed() { @is_misplaced = false }
 }
 
@@ -198,6 +216,11 @@ pub data Task is Json { action: Action, container: Container, from: Slot?, to: S
 
 // What has to be done with the box before the ship can leave.
 pub fn Unit.task(self, container: Container) -> Task? {
+  claim (result is none) == @standing().is_finished()
+  claim every task: Task {
+    (result == task) == (task.container == container and @standing().calls_for(task))
+  }
+
   if @is_done() { return none }
   action: Action = match (@is_aboard(), @is_due_aboard) {
     (true, true) => :move

@@ -1,0 +1,141 @@
+// What a call's record means, said as plainly as NOTES.md says it. None of this runs. The replay is
+// proved against it, so it mustn't share any of the replay's logic.
+import ./events { Arrival, Change, Event, Lift }
+import ./names { Container }
+import ./slots { Slot }
+import ./units { Task }
+
+// ## One box
+
+// What became of a box that was taken off while it was due aboard, for as long as it's still both.
+pub type Absence = waiting | left_ashore
+
+pub data Standing {
+  has_arrived: Bool = false,
+  slot: Slot? = none,
+  is_due_aboard: Bool = false,
+  target: Slot? = none,  // its listed slot, until it has been there
+  absence: Absence? = none,
+}
+
+pub spec fn Standing.after_change(self, change: Change) -> Standing {
+  is_due_aboard = change.order is :load(_) or (change.order is :withdraw and @has_arrived)
+  Standing {
+    ..self,
+    is_due_aboard,
+    target: if change.order is :load(slot) and @slot != slot { slot } else { none },
+    absence: if is_due_aboard { @absence } else { none },
+  }
+}
+
+pub spec fn Standing.after_lift(self, lift: Lift) -> Standing {
+  slot = lift.move.destination()
+  absence: Absence = if lift.is_left_ashore { :left_ashore } else { :waiting }
+  Standing {
+    ..self,
+    slot,
+    target: if @target == slot { none } else { @target },
+    absence: if slot is none and @is_due_aboard { absence } else { none },
+  }
+}
+
+pub spec fn Standing.is_as_listed(self) -> Bool {
+  (@slot is not none) == @is_due_aboard and @target is none
+}
+
+pub spec fn Standing.is_finished(self) -> Bool { @is_as_listed() or @absence == :left_ashore }
+
+pub spec fn Standing.calls_for(self, task: Task) -> Bool {
+  task.from == @slot and task.to == @target and match task.action {
+    :discharge => @slot is not none and not @is_due_aboard
+    :load => @slot is none and @is_due_aboard and @absence is none
+    :move => @slot is not none and @target is not none
+    :put_back => @absence == :waiting
+  }
+}
+
+// ## The ship
+
+spec fn time_of(event: Event) -> Moment {
+  match event {
+    :change(change) => change.at
+    :lift(lift) => lift.at
+  }
+}
+
+spec fn entry_of(event: Event) -> Int {
+  match event {
+    :change(change) => change.number
+    :lift(lift) => lift.entry
+  }
+}
+
+// Events go by their times, and ties by the order that they were recorded in.
+pub spec fn may_precede(first: Event, second: Event) -> Bool {
+  time_of(first) < time_of(second)
+    or (time_of(first) == time_of(second) and entry_of(first) <= entry_of(second))
+}
+
+// A call's plan, and its events so far in the order that they happened.
+pub spec data Past { plan: List<Arrival>, events: List<Event> }
+
+pub spec fn Past.then(self, event: Event) -> Past {
+  Past { plan: @plan, events: @events + [event] }
+}
+
+pub spec fn Past.before_last(self) -> Past {
+  Past { plan: @plan, events: @events[..max(@events.size - 1, 0)] }
+}
+
+pub spec fn on_arrival(plan: [Arrival], container: Container) -> Standing {
+  box = plan.last() else return Standing {}
+  if box.container != container { return on_arrival(plan[..plan.size - 1], container) }
+  Standing { has_arrived: true, slot: box.slot, is_due_aboard: true }
+}
+
+pub spec fn Past.standing(self, container: Container) -> Standing {
+  decreases (@events.size, 0)
+
+  last = @events.last() else return on_arrival(@plan, container)
+  earlier = @before_last()
+  before = earlier.standing(container)
+  match last {
+    :change(change) if change.container == container => before.after_change(change)
+    :lift(lift) if lift.container == container and earlier.allows(lift) => before.after_lift(lift)
+    else => before
+  }
+}
+
+// Whether no other box is in the slot or over it. The quay is always clear.
+pub spec fn Past.is_clear(self, lifted: Container, place: Slot?) -> Bool {
+  decreases (@events.size, 1)
+
+  slot = place else return true
+  every other: Container {
+    if other != lifted and @standing(other).slot is some(its) and its.is_in_line_with(slot) {
+      its.tier < slot.tier
+    }
+  }
+}
+
+// Whether the lift could happen next.
+pub spec fn Past.allows(self, lift: Lift) -> Bool {
+  decreases (@events.size, 2)
+
+  @standing(lift.container).slot == lift.move.origin()
+    and @is_clear(lift.container, lift.move.origin())
+    and @is_clear(lift.container, lift.move.destination())
+}
+
+// The numbers of the lifts that couldn't have happened.
+pub spec fn Past.impossible_lifts(self) -> [Int] {
+  decreases @events.size
+
+  last = @events.last() else return []
+  earlier = @before_last()
+  if last is :lift(lift) and not earlier.allows(lift) {
+    earlier.impossible_lifts() + [lift.number]
+  } else {
+    earlier.impossible_lifts()
+  }
+}
