@@ -50,6 +50,12 @@ fn History.events(self) -> List<Event> {
   events
 }
 
+spec fn is_billable(job: Job, past: Past) -> Bool {
+  job.kind is not :wrong_load
+    and past.has_billable_lift(job.first)
+    and if job.second is some(second) { past.has_billable_lift(second) }
+}
+
 pub fn History.replay(self) -> Outcome {
   // Every lift belongs to exactly one job or appears as unexplained, and none is made up.
   claim every number: Int {
@@ -69,6 +75,11 @@ pub fn History.replay(self) -> Outcome {
   // Every undone load, discharge, move and put-back is in what remains, and nothing else is.
   claim every task: Task {
     result.tasks.has(task) == past.standing(task.container).calls_for(task)
+  }
+
+  // No line pays for a job that has a lift which corrects the terminal's mistake.
+  claim every job in result.jobs {
+    if job.cause is :line(_) { is_billable(job, past) }
   }
 
   // A finished call can close, and no other can.
@@ -107,6 +118,20 @@ type Ship {
   claim every container: Container { standing_in(@units, container) == @past.standing(container) }
   claim @unexplained.map(found => found.lift) == @past.impossible_lifts()
   claim every job in @finished { job.is_complete() }
+
+  claim every container: Container, other: Container {
+    (@units.get(container) is some(unit) and unit.covered.has(other))
+      == @past.was_put_over(container, other)
+  }
+
+  // Only what's billable is put down to a line, or can be if the line lists it afterward.
+  claim every job in @finished {
+    if job.cause is :line(_) { is_billable(job, @past) }
+  }
+
+  claim every _, unit in @units {
+    if unit.unpaired is some(job) and not job.is_correction() { @past.has_billable_lift(job.first) }
+  }
 
   // The stacks have each box just where it is, and just where it's listed to go.
   claim every spot: Spot {
@@ -244,6 +269,11 @@ fn Ship.work_below(self, lifted: Container, place: Slot?) -> List<Need> {
       and any reach: Slot {
         is_blocked(unit, reach, slot) and need == unit.need(need.container, reach)
       }
+  }
+
+  claim every other: Container {
+    result.any(need => need.container == other)
+      == (other != lifted and @past.standing(other).is_blocked_from(place))
   }
 
   slot = place else return []

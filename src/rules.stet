@@ -16,27 +16,36 @@ pub data Standing {
   is_due_aboard: Bool = false,
   target: Slot? = none,  // its listed slot, until it has been there
   absence: Absence? = none,
+  // A crane put it where the lists didn't have it, and it's still wrong.
+  is_misplaced: Bool = false,
 }
 
 pub spec fn Standing.after_change(self, change: Change) -> Standing {
   is_due_aboard = change.order is :load(_) or (change.order is :withdraw and @has_arrived)
-  Standing {
+  after = Standing {
     ..self,
     is_due_aboard,
     target: if change.order is :load(slot) and @slot != slot { slot } else { none },
     absence: if is_due_aboard { @absence } else { none },
   }
+
+  Standing { ..after, is_misplaced: @is_misplaced and not after.is_as_listed() }
 }
 
 pub spec fn Standing.after_lift(self, lift: Lift) -> Standing {
   slot = lift.move.destination()
   absence: Absence = if lift.is_left_ashore { :left_ashore } else { :waiting }
-  Standing {
+  after = Standing {
     ..self,
     slot,
     target: if @target == slot { none } else { @target },
     absence: if slot is none and @is_due_aboard { absence } else { none },
   }
+
+  is_wrong_load = lift.move is :on(_) and not @is_due_aboard
+  is_wrong_slot = slot is not none and after.target is not none
+  is_misplaced = is_wrong_load or is_wrong_slot or (@is_misplaced and not after.is_as_listed())
+  Standing { ..after, is_misplaced }
 }
 
 pub spec fn Standing.is_as_listed(self) -> Bool {
@@ -52,6 +61,16 @@ pub spec fn Standing.calls_for(self, task: Task) -> Bool {
     :move => @slot is not none and @target is not none
     :put_back => @absence == :waiting
   }
+}
+
+// Whether a box in `place` would be in the way of work that's left on this one, by standing in or
+// over its slot or its listed slot.
+pub spec fn Standing.is_blocked_from(self, place: Slot?) -> Bool {
+  not @is_finished() and (is_at_or_under(@slot, place) or is_at_or_under(@target, place))
+}
+
+spec fn is_at_or_under(lower: Slot?, upper: Slot?) -> Bool {
+  lower is some(low) and upper is some(high) and low.is_in_line_with(high) and low.tier <= high.tier
 }
 
 // ## The ship
@@ -138,4 +157,47 @@ pub spec fn Past.impossible_lifts(self) -> [Int] {
   } else {
     earlier.impossible_lifts()
   }
+}
+
+// ## The terminal's mistakes
+
+// Whether the box, when it was last put down, was put in the way of work on the other.
+pub spec fn Past.was_put_over(self, container: Container, other: Container) -> Bool {
+  decreases @events.size
+
+  last = @events.last() else return false
+  earlier = @before_last()
+  if last is :lift(lift) and lift.container == container and earlier.allows(lift) {
+    other != container and earlier.standing(other).is_blocked_from(lift.move.destination())
+  } else {
+    earlier.was_put_over(container, other)
+  }
+}
+
+// Whether the lift, if it came next, would clear the way for work on the other box.
+pub spec fn Past.is_freed_by(self, lift: Lift, other: Container) -> Bool {
+  other != lift.container and @standing(other).is_blocked_from(lift.move.origin())
+}
+
+// Whether the lift, if it came next, would correct the terminal's own mistake.
+pub spec fn Past.is_corrected_by(self, lift: Lift) -> Bool {
+  box = @standing(lift.container)
+  box.is_misplaced
+    or (box.is_due_aboard and any other: Container {
+      @is_freed_by(lift, other)
+        and (@standing(other).is_misplaced or @was_put_over(lift.container, other))
+    })
+}
+
+// Whether a lift with this number happened, and didn't correct a mistake.
+pub spec fn Past.has_billable_lift(self, number: Int) -> Bool {
+  decreases @events.size
+
+  last = @events.last() else return false
+  earlier = @before_last()
+  earlier.has_billable_lift(number)
+    or (last is :lift(lift)
+      and lift.number == number
+      and earlier.allows(lift)
+      and not earlier.is_corrected_by(lift))
 }

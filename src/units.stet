@@ -24,7 +24,7 @@ pub type Unit {
   pub readonly is_misplaced: Bool = false,
 
   // The boxes whose work it blocked at the moment that it was last put down.
-  covered: List<Container> = [],
+  pub readonly covered: List<Container> = [],
 
   // The job of a lift that took it on or off against the lists, until a lift undoes that one.
   pub readonly unpaired: Job? = none,
@@ -35,6 +35,9 @@ pub type Unit {
       and if @is_due_aboard { job.kind is :restow | :left_ashore } else { job.kind is :wrong_load }
   }
   claim if @target is not none { @is_due_aboard and @target != @slot }
+  claim if @unpaired is some(job) and job.cause is :line(_) {
+    job.kind is not :wrong_load and not @is_misplaced
+  }
 
 pub spec fn Unit.standing(self) -> Standing {
   Standing {
@@ -47,6 +50,7 @@ pub spec fn Unit.standing(self) -> Standing {
       some(:left_ashore) => :left_ashore
       else => none
     },
+    is_misplaced: @is_misplaced,
   }
 }
 
@@ -73,6 +77,7 @@ pub fn Unit.need(self, container: Container, slot: Slot) -> Need {
 pub fn Unit.lift(edit self, lift: Lift, freed: [Need], covered: [Container]) -> Job? {
   proved require lift.move.origin() == @slot
   claim @standing() == (old self).standing().after_lift(lift)
+  claim @covered == covered
   claim every number: Int {
     uses_if_any(result, number) + uses_if_any(@unpaired, number)
       == uses_if_any(old @unpaired, number) + Int(number == lift.number)
@@ -152,6 +157,7 @@ fn Unit.pair(self, lift: Lift, job: Job) -> (Job?, Job?) {
 // Returns the job that this change completes, if it asks for a lift that has already been made.
 pub fn Unit.amend(edit self, change: Change, is_late: Bool) -> Job? {
   claim @standing() == (old self).standing().after_change(change)
+  claim @covered == old @covered
   claim every number: Int {
     uses_if_any(result, number) + uses_if_any(@unpaired, number)
       == uses_if_any(old @unpaired, number)
