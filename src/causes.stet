@@ -48,6 +48,9 @@ pub fn blame(needs: [Need], covered: [Container]) -> Cause {
     == (not needs.is_empty()
       and needs.all(need => need.charge is not none and not covered.has(need.container)))
   claim if result is :line(charge) { needs.any(need => need.charge == charge) }
+  claim if result is :terminal(fault) {
+    if needs.is_empty() { fault is :no_need } else { fault is :over_misplaced | :covered_work }
+  }
 
   // Nobody pays as a latecomer for a move that someone else needed first.
   claim if result is :line(charge) and charge.ground == :late_change {

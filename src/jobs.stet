@@ -39,7 +39,7 @@ fn Job.has_lift_in(self, lifts: Set<Int>) -> Bool {
   lifts.has(@first) or (@second is some(second) and lifts.has(second))
 }
 
-spec fn Job.is_marked(self, mistakes: Set<Int>) -> Bool {
+pub spec fn Job.is_marked(self, mistakes: Set<Int>) -> Bool {
   mistakes.has(@first) or (@second is some(second) and mistakes.has(second))
 }
 

@@ -1,7 +1,7 @@
 // Works out a call's jobs by going through its lifts and list changes in order of time. Nothing is
 // carried over from one replay to the next, so a lift that's recorded late simply takes its place.
 import json { Json }
-import ./causes { Need }
+import ./causes { Cause, Need }
 import ./events { Arrival, Change, Event, Lift }
 import ./jobs { Job, uses_if_any, uses_in }
 import ./names { Container }
@@ -50,6 +50,15 @@ fn History.events(self) -> List<Event> {
   events
 }
 
+// The lifts that a planner has put down to the terminal.
+fn History.mistakes(self) -> Set<Int> {
+  claim every number: Int {
+    result.has(number) == @lifts.any(lift => lift.is_mistake and lift.number == number)
+  }
+
+  Set.of(@lifts.filter(lift => lift.is_mistake).map(lift => lift.number))
+}
+
 spec fn is_billable(job: Job, past: Past) -> Bool {
   job.kind is not :wrong_load
     and past.has_billable_lift(job.first)
@@ -82,6 +91,16 @@ pub fn History.replay(self) -> Outcome {
     if job.cause is :line(_) { is_billable(job, past) }
   }
 
+  // Each job is put down to a cause that the lists and the stacks bear out, or to a planner's note.
+  claim every job in result.jobs { job.cause is :terminal(:admitted) or past.bears_out(job) }
+  claim every job in result.jobs {
+    if job.is_marked(@mistakes()) { job.cause is :terminal(_) }
+  }
+
+  claim every job in result.jobs {
+    if job.cause is :terminal(:admitted) { not @mistakes().is_empty() }
+  }
+
   // A finished call can close, and no other can.
   claim result.can_close()
     == (past.impossible_lifts().size == 0
@@ -101,9 +120,8 @@ pub fn History.replay(self) -> Outcome {
     }
   }
 
-  mistakes = Set.of(@lifts.filter(lift => lift.is_mistake).map(lift => lift.number))
   tasks = ship.tasks()
-  Outcome { jobs: jobs.excuse(ship.jobs(), mistakes), unexplained: ship.unexplained, tasks }
+  Outcome { jobs: jobs.excuse(ship.jobs(), @mistakes()), unexplained: ship.unexplained, tasks }
 }
 
 type Ship {
@@ -131,6 +149,18 @@ type Ship {
 
   claim every _, unit in @units {
     if unit.unpaired is some(job) and not job.is_correction() { @past.has_billable_lift(job.first) }
+  }
+
+  claim @has_work_begun == @past.has_work_begun()
+  claim every job in @finished { @past.bears_out(job) }
+  claim every container, unit in @units {
+    if unit.unpaired is some(job) { job.container == container and @past.bears_out(job) }
+  }
+
+  claim every container, unit in @units {
+    if unit.standing().listing is some(charge) {
+      charge.container == container and @past.has_entry(charge.line, charge.change, container)
+    }
   }
 
   // The stacks have each box just where it is, and just where it's listed to go.
@@ -228,13 +258,38 @@ fn Ship.lift(edit self, lift: Lift) {
     return
   }
 
-  @has_work_begun = true
   freed = @work_below(lift.container, lift.move.origin())
   covered = @work_below(lift.container, lift.move.destination()).map(need => need.container)
 
+  spec before = @past
+  spec after = before.then(:lift(lift))
+  spec lifted = @units.get(lift.container) else Unit.ashore()
+  prove not lifted.covered.has(lift.container)
+  prove every cause: Cause {
+    if lifted.may_blame(freed, cause) { after.has_lift_for(lift.number, lift.container, cause) }
+  } by {
+    blames_rightly(self, lift, freed, cause)
+  }
+
+  prove every job: Job {
+    if before.bears_out(job) { after.bears_out(job) }
+  }
+
+  prove every job: Job {
+    if is_billable(job, before) { is_billable(job, after) }
+  }
+
+  prove if not before.is_corrected_by(lift) { after.has_billable_lift(lift.number) }
+
+  @has_work_begun = true
   edit unit = @units.get_or_insert(lift.container, Unit.ashore())
   (slot, target) = (unit.slot, unit.target)
-  if unit.lift(lift, freed, covered) is some(job) { @finished.push(job) }
+  if unit.lift(lift, freed, covered) is some(job) {
+    prove after.bears_out(job)
+    prove if job.cause is :line(_) { is_billable(job, after) }
+    @finished.push(job)
+  }
+
   @aboard.move(lift.container, slot, unit.slot)
   @awaited.move(lift.container, target, unit.target)
   @past = proof_only(@past.then(:lift(lift)))
@@ -274,6 +329,15 @@ fn Ship.work_below(self, lifted: Container, place: Slot?) -> List<Need> {
   claim every other: Container {
     result.any(need => need.container == other)
       == (other != lifted and @past.standing(other).is_blocked_from(place))
+  }
+
+  // It's charged to the box's latest listing, unless the terminal misplaced the box.
+  claim every need in result {
+    if @past.standing(need.container).is_misplaced {
+      need.charge is none
+    } else {
+      need.charge is not none and need.charge == @past.standing(need.container).listing
+    }
   }
 
   slot = place else return []
@@ -320,4 +384,27 @@ fn Ship.obstacle(self, lifted: Container, slot: Slot) -> Problem? {
   if others.any(spot => spot.slot.tier == slot.tier) { return :slot_occupied }
   if others.any(spot => spot.slot.tier > slot.tier) { return :under_another_box }
   none
+}
+
+// ## Lemmas
+
+proof fn blames_rightly(ship: Ship, lift: Lift, freed: [Need], cause: Cause) {
+  require ship.past.allows(lift)
+  require ship.work_below(lift.container, lift.move.origin()) returns _
+  require freed == ship.work_below(lift.container, lift.move.origin())
+
+  spec unit = ship.units.get(lift.container) else Unit.ashore()
+  claim if unit.may_blame(freed, cause) { ship.past.may_blame(lift, cause) }
+
+  prove unit.standing() == ship.past.standing(lift.container)
+  prove every other: Container {
+    unit.covered.has(other) == ship.past.was_put_over(lift.container, other)
+  }
+
+  prove every need in freed { ship.past.is_freed_by(lift, need.container) }
+  prove freed.is_empty() == not any other: Container { ship.past.is_freed_by(lift, other) }
+  prove ship.past.is_corrected_by(lift)
+    == (unit.is_misplaced
+      or (unit.is_due_aboard
+        and freed.any(need => need.charge is none or unit.covered.has(need.container))))
 }

@@ -1,7 +1,9 @@
 // What a call's record means, said as plainly as NOTES.md says it. None of this runs. The replay is
 // proved against it, so it mustn't share any of the replay's logic.
+import ./causes { Cause, Charge }
 import ./events { Arrival, Change, Event, Lift }
-import ./names { Container }
+import ./jobs { Job }
+import ./names { Container, LineCode }
 import ./slots { Slot }
 import ./units { Task }
 
@@ -16,17 +18,24 @@ pub data Standing {
   is_due_aboard: Bool = false,
   target: Slot? = none,  // its listed slot, until it has been there
   absence: Absence? = none,
+  listing: Charge? = none,  // the latest change to it, as what making way for it is charged to
   // A crane put it where the lists didn't have it, and it's still wrong.
   is_misplaced: Bool = false,
 }
 
-pub spec fn Standing.after_change(self, change: Change) -> Standing {
+pub spec fn Standing.after_change(self, change: Change, is_late: Bool) -> Standing {
   is_due_aboard = change.order is :load(_) or (change.order is :withdraw and @has_arrived)
   after = Standing {
     ..self,
     is_due_aboard,
     target: if change.order is :load(slot) and @slot != slot { slot } else { none },
     absence: if is_due_aboard { @absence } else { none },
+    listing: Charge {
+      line: change.line,
+      ground: if is_late { :late_change } else { :cargo },
+      container: change.container,
+      change: change.number,
+    },
   }
 
   Standing { ..after, is_misplaced: @is_misplaced and not after.is_as_listed() }
@@ -119,7 +128,8 @@ pub spec fn Past.standing(self, container: Container) -> Standing {
   earlier = @before_last()
   before = earlier.standing(container)
   match last {
-    :change(change) if change.container == container => before.after_change(change)
+    :change(change) if change.container == container =>
+      before.after_change(change, earlier.has_work_begun())
     :lift(lift) if lift.container == container and earlier.allows(lift) => before.after_lift(lift)
     else => before
   }
@@ -146,6 +156,14 @@ pub spec fn Past.allows(self, lift: Lift) -> Bool {
     and @is_clear(lift.container, lift.move.destination())
 }
 
+pub spec fn Past.has_work_begun(self) -> Bool {
+  decreases (@events.size, 3)
+
+  last = @events.last() else return false
+  earlier = @before_last()
+  earlier.has_work_begun() or (last is :lift(lift) and earlier.allows(lift))
+}
+
 // The numbers of the lifts that couldn't have happened.
 pub spec fn Past.impossible_lifts(self) -> [Int] {
   decreases @events.size
@@ -164,6 +182,7 @@ pub spec fn Past.impossible_lifts(self) -> [Int] {
 // Whether the box, when it was last put down, was put in the way of work on the other.
 pub spec fn Past.was_put_over(self, container: Container, other: Container) -> Bool {
   decreases @events.size
+  claim if result { other != container }
 
   last = @events.last() else return false
   earlier = @before_last()
@@ -200,4 +219,65 @@ pub spec fn Past.has_billable_lift(self, number: Int) -> Bool {
       and lift.number == number
       and earlier.allows(lift)
       and not earlier.is_corrected_by(lift))
+}
+
+// ## Who pays
+
+// Whether the lift, if it came next, would begin a job that may be put down to this cause, as
+// anything but a listed load or discharge.
+pub spec fn Past.may_blame(self, lift: Lift, cause: Cause) -> Bool {
+  box = @standing(lift.container)
+  if @is_corrected_by(lift) {
+    return cause is :terminal(:misplaced | :over_misplaced | :covered_work)
+  }
+
+  if box.slot is none { return cause is :terminal(:not_listed) }
+
+  is_needed = box.is_due_aboard
+    and (box.target is not none or any other: Container { @is_freed_by(lift, other) })
+  if not is_needed { return cause is :terminal(:no_need) }
+
+  cause is :line(charge)
+    and @standing(charge.container).listing == charge
+    and (@is_freed_by(lift, charge.container)
+      or (charge.container == lift.container and box.target is not none))
+}
+
+// Whether a lift of the box with this number happened, and could be put down to the cause.
+pub spec fn Past.has_lift_for(self, number: Int, container: Container, cause: Cause) -> Bool {
+  decreases @events.size
+  claim if result { cause is not :terminal(:admitted) }
+
+  last = @events.last() else return false
+  earlier = @before_last()
+  earlier.has_lift_for(number, container, cause)
+    or (last is :lift(lift)
+      and lift.number == number
+      and lift.container == container
+      and earlier.allows(lift)
+      and earlier.may_blame(lift, cause))
+}
+
+// Whether the line that's charged made that list entry, about that box.
+pub spec fn Past.has_entry(self, line: LineCode, number: Int, container: Container) -> Bool {
+  decreases @events.size
+
+  last = @events.last() else return false
+  @before_last().has_entry(line, number, container)
+    or (last is :change(change)
+      and change.line == line
+      and change.number == number
+      and change.container == container)
+}
+
+// A load or a discharge is paid by the line that listed the box, unless it's a correction. Any
+// other job goes by its first lift.
+pub spec fn Past.bears_out(self, job: Job) -> Bool {
+  if job.kind is :load | :discharge and not job.is_correction() {
+    job.cause is :line(charge)
+      and charge.container == job.container
+      and @has_entry(charge.line, charge.change, job.container)
+  } else {
+    @has_lift_for(job.first, job.container, job.cause)
+  }
 }

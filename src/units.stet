@@ -35,6 +35,12 @@ pub type Unit {
       and if @is_due_aboard { job.kind is :restow | :left_ashore } else { job.kind is :wrong_load }
   }
   claim if @target is not none { @is_due_aboard and @target != @slot }
+  claim if @listing is none {
+    @target is none
+      and @is_due_aboard == @has_arrived
+      and (@unpaired is none) == ((@slot is not none) == @is_due_aboard)
+      and if @slot is not none and not @is_due_aboard { @is_misplaced }
+  }
   claim if @unpaired is some(job) and job.cause is :line(_) {
     job.kind is not :wrong_load and not @is_misplaced
   }
@@ -50,6 +56,7 @@ pub spec fn Unit.standing(self) -> Standing {
       some(:left_ashore) => :left_ashore
       else => none
     },
+    listing: @listing,
     is_misplaced: @is_misplaced,
   }
 }
@@ -70,6 +77,22 @@ pub fn Unit.need(self, container: Container, slot: Slot) -> Need {
 
   charge = if @is_misplaced { none } else { @listing }
   Need { container, tier: slot.tier, is_for_slot: @slot != slot, charge }
+}
+
+// Whether moving the box off this work may be put down to the cause.
+pub spec fn Unit.may_blame(self, freed: [Need], cause: Cause) -> Bool {
+  if @is_misplaced { return cause is :terminal(:misplaced) }
+  if @slot is none { return cause is :terminal(:not_listed) }
+  if not @is_due_aboard or (freed.is_empty() and @target is none) {
+    return cause is :terminal(:no_need)
+  }
+
+  if freed.any(need => need.charge is none or @covered.has(need.container)) {
+    return cause is :terminal(:over_misplaced | :covered_work)
+  }
+
+  cause is :line(charge)
+    and (freed.any(need => need.charge == charge) or (@target is not none and @listing == charge))
 }
 
 // Returns the job that this lift completes, if any. The lift has to start from where the box is.
@@ -105,6 +128,19 @@ pub fn Unit.lift(edit self, lift: Lift, freed: [Need], covered: [Container]) -> 
     (result else @unpaired) is some(job) and job.is_correction()
   }
 
+  claim if not is_second and not (old @covered).has(lift.container) {
+    (result else @unpaired) is some(job)
+      and job.container == lift.container
+      and job.first == lift.number
+      and if job.kind is :load | :discharge and not job.is_correction() {
+        job.cause is :line(charge)
+          and @listing is some(listing)
+          and charge == Charge { ..listing, ground: charge.ground }
+      } else {
+        (old self).may_blame(freed, job.cause)
+      }
+  }
+
   claim if is_second { result?.cause == (old @unpaired)?.cause }
   claim if lift.move is :shift(_, _) { @unpaired == old @unpaired }
 
@@ -124,6 +160,8 @@ pub fn Unit.lift(edit self, lift: Lift, freed: [Need], covered: [Container]) -> 
 
 // Who pays for moving the box, unless that's the load or discharge that the lists ask for.
 fn Unit.cause_of_moving(self, container: Container, freed: [Need]) -> Cause {
+  claim if not @covered.has(container) { @may_blame(freed, result) }
+
   if @is_misplaced { return :terminal(:misplaced) }
   slot = @slot else return :terminal(:not_listed)
 
@@ -138,6 +176,8 @@ fn Unit.cause_of_moving(self, container: Container, freed: [Need]) -> Cause {
 // Returns the job that the lift completes, and the one that's unpaired after it. `job` is what the
 // lift would be by itself, as a shift.
 fn Unit.pair(self, lift: Lift, job: Job) -> (Job?, Job?) {
+  proved require lift.move.origin() == @slot
+
   if lift.move is :shift(_, _) { return (job, @unpaired) }
 
   is_on = lift.move is :on(_)
@@ -156,7 +196,7 @@ fn Unit.pair(self, lift: Lift, job: Job) -> (Job?, Job?) {
 
 // Returns the job that this change completes, if it asks for a lift that has already been made.
 pub fn Unit.amend(edit self, change: Change, is_late: Bool) -> Job? {
-  claim @standing() == (old self).standing().after_change(change)
+  claim @standing() == (old self).standing().after_change(change, is_late)
   claim @covered == old @covered
   claim every number: Int {
     uses_if_any(result, number) + uses_if_any(@unpaired, number)
@@ -202,6 +242,8 @@ fn Unit.settle(edit self) {
 
 // Makes the job into the load or the discharge that the lists ask for. A correction stays unbilled.
 fn Unit.as_listed(self, take job: Job) -> Job {
+  proved require @listing is not none
+
   job.kind = if @is_due_aboard { :load } else { :discharge }
   if job.is_correction() { return job }
 
