@@ -17,6 +17,9 @@ pub type Move = off(Slot) | on(Slot) | shift(from: Slot, to: Slot)
 
 // None stands for the quay.
 pub fn Move.between(from: Slot?, to: Slot?) -> Move? {
+  claim (result is none) == (from == to)
+  claim if result is some(move) { move.origin() == from and move.destination() == to }
+
   start = from else return :on(try to)
   end = to else return :off(start)
   if start == end { none } else { :shift(start, end) }

@@ -11,6 +11,7 @@ import ./billing { Invoice, Item, LineRates, Money }
 import ./calls
 import ./names { LineCode }
 import ./progress
+import ./replay
 
 pub fn add_routes(edit router: http.Router<Text>) {
   router.query("GET /calls/:id/lines/:line/invoice", show_invoice)
@@ -62,6 +63,19 @@ fn invoices_of(edit tx: Tx, call: Call, lines: [LineRates]) -> List<Invoice> {
 }
 
 fn close_call(planner: Planner, edit tx: Tx, id: Int) {
+  // Once the record is found to leave nothing to do, the call closes unless saving fails.
+  claim after replay.History.replay(_) returned outcome {
+    if outcome.can_close() { save_invoices called }
+  }
+
+  claim after save_invoices(_, _, _, _) returned _ { access.mark_closed called }
+  claim if succeeds { access.mark_closed returned _ }
+
+  // Nothing stops it from looking, but a call that's missing or closed, or the database.
+  claim after access.lock_open_call(_, _, _) returned _ {
+    lines_of failed _ or progress.history_of failed _ or replay.History.replay called
+  }
+
   open = access.lock_open_call(edit tx, planner.user, id)
   lines = lines_of(edit tx, planner, open.call)
   outcome = progress.history_of(edit tx, open.call).replay()
@@ -74,6 +88,12 @@ fn close_call(planner: Planner, edit tx: Tx, id: Int) {
 }
 
 fn save_invoices(edit tx: Tx, planner: Planner, open: OpenCall, invoices: [Invoice]) {
+  claim if succeeds {
+    any Tx.insert_all<access.InvoiceItems, sql.Everyone, ItemRow>(_, _, items) returned _ {
+      items == rows_of(open.call.id, invoices)
+    }
+  }
+
   _ = tx.insert_all(access.invoice_items_to_add(planner, open), rows_of(open.call.id, invoices))
 }
 
