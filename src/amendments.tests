@@ -40,3 +40,22 @@ test "one amendment can swap two boxes, or hand a slot on" {
   entries = [entry(export, :load(high)), entry(other_export, second)]
   expect accept(plan, listed, "RED", entries) == entries
 }
+
+// Naming the other line's slot would show its box's size. Naming whichever comes later by container
+// would let a line find that box's number too, by trying numbers of its own.
+test "a clash names the slot that was asked for, and never the other line's" {
+  theirs = Change {
+    ..listing(each("AAAU0000001", "ZZZU0000001"), :load(Slot { ..low, bay: 7 })),
+    line: "BLUE",
+  }
+
+  listed = [listing(export, :load(high)), theirs].sorted_by(change => change.container)
+  expect answer_to(plan, listed, "RED", [entry(export, :load(low))]) == :refused(:slot_taken(low))
+}
+
+test "a line's own loads can't overlap either" {
+  listed = [listing(export, :load(low))]
+  expect accept(plan, listed, "RED", [entry(other_export, :load(low))]) fails :slot_taken(_)
+  both = [entry(export, :load(high)), entry(other_export, :load(high))]
+  expect accept(plan, [], "RED", both) fails :slot_taken(_)
+}

@@ -95,11 +95,10 @@ fn show_lists(caller: ForLine, edit tx: Tx, id: Int) -> Lists {
   call = access.find_call(edit tx, caller.user, id)
   _ = calls.rates_of(edit tx, call, caller)
   var lists = Lists {}
-  for change in read_listed(edit tx, call) {
-    if change.line != caller.line { continue }
-    match change.order {
-      :discharge => lists.discharge.push(change.container)
-      :load(slot) => lists.load.push(Spot { container: change.container, slot })
+  for entry in amendments.lists_of(caller.line, read_listed(edit tx, call)) {
+    match entry.order {
+      :discharge => lists.discharge.push(entry.container)
+      :load(slot) => lists.load.push(Spot { container: entry.container, slot })
       :withdraw => {}
     }
   }

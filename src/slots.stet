@@ -117,6 +117,12 @@ pub fn Stacks.in_stack(self, slot: Slot) -> List<Spot> {
   found
 }
 
+pub fn Stacks.is_taken(self, slot: Slot) -> Bool {
+  claim result == any spot: Spot { @holds(spot) and spot.slot.overlaps(slot) }
+
+  @in_stack(slot).any(other => other.slot.tier == slot.tier)
+}
+
 // Returns a slot that overlaps an earlier one, if there is one.
 pub fn first_clash(spots: [Spot]) -> Slot? {
   claim (result is none) == every i in 0..spots.size {
@@ -130,10 +136,7 @@ pub fn first_clash(spots: [Spot]) -> Slot? {
       every j in 0..i { not spots[j].slot.overlaps(spots[i].slot) }
     }
 
-    if stacks.in_stack(spot.slot).any(other => other.slot.tier == spot.slot.tier) {
-      return spot.slot
-    }
-
+    if stacks.is_taken(spot.slot) { return spot.slot }
     stacks.add(spot.container, spot.slot)
   }
 
