@@ -223,3 +223,53 @@ test "once the lists are fixed, no amount of fumbling bills a box's extra moves 
 test "lines that have listed nothing pay nothing" (work: List<Step>) {
   expect total_of(model_after(work.filter(step => not is_listing(step))).history) == 0
 }
+
+// ## What an invoice gives away
+
+fn in_next_bay(slot: Slot) -> Slot { Slot { ..slot, bay: 6 } }
+
+fn renamed(container: Container) -> Container { "{container[..3]}Z{container[4..]}" }
+
+// Adds another call's boxes and events to this one's, in the next bay and as TAN's. Their events
+// take turns.
+fn side_by_side(ours: History, theirs: History) -> History {
+  History {
+    plan: ours.plan + theirs.plan.map(box => Arrival {
+      container: renamed(box.container),
+      line: "TAN",
+      slot: in_next_bay(box.slot),
+    }),
+    changes: ours.changes.map(change => Change { ..change, number: 2 * change.number })
+      + theirs.changes.map(change => Change {
+        number: 2 * change.number + 1,
+        at: change.at,
+        line: "TAN",
+        container: renamed(change.container),
+        order: if change.order is :load(slot) { :load(in_next_bay(slot)) } else { change.order },
+      }),
+    lifts: ours.lifts.map(lift => Lift { ..lift, number: 2 * lift.number, entry: 2 * lift.entry })
+      + theirs.lifts.map(lift => Lift {
+        ..lift,
+        number: 2 * lift.number + 1,
+        entry: 2 * lift.entry + 1,
+        container: renamed(lift.container),
+        move: match lift.move {
+          :on(to) => :on(in_next_bay(to))
+          :off(from) => :off(in_next_bay(from))
+          :shift(from, to) => :shift(in_next_bay(from), in_next_bay(to))
+        },
+      }),
+  }
+}
+
+test "a line's invoice doesn't depend on another's lists for other stacks" (
+  steps: List<Step>,
+  elsewhere: List<Step>,
+) {
+  listed = side_by_side(model_after(steps).history, model_after(elsewhere).history)
+  unlisted = History { ..listed, changes: listed.changes.filter(change => change.line != "TAN") }
+  for line in ["RED", "BLU"] {
+    expect billing.items_for(line, rates, listed.replay().jobs)
+      == billing.items_for(line, rates, unlisted.replay().jobs)
+  }
+}

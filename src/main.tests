@@ -7,6 +7,7 @@ import server/access_test { Customer }
 import server/db { Schema }
 import server/scenarios { Reply, TestClient, anonymous, as_user, kill, start, wait }
 import server/test_db
+import server/two_worlds
 
 with scenarios
 
@@ -678,4 +679,94 @@ test "each route keeps the lines apart" {
     // Lines lease boxes, so any of them may load one that another carried on a different call.
     :shared_input("POST /calls/:id/lines/:line/lists", "container"),
   ])
+}
+
+// ## What a line may learn
+
+// An amendment is meant to tell a line if its own box or slot is taken, so the scenes send theirs.
+const telling_writes: List<Str> = ["POST /calls/:id/lines/:line/lists"]
+
+test "a line can't tell what another has listed away from its own work, or how often" {
+  set_time_limit(10m)
+  is_closed = each(false, true)
+  two_worlds.run(with_server, except: telling_writes, worlds => {
+    berth = Berth()
+    _ = worlds.secretly(owner: berth.blue, outsiders: [berth.red], () => {
+      _ = berth.amend("BLUE", load_list("BLUU0000002", "100182"))
+      berth.amend("BLUE", load_list("BLUU0000002", "140182"))
+    })
+
+    // None of these loads that box, or asks for its slot.
+    for amendment in [
+      `{"withdraw":["BLUU0000002"]}`,
+      `{"discharge":["BLUU0000002"]}`,
+      load_list("REDU0000003", "100182")[..],
+      load_list("REDU0000003", "140184")[..],
+      `{"withdraw":["REDU0000003"]}`,
+    ] {
+      _ = berth.amend("RED", amendment)
+    }
+
+    _ = berth.dig_out()
+    berth.put_back()
+    _ = berth.lift("BLUU0000002", "quay", "140182")
+    if is_closed {
+      _ = berth.amend("BLUE", load_list("BLUU0000002", "140182"))
+      expect berth.close().status() == 204
+    }
+
+    expect berth.red.get("{berth.call}/lines/RED/invoice").int_at("items.size") == 2
+  })
+}
+
+test "a refusal doesn't show what another line will discharge" {
+  set_time_limit(5m)
+  two_worlds.run(with_server, worlds => {
+    berth = Berth()
+    _ = worlds.secretly(owner: berth.blue, outsiders: [berth.red], () => {
+      berth.amend("BLUE", `{"discharge":["BLUU0000001"]}`)
+    })
+
+    for amendment in [
+      `{"discharge":["BLUU0000001"]}`,
+      `{"withdraw":["BLUU0000001"]}`,
+      load_list("BLUU0000001", "100182")[..],
+    ] {
+      expect berth.amend("RED", amendment).status() == 409
+    }
+  })
+}
+
+test "a refusal doesn't show which box has taken a slot, or which slot a listed box has" {
+  set_time_limit(5m)
+  (other_load, asked) = each(
+    (load_list("TANU0000002", "110182"), load_list("REDU0000003", "100182")),
+    (load_list("BLUU0000002", "140182"), load_list("BLUU0000002", "180182")),
+  )
+  two_worlds.run(with_server, except: telling_writes, worlds => {
+    berth = Berth()
+    _ = berth.amend("RED", load_list("REDU0000003", "220182"))
+    _ = worlds.secretly_either(
+      owner: berth.blue,
+      outsiders: [berth.red],
+      () => berth.amend("BLUE", load_list("BLUU0000002", "090182")),
+      () => berth.amend("BLUE", other_load),
+    )
+    expect berth.amend("RED", asked).status() == 409
+  })
+}
+
+test "a line can't tell what another is charged" {
+  set_time_limit(5m)
+  is_closed = each(false, true)
+  two_worlds.run(with_server, worlds => {
+    berth = Berth()
+    _ = worlds.secretly(owner: berth.blue, outsiders: [berth.red], () => {
+      planner().put("{berth.call}/lines/BLUE/rates", rates.replace("100.00", "77.00"))
+    })
+
+    _ = berth.amend("BLUE", `{"discharge":["BLUU0000001"]}`)
+    _ = berth.dig_out()
+    if is_closed { expect berth.close().status() == 204 }
+  })
 }
