@@ -7,14 +7,14 @@ import ./slots { Slot }
 import ./story
 
 const boxes: List<Str> = ["RED1", "RED2", "BLU1", "BLU2", "RED3", "BLU3"]
-const rates = Rates { discharge: 100.00, load: 110.00, shift: 60.00, restow: 150.50 }
+pub const rates = Rates { discharge: 100.00, load: 110.00, shift: 60.00, restow: 150.50 }
 
-type BoxIndex = Int where 0 <= it < 6
-type Row = Int where 0 <= it < 3
-type Tier = Int where 0 <= it < 4
+pub type BoxIndex = Int where 0 <= it < 6
+pub type Row = Int where 0 <= it < 3
+pub type Tier = Int where 0 <= it < 4
 
 // The moves are all possible ones. `garbled` is recorded whether it's possible or not.
-type Step =
+pub type Step =
   | discharge(BoxIndex)
   | load(BoxIndex, Row, Tier)
   | withdraw(BoxIndex)
@@ -132,6 +132,8 @@ fn model_after(steps: [Step]) -> Model {
   for step in steps { model.take_step(step) }
   model
 }
+
+pub fn history_after(steps: [Step]) -> History { model_after(steps).history }
 
 test "each possible lift is in one job for its box, and the rest are unexplained" (
   steps: List<Step>,

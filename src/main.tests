@@ -8,6 +8,12 @@ import server/db { Schema }
 import server/scenarios { Reply, TestClient, anonymous, as_user, kill, start, wait }
 import server/test_db
 import server/two_worlds
+import ./billing { LineRates }
+import ./events { Change, Lift, Move }
+import ./names { Container }
+import ./generated { Step }
+import ./replay { History }
+import ./slots { Slot }
 
 with scenarios
 
@@ -679,6 +685,116 @@ test "each route keeps the lines apart" {
     // Lines lease boxes, so any of them may load one that another carried on a different call.
     :shared_input("POST /calls/:id/lines/:line/lists", "container"),
   ])
+}
+
+// ## Generated calls, through the routes and the database
+
+type Steps = List<Step> where it.size <= 30
+
+// A call on the server, and the record that it has accepted.
+type Mirror { call: Text, history: History }
+
+fn place(slot: Slot?) -> Text {
+  if slot is some(found) { "{found}" } else { "quay" }
+}
+
+fn Mirror.next_entry(self) -> Int { 1 + @history.changes.size + @history.lifts.size }
+
+fn Mirror.amend(edit self, change: Change) {
+  body = match change.order {
+    :load(slot) => load_list(change.container, "{slot}")
+    :discharge => json.object().put("discharge", [change.container]).finish()
+    :withdraw => json.object().put("withdraw", [change.container]).finish()
+  }
+
+  reply = planner().post("{@call}/lines/{change.line}/lists", body)
+  if reply.status() != 409 and reply.int_at("changes") == 1 {
+    @history.changes.push(Change { ..change, number: @next_entry() })
+  }
+}
+
+fn Mirror.lift(edit self, container: Container, move: Move, is_left_ashore: Bool = false) {
+  body = lift_body(container, place(move.origin()), place(move.destination()))
+  number = planner().post("{@call}/lifts", body).int_at("number")
+  expect number == 1 + @history.lifts.size
+
+  decision = json.object().put("container", container).put("reason", "damaged").finish()
+  is_decided = is_left_ashore and planner().post("{@call}/left-ashore", decision).status() == 204
+  @history.lifts.push(Lift {
+    number,
+    entry: @next_entry(),
+    at: Moment.epoch(),
+    container,
+    move,
+    is_left_ashore: is_decided,
+  })
+}
+
+// Empties the ship from the top down, and then puts back what remains from the bottom up.
+fn Mirror.finish_work(edit self) {
+  unexplained = @history.replay().unexplained.map(found => found.lift)
+  var aboard = Map.of(@history.plan, box => (box.container, some(box.slot)))
+  for lift in @history.lifts {
+    if not unexplained.has(lift.number) { aboard[lift.container] = lift.move.destination() }
+  }
+
+  spots = aboard.filter_map((container, slot) => (container, try slot))
+  for (container, slot) in spots.sorted_by(spot => -spot.1.tier) { @lift(container, :off(slot)) }
+  for row, task in @history.replay().tasks.sorted_by(task => task.to?.tier else 0) {
+    @lift(task.container, :on(task.to else Slot { bay: 10, row, tier: 2 }))
+  }
+
+  for number in unexplained {
+    expect planner().post("{@call}/lifts/{number}/void", why).status() == 204
+  }
+
+  @history.lifts.retain(lift => not unexplained.has(lift.number))
+}
+
+// Returns the drafts.
+fn Mirror.expect_same_reports(self) -> Text {
+  outcome = @history.replay()
+  remaining = planner().get("{@call}/remaining")
+  expect remaining.int_at("tasks.size") == outcome.tasks.size
+  expect outcome.tasks.all(task => remaining.body.contains(json.encode(task)))
+  expect remaining.json_at("unexplained") == json.encode(outcome.unexplained)
+
+  parties = ["BLU", "RED"].map(line => LineRates { line, rates: generated.rates })
+  drafts = planner().get("{@call}/invoices").json_at("invoices")
+  expect drafts == json.encode(billing.drafts(parties, outcome.jobs))
+  drafts
+}
+
+test "any call is stored as it was sent, can be finished, and closes with its last drafts" (
+  steps: Steps,
+) {
+  set_time_limit(5m)
+  told = generated.history_after(steps)
+  with_server(() => {
+    for line in ["BLU", "RED"] { expect add_line(line).status() == 201 }
+    var mirror = Mirror {
+      call: open_call(["BLU", "RED"]),
+      history: History { plan: told.plan, changes: [], lifts: [] },
+    }
+
+    boxes = json.object().put("boxes", told.plan).finish()
+    expect planner().put("{mirror.call}/arrival", boxes).status() == 204
+
+    for entry in 1..=told.changes.size + told.lifts.size {
+      if told.changes.first_where(change => change.number == entry) is some(change) {
+        mirror.amend(change)
+      } else if told.lifts.first_where(lift => lift.entry == entry) is some(lift) {
+        mirror.lift(lift.container, lift.move, lift.is_left_ashore)
+      }
+    }
+
+    _ = mirror.expect_same_reports()
+    mirror.finish_work()
+    drafts = mirror.expect_same_reports()
+    expect planner().post("{mirror.call}/close", "").status() == 204
+    expect planner().get("{mirror.call}/invoices").json_at("invoices")
+      == drafts.replace(`"is_final":false`, `"is_final":true`)
+  })
 }
 
 // ## What a line may learn
