@@ -131,7 +131,7 @@ type Ship {
   has_work_begun: Bool = false,
   finished: List<Job> = [],
   unexplained: List<Unexplained> = [],
-  past: ProofOnly<Past>,
+  past: ProofOnly<Past>,  // what it has been through, which the claims below hold it to
 }
   claim every container: Container { standing_in(@units, container) == @past.standing(container) }
   claim @unexplained.map(found => found.lift) == @past.impossible_lifts()
@@ -151,6 +151,7 @@ type Ship {
     if unit.unpaired is some(job) and not job.is_correction() { @past.has_billable_lift(job.first) }
   }
 
+  // Every cause is borne out by the record, and every listing is one that its line made.
   claim @has_work_begun == @past.has_work_begun()
   claim every job in @finished { @past.bears_out(job) }
   claim every container, unit in @units {
@@ -261,6 +262,7 @@ fn Ship.lift(edit self, lift: Lift) {
   freed = @work_below(lift.container, lift.move.origin())
   covered = @work_below(lift.container, lift.move.destination()).map(need => need.container)
 
+  // For the proof: this lift's job is borne out once the lift is past, and earlier jobs still are.
   spec before = @past
   spec after = before.then(:lift(lift))
   spec lifted = @units.get(lift.container) else Unit.ashore()
@@ -388,6 +390,7 @@ fn Ship.obstacle(self, lifted: Container, slot: Slot) -> Problem? {
 
 // ## Lemmas
 
+// A unit that goes by the work found below it blames only what the whole record would.
 proof fn blames_rightly(ship: Ship, lift: Lift, freed: [Need], cause: Cause) {
   require ship.past.allows(lift)
   require ship.work_below(lift.container, lift.move.origin()) returns _

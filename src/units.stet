@@ -35,6 +35,8 @@ pub type Unit {
       and if @is_due_aboard { job.kind is :restow | :left_ashore } else { job.kind is :wrong_load }
   }
   claim if @target is not none { @is_due_aboard and @target != @slot }
+
+  // A box that was never listed is only out of place because a crane put it there.
   claim if @listing is none {
     @target is none
       and @is_due_aboard == @has_arrived
@@ -128,6 +130,7 @@ pub fn Unit.lift(edit self, lift: Lift, freed: [Need], covered: [Container]) -> 
     (result else @unpaired) is some(job) and job.is_correction()
   }
 
+  // A listed load or discharge is its own line's. Any other job goes by what the lift frees.
   claim if not is_second and not (old @covered).has(lift.container) {
     (result else @unpaired) is some(job)
       and job.container == lift.container
@@ -142,6 +145,20 @@ pub fn Unit.lift(edit self, lift: Lift, freed: [Need], covered: [Container]) -> 
   }
 
   claim if is_second { result?.cause == (old @unpaired)?.cause }
+  claim if is_second {
+    result?.first == (old @unpaired)?.first and result?.second == lift.number
+  }
+
+  // The kind of job, which sets its price, follows from the move and the lists.
+  claim (result else @unpaired) is some(job) and match lift.move {
+    :shift(_, _) => job.kind is :shift
+    :on(_) if is_second => job.kind is :restow
+    :on(_) => if @is_due_aboard { job.kind is :load } else { job.kind is :wrong_load }
+    :off(_) if is_second => job.kind is :wrong_load
+    :off(_) if not @is_due_aboard => job.kind is :discharge
+    :off(_) => if lift.is_left_ashore { job.kind is :left_ashore } else { job.kind is :restow }
+  }
+
   claim if lift.move is :shift(_, _) { @unpaired == old @unpaired }
 
   cause = @cause_of_moving(lift.container, freed)
@@ -204,6 +221,14 @@ pub fn Unit.amend(edit self, change: Change, is_late: Bool) -> Job? {
   }
 
   claim if result is some(job) { job.is_complete() }
+
+  claim if result is some(job) {
+    match (old @unpaired)?.kind {
+      some(:wrong_load) => job.kind is :load
+      some(:restow) => job.kind is :discharge
+      else => job.kind is :left_ashore
+    }
+  }
 
   // No change to the lists turns a correction into a bill, or lets off a box that's still due.
   claim if old @unpaired is some(begun) and begun.is_correction() {
