@@ -13,14 +13,29 @@ The brief leaves these open. Each says what the service does until the owner dec
 - **Does a line pay if it lists a lift afterward?** Yes, as an ordinary load or discharge, since the
   paperwork often follows a phone call. That doesn't apply to a correction, or to a box that was
   left ashore by decision. If the line was only excusing a wrong lift, a planner marks it a mistake.
+- **May a line find out which boxes and slots are taken?** Yes, by being refused, since two lines
+  can't both have one. Refusals are free, so an agent could try every slot and map the others' loads,
+  though not whose or which boxes they are. A limit on refusals would only slow that down.
+- **Does a new listing undo a decision to leave a box ashore?** No. If a line gives such a box another
+  slot, it isn't in what remains, and the call can close without it.
 
 ## Rules that must always hold
 1. Every lift belongs to exactly one job, or appears as unexplained.
 2. No line is billed for a move that corrects the terminal's own mistake.
 3. A call can't close while a box that was taken off for a while is ashore with no recorded decision.
 4. A line pays only for finished work that its own lists caused, and no job is billed twice.
-5. Once a call has closed, its lifts, lists and invoices never change.
-6. A line can't see or change another line's lists, rates or invoices.
+5. Once a call has closed, its lifts, lists, notes, rates, plan and invoices never change.
+6. A line can't see or change another line's lists, rates or invoices. Beyond its own, it learns only:
+   - The number, ship and times of opening and closing of the calls that it takes part in.
+   - From a refusal, whether a box that it asks to discharge is its own in the plan, whether a box
+     that it asks to load arrives aboard or is on another line's list, and whether a slot that it asks
+     for overlaps another line's load. A refusal names only a box or a slot from its own lists or
+     amendment.
+   - From its invoice, which boxes were moved for it, whoever's they are, and whether it changed its
+     lists after work began. The lifts' numbers count all of the call's lifts. Which moves it pays for
+     depends on what others listed in the stacks where it has work, and for the boxes that stood there.
+7. A call that has nothing left to do and no unexplained lift can close, and its final invoices are
+   the drafts as they then stood.
 
 ## Other rules
 Lists
@@ -39,7 +54,8 @@ Lifts
   minute ahead. Ties go by the order that they were recorded in.
 - A lift is unexplained if its box wasn't there or was already aboard, or its slot was taken or under
   another box. It moves nothing, and holds the call open until it's voided or the record is mended.
-- A call's lifts are numbered from 1, as they're recorded. List changes leave no gaps in those numbers.
+- A call's lifts are numbered from 1, as they're recorded. List changes leave no gaps in the numbers,
+  except among lifts from before the migration number_lifts_apart.
 - A voided lift stays on record, but no longer counts as a lift. No note can be taken back.
 - A box has to reach its listed slot once. After that, like a box that arrived aboard, it may be
   shifted or put back anywhere.
