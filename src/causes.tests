@@ -27,6 +27,14 @@ test "so does the line whose slot is reached, or is taken" {
     == ["shift BLU1 1: RED cargo RED2"]
 }
 
+// A 40-foot box stands on RED1, and BLU2 is over its other end.
+const bridge: List<Str> = ["arrives RED1 010102", "arrives BLU1 020104", "arrives BLU2 030182"]
+
+test "it pays for a box over the far end of a 40-foot box that's in its way" {
+  expect causes_after(bridge + ["discharge RED1", "off BLU2 030182", "off BLU1 020104"])
+    == ["restow BLU2 1...: RED cargo RED1", "restow BLU1 2...: RED cargo RED1"]
+}
+
 test "of several lines, the nearest box pays, and a box goes ahead of a slot" {
   expect causes_after(
     stack + [
@@ -103,6 +111,19 @@ test "a box that's put over listed work is moved again for free" {
   expect causes_after(
     stack + ["discharge RED1", "off BLU1 020184", "on BLU1 020184", "shift BLU1 020184 060182"]
   ) == ["restow BLU1 1+2: RED cargo RED1", "shift BLU1 3: covered_work"]
+}
+
+test "so is one that's put over the far end of a 40-foot box, even if another line needs it moved" {
+  expect causes_after(
+    bridge[..2] + [
+      "arrives TAN1 030102",
+      "discharge RED1",
+      "load BLU2 030182",
+      "on BLU2 030182",
+      "discharge TAN1",
+      "off BLU2 030182",
+    ]
+  )[1] == "restow BLU2 2...: covered_work"
 }
 
 test "so is one that's put in a slot that's listed for another" {
