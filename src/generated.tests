@@ -275,3 +275,53 @@ test "a line's invoice doesn't depend on another's lists for other stacks" (
       == billing.items_for(line, rates, unlisted.replay().jobs)
   }
 }
+
+// ## Boxes of both sizes
+
+type Bay = Int where 1 <= it <= 7
+type Bays = List<Bay> where 2 <= it.size <= 10
+
+// Lowers a box into each of these bays of one row in turn, and returns where they come to rest.
+fn piled_up(bays: [Bay]) -> List<Slot> {
+  var piled = List<Slot>()
+  for bay in bays {
+    floor = Slot { bay, row: 1, tier: 0 }
+    top = piled.filter(slot => slot.shares_stack(floor)).map(slot => slot.tier).max() else 0
+    piled.push(Slot { ..floor, tier: top + 2 })
+  }
+
+  piled
+}
+
+// RED wants one box off, or wants its slot. A crane then goes for every box but `kept`, from the
+// top down.
+fn dig(piled: [Slot], wanted: Int, is_for_slot: Bool, kept: Int? = none) -> History {
+  names =
+    List.filled_by(piled.size, i => if i == wanted and not is_for_slot { "RED0" } else { "BLU{i}" })
+  var steps = List<Text>()
+  for i, slot in piled { steps.push("arrives {names[i]} {slot}") }
+  steps.push(if is_for_slot { "load RED0 {piled[wanted]}" } else { "discharge RED0" })
+  for i, slot in reverse piled {
+    if i != kept { steps.push("off {names[i]} {slot}") }
+  }
+
+  if is_for_slot { steps.push("on RED0 {piled[wanted]}") }
+  story.history(steps.map(step => step[..]))
+}
+
+// This doesn't say what's in whose way. It leaves a box where it is, and sees if the work gets
+// done.
+test "a line pays to move just the boxes that its work can't be done without moving" (
+  bays: Bays,
+  is_for_slot: Bool,
+) {
+  piled = piled_up(bays)
+  for wanted in 0..piled.size {
+    for job in dig(piled, wanted, is_for_slot).replay().jobs {
+      if job.kind != :restow { continue }
+      kept = job.container[10..].to_int() else panic("a box's name ends in its place in the pile")
+      stuck = dig(piled, wanted, is_for_slot, kept).replay().unexplained
+      expect (job.cause is :line(_)) == stuck.any(lift => lift.container == story.container("RED0"))
+    }
+  }
+}
