@@ -6,7 +6,7 @@ The brief leaves these open. Each says what the service does until the owner dec
 - **Who pays when one box is in the way of several lines?** One line pays the whole move. Lists that
   came before work began go first: the line with the nearest box below, or else the nearest slot.
   Among late changes, the earliest pays.
-- **Do hatch covers count?** No. A box is only in the way of its own stack, since the service isn't
+- **Do hatch covers count?** No. A box is only in the way of its own row, since the service isn't
   told where a ship's covers lie. A box that's lifted to open a cover over another row isn't billed.
 - **Does the terminal get time to act on a change?** No. A change counts from when it's received, so
   a box that's loaded to its old slot a moment later is the terminal's mistake.
@@ -33,7 +33,8 @@ The brief leaves these open. Each says what the service does until the owner dec
      amendment.
    - From its invoice, which boxes were moved for it, whoever's they are, and whether it changed its
      lists after work began. The lifts' numbers count all of the call's lifts. Which moves it pays for
-     depends on what others listed in the stacks where it has work, and for the boxes that stood there.
+     depends on what others listed in the stacks where it has work or that a 40-foot box joins to
+     those, and for the boxes that stood there.
 7. A call that has nothing left to do and no unexplained lift can close, and its final invoices are
    the drafts as they then stood.
 
@@ -50,6 +51,8 @@ Lists
 
 Lifts
 - A 40-foot box (even bay) shares a stack with the odd bays on both sides. Gaps in a stack are allowed.
+- A box is in the way of whatever is at or below it, and of whatever the boxes under it are in the way
+  of. So a 20-foot box over one end of a 40-foot box is in the way of what's under the other end.
 - Lifts count in the order of their times, which can't be before the call was opened or more than a
   minute ahead. Ties go by the order that they were recorded in.
 - A lift is unexplained if its box wasn't there or was already aboard, or its slot was taken or under
@@ -63,8 +66,8 @@ Lifts
 Who pays
 - A load or a discharge is paid by the line that listed it, and so is undoing one that it withdraws.
   A load into the wrong slot is still billed as one load.
-- A shift or a restow is paid by the line whose box or slot, at or below it, was listed for work at
-  that moment, even if the line withdraws that later. A line also pays to move its own box to a new
+- A shift or a restow is paid by the line whose listed box or slot it was in the way of at that
+  moment, even if the line withdraws that later. A line also pays to move its own box to a new
   slot. The invoice names the box that was moved, even if it's another line's.
 - Nobody is billed for a load against the lists, for a move that frees nothing, or for shifting a box
   that should be discharged. Nor for moving a misplaced box, a box in its way, or a box that had been

@@ -298,12 +298,74 @@ fn Ship.lift(edit self, lift: Lift) {
 }
 
 // Whether there's work left on the box for which a crane has to get to `reach`, which is the box's
-// own slot or its listed one, and a box in `slot` is in the way of that.
-spec fn is_blocked(unit: Unit, reach: Slot, slot: Slot) -> Bool {
-  not unit.is_done()
-    and (unit.slot == reach or unit.target == reach)
-    and reach.is_in_line_with(slot)
-    and reach.tier <= slot.tier
+// own slot or its listed one.
+spec fn has_work_at(unit: Unit, reach: Slot) -> Bool {
+  not unit.is_done() and (unit.slot == reach or unit.target == reach)
+}
+
+// Whether each box that's under `upper`, other than the lifted one, is shaded by one of `tops`.
+spec fn Ship.is_shaded_under(self, lifted: Container, upper: Slot, tops: [Slot]) -> Bool {
+  every spot: Spot {
+    if @aboard.holds(spot) and spot.container != lifted and spot.slot.is_under(upper) {
+      tops.any(top => top.shades(spot.slot))
+    }
+  }
+}
+
+// A box pins down those under it, and a 40-foot one passes that on to the stack at its other end.
+// This returns the lifted box's slot, and those of the pinned boxes that lead to other stacks.
+fn Ship.tops_pinned_from(self, lifted: Container, slot: Slot) -> List<Slot> {
+  claim every lower: Slot {
+    @past.is_in_way(lifted, slot, lower) == result.any(top => lower.is_at_or_under(top))
+  }
+
+  var tops: List<Slot> = [slot], searched = 0
+  while searched < tops.size {
+    invariant 0 <= searched <= tops.size and tops.has(slot)
+    invariant every i in 0..searched { @is_shaded_under(lifted, tops[i], tops) }
+    invariant every top in tops {
+      every lower: Slot {
+        if @past.is_in_way(lifted, top, lower) { @past.is_in_way(lifted, slot, lower) }
+      }
+    }
+
+    tops.append(@unshaded_under(lifted, tops[searched], tops))
+    searched += 1
+  }
+
+  prove every lower: Slot {
+    if @past.is_in_way(lifted, slot, lower) { tops.any(top => lower.is_at_or_under(top)) }
+  } by {
+    tops_cover_all(self, lifted, tops, slot, lower)
+  }
+
+  tops
+}
+
+// Returns enough of the boxes under `upper` to shade all of those that `tops` don't.
+fn Ship.unshaded_under(self, lifted: Container, upper: Slot, tops: [Slot]) -> List<Slot> {
+  claim @is_shaded_under(lifted, upper, tops + result)
+  claim every slot in result {
+    slot.is_under(upper)
+      and any other: Container { other != lifted and @past.standing(other).slot == slot }
+  }
+
+  var under = @aboard.in_stack(upper).filter(spot => {
+    spot.container != lifted
+      and spot.slot.tier < upper.tier
+      and not tops.any(top => top.shades(spot.slot))
+  })
+
+  under.sort_by(spot => -spot.slot.tier)
+  var found = List<Slot>()
+  for index, spot in under {
+    invariant every done in under[..index] { found.any(top => top.shades(done.slot)) }
+    invariant every slot in found { under.any(held => held.slot == slot) }
+
+    if not found.any(top => top.shades(spot.slot)) { found.push(spot.slot) }
+  }
+
+  found
 }
 
 // The work on other boxes that the lifted one blocks by standing in this slot.
@@ -313,7 +375,8 @@ fn Ship.work_below(self, lifted: Container, place: Slot?) -> List<Need> {
     if container != lifted
         and place is some(slot)
         and @units.get(container) is some(unit)
-        and is_blocked(unit, reach, slot) {
+        and has_work_at(unit, reach)
+        and @past.is_in_way(lifted, slot, reach) {
       result.has(unit.need(container, reach))
     }
   }
@@ -324,13 +387,14 @@ fn Ship.work_below(self, lifted: Container, place: Slot?) -> List<Need> {
       and place is some(slot)
       and @units.get(need.container) is some(unit)
       and any reach: Slot {
-        is_blocked(unit, reach, slot) and need == unit.need(need.container, reach)
+        has_work_at(unit, reach)
+          and @past.is_in_way(lifted, slot, reach)
+          and need == unit.need(need.container, reach)
       }
   }
 
   claim every other: Container {
-    result.any(need => need.container == other)
-      == (other != lifted and @past.standing(other).is_blocked_from(place))
+    result.any(need => need.container == other) == @past.blocks(lifted, place, other)
   }
 
   // It's charged to the box's latest listing, unless the terminal misplaced the box.
@@ -343,18 +407,30 @@ fn Ship.work_below(self, lifted: Container, place: Slot?) -> List<Need> {
   }
 
   slot = place else return []
-  spots = @aboard.in_stack(slot) + @awaited.in_stack(slot)
+  spots = @tops_pinned_from(lifted, slot).flat_map(top => @spots_at_or_under(top))
   prove every container: Container, reach: Slot {
-    if @units.get(container) is some(unit) and is_blocked(unit, reach, slot) {
+    if @units.get(container) is some(unit)
+        and has_work_at(unit, reach)
+        and @past.is_in_way(lifted, slot, reach) {
       spots.has(Spot { container, slot: reach })
     }
   }
 
   spots.filter_map(spot => {
     unit = @units[spot.container]
-    if spot.container == lifted or spot.slot.tier > slot.tier or unit.is_done() { return none }
+    if spot.container == lifted or unit.is_done() { return none }
     unit.need(spot.container, spot.slot)
   })
+}
+
+// Where boxes stand, and where they're listed to go.
+fn Ship.spots_at_or_under(self, top: Slot) -> List<Spot> {
+  claim every spot: Spot {
+    result.has(spot)
+      == ((@aboard.holds(spot) or @awaited.holds(spot)) and spot.slot.is_at_or_under(top))
+  }
+
+  (@aboard.in_stack(top) + @awaited.in_stack(top)).filter(spot => spot.slot.tier <= top.tier)
 }
 
 fn Ship.problem_with(self, lift: Lift) -> Problem? {
@@ -389,6 +465,28 @@ fn Ship.obstacle(self, lifted: Container, slot: Slot) -> Problem? {
 }
 
 // ## Lemmas
+
+// Once every box under the tops is shaded, a box in their shade is only in the way of what's at or
+// under one of them.
+proof fn tops_cover_all(ship: Ship, lifted: Container, tops: [Slot], upper: Slot, lower: Slot) {
+  require every top in tops { ship.is_shaded_under(lifted, top, tops) }
+  require tops.any(top => top.shades(upper))
+  decreases upper.tier
+  claim if ship.past.is_in_way(lifted, upper, lower) { tops.any(top => lower.is_at_or_under(top)) }
+
+  prove every other: Container, between: Slot {
+    if other != lifted
+        and ship.past.standing(other).slot == between
+        and between.is_under(upper)
+        and ship.past.is_in_way(lifted, between, lower) {
+      tops.any(top => lower.is_at_or_under(top))
+    }
+  } by {
+    prove ship.aboard.holds(Spot { container: other, slot: between })
+    prove tops.any(top => between.is_under(top))
+    tops_cover_all(ship, lifted, tops, between, lower)
+  }
+}
 
 // A unit that goes by the work found below it blames only what the whole record would.
 proof fn blames_rightly(ship: Ship, lift: Lift, freed: [Need], cause: Cause) {

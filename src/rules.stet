@@ -72,16 +72,6 @@ pub spec fn Standing.calls_for(self, task: Task) -> Bool {
   }
 }
 
-// Whether a box in `place` would be in the way of work that's left on this one, by standing in or
-// over its slot or its listed slot.
-pub spec fn Standing.is_blocked_from(self, place: Slot?) -> Bool {
-  not @is_finished() and (is_at_or_under(@slot, place) or is_at_or_under(@target, place))
-}
-
-spec fn is_at_or_under(lower: Slot?, upper: Slot?) -> Bool {
-  lower is some(low) and upper is some(high) and low.is_in_line_with(high) and low.tier <= high.tier
-}
-
 // ## The ship
 
 spec fn time_of(event: Event) -> Moment {
@@ -177,6 +167,32 @@ pub spec fn Past.impossible_lifts(self) -> [Int] {
   }
 }
 
+// ## What's in whose way
+
+// Whether the lifted box, by standing in `upper`, keeps a crane from `lower`. It does if it's in or
+// over that slot, or over another box that keeps a crane from it.
+pub spec fn Past.is_in_way(self, lifted: Container, upper: Slot, lower: Slot) -> Bool {
+  decreases upper.tier
+
+  lower.is_at_or_under(upper) or any other: Container {
+    other != lifted
+      and @standing(other).slot is some(between)
+      and between.is_under(upper)
+      and @is_in_way(lifted, between, lower)
+  }
+}
+
+// Whether the lifted box, by standing in `place`, is in the way of work that's left on the other,
+// for which a crane has to get to that one's slot or its listed slot.
+pub spec fn Past.blocks(self, lifted: Container, place: Slot?, other: Container) -> Bool {
+  box = @standing(other)
+  other != lifted
+    and not box.is_finished()
+    and place is some(upper)
+    and ((box.slot is some(slot) and @is_in_way(lifted, upper, slot))
+      or (box.target is some(target) and @is_in_way(lifted, upper, target)))
+}
+
 // ## The terminal's mistakes
 
 // Whether the box, when it was last put down, was put in the way of work on the other.
@@ -187,7 +203,7 @@ pub spec fn Past.was_put_over(self, container: Container, other: Container) -> B
   last = @events.last() else return false
   earlier = @before_last()
   if last is :lift(lift) and lift.container == container and earlier.allows(lift) {
-    other != container and earlier.standing(other).is_blocked_from(lift.move.destination())
+    earlier.blocks(container, lift.move.destination(), other)
   } else {
     earlier.was_put_over(container, other)
   }
@@ -195,7 +211,7 @@ pub spec fn Past.was_put_over(self, container: Container, other: Container) -> B
 
 // Whether the lift, if it came next, would clear the way for work on the other box.
 pub spec fn Past.is_freed_by(self, lift: Lift, other: Container) -> Bool {
-  other != lift.container and @standing(other).is_blocked_from(lift.move.origin())
+  @blocks(lift.container, lift.move.origin(), other)
 }
 
 // Whether the lift, if it came next, would correct the terminal's own mistake.

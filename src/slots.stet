@@ -43,6 +43,24 @@ pub spec fn Slot.overlaps(self, other: Slot) -> Bool {
   @is_in_line_with(other) and @tier == other.tier
 }
 
+pub spec fn Slot.is_under(self, other: Slot) -> Bool {
+  @is_in_line_with(other) and @tier < other.tier
+}
+
+pub spec fn Slot.is_at_or_under(self, other: Slot) -> Bool { @is_under(other) or @overlaps(other) }
+
+// Whether the other slot is no higher than this one, and sticks out at neither end of it.
+pub fn Slot.shades(self, other: Slot) -> Bool {
+  claim if result {
+    every lower: Slot {
+      if lower.is_in_line_with(other) { lower.is_in_line_with(self) }
+    }
+  }
+
+  (ours, theirs) = (@span(), other.span())
+  @row == other.row and other.tier <= @tier and ours.0 <= theirs.0 and theirs.1 <= ours.1
+}
+
 pub fn Slot.shares_stack(self, other: Slot) -> Bool {
   claim result == @is_in_line_with(other)
   claim result == other.is_in_line_with(self)
