@@ -294,6 +294,18 @@ test "a lift and a change that have the same time go in the order that they were
   })
 }
 
+test "a lift from a fast clock comes before whatever is recorded after it" {
+  with_server(() => {
+    berth = Berth()
+    _ = berth.lift("BLUU0000001", "020184", "quay", Clock.now() + 40s)
+    wait(10s)
+    _ = berth.amend("RED", `{"discharge":["REDU0000001"]}`)
+    _ = berth.lift("REDU0000001", "020182", "quay")
+    expect berth.jobs().json_at("jobs.0.cause") == `{"payer":"terminal","reason":"no_need"}`
+    expect berth.jobs().int_at("unexplained.size") == 0
+  })
+}
+
 test "a call that was open before lifts had their own numbers keeps its order, and carries on" {
   inserts: List<Sql> = [
     "insert into line values ('RED', 'Red Line')",
