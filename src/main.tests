@@ -703,8 +703,12 @@ test "each route keeps the lines apart" {
 
 type Steps = List<Step> where it.size <= 30
 
-// A call on the server, and the record that it has accepted.
-type Mirror { call: Text, history: History }
+// How many seconds fast a clerk's clock is.
+type Lead = Int where 0 <= it <= 60
+
+// A call on the server, and the record that it has accepted. Its first lifts are timed by clocks
+// that have these leads, and the rest by the server.
+type Mirror { call: Text, history: History, leads: List<Lead> }
 
 fn place(slot: Slot?) -> Text {
   if slot is some(found) { "{found}" } else { "quay" }
@@ -726,7 +730,8 @@ fn Mirror.amend(edit self, change: Change) {
 }
 
 fn Mirror.lift(edit self, container: Container, move: Move, is_left_ashore: Bool = false) {
-  body = lift_body(container, place(move.origin()), place(move.destination()))
+  at = @leads.get(@history.lifts.size).map(lead => Clock.now() + 1s * lead)
+  body = lift_body(container, place(move.origin()), place(move.destination()), at)
   number = planner().post("{@call}/lifts", body).int_at("number")
   expect number == 1 + @history.lifts.size
 
@@ -779,6 +784,7 @@ fn Mirror.expect_same_reports(self) -> Text {
 
 test "any call is stored as it was sent, can be finished, and closes with its last drafts" (
   steps: Steps,
+  leads: List<Lead>,
 ) {
   set_time_limit(5m)
   told = generated.history_after(steps)
@@ -787,6 +793,7 @@ test "any call is stored as it was sent, can be finished, and closes with its la
     var mirror = Mirror {
       call: open_call(["BLU", "RED"]),
       history: History { plan: told.plan, changes: [], lifts: [] },
+      leads,
     }
 
     boxes = json.object().put("boxes", told.plan).finish()
