@@ -54,7 +54,8 @@ Lifts
 - A box is in the way of whatever is at or below it, and of whatever the boxes under it are in the way
   of. So a 20-foot box over one end of a 40-foot box is in the way of what's under the other end.
 - Lifts count in the order of their times, which can't be before the call was opened or more than a
-  minute ahead. Ties go by the order that they were recorded in.
+  minute ahead. A time that's ahead is replaced by the time of recording. Ties go by the order that
+  they were recorded in.
 - A lift is unexplained if its box wasn't there or was already aboard, or its slot was taken or under
   another box. It moves nothing, and holds the call open until it's voided or the record is mended.
 - A call's lifts are numbered from 1, as they're recorded. List changes leave no gaps in the numbers,

@@ -41,10 +41,12 @@ fn record_lift(clerk: Clerk, edit tx: Tx, id: Int, new: NewLift) -> Created<Reco
   )
 
   (open, stamp) = access.lock_for_lift(edit tx, clerk, id)
-  at = new.at else stamp.at
-  error.check(at >= open.call.opened_at, "the lift's time is before the call was opened")
-  error.check(at <= stamp.at + max_clock_lead, "the lift's time is in the future")
+  given = new.at else stamp.at
+  error.check(given >= open.call.opened_at, "the lift's time is before the call was opened")
+  error.check(given <= stamp.at + max_clock_lead, "the lift's time is in the future")
 
+  // The lift has happened by now, so it mustn't count after anything that's received later.
+  at = min(given, stamp.at)
   tx.execute("""
     insert into {access.lifts_to_add(clerk, open)}
       (call_id, number, entry, at, crane, container, from_slot, to_slot, recorded_by)
