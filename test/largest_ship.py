@@ -100,12 +100,16 @@ def work_call():
     assert red["total"] == len(WORKED) * (19 * 100 + 19 * 110 + 150.5)
 
 
+def add_agent(line):
+    account = Client().send("POST", "/accounts", {"name": line, "role": "agent", "line": line}, 201)
+    return Client().send("POST", f"/accounts/{account['id']}/token", None, 201)["token"]
+
+
 def fill_quota():
     """Sends the largest bodies, for the tallest stacks, until an agent has used up their quota."""
     call = f"/calls/{timed('POST', '/calls', {'ship': 'Behemoth'}, 201)['id']}"
     timed("PUT", f"{call}/lines/RED/rates", RATES, 204)
-    account = timed("POST", "/accounts", {"name": "Rae", "role": "agent", "line": "RED"}, 201)
-    agent = timed("POST", f"/accounts/{account['id']}/token", None, 201)["token"]
+    agent = add_agent("RED")
 
     plan = [box("OLD", stack, tier) for stack in STACKS[:650] for tier in range(100)]
     timed("PUT", f"{call}/arrival", {"boxes": [{**spot, "line": "RED"} for spot in plan]}, 204)
@@ -120,6 +124,31 @@ def fill_quota():
 
     timed("POST", lists, {"withdraw": numbers[15_000:]})
     assert timed("GET", f"{call}/lines/RED/invoice", token=agent)["total"] == 0
+    timed("POST", f"{call}/close", None, 204)
+
+
+def fill_call():
+    """Five lines use up their quotas on loads for every slot, and a planner withdraws them all."""
+    call = f"/calls/{timed('POST', '/calls', {'ship': 'Colossus'}, 201)['id']}"
+
+    def join(line):
+        Client().send("POST", "/lines", {"code": line, "name": line}, 201)
+        Client().send("PUT", f"{call}/lines/{line}/rates", RATES, 204)
+        return add_agent(line)
+
+    listed = {}
+    for index, line in enumerate(["AAA", "BBB", "CCC", "DDD", "EEE"]):
+        agent = join(line)
+        stacks = [f"{bay:02}{row:02}" for bay in range(1, 100, 2) for row in range(index, 100, 5)]
+        loads = [box(line, stack, tier) for stack in stacks for tier in range(100)]
+        for half in [loads[:50_000], loads[50_000:]]:
+            timed("POST", f"{call}/lines/{line}/lists", {"load": half}, token=agent)
+        listed[line] = [spot["container"] for spot in loads]
+
+    assert len(timed("GET", f"{call}/remaining")["tasks"]) == 500_000
+    for line, numbers in listed.items():
+        timed("POST", f"{call}/lines/{line}/lists", {"withdraw": numbers})
+    assert timed("GET", f"{call}/remaining")["can_close"]
     timed("POST", f"{call}/close", None, 204)
 
 
@@ -140,6 +169,7 @@ with open("server.log", "w") as log:
         wait_until_up()
         work_call()
         fill_quota()
+        fill_call()
     finally:
         server.terminate()
         server.wait()
