@@ -128,7 +128,7 @@ def fill_quota():
 
 
 def fill_call():
-    """Five lines use up their quotas on loads for every slot, and a planner withdraws them all."""
+    """Agents make the largest record that they can, and a planner still gets the call closed."""
     call = f"/calls/{timed('POST', '/calls', {'ship': 'Colossus'}, 201)['id']}"
 
     def join(line):
@@ -148,6 +148,12 @@ def fill_call():
     assert len(timed("GET", f"{call}/remaining")["tasks"]) == 500_000
     for line, numbers in listed.items():
         timed("POST", f"{call}/lines/{line}/lists", {"withdraw": numbers})
+
+    # However many more lines there are, their agents can't add to it.
+    one_more = {"load": [box("FFF", "0100", 2)]}
+    refusal = timed("POST", f"{call}/lines/FFF/lists", one_more, 409, token=join("FFF"))
+    assert refusal["code"] == "too_many_changes"
+
     assert timed("GET", f"{call}/remaining")["can_close"]
     timed("POST", f"{call}/close", None, 204)
 
