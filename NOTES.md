@@ -30,7 +30,7 @@ The brief leaves these open. Each says what the service does until the owner dec
    - From a refusal, whether a box that it asks to discharge is its own in the plan, whether a box
      that it asks to load arrives aboard or is on another line's list, and whether a slot that it asks
      for overlaps another line's load. A refusal names only a box or a slot from its own lists or
-     amendment.
+     amendment. It also shows when the call is at its limit on changes.
    - From its invoice, which boxes were moved for it, whoever's they are, and whether it changed its
      lists after work began. The lifts' numbers count all of the call's lifts. Which moves it pays for
      depends on what others listed in the stacks where it has work or that a 40-foot box joins to
@@ -46,8 +46,8 @@ Lists
 - A change is late if the call's first lift came before it.
 - The arrival plan and the rates can be replaced until the call closes, and then apply to the whole
   call. A plan that contradicts the lists is refused.
-- An agent's amendment is refused if it takes their line past 100,000 changes on a call. A planner's
-  isn't.
+- An agent's amendment is refused if it takes their line past 100,000 changes on a call, or the
+  call past 500,000. A planner's isn't.
 
 Lifts
 - A 40-foot box (even bay) shares a stack with the odd bays on both sides. Gaps in a stack are allowed.

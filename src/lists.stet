@@ -19,9 +19,12 @@ pub fn add_routes(edit router: http.Router<Text>) {
   router.query("GET /calls/:id/lines/:line/lists", show_lists)
 }
 
-// About twice what it takes to empty and refill the largest ship. Planners aren't held to it, so a
-// line that reaches it can still be worked.
+// About twice what it takes to empty and refill the largest ship. Planners aren't held to either
+// limit, so a line that reaches one can still be worked.
 const max_changes_by_line = 100_000
+
+// The whole record has to fit in a request's memory, or the call could never close.
+const max_changes_by_call = 500_000
 
 // A line's first list is just its first amendment.
 data Amendment is Json {
@@ -53,11 +56,7 @@ fn amend(caller: ForLine, edit tx: Tx, id: Int, amendment: Amendment) -> Amended
     fail conflict_for(refusal)
   }
 
-  rows = access.changes_to_add(caller, open)
-  earlier = row.required(tx.one<Int>("select count(*) from {rows}"))
-  if caller.user.role == :agent and earlier + accepted.size > max_changes_by_line {
-    fail error.conflict("this line has changed its lists too often", code: "too_many_changes")
-  }
+  if caller.user.role == :agent { check_limits(edit tx, open.call, caller.line, accepted.size) }
 
   stamp = access.stamp(edit tx, open, accepted.size)
   var changes = List<SavedChange>()
@@ -66,7 +65,23 @@ fn amend(caller: ForLine, edit tx: Tx, id: Int, amendment: Amendment) -> Amended
     changes.push(SavedChange { call_id: id, recorded_by: caller.user.id, change })
   }
 
-  Amended { changes: tx.insert_all(rows, changes) }
+  Amended { changes: tx.insert_all(access.changes_to_add(caller, open), changes) }
+}
+
+data ChangeCounts is Row { by_line: Int, by_call: Int }
+
+fn check_limits(edit tx: Tx, call: Call, line: LineCode, added: Int) {
+  earlier = row.required(tx.one<ChangeCounts>("""
+    select count(*) filter (where line = {line}) as by_line, count(*) as by_call
+    from {access.changes(call)}
+    """))
+  if earlier.by_line + added > max_changes_by_line {
+    fail error.conflict("this line has changed its lists too often", code: "too_many_changes")
+  }
+
+  if earlier.by_call + added > max_changes_by_call {
+    fail error.conflict("this call's lists have changed too often", code: "too_many_changes")
+  }
 }
 
 pub fn conflict_for(refusal: Refusal) -> error.Error {

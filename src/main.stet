@@ -53,8 +53,9 @@ fn add_routes(edit router: http.Router<Text>) {
   accounts.add_routes(edit router)
   calls.add_routes(edit router)
 
-  // These read or write a whole ship's worth of boxes.
-  router.with(http.Options { max_body: 4 << 20, cpu: 10s }, group => {
+  // These read or write a whole ship's worth of boxes. The memory is for the largest record that
+  // agents can make (lists.max_changes_by_call).
+  router.with(http.Options { max_body: 4 << 20, cpu: 10s, memory: 1 << 30 }, group => {
     arrival.add_routes(edit group)
     lists.add_routes(edit group)
     progress.add_routes(edit group)
