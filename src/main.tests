@@ -74,6 +74,13 @@ test "only planners hand out tokens, and a new token ends the last one" {
   })
 }
 
+test "the first planner gets no new token, since it couldn't end the one in ADMIN_TOKEN" {
+  with_server(() => {
+    refused = planner().post("/accounts/1/token", "")
+    expect refused.status() == 409 and refused.text_at("code") == "token_is_a_setting"
+  })
+}
+
 test "an agent has a known line, and staff have none" {
   with_server(() => {
     _ = add_line("RED")
