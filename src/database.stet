@@ -187,5 +187,14 @@ pub Migrations is db.Schema {
         update call set last_lift = entries where closed_at is null
         """,
     ).block_rollback(),
+    // The first planner's token is ADMIN_TOKEN, and no account has two.
+    db.step(
+      "admin_has_no_stored_token",
+      """
+        update account set token_hash = null where id = 1;
+        alter table account
+          add constraint admin_has_no_stored_token check (id <> 1 or token_hash is null)
+        """,
+    ),
   ]
 }

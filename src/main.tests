@@ -484,6 +484,14 @@ test "closing makes the drafts final, and nothing changes afterward" {
   })
 }
 
+test "the database keeps no second token for the first planner, even one from an older build" {
+  inserts: List<Sql> = ["update account set token_hash = 'old'"]
+  test_db.run(main, database.Migrations.steps[..12], inserts: inserts, () => {
+    expect test_db.rows("select id from account where token_hash is not null").is_empty()
+    expect not is_allowed("update account set token_hash = 'new'")
+  })
+}
+
 test "the database refuses to reopen a call or to alter its invoices" {
   with_server(() => {
     berth = Berth()
