@@ -22,7 +22,7 @@ pub Role is Json
 pub Role is Row
 
 // The first account, which a migration adds, is a planner.
-const admin_id: Str = "1"
+pub const admin_id = 1
 
 // Only an agent has a line.
 data Account is Row { id: Int, role: Role, line: LineCode? }
@@ -34,7 +34,7 @@ pub fn sign_in(request: http.SignInRequest, admin_token: keys.Key) -> auth.SignI
   }
 
   if proof is not none {
-    return auth.by_proof_lookup(proof, _ => :found(copy admin_id, Int(Role.planner)))
+    return auth.by_proof_lookup(proof, _ => :found("{admin_id}", Int(Role.planner)))
   }
 
   auth.by_hash(request.bearer(), hash => {

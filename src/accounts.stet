@@ -36,6 +36,10 @@ fn add_account(planner: Planner, edit tx: Tx, new: NewAccount) -> Created<Added>
 
 // The account's last token stops working.
 fn replace_token(planner: Planner, edit tx: Tx, id: Int) -> http.Response {
+  if id == access.admin_id {
+    fail error.conflict("change ADMIN_TOKEN to replace this token", code: "token_is_a_setting")
+  }
+
   token = auth.new_token()
   tx.must_change("update {access.accounts(planner)} set token_hash = {token.hash} where id = {id}")
   http.json_with_token(201, "token", token)
