@@ -584,6 +584,16 @@ test "the database lets nothing be taken back from the record, or be billed exce
   })
 }
 
+test "the database doesn't let a closed call's plan be wiped with the whole table" {
+  with_server(() => {
+    berth = finished_berth()
+    expect berth.close().status() == 204
+    with db.Pool = db.new_pool(), db.Db = test_db.of_scene() {
+      expect db.execute("truncate arrival") fails _
+    }
+  })
+}
+
 test "every table of a call's rows is guarded, including any that's added later" {
   with_server(() => {
     unguarded = test_db.rows("""
