@@ -603,6 +603,14 @@ test "every table of a call's rows is guarded, including any that's added later"
         where tgrelid = to_regclass(table_name::text) and tgfoid = 'require_open_call'::regproc)
       """)
     expect unguarded.is_empty()
+
+    unguarded_from_truncate = test_db.rows("""
+      select table_name::text from information_schema.columns
+      where table_schema = 'public' and column_name = 'call_id' and not exists (
+        select from pg_trigger
+        where tgrelid = to_regclass(table_name::text) and pg_get_triggerdef(oid) like '% TRUNCATE %')
+      """)
+    expect unguarded_from_truncate == []
   })
 }
 
