@@ -196,5 +196,17 @@ pub Migrations is db.Schema {
           add constraint admin_has_no_stored_token check (id <> 1 or token_hash is null)
         """,
     ),
+    // A truncate skips the triggers for deletes. A table that has db_rules refuses one already.
+    db.step(
+      "plans_and_rates_take_no_truncate",
+      """
+        create function refuse_truncate() returns trigger language plpgsql as $$
+        begin
+          raise check_violation using message = 'a closed call may have rows here';
+        end $$;
+        create trigger no_truncate before truncate on arrival execute function refuse_truncate();
+        create trigger no_truncate before truncate on rate execute function refuse_truncate()
+        """,
+    ),
   ]
 }
