@@ -101,6 +101,11 @@ pub fn History.replay(self) -> Outcome {
     if job.cause is :terminal(:admitted) { not @mistakes().is_empty() }
   }
 
+  // The jobs that are let off are those that the planners' notes free, and no others.
+  claim any jobs.excuse(_, marked) returned excused {
+    marked == @mistakes() and result.jobs == excused
+  }
+
   // A finished call can close, and no other can.
   claim result.can_close()
     == (past.impossible_lifts().size == 0

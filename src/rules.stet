@@ -255,8 +255,22 @@ pub spec fn Past.may_blame(self, lift: Lift, cause: Cause) -> Bool {
 
   cause is :line(charge)
     and @standing(charge.container).listing == charge
-    and (@is_freed_by(lift, charge.container)
-      or (charge.container == lift.container and box.target is not none))
+    and @is_needed_for(lift, charge.container)
+    and if charge.ground == :late_change { @is_first_to_need(lift, charge) }
+}
+
+// Whether the lift, if it came next, would make way for work on the other box, or is that work.
+pub spec fn Past.is_needed_for(self, lift: Lift, other: Container) -> Bool {
+  @is_freed_by(lift, other) or (other == lift.container and @standing(other).target is not none)
+}
+
+// Whether all the work that needs the lift was listed late, and none of it before this change.
+pub spec fn Past.is_first_to_need(self, lift: Lift, charge: Charge) -> Bool {
+  every other: Container {
+    if @is_needed_for(lift, other) and @standing(other).listing is some(theirs) {
+      theirs.ground == :late_change and theirs.change >= charge.change
+    }
+  }
 }
 
 // Whether a lift of the box with this number happened, and could be put down to the cause.

@@ -95,6 +95,14 @@ pub spec fn Unit.may_blame(self, freed: [Need], cause: Cause) -> Bool {
 
   cause is :line(charge)
     and (freed.any(need => need.charge == charge) or (@target is not none and @listing == charge))
+    and if charge.ground == :late_change {
+      freed.all(need => is_no_earlier(need.charge, charge))
+        and if @target is not none { is_no_earlier(@listing, charge) }
+    }
+}
+
+spec fn is_no_earlier(listing: Charge?, late: Charge) -> Bool {
+  listing is some(other) and other.ground == :late_change and other.change >= late.change
 }
 
 // Returns the job that this lift completes, if any. The lift has to start from where the box is.
