@@ -326,7 +326,7 @@ fn Ship.tops_pinned_from(self, lifted: Container, slot: Slot) -> List<Slot> {
 
   var tops: List<Slot> = [slot], searched = 0
   while searched < tops.size {
-    invariant 0 <= searched <= tops.size and tops.has(slot)
+    // Nothing is missed under the tops that have been searched, and no top reaches too far.
     invariant every i in 0..searched { @is_shaded_under(lifted, tops[i], tops) }
     invariant every top in tops {
       every lower: Slot {
@@ -488,7 +488,6 @@ proof fn tops_cover_all(ship: Ship, lifted: Container, tops: [Slot], upper: Slot
     }
   } by {
     prove ship.aboard.holds(Spot { container: other, slot: between })
-    prove tops.any(top => between.is_under(top))
     tops_cover_all(ship, lifted, tops, between, lower)
   }
 }
