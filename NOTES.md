@@ -3,21 +3,33 @@
 ## Open questions
 The brief leaves these open. Each says what the service does until the owner decides.
 
+- **Does a new listing undo a decision to leave a box ashore?** No. If a line gives such a box another
+  slot, that's accepted and shown on its list, but it isn't in what remains, and the ship can sail
+  without it. The line still pays for the first load, and isn't told of the decision unless it's
+  billed for it. Withdrawing the box and listing it again does bring it back. The alternatives are to
+  refuse the new slot, or to let it reopen the load.
+- **Does a mistake note also free the move that puts the mistake right?** No. If a line withdraws a
+  discharge that was marked a mistake, it pays for the reload. If a needless shift leaves a box over
+  one that's listed later, that line pays to move it again. A planner has to mark those lifts too.
+- **Who pays for a discharge if the plan had the wrong owner?** The line that listed it, even after it
+  withdraws, the plan is corrected and the real owner lists the box. A mistake note frees that line.
+  To bill the owner, void the lift and record it again, which gives it a later time.
 - **Who pays when one box is in the way of several lines?** One line pays the whole move. Lists that
   came before work began go first: the line with the nearest box below, or else the nearest slot.
   Among late changes, the earliest pays.
 - **Do hatch covers count?** No. A box is only in the way of its own row, since the service isn't
   told where a ship's covers lie. A box that's lifted to open a cover over another row isn't billed.
 - **Does the terminal get time to act on a change?** No. A change counts from when it's received, so
-  a box that's loaded to its old slot a moment later is the terminal's mistake.
+  a box that's loaded to its old slot a moment later is the terminal's mistake. A line can also avoid
+  paying for a move, by withdrawing just before it and listing its box again just after.
 - **Does a line pay if it lists a lift afterward?** Yes, as an ordinary load or discharge, since the
-  paperwork often follows a phone call. That doesn't apply to a correction, or to a box that was
-  left ashore by decision. If the line was only excusing a wrong lift, a planner marks it a mistake.
+  paperwork often follows a phone call. It doesn't pay for the moves that made way for that lift,
+  which show as needless. Nor does it pay for a correction, or for a box that was left ashore by
+  decision. If the line was only excusing a wrong lift, a planner marks it a mistake.
 - **May a line find out which boxes and slots are taken?** Yes, by being refused, since two lines
   can't both have one. Refusals are free, so an agent could try every slot and map the others' loads,
-  though not whose or which boxes they are. A limit on refusals would only slow that down.
-- **Does a new listing undo a decision to leave a box ashore?** No. If a line gives such a box another
-  slot, it isn't in what remains, and the call can close without it.
+  though not whose or which boxes they are. A limit on refusals would only slow that down. An agent
+  can also keep others from a box or a slot by listing it first, until a planner withdraws that.
 
 ## Rules that must always hold
 1. Every lift belongs to exactly one job, or appears as unexplained.
@@ -83,3 +95,4 @@ Who pays
 Closing
 - A call also stays open while a listed load or discharge is undone, or a box is aboard against the
   lists or hasn't reached its slot. To sail without some work, withdraw or amend it.
+- A closed call's invoices are saved, but its jobs are worked out afresh, by the current rules.
