@@ -11,25 +11,6 @@ The brief leaves these open. Each says what the service does until the owner dec
 - **Does a mistake note also free the move that puts the mistake right?** No. If a line withdraws a
   discharge that was marked a mistake, it pays for the reload. If a needless shift leaves a box over
   one that's listed later, that line pays to move it again. A planner has to mark those lifts too.
-- **Who pays for a discharge if the plan had the wrong owner?** The line that listed it, even after it
-  withdraws, the plan is corrected and the real owner lists the box. A mistake note frees that line.
-  To bill the owner, void the lift and record it again, which gives it a later time.
-- **Who pays when one box is in the way of several lines?** One line pays the whole move. Lists that
-  came before work began go first: the line with the nearest box below, or else the nearest slot.
-  Among late changes, the earliest pays.
-- **Do hatch covers count?** No. A box is only in the way of its own row, since the service isn't
-  told where a ship's covers lie. A box that's lifted to open a cover over another row isn't billed.
-- **Does the terminal get time to act on a change?** No. A change counts from when it's received, so
-  a box that's loaded to its old slot a moment later is the terminal's mistake. A line can also avoid
-  paying for a move, by withdrawing just before it and listing its box again just after.
-- **Does a line pay if it lists a lift afterward?** Yes, as an ordinary load or discharge, since the
-  paperwork often follows a phone call. It doesn't pay for the moves that made way for that lift,
-  which show as needless. Nor does it pay for a correction, or for a box that was left ashore by
-  decision. If the line was only excusing a wrong lift, a planner marks it a mistake.
-- **May a line find out which boxes and slots are taken?** Yes, by being refused, since two lines
-  can't both have one. Refusals are free, so an agent could try every slot and map the others' loads,
-  though not whose or which boxes they are. A limit on refusals would only slow that down. An agent
-  can also keep others from a box or a slot by listing it first, until a planner withdraws that.
 
 ## Rules that must always hold
 1. Every lift belongs to exactly one job, or appears as unexplained.
@@ -54,7 +35,11 @@ The brief leaves these open. Each says what the service does until the owner dec
 Lists
 - A line discharges only boxes that the arrival plan has as its own, and loads only boxes that aren't
   in the plan or on another line's list. Two loads can't be listed for overlapping slots.
+- Whoever lists a box or a slot first holds it, until they or a planner withdraw it. Another line
+  may learn from a refusal that it's taken, and there's no limit on refusals.
 - An amendment is taken whole or not at all. An entry that's sent again unchanged is ignored.
+- A change counts from when it's received, with no time to act. So a box that's loaded to its old
+  slot a moment later is the terminal's mistake.
 - A change is late if the call's first lift came before it.
 - The arrival plan and the rates can be replaced until the call closes, and then apply to the whole
   call. A plan that contradicts the lists is refused.
@@ -65,6 +50,7 @@ Lifts
 - A 40-foot box (even bay) shares a stack with the odd bays on both sides. Gaps in a stack are allowed.
 - A box is in the way of whatever is at or below it, and of whatever the boxes under it are in the way
   of. So a 20-foot box over one end of a 40-foot box is in the way of what's under the other end.
+- Hatch covers don't count, for now. A box that's lifted to open one over another row isn't billed.
 - Lifts count in the order of their times, which can't be before the call was opened or more than a
   minute ahead. A time that's ahead is replaced by the time of recording. Ties go by the order that
   they were recorded in.
@@ -79,9 +65,14 @@ Lifts
 Who pays
 - A load or a discharge is paid by the line that listed it, and so is undoing one that it withdraws.
   A load into the wrong slot is still billed as one load.
+- The line that listed a discharge pays for it, even if the plan had the wrong owner and is corrected.
+- A lift that's listed afterward is billed as an ordinary load or discharge, unless it was a
+  correction or its box was left ashore by decision. The moves that made way for it aren't billed.
 - A shift or a restow is paid by the line whose listed box or slot it was in the way of at that
   moment, even if the line withdraws that later. A line also pays to move its own box to a new
   slot. The invoice names the box that was moved, even if it's another line's.
+- One line pays the whole of a move that several needed. Lists that came before work began go first:
+  the line with the nearest box below, or else the nearest slot. Among late changes, the earliest pays.
 - Nobody is billed for a load against the lists, for a move that frees nothing, or for shifting a box
   that should be discharged. Nor for moving a misplaced box, a box in its way, or a box that had been
   put over listed work, even if a line needed that move too.
