@@ -436,6 +436,26 @@ test "a job that a planner puts down to the terminal leaves the invoice" {
   })
 }
 
+test "putting a mistake right is free, whether it's marked before or afterward" {
+  is_marked_first = each(true, false)
+  with_server(() => {
+    berth = Berth()
+    _ = berth.amend("RED", `{"discharge":["REDU0000002"]}`)
+    mark = "{berth.call}/lifts/{berth.lift("REDU0000002", "060182", "quay")}/mistake"
+    if is_marked_first { expect planner().post(mark, why).status() == 204 }
+    _ = berth.amend("RED", `{"withdraw":["REDU0000002"]}`)
+    _ = berth.lift("REDU0000002", "quay", "060182")
+    if not is_marked_first {
+      expect berth.invoice("RED").json_at("total") == "210.00"
+      expect planner().post(mark, why).status() == 204
+    }
+
+    expect berth.invoice("RED").json_at("total") == "0.00"
+    expect berth.jobs().json_at("jobs.0.cause") == `{"payer":"terminal","reason":"admitted"}`
+    expect berth.jobs().json_at("jobs.1.cause") == `{"payer":"terminal","reason":"put_right"}`
+  })
+}
+
 fn Berth.close(self) -> Reply { planner().post("{@call}/close", "") }
 
 test "a call doesn't close while a box is ashore with no decision" {
