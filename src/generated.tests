@@ -1,6 +1,7 @@
 // Generated calls on a tiny ship, checked against a plain model and against the rules in NOTES.md.
 import ./billing { Money, Rates }
 import ./events { Arrival, Change, Lift, Move, Order }
+import ./jobs { Job }
 import ./names { Container }
 import ./replay { History }
 import ./slots { Slot }
@@ -13,7 +14,8 @@ pub type BoxIndex = Int where 0 <= it < 6
 pub type Row = Int where 0 <= it < 3
 pub type Tier = Int where 0 <= it < 4
 
-// The moves are all possible ones. `garbled` is recorded whether it's possible or not.
+// The moves are all possible ones. `garbled` is recorded whether it's possible or not. `admit`
+// marks the last lift as a mistake.
 pub type Step =
   | discharge(BoxIndex)
   | load(BoxIndex, Row, Tier)
@@ -22,6 +24,7 @@ pub type Step =
   | put_on(BoxIndex, Row)
   | shift(Row, Row)
   | garbled(BoxIndex, Row, Tier, is_off: Bool)
+  | admit
 
 fn slot_at(row: Int, tier: Int) -> Slot { Slot { bay: 2, row, tier } }
 
@@ -124,6 +127,9 @@ fn Model.take_step(edit self, step: Step) {
       @impossible.push(@next_lift())
       @record(container, if is_off { :off(slot_at(row, tier)) } else { :on(slot_at(row, tier)) })
     }
+    :admit => if not @history.lifts.is_empty() {
+      @history.lifts[@history.lifts.size - 1].is_mistake = true
+    }
   }
 }
 
@@ -224,6 +230,71 @@ test "once the lists are fixed, no amount of fumbling bills a box's extra moves 
 
 test "lines that have listed nothing pay nothing" (work: List<Step>) {
   expect total_of(model_after(work.filter(step => not is_listing(step))).history) == 0
+}
+
+// ## Putting mistakes right
+
+fn is_mistaken(history: History, job: Job) -> Bool {
+  job.cause is :terminal(:no_need)
+    or history.lifts.any(lift => lift.is_mistake and job.has_lift(lift.number))
+}
+
+fn Job.has_lift(self, number: Int) -> Bool { @first == number or @second == number }
+
+// Where the box's home was as the job began. The model's lifts are numbered in order of time.
+fn home_before(history: History, all_jobs: [Job], job: Job) -> Slot? {
+  ends = all_jobs
+    .filter(other => other.container == job.container and not is_mistaken(history, other))
+    .map(other => other.second else other.first)
+  last = ends.filter(number => number < job.first).max()
+    else return history.plan.first_where(box => box.container == job.container)?.slot
+  history.lifts[last - 1].move.destination()
+}
+
+test "no line pays for a job that begins with its box astray, but to discharge it from the ship" (
+  steps: List<Step>,
+) {
+  history = model_after(steps).history
+  all_jobs = history.replay().jobs
+  for job in all_jobs {
+    home = home_before(history, all_jobs, job)
+    if job.cause is :line(_) and history.lifts[job.first - 1].move.origin() != home {
+      expect job.kind == :discharge and home is not none
+    }
+  }
+}
+
+// Lists the box for the other side and takes it there. Aboard, it has to be on top of that row.
+fn Model.carry_across(edit self, box: BoxIndex, row: Row) {
+  container = story.container(boxes[box])
+  has_arrived = @arrived.has(container)
+  if @is_aboard(container) {
+    @list(box, if has_arrived { :discharge } else { :withdraw })
+    @take_step(:take_off(row, is_left_ashore: false))
+  } else {
+    @list(box, if has_arrived { :withdraw } else { :load(slot_at(row, @piles[row].size)) })
+    @take_step(:put_on(box, row))
+  }
+}
+
+// This doesn't say where a box's home is.
+test "whatever came before, a box's first mistake is undone for free if it's a load or a discharge" (
+  steps: List<Step>,
+  box: BoxIndex,
+  row: Row,
+) {
+  var model = model_after(steps)
+  container = story.container(boxes[box])
+  if model.is_aboard(container) and model.piles[row].last() != container { return }
+
+  model.carry_across(box, row)
+  model.take_step(:admit)
+  model.carry_across(box, row)
+  own = model.history.replay().jobs.filter(job => job.container == container)
+  first = own.find_where(job => is_mistaken(model.history, job)) else panic("one was just marked")
+  if first == own.size - 2 and own[first].kind is :load | :discharge {
+    expect own[first + 1].cause is :terminal(_)
+  }
 }
 
 // ## What an invoice gives away

@@ -800,6 +800,12 @@ fn Mirror.lift(edit self, container: Container, move: Move, is_left_ashore: Bool
   })
 }
 
+fn Mirror.admit_last_lift(edit self) {
+  number = @history.lifts.size
+  expect planner().post("{@call}/lifts/{number}/mistake", why).status() == 204
+  @history.lifts[number - 1].is_mistake = true
+}
+
 // Empties the ship from the top down, and then puts back what remains from the bottom up.
 fn Mirror.finish_work(edit self) {
   unexplained = @history.replay().unexplained.map(found => found.lift)
@@ -857,6 +863,7 @@ test "any call is stored as it was sent, can be finished, and closes with its la
         mirror.amend(change)
       } else if told.lifts.first_where(lift => lift.entry == entry) is some(lift) {
         mirror.lift(lift.container, lift.move, lift.is_left_ashore)
+        if lift.is_mistake { mirror.admit_last_lift() }
       }
     }
 
