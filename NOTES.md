@@ -8,13 +8,19 @@ The brief leaves these open. Each says what the service does until the owner dec
   without it. The line still pays for the first load, and isn't told of the decision unless it's
   billed for it. Withdrawing the box and listing it again does bring it back. The alternatives are to
   refuse the new slot, or to let it reopen the load.
-- **Does a mistake note also free the move that puts the mistake right?** No. If a line withdraws a
-  discharge that was marked a mistake, it pays for the reload. If a needless shift leaves a box over
-  one that's listed later, that line pays to move it again. A planner has to mark those lifts too.
+- **Is the discharge or load that reverses a marked one always free?** Not in two cases, where the
+  rule about homes bills it. One is a box that's loaded by mistake and then shifted or restowed, which
+  gives it a home aboard. The other is a marked job that itself began with its box astray, as when a
+  planner marks both a wrong load and its discharge, and the box is later really loaded. A planner
+  can mark those too. The alternative is to free them whatever the box's home is.
+- **May an invoice show that a box had been moved needlessly?** Yes, since a line that isn't billed
+  for moving a box can guess that it was astray, and so that nobody had listed work where it came
+  from. The rule about homes can't be had without that, so rule 6 now allows it.
 
 ## Rules that must always hold
 1. Every lift belongs to exactly one job, or appears as unexplained.
-2. No line is billed for a move that corrects the terminal's own mistake.
+2. No line is billed for a move that corrects the terminal's own mistake. That includes a shift or a
+   restow that begins with its box astray, and the load or discharge that undoes a marked one.
 3. A call can't close while a box that was taken off for a while is ashore with no recorded decision.
 4. A line pays only for finished work that its own lists caused, and no job is billed twice.
 5. Once a call has closed, its lifts, lists, notes, rates, plan and invoices never change.
@@ -27,7 +33,8 @@ The brief leaves these open. Each says what the service does until the owner dec
    - From its invoice, which boxes were moved for it, whoever's they are, and whether it changed its
      lists after work began. The lifts' numbers count all of the call's lifts. Which moves it pays for
      depends on what others listed in the stacks where it has work or that a 40-foot box joins to
-     those, and for the boxes that stood there.
+     those, and for the boxes that stood there. It also depends on whether those boxes were astray,
+     and so on what was listed in the stacks that they were moved from.
 7. A call that has nothing left to do and no unexplained lift can close, and its final invoices are
    the drafts as they then stood.
 
@@ -77,8 +84,13 @@ Who pays
   that should be discharged. Nor for moving a misplaced box, a box in its way, or a box that had been
   put over listed work, even if a line needed that move too.
 - When a planner marks a lift as a mistake, its whole job is free. If that job carried out a list
-  entry, so are the moves that made way for it, which are those charged to that same entry. No other
-  job is let off.
+  entry, so are the moves that made way for it, which are those charged to that same entry.
+- A box's *home* is where it began the call: its slot in the plan, or the quay. Each job moves its
+  home to where that job leaves it, unless the job is marked or shows as `no_need`. One that only made
+  way for a marked job does move it. A box that isn't at its home is *astray*.
+- A job that begins with its box astray is free, whoever needed it, except the discharge of a box
+  whose home is aboard. So are the moves that made way for it, as for a marked job. They show as
+  `put_right`, unless they're the terminal's for another reason. When a mark is made doesn't matter.
 - A box that's left ashore is billed at the discharge rate, to whoever caused it to be taken off. The
   decision covers that one stay ashore.
 - Amounts have two decimal places, are in one currency and have no tax. A rate is at most 1,000,000.

@@ -29,6 +29,8 @@ pub table Fault  | is_correction: Bool {
   no_need        | false
   // A planner has said so, of a mistake that the stacks can't show.
   admitted       | true
+  // It began with its box astray, or made way for a job that did.
+  put_right      | true
 }
 
 pub Fault is Json

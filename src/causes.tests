@@ -208,3 +208,102 @@ test "a move that two lines needed is excused only with the entry that it's char
     "discharge RED1 3: RED list RED1",
   ]
 }
+
+// ## Boxes that are astray
+
+// BLU1 has been put on RED1 for no reason.
+const strayed: List<Str> = [
+  "arrives RED1 020182",
+  "arrives BLU1 020282",
+  "shift BLU1 020282 020184",
+]
+
+test "a box that's astray is taken off for free, whether it's put back or left ashore" {
+  (ending, job) = each(("on BLU1 060182", "restow BLU1 2+3"), ("leave", "left_ashore BLU1 2"))
+  expect causes_after(strayed + ["discharge RED1", "off BLU1 020184", ending])[1]
+    == "{job}: put_right"
+}
+
+test "a job that's the terminal's already keeps its reason, though its box is astray" {
+  expect causes_after(strayed + ["shift BLU1 020184 060182"])[1] == "shift BLU1 2: no_need"
+  dug = strayed + ["discharge RED1", "shift BLU1 020184 060182"]
+  expect causes_after(dug + ["admit"])[1] == "shift BLU1 2: admitted"
+  expect causes_after(dug + ["off RED1 020182", "admit"])[1] == "shift BLU1 2: admitted"
+}
+
+test "making way for the discharge of a box that has strayed aboard is billed, as that is" {
+  expect causes_after(
+    strayed + [
+      "load TAN1 020186",
+      "on TAN1 020186",
+      "discharge BLU1",
+      "shift TAN1 020186 060182",
+      "off BLU1 020184",
+    ]
+  )[2..] == ["shift TAN1 3: BLU late_change BLU1", "discharge BLU1 4: BLU list BLU1"]
+}
+
+test "a mark on either lift of a restow leaves its box astray" {
+  restow = each(
+    ["off BLU1 020184", "admit", "on BLU1 060184"],
+    ["off BLU1 020184", "on BLU1 060184", "admit"],
+  )
+  expect causes_after(
+    stack
+      + ["arrives TAN1 060182", "discharge RED1"]
+      + restow
+      + ["discharge TAN1", "shift BLU1 060184 100182"]
+  ) == ["restow BLU1 1+2: admitted", "shift BLU1 3: put_right"]
+}
+
+test "a move that only made way for a marked job gives its box a new home" {
+  expect causes_after(
+    stack + [
+      "arrives TAN1 060182",
+      "discharge RED1",
+      "shift BLU1 020184 060184",
+      "off RED1 020182",
+      "admit",
+      "discharge TAN1",
+      "shift BLU1 060184 100182",
+    ]
+  )[2] == "shift BLU1 3: TAN late_change TAN1"
+}
+
+test "a lift that's listed afterward moves its box's home, so undoing it is billed" {
+  expect causes_after(
+    stack + ["off BLU1 020184", "discharge BLU1", "withdraw BLU1", "on BLU1 020184"]
+  ) == ["discharge BLU1 1: BLU list BLU1", "load BLU1 2: BLU late_change BLU1"]
+  expect causes_after([
+    "on RED1 020182",
+    "shift RED1 020182 060182",
+    "load RED1 060182",
+    "load RED1 100182",
+    "shift RED1 060182 100182",
+  ])[2] == "shift RED1 3: RED late_change RED1"
+}
+
+// NOTES.md asks the owner about these two.
+test "a box that's loaded by mistake and then moved is at home, so its discharge is billed" {
+  expect causes_after([
+    "load RED1 020182",
+    "on RED1 020182",
+    "admit",
+    "load RED1 060182",
+    "shift RED1 020182 060182",
+    "withdraw RED1",
+    "off RED1 060182",
+  ])
+    == [
+      "load RED1 1: admitted",
+      "shift RED1 2: put_right",
+      "discharge RED1 3: RED late_change RED1",
+    ]
+}
+
+test "marking both a mistake and its undoing doesn't free the real work that follows" {
+  expect causes_after([
+    "load RED1 020182", "on RED1 020182", "admit", "withdraw RED1", "off RED1 020182", "admit",
+    "load RED1 020182", "on RED1 020182",
+  ])[2] == "load RED1 3: RED list RED1"
+}

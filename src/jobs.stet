@@ -1,7 +1,7 @@
 // A job is one piece of crane work on one box, and has one or two lifts.
 import json { Json }
 import sql { Row }
-import ./causes { Cause }
+import ./causes { Cause, Fault }
 import ./names { Container }
 
 pub type Kind =
@@ -35,12 +35,12 @@ pub spec fn uses_if_any(job: Job?, lift: Int) -> Int {
   if job is some(found) { found.uses_of(lift) } else { 0 }
 }
 
-fn Job.has_lift_in(self, lifts: Set<Int>) -> Bool {
+pub fn Job.has_lift_in(self, lifts: Set<Int>) -> Bool {
   lifts.has(@first) or (@second is some(second) and lifts.has(second))
 }
 
-pub spec fn Job.is_marked(self, mistakes: Set<Int>) -> Bool {
-  mistakes.has(@first) or (@second is some(second) and mistakes.has(second))
+pub spec fn Job.has_any_of(self, lifts: Set<Int>) -> Bool {
+  lifts.has(@first) or (@second is some(second) and lifts.has(second))
 }
 
 // Whether the job carried out the list entry that `other` is charged to.
@@ -53,41 +53,37 @@ spec fn Job.is_purpose_of(self, other: Job) -> Bool {
 
 // Puts down to the terminal each job that has one of these lifts. If that job carried out a list
 // entry, the jobs that made way for it go too.
-pub fn excuse(jobs: [Job], mistakes: Set<Int>) -> List<Job> {
+pub fn excuse(jobs: [Job], lifts: Set<Int>, fault: Fault) -> List<Job> {
   // Nothing changes but who pays, and that only to the terminal.
   claim result.size == jobs.size
   claim every i in 0..jobs.size {
-    result[i] == jobs[i] or result[i] == Job { ..jobs[i], cause: :terminal(:admitted) }
+    result[i] == jobs[i] or result[i] == Job { ..jobs[i], cause: :terminal(fault) }
   }
 
   claim every lift: Int { uses_in(result, lift) == uses_in(jobs, lift) }
   claim every job in result {
-    if job.is_marked(mistakes) { job.cause is :terminal(_) }
+    if job.has_any_of(lifts) { job.cause is :terminal(_) }
   }
 
-  // A job changes just when a line would pay for it, and it's marked or made way for one that is.
+  // A job changes just when a line would pay, and it has such a lift or made way for one that has.
   claim every i, job in jobs {
     (result[i] != job)
       == (job.cause is :line(_)
-        and (job.is_marked(mistakes)
-          or any other in jobs { other.is_marked(mistakes) and other.is_purpose_of(job) }))
+        and (job.has_any_of(lifts)
+          or any other in jobs { other.has_any_of(lifts) and other.is_purpose_of(job) }))
   }
 
-  // The terminal never loses a bill without a planner's note.
-  claim if mistakes.is_empty() { result == jobs }
+  // The terminal never loses a bill without a lift to excuse.
+  claim if lifts.is_empty() { result == jobs }
 
   changes = Set.of(jobs.filter_map(job => {
     :line(charge) = job.cause else return none
-    if job.has_lift_in(mistakes) and charge.container == job.container {
-      charge.change
-    } else {
-      none
-    }
+    if job.has_lift_in(lifts) and charge.container == job.container { charge.change } else { none }
   }))
 
   jobs.map(job => {
     is_excused =
-      job.cause is :line(charge) and (job.has_lift_in(mistakes) or changes.has(charge.change))
-    if is_excused { Job { ..job, cause: :terminal(:admitted) } } else { job }
+      job.cause is :line(charge) and (job.has_lift_in(lifts) or changes.has(charge.change))
+    if is_excused { Job { ..job, cause: :terminal(fault) } } else { job }
   })
 }

@@ -3,6 +3,7 @@
 import json { Json }
 import ./causes { Cause, Need }
 import ./events { Arrival, Change, Event, Lift }
+import ./homes
 import ./jobs { Job, uses_if_any, uses_in }
 import ./names { Container }
 import ./rules { Past, Standing }
@@ -91,19 +92,30 @@ pub fn History.replay(self) -> Outcome {
     if job.cause is :line(_) { is_billable(job, past) }
   }
 
-  // Each job is put down to a cause that the lists and the stacks bear out, or to a planner's note.
-  claim every job in result.jobs { job.cause is :terminal(:admitted) or past.bears_out(job) }
+  // Each job is put down to a cause that the lists and the stacks bear out, or is let off.
   claim every job in result.jobs {
-    if job.is_marked(@mistakes()) { job.cause is :terminal(_) }
+    job.cause is :terminal(:admitted | :put_right) or past.bears_out(job)
+  }
+
+  claim every job in result.jobs {
+    if job.has_any_of(@mistakes()) { job.cause is :terminal(_) }
   }
 
   claim every job in result.jobs {
     if job.cause is :terminal(:admitted) { not @mistakes().is_empty() }
   }
 
-  // The jobs that are let off are those that the planners' notes free, and no others.
-  claim any jobs.excuse(_, marked) returned excused {
-    marked == @mistakes() and result.jobs == excused
+  // The jobs that are let off are those that the planners' notes free, then those that are freed by
+  // a box that's astray, and no others.
+  claim any jobs.excuse(_, marked, first_fault) returned noted {
+    marked == @mistakes()
+      and first_fault == :admitted
+      and any jobs.excuse(given, freeing, second_fault) returned excused {
+        given == noted
+          and freeing == homes.putting_right(@plan, @events(), noted, marked)
+          and second_fault == :put_right
+          and result.jobs == excused
+      }
   }
 
   // A finished call can close, and no other can.
@@ -126,7 +138,10 @@ pub fn History.replay(self) -> Outcome {
   }
 
   tasks = ship.tasks()
-  Outcome { jobs: jobs.excuse(ship.jobs(), @mistakes()), unexplained: ship.unexplained, tasks }
+  mistakes = @mistakes()
+  admitted = jobs.excuse(ship.jobs(), mistakes, :admitted)
+  astray = homes.putting_right(@plan, events, admitted, mistakes)
+  Outcome { jobs: jobs.excuse(admitted, astray, :put_right), unexplained: ship.unexplained, tasks }
 }
 
 type Ship {

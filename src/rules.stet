@@ -276,7 +276,7 @@ pub spec fn Past.is_first_to_need(self, lift: Lift, charge: Charge) -> Bool {
 // Whether a lift of the box with this number happened, and could be put down to the cause.
 pub spec fn Past.has_lift_for(self, number: Int, container: Container, cause: Cause) -> Bool {
   decreases @events.size
-  claim if result { cause is not :terminal(:admitted) }
+  claim if result { cause is not :terminal(:admitted | :put_right) }
 
   last = @events.last() else return false
   earlier = @before_last()

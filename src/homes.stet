@@ -1,0 +1,43 @@
+// A box's home is where it would be but for the terminal's mistakes. Anywhere else it's astray.
+import ./events { Arrival, Event }
+import ./jobs { Job }
+
+// Returns the first lifts of the jobs that are free because they begin with their box astray. It
+// takes all of the call's jobs, since a later list or mark can change whether one moves a home.
+pub fn putting_right(
+  plan: [Arrival],
+  events: [Event],
+  all_jobs: [Job],
+  mistakes: Set<Int>,
+) -> Set<Int> {
+  moving_home = Set.of(
+    all_jobs
+      .filter(job => job.cause is not :terminal(:no_need) and not job.has_lift_in(mistakes))
+      .map(job => job.second else job.first)
+  )
+
+  // A box that isn't in here has its home on the quay.
+  var homes = Map.of(plan, box => (box.container, box.slot))
+  var astray = Set<Int>(), astray_from_quay = Set<Int>()
+  for event in events {
+    :lift(lift) = event else continue
+    home = homes.get(lift.container)
+    if lift.move.origin() != home {
+      astray.add(lift.number)
+      if home is none { astray_from_quay.add(lift.number) }
+    }
+
+    if not moving_home.has(lift.number) { continue }
+    if lift.move.destination() is some(slot) {
+      homes[lift.container] = slot
+    } else {
+      homes.swap_remove(lift.container)
+    }
+  }
+
+  freed = all_jobs.filter(job => {
+    if job.kind is :discharge { astray_from_quay.has(job.first) } else { astray.has(job.first) }
+  })
+
+  Set.of(freed.map(job => job.first))
+}
