@@ -472,6 +472,97 @@ test "a call doesn't close while a box is ashore with no decision" {
   })
 }
 
+// ## A new slot for a box that was left ashore
+
+// RED's third box is loaded onto BLUE's, and then taken off so that BLUE's can be discharged.
+fn berth_with_a_load_waiting() -> Berth {
+  berth = Berth()
+  _ = berth.give_slot("020186")
+  _ = berth.lift("REDU0000003", "quay", "020186")
+  _ = berth.amend("BLUE", `{"discharge":["BLUU0000001"]}`)
+  _ = berth.lift("REDU0000003", "020186", "quay")
+  _ = berth.lift("BLUU0000001", "020184", "quay")
+  berth
+}
+
+fn Berth.give_slot(self, slot: Str) -> Reply { @amend("RED", load_list("REDU0000003", slot)) }
+
+fn Berth.leave_load(self, reason: Str = "no room", by: TestClient = planner()) -> Reply {
+  decision = json.object().put("container", "REDU0000003").put("reason", reason).finish()
+  by.post("{@call}/left-ashore", decision)
+}
+
+fn Berth.tasks(self) -> Text { @clerk.get("{@call}/remaining").json_at("tasks") }
+
+fn put_back_to(slot: Str) -> Text {
+  `[{"action":"put_back","container":"REDU0000003","to":"` + slot + `"}]`
+}
+
+// RED's and BLUE's.
+fn Berth.totals(self) -> (Text, Text) {
+  (@invoice("RED").json_at("total"), @invoice("BLUE").json_at("total"))
+}
+
+test "a new slot cancels the decision to leave a box ashore" {
+  with_server(() => {
+    berth = berth_with_a_load_waiting()
+    expect berth.leave_load().status() == 204
+    expect berth.totals() == ("110.00", "200.00")
+
+    expect berth.give_slot("020282").int_at("changes") == 1
+    expect berth.tasks() == put_back_to("020282")
+    expect berth.close().status() == 409
+    expect berth.jobs().text_at("jobs.1.kind") == "restow"
+    expect berth.totals() == ("110.00", "100.00")
+
+    _ = berth.lift("REDU0000003", "quay", "020282")
+    expect berth.close().status() == 204
+    expect berth.totals() == ("110.00", "250.50")
+  })
+}
+
+test "a planner may decide again, and only another new slot cancels that" {
+  with_server(() => {
+    berth = berth_with_a_load_waiting()
+    other = sign_up("other", `{"name":"Pat","role":"planner"}`)
+    _ = berth.leave_load()
+    _ = berth.give_slot("020282")
+    wait(1h)
+    expect berth.leave_load("still no room", by: other).status() == 204
+
+    notes = berth.clerk.get("{berth.call}/notes")
+    expect notes.int_at("items.size") == 2
+    expect notes.text_at("items.0.reason") == "no room" and notes.int_at("items.0.recorded_by") == 1
+    expect notes.text_at("items.1.reason") == "still no room"
+    expect notes.int_at("items.1.recorded_by") == 5
+    expect notes.text_at("items.0.at") < notes.text_at("items.1.at")
+
+    _ = berth.amend("BLUE", load_list("BLUU0000002", "100182"))
+    expect berth.give_slot("100182").text_at("code") == "slot_taken"
+    _ = berth.amend("BLUE", `{"withdraw":["BLUU0000002"]}`)
+    expect berth.give_slot("020282").int_at("changes") == 0
+    expect berth.leave_load().text_at("code") == "not_waiting"
+    expect berth.clerk.get("{berth.call}/notes").body == notes.body
+    expect berth.clerk.get("{berth.call}/remaining").json_at("can_close") == "true"
+    expect berth.totals() == ("110.00", "200.00")
+
+    _ = berth.give_slot("020382")
+    expect berth.tasks() == put_back_to("020382")
+  })
+}
+
+test "a slot that's received before the decision doesn't cancel it" {
+  with_server(() => {
+    berth = berth_with_a_load_waiting()
+    _ = berth.give_slot("020282")
+    expect berth.leave_load().status() == 204
+    expect berth.tasks() == "[]" and berth.close().status() == 204
+    expect berth.totals() == ("110.00", "200.00")
+  })
+}
+
+// ## Closed calls
+
 test "closing makes the drafts final, and nothing changes afterward" {
   with_server(() => {
     berth = Berth()
