@@ -561,6 +561,55 @@ test "a slot that's received before the decision doesn't cancel it" {
   })
 }
 
+type Twist = give_slot(generated.Row) | withdraw | lift | leave
+type Twists = List<Twist> where 20 <= it.size <= 40
+
+// This goes only by what the line and the planner were told, and by where the box really is.
+test "a call never closes without a listed load, unless it was left ashore after its latest slot" (
+  twists: Twists,
+  is_clock_stopped: Bool,
+) {
+  set_time_limit(5m)
+  with_server(() => {
+    berth = berth_with_a_load_waiting()
+    if is_clock_stopped {
+      expect is_allowed("update call set last_entry_at = now() + interval '1 hour'")
+    }
+
+    var listed: Text? = "020186", aboard: Text? = none
+    var is_left = false, decisions = 0
+    for twist in twists {
+      match twist {
+        :give_slot(row) => {
+          slot = "100{row}82"
+          expect berth.give_slot(slot).status() == 200
+          if listed != slot { is_left = false }
+          listed = slot
+        }
+        :withdraw => {
+          _ = berth.amend("RED", `{"withdraw":["REDU0000003"]}`)
+          listed = none
+        }
+        :lift => {
+          to: Text? = if aboard is none { listed else "140182" } else { none }
+          _ = berth.lift("REDU0000003", aboard else "quay", to else "quay")
+          (aboard, is_left) = (to, false)
+        }
+        :leave => if berth.leave_load().status() == 204 {
+          expect not is_left
+          is_left = true
+          decisions += 1
+        }
+      }
+
+      if listed is not none and aboard is none { expect (berth.tasks() == "[]") == is_left }
+    }
+
+    expect berth.clerk.get("{berth.call}/notes").int_at("items.size") == decisions
+    if listed is not none and aboard is none { expect (berth.close().status() == 204) == is_left }
+  })
+}
+
 // ## Closed calls
 
 test "closing makes the drafts final, and nothing changes afterward" {
