@@ -208,5 +208,19 @@ pub Migrations is db.Schema {
         create trigger no_truncate before truncate on rate execute function refuse_truncate()
         """,
     ),
+    // A box can be left ashore more than once for one lift, so each decision has an entry, as a
+    // list change does. It's 0 for any other note, and for a decision from before this step. An
+    // older build would sail without a box whose decision was canceled.
+    db.step(
+      "number_decisions",
+      """
+        alter table lift_note
+          add column entry bigint not null default 0,
+          add constraint only_decisions_have_entries
+            check ((kind = 'left_ashore') = (entry > 0)) not valid,
+          drop constraint lift_note_pkey,
+          add primary key (call_id, lift, kind, entry)
+        """,
+    ).block_rollback(),
   ]
 }

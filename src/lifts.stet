@@ -112,9 +112,9 @@ pub fn read_lifts(edit tx: Tx, call: Call) -> List<Lift> {
 
 // ## Notes on lifts
 
-pub type NoteKind = voided | left_ashore | mistake
-pub NoteKind is Json
-pub NoteKind is Row
+type NoteKind = voided | left_ashore | mistake
+NoteKind is Json
+NoteKind is Row
 
 data Why is Json { reason: Reason }
 
@@ -129,18 +129,37 @@ fn admit_mistake(planner: Planner, edit tx: Tx, id: Int, number: Int, why: Why) 
 }
 
 // If the lift has such a note already, that one stands.
-pub fn add_note(edit tx: Tx, by: User, open: OpenCall, lift: Int, kind: NoteKind, reason: Reason) {
+fn add_note(edit tx: Tx, by: User, open: OpenCall, lift: Int, kind: NoteKind, reason: Reason) {
   _ = error.found(tx.one<Int>("select number from {access.lifts(open.call)} where number = {lift}"))
   tx.execute("""
     insert into {access.notes_to_add(open)} (call_id, lift, kind, reason, recorded_by)
     values ({open.call.id}, {lift}, {kind}, {reason}, {by.id})
-    on conflict (call_id, lift, kind) do nothing
+    on conflict (call_id, lift, kind, entry) do nothing
     """)
 }
 
-data NoteView is Json, Row { lift: Int, kind: NoteKind, reason: Text, at: Moment, recorded_by: Int }
+// It's stamped as a list change is, so that it's known which of them came first.
+pub fn add_decision(edit tx: Tx, planner: Planner, open: OpenCall, lift: Int, reason: Reason) {
+  stamp = access.stamp(edit tx, open, 1)
+  tx.execute("""
+    insert into {access.notes_to_add(open)} (call_id, lift, kind, entry, at, reason, recorded_by)
+    values ({open.call.id}, {lift}, {NoteKind.left_ashore}, {stamp.first_entry}, {stamp.at}, {reason},
+      {planner.user.id})
+    """)
+}
+
+data NoteView is Row {
+  lift: Int,
+  kind: NoteKind,
+  entry: Int = 0,
+  reason: Text,
+  at: Moment,
+  recorded_by: Int,
+}
+
+NoteView is Json { skip entry }  // It's only there to order the pages.
 
 fn list_notes(clerk: Clerk, edit tx: Tx, id: Int, paging: owned.Wanted<1000>) -> Page<NoteView> {
   call = access.find_call(edit tx, clerk.user, id)
-  tx.page<NoteView>(access.notes(call), "lift, kind", paging.page())
+  tx.page<NoteView>(access.notes(call), "lift, kind, entry", paging.page())
 }

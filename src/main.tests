@@ -277,6 +277,17 @@ test "a voided lift stays on record, with who voided it and why" {
   })
 }
 
+test "a lift that's voided or marked twice keeps the first note" {
+  kind = each("void", "mistake")
+  with_server(() => {
+    berth = Berth()
+    path = "{berth.call}/lifts/{berth.lift("REDU0000002", "060182", "quay")}/{kind}"
+    for body in [why, `{"reason":"again"}`] { expect planner().post(path, body).status() == 204 }
+    notes = berth.clerk.get("{berth.call}/notes")
+    expect notes.int_at("items.size") == 1 and notes.text_at("items.0.reason") != "again"
+  })
+}
+
 test "cranes that record at once each get a number of their own" {
   with_server(() => {
     berth = Berth()
@@ -733,6 +744,7 @@ test "the database lets nothing be taken back from the record, or be billed exce
     expect not is_allowed("update list_change set container = 'REDU0000002'")
     expect not is_allowed("delete from list_change")
     expect not is_allowed("update lift_note set kind = 'mistake'")
+    expect not is_allowed("update lift_note set reason = 'another'")
     expect not is_allowed("delete from lift_note")
     expect not is_allowed("""
       insert into invoice_item
@@ -741,6 +753,14 @@ test "the database lets nothing be taken back from the record, or be billed exce
 
     if is_closed { expect planner().post("/calls/2/close", "").status() == 204 }
     expect is_allowed("delete from call where id = 2") == not is_closed
+  })
+}
+
+test "the database takes a second decision on a lift, but none without its place in the record" {
+  with_server(() => {
+    _ = finished_berth()
+    expect is_allowed("insert into lift_note values (1, 1, 'left_ashore', 'why', now(), 1, 90)")
+    expect not is_allowed("insert into lift_note values (1, 2, 'left_ashore', 'why', now(), 1)")
   })
 }
 

@@ -101,5 +101,5 @@ fn leave_ashore(planner: Planner, edit tx: Tx, id: Int, decision: Decision) {
   })
     else fail calls.conflict("not_waiting", `{it} isn't waiting to be put back`, decision.container)
 
-  lifts.add_note(edit tx, planner.user, open, job.first, :left_ashore, decision.reason)
+  lifts.add_decision(edit tx, planner, open, job.first, decision.reason)
 }
