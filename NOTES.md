@@ -3,11 +3,6 @@
 ## Open questions
 The brief leaves these open. Each says what the service does until the owner decides.
 
-- **Does a new listing undo a decision to leave a box ashore?** No. If a line gives such a box another
-  slot, that's accepted and shown on its list, but it isn't in what remains, and the ship can sail
-  without it. The line still pays for the first load, and isn't told of the decision unless it's
-  billed for it. Withdrawing the box and listing it again does bring it back. The alternatives are to
-  refuse the new slot, or to let it reopen the load.
 - **Is the discharge or load that reverses a marked one always free?** Not in two cases, where the
   rule about homes bills it. One is a box that's loaded by mistake and then shifted or restowed, which
   gives it a home aboard. The other is a marked job that itself began with its box astray, as when a
@@ -22,6 +17,8 @@ The brief leaves these open. Each says what the service does until the owner dec
 2. No line is billed for a move that corrects the terminal's own mistake. That includes a shift or a
    restow that begins with its box astray, and the load or discharge that undoes a marked one.
 3. A call can't close while a box that was taken off for a while is ashore with no recorded decision.
+   Nor without a box that's listed for loading, unless a planner left it ashore after it was given its
+   latest slot.
 4. A line pays only for finished work that its own lists caused, and no job is billed twice.
 5. Once a call has closed, its lifts, lists, notes, rates, plan and invoices never change.
 6. A line can't see or change another line's lists, rates or invoices. Beyond its own, it learns only:
@@ -92,10 +89,18 @@ Who pays
   whose home is aboard. So are the moves that made way for it, as for a marked job. They show as
   `put_right`, unless they're the terminal's for another reason. When a mark is made doesn't matter.
 - A box that's left ashore is billed at the discharge rate, to whoever caused it to be taken off. The
-  decision covers that one stay ashore.
+  decision covers that one stay ashore, from its start.
 - Amounts have two decimal places, are in one currency and have no tax. A rate is at most 1,000,000.
 
 Closing
 - A call also stays open while a listed load or discharge is undone, or a box is aboard against the
   lists or hasn't reached its slot. To sail without some work, withdraw or amend it.
-- A closed call's invoices are saved, but its jobs are worked out afresh, by the current rules.
+- A different slot that's received after a decision to leave a box ashore cancels it. The box remains
+  as a `put_back` to that slot, its job is an unfinished restow again, and from there all goes as if
+  there had been no decision. A box that's withdrawn and listed again is a new load instead.
+- A planner may then decide again, and the notes keep every decision. Asking for one that still
+  stands gets 409 and changes nothing.
+- Decisions from before the migration number_decisions go by their times. A slot with the very same
+  time counts as later.
+- A closed call's invoices are saved, but its jobs and what remains are worked out afresh, by the
+  current rules.

@@ -168,6 +168,26 @@ test "nobody pays to clear the slot of a box that's to stay ashore" {
   ])[1..] == ["left_ashore RED1 2: RED late_change RED1", "shift BLU1 3: no_need"]
 }
 
+test "a canceled decision counts until its new slot is received, and not afterward" {
+  expect causes_after([
+    "arrives BLU1 060182",
+    "arrives BLU2 140182",
+    "load RED1 020182",
+    "on RED1 020182",
+    "load RED1 060182",
+    "off RED1 020182",
+    "leave",
+    "shift BLU1 060182 100182",
+    "load RED1 140182",
+    "shift BLU2 140182 180182",
+  ])[1..]
+    == [
+      "restow RED1 2...: RED late_change RED1",
+      "shift BLU1 3: no_need",
+      "shift BLU2 4: RED late_change RED1",
+    ]
+}
+
 test "once a line accepts the wrong slot, its next change is its own" {
   expect causes_after([
     "load RED1 020182", "on RED1 060182", "load RED1 060182", "withdraw RED1", "off RED1 060182",

@@ -13,6 +13,10 @@ pub type Order = discharge | load(Slot) | withdraw
 // One entry of a list or of an amendment. A call's entries are numbered as they're received.
 pub data Change { number: Int, at: Moment, line: LineCode, container: Container, order: Order }
 
+// When a change or a decision was received. The entry orders those that have the same time.
+pub data Receipt { at: Moment, entry: Int }
+pub Receipt is Ordered
+
 pub type Move = off(Slot) | on(Slot) | shift(from: Slot, to: Slot)
 
 // None stands for the quay.
@@ -49,8 +53,8 @@ pub data Lift {
   at: Moment,
   container: Container,
   move: Move,
-  is_left_ashore: Bool = false,  // A planner has decided that the box needn't be put back.
-  is_mistake: Bool = false,      // A planner has said that it's down to the terminal's own mistake.
+  decision: Receipt? = none,  // A planner's latest decision that the box needn't be put back.
+  is_mistake: Bool = false,   // A planner has said that it's down to the terminal's own mistake.
 }
 
 pub type Event = change(Change) | lift(Lift)

@@ -1,6 +1,6 @@
 // Generated calls on a tiny ship, checked against a plain model and against the rules in NOTES.md.
 import ./billing { Money, Rates }
-import ./events { Arrival, Change, Lift, Move, Order }
+import ./events { Arrival, Change, Lift, Move, Order, Receipt }
 import ./jobs { Job }
 import ./names { Container }
 import ./replay { History }
@@ -15,7 +15,7 @@ pub type Row = Int where 0 <= it < 3
 pub type Tier = Int where 0 <= it < 4
 
 // The moves are all possible ones. `garbled` is recorded whether it's possible or not. `admit`
-// marks the last lift as a mistake.
+// marks the last lift as a mistake, and `leave` decides on a box that's waiting.
 pub type Step =
   | discharge(BoxIndex)
   | load(BoxIndex, Row, Tier)
@@ -25,6 +25,7 @@ pub type Step =
   | shift(Row, Row)
   | garbled(BoxIndex, Row, Tier, is_off: Bool)
   | admit
+  | leave(BoxIndex)
 
 fn slot_at(row: Int, tier: Int) -> Slot { Slot { bay: 2, row, tier } }
 
@@ -32,9 +33,11 @@ fn slot_at(row: Int, tier: Int) -> Slot { Slot { bay: 2, row, tier } }
 type Model {
   piles: List<List<Container>> = [[], [], []],
   arrived: Set<Container> = Set(),
-  due: Set<Container> = Set(),      // the boxes that the ship should leave with
-  waiting: Set<Container> = Set(),  // taken off while due, and not put back or decided on
-  impossible: List<Int> = [],       // lifts' numbers
+  due: Set<Container> = Set(),             // the boxes that the ship should leave with
+  waiting: Set<Container> = Set(),         // taken off while due, and not put back or decided on
+  left: Set<Container> = Set(),            // those that would be waiting, but for a decision
+  impossible: List<Int> = [],              // lifts' numbers
+  decisions: Map<Int, Container> = Map(),  // by their entries
   history: History = History { plan: [], changes: [], lifts: [] },
 }
 
@@ -53,7 +56,9 @@ fn Model.new() -> Model {
   model
 }
 
-fn Model.next_entry(self) -> Int { 1 + @history.changes.size + @history.lifts.size }
+fn Model.next_entry(self) -> Int {
+  1 + @history.changes.size + @history.lifts.size + @decisions.size
+}
 
 fn Model.next_lift(self) -> Int { 1 + @history.lifts.size }
 
@@ -78,17 +83,36 @@ fn Model.list(edit self, box: BoxIndex, order: Order) {
   } else {
     @due.swap_remove(container)
     @waiting.swap_remove(container)
+    @left.swap_remove(container)
+  }
+
+  if order is :load(_) and @left.has(container) {
+    @left.swap_remove(container)
+    @waiting.add(container)
   }
 }
 
-fn Model.record(edit self, container: Container, move: Move, is_left_ashore: Bool = false) {
+// The decision goes on the box's last lift, whatever that was for.
+fn Model.decide(edit self, container: Container) {
+  index = @history.lifts.find_last_where(lift => {
+    lift.container == container and not @impossible.has(lift.number)
+  }) else panic("it was taken off")
+
+  @history.lifts[index].decision = Receipt { at: Moment.epoch(), entry: @next_entry() }
+  @decisions[@next_entry()] = container
+  if @waiting.has(container) {
+    @waiting.swap_remove(container)
+    @left.add(container)
+  }
+}
+
+fn Model.record(edit self, container: Container, move: Move) {
   @history.lifts.push(Lift {
     number: @next_lift(),
     entry: @next_entry(),
     at: Moment.epoch(),
     container,
     move,
-    is_left_ashore,
   })
 }
 
@@ -99,8 +123,9 @@ fn Model.take_step(edit self, step: Step) {
     :withdraw(box) => @list(box, :withdraw)
     :take_off(row, is_left_ashore) => {
       container = @piles[row].pop() else return
-      @record(container, :off(slot_at(row, @piles[row].size)), is_left_ashore)
-      if @due.has(container) and not is_left_ashore { @waiting.add(container) }
+      @record(container, :off(slot_at(row, @piles[row].size)))
+      if @due.has(container) { @waiting.add(container) }
+      if is_left_ashore { @decide(container) }
     }
     :put_on(box, row) => {
       container = story.container(boxes[box])
@@ -108,6 +133,7 @@ fn Model.take_step(edit self, step: Step) {
       @record(container, :on(slot_at(row, @piles[row].size)))
       @piles[row].push(container)
       @waiting.swap_remove(container)
+      @left.swap_remove(container)
     }
     :shift(from, to) => {
       if from == to { return }
@@ -130,6 +156,10 @@ fn Model.take_step(edit self, step: Step) {
     :admit => if not @history.lifts.is_empty() {
       @history.lifts[@history.lifts.size - 1].is_mistake = true
     }
+    :leave(box) => {
+      container = story.container(boxes[box])
+      if @waiting.has(container) { @decide(container) }
+    }
   }
 }
 
@@ -140,6 +170,8 @@ fn model_after(steps: [Step]) -> Model {
 }
 
 pub fn history_after(steps: [Step]) -> History { model_after(steps).history }
+
+pub fn decisions_in(steps: [Step]) -> Map<Int, Container> { model_after(steps).decisions }
 
 test "each possible lift is in one job for its box, and the rest are unexplained" (
   steps: List<Step>,
@@ -320,11 +352,17 @@ fn side_by_side(ours: History, theirs: History) -> History {
         container: renamed(change.container),
         order: if change.order is :load(slot) { :load(in_next_bay(slot)) } else { change.order },
       }),
-    lifts: ours.lifts.map(lift => Lift { ..lift, number: 2 * lift.number, entry: 2 * lift.entry })
+    lifts: ours.lifts.map(lift => Lift {
+      ..lift,
+      number: 2 * lift.number,
+      entry: 2 * lift.entry,
+      decision: lift.decision.map(made => Receipt { ..made, entry: 2 * made.entry }),
+    })
       + theirs.lifts.map(lift => Lift {
         ..lift,
         number: 2 * lift.number + 1,
         entry: 2 * lift.entry + 1,
+        decision: lift.decision.map(made => Receipt { ..made, entry: 2 * made.entry + 1 }),
         container: renamed(lift.container),
         move: match lift.move {
           :on(to) => :on(in_next_bay(to))

@@ -7,7 +7,7 @@ import server/http { Created }
 import server/owned
 import server/verbs { Verbs }
 import ./access { Call, Clerk, OpenCall, Planner, User }
-import ./events { Lift, Move }
+import ./events { Lift, Move, Receipt }
 import ./names { Container, Name, Reason }
 import ./slots { Slot }
 
@@ -91,9 +91,21 @@ fn has_note(notes: Set<NoteRow>, lift: LiftRow, kind: NoteKind) -> Bool {
   notes.has(NoteRow { lift: lift.number, kind })
 }
 
+data DecisionRow is Row { lift: Int, at: Moment, entry: Int }
+
+// The latest for each lift. One that has no entry goes before a change that has the same time.
+fn read_decisions(edit tx: Tx, call: Call) -> Map<Int, Receipt> {
+  latest = tx.all<DecisionRow>("""
+    select distinct on (lift) lift, at, entry from {access.notes(call)}
+    where kind = {NoteKind.left_ashore} order by lift, entry desc
+    """)
+  Map.of(latest, found => (found.lift, Receipt { at: found.at, entry: found.entry }))
+}
+
 // Leaves out those that were voided.
 pub fn read_lifts(edit tx: Tx, call: Call) -> List<Lift> {
   notes = Set.of(tx.all<NoteRow>("select lift, kind from {access.notes(call)}"))
+  decisions = read_decisions(edit tx, call)
   tx.all<LiftRow>("select * from {access.lifts(call)}").filter_map(found => {
     if has_note(notes, found, :voided) { return none }
     move = Move.between(found.from_slot, found.to_slot)
@@ -104,7 +116,7 @@ pub fn read_lifts(edit tx: Tx, call: Call) -> List<Lift> {
       at: found.at,
       container: found.container,
       move,
-      is_left_ashore: has_note(notes, found, :left_ashore),
+      decision: decisions.get(found.number),
       is_mistake: has_note(notes, found, :mistake),
     }
   })

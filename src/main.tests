@@ -9,7 +9,7 @@ import server/scenarios { Reply, TestClient, anonymous, as_user, kill, start, wa
 import server/test_db
 import server/two_worlds
 import ./billing { LineRates }
-import ./events { Change, Lift, Move }
+import ./events { Change, Lift, Move, Receipt }
 import ./names { Container }
 import ./generated { Step }
 import ./replay { History }
@@ -547,6 +547,9 @@ test "a planner may decide again, and only another new slot cancels that" {
     expect notes.text_at("items.1.reason") == "still no room"
     expect notes.int_at("items.1.recorded_by") == 5
     expect notes.text_at("items.0.at") < notes.text_at("items.1.at")
+    next = berth.clerk.get("{berth.call}/notes?limit=1").text_at("next")
+    expect berth.clerk.get("{berth.call}/notes?after={next}").json_at("items.0")
+      == notes.json_at("items.1")
 
     _ = berth.amend("BLUE", load_list("BLUU0000002", "100182"))
     expect berth.give_slot("100182").text_at("code") == "slot_taken"
@@ -569,6 +572,63 @@ test "a slot that's received before the decision doesn't cancel it" {
     expect berth.leave_load().status() == 204
     expect berth.tasks() == "[]" and berth.close().status() == 204
     expect berth.totals() == ("110.00", "200.00")
+  })
+}
+
+test "if a new slot and a decision come at once, the box remains unless the decision was last" {
+  with_server(() => {
+    berth = berth_with_a_load_waiting()
+    first = each(0, 1)
+    statuses = simulate(only: [], () => tasks.map_index(3, i => {
+      reply = if i == first { berth.give_slot("020282") } else { berth.leave_load() }
+      reply.status()
+    }))
+
+    decisions = statuses.count(status => status == 204)
+    expect statuses[first] == 200 and decisions >= 1
+    expect berth.clerk.get("{berth.call}/notes").int_at("items.size") == decisions
+    is_slot_last = test_db.rows(
+      "select number from list_change where number > (select max(entry) from lift_note)"
+    ).size == 1
+    expect berth.tasks() == if is_slot_last { put_back_to("020282") } else { "[]" }
+    if decisions == 2 { expect not is_slot_last }
+  })
+}
+
+// A call from before decisions had entries. RED's box was given a new slot at some time, and was
+// left ashore two minutes after the call opened.
+fn old_call(new_slot: Sql) -> List<Sql> {
+  [
+    "insert into line values ('RED', 'Red Line')",
+    "insert into call (ship, entries, last_lift) values ('Northern Star', 4, 2)",
+    "insert into rate values (1, 'RED', 1, 1, 1, 1)",
+    "insert into list_change values (1, 1, now(), 'RED', 'REDU0000003', 'load', '020182', 1)",
+    "insert into lift values (1, 1, now(), 'QC1', 'REDU0000003', null, '020182', 1, 2)",
+    "insert into lift values (1, 2, now(), 'QC1', 'REDU0000003', '020182', null, 1, 3)",
+    "insert into lift_note values (1, 2, 'left_ashore', 'why', now() + interval '2 min', 1)",
+    new_slot,
+  ]
+}
+
+test "on a call that was open already, a decision and a slot go by their times" {
+  slot_before: Sql = """
+    insert into list_change
+    values (1, 4, now() + interval '1 min', 'RED', 'REDU0000003', 'load', '020282', 1)
+    """
+  slot_after: Sql = """
+    insert into list_change
+    values (1, 4, now() + interval '3 min', 'RED', 'REDU0000003', 'load', '020282', 1)
+    """
+  is_after = each(false, true)
+  inserts = old_call(if is_after { slot_after } else { slot_before })
+  test_db.run(main, database.Migrations.steps[..24], inserts: inserts, () => {
+    berth = Berth { call: "/calls/1", clerk: planner(), red: planner(), blue: planner() }
+    expect berth.tasks() == if is_after { put_back_to("020282") } else { "[]" }
+
+    _ = berth.give_slot("020382")
+    expect berth.tasks() == put_back_to("020382")
+    expect berth.leave_load().status() == 204 and berth.close().status() == 204
+    expect berth.clerk.get("/calls/1/notes").int_at("items.size") == 2
   })
 }
 
@@ -921,13 +981,13 @@ type Lead = Int where 0 <= it <= 60
 
 // A call on the server, and the record that it has accepted. Its first lifts are timed by clocks
 // that have these leads, and the rest by the server.
-type Mirror { call: Text, history: History, leads: List<Lead> }
+type Mirror { call: Text, history: History, leads: List<Lead>, decisions: Int = 0 }
 
 fn place(slot: Slot?) -> Text {
   if slot is some(found) { "{found}" } else { "quay" }
 }
 
-fn Mirror.next_entry(self) -> Int { 1 + @history.changes.size + @history.lifts.size }
+fn Mirror.next_entry(self) -> Int { 1 + @history.changes.size + @history.lifts.size + @decisions }
 
 fn Mirror.amend(edit self, change: Change) {
   body = match change.order {
@@ -942,22 +1002,22 @@ fn Mirror.amend(edit self, change: Change) {
   }
 }
 
-fn Mirror.lift(edit self, container: Container, move: Move, is_left_ashore: Bool = false) {
+fn Mirror.lift(edit self, container: Container, move: Move) {
   at = @leads.get(@history.lifts.size).map(lead => Clock.now() + 1s * lead)
   body = lift_body(container, place(move.origin()), place(move.destination()), at)
   number = planner().post("{@call}/lifts", body).int_at("number")
   expect number == 1 + @history.lifts.size
+  @history.lifts.push(Lift { number, entry: @next_entry(), at: Moment.epoch(), container, move })
+}
 
+fn Mirror.leave_ashore(edit self, container: Container) {
   decision = json.object().put("container", container).put("reason", "damaged").finish()
-  is_decided = is_left_ashore and planner().post("{@call}/left-ashore", decision).status() == 204
-  @history.lifts.push(Lift {
-    number,
-    entry: @next_entry(),
-    at: Moment.epoch(),
-    container,
-    move,
-    is_left_ashore: is_decided,
-  })
+  if planner().post("{@call}/left-ashore", decision).status() != 204 { return }
+
+  job = @history.replay().jobs.last_where(job => job.container == container)
+    else panic("it was taken off")
+  @history.lifts[job.first - 1].decision = Receipt { at: Moment.epoch(), entry: @next_entry() }
+  @decisions += 1
 }
 
 fn Mirror.admit_last_lift(edit self) {
@@ -1006,7 +1066,7 @@ test "any call is stored as it was sent, can be finished, and closes with its la
   leads: List<Lead>,
 ) {
   set_time_limit(5m)
-  told = generated.history_after(steps)
+  (told, decisions) = (generated.history_after(steps), generated.decisions_in(steps))
   with_server(() => {
     for line in ["BLU", "RED"] { expect add_line(line).status() == 201 }
     var mirror = Mirror {
@@ -1018,12 +1078,14 @@ test "any call is stored as it was sent, can be finished, and closes with its la
     boxes = json.object().put("boxes", told.plan).finish()
     expect planner().put("{mirror.call}/arrival", boxes).status() == 204
 
-    for entry in 1..=told.changes.size + told.lifts.size {
+    for entry in 1..=told.changes.size + told.lifts.size + decisions.size {
       if told.changes.first_where(change => change.number == entry) is some(change) {
         mirror.amend(change)
       } else if told.lifts.first_where(lift => lift.entry == entry) is some(lift) {
-        mirror.lift(lift.container, lift.move, lift.is_left_ashore)
+        mirror.lift(lift.container, lift.move)
         if lift.is_mistake { mirror.admit_last_lift() }
+      } else {
+        mirror.leave_ashore(decisions[entry])
       }
     }
 

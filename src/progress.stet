@@ -22,7 +22,7 @@ pub fn add_routes(edit router: http.Router<Text>) {
   router.change("POST /calls/:id/left-ashore", leave_ashore)
 }
 
-// The transaction has to be a snapshot or hold the call's lock, so that the three reads agree.
+// The transaction has to be a snapshot or hold the call's lock, so that the reads agree.
 pub fn history_of(edit tx: Tx, call: Call) -> History {
   plan = arrival.read_plan(edit tx, call)
   changes = lists.read_changes(edit tx, call)
@@ -92,7 +92,8 @@ fn show_remaining(clerk: Clerk, edit tx: Tx, id: Int) -> Remaining {
 
 data Decision is Json { container: Container, reason: Reason }
 
-// The decision is a note on the lift that took the box off, so it doesn't cover a later one.
+// The decision is a note on the lift that took the box off, so it doesn't cover a later one. Once a
+// new slot has canceled it, the box is waiting again, and that lift can be given another.
 fn leave_ashore(planner: Planner, edit tx: Tx, id: Int, decision: Decision) {
   open = access.lock_open_call(edit tx, planner.user, id)
   outcome = history_of(edit tx, open.call).replay()

@@ -95,6 +95,27 @@ test "listing a box that was left ashore doesn't make its line pay for a dischar
   expect jobs_after(["off BLU1 020184", "leave", "discharge BLU1"]) == ["left_ashore BLU1 1"]
 }
 
+// RED2 was loaded, taken off and left ashore.
+const left: List<Str> = ["load RED2 060182", "on RED2 060182", "off RED2 060182", "leave"]
+
+test "once a new slot has canceled a decision, withdrawing the box makes its lift a discharge" {
+  expect jobs_after(left + ["load RED2 100182"])[1] == "restow RED2 2..."
+  expect jobs_after(left + ["load RED2 100182", "withdraw RED2"])[1] == "discharge RED2 2"
+  expect jobs_after(left + ["load RED2 100182", "leave", "withdraw RED2"])[1]
+    == "left_ashore RED2 2"
+}
+
+test "a box that's left ashore, withdrawn and listed again is a new load" {
+  expect tasks_after(left + ["withdraw RED2", "load RED2 100182"]) == ["load RED2"]
+}
+
+// An older build stored the time from a fast clock.
+test "a slot cancels an earlier decision even if the lift is timed after both" {
+  var history = story.history(left + ["load RED2 100182"])
+  history.lifts[1].at += 1h
+  expect history.replay().tasks.map(task => task.action) == [:put_back]
+}
+
 test "an unexplained lift holds the ship" {
   expect not story.history(stack + ["off BLU1 020186"]).replay().can_close()
 }

@@ -1,7 +1,7 @@
 // What a call's record means, said as plainly as NOTES.md says it. None of this runs. The replay is
 // proved against it, so it mustn't share any of the replay's logic.
 import ./causes { Cause, Charge }
-import ./events { Arrival, Change, Event, Lift }
+import ./events { Arrival, Change, Event, Lift, Receipt }
 import ./jobs { Job }
 import ./names { Container, LineCode }
 import ./slots { Slot }
@@ -18,9 +18,20 @@ pub data Standing {
   is_due_aboard: Bool = false,
   target: Slot? = none,  // its listed slot, until it has been there
   absence: Absence? = none,
-  listing: Charge? = none,  // the latest change to it, as what making way for it is charged to
+  slot_given: Receipt? = none,  // when it was given its latest slot
+  decision: Receipt? = none,    // the latest decision to leave it ashore after its last lift
+  listing: Charge? = none,      // the latest change to it, as what making way for it is charged to
   // A crane put it where the lists didn't have it, and it's still wrong.
   is_misplaced: Bool = false,
+}
+
+spec fn is_before(first: Receipt, second: Receipt) -> Bool {
+  first.at < second.at or (first.at == second.at and first.entry < second.entry)
+}
+
+// Whether a planner left it ashore after it was given its latest slot.
+pub spec fn Standing.is_let_go(self) -> Bool {
+  @decision is some(decided) and if @slot_given is some(given) { is_before(given, decided) }
 }
 
 pub spec fn Standing.after_change(self, change: Change, is_late: Bool) -> Standing {
@@ -29,7 +40,11 @@ pub spec fn Standing.after_change(self, change: Change, is_late: Bool) -> Standi
     ..self,
     is_due_aboard,
     target: if change.order is :load(slot) and @slot != slot { slot } else { none },
-    absence: if is_due_aboard { @absence } else { none },
+    slot_given: if change.order is :load(_) {
+      Receipt { at: change.at, entry: change.number }
+    } else {
+      @slot_given
+    },
     listing: Charge {
       line: change.line,
       ground: if is_late { :late_change } else { :cargo },
@@ -38,23 +53,37 @@ pub spec fn Standing.after_change(self, change: Change, is_late: Bool) -> Standi
     },
   }
 
-  Standing { ..after, is_misplaced: @is_misplaced and not after.is_as_listed() }
+  absence: Absence? = if @absence == :left_ashore and not after.is_let_go() {
+    :waiting
+  } else {
+    @absence
+  }
+
+  Standing {
+    ..after,
+    absence: if is_due_aboard { absence } else { none },
+    is_misplaced: @is_misplaced and not after.is_as_listed(),
+  }
 }
 
 pub spec fn Standing.after_lift(self, lift: Lift) -> Standing {
   slot = lift.move.destination()
-  absence: Absence = if lift.is_left_ashore { :left_ashore } else { :waiting }
   after = Standing {
     ..self,
     slot,
     target: if @target == slot { none } else { @target },
-    absence: if slot is none and @is_due_aboard { absence } else { none },
+    decision: lift.decision,
   }
 
+  absence: Absence = if after.is_let_go() { :left_ashore } else { :waiting }
   is_wrong_load = lift.move is :on(_) and not @is_due_aboard
   is_wrong_slot = slot is not none and after.target is not none
   is_misplaced = is_wrong_load or is_wrong_slot or (@is_misplaced and not after.is_as_listed())
-  Standing { ..after, is_misplaced }
+  Standing {
+    ..after,
+    absence: if slot is none and @is_due_aboard { absence } else { none },
+    is_misplaced,
+  }
 }
 
 pub spec fn Standing.is_as_listed(self) -> Bool {

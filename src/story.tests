@@ -1,6 +1,6 @@
 // A short way for tests to write a call's history, and to read its jobs.
 import ./causes { Cause }
-import ./events { Arrival, Change, Lift, Move, Order }
+import ./events { Arrival, Change, Lift, Move, Order, Receipt }
 import ./jobs { Job }
 import ./names { Container, LineCode }
 import ./replay { History }
@@ -35,7 +35,7 @@ pub fn history(steps: [Str]) -> History {
       ["off", box, from] => add_lift(edit told, at, box, :off(slot(from)))
       ["on", box, to] => add_lift(edit told, at, box, :on(slot(to)))
       ["shift", box, from, to] => add_lift(edit told, at, box, :shift(slot(from), slot(to)))
-      ["leave"] => told.lifts[told.lifts.size - 1].is_left_ashore = true
+      ["leave"] => told.lifts[told.lifts.size - 1].decision = Receipt { at, entry: 0 }
       ["admit"] => told.lifts[told.lifts.size - 1].is_mistake = true
       else => panic("that's not a step")
     }

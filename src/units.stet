@@ -1,7 +1,7 @@
 // Follows one box through a call, and pairs its lifts into jobs.
 import json { Json }
 import ./causes { Cause, Charge, Ground, Need }
-import ./events { Change, Lift }
+import ./events { Change, Lift, Receipt }
 import ./jobs { Job, uses_if_any }
 import ./names { Container }
 import ./rules { Standing }
@@ -19,6 +19,9 @@ pub type Unit {
 
   // What's charged for making way for the latest change to its listing.
   listing: Charge? = none,
+
+  slot_given: Receipt? = none,  // when it was given its latest slot
+  decision: Receipt? = none,    // its last lift's
 
   // The terminal put it where the lists didn't have it, and that hasn't been set right yet.
   pub readonly is_misplaced: Bool = false,
@@ -58,6 +61,8 @@ pub spec fn Unit.standing(self) -> Standing {
       some(:left_ashore) => :left_ashore
       else => none
     },
+    slot_given: @slot_given,
+    decision: @decision,
     listing: @listing,
     is_misplaced: @is_misplaced,
   }
@@ -70,6 +75,13 @@ pub fn Unit.arrived(slot: Slot) -> Unit { Unit { has_arrived: true, slot, is_due
 pub fn Unit.is_aboard(self) -> Bool { @slot is not none }
 
 fn Unit.is_as_listed(self) -> Bool { @is_aboard() == @is_due_aboard and @target is none }
+
+// A slot that's received after a decision to leave the box ashore cancels it.
+fn Unit.has_standing_decision(self) -> Bool {
+  decision = @decision else return false
+  given = @slot_given else return true
+  given < decision
+}
 
 pub fn Unit.is_done(self) -> Bool { @is_as_listed() or @unpaired?.kind == :left_ashore }
 
@@ -118,9 +130,10 @@ pub fn Unit.lift(edit self, lift: Lift, freed: [Need], covered: [Container]) -> 
 
   claim if result is some(job) { job.is_complete() }
 
-  // A box that's taken off while it's due aboard waits, unless that very lift has a decision.
+  // A box that's taken off while it's due aboard waits, unless that very lift has a decision
+  // that stands.
   claim if lift.move is :off(_) and @is_due_aboard {
-    @unpaired is some(job) and job.is_complete() == lift.is_left_ashore
+    @unpaired is some(job) and job.is_complete() == @standing().is_let_go()
   }
 
   // A box that's put where the lists don't have it is misplaced, until it's as they have it.
@@ -164,13 +177,14 @@ pub fn Unit.lift(edit self, lift: Lift, freed: [Need], covered: [Container]) -> 
     :on(_) => if @is_due_aboard { job.kind is :load } else { job.kind is :wrong_load }
     :off(_) if is_second => job.kind is :wrong_load
     :off(_) if not @is_due_aboard => job.kind is :discharge
-    :off(_) => if lift.is_left_ashore { job.kind is :left_ashore } else { job.kind is :restow }
+    :off(_) => if @standing().is_let_go() { job.kind is :left_ashore } else { job.kind is :restow }
   }
 
   claim if lift.move is :shift(_, _) { @unpaired == old @unpaired }
 
   cause = @cause_of_moving(lift.container, freed)
   job = Job { kind: :shift, container: lift.container, first: lift.number, cause }
+  @decision = lift.decision
   (finished, unpaired) = @pair(lift, job)
 
   @slot = lift.move.destination()
@@ -216,7 +230,7 @@ fn Unit.pair(self, lift: Lift, job: Job) -> (Job?, Job?) {
 
   if is_on == @is_due_aboard { return (@as_listed(job), none) }
   if is_on { return (none, Job { ..job, kind: :wrong_load }) }
-  (none, Job { ..job, kind: if lift.is_left_ashore { :left_ashore } else { :restow } })
+  (none, Job { ..job, kind: if @has_standing_decision() { :left_ashore } else { :restow } })
 }
 
 // Returns the job that this change completes, if it asks for a lift that has already been made.
@@ -244,7 +258,10 @@ pub fn Unit.amend(edit self, change: Change, is_late: Bool) -> Job? {
   }
 
   claim if old @is_misplaced { @is_misplaced or @is_as_listed() }
-  claim if @is_due_aboard and not @is_aboard() { @unpaired == old @unpaired }
+  claim if @is_due_aboard and not @is_aboard() {
+    @unpaired == old @unpaired
+      or (old @unpaired is some(begun) and @unpaired == Job { ..begun, kind: :restow })
+  }
 
   ground: Ground = if is_late { :late_change } else { :cargo }
   @listing = Charge {
@@ -263,6 +280,14 @@ pub fn Unit.amend(edit self, change: Change, is_late: Bool) -> Job? {
   asked_for = if @is_aboard() == is_due_aboard { @unpaired.take() } else { none }
   @is_due_aboard = is_due_aboard
   @target = if change.order is :load(slot) and @slot != slot { slot } else { none }
+  if change.order is :load(_) {
+    @slot_given = Receipt { at: change.at, entry: change.number }
+  }
+
+  if @unpaired is some(job) and job.kind == :left_ashore and not @has_standing_decision() {
+    @unpaired = Job { ..job, kind: :restow }
+  }
+
   @settle()
 
   // A line that only makes its lists agree with a planner's decision hasn't asked for the lift.
