@@ -92,6 +92,11 @@ pub fn History.replay(self) -> Outcome {
     if job.cause is :line(_) { is_billable(job, past) }
   }
 
+  // Nor for one that begins with its box astray, unless it discharges a box whose home is aboard.
+  claim every job in result.jobs {
+    if job.cause is :line(_) { not past.puts_right(job, result.jobs, @mistakes()) }
+  }
+
   // Each job is put down to a cause that the lists and the stacks bear out, or is let off.
   claim every job in result.jobs {
     job.cause is :terminal(:admitted | :put_right) or past.bears_out(job)
@@ -141,7 +146,16 @@ pub fn History.replay(self) -> Outcome {
   mistakes = @mistakes()
   admitted = jobs.excuse(ship.jobs(), mistakes, :admitted)
   astray = homes.putting_right(@plan, events, admitted, mistakes)
-  Outcome { jobs: jobs.excuse(admitted, astray, :put_right), unexplained: ship.unexplained, tasks }
+  all_jobs = jobs.excuse(admitted, astray, :put_right)
+
+  // For the proof: letting those jobs off has moved no home.
+  prove every job: Job {
+    past.puts_right(job, all_jobs, mistakes) == past.puts_right(job, admitted, mistakes)
+  } by {
+    rules.same_homes(past, job, all_jobs, admitted, mistakes)
+  }
+
+  Outcome { jobs: all_jobs, unexplained: ship.unexplained, tasks }
 }
 
 type Ship {

@@ -340,3 +340,58 @@ pub spec fn Past.bears_out(self, job: Job) -> Bool {
     @has_lift_for(job.first, job.container, job.cause)
   }
 }
+
+// ## Homes
+
+// Whether this lift ends a job that moves its box's home.
+pub spec fn moves_home(number: Int, all_jobs: [Job], mistakes: Set<Int>) -> Bool {
+  any job in all_jobs {
+    (job.second else job.first) == number
+      and not job.has_any_of(mistakes)
+      and job.cause is not :terminal(:no_need)
+  }
+}
+
+// None stands for the quay. The jobs are those of the whole call.
+pub spec fn Past.home(self, container: Container, all_jobs: [Job], mistakes: Set<Int>) -> Slot? {
+  decreases @events.size
+
+  last = @events.last() else return on_arrival(@plan, container).slot
+  if last is :lift(lift)
+      and lift.container == container
+      and moves_home(lift.number, all_jobs, mistakes) {
+    lift.move.destination()
+  } else {
+    @before_last().home(container, all_jobs, mistakes)
+  }
+}
+
+// Whether the job begins with its box astray, and isn't the discharge of one whose home is aboard.
+pub spec fn Past.puts_right(self, job: Job, all_jobs: [Job], mistakes: Set<Int>) -> Bool {
+  decreases @events.size
+
+  last = @events.last() else return false
+  earlier = @before_last()
+  if earlier.puts_right(job, all_jobs, mistakes) { return true }
+
+  :lift(lift) = last else return false
+  home = earlier.home(lift.container, all_jobs, mistakes)
+  lift.number == job.first
+    and lift.move.origin() != home
+    and not (job.kind is :discharge and home is not none)
+}
+
+pub proof fn same_homes(past: Past, job: Job, ours: [Job], theirs: [Job], mistakes: Set<Int>) {
+  require every number: Int {
+    moves_home(number, ours, mistakes) == moves_home(number, theirs, mistakes)
+  }
+
+  decreases past.events.size
+  claim every container: Container {
+    past.home(container, ours, mistakes) == past.home(container, theirs, mistakes)
+  }
+
+  claim past.puts_right(job, ours, mistakes) == past.puts_right(job, theirs, mistakes)
+
+  if past.events.size > 0 { same_homes(past.before_last(), job, ours, theirs, mistakes) }
+}
