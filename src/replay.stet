@@ -78,8 +78,20 @@ pub fn History.replay(self) -> Outcome {
     every job in result.jobs { job.is_complete() }
   }
 
-  // The unexplained lifts are just those that couldn't have happened.
+  // Nor without a box that's listed for loading, unless it was left ashore after its latest slot.
   spec past = Past { plan: @plan, events: @events() }
+  claim every container: Container {
+    if result.can_close()
+        and past.latest_change(container) is some(change)
+        and change.order is :load(_)
+        and past.standing(container).slot is none {
+      past.was_left_ashore_after(change)
+    }
+  } by {
+    rules.standing_keeps_latest(past, container)
+  }
+
+  // The unexplained lifts are just those that couldn't have happened.
   claim result.unexplained.map(found => found.lift) == past.impossible_lifts()
 
   // Every undone load, discharge, move and put-back is in what remains, and nothing else is.

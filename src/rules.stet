@@ -196,6 +196,29 @@ pub spec fn Past.impossible_lifts(self) -> [Int] {
   }
 }
 
+pub spec fn Past.latest_change(self, container: Container) -> Change? {
+  decreases @events.size
+
+  last = @events.last() else return none
+  if last is :change(change) and change.container == container { return change }
+  @before_last().latest_change(container)
+}
+
+spec fn Past.latest_lift(self, container: Container) -> Lift? {
+  decreases @events.size
+
+  last = @events.last() else return none
+  earlier = @before_last()
+  if last is :lift(lift) and lift.container == container and earlier.allows(lift) { return lift }
+  earlier.latest_lift(container)
+}
+
+// Whether a planner decided, after this change, that its box should stay where a lift left it.
+pub spec fn Past.was_left_ashore_after(self, change: Change) -> Bool {
+  @latest_lift(change.container)?.decision is some(decided)
+    and is_before(Receipt { at: change.at, entry: change.number }, decided)
+}
+
 // ## What's in whose way
 
 // Whether the lifted box, by standing in `upper`, keeps a crane from `lower`. It does if it's in or
@@ -381,6 +404,25 @@ pub spec fn Past.puts_right(self, job: Job, all_jobs: [Job], mistakes: Set<Int>)
     and not (job.kind is :discharge and home is not none)
 }
 
+// ## Lemmas
+
+// A box's standing has its latest slot and its latest decision, however long ago they came.
+pub proof fn standing_keeps_latest(past: Past, container: Container) {
+  decreases past.events.size
+
+  spec box = past.standing(container)
+  claim box.decision == past.latest_lift(container)?.decision
+  claim if box.absence == :left_ashore { box.is_let_go() }
+  claim if past.latest_change(container) is some(change) and change.order is :load(_) {
+    change.container == container
+      and box.is_due_aboard
+      and box.slot_given == Receipt { at: change.at, entry: change.number }
+  }
+
+  if past.events.size > 0 { standing_keeps_latest(past.before_last(), container) }
+}
+
+// Two lists of jobs that move homes at the same lifts have the same boxes astray.
 pub proof fn same_homes(past: Past, job: Job, ours: [Job], theirs: [Job], mistakes: Set<Int>) {
   require every number: Int {
     moves_home(number, ours, mistakes) == moves_home(number, theirs, mistakes)
