@@ -1,7 +1,7 @@
 # Notes
 
 ## Open questions
-The brief leaves these open. Each says what the service does until the owner decides.
+The brief and the tickets leave these open. Each says what the service does until the owner decides.
 
 - **Is the discharge or load that reverses a marked one always free?** Not in two cases, where the
   rule about homes bills it. One is a box that's loaded by mistake and then shifted or restowed, which
@@ -15,7 +15,8 @@ The brief leaves these open. Each says what the service does until the owner dec
 ## Rules that must always hold
 1. Every lift belongs to exactly one job, or appears as unexplained.
 2. No line is billed for a move that corrects the terminal's own mistake. That includes a shift or a
-   restow that begins with its box astray, and the load or discharge that undoes a marked one.
+   restow that begins with its box astray, and the load or discharge that undoes a marked one
+   (but see the first open question).
 3. A call can't close while a box that was taken off for a while is ashore with no recorded decision.
    Nor without a box that's listed for loading, unless a planner left it ashore after it was given its
    latest slot.
