@@ -3,20 +3,18 @@
 ## Open questions
 The brief and the tickets leave these open. Each says what the service does until the owner decides.
 
-- **Is the discharge or load that reverses a marked one always free?** Not in two cases, where the
-  rule about homes bills it. One is a box that's loaded by mistake and then shifted or restowed, which
-  gives it a home aboard. The other is a marked job that itself began with its box astray, as when a
-  planner marks both a wrong load and its discharge, and the box is later really loaded. A planner
-  can mark those too. The alternative is to free them whatever the box's home is.
-- **May an invoice show that a box had been moved needlessly?** Yes, since a line that isn't billed
-  for moving a box can guess that it was astray, and so that nobody had listed work where it came
-  from. The rule about homes can't be had without that, so rule 6 now allows it.
+- **May an invoice depend on what's listed under a cover that isn't over the line's own work?** It
+  does where one deck box is in the way of both: when the line's work is on that cover, or when a
+  40-foot box stands across it and the cover over the line's work. One line pays for that box, so the
+  other can guess that it wasn't alone in needing it moved. The ticket on covers bills it so, but only
+  lets a line learn about a cover that's over its work. Rule 6 takes a cover to join stacks as a
+  40-foot box does. The alternative is for the terminal to pay for every such move.
 
 ## Rules that must always hold
 1. Every lift belongs to exactly one job, or appears as unexplained.
 2. No line is billed for a move that corrects the terminal's own mistake. That includes a shift or a
    restow that begins with its box astray, and the load or discharge that undoes a marked one
-   (but see the first open question).
+   (but for the two cases under "Who pays" that a planner has to mark).
 3. A call can't close while a box that was taken off for a while is ashore with no recorded decision.
    Nor without a box that's listed for loading, unless a planner left it ashore after it was given its
    latest slot.
@@ -33,8 +31,13 @@ The brief and the tickets leave these open. Each says what the service does unti
      depends on what others listed in the stacks where it has work or that a 40-foot box joins to
      those, and for the boxes that stood there. It also depends on whether those boxes were astray,
      and so on what was listed in the stacks that they were moved from.
+   - From its invoice too, which covers were opened for it. What it pays depends on what others listed
+     on or under a cover that's over its work (and see the open question).
 7. A call that has nothing left to do and no unexplained lift can close, and its final invoices are
    the drafts as they then stood.
+8. A call never closes while a cover is open.
+9. No job has a lift that passes through a closed cover, or leaves a box on an open one.
+10. A call without covers gets the same jobs, tasks and amounts as before covers counted.
 
 ## Other rules
 Lists
@@ -55,7 +58,6 @@ Lifts
 - A 40-foot box (even bay) shares a stack with the odd bays on both sides. Gaps in a stack are allowed.
 - A box is in the way of whatever is at or below it, and of whatever the boxes under it are in the way
   of. So a 20-foot box over one end of a 40-foot box is in the way of what's under the other end.
-- Hatch covers don't count, for now. A box that's lifted to open one over another row isn't billed.
 - Lifts count in the order of their times, which can't be before the call was opened or more than a
   minute ahead. A time that's ahead is replaced by the time of recording. Ties go by the order that
   they were recorded in.
@@ -66,6 +68,26 @@ Lifts
 - A voided lift stays on record, but no longer counts as a lift. No note can be taken back.
 - A box has to reach its listed slot once. After that, like a box that arrived aboard, it may be
   shifted or put back anywhere.
+
+Hatch covers
+- In each of its rows, a cover is as long as a box in its bay. A slot that shares any of that length is
+  *on* the cover if its tier is 70 or more, and otherwise *under* it. A 40-foot slot may have two covers.
+- Covers arrive closed. A plan is refused if two overlap or share a name, or if one has no rows or
+  repeats a row. A new plan replaces the covers too, for the whole call, even if it has none.
+- A cover's lift is numbered, timed, listed, voided and marked like a box's, and can be the call's first.
+- A box's lift is checked against the stacks first. Then any lift is unexplained, with the first of
+  these that fits: `no_such_cover`; `cover_closed`, if it closes a closed cover or takes a box from or
+  to a slot under one; `cover_open`, if it opens an open cover or puts a box on one; and
+  `under_another_box`, if it opens a cover that has a box on it.
+- Opening a cover and next closing it are one `hatch` job. Until then the job is unfinished, and a
+  `close_cover` task remains.
+- A closed cover counts as one box that lies across all its rows, between hold and deck. So every box
+  on it is in the way of all the work under it.
+- A hatch job goes to whoever would pay for restowing that box, as things stood when it was opened.
+  A cover is never astray.
+- Closing a cover over listed work is the terminal's mistake, and so is putting a box on any cover over
+  such work. Moving either again for that work is `covered_work`.
+- A finished hatch job costs the line's `hatch` rate, which is 0.00 where it's left out.
 
 Who pays
 - A load or a discharge is paid by the line that listed it, and so is undoing one that it withdraws.
@@ -78,6 +100,7 @@ Who pays
   slot. The invoice names the box that was moved, even if it's another line's.
 - One line pays the whole of a move that several needed. Lists that came before work began go first:
   the line with the nearest box below, or else the nearest slot. Among late changes, the earliest pays.
+  Nearest means the highest tier, whatever the row. Between equals, the entry received first pays.
 - Nobody is billed for a load against the lists, for a move that frees nothing, or for shifting a box
   that should be discharged. Nor for moving a misplaced box, a box in its way, or a box that had been
   put over listed work, even if a line needed that move too.
@@ -89,6 +112,10 @@ Who pays
 - A job that begins with its box astray is free, whoever needed it, except the discharge of a box
   whose home is aboard. So are the moves that made way for it, as for a marked job. They show as
   `put_right`, unless they're the terminal's for another reason. When a mark is made doesn't matter.
+- That still bills the reversal of a marked job in two cases, so a planner marks those too. One is a box
+  that's loaded by mistake and then shifted or restowed, which gives it a home aboard. The other is a
+  marked job that itself began with its box astray.
+- A line that isn't billed for moving a box may guess that it was astray.
 - A box that's left ashore is billed at the discharge rate, to whoever caused it to be taken off. The
   decision covers that one stay ashore, from its start.
 - Amounts have two decimal places, are in one currency and have no tax. A rate is at most 1,000,000.

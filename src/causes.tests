@@ -303,7 +303,7 @@ test "a lift that's listed afterward moves its box's home, so undoing it is bill
   ])[2] == "shift RED1 3: RED late_change RED1"
 }
 
-// NOTES.md asks the owner about these two.
+// In these two, a planner has to mark the reversal as well.
 test "a box that's loaded by mistake and then moved is at home, so its discharge is billed" {
   expect causes_after([
     "load RED1 020182",
