@@ -221,6 +221,17 @@ pub fn arrivals_to_change(_: Planner, open: OpenCall) -> sql.Writable<Arrivals, 
   Arrivals.rows().restrict_to("call_id = {open.call.id}")
 }
 
+pub type CoverRows {}
+CoverRows is tables.Shared { name = "cover" }
+
+pub fn covers(call: Call) -> sql.Rows<CoverRows> {
+  CoverRows.rows().where("call_id = {call.id}").read_only()
+}
+
+pub fn covers_to_change(_: Planner, open: OpenCall) -> sql.Writable<CoverRows, sql.Everyone> {
+  CoverRows.rows().restrict_to("call_id = {open.call.id}")
+}
+
 pub type Changes {}
 Changes is tables.Shared { name = "list_change" }
 

@@ -222,5 +222,19 @@ pub Migrations is db.Schema {
           add primary key (call_id, lift, kind, entry)
         """,
     ).block_rollback(),
+    // An older build would let a crane reach through a closed cover, and bill without the covers.
+    db.step(
+      "create_cover",
+      """
+        create table cover (
+          call_id bigint not null references call,
+          name text not null,
+          bay bigint not null,
+          rows bigint[] not null,
+          primary key (call_id, name));
+        select guard_rows_of_calls('cover');
+        create trigger no_truncate before truncate on cover execute function refuse_truncate()
+        """,
+    ).block_rollback(),
   ]
 }

@@ -681,6 +681,55 @@ test "a call never closes without a listed load, unless it was left ashore after
   })
 }
 
+// ## Hatch covers
+
+const two_covers: Str = `{"name":"P","bay":2,"rows":[2,4]},{"name":"S","bay":2,"rows":[1,3]}`
+
+// RED's first box, under P.
+const in_hold: Str = `{"container":"REDU0000001","line":"RED","slot":"020202"}`
+
+fn plan_of(boxes: Str, covers: Str?) -> Text {
+  rest = if covers is some(listed) { `,"covers":[` + listed + "]" } else { "" }
+  `{"boxes":[` + boxes + "]" + rest + "}"
+}
+
+fn Berth.send_plan(self, boxes: Str, covers: Str? = two_covers) -> Int {
+  planner().put("{@call}/arrival", plan_of(boxes, covers)).status()
+}
+
+test "a plan shows its covers, and a new plan replaces them" {
+  with_server(() => {
+    berth = Berth()
+    for covers in [some(two_covers), some(`{"name":"P","bay":99,"rows":[99,0]}`), none] {
+      expect berth.send_plan(in_hold, covers) == 204
+      expect berth.clerk.get("{berth.call}/arrival").body == plan_of(in_hold, covers)
+    }
+  })
+}
+
+test "each cover has a name and a place of its own, and has each of its rows once" {
+  with_server(() => {
+    berth = Berth()
+    for (third, status) in [
+      (`{"name":"T","bay":3,"rows":[4]}`, 400),
+      (`{"name":"T","bay":4,"rows":[6,4]}`, 400),
+      (`{"name":"P","bay":6,"rows":[4]}`, 400),
+      (`{"name":"T","bay":6,"rows":[]}`, 400),
+      (`{"name":"T","bay":6,"rows":[4,2,4]}`, 400),
+      (`{"name":"T","bay":0,"rows":[6]}`, 400),
+      (`{"name":"T","bay":6,"rows":[100]}`, 400),
+      (`{"name":"t","bay":6,"rows":[4]}`, 400),
+      (`{"name":"","bay":6,"rows":[4]}`, 400),
+      (`{"name":"T12345678901234567890","bay":6,"rows":[4]}`, 400),
+      (`{"name":"T1234567890123456789","bay":5,"rows":[4]}`, 204),
+      (`{"name":"T","bay":2,"rows":[0]}`, 204),
+      (`{"name":"T","bay":6,"rows":[4]}`, 204),
+    ] {
+      expect berth.send_plan(in_hold, "{two_covers},{third}") == status
+    }
+  })
+}
+
 // ## Closed calls
 
 test "closing makes the drafts final, and nothing changes afterward" {
@@ -769,6 +818,7 @@ test "the database lets a call's record, rates and plan change only until it clo
   with_server(() => {
     berth = finished_berth()
     expect is_allowed("insert into arrival values (2, 'NEWU0000002', 'RED', '100282')")
+    expect is_allowed("insert into cover values (1, 'P', 90, array[2])")
     if is_closed { expect berth.close().status() == 204 }
 
     allowed = [
@@ -787,6 +837,9 @@ test "the database lets a call's record, rates and plan change only until it clo
       is_allowed("update arrival set call_id = 1 where container = 'NEWU0000002'"),
       is_allowed("update arrival set call_id = 2 where container = 'REDU0000002'"),
       is_allowed("delete from arrival where container = 'BLUU0000001'"),
+      is_allowed("insert into cover values (1, 'S', 90, array[1])"),
+      is_allowed("update cover set bay = 94"),
+      is_allowed("delete from cover"),
     ]
 
     expect allowed == List.filled(allowed.size, not is_closed)

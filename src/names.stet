@@ -5,6 +5,10 @@ pub type LineCode = Text
   where 2 <= it.size <= 8 and it.bytes.all(is_capital_or_digit),
     "must be 2 to 8 capital letters or digits"
 
+pub type CoverName = Text
+  where 1 <= it.size <= 20 and it.bytes.all(is_capital_or_digit),
+    "must be 1 to 20 capital letters or digits"
+
 pub type Name = Text
   where not it.is_blank() and it.char_count() <= 100, "must be 1 to 100 characters"
 
@@ -23,4 +27,4 @@ fn is_container_number(text: Str) -> Bool {
     and text.bytes[4..].all(byte => byte.is_digit())
 }
 
-pub fn has_repeat(containers: [Container]) -> Bool { Set.of(containers).size < containers.size }
+pub fn has_repeat<T: Key + Copy>(items: [T]) -> Bool { Set.of(items).size < items.size }

@@ -2,8 +2,8 @@
 import json { Json }
 import ./names { Container }
 
-type Bay = Int where 1 <= it <= 99
-type TwoDigits = Int where 0 <= it <= 99
+pub type Bay = Int where 1 <= it <= 99
+pub type TwoDigits = Int where 0 <= it <= 99
 
 // Written as BBRRTT, such as 020682. A 20-foot box is in an odd bay. A 40-foot box is in an even
 // one, and takes up the odd bays on both sides of it. Tiers count upward.
