@@ -10,8 +10,14 @@ pub type Money = Decimal(2)
 pub type Rate = Money where 0 <= it <= 1_000_000
 
 // What a line pays for each job of a call. A shift moves a box within the ship, and a restow takes
-// it off and puts it back.
-pub data Rates is Json, Row { discharge: Rate, load: Rate, shift: Rate, restow: Rate }
+// it off and puts it back. A hatch job opens a cover and closes it.
+pub data Rates is Json, Row {
+  discharge: Rate,
+  load: Rate,
+  shift: Rate,
+  restow: Rate,
+  hatch: Rate = 0,
+}
 
 // A box that was left ashore took the one lift that a discharge does.
 fn Rates.price(self, kind: Kind) -> Rate {

@@ -49,10 +49,12 @@ fn set_rates(planner: Planner, edit tx: Tx, id: Int, line: LineCode, rates: Rate
   open = access.lock_open_call(edit tx, planner.user, id)
   lines.check_known(edit tx, planner, line)
   tx.execute("""
-    insert into {access.rates_to_change(planner, open)} (call_id, line, discharge, load, shift, restow)
-    values ({id}, {line}, {rates.discharge}, {rates.load}, {rates.shift}, {rates.restow})
+    insert into {access.rates_to_change(planner, open)}
+      (call_id, line, discharge, load, shift, restow, hatch)
+    values ({id}, {line}, {rates.discharge}, {rates.load}, {rates.shift}, {rates.restow},
+      {rates.hatch})
     on conflict (call_id, line) do update set discharge = excluded.discharge, load = excluded.load,
-      shift = excluded.shift, restow = excluded.restow
+      shift = excluded.shift, restow = excluded.restow, hatch = excluded.hatch
     """)
 }
 

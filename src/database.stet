@@ -236,5 +236,6 @@ pub Migrations is db.Schema {
         create trigger no_truncate before truncate on cover execute function refuse_truncate()
         """,
     ).block_rollback(),
+    db.step("add_hatch_rate", "alter table rate add column hatch numeric(9, 2) not null default 0"),
   ]
 }

@@ -8,7 +8,14 @@ import ./slots { Slot }
 import ./story
 
 const boxes: List<Str> = ["RED1", "RED2", "BLU1", "BLU2", "RED3", "BLU3"]
-pub const rates = Rates { discharge: 100.00, load: 110.00, shift: 60.00, restow: 150.50 }
+
+pub const rates = Rates {
+  discharge: 100.00,
+  load: 110.00,
+  shift: 60.00,
+  restow: 150.50,
+  hatch: 200.00,
+}
 
 pub type BoxIndex = Int where 0 <= it < 6
 pub type Row = Int where 0 <= it < 3

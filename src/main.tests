@@ -90,7 +90,7 @@ test "an agent has a known line, and staff have none" {
   })
 }
 
-const rates: Str = `{"discharge":100.00,"load":110.00,"shift":60.00,"restow":150.50}`
+const rates: Str = `{"discharge":100.00,"load":110.00,"shift":60.00,"restow":150.50,"hatch":200.00}`
 
 // Returns the call's path.
 fn open_call(lines: [Str]) -> Text {
@@ -130,6 +130,21 @@ test "only a planner sets rates, which are whole cents and never negative" {
     expect planner().put("{call}/lines/TAN/rates", rates).status() == 404
     expect planner().put(path, rates.replace("60.00", "1000000")).status() == 204
     expect red.get(path).json_at("shift") == "1000000.00"
+  })
+}
+
+const rates_without_hatch: Text = rates.replace(`,"hatch":200.00`, "")
+
+test "the hatch rate is 0.00 where it's left out, and is limited as the others are" {
+  with_server(() => {
+    red = add_agent("RED")
+    path = "{open_call(["RED"])}/lines/RED/rates"
+    for refused in ["-1", "0.001", "1000000.01"] {
+      expect planner().put(path, rates.replace("200.00", refused)).status() == 400
+    }
+
+    expect planner().put(path, rates_without_hatch).status() == 204
+    expect red.get(path).json_at("hatch") == "0.00"
   })
 }
 
