@@ -3,7 +3,7 @@ import json { Json }
 import sql { Row }
 import ./causes { Ground }
 import ./jobs { Job, Kind }
-import ./names { Container, LineCode }
+import ./names { Container, CoverName, LineCode }
 
 // In the terminal's one currency.
 pub type Money = Decimal(2)
@@ -26,6 +26,7 @@ fn Rates.price(self, kind: Kind) -> Rate {
     :load => @load
     :shift => @shift
     :restow => @restow
+    :hatch => @hatch
     :wrong_load => panic("a wrong load is always the terminal's")
   }
 }
@@ -33,7 +34,8 @@ fn Rates.price(self, kind: Kind) -> Rate {
 // One job on an invoice. `for_container` is the line's own box, whose listing caused the job.
 pub data Item is Json, Row {
   kind: Kind,
-  container: Container,
+  container: Container?,
+  cover: CoverName? = none,  // A hatch job has this in place of `container`.
   first_lift: Int,
   second_lift: Int?,
   reason: Ground,
@@ -46,7 +48,11 @@ spec fn is_owed_by(job: Job, line: LineCode) -> Bool {
 }
 
 spec fn Item.describes(self, job: Job) -> Bool {
-  (@kind, @container, @first_lift, @second_lift) == (job.kind, job.container, job.first, job.second)
+  (@kind, @first_lift, @second_lift) == (job.kind, job.first, job.second)
+    and match job.subject {
+      :box(container) => @container == container and @cover is none
+      :cover(name) => @cover == name and @container is none
+    }
     and job.cause is :line(charge)
     and (@reason, @for_container) == (charge.ground, charge.container)
 }
@@ -75,6 +81,7 @@ pub fn items_for(line: LineCode, rates: Rates, all_jobs: [Job]) -> List<Item> {
       :load => item.amount == rates.load
       :shift => item.amount == rates.shift
       :restow => item.amount == rates.restow and item.second_lift is not none
+      :hatch => item.amount == rates.hatch and item.second_lift is not none
       :wrong_load => false
     }
   }
@@ -87,7 +94,8 @@ fn item_for(line: LineCode, rates: Rates, job: Job) -> Item? {
   if charge.line != line or not job.is_complete() { return none }
   Item {
     kind: job.kind,
-    container: job.container,
+    container: job.subject.container(),
+    cover: job.subject.cover_name(),
     first_lift: job.first,
     second_lift: job.second,
     reason: charge.ground,

@@ -237,5 +237,15 @@ pub Migrations is db.Schema {
         """,
     ).block_rollback(),
     db.step("add_hatch_rate", "alter table rate add column hatch numeric(9, 2) not null default 0"),
+    db.step(
+      "add_invoice_item_cover",
+      """
+        alter table invoice_item
+          alter column container drop not null,
+          add column cover text,
+          add constraint item_has_box_or_cover
+            check ((container is null) = (cover is not null)) not valid
+        """,
+    ),
   ]
 }

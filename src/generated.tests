@@ -1,7 +1,7 @@
 // Generated calls on a tiny ship, checked against a plain model and against the rules in NOTES.md.
 import ./billing { Money, Rates }
 import ./events { Arrival, Change, Lift, Move, Order, Receipt }
-import ./jobs { Job }
+import ./jobs { Job, Subject }
 import ./names { Container }
 import ./replay { History }
 import ./slots { Slot }
@@ -188,20 +188,22 @@ test "each possible lift is in one job for its box, and the rest are unexplained
   expect outcome.unexplained.map(found => found.lift) == model.impossible
   for lift in model.history.lifts {
     holders = outcome.jobs.filter(job => job.first == lift.number or job.second == lift.number)
-    expected: List<Container> = if model.impossible.has(lift.number) {
+    expected: List<Subject> = if model.impossible.has(lift.number) {
       []
     } else {
-      [lift.container]
+      [:box(lift.container)]
     }
 
-    expect holders.map(job => job.container) == expected
+    expect holders.map(job => job.subject) == expected
   }
 }
 
 test "the boxes to put back are those that are really waiting on the quay" (steps: List<Step>) {
   model = model_after(steps)
   outcome = model.history.replay()
-  to_put_back = outcome.tasks.filter(task => task.action == :put_back).map(task => task.container)
+  to_put_back = outcome.tasks
+    .filter(task => task.action == :put_back)
+    .map(task => task.container else panic("it's about a box"))
   expect Set.of(to_put_back) == model.waiting
   if outcome.can_close() {
     expect model.waiting.is_empty() and outcome.jobs.all(job => job.is_complete())
@@ -223,7 +225,7 @@ test "a line pays only for its own list entries, and each buys one load or disch
     })
 
     if job.kind is :load | :discharge {
-      expect charge.container == job.container and not used.has(charge.change)
+      expect job.is_on_box(charge.container) and not used.has(charge.change)
       used.add(charge.change)
     }
   }
@@ -260,7 +262,7 @@ test "once the lists are fixed, no amount of fumbling bills a box's extra moves 
   billed = model.history.replay().jobs.filter(job => job.cause is :line(_))
   for name in boxes {
     container = story.container(name)
-    extra = billed.count(job => job.container == container and job.kind is not (:load | :discharge))
+    extra = billed.count(job => job.is_on_box(container) and job.kind is not (:load | :discharge))
 
     // Only a box that was aboard on arrival can have been in the way through no fault of a crane.
     expect extra <= if model.arrived.has(container) { 1 } else { 0 }
@@ -283,10 +285,10 @@ fn Job.has_lift(self, number: Int) -> Bool { @first == number or @second == numb
 // Where the box's home was as the job began. The model's lifts are numbered in order of time.
 fn home_before(history: History, all_jobs: [Job], job: Job) -> Slot? {
   ends = all_jobs
-    .filter(other => other.container == job.container and not is_mistaken(history, other))
+    .filter(other => other.subject == job.subject and not is_mistaken(history, other))
     .map(other => other.second else other.first)
   last = ends.filter(number => number < job.first).max()
-    else return history.plan.first_where(box => box.container == job.container)?.slot
+    else return history.plan.first_where(box => job.is_on_box(box.container))?.slot
   history.lifts[last - 1].move.destination()
 }
 
@@ -329,7 +331,7 @@ test "whatever came before, a box's first mistake is undone for free if it's a l
   model.carry_across(box, row)
   model.take_step(:admit)
   model.carry_across(box, row)
-  own = model.history.replay().jobs.filter(job => job.container == container)
+  own = model.history.replay().jobs.filter(job => job.is_on_box(container))
   first = own.find_where(job => is_mistaken(model.history, job)) else panic("one was just marked")
   if first == own.size - 2 and own[first].kind is :load | :discharge {
     expect own[first + 1].cause is :terminal(_)
@@ -435,7 +437,8 @@ test "a line pays to move just the boxes that its work can't be done without mov
   for wanted in 0..piled.size {
     for job in dig(piled, wanted, is_for_slot).replay().jobs {
       if job.kind != :restow { continue }
-      kept = job.container[10..].to_int() else panic("a box's name ends in its place in the pile")
+      :box(moved) = job.subject else panic("only a box is restowed")
+      kept = moved[10..].to_int() else panic("a box's name ends in its place in the pile")
       stuck = dig(piled, wanted, is_for_slot, kept).replay().unexplained
       expect (job.cause is :line(_)) == stuck.any(lift => lift.container == story.container("RED0"))
     }

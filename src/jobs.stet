@@ -1,8 +1,8 @@
-// A job is one piece of crane work on one box, and has one or two lifts.
+// A job is one piece of crane work on one box or hatch cover, and has one or two lifts.
 import json { Json }
 import sql { Row }
 import ./causes { Cause, Fault }
-import ./names { Container }
+import ./names { Container, CoverName }
 
 pub type Kind =
   | discharge
@@ -11,14 +11,34 @@ pub type Kind =
   | restow       // off the ship, and back on
   | left_ashore  // a restow that ends on the quay, by a planner's decision
   | wrong_load   // onto the ship against the lists, and off again
+  | hatch        // a cover is opened, and closed again
 
 pub Kind is Json
 pub Kind is Row
 
-// `first` and `second` are lifts' numbers.
-pub data Job { kind: Kind, container: Container, first: Int, second: Int? = none, cause: Cause }
+// What a crane lifts. A cover's name may be spelled like a container's number.
+pub type Subject = box(Container) | cover(CoverName)
 
-pub fn Job.is_complete(self) -> Bool { @kind is not (:restow | :wrong_load) or @second is not none }
+pub fn Subject.container(self) -> Container? {
+  if self is :box(number) { number } else { none }
+}
+
+pub fn Subject.cover_name(self) -> CoverName? {
+  if self is :cover(name) { name } else { none }
+}
+
+// `first` and `second` are lifts' numbers.
+pub data Job { kind: Kind, subject: Subject, first: Int, second: Int? = none, cause: Cause }
+
+pub fn Job.is_complete(self) -> Bool {
+  @kind is not (:restow | :wrong_load | :hatch) or @second is not none
+}
+
+pub fn Job.is_on_box(self, container: Container) -> Bool {
+  claim result == (@subject == :box(container))
+
+  @subject is :box(number) and number == container
+}
 
 pub fn Job.is_correction(self) -> Bool {
   claim if result { @cause is not :line(_) }
@@ -46,7 +66,7 @@ pub spec fn Job.has_any_of(self, lifts: Set<Int>) -> Bool {
 // Whether the job carried out the list entry that `other` is charged to.
 spec fn Job.is_purpose_of(self, other: Job) -> Bool {
   @cause is :line(ours)
-    and ours.container == @container
+    and @is_on_box(ours.container)
     and other.cause is :line(theirs)
     and theirs.change == ours.change
 }
@@ -78,7 +98,7 @@ pub fn excuse(jobs: [Job], lifts: Set<Int>, fault: Fault) -> List<Job> {
 
   changes = Set.of(jobs.filter_map(job => {
     :line(charge) = job.cause else return none
-    if job.has_lift_in(lifts) and charge.container == job.container { charge.change } else { none }
+    if job.has_lift_in(lifts) and job.is_on_box(charge.container) { charge.change } else { none }
   }))
 
   jobs.map(job => {

@@ -1082,7 +1082,7 @@ fn Mirror.leave_ashore(edit self, container: Container) {
   decision = json.object().put("container", container).put("reason", "damaged").finish()
   if planner().post("{@call}/left-ashore", decision).status() != 204 { return }
 
-  job = @history.replay().jobs.last_where(job => job.container == container)
+  job = @history.replay().jobs.last_where(job => job.is_on_box(container))
     else panic("it was taken off")
   @history.lifts[job.first - 1].decision = Receipt { at: Moment.epoch(), entry: @next_entry() }
   @decisions += 1
@@ -1105,7 +1105,8 @@ fn Mirror.finish_work(edit self) {
   spots = aboard.filter_map((container, slot) => (container, try slot))
   for (container, slot) in spots.sorted_by(spot => -spot.1.tier) { @lift(container, :off(slot)) }
   for row, task in @history.replay().tasks.sorted_by(task => task.to?.tier else 0) {
-    @lift(task.container, :on(task.to else Slot { bay: 10, row, tier: 2 }))
+    container = task.container else panic("every cover is closed")
+    @lift(container, :on(task.to else Slot { bay: 10, row, tier: 2 }))
   }
 
   for number in unexplained {

@@ -12,7 +12,7 @@ import ./causes { Fault, Ground }
 import ./jobs { Job, Kind }
 import ./lifts
 import ./lists
-import ./names { Container, LineCode, Reason }
+import ./names { Container, CoverName, LineCode, Reason }
 import ./replay { History, Outcome, Unexplained }
 import ./units { Task }
 
@@ -49,7 +49,8 @@ data TerminalCause { reason: Fault }
 
 data JobView is Json {
   kind: Kind,
-  container: Container,
+  container: Container?,
+  cover: CoverName?,
   lifts: List<Int>,
   is_complete: Bool,
   cause: CauseView,
@@ -58,7 +59,8 @@ data JobView is Json {
 fn JobView.new(job: Job) -> JobView {
   JobView {
     kind: job.kind,
-    container: job.container,
+    container: job.subject.container(),
+    cover: job.subject.cover_name(),
     lifts: if job.second is some(second) { [job.first, second] } else { [job.first] },
     is_complete: job.is_complete(),
     cause: match job.cause {
@@ -98,7 +100,7 @@ fn leave_ashore(planner: Planner, edit tx: Tx, id: Int, decision: Decision) {
   open = access.lock_open_call(edit tx, planner.user, id)
   outcome = history_of(edit tx, open.call).replay()
   job = outcome.jobs.first_where(job => {
-    job.container == decision.container and job.kind == :restow and not job.is_complete()
+    job.is_on_box(decision.container) and job.kind == :restow and not job.is_complete()
   })
     else fail calls.conflict("not_waiting", `{it} isn't waiting to be put back`, decision.container)
 

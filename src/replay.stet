@@ -5,7 +5,7 @@ import ./causes { Cause, Need }
 import ./events { Arrival, Change, Event, Lift }
 import ./homes
 import ./jobs { Job, uses_if_any, uses_in }
-import ./names { Container }
+import ./names { Container, CoverName }
 import ./rules { Past, Standing }
 import ./slots { Slot, Spot, Stacks }
 import ./units { Task, Unit }
@@ -14,7 +14,13 @@ import ./units { Task, Unit }
 pub type Problem = not_in_that_slot | already_aboard | slot_occupied | under_another_box
 pub Problem is Json
 
-pub data Unexplained is Json { lift: Int, container: Container, problem: Problem }
+// It has a `container` or a `cover`.
+pub data Unexplained is Json {
+  lift: Int,
+  container: Container? = none,
+  cover: CoverName? = none,
+  problem: Problem,
+}
 
 pub data Outcome { jobs: List<Job>, unexplained: List<Unexplained>, tasks: List<Task> }
 
@@ -95,9 +101,7 @@ pub fn History.replay(self) -> Outcome {
   claim result.unexplained.map(found => found.lift) == past.impossible_lifts()
 
   // Every undone load, discharge, move and put-back is in what remains, and nothing else is.
-  claim every task: Task {
-    result.tasks.has(task) == past.standing(task.container).calls_for(task)
-  }
+  claim every task: Task { result.tasks.has(task) == past.calls_for(task) }
 
   // No line pays for a job that has a lift which corrects the terminal's mistake.
   claim every job in result.jobs {
@@ -201,7 +205,7 @@ type Ship {
   claim @has_work_begun == @past.has_work_begun()
   claim every job in @finished { @past.bears_out(job) }
   claim every container, unit in @units {
-    if unit.unpaired is some(job) { job.container == container and @past.bears_out(job) }
+    if unit.unpaired is some(job) { job.subject == :box(container) and @past.bears_out(job) }
   }
 
   claim every container, unit in @units {
@@ -245,9 +249,7 @@ fn Ship.new(plan: [Arrival]) -> Ship {
 }
 
 fn Ship.tasks(self) -> List<Task> {
-  claim every task: Task {
-    result.has(task) == @past.standing(task.container).calls_for(task)
-  }
+  claim every task: Task { result.has(task) == @past.calls_for(task) }
 
   claim result.is_empty() == every container: Container { @past.standing(container).is_finished() }
 
@@ -314,7 +316,9 @@ fn Ship.lift(edit self, lift: Lift) {
   spec lifted = @units.get(lift.container) else Unit.ashore()
   prove not lifted.covered.has(lift.container)
   prove every cause: Cause {
-    if lifted.may_blame(freed, cause) { after.has_lift_for(lift.number, lift.container, cause) }
+    if lifted.may_blame(freed, cause) {
+      after.has_lift_for(lift.number, :box(lift.container), cause)
+    }
   } by {
     blames_rightly(self, lift, freed, cause)
   }

@@ -68,7 +68,10 @@ test "lifts go by their times, and by their entries only when those tie" {
 fn tasks_after(steps: [Str]) -> List<Text> {
   outcome = story.history(stack + steps).replay()
   expect outcome.can_close() == outcome.tasks.is_empty()
-  outcome.tasks.map(task => "{task.action.name} {story.short_name(task.container)}")
+  outcome.tasks.map(task => {
+    name = task.container.map(number => story.short_name(number)) else panic("it's about a box")
+    "{task.action.name} {name}"
+  })
 }
 
 test "whatever isn't as the lists have it remains to be done" {

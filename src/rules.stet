@@ -2,7 +2,7 @@
 // proved against it, so it mustn't share any of the replay's logic.
 import ./causes { Cause, Charge }
 import ./events { Arrival, Change, Event, Lift, Receipt }
-import ./jobs { Job }
+import ./jobs { Job, Subject }
 import ./names { Container, LineCode }
 import ./slots { Slot }
 import ./units { Task }
@@ -98,6 +98,7 @@ pub spec fn Standing.calls_for(self, task: Task) -> Bool {
     :load => @slot is none and @is_due_aboard and @absence is none
     :move => @slot is not none and @target is not none
     :put_back => @absence == :waiting
+    :close_cover => false
   }
 }
 
@@ -194,6 +195,11 @@ pub spec fn Past.impossible_lifts(self) -> [Int] {
   } else {
     earlier.impossible_lifts()
   }
+}
+
+// Whether the task is among what remains.
+pub spec fn Past.calls_for(self, task: Task) -> Bool {
+  task.container is some(container) and task.cover is none and @standing(container).calls_for(task)
 }
 
 pub spec fn Past.latest_change(self, container: Container) -> Change? {
@@ -325,17 +331,17 @@ pub spec fn Past.is_first_to_need(self, lift: Lift, charge: Charge) -> Bool {
   }
 }
 
-// Whether a lift of the box with this number happened, and could be put down to the cause.
-pub spec fn Past.has_lift_for(self, number: Int, container: Container, cause: Cause) -> Bool {
+// Whether a lift of the subject with this number happened, and could be put down to the cause.
+pub spec fn Past.has_lift_for(self, number: Int, subject: Subject, cause: Cause) -> Bool {
   decreases @events.size
   claim if result { cause is not :terminal(:admitted | :put_right) }
 
   last = @events.last() else return false
   earlier = @before_last()
-  earlier.has_lift_for(number, container, cause)
+  earlier.has_lift_for(number, subject, cause)
     or (last is :lift(lift)
       and lift.number == number
-      and lift.container == container
+      and subject == :box(lift.container)
       and earlier.allows(lift)
       and earlier.may_blame(lift, cause))
 }
@@ -357,10 +363,10 @@ pub spec fn Past.has_entry(self, line: LineCode, number: Int, container: Contain
 pub spec fn Past.bears_out(self, job: Job) -> Bool {
   if job.kind is :load | :discharge and not job.is_correction() {
     job.cause is :line(charge)
-      and charge.container == job.container
-      and @has_entry(charge.line, charge.change, job.container)
+      and job.subject == :box(charge.container)
+      and @has_entry(charge.line, charge.change, charge.container)
   } else {
-    @has_lift_for(job.first, job.container, job.cause)
+    @has_lift_for(job.first, job.subject, job.cause)
   }
 }
 

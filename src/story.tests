@@ -64,7 +64,12 @@ pub fn describe(job: Job) -> Text {
     "..."
   }
 
-  "{job.kind.name} {short_name(job.container)} {job.first}{rest}"
+  name = match job.subject {
+    :box(number) => short_name(number)
+    :cover(cover) => copy cover[..]
+  }
+
+  "{job.kind.name} {name} {job.first}{rest}"
 }
 
 // As in "RED cargo RED1", or the name of the terminal's fault.

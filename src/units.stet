@@ -3,7 +3,7 @@ import json { Json }
 import ./causes { Cause, Charge, Ground, Need }
 import ./events { Change, Lift, Receipt }
 import ./jobs { Job, uses_if_any }
-import ./names { Container }
+import ./names { Container, CoverName }
 import ./rules { Standing }
 import ./slots { Slot }
 
@@ -154,7 +154,7 @@ pub fn Unit.lift(edit self, lift: Lift, freed: [Need], covered: [Container]) -> 
   // A listed load or discharge is its own line's. Any other job goes by what the lift frees.
   claim if not is_second and not (old @covered).has(lift.container) {
     (result else @unpaired) is some(job)
-      and job.container == lift.container
+      and job.subject == :box(lift.container)
       and job.first == lift.number
       and if job.kind is :load | :discharge and not job.is_correction() {
         job.cause is :line(charge)
@@ -183,7 +183,7 @@ pub fn Unit.lift(edit self, lift: Lift, freed: [Need], covered: [Container]) -> 
   claim if lift.move is :shift(_, _) { @unpaired == old @unpaired }
 
   cause = @cause_of_moving(lift.container, freed)
-  job = Job { kind: :shift, container: lift.container, first: lift.number, cause }
+  job = Job { kind: :shift, subject: :box(lift.container), first: lift.number, cause }
   @decision = lift.decision
   (finished, unpaired) = @pair(lift, job)
 
@@ -315,16 +315,24 @@ fn Unit.as_listed(self, take job: Job) -> Job {
 
 // ## What remains
 
-pub type Action = discharge | load | move | put_back
+pub type Action = discharge | load | move | put_back | close_cover
 
-// A load or a put_back with no `to` may go anywhere.
-pub data Task is Json { action: Action, container: Container, from: Slot?, to: Slot? }
+// A load or a put_back with no `to` may go anywhere. A close_cover has `cover` in place of
+// `container`.
+pub data Task is Json {
+  action: Action,
+  container: Container? = none,
+  cover: CoverName? = none,
+  from: Slot? = none,
+  to: Slot? = none,
+}
 
 // What has to be done with the box before the ship can leave.
 pub fn Unit.task(self, container: Container) -> Task? {
   claim (result is none) == @standing().is_finished()
   claim every task: Task {
-    (result == task) == (task.container == container and @standing().calls_for(task))
+    (result == task)
+      == (task.container == container and task.cover is none and @standing().calls_for(task))
   }
 
   if @is_done() { return none }
