@@ -7,6 +7,8 @@ import ./slots { Bay, Slot, TwoDigits }
 // A slot in a lower tier is in the hold.
 const first_deck_tier = 70
 
+pub fn is_on_deck(slot: Slot) -> Bool { slot.tier >= first_deck_tier }
+
 type Rows = List<TwoDigits>
   where not it.is_empty() and not names.has_repeat(it), "must have at least one row, and none twice"
 
@@ -22,16 +24,31 @@ fn Cover.slots(self) -> List<Slot> {
 data Strip { cover: CoverName, slot: Slot }
 
 // A ship's covers, kept so that it's quick to find those of one stack.
-pub type Covers { by_row: Map<Int, List<Strip>> = Map() }
+pub type Covers {
+  by_name: Map<CoverName, List<Slot>> = Map(),
+  by_row: Map<Int, List<Strip>> = Map(),
+}
+
+pub fn Covers.new(planned: [Cover]) -> Covers {
+  var all = Covers {}
+  for cover in planned { all.add(cover) }
+  all
+}
 
 fn Covers.add(edit self, cover: Cover) {
   for slot in cover.slots() {
     @by_row.get_or_insert(slot.row, []).push(Strip { cover: cover.name, slot })
   }
+
+  @by_name.get_or_insert(cover.name, []).append(cover.slots())
 }
 
+pub fn Covers.has(self, name: CoverName) -> Bool { @by_name.has(name) }
+
+pub fn Covers.slots_of(self, name: CoverName) -> [Slot] { @by_name[name] }
+
 // The covers that the slot is on or under.
-fn Covers.in_stack(self, slot: Slot) -> List<CoverName> {
+pub fn Covers.in_stack(self, slot: Slot) -> List<CoverName> {
   strips = @by_row.get(slot.row) else return []
   strips.filter(strip => strip.slot.shares_stack(slot)).map(strip => strip.cover)
 }

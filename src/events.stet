@@ -1,7 +1,7 @@
 // What's recorded about a call. Jobs and bills are all worked out from these.
 import json { Json }
 import sql { Row }
-import ./names { Container, LineCode }
+import ./names { Container, CoverName, LineCode }
 import ./slots { Slot }
 
 // A box that was aboard when the ship arrived.
@@ -57,4 +57,18 @@ pub data Lift {
   is_mistake: Bool = false,   // A planner has said that it's down to the terminal's own mistake.
 }
 
-pub type Event = change(Change) | lift(Lift)
+pub type CoverMove = open | close
+pub CoverMove is Json
+pub CoverMove is Row
+
+// It's numbered, timed and marked as a box's lift is, and in the same series.
+pub data CoverLift {
+  number: Int,
+  entry: Int,
+  at: Moment,
+  cover: CoverName,
+  move: CoverMove,
+  is_mistake: Bool = false,
+}
+
+pub type Event = change(Change) | lift(Lift) | cover_lift(CoverLift)

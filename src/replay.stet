@@ -2,7 +2,9 @@
 // carried over from one replay to the next, so a lift that's recorded late simply takes its place.
 import json { Json }
 import ./causes { Cause, Need }
-import ./events { Arrival, Change, Event, Lift }
+import ./covers { Cover, Covers, is_on_deck }
+import ./events { Arrival, Change, CoverLift, Event, Lift }
+import ./hatches { Hatch }
 import ./homes
 import ./jobs { Job, uses_if_any, uses_in }
 import ./names { Container, CoverName }
@@ -11,7 +13,15 @@ import ./slots { Slot, Spot, Stacks }
 import ./units { Task, Unit }
 
 // Why a lift can't have happened as it's recorded.
-pub type Problem = not_in_that_slot | already_aboard | slot_occupied | under_another_box
+pub type Problem =
+  | not_in_that_slot
+  | already_aboard
+  | slot_occupied
+  | under_another_box
+  | no_such_cover
+  | cover_closed
+  | cover_open
+
 pub Problem is Json
 
 // It has a `container` or a `cover`.
@@ -27,12 +37,19 @@ pub data Outcome { jobs: List<Job>, unexplained: List<Unexplained>, tasks: List<
 // An unexplained lift holds the ship too, since it may have left a box on the quay.
 pub fn Outcome.can_close(self) -> Bool { @tasks.is_empty() and @unexplained.is_empty() }
 
-pub data History { plan: List<Arrival>, changes: List<Change>, lifts: List<Lift> }
+pub data History {
+  plan: List<Arrival>,
+  covers: List<Cover> = [],
+  changes: List<Change>,
+  lifts: List<Lift>,
+  cover_lifts: List<CoverLift> = [],
+}
 
 fn order_of(event: Event) -> (Moment, Int) {
   match event {
     :change(change) => (change.at, change.number)
     :lift(lift) => (lift.at, lift.entry)
+    :cover_lift(lift) => (lift.at, lift.entry)
   }
 }
 
@@ -52,7 +69,9 @@ fn History.events(self) -> List<Event> {
   )
   claim every i in 1..result.size { rules.may_precede(result[i - 1], result[i]) }
 
-  var events = @changes.map(change => Event.change(change)) + @lifts.map(lift => Event.lift(lift))
+  var events = @changes.map(change => Event.change(change))
+    + @lifts.map(lift => Event.lift(lift))
+    + @cover_lifts.map(lift => Event.cover_lift(lift))
   events.sort_by(event => order_of(event))
   events
 }
@@ -63,7 +82,10 @@ fn History.mistakes(self) -> Set<Int> {
     result.has(number) == @lifts.any(lift => lift.is_mistake and lift.number == number)
   }
 
-  Set.of(@lifts.filter(lift => lift.is_mistake).map(lift => lift.number))
+  Set.of(
+    @lifts.filter(lift => lift.is_mistake).map(lift => lift.number)
+      + @cover_lifts.filter(lift => lift.is_mistake).map(lift => lift.number)
+  )
 }
 
 spec fn is_billable(job: Job, past: Past) -> Bool {
@@ -145,7 +167,7 @@ pub fn History.replay(self) -> Outcome {
       and every container: Container { past.standing(container).is_finished() })
 
   events = @events()
-  var ship = Ship(@plan)
+  var ship = Ship(@plan, @covers)
   for index, event in events {
     invariant ship.past == Past { plan: @plan, events: events[..index] }
     invariant every number: Int {
@@ -155,6 +177,7 @@ pub fn History.replay(self) -> Outcome {
     match event {
       :change(change) => ship.amend(change)
       :lift(lift) => ship.lift(lift)
+      :cover_lift(lift) => ship.lift_cover(lift)
     }
   }
 
@@ -178,6 +201,8 @@ type Ship {
   units: Map<Container, Unit> = Map(),
   aboard: Stacks = Stacks(),   // each unit's slot
   awaited: Stacks = Stacks(),  // each unit's target
+  covers: Covers,
+  hatches: Map<CoverName, Hatch> = Map(),  // the covers that have been lifted
   has_work_begun: Bool = false,
   finished: List<Job> = [],
   unexplained: List<Unexplained> = [],
@@ -232,11 +257,11 @@ spec fn Ship.uses_of(self, lift: Int) -> Int {
     + @unexplained.count(found => found.lift == lift)
 }
 
-fn Ship.new(plan: [Arrival]) -> Ship {
+fn Ship.new(plan: [Arrival], all_covers: [Cover]) -> Ship {
   claim result.past == Past { plan, events: [] }
   claim every number: Int { result.uses_of(number) == 0 }
 
-  var ship = Ship { past: proof_only(Past { plan: [], events: [] }) }
+  var ship = Ship { covers: Covers(all_covers), past: proof_only(Past { plan: [], events: [] }) }
   for index, box in plan {
     invariant ship.past == Past { plan: plan[..index], events: [] }
 
@@ -254,6 +279,7 @@ fn Ship.tasks(self) -> List<Task> {
   claim result.is_empty() == every container: Container { @past.standing(container).is_finished() }
 
   @units.filter_map((container, unit) => unit.task(container))
+    + @hatches.filter_map((name, hatch) => hatch.task(name))
 }
 
 // Finished or not, in the order that they were recorded.
@@ -266,7 +292,9 @@ fn Ship.jobs(self) -> List<Job> {
     @finished.has(job) or @units.any((_, unit) => unit.unpaired == job)
   }
 
-  var all_jobs = @finished + unpaired_jobs(@units.values())
+  var all_jobs = @finished
+    + unpaired_jobs(@units.values())
+    + @hatches.values().filter_map(hatch => hatch.unpaired)
   all_jobs.sort_by(job => job.first)
   all_jobs
 }
@@ -347,6 +375,22 @@ fn Ship.lift(edit self, lift: Lift) {
   @past = proof_only(@past.then(:lift(lift)))
 }
 
+fn Ship.lift_cover(edit self, lift: CoverLift) {
+  if @problem_with_cover(lift) is some(problem) {
+    @unexplained.push(Unexplained { lift: lift.number, cover: lift.cover, problem })
+    return
+  }
+
+  below = @work_under_cover(lift.cover)
+  @has_work_begun = true
+  edit hatch = @hatches.get_or_insert(lift.cover, Hatch.closed())
+  if hatch.lift(lift, below) is some(job) { @finished.push(job) }
+}
+
+fn Ship.is_open(self, name: CoverName) -> Bool {
+  @hatches.get(name) is some(hatch) and hatch.is_open()
+}
+
 // Whether there's work left on the box for which a crane has to get to `reach`, which is the box's
 // own slot or its listed one.
 spec fn has_work_at(unit: Unit, reach: Slot) -> Bool {
@@ -354,7 +398,7 @@ spec fn has_work_at(unit: Unit, reach: Slot) -> Bool {
 }
 
 // Whether each box that's under `upper`, other than the lifted one, is shaded by one of `tops`.
-spec fn Ship.is_shaded_under(self, lifted: Container, upper: Slot, tops: [Slot]) -> Bool {
+spec fn Ship.is_shaded_under(self, lifted: Container?, upper: Slot, tops: [Slot]) -> Bool {
   every spot: Spot {
     if @aboard.holds(spot) and spot.container != lifted and spot.slot.is_under(upper) {
       tops.any(top => top.shades(spot.slot))
@@ -364,7 +408,7 @@ spec fn Ship.is_shaded_under(self, lifted: Container, upper: Slot, tops: [Slot])
 
 // A box pins down those under it, and a 40-foot one passes that on to the stack at its other end.
 // This returns the lifted box's slot, and those of the pinned boxes that lead to other stacks.
-fn Ship.tops_pinned_from(self, lifted: Container, slot: Slot) -> List<Slot> {
+fn Ship.tops_pinned_from(self, lifted: Container?, slot: Slot) -> List<Slot> {
   claim every lower: Slot {
     @past.is_in_way(lifted, slot, lower) == result.any(top => lower.is_at_or_under(top))
   }
@@ -393,7 +437,7 @@ fn Ship.tops_pinned_from(self, lifted: Container, slot: Slot) -> List<Slot> {
 }
 
 // Returns enough of the boxes under `upper` to shade all of those that `tops` don't.
-fn Ship.unshaded_under(self, lifted: Container, upper: Slot, tops: [Slot]) -> List<Slot> {
+fn Ship.unshaded_under(self, lifted: Container?, upper: Slot, tops: [Slot]) -> List<Slot> {
   claim @is_shaded_under(lifted, upper, tops + result)
   claim every slot in result {
     slot.is_under(upper)
@@ -418,8 +462,9 @@ fn Ship.unshaded_under(self, lifted: Container, upper: Slot, tops: [Slot]) -> Li
   found
 }
 
-// The work on other boxes that the lifted one blocks by standing in this slot.
-fn Ship.work_below(self, lifted: Container, place: Slot?) -> List<Need> {
+// The work on other boxes that the lifted one blocks by standing in this slot. `lifted` is none
+// for a cover.
+fn Ship.work_below(self, lifted: Container?, place: Slot?) -> List<Need> {
   // None of it is missed.
   claim every container: Container, reach: Slot {
     if container != lifted
@@ -473,6 +518,10 @@ fn Ship.work_below(self, lifted: Container, place: Slot?) -> List<Need> {
   })
 }
 
+fn Ship.work_under_cover(self, name: CoverName) -> List<Need> {
+  @covers.slots_of(name).flat_map(slot => @work_below(none, slot))
+}
+
 // Where boxes stand, and where they're listed to go.
 fn Ship.spots_at_or_under(self, top: Slot) -> List<Spot> {
   claim every spot: Spot {
@@ -495,7 +544,34 @@ fn Ship.problem_with(self, lift: Lift) -> Problem? {
     }
   }
 
-  @obstacle(lift.container, try lift.move.destination())
+  to = lift.move.destination()
+  if to is some(slot) and @obstacle(lift.container, slot) is some(problem) { return problem }
+  if @is_shut_in(lift.move.origin()) or @is_shut_in(to) { return :cover_closed }
+  if @is_on_open_cover(to) { :cover_open } else { none }
+}
+
+fn Ship.is_shut_in(self, place: Slot?) -> Bool {
+  slot = place else return false
+  not is_on_deck(slot) and @covers.in_stack(slot).any(name => not @is_open(name))
+}
+
+fn Ship.is_on_open_cover(self, place: Slot?) -> Bool {
+  slot = place else return false
+  is_on_deck(slot) and @covers.in_stack(slot).any(name => @is_open(name))
+}
+
+fn Ship.problem_with_cover(self, lift: CoverLift) -> Problem? {
+  if not @covers.has(lift.cover) { return :no_such_cover }
+  match (lift.move, @is_open(lift.cover)) {
+    (:close, false) => :cover_closed
+    (:close, true) => none
+    (:open, true) => :cover_open
+    (:open, false) => if @has_box_on(lift.cover) { :under_another_box } else { none }
+  }
+}
+
+fn Ship.has_box_on(self, name: CoverName) -> Bool {
+  @covers.slots_of(name).any(slot => @aboard.in_stack(slot).any(spot => is_on_deck(spot.slot)))
 }
 
 // What stops a crane from reaching the slot, other than the box that it's lifting.
@@ -518,7 +594,7 @@ fn Ship.obstacle(self, lifted: Container, slot: Slot) -> Problem? {
 
 // Once every box under the tops is shaded, a box in their shade is only in the way of what's at or
 // under one of them.
-proof fn tops_cover_all(ship: Ship, lifted: Container, tops: [Slot], upper: Slot, lower: Slot) {
+proof fn tops_cover_all(ship: Ship, lifted: Container?, tops: [Slot], upper: Slot, lower: Slot) {
   require every top in tops { ship.is_shaded_under(lifted, top, tops) }
   require tops.any(top => top.shades(upper))
   decreases upper.tier

@@ -108,6 +108,7 @@ spec fn time_of(event: Event) -> Moment {
   match event {
     :change(change) => change.at
     :lift(lift) => lift.at
+    :cover_lift(lift) => lift.at
   }
 }
 
@@ -115,6 +116,7 @@ spec fn entry_of(event: Event) -> Int {
   match event {
     :change(change) => change.number
     :lift(lift) => lift.entry
+    :cover_lift(lift) => lift.entry
   }
 }
 
@@ -229,7 +231,7 @@ pub spec fn Past.was_left_ashore_after(self, change: Change) -> Bool {
 
 // Whether the lifted box, by standing in `upper`, keeps a crane from `lower`. It does if it's in or
 // over that slot, or over another box that keeps a crane from it.
-pub spec fn Past.is_in_way(self, lifted: Container, upper: Slot, lower: Slot) -> Bool {
+pub spec fn Past.is_in_way(self, lifted: Container?, upper: Slot, lower: Slot) -> Bool {
   decreases upper.tier
 
   lower.is_at_or_under(upper) or any other: Container {
@@ -242,7 +244,7 @@ pub spec fn Past.is_in_way(self, lifted: Container, upper: Slot, lower: Slot) ->
 
 // Whether the lifted box, by standing in `place`, is in the way of work that's left on the other,
 // for which a crane has to get to that one's slot or its listed slot.
-pub spec fn Past.blocks(self, lifted: Container, place: Slot?, other: Container) -> Bool {
+pub spec fn Past.blocks(self, lifted: Container?, place: Slot?, other: Container) -> Bool {
   box = @standing(other)
   other != lifted
     and not box.is_finished()

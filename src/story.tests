@@ -1,10 +1,11 @@
 // A short way for tests to write a call's history, and to read its jobs.
 import ./causes { Cause }
-import ./events { Arrival, Change, Lift, Move, Order, Receipt }
+import ./covers { Cover }
+import ./events { Arrival, Change, CoverLift, CoverMove, Lift, Move, Order, Receipt }
 import ./jobs { Job }
 import ./names { Container, LineCode }
 import ./replay { History }
-import ./slots { Slot }
+import ./slots { Slot, TwoDigits }
 
 // A box is named by its line and a digit, as in "RED1".
 pub fn container(name: Str) -> Container { "{name[..3]}U000000{name[3..]}" }
@@ -19,6 +20,7 @@ pub fn slot(text: Str) -> Slot { Slot.read(text) else panic("that's a slot") }
 //
 //     arrives BOX SLOT    discharge BOX    load BOX SLOT         withdraw BOX
 //     off BOX SLOT        on BOX SLOT      shift BOX SLOT SLOT
+//     open COVER          close COVER      cover COVER BAY ROW,ROW
 //
 // "leave" is a decision to leave the last lift's box ashore, and "admit" says that the last lift
 // was down to the terminal. Lifts are numbered from 1, and changes from 101.
@@ -35,8 +37,11 @@ pub fn history(steps: [Str]) -> History {
       ["off", box, from] => add_lift(edit told, at, box, :off(slot(from)))
       ["on", box, to] => add_lift(edit told, at, box, :on(slot(to)))
       ["shift", box, from, to] => add_lift(edit told, at, box, :shift(slot(from), slot(to)))
+      ["cover", name, bay, rows] => add_cover(edit told, name, bay, rows)
+      ["open", name] => add_cover_lift(edit told, at, name, :open)
+      ["close", name] => add_cover_lift(edit told, at, name, :close)
       ["leave"] => told.lifts[told.lifts.size - 1].decision = Receipt { at, entry: 0 }
-      ["admit"] => told.lifts[told.lifts.size - 1].is_mistake = true
+      ["admit"] => mark_last_lift(edit told)
       else => panic("that's not a step")
     }
   }
@@ -50,8 +55,36 @@ fn add_change(edit told: History, at: Moment, box: Str, order: Order) {
 }
 
 fn add_lift(edit told: History, at: Moment, box: Str, move: Move) {
-  number = 1 + told.lifts.size
+  number = next_lift(told)
   told.lifts.push(Lift { number, entry: number, at, container: container(box), move })
+}
+
+fn add_cover(edit told: History, name: Str, bay: Str, rows: Str) {
+  told.covers.push(Cover {
+    name: copy name,
+    bay: two_digits(bay),
+    rows: rows.split(',').map(row => two_digits(row)),
+  })
+}
+
+fn two_digits(text: Str) -> TwoDigits { text.to_int() else panic("that's a number") }
+
+fn add_cover_lift(edit told: History, at: Moment, name: Str, move: CoverMove) {
+  number = next_lift(told)
+  told.cover_lifts.push(CoverLift { number, entry: number, at, cover: copy name, move })
+}
+
+pub fn next_lift(told: History) -> Int { 1 + told.lifts.size + told.cover_lifts.size }
+
+pub fn mark_last_lift(edit told: History) {
+  last = next_lift(told) - 1
+  for edit lift in told.lifts {
+    if lift.number == last { lift.is_mistake = true }
+  }
+
+  for edit lift in told.cover_lifts {
+    if lift.number == last { lift.is_mistake = true }
+  }
 }
 
 // As in "restow BLU1 1+3". An open job has "..." in place of its second lift.
