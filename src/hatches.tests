@@ -137,3 +137,52 @@ test "a cover that's named like a container isn't taken for it" {
     "off RED1 100102",
   ]) == ["hatch REDU0000001 1...: admitted", "discharge RED1 2: RED list RED1"]
 }
+
+// ## Who pays for the boxes on a cover
+
+test "every box on a cover is in the way of all the work under it, and no other is" {
+  (slot, cause) = each(
+    ("020282", "RED cargo RED1"),
+    ("010470", "RED cargo RED1"),
+    ("040482", "RED cargo RED1"),
+    ("020182", "no_need"),
+    ("050282", "no_need"),
+  )
+  expect causes_after(in_hold + ["arrives BLU1 {slot}"[..], "off BLU1 {slot}"[..]])
+    == ["restow BLU1 1...: {cause}"]
+}
+
+test "so is one over the far end of a 40-foot box that's on the cover" {
+  expect causes_after(in_hold + ["arrives BLU1 040482", "arrives BLU2 050484", "off BLU2 050484"])
+    == ["restow BLU2 1...: RED cargo RED1"]
+}
+
+test "a box isn't in the way of another row's work on its own side of the cover" {
+  expect causes_after(in_hold + ["arrives BLU1 020469", "open P", "off BLU1 020469"])[1]
+    == "restow BLU1 2...: no_need"
+  expect causes_after(["arrives BLU1 020484", "load RED1 020282", "off BLU1 020484"])
+    == ["restow BLU1 1...: no_need"]
+}
+
+test "a box that's put on a cover over listed work is moved again for free, but the cover isn't" {
+  expect causes_after(
+    in_hold + ["load BLU1 020482", "on BLU1 020482", "off BLU1 020482", "open P"]
+  )[1..] == ["restow BLU1 2...: covered_work", "hatch P 3...: RED cargo RED1"]
+}
+
+test "clearing a cover to reach a misplaced box is free" {
+  expect causes_after([
+    "load RED1 100282", "load BLU1 020482", "open P", "on RED1 020202", "close P", "on BLU1 020482",
+    "off BLU1 020482",
+  ])[3] == "restow BLU1 5...: over_misplaced"
+}
+
+// NOTES.md asks the owner about this.
+test "work under a cover can take the bill for a box from work that the cover isn't over" {
+  (red, blue) = each(("020482", "020484"), ("060202", "040482"))
+  start: List<Text> = ["arrives RED1 {red}", "arrives BLU1 {blue}", "arrives GRN1 020202"]
+  rest: List<Text> = ["open S", "discharge RED1", "off BLU1 {blue}"]
+  (alone, shared) = (start + rest, start + ["discharge GRN1"] + rest)
+  expect causes_after(alone.map(step => step[..]))[1] == "restow BLU1 2...: RED late_change RED1"
+  expect causes_after(shared.map(step => step[..]))[1] == "restow BLU1 2...: GRN cargo GRN1"
+}

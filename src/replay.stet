@@ -406,7 +406,7 @@ spec fn Ship.is_shaded_under(self, lifted: Container?, upper: Slot, tops: [Slot]
   }
 }
 
-// A box pins down those under it, and a 40-foot one passes that on to the stack at its other end.
+// A box pins down those under it, and a 40-foot one or a cover passes that on to its other stacks.
 // This returns the lifted box's slot, and those of the pinned boxes that lead to other stacks.
 fn Ship.tops_pinned_from(self, lifted: Container?, slot: Slot) -> List<Slot> {
   claim every lower: Slot {
@@ -444,22 +444,28 @@ fn Ship.unshaded_under(self, lifted: Container?, upper: Slot, tops: [Slot]) -> L
       and any other: Container { other != lifted and @past.standing(other).slot == slot }
   }
 
-  var under = @aboard.in_stack(upper).filter(spot => {
-    spot.container != lifted
-      and spot.slot.tier < upper.tier
-      and not tops.any(top => top.shades(spot.slot))
-  })
-
-  under.sort_by(spot => -spot.slot.tier)
+  var under = @slots_under(lifted, upper).filter(slot => not tops.any(top => top.shades(slot)))
+  under.sort_by(slot => -slot.tier)
   var found = List<Slot>()
-  for index, spot in under {
-    invariant every done in under[..index] { found.any(top => top.shades(done.slot)) }
-    invariant every slot in found { under.any(held => held.slot == slot) }
+  for index, slot in under {
+    invariant every done in under[..index] { found.any(top => top.shades(done)) }
+    invariant every top in found { under.has(top) }
 
-    if not found.any(top => top.shades(spot.slot)) { found.push(spot.slot) }
+    if not found.any(top => top.shades(slot)) { found.push(slot) }
   }
 
   found
+}
+
+// Where the other boxes under `upper` stand. A closed cover counts as one box across all its rows.
+fn Ship.slots_under(self, lifted: Container?, upper: Slot) -> List<Slot> {
+  boxes = @aboard.in_stack(upper).filter_map(spot => {
+    if spot.container != lifted and spot.slot.tier < upper.tier { spot.slot } else { none }
+  })
+
+  if not is_on_deck(upper) { return boxes }
+  closed = @covers.in_stack(upper).filter(name => not @is_open(name))
+  boxes + closed.flat_map(name => copy @covers.slots_of(name))
 }
 
 // The work on other boxes that the lifted one blocks by standing in this slot. `lifted` is none
