@@ -247,5 +247,21 @@ pub Migrations is db.Schema {
             check ((container is null) = (cover is not null)) not valid
         """,
     ),
+    db.step(
+      "add_cover_lifts",
+      """
+        alter table lift
+          alter column container drop not null,
+          add column cover text,
+          add column move text,
+          drop constraint lift_moves,
+          add constraint lift_moves check (
+            case when cover is null
+              then container is not null and from_slot is distinct from to_slot and move is null
+              else num_nonnulls(container, from_slot, to_slot) = 0
+                and (move in ('open', 'close')) is true
+            end) not valid
+        """,
+    ).block_rollback(),
   ]
 }

@@ -7,8 +7,8 @@ import server/http { Created }
 import server/owned
 import server/verbs { Verbs }
 import ./access { Call, Clerk, OpenCall, Planner, User }
-import ./events { Lift, Move, Receipt }
-import ./names { Container, Name, Reason }
+import ./events { CoverLift, CoverMove, Lift, Move, Receipt }
+import ./names { Container, CoverName, Name, Reason }
 import ./slots { Slot }
 
 pub fn add_routes(edit router: http.Router<Text>) {
@@ -22,24 +22,40 @@ pub fn add_routes(edit router: http.Router<Text>) {
 // How far ahead of the server's clock a clerk's may be.
 const max_clock_lead = 1m
 
-// With no `from` the box came from the quay, and with no `to` it went there. `at` is for a lift
-// that's recorded some time after it was made.
+// With no `from` the box came from the quay, and with no `to` it went there. A cover's lift has
+// `cover` and `move` in place of those and `container`. `at` is for a lift that's recorded some
+// time after it was made.
 data NewLift is Json {
   crane: Name,
-  container: Container,
+  container: Container? = none,
   from: Slot? = none,
   to: Slot? = none,
+  cover: CoverName? = none,
+  move: CoverMove? = none,
   at: Moment? = none,
+}
+
+fn NewLift.check_form(self) {
+  if @cover is none and @move is none {
+    _ = error.check_field("container", @container, "is needed")
+    error.check(
+      Move.between(@from, @to) is not none,
+      "a lift needs a `from`, a `to` or both, and they have to differ",
+    )
+  } else {
+    error.check(
+      @container is none and @from is none and @to is none,
+      "a cover's lift has no `container`, `from` or `to`",
+    )
+    _ = error.check_field("cover", @cover, "is needed")
+    _ = error.check_field("move", @move, "is needed")
+  }
 }
 
 data Recorded is Json { number: Int }
 
 fn record_lift(clerk: Clerk, edit tx: Tx, id: Int, new: NewLift) -> Created<Recorded> {
-  error.check(
-    Move.between(new.from, new.to) is not none,
-    "a lift needs a `from`, a `to` or both, and they have to differ",
-  )
-
+  new.check_form()
   (open, stamp) = access.lock_for_lift(edit tx, clerk, id)
   given = new.at else stamp.at
   error.check(given >= open.call.opened_at, "the lift's time is before the call was opened")
@@ -49,9 +65,9 @@ fn record_lift(clerk: Clerk, edit tx: Tx, id: Int, new: NewLift) -> Created<Reco
   at = min(given, stamp.at)
   tx.execute("""
     insert into {access.lifts_to_add(clerk, open)}
-      (call_id, number, entry, at, crane, container, from_slot, to_slot, recorded_by)
+      (call_id, number, entry, at, crane, container, from_slot, to_slot, cover, move, recorded_by)
     values ({id}, {stamp.number}, {stamp.entry}, {at}, {new.crane}, {new.container}, {new.from},
-      {new.to}, {clerk.user.id})
+      {new.to}, {new.cover}, {new.move}, {clerk.user.id})
     """)
   Created(Recorded { number: stamp.number })
 }
@@ -60,9 +76,11 @@ data LiftView is Json {
   number: Int,
   at: Moment,
   crane: Text,
-  container: Container,
+  container: Container?,
   from: Slot?,
   to: Slot?,
+  cover: CoverName?,
+  move: CoverMove?,
   recorded_by: Int,
 }
 
@@ -80,9 +98,11 @@ data LiftRow is Row {
   number: Int,
   entry: Int?,
   at: Moment,
-  container: Container,
+  container: Container?,
   from_slot: Slot?,
   to_slot: Slot?,
+  cover: CoverName?,
+  move: CoverMove?,
 }
 
 data NoteRow is Row { lift: Int, kind: NoteKind }
@@ -102,24 +122,28 @@ fn read_decisions(edit tx: Tx, call: Call) -> Map<Int, Receipt> {
   Map.of(latest, found => (found.lift, Receipt { at: found.at, entry: found.entry }))
 }
 
-// Leaves out those that were voided.
-pub fn read_lifts(edit tx: Tx, call: Call) -> List<Lift> {
+// Returns the boxes' lifts and the covers', without those that were voided.
+pub fn read_lifts(edit tx: Tx, call: Call) -> (List<Lift>, List<CoverLift>) {
   notes = Set.of(tx.all<NoteRow>("select lift, kind from {access.notes(call)}"))
   decisions = read_decisions(edit tx, call)
-  tx.all<LiftRow>("select * from {access.lifts(call)}").filter_map(found => {
-    if has_note(notes, found, :voided) { return none }
-    move = Move.between(found.from_slot, found.to_slot)
-      else panic("a constraint makes every lift go somewhere")
-    Lift {
-      number: found.number,
-      entry: found.entry else found.number,
-      at: found.at,
-      container: found.container,
-      move,
-      decision: decisions.get(found.number),
-      is_mistake: has_note(notes, found, :mistake),
+  var box_lifts = List<Lift>(), cover_lifts = List<CoverLift>()
+  for found in tx.all<LiftRow>("select * from {access.lifts(call)}") {
+    if has_note(notes, found, :voided) { continue }
+    (number, entry, at) = (found.number, found.entry else found.number, found.at)
+    is_mistake = has_note(notes, found, :mistake)
+    if found.cover is some(cover) {
+      move = found.move else panic("a constraint makes every cover's lift open or close it")
+      cover_lifts.push(CoverLift { number, entry, at, cover, move, is_mistake })
+    } else {
+      container = found.container else panic("a constraint gives every other lift a container")
+      move = Move.between(found.from_slot, found.to_slot)
+        else panic("a constraint makes every lift go somewhere")
+      decision = decisions.get(number)
+      box_lifts.push(Lift { number, entry, at, container, move, decision, is_mistake })
     }
-  })
+  }
+
+  (box_lifts, cover_lifts)
 }
 
 // ## Notes on lifts

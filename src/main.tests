@@ -745,6 +745,110 @@ test "each cover has a name and a place of its own, and has each of its rows onc
   })
 }
 
+fn cover_body(cover: Str, move: Str, at: Moment? = none) -> Text {
+  var body = json.object().put("crane", "QC1").put("cover", cover).put("move", move)
+  if at is some(time) { body = body.put("at", time) }
+  body.finish()
+}
+
+// Returns the lift's number.
+fn Berth.lift_cover(self, cover: Str, move: Str, at: Moment? = none) -> Int {
+  @clerk.post("{@call}/lifts", cover_body(cover, move, at)).int_at("number")
+}
+
+test "a lift is wholly a cover's or wholly a box's" {
+  with_server(() => {
+    berth = Berth()
+    for fields in [
+      `"cover":"P","move":"open","container":"REDU0000001"`,
+      `"cover":"P","move":"open","from":"020202"`,
+      `"cover":"P","move":"close","to":"020202"`,
+      `"container":"REDU0000001","from":"020202","move":"open"`,
+      `"container":"REDU0000001","from":"020202","cover":"P"`,
+      `"cover":"P"`,
+      `"move":"open"`,
+      `"from":"020202"`,
+      `"cover":"P","move":"lift"`,
+      `"cover":"p","move":"open"`,
+    ] {
+      expect berth.clerk.post("{berth.call}/lifts", `{"crane":"QC1",` + fields + "}").status()
+        == 400
+    }
+
+    expect is_allowed(
+      "insert into lift values (1, 1, now(), 'Q', null, null, null, 1, 1, 'P', 'open')"
+    )
+    expect not is_allowed("insert into lift values (1, 2, now(), 'Q', null, null, null, 1, 2, 'P')")
+    expect not is_allowed("insert into lift values (1, 2, now(), 'Q', null, null, '020202', 1, 2)")
+    expect not is_allowed("insert into lift values (1, 2, now(), 'Q', 'C', null, null, 1, 2)")
+    expect not is_allowed(
+      "insert into lift values (1, 2, now(), 'Q', 'C', null, null, 1, 2, 'P', 'open')"
+    )
+  })
+}
+
+test "a cover's lift is numbered, timed and listed with the boxes'" {
+  with_server(() => {
+    berth = Berth()
+    _ = berth.send_plan(in_hold)
+    path = "{berth.call}/lifts"
+    wait(1h)
+    expect berth.red.post(path, cover_body("P", "open")).status() == 403
+    for at in [Clock.now() - 2h, Clock.now() + 2m] {
+      expect berth.clerk.post(path, cover_body("P", "open", at)).status() == 400
+    }
+
+    expect berth.lift("REDU0000001", "020202", "quay") == 1
+    expect berth.jobs().text_at("unexplained.0.problem") == "cover_closed"
+    expect berth.lift_cover("P", "open", Clock.now() - 5m) == 2
+    expect berth.jobs().int_at("unexplained.size") == 0
+    expect berth.clerk.get(path)
+      .json_at("items.1")
+      .ends_with(`"crane":"QC1","cover":"P","move":"open","recorded_by":2}`)
+  })
+}
+
+test "no decision leaves a cover open, even if it's named like a container" {
+  with_server(() => {
+    berth = Berth()
+    _ = berth.send_plan(in_hold, `{"name":"BLUU0000001","bay":2,"rows":[2]}`)
+    _ = berth.lift_cover("BLUU0000001", "open")
+    expect planner().post("{berth.call}/left-ashore", leave_blue).text_at("code") == "not_waiting"
+    expect berth.close().status() == 409
+  })
+}
+
+test "if a cover is opened as the call closes, just one of the two is accepted" {
+  with_server(() => {
+    berth = Berth()
+    _ = berth.send_plan(in_hold)
+    (body, closer) = (cover_body("P", "open"), each(0, 1))
+    statuses = simulate(only: [], () => tasks.map_index(2, i => {
+      reply = if i == closer { berth.close() } else { berth.clerk.post("{berth.call}/lifts", body) }
+      reply.status()
+    }))
+
+    expect statuses.sorted() == [201, 409] or statuses.sorted() == [204, 409]
+  })
+}
+
+test "a call from before covers has none, and a hatch rate of 0.00" {
+  inserts: List<Sql> = [
+    "insert into line values ('RED', 'Red Line')",
+    "insert into call (ship, entries) values ('Northern Star', 1)",
+    "insert into rate values (1, 'RED', 1, 1, 1, 1)",
+    "insert into arrival values (1, 'REDU0000001', 'RED', '020202')",
+    "insert into list_change values (1, 1, now(), 'RED', 'REDU0000001', 'discharge', null, 1)",
+  ]
+  test_db.run(main, database.Migrations.steps[..25], inserts: inserts, () => {
+    berth = Berth { call: "/calls/1", clerk: planner(), red: planner(), blue: planner() }
+    expect berth.clerk.get("/calls/1/arrival").body == plan_of(in_hold, none)
+    _ = berth.send_plan(in_hold)
+    for move in ["open", "close"] { _ = berth.lift_cover("P", move) }
+    expect berth.invoice("RED").json_at("items.0.amount") == "0.00"
+  })
+}
+
 // ## Closed calls
 
 test "closing makes the drafts final, and nothing changes afterward" {
@@ -987,7 +1091,8 @@ fn set_up_line(name: Str) -> Customer {
   call = open_call([line])
   (arrived, loaded) = ("{line[..3]}U0000001", "{line[..3]}U0000002")
   box = json.object().put("container", arrived).put("line", line).put("slot", "020182").finish()
-  expect planner().put("{call}/arrival", `{"boxes":[` + box + "]}").status() == 204
+  covers = two_covers.replace(`"name":"`, `"name":"` + line)
+  expect planner().put("{call}/arrival", plan_of(box, covers)).status() == 204
 
   for amendment in [
     json.object().put("discharge", [arrived]).finish(),
@@ -1001,6 +1106,7 @@ fn set_up_line(name: Str) -> Customer {
     lift_body(arrived, "020182", "quay"),
     lift_body(loaded, "quay", "060182"),
     lift_body(loaded, "060182", "quay"),
+    cover_body("{line}P", "open"),
   ] {
     expect planner().post("{call}/lifts", lift).status() == 201
   }

@@ -25,8 +25,10 @@ pub fn add_routes(edit router: http.Router<Text>) {
 // The transaction has to be a snapshot or hold the call's lock, so that the reads agree.
 pub fn history_of(edit tx: Tx, call: Call) -> History {
   plan = arrival.read_plan(edit tx, call)
+  covers = arrival.read_covers(edit tx, call)
   changes = lists.read_changes(edit tx, call)
-  History { plan, changes, lifts: lifts.read_lifts(edit tx, call) }
+  (box_lifts, cover_lifts) = lifts.read_lifts(edit tx, call)
+  History { plan, covers, changes, lifts: box_lifts, cover_lifts }
 }
 
 // A large call takes a few tenths of a second to replay, so reads, which screens may poll, do that
