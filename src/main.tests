@@ -14,6 +14,7 @@ import ./names { Container }
 import ./generated { Step }
 import ./replay { History }
 import ./slots { Slot }
+import ./story
 
 with scenarios
 
@@ -849,6 +850,224 @@ test "a call from before covers has none, and a hatch rate of 0.00" {
   })
 }
 
+// ## Whole calls with covers
+
+const p_and_s: List<Str> = ["cover P 2 2,4", "cover S 2 1,3"]
+
+// A call for RED, BLU and GRN that begins with this story.
+fn berth_after(steps: [Str]) -> Berth {
+  lines: List<Str> = ["RED", "BLU", "GRN"]
+  for line in lines { expect add_line(line).status() == 201 }
+  berth = Berth { call: open_call(lines), clerk: add_clerk(), red: planner(), blue: planner() }
+  told = story.history(steps)
+  body = json.object().put("boxes", told.plan).put("covers", told.covers).finish()
+  expect planner().put("{berth.call}/arrival", body).status() == 204
+  berth.play(steps)
+  berth
+}
+
+// Sends a story's list changes and lifts.
+fn Berth.play(self, steps: [Str]) {
+  for step in steps {
+    told = story.history([step])
+    for change in told.changes {
+      expect planner().post("{@call}/lines/{change.line}/lists", amendment_for(change)).status()
+        == 200
+    }
+
+    for lift in told.lifts {
+      _ = @lift(lift.container, place(lift.move.origin()), place(lift.move.destination()))
+    }
+
+    for lift in told.cover_lifts { _ = @lift_cover(lift.cover, lift.move.name) }
+  }
+}
+
+fn Berth.total(self, line: Str) -> Text { @invoice(line).json_at("total") }
+
+// Each job's kind and reason.
+fn Berth.reasons(self) -> List<Text> {
+  reply = @jobs()
+  List.filled_by(reply.int_at("jobs.size"), i => {
+    "{reply.text_at("jobs.{i}.kind")} {reply.text_at("jobs.{i}.cause.reason")}"
+  })
+}
+
+const decked: List<Str> = [
+  "arrives RED1 020202",
+  "arrives BLU1 020282",
+  "arrives BLU2 020482",
+  "arrives GRN1 020182",
+  "discharge RED1",
+]
+
+const clear_deck: List<Str> = ["off BLU1 020282", "off BLU2 020482"]
+const work_hold: List<Str> = ["open P", "off RED1 020202", "close P"]
+const restore_deck: List<Str> = ["on BLU1 020282", "on BLU2 020482"]
+
+test "a line pays for the cover over its box, and for every box on that cover" {
+  has_hatch_rate = each(true, false)
+  with_server(() => {
+    berth = berth_after(p_and_s + decked + clear_deck + work_hold + restore_deck)
+    if not has_hatch_rate {
+      _ = planner().put("{berth.call}/lines/RED/rates", rates_without_hatch)
+    }
+
+    expect berth.reasons() == ["restow cargo", "restow cargo", "hatch cargo", "discharge list"]
+    expect berth.jobs().json_at("jobs.2")
+      == `{"kind":"hatch","cover":"P","lifts":[3,5],"is_complete":true,`
+        + `"cause":{"payer":"line","line":"RED","reason":"cargo","for_container":"REDU0000001"}}`
+
+    expect berth.close().status() == 204
+    (total, amount) = if has_hatch_rate { ("601.00", "200.00") } else { ("401.00", "0.00") }
+    expect berth.total("RED") == total
+    expect berth.invoice("RED").json_at("items.2")
+      == `{"kind":"hatch","cover":"P","first_lift":3,"second_lift":5,`
+        + `"reason":"cargo","for_container":"REDU0000001","amount":`
+        + amount
+        + "}"
+  })
+}
+
+test "without covers, it pays only for the boxes in its own row" {
+  with_server(() => {
+    berth = berth_after(decked + clear_deck + ["off RED1 020202"] + restore_deck)
+    expect berth.close().status() == 204 and berth.total("RED") == "250.50"
+  })
+}
+
+const left_open: List<Str> = ["arrives RED1 020202", "discharge RED1", "open P", "off RED1 020202"]
+
+fn Berth.expect_only_cover_remains(self) {
+  expect @tasks() == `[{"action":"close_cover","cover":"P"}]`
+  expect @close().status() == 409 and @total("RED") == "100.00"
+}
+
+test "an open cover holds the call, and isn't billed until it's closed" {
+  with_server(() => {
+    berth = berth_after(p_and_s + left_open)
+    berth.expect_only_cover_remains()
+
+    closing = berth.lift_cover("P", "close")
+    expect berth.total("RED") == "300.00"
+    expect berth.clerk.get("{berth.call}/remaining").json_at("can_close") == "true"
+
+    expect berth.clerk.post("{berth.call}/lifts/{closing}/void", why).status() == 204
+    berth.expect_only_cover_remains()
+  })
+}
+
+test "lifts that contradict the covers are unexplained, and aren't billed" {
+  with_server(() => {
+    berth = berth_after(p_and_s + decked + ["open Q", "close P", "open P", "off RED1 020202"])
+    berth.play(clear_deck + ["off RED1 020202", "open P", "open P", "on BLU1 020282"])
+    reply = berth.jobs()
+    expect List.filled_by(
+      reply.int_at("unexplained.size"),
+      i => reply.text_at("unexplained.{i}.problem"),
+    )
+      == [
+        "no_such_cover", "cover_closed", "under_another_box", "under_another_box", "cover_closed",
+        "cover_open", "cover_open",
+      ]
+    expect reply.json_at("unexplained.0") == `{"lift":1,"cover":"Q","problem":"no_such_cover"}`
+    for line in ["RED", "BLU", "GRN"] { expect berth.total(line) == "0.00" }
+  })
+}
+
+test "the highest box under a cover pays for it, and of two in one tier, the first to be listed" {
+  (slot, red, green) = each(("020404", "100.00", "450.50"), ("020402", "450.50", "100.00"))
+  with_server(() => {
+    berth = berth_after(
+      p_and_s + [
+        "arrives RED1 020202",
+        "arrives GRN1 {slot}"[..],
+        "arrives BLU1 020282",
+        "discharge RED1",
+        "discharge GRN1",
+        "off BLU1 020282",
+        "open P",
+        "off RED1 020202",
+        "off GRN1 {slot}"[..],
+        "close P",
+        "on BLU1 020282",
+      ]
+    )
+    expect berth.total("RED") == red and berth.total("GRN") == green
+  })
+}
+
+test "reopening a hold is free if it was closed over listed work, and otherwise a late change" {
+  is_listed_first = each(true, false)
+  with_server(() => {
+    berth = berth_after(p_and_s + ["arrives RED1 020202", "arrives RED2 020402", "discharge RED1"])
+    if is_listed_first { berth.play(["discharge RED2"]) }
+    berth.play(["load BLU1 020282"] + work_hold + ["on BLU1 020282"])
+    if not is_listed_first { berth.play(["discharge RED2"]) }
+    berth.play(["off BLU1 020282", "open P", "off RED2 020402", "close P", "on BLU1 020282"])
+
+    (reason, red) = if is_listed_first {
+      ("covered_work", "400.00")
+    } else {
+      ("late_change", "750.50")
+    }
+
+    expect berth.reasons()[3..5] == ["restow {reason}", "hatch {reason}"]
+    expect berth.total("RED") == red and berth.total("BLU") == "110.00"
+  })
+}
+
+test "a needless hatch job begins the work, and marks free hatch jobs as they do restows" {
+  (marked, red) = each((6, "250.50"), (5, "0.00"))
+  with_server(() => {
+    berth =
+      berth_after(p_and_s + ["arrives RED1 020202", "arrives BLU2 020482", "open S", "close S"])
+    berth.play(["discharge RED1", "off BLU2 020482"] + work_hold + ["on BLU2 020482"])
+    expect berth.reasons()
+      == ["hatch no_need", "restow late_change", "hatch late_change", "discharge list"]
+    expect berth.total("RED") == "450.50"
+
+    expect planner().post("{berth.call}/lifts/{marked}/mistake", why).status() == 204
+    expect berth.total("RED") == red
+  })
+}
+
+test "a load pays for a box on the far end of its cover, but not for one in the next bay" {
+  with_server(() => {
+    berth = berth_after(
+      p_and_s + [
+        "arrives BLU1 010472",
+        "arrives BLU2 050282",
+        "load RED1 030202",
+        "off BLU1 010472",
+        "off BLU2 050282",
+        "open P",
+        "on RED1 030202",
+        "close P",
+        "on BLU1 010472",
+        "on BLU2 050282",
+      ]
+    )
+    expect berth.reasons() == ["restow cargo", "restow no_need", "hatch cargo", "load list"]
+    expect berth.total("RED") == "460.50"
+  })
+}
+
+test "a plan that drops a cover leaves its lifts unexplained, until they're voided" {
+  with_server(() => {
+    berth = berth_after(p_and_s + left_open + ["close P"])
+    expect berth.send_plan(in_hold, none) == 204
+    expect berth.total("RED") == "100.00"
+    for number in [1, 3] {
+      expect berth.jobs().text_at("unexplained.0.problem") == "no_such_cover"
+      expect berth.close().status() == 409
+      expect berth.clerk.post("{berth.call}/lifts/{number}/void", why).status() == 204
+    }
+
+    expect berth.close().status() == 204
+  })
+}
+
 // ## Closed calls
 
 test "closing makes the drafts final, and nothing changes afterward" {
@@ -1163,14 +1382,16 @@ fn place(slot: Slot?) -> Text {
 
 fn Mirror.next_entry(self) -> Int { 1 + @history.changes.size + @history.lifts.size + @decisions }
 
-fn Mirror.amend(edit self, change: Change) {
-  body = match change.order {
+fn amendment_for(change: Change) -> Text {
+  match change.order {
     :load(slot) => load_list(change.container, "{slot}")
     :discharge => json.object().put("discharge", [change.container]).finish()
     :withdraw => json.object().put("withdraw", [change.container]).finish()
   }
+}
 
-  reply = planner().post("{@call}/lines/{change.line}/lists", body)
+fn Mirror.amend(edit self, change: Change) {
+  reply = planner().post("{@call}/lines/{change.line}/lists", amendment_for(change))
   if reply.status() != 409 and reply.int_at("changes") == 1 {
     @history.changes.push(Change { ..change, number: @next_entry() })
   }
@@ -1307,6 +1528,20 @@ test "a line can't tell what another has listed away from its own work, or how o
       expect berth.close().status() == 204
     }
 
+    expect berth.red.get("{berth.call}/lines/RED/invoice").int_at("items.size") == 2
+  })
+}
+
+test "nor what another has listed under the cover beside its own" {
+  set_time_limit(5m)
+  two_worlds.run(with_server, except: telling_writes, worlds => {
+    berth = Berth()
+    _ = berth.send_plan(in_hold)
+    _ = worlds.secretly(owner: berth.blue, outsiders: [berth.red], () => {
+      berth.amend("BLUE", load_list("BLUU0000002", "020104"))
+    })
+
+    berth.play(["open S", "discharge RED1"] + work_hold + ["close S"])
     expect berth.red.get("{berth.call}/lines/RED/invoice").int_at("items.size") == 2
   })
 }
