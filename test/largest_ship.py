@@ -4,6 +4,7 @@
 Each of its 1,250 stacks is 20 boxes high. RED discharges the lower 19 and loads 19 more, and BLUE's
 box on top is restowed. That's 25,000 boxes on arrival and 50,000 lifts, from six cranes at once.
 To save time, RED withdraws all but every fifth stack before work begins, unless --all is given.
+It then calls again with hatch covers, and with the upper half of each stack on deck.
 """
 import http.client
 import json
@@ -15,12 +16,16 @@ from concurrent.futures import ThreadPoolExecutor
 
 PORT = int(os.environ["PORT"])
 TOKEN = "a token for the largest ship"
-RATES = {"discharge": 100, "load": 110, "shift": 60, "restow": 150.5}
+RATES = {"discharge": 100, "load": 110, "shift": 60, "restow": 150.5, "hatch": 200}
 CRANES = 6
 TOP = 40
 LOWER = range(2, TOP, 2)
 STACKS = [f"{bay:02}{row:02}" for bay in range(1, 100, 2) for row in range(25)]
 WORKED = STACKS if "--all" in sys.argv else STACKS[::5]
+HOLD = range(2, 22, 2)
+DECK = range(72, 92, 2)
+COVERS = [{"name": f"H{bay}", "bay": bay, "rows": list(range(25))} for bay in range(2, 100, 4)]
+OPENED = COVERS if "--all" in sys.argv else COVERS[:3]
 
 
 class Client:
@@ -100,6 +105,59 @@ def work_call():
     assert red["total"] == len(WORKED) * (19 * 100 + 19 * 110 + 150.5)
 
 
+def boxes_at(prefix, covers, tiers):
+    """Fills these tiers on or under the covers, from the bottom up."""
+    bays = {cover["bay"] + end for cover in covers for end in [-1, 1]}
+    return [box(prefix, stack, tier) for tier in tiers for stack in STACKS if int(stack[:2]) in bays]
+
+
+def work_hatch(call, cover):
+    deck = boxes_at("BLU", [cover], DECK)
+
+    def moves(spots, side):
+        return [{"container": spot["container"], side: spot["slot"]} for spot in spots]
+
+    client = Client()
+    for lift in [
+        *moves(reversed(deck), "from"),
+        {"cover": cover["name"], "move": "open"},
+        *moves(reversed(boxes_at("RED", [cover], HOLD)), "from"),
+        *moves(boxes_at("NEW", [cover], HOLD), "to"),
+        {"cover": cover["name"], "move": "close"},
+        *moves(deck, "to"),
+    ]:
+        client.send("POST", f"{call}/lifts", {"crane": "QC1", **lift}, 201)
+
+
+def work_covered_call():
+    """Each cover is as wide as the ship, with 500 of BLUE's boxes on it and 500 of RED's under it."""
+    call = f"/calls/{timed('POST', '/calls', {'ship': 'Leviathan'}, 201)['id']}"
+    timed("PUT", f"{call}/lines/RED/rates", RATES, 204)
+    plan = [{**spot, "line": "RED"} for spot in boxes_at("RED", COVERS, HOLD)]
+    plan += [{**spot, "line": "BLUE"} for spot in boxes_at("BLU", COVERS, DECK)]
+
+    # No more covers than these fit on a ship.
+    places = [(bay, row) for bay in range(1, 100, 2) for row in range(100)]
+    most = [{"name": f"H{bay:02}{row:02}", "bay": bay, "rows": [row]} for bay, row in places]
+    timed("PUT", f"{call}/arrival", {"boxes": plan, "covers": most + COVERS}, 400)
+    timed("PUT", f"{call}/arrival", {"boxes": plan, "covers": most}, 204)
+    assert timed("GET", f"{call}/arrival")["covers"] == most
+
+    timed("PUT", f"{call}/arrival", {"boxes": plan, "covers": COVERS}, 204)
+    imports = [spot["container"] for spot in boxes_at("RED", OPENED, HOLD)]
+    lists = {"discharge": imports, "load": boxes_at("NEW", OPENED, HOLD)}
+    timed("POST", f"{call}/lines/RED/lists", lists)
+    with ThreadPoolExecutor(CRANES) as cranes:
+        list(cranes.map(lambda cover: work_hatch(call, cover), OPENED))
+
+    assert len(timed("GET", f"{call}/jobs")["jobs"]) == len(OPENED) * 1501
+    assert timed("GET", f"{call}/remaining")["can_close"]
+    draft = timed("GET", f"{call}/lines/RED/invoice")
+    timed("POST", f"{call}/close", None, 204)
+    assert timed("GET", f"{call}/invoices")["invoices"] == [{**draft, "is_final": True}]
+    assert draft["total"] == len(OPENED) * (500 * (100 + 110 + 150.5) + 200)
+
+
 def add_agent(line):
     account = Client().send("POST", "/accounts", {"name": line, "role": "agent", "line": line}, 201)
     return Client().send("POST", f"/accounts/{account['id']}/token", None, 201)["token"]
@@ -174,6 +232,7 @@ with open("server.log", "w") as log:
     try:
         wait_until_up()
         work_call()
+        work_covered_call()
         fill_quota()
         fill_call()
     finally:
