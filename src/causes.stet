@@ -1,4 +1,5 @@
 // Who caused a job, and so who pays for it.
+import arrays
 import json { Json }
 import sql { Row }
 import ./names { Container, LineCode }
@@ -43,9 +44,30 @@ pub data Need {
   charge: Charge?,    // It's none if the work is to correct a box that the terminal misplaced.
 }
 
-// Decides who caused a box to be moved out of the way. `covered` has the boxes whose work it
-// blocked at the moment that it was put down. One mistake is enough to leave the move unbilled.
-pub fn blame(needs: [Need], covered: [Container]) -> Cause {
+// The boxes whose work a box or a cover blocked at the moment that it was put down. Each box on a
+// cover may keep a whole hold's worth, so the numbers are packed, and aren't each a Text.
+pub type Covered { numbers: List<[u8; 11]> }
+pub Covered is Equal
+
+pub fn Covered.new(blocked: [Need]) -> Covered {
+  claim every container: Container {
+    result.has(container) == blocked.any(need => need.container == container)
+  }
+
+  Covered { numbers: blocked.map(need => packed(need.container)) }
+}
+
+pub fn Covered.has(self, container: Container) -> Bool { @numbers.has(packed(container)) }
+
+fn packed(container: Container) -> [u8; 11] {
+  claim result[..] == container.bytes
+
+  arrays.filled_by(i => container.bytes[i])
+}
+
+// Decides who caused a box or a cover to be moved out of the way. One mistake is enough to leave
+// the move unbilled.
+pub fn blame(needs: [Need], covered: Covered) -> Cause {
   claim (result is :line(_))
     == (not needs.is_empty()
       and needs.all(need => need.charge is not none and not covered.has(need.container)))
@@ -64,15 +86,14 @@ pub fn blame(needs: [Need], covered: [Container]) -> Cause {
   if needs.any(need => need.charge is none) { return :terminal(:over_misplaced) }
   if needs.any(need => covered.has(need.container)) { return :terminal(:covered_work) }
 
-  claimants = needs.filter_map(need => (need, try need.charge))
-  (_, first) =
-    claimants.min_by(((need, charge)) => precedence(need, charge)) else return :terminal(:no_need)
-  :line(first)
+  first = needs.min_by(need => precedence(need)) else return :terminal(:no_need)
+  :line(first.charge else panic("none of the work is a correction"))
 }
 
 // The lowest pays. A late change didn't cause a move that was needed already, so those come last,
 // in the order that they were made. Otherwise it's the work that the crane would come to first.
-fn precedence(need: Need, charge: Charge) -> (Bool, Int, Bool, Int, Int) {
+fn precedence(need: Need) -> (Bool, Int, Bool, Int, Int) {
+  charge = need.charge else panic("none of the work is a correction")
   is_late = charge.ground == :late_change
   (is_late, if is_late { charge.change } else { 0 }, need.is_for_slot, -need.tier, charge.change)
 }

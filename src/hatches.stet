@@ -1,13 +1,13 @@
 // Follows one hatch cover through a call, and pairs its lifts into jobs.
-import ./causes { Need }
+import ./causes { Covered, Need }
 import ./events { CoverLift }
 import ./jobs { Job }
-import ./names { Container, CoverName }
+import ./names { CoverName }
 import ./units { Task }
 
 pub type Hatch {
   // The boxes whose work it blocked at the moment that it was last closed.
-  pub readonly covered: List<Container> = [],
+  pub readonly covered: Covered = Covered([]),
 
   // The job of the lift that opened it, until it's closed.
   pub readonly unpaired: Job? = none,
@@ -22,7 +22,7 @@ pub fn Hatch.lift(edit self, lift: CoverLift, below: [Need]) -> Job? {
   proved require @is_open() == (lift.move == :close)
 
   if @unpaired.take() is some(begun) {
-    @covered = below.map(need => need.container)
+    @covered = Covered(below)
     return Job { ..begun, second: lift.number }
   }
 

@@ -1,7 +1,7 @@
 // Works out a call's jobs by going through its lifts and list changes in order of time. Nothing is
 // carried over from one replay to the next, so a lift that's recorded late simply takes its place.
 import json { Json }
-import ./causes { Cause, Need }
+import ./causes { Cause, Covered, Need }
 import ./covers { Cover, Covers, is_on_deck }
 import ./events { Arrival, Change, CoverLift, Event, Lift }
 import ./hatches { Hatch }
@@ -292,23 +292,22 @@ fn Ship.jobs(self) -> List<Job> {
     @finished.has(job) or @units.any((_, unit) => unit.unpaired == job)
   }
 
-  var all_jobs = @finished
-    + unpaired_jobs(@units.values())
-    + @hatches.values().filter_map(hatch => hatch.unpaired)
+  var all_jobs =
+    @finished + unpaired_jobs(@units) + @hatches.values().filter_map(hatch => hatch.unpaired)
   all_jobs.sort_by(job => job.first)
   all_jobs
 }
 
-fn unpaired_jobs(all_units: [Unit]) -> List<Job> {
+fn unpaired_jobs(all_units: Map<Container, Unit>) -> List<Job> {
   claim every number: Int {
-    uses_in(result, number) == all_units.sum(unit => uses_if_any(unit.unpaired, number))
+    uses_in(result, number) == all_units.values().sum(unit => uses_if_any(unit.unpaired, number))
   }
 
   claim every job in result {
-    any unit in all_units { unit.unpaired == job }
+    any _, unit in all_units { unit.unpaired == job }
   }
 
-  all_units.filter_map(unit => unit.unpaired)
+  all_units.filter_map((_, unit) => unit.unpaired)
 }
 
 fn Ship.amend(edit self, change: Change) {
@@ -336,7 +335,7 @@ fn Ship.lift(edit self, lift: Lift) {
   }
 
   freed = @work_below(lift.container, lift.move.origin())
-  covered = @work_below(lift.container, lift.move.destination()).map(need => need.container)
+  covered = Covered(@work_below(lift.container, lift.move.destination()))
 
   // For the proof: this lift's job is borne out once the lift is past, and earlier jobs still are.
   spec before = @past

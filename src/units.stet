@@ -1,6 +1,6 @@
 // Follows one box through a call, and pairs its lifts into jobs.
 import json { Json }
-import ./causes { Cause, Charge, Ground, Need }
+import ./causes { Cause, Charge, Covered, Ground, Need }
 import ./events { Change, Lift, Receipt }
 import ./jobs { Job, uses_if_any }
 import ./names { Container, CoverName }
@@ -27,7 +27,7 @@ pub type Unit {
   pub readonly is_misplaced: Bool = false,
 
   // The boxes whose work it blocked at the moment that it was last put down.
-  pub readonly covered: List<Container> = [],
+  pub readonly covered: Covered = Covered([]),
 
   // The job of a lift that took it on or off against the lists, until a lift undoes that one.
   pub readonly unpaired: Job? = none,
@@ -119,7 +119,7 @@ spec fn is_no_earlier(listing: Charge?, late: Charge) -> Bool {
 
 // Returns the job that this lift completes, if any. The lift has to start from where the box is.
 // `freed` is the work below that slot, and `covered` names the work below the slot that it goes to.
-pub fn Unit.lift(edit self, lift: Lift, freed: [Need], covered: [Container]) -> Job? {
+pub fn Unit.lift(edit self, lift: Lift, freed: [Need], covered: Covered) -> Job? {
   proved require lift.move.origin() == @slot
   claim @standing() == (old self).standing().after_lift(lift)
   claim @covered == covered
@@ -207,9 +207,8 @@ fn Unit.cause_of_moving(self, container: Container, freed: [Need]) -> Cause {
   // Discharging it would have cleared the way just as well.
   if not @is_due_aboard { return :terminal(:no_need) }
 
-  var needs = copy freed
-  if @target is not none { needs.push(@need(container, slot)) }
-  causes.blame(needs, @covered)
+  if @target is none { return causes.blame(freed, @covered) }
+  causes.blame(freed + [@need(container, slot)], @covered)
 }
 
 // Returns the job that the lift completes, and the one that's unpaired after it. `job` is what the
