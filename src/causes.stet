@@ -44,6 +44,10 @@ pub data Need {
   charge: Charge?,    // It's none if the work is to correct a box that the terminal misplaced.
 }
 
+spec fn Need.is_nearer_than(self, other: Need) -> Bool {
+  if @is_for_slot == other.is_for_slot { @tier > other.tier } else { other.is_for_slot }
+}
+
 // The boxes whose work a box or a cover blocked at the moment that it was put down. Each box on a
 // cover may keep a whole hold's worth, so the numbers are packed, and aren't each a Text.
 pub type Covered { numbers: List<[u8; 11]> }
@@ -80,6 +84,18 @@ pub fn blame(needs: [Need], covered: Covered) -> Cause {
   claim if result is :line(charge) and charge.ground == :late_change {
     every need in needs {
       need.charge is some(other) and other.ground == :late_change and other.change >= charge.change
+    }
+  }
+
+  // Of the work that was listed in time, the nearest pays.
+  claim if result is :line(charge) and charge.ground != :late_change {
+    any payer in needs {
+      payer.charge == charge and every need in needs {
+        if need.charge is some(other) and other.ground != :late_change {
+          payer.is_nearer_than(need)
+            or (not need.is_nearer_than(payer) and charge.change <= other.change)
+        }
+      }
     }
   }
 

@@ -1,9 +1,9 @@
 // Follows one hatch cover through a call, and pairs its lifts into jobs.
-import ./causes { Covered, Need }
+import ./causes { Cause, Covered, Need }
 import ./events { CoverLift }
-import ./jobs { Job }
-import ./names { CoverName }
-import ./units { Task }
+import ./jobs { Job, uses_if_any }
+import ./names { Container, CoverName }
+import ./units { Task, is_no_earlier }
 
 pub type Hatch {
   // The boxes whose work it blocked at the moment that it was last closed.
@@ -12,14 +12,48 @@ pub type Hatch {
   // The job of the lift that opened it, until it's closed.
   pub readonly unpaired: Job? = none,
 }
+  claim if @unpaired is some(job) { job.kind is :hatch and job.second is none }
 
 pub fn Hatch.closed() -> Hatch { Hatch {} }
 
 pub fn Hatch.is_open(self) -> Bool { @unpaired is not none }
 
+// Whether opening the cover over this work may be put down to the cause.
+pub spec fn Hatch.may_blame(self, below: [Need], cause: Cause) -> Bool {
+  if below.is_empty() { return cause is :terminal(:no_need) }
+  if below.any(need => need.charge is none or @covered.has(need.container)) {
+    return cause is :terminal(:over_misplaced | :covered_work)
+  }
+
+  cause is :line(charge)
+    and below.any(need => need.charge == charge)
+    and if charge.ground == :late_change { below.all(need => is_no_earlier(need.charge, charge)) }
+}
+
 // Returns the job that this lift completes, if any. `below` is the work that's under the cover.
 pub fn Hatch.lift(edit self, lift: CoverLift, below: [Need]) -> Job? {
   proved require @is_open() == (lift.move == :close)
+  claim @is_open() == (lift.move == :open)
+  claim result == (old @unpaired).map(begun => Job { ..begun, second: lift.number })
+  claim every number: Int {
+    uses_if_any(result, number) + uses_if_any(@unpaired, number)
+      == uses_if_any(old @unpaired, number) + Int(number == lift.number)
+  }
+
+  claim if @unpaired is some(job) {
+    job.subject == :cover(lift.cover)
+      and job.first == lift.number
+      and (old self).may_blame(below, job.cause)
+  }
+
+  claim every other: Container {
+    @covered.has(other)
+      == if @is_open() {
+        (old @covered).has(other)
+      } else {
+        below.any(need => need.container == other)
+      }
+  }
 
   if @unpaired.take() is some(begun) {
     @covered = Covered(below)

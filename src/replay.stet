@@ -54,18 +54,25 @@ fn order_of(event: Event) -> (Moment, Int) {
 }
 
 spec fn is_lift(event: Event, number: Int) -> Bool {
-  event is :lift(lift) and lift.number == number
+  (event is :lift(lift) and lift.number == number)
+    or (event is :cover_lift(lift) and lift.number == number)
+}
+
+spec fn History.lifts_numbered(self, number: Int) -> Int {
+  @lifts.count(lift => lift.number == number) + @cover_lifts.count(lift => lift.number == number)
 }
 
 fn History.events(self) -> List<Event> {
   claim every number: Int {
-    result.count(event => is_lift(event, number)) == @lifts.count(lift => lift.number == number)
+    result.count(event => is_lift(event, number)) == @lifts_numbered(number)
   }
 
   // It's the whole record, in order.
   claim is_permutation(
     result,
-    @changes.map(change => Event.change(change)) + @lifts.map(lift => Event.lift(lift)),
+    @changes.map(change => Event.change(change))
+      + @lifts.map(lift => Event.lift(lift))
+      + @cover_lifts.map(lift => Event.cover_lift(lift)),
   )
   claim every i in 1..result.size { rules.may_precede(result[i - 1], result[i]) }
 
@@ -79,7 +86,9 @@ fn History.events(self) -> List<Event> {
 // The lifts that a planner has put down to the terminal.
 fn History.mistakes(self) -> Set<Int> {
   claim every number: Int {
-    result.has(number) == @lifts.any(lift => lift.is_mistake and lift.number == number)
+    result.has(number)
+      == (@lifts.any(lift => lift.is_mistake and lift.number == number)
+        or @cover_lifts.any(lift => lift.is_mistake and lift.number == number))
   }
 
   Set.of(
@@ -98,7 +107,7 @@ pub fn History.replay(self) -> Outcome {
   // Every lift belongs to exactly one job or appears as unexplained, and none is made up.
   claim every number: Int {
     uses_in(result.jobs, number) + result.unexplained.count(found => found.lift == number)
-      == @lifts.count(lift => lift.number == number)
+      == @lifts_numbered(number)
   }
 
   // A call can't close while a box is waiting to be put back, or to be taken off again.
@@ -107,7 +116,7 @@ pub fn History.replay(self) -> Outcome {
   }
 
   // Nor without a box that's listed for loading, unless it was left ashore after its latest slot.
-  spec past = Past { plan: @plan, events: @events() }
+  spec past = Past { plan: @plan, covers: @covers, events: @events() }
   claim every container: Container {
     if result.can_close()
         and past.latest_change(container) is some(change)
@@ -117,6 +126,13 @@ pub fn History.replay(self) -> Outcome {
     }
   } by {
     rules.standing_keeps_latest(past, container)
+  }
+
+  // Nor while the last lift that's recorded for some cover opened it.
+  claim every name: CoverName {
+    if result.can_close() { past.latest_move(name) != :open }
+  } by {
+    rules.cover_keeps_latest(past, name)
   }
 
   // The unexplained lifts are just those that couldn't have happened.
@@ -162,14 +178,12 @@ pub fn History.replay(self) -> Outcome {
   }
 
   // A finished call can close, and no other can.
-  claim result.can_close()
-    == (past.impossible_lifts().size == 0
-      and every container: Container { past.standing(container).is_finished() })
+  claim result.can_close() == (past.impossible_lifts().size == 0 and past.is_finished())
 
   events = @events()
   var ship = Ship(@plan, @covers)
   for index, event in events {
-    invariant ship.past == Past { plan: @plan, events: events[..index] }
+    invariant ship.past == Past { plan: @plan, covers: @covers, events: events[..index] }
     invariant every number: Int {
       ship.uses_of(number) == events[..index].count(earlier => is_lift(earlier, number))
     }
@@ -189,8 +203,10 @@ pub fn History.replay(self) -> Outcome {
 
   // For the proof: letting those jobs off has moved no home.
   prove every job: Job {
-    past.puts_right(job, all_jobs, mistakes) == past.puts_right(job, admitted, mistakes)
+    past.puts_right(job, all_jobs, mistakes)
+      == Past { plan: @plan, events }.puts_right(job, admitted, mistakes)
   } by {
+    rules.homes_ignore_covers(past, job, admitted, mistakes)
     rules.same_homes(past, job, all_jobs, admitted, mistakes)
   }
 
@@ -247,6 +263,24 @@ type Ship {
     @awaited.holds(spot) == (@units.get(spot.container)?.target == spot.slot)
   }
 
+  // The covers are the plan's, and each is as the record leaves it.
+  claim every name: CoverName { @covers.has(name) == @past.has_cover(name) }
+  claim every name: CoverName, slot: Slot { @covers.holds(name, slot) == @past.lies_at(name, slot) }
+  claim every name: CoverName {
+    (@hatches.get(name) is some(hatch) and hatch.is_open()) == @past.is_open(name)
+  }
+
+  claim every name: CoverName, other: Container {
+    (@hatches.get(name) is some(hatch) and hatch.covered.has(other))
+      == @past.was_closed_over(name, other)
+  }
+
+  claim every _, hatch in @hatches {
+    if hatch.unpaired is some(job) {
+      @past.bears_out(job) and if job.cause is :line(_) { @past.has_billable_lift(job.first) }
+    }
+  }
+
 spec fn standing_in(all_units: Map<Container, Unit>, container: Container) -> Standing {
   if all_units.get(container) is some(unit) { unit.standing() } else { Standing {} }
 }
@@ -254,18 +288,23 @@ spec fn standing_in(all_units: Map<Container, Unit>, container: Container) -> St
 spec fn Ship.uses_of(self, lift: Int) -> Int {
   uses_in(@finished, lift)
     + @units.values().sum(unit => uses_if_any(unit.unpaired, lift))
+    + @hatches.values().sum(hatch => uses_if_any(hatch.unpaired, lift))
     + @unexplained.count(found => found.lift == lift)
 }
 
 fn Ship.new(plan: [Arrival], all_covers: [Cover]) -> Ship {
-  claim result.past == Past { plan, events: [] }
+  claim result.past == Past { plan, covers: all_covers, events: [] }
   claim every number: Int { result.uses_of(number) == 0 }
 
-  var ship = Ship { covers: Covers(all_covers), past: proof_only(Past { plan: [], events: [] }) }
-  for index, box in plan {
-    invariant ship.past == Past { plan: plan[..index], events: [] }
+  var ship = Ship {
+    covers: Covers(all_covers),
+    past: proof_only(Past { plan: [], covers: all_covers, events: [] }),
+  }
 
-    ship.past = proof_only(Past { plan: plan[..index + 1], events: [] })
+  for index, box in plan {
+    invariant ship.past == Past { plan: plan[..index], covers: all_covers, events: [] }
+
+    ship.past = proof_only(Past { plan: plan[..index + 1], covers: all_covers, events: [] })
     ship.aboard.move(box.container, ship.units.get(box.container)?.slot, box.slot)
     ship.units[box.container] = Unit.arrived(box.slot)
   }
@@ -276,7 +315,7 @@ fn Ship.new(plan: [Arrival], all_covers: [Cover]) -> Ship {
 fn Ship.tasks(self) -> List<Task> {
   claim every task: Task { result.has(task) == @past.calls_for(task) }
 
-  claim result.is_empty() == every container: Container { @past.standing(container).is_finished() }
+  claim result.is_empty() == @past.is_finished()
 
   @units.filter_map((container, unit) => unit.task(container))
     + @hatches.filter_map((name, hatch) => hatch.task(name))
@@ -289,11 +328,16 @@ fn Ship.jobs(self) -> List<Job> {
   }
 
   claim every job in result {
-    @finished.has(job) or @units.any((_, unit) => unit.unpaired == job)
+    @finished.has(job)
+      or @units.any((_, unit) => unit.unpaired == job)
+      or @hatches.any((_, hatch) => hatch.unpaired == job)
   }
 
-  var all_jobs =
-    @finished + unpaired_jobs(@units) + @hatches.values().filter_map(hatch => hatch.unpaired)
+  claim if @past.is_finished() {
+    every job in result { job.is_complete() }
+  }
+
+  var all_jobs = @finished + unpaired_jobs(@units) + open_hatch_jobs(@hatches)
   all_jobs.sort_by(job => job.first)
   all_jobs
 }
@@ -308,6 +352,19 @@ fn unpaired_jobs(all_units: Map<Container, Unit>) -> List<Job> {
   }
 
   all_units.filter_map((_, unit) => unit.unpaired)
+}
+
+fn open_hatch_jobs(all_hatches: Map<CoverName, Hatch>) -> List<Job> {
+  claim every number: Int {
+    uses_in(result, number)
+      == all_hatches.values().sum(hatch => uses_if_any(hatch.unpaired, number))
+  }
+
+  claim every job in result {
+    any _, hatch in all_hatches { hatch.unpaired == job }
+  }
+
+  all_hatches.filter_map((_, hatch) => hatch.unpaired)
 }
 
 fn Ship.amend(edit self, change: Change) {
@@ -375,18 +432,54 @@ fn Ship.lift(edit self, lift: Lift) {
 }
 
 fn Ship.lift_cover(edit self, lift: CoverLift) {
+  claim @past == (old @past).then(:cover_lift(lift))
+  claim every number: Int {
+    @uses_of(number) == (old self).uses_of(number) + Int(number == lift.number)
+  }
+
   if @problem_with_cover(lift) is some(problem) {
     @unexplained.push(Unexplained { lift: lift.number, cover: lift.cover, problem })
+    @past = proof_only(@past.then(:cover_lift(lift)))
     return
   }
 
   below = @work_under_cover(lift.cover)
+
+  // For the proof, as for a box's lift.
+  spec before = @past
+  spec after = before.then(:cover_lift(lift))
+  spec lifted = @hatches.get(lift.cover) else Hatch.closed()
+  prove every cause: Cause {
+    if lift.move == :open and lifted.may_blame(below, cause) {
+      after.has_lift_for(lift.number, :cover(lift.cover), cause)
+        and if cause is :line(_) { after.has_billable_lift(lift.number) }
+    }
+  } by {
+    blames_opening_rightly(self, lift.cover, below, cause)
+  }
+
+  prove every job: Job {
+    if before.bears_out(job) { after.bears_out(job) }
+  }
+
+  prove every job: Job {
+    if is_billable(job, before) { is_billable(job, after) }
+  }
+
   @has_work_begun = true
   edit hatch = @hatches.get_or_insert(lift.cover, Hatch.closed())
-  if hatch.lift(lift, below) is some(job) { @finished.push(job) }
+  if hatch.lift(lift, below) is some(job) {
+    prove after.bears_out(job)
+    prove if job.cause is :line(_) { is_billable(job, after) }
+    @finished.push(job)
+  }
+
+  @past = proof_only(@past.then(:cover_lift(lift)))
 }
 
 fn Ship.is_open(self, name: CoverName) -> Bool {
+  claim result == @past.is_open(name)
+
   @hatches.get(name) is some(hatch) and hatch.is_open()
 }
 
@@ -398,10 +491,8 @@ spec fn has_work_at(unit: Unit, reach: Slot) -> Bool {
 
 // Whether each box that's under `upper`, other than the lifted one, is shaded by one of `tops`.
 spec fn Ship.is_shaded_under(self, lifted: Container?, upper: Slot, tops: [Slot]) -> Bool {
-  every spot: Spot {
-    if @aboard.holds(spot) and spot.container != lifted and spot.slot.is_under(upper) {
-      tops.any(top => top.shades(spot.slot))
-    }
+  every slot: Slot {
+    if @past.has_under(lifted, upper, slot) { tops.any(top => top.shades(slot)) }
   }
 }
 
@@ -438,10 +529,7 @@ fn Ship.tops_pinned_from(self, lifted: Container?, slot: Slot) -> List<Slot> {
 // Returns enough of the boxes under `upper` to shade all of those that `tops` don't.
 fn Ship.unshaded_under(self, lifted: Container?, upper: Slot, tops: [Slot]) -> List<Slot> {
   claim @is_shaded_under(lifted, upper, tops + result)
-  claim every slot in result {
-    slot.is_under(upper)
-      and any other: Container { other != lifted and @past.standing(other).slot == slot }
-  }
+  claim every slot in result { @past.has_under(lifted, upper, slot) }
 
   var under = @slots_under(lifted, upper).filter(slot => not tops.any(top => top.shades(slot)))
   under.sort_by(slot => -slot.tier)
@@ -458,13 +546,43 @@ fn Ship.unshaded_under(self, lifted: Container?, upper: Slot, tops: [Slot]) -> L
 
 // Where the other boxes under `upper` stand. A closed cover counts as one box across all its rows.
 fn Ship.slots_under(self, lifted: Container?, upper: Slot) -> List<Slot> {
+  claim every slot: Slot { result.has(slot) == @past.has_under(lifted, upper, slot) }
+
+  prove every other: Container {
+    if @past.standing(other).slot is some(its) {
+      @aboard.holds(Spot { container: other, slot: its })
+    }
+  }
+
   boxes = @aboard.in_stack(upper).filter_map(spot => {
     if spot.container != lifted and spot.slot.tier < upper.tier { spot.slot } else { none }
   })
 
   if not is_on_deck(upper) { return boxes }
-  closed = @covers.in_stack(upper).filter(name => not @is_open(name))
-  boxes + closed.flat_map(name => copy @covers.slots_of(name))
+  boxes + @closed_covers_under(upper)
+}
+
+fn Ship.closed_covers_under(self, upper: Slot) -> List<Slot> {
+  claim every slot: Slot {
+    result.has(slot) == any name: CoverName {
+      @past.spans(name, upper) and not @past.is_open(name) and @past.lies_at(name, slot)
+    }
+  }
+
+  spanning = @covers.in_stack(upper)
+  prove every name: CoverName { spanning.has(name) == @past.spans(name, upper) }
+
+  var found = List<Slot>()
+  for index, next in spanning {
+    invariant every slot: Slot {
+      found.has(slot)
+        == any name in spanning[..index] { not @past.is_open(name) and @past.lies_at(name, slot) }
+    }
+
+    if not @is_open(next) { found.extend(@covers.slots_of(next)) }
+  }
+
+  found
 }
 
 // The work on other boxes that the lifted one blocks by standing in this slot. `lifted` is none
@@ -524,7 +642,32 @@ fn Ship.work_below(self, lifted: Container?, place: Slot?) -> List<Need> {
 }
 
 fn Ship.work_under_cover(self, name: CoverName) -> List<Need> {
-  @covers.slots_of(name).flat_map(slot => @work_below(none, slot))
+  claim every other: Container {
+    result.any(need => need.container == other) == @past.cover_blocks(name, other)
+  }
+
+  claim every need in result {
+    if @past.standing(need.container).is_misplaced {
+      need.charge is none
+    } else {
+      need.charge is not none and need.charge == @past.standing(need.container).listing
+    }
+  }
+
+  places = @covers.slots_of(name)
+  prove every place: Slot { places.has(place) == @past.lies_at(name, place) }
+
+  var found = List<Need>()
+  for index, slot in places {
+    invariant every other: Container {
+      found.any(need => need.container == other)
+        == any place in places[..index] { @past.blocks(none, place, other) }
+    }
+
+    found.append(@work_below(none, slot))
+  }
+
+  found
 }
 
 // Where boxes stand, and where they're listed to go.
@@ -556,16 +699,22 @@ fn Ship.problem_with(self, lift: Lift) -> Problem? {
 }
 
 fn Ship.is_shut_in(self, place: Slot?) -> Bool {
+  claim result == @past.is_shut_in(place)
+
   slot = place else return false
   not is_on_deck(slot) and @covers.in_stack(slot).any(name => not @is_open(name))
 }
 
 fn Ship.is_on_open_cover(self, place: Slot?) -> Bool {
+  claim result == @past.is_on_open_cover(place)
+
   slot = place else return false
   is_on_deck(slot) and @covers.in_stack(slot).any(name => @is_open(name))
 }
 
 fn Ship.problem_with_cover(self, lift: CoverLift) -> Problem? {
+  claim (result is none) == @past.allows_cover(lift)
+
   if not @covers.has(lift.cover) { return :no_such_cover }
   match (lift.move, @is_open(lift.cover)) {
     (:close, false) => :cover_closed
@@ -576,7 +725,24 @@ fn Ship.problem_with_cover(self, lift: CoverLift) -> Problem? {
 }
 
 fn Ship.has_box_on(self, name: CoverName) -> Bool {
-  @covers.slots_of(name).any(slot => @aboard.in_stack(slot).any(spot => is_on_deck(spot.slot)))
+  claim result == @past.has_box_on(name)
+
+  @covers.slots_of(name).any(slot => @has_deck_box_over(slot))
+}
+
+fn Ship.has_deck_box_over(self, slot: Slot) -> Bool {
+  claim result == any container: Container {
+    @past.standing(container).slot is some(its) and its.tier >= 70 and slot.is_in_line_with(its)
+  }
+
+  spots = @aboard.in_stack(slot)
+  prove every container: Container {
+    if @past.standing(container).slot is some(its) and slot.is_in_line_with(its) {
+      spots.has(Spot { container, slot: its })
+    }
+  }
+
+  spots.any(spot => is_on_deck(spot.slot))
 }
 
 // What stops a crane from reaching the slot, other than the box that it's lifting.
@@ -605,15 +771,11 @@ proof fn tops_cover_all(ship: Ship, lifted: Container?, tops: [Slot], upper: Slo
   decreases upper.tier
   claim if ship.past.is_in_way(lifted, upper, lower) { tops.any(top => lower.is_at_or_under(top)) }
 
-  prove every other: Container, between: Slot {
-    if other != lifted
-        and ship.past.standing(other).slot == between
-        and between.is_under(upper)
-        and ship.past.is_in_way(lifted, between, lower) {
+  prove every between: Slot {
+    if ship.past.has_under(lifted, upper, between) and ship.past.is_in_way(lifted, between, lower) {
       tops.any(top => lower.is_at_or_under(top))
     }
   } by {
-    prove ship.aboard.holds(Spot { container: other, slot: between })
     tops_cover_all(ship, lifted, tops, between, lower)
   }
 }
@@ -638,4 +800,22 @@ proof fn blames_rightly(ship: Ship, lift: Lift, freed: [Need], cause: Cause) {
     == (unit.is_misplaced
       or (unit.is_due_aboard
         and freed.any(need => need.charge is none or unit.covered.has(need.container))))
+}
+
+// So does a cover.
+proof fn blames_opening_rightly(ship: Ship, name: CoverName, below: [Need], cause: Cause) {
+  require ship.work_under_cover(name) returns _
+  require below == ship.work_under_cover(name)
+
+  spec hatch = ship.hatches.get(name) else Hatch.closed()
+  claim if hatch.may_blame(below, cause) { ship.past.may_blame_opening(name, cause) }
+
+  prove every other: Container {
+    hatch.covered.has(other) == ship.past.was_closed_over(name, other)
+  }
+
+  prove every need in below { ship.past.cover_blocks(name, need.container) }
+  prove below.is_empty() == not any other: Container { ship.past.cover_blocks(name, other) }
+  prove ship.past.is_over_mistake(name)
+    == below.any(need => need.charge is none or hatch.covered.has(need.container))
 }

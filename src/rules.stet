@@ -1,9 +1,10 @@
 // What a call's record means, said as plainly as NOTES.md says it. None of this runs. The replay is
 // proved against it, so it mustn't share any of the replay's logic.
 import ./causes { Cause, Charge }
-import ./events { Arrival, Change, Event, Lift, Receipt }
+import ./covers { Cover }
+import ./events { Arrival, Change, CoverLift, CoverMove, Event, Lift, Receipt }
 import ./jobs { Job, Subject }
-import ./names { Container, LineCode }
+import ./names { Container, CoverName, LineCode }
 import ./slots { Slot }
 import ./units { Task }
 
@@ -127,14 +128,12 @@ pub spec fn may_precede(first: Event, second: Event) -> Bool {
 }
 
 // A call's plan, and its events so far in the order that they happened.
-pub spec data Past { plan: List<Arrival>, events: List<Event> }
+pub spec data Past { plan: List<Arrival>, covers: List<Cover> = [], events: List<Event> }
 
-pub spec fn Past.then(self, event: Event) -> Past {
-  Past { plan: @plan, events: @events + [event] }
-}
+pub spec fn Past.then(self, event: Event) -> Past { Past { ..self, events: @events + [event] } }
 
 pub spec fn Past.before_last(self) -> Past {
-  Past { plan: @plan, events: @events[..max(@events.size - 1, 0)] }
+  Past { ..self, events: @events[..max(@events.size - 1, 0)] }
 }
 
 pub spec fn on_arrival(plan: [Arrival], container: Container) -> Standing {
@@ -176,6 +175,9 @@ pub spec fn Past.allows(self, lift: Lift) -> Bool {
   @standing(lift.container).slot == lift.move.origin()
     and @is_clear(lift.container, lift.move.origin())
     and @is_clear(lift.container, lift.move.destination())
+    and not @is_shut_in(lift.move.origin())
+    and not @is_shut_in(lift.move.destination())
+    and not @is_on_open_cover(lift.move.destination())
 }
 
 pub spec fn Past.has_work_begun(self) -> Bool {
@@ -183,7 +185,9 @@ pub spec fn Past.has_work_begun(self) -> Bool {
 
   last = @events.last() else return false
   earlier = @before_last()
-  earlier.has_work_begun() or (last is :lift(lift) and earlier.allows(lift))
+  earlier.has_work_begun()
+    or (last is :lift(lift) and earlier.allows(lift))
+    or (last is :cover_lift(lift) and earlier.allows_cover(lift))
 }
 
 // The numbers of the lifts that couldn't have happened.
@@ -194,14 +198,25 @@ pub spec fn Past.impossible_lifts(self) -> [Int] {
   earlier = @before_last()
   if last is :lift(lift) and not earlier.allows(lift) {
     earlier.impossible_lifts() + [lift.number]
+  } else if last is :cover_lift(lift) and not earlier.allows_cover(lift) {
+    earlier.impossible_lifts() + [lift.number]
   } else {
     earlier.impossible_lifts()
   }
 }
 
+pub spec fn Past.is_finished(self) -> Bool {
+  (every container: Container { @standing(container).is_finished() })
+    and every name: CoverName { not @is_open(name) }
+}
+
 // Whether the task is among what remains.
 pub spec fn Past.calls_for(self, task: Task) -> Bool {
-  task.container is some(container) and task.cover is none and @standing(container).calls_for(task)
+  if task.cover is some(name) {
+    return @is_open(name) and task == Task { action: :close_cover, cover: name }
+  }
+
+  task.container is some(container) and @standing(container).calls_for(task)
 }
 
 pub spec fn Past.latest_change(self, container: Container) -> Change? {
@@ -227,18 +242,96 @@ pub spec fn Past.was_left_ashore_after(self, change: Change) -> Bool {
     and is_before(Receipt { at: change.at, entry: change.number }, decided)
 }
 
+// ## Hatch covers
+
+pub spec fn Past.has_cover(self, name: CoverName) -> Bool {
+  any cover in @covers { cover.name == name }
+}
+
+pub spec fn Past.lies_at(self, name: CoverName, slot: Slot) -> Bool {
+  any cover in @covers { cover.name == name and cover.lies_at(slot) }
+}
+
+// Whether the slot is on the cover or under it.
+pub spec fn Past.spans(self, name: CoverName, slot: Slot) -> Bool {
+  any place: Slot { @lies_at(name, place) and place.is_in_line_with(slot) }
+}
+
+pub spec fn Past.is_open(self, name: CoverName) -> Bool {
+  decreases (@events.size, 0)
+
+  last = @events.last() else return false
+  earlier = @before_last()
+  if last is :cover_lift(lift) and lift.cover == name and earlier.allows_cover(lift) {
+    lift.move == :open
+  } else {
+    earlier.is_open(name)
+  }
+}
+
+// Whether the slot is under a closed cover.
+pub spec fn Past.is_shut_in(self, place: Slot?) -> Bool {
+  decreases (@events.size, 1)
+
+  slot = place else return false
+  slot.tier < 70 and any name: CoverName { @spans(name, slot) and not @is_open(name) }
+}
+
+pub spec fn Past.is_on_open_cover(self, place: Slot?) -> Bool {
+  decreases (@events.size, 1)
+
+  slot = place else return false
+  slot.tier >= 70 and any name: CoverName { @spans(name, slot) and @is_open(name) }
+}
+
+pub spec fn Past.has_box_on(self, name: CoverName) -> Bool {
+  decreases (@events.size, 1)
+
+  any container: Container {
+    @standing(container).slot is some(slot) and slot.tier >= 70 and @spans(name, slot)
+  }
+}
+
+// Whether the cover's lift could happen next.
+pub spec fn Past.allows_cover(self, lift: CoverLift) -> Bool {
+  decreases (@events.size, 2)
+
+  @has_cover(lift.cover) and match lift.move {
+    :open => not @is_open(lift.cover) and not @has_box_on(lift.cover)
+    :close => @is_open(lift.cover)
+  }
+}
+
+// The last that a clerk recorded, whether or not it could have happened.
+pub spec fn Past.latest_move(self, name: CoverName) -> CoverMove? {
+  decreases @events.size
+
+  last = @events.last() else return none
+  if last is :cover_lift(lift) and lift.cover == name { return lift.move }
+  @before_last().latest_move(name)
+}
+
 // ## What's in whose way
+
+// Whether a box that's under `upper`, other than the lifted one, is at the slot. A closed cover
+// counts as one box across all its rows. `lifted` is none when a cover is lifted.
+pub spec fn Past.has_under(self, lifted: Container?, upper: Slot, slot: Slot) -> Bool {
+  claim if result { slot.tier < upper.tier }
+
+  (slot.is_under(upper)
+      and any other: Container { other != lifted and @standing(other).slot == slot })
+    or (upper.tier >= 70 and any name: CoverName {
+      @spans(name, upper) and not @is_open(name) and @lies_at(name, slot)
+    })
+}
 
 // Whether the lifted box, by standing in `upper`, keeps a crane from `lower`. It does if it's in or
 // over that slot, or over another box that keeps a crane from it.
 pub spec fn Past.is_in_way(self, lifted: Container?, upper: Slot, lower: Slot) -> Bool {
   decreases upper.tier
 
-  lower.is_at_or_under(upper) or any other: Container {
-    other != lifted
-      and @standing(other).slot is some(between)
-      and between.is_under(upper)
-      and @is_in_way(lifted, between, lower)
+  lower.is_at_or_under(upper) or any between: Slot {
+    @has_under(lifted, upper, between) and @is_in_way(lifted, between, lower)
   }
 }
 
@@ -251,6 +344,11 @@ pub spec fn Past.blocks(self, lifted: Container?, place: Slot?, other: Container
     and place is some(upper)
     and ((box.slot is some(slot) and @is_in_way(lifted, upper, slot))
       or (box.target is some(target) and @is_in_way(lifted, upper, target)))
+}
+
+// Whether the cover, if it were a box, would be in the way of work on this one.
+pub spec fn Past.cover_blocks(self, name: CoverName, other: Container) -> Bool {
+  any place: Slot { @lies_at(name, place) and @blocks(none, place, other) }
 }
 
 // ## The terminal's mistakes
@@ -284,6 +382,29 @@ pub spec fn Past.is_corrected_by(self, lift: Lift) -> Bool {
     })
 }
 
+// Whether the cover, when it was last closed, was closed over work on the box.
+pub spec fn Past.was_closed_over(self, name: CoverName, other: Container) -> Bool {
+  decreases @events.size
+
+  last = @events.last() else return false
+  earlier = @before_last()
+  if last is :cover_lift(lift)
+      and lift.cover == name
+      and lift.move == :close
+      and earlier.allows_cover(lift) {
+    earlier.cover_blocks(name, other)
+  } else {
+    earlier.was_closed_over(name, other)
+  }
+}
+
+// Whether opening the cover next would correct the terminal's own mistake.
+pub spec fn Past.is_over_mistake(self, name: CoverName) -> Bool {
+  any other: Container {
+    @cover_blocks(name, other) and (@standing(other).is_misplaced or @was_closed_over(name, other))
+  }
+}
+
 // Whether a lift with this number happened, and didn't correct a mistake.
 pub spec fn Past.has_billable_lift(self, number: Int) -> Bool {
   decreases @events.size
@@ -295,6 +416,10 @@ pub spec fn Past.has_billable_lift(self, number: Int) -> Bool {
       and lift.number == number
       and earlier.allows(lift)
       and not earlier.is_corrected_by(lift))
+    or (last is :cover_lift(lift)
+      and lift.number == number
+      and earlier.allows_cover(lift)
+      and not (lift.move == :open and earlier.is_over_mistake(lift.cover)))
 }
 
 // ## Who pays
@@ -333,6 +458,25 @@ pub spec fn Past.is_first_to_need(self, lift: Lift, charge: Charge) -> Bool {
   }
 }
 
+// Whether opening the cover next would begin a job that may be put down to this cause.
+pub spec fn Past.may_blame_opening(self, name: CoverName, cause: Cause) -> Bool {
+  if @is_over_mistake(name) { return cause is :terminal(:over_misplaced | :covered_work) }
+
+  is_needed = any other: Container { @cover_blocks(name, other) }
+  if not is_needed { return cause is :terminal(:no_need) }
+
+  cause is :line(charge)
+    and @standing(charge.container).listing == charge
+    and @cover_blocks(name, charge.container)
+    and if charge.ground == :late_change {
+      every other: Container {
+        if @cover_blocks(name, other) and @standing(other).listing is some(theirs) {
+          theirs.ground == :late_change and theirs.change >= charge.change
+        }
+      }
+    }
+}
+
 // Whether a lift of the subject with this number happened, and could be put down to the cause.
 pub spec fn Past.has_lift_for(self, number: Int, subject: Subject, cause: Cause) -> Bool {
   decreases @events.size
@@ -346,6 +490,12 @@ pub spec fn Past.has_lift_for(self, number: Int, subject: Subject, cause: Cause)
       and subject == :box(lift.container)
       and earlier.allows(lift)
       and earlier.may_blame(lift, cause))
+    or (last is :cover_lift(lift)
+      and lift.number == number
+      and subject == :cover(lift.cover)
+      and lift.move == :open
+      and earlier.allows_cover(lift)
+      and earlier.may_blame_opening(lift.cover, cause))
 }
 
 // Whether the line that's charged made that list entry, about that box.
@@ -444,4 +594,48 @@ pub proof fn same_homes(past: Past, job: Job, ours: [Job], theirs: [Job], mistak
   claim past.puts_right(job, ours, mistakes) == past.puts_right(job, theirs, mistakes)
 
   if past.events.size > 0 { same_homes(past.before_last(), job, ours, theirs, mistakes) }
+}
+
+pub proof fn homes_ignore_covers(past: Past, job: Job, all_jobs: [Job], mistakes: Set<Int>) {
+  decreases past.events.size
+
+  spec bare = Past { plan: past.plan, events: past.events }
+  claim every container: Container {
+    past.home(container, all_jobs, mistakes) == bare.home(container, all_jobs, mistakes)
+  }
+
+  claim past.puts_right(job, all_jobs, mistakes) == bare.puts_right(job, all_jobs, mistakes)
+
+  if past.events.size > 0 {
+    homes_ignore_covers(past.before_last(), job, all_jobs, mistakes)
+  }
+}
+
+// Where every lift is explained, a cover is as the clerks last recorded it.
+pub proof fn cover_keeps_latest(past: Past, name: CoverName) {
+  decreases past.events.size
+  claim if past.impossible_lifts().size == 0 {
+    past.is_open(name) == (past.latest_move(name) == :open)
+  }
+
+  if past.events.size > 0 { cover_keeps_latest(past.before_last(), name) }
+}
+
+// Whatever is recorded, no box ever stands on an open cover.
+pub proof fn no_box_on_open_cover(past: Past, container: Container, name: CoverName) {
+  decreases past.events.size
+  claim if past.standing(container).slot is some(slot)
+      and slot.tier >= 70
+      and past.spans(name, slot) {
+    not past.is_open(name)
+  }
+
+  if past.events.size > 0 { no_box_on_open_cover(past.before_last(), container, name) }
+}
+
+// Nor does one enter or leave a slot while that's under a closed cover.
+pub proof fn closed_hold_stays(past: Past, event: Event, container: Container, slot: Slot) {
+  claim if past.is_shut_in(slot) {
+    (past.then(event).standing(container).slot == slot) == (past.standing(container).slot == slot)
+  }
 }

@@ -113,7 +113,7 @@ pub spec fn Unit.may_blame(self, freed: [Need], cause: Cause) -> Bool {
     }
 }
 
-spec fn is_no_earlier(listing: Charge?, late: Charge) -> Bool {
+pub spec fn is_no_earlier(listing: Charge?, late: Charge) -> Bool {
   listing is some(other) and other.ground == :late_change and other.change >= late.change
 }
 
