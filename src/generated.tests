@@ -1,9 +1,10 @@
 // Generated calls on a tiny ship, checked against a plain model and against the rules in NOTES.md.
 import ./billing { Money, Rates }
+import ./covers { Cover }
 import ./events { Arrival, Change, Lift, Move, Order, Receipt }
 import ./jobs { Job, Subject }
 import ./names { Container }
-import ./replay { History }
+import ./replay { History, Problem }
 import ./slots { Slot }
 import ./story
 
@@ -443,4 +444,183 @@ test "a line pays to move just the boxes that its work can't be done without mov
       expect (job.cause is :line(_)) == stuck.any(lift => lift.container == story.container("RED0"))
     }
   }
+}
+
+// ## Hatch covers
+
+type Rows = List<Row> where 1 <= it.size <= 3
+type Layout = List<(Bay, Rows)> where 2 <= it.size <= 6
+
+// The 20-foot lengths that a box takes up, each as a bay and a row.
+fn cells_at(bay: Int, row: Int) -> List<(Int, Int)> {
+  if bay % 2 == 0 { [(bay - 1, row), (bay + 1, row)] } else { [(bay, row)] }
+}
+
+fn Cover.meets(self, bay: Int, row: Int) -> Bool {
+  @rows.any(own => cells_at(@bay, own).any(cell => cells_at(bay, row).has(cell)))
+}
+
+// Leaves out each cover that overlaps an earlier one, which a plan can't have.
+fn covers_in(layout: Layout) -> List<Cover> {
+  var laid = List<Cover>()
+  for (bay, rows) in layout {
+    cover = Cover { name: "H{laid.size}", bay, rows: Set.of(rows).map(row => slots.TwoDigits(row)) }
+    overlaps = laid.any(earlier => rows.any(row => earlier.meets(bay, row)))
+    expect covers.has_overlap(laid + [cover]) == overlaps
+    if not overlaps { laid.push(cover) }
+  }
+
+  laid
+}
+
+data Place { bay: Bay, row: Row, is_on_deck: Bool }
+type Places = List<Place> where 4 <= it.size <= 10
+
+// Where a box that's lowered into the place comes to rest.
+fn Place.slot_among(self, piled: [Slot]) -> Slot {
+  floor = Slot { bay: @bay, row: @row, tier: if @is_on_deck { 70 } else { 0 } }
+  under = piled.filter(slot => slot.shares_stack(floor) and (slot.tier >= 70) == @is_on_deck)
+  Slot { ..floor, tier: under.map(slot => slot.tier + 1).max() else floor.tier }
+}
+
+// Returns them from the bottom up.
+fn stowed(places: [Place]) -> List<Slot> {
+  var piled = List<Slot>()
+  for place in places { piled.push(place.slot_among(piled)) }
+  piled.sorted_by(slot => slot.tier)
+}
+
+fn with_covers(laid: [Cover], steps: [Text]) -> History {
+  History { ..story.history(steps.map(step => step[..])), covers: copy laid }
+}
+
+// As `dig` does, but the crane opens the covers once it has cleared the deck.
+fn dig_through(laid: [Cover], piled: [Slot], wanted: Int, is_for_slot: Bool) -> History {
+  names =
+    List.filled_by(piled.size, i => if i == wanted and not is_for_slot { "RED0" } else { "BLU{i}" })
+  var steps = List<Text>(), in_hold = List<Text>()
+  for i, slot in piled { steps.push("arrives {names[i]} {slot}") }
+  steps.push(if is_for_slot { "load RED0 {piled[wanted]}" } else { "discharge RED0" })
+  for i, slot in reverse piled {
+    step = "off {names[i]} {slot}"
+    if slot.tier >= 70 { steps.push(step) } else { in_hold.push(step) }
+  }
+
+  steps += laid.map(cover => "open {cover.name}") + in_hold
+  if is_for_slot and piled[wanted].tier >= 70 { steps += laid.map(cover => "close {cover.name}") }
+  if is_for_slot { steps.push("on RED0 {piled[wanted]}") }
+  with_covers(laid, steps)
+}
+
+// Again, this leaves out one lift, and sees if the work gets done.
+test "a line pays for just the covers and the boxes that its work can't be done without moving" (
+  layout: Layout,
+  places: Places,
+  is_for_slot: Bool,
+) {
+  set_time_limit(120s)
+  (laid, piled) = (covers_in(layout), stowed(places))
+  for wanted in 0..piled.size {
+    whole = dig_through(laid, piled, wanted, is_for_slot)
+    outcome = whole.replay()
+    expect outcome.unexplained.is_empty()
+    for job in outcome.jobs {
+      if job.kind is not (:restow | :hatch) { continue }
+      var rest = copy whole
+      rest.lifts.retain(lift => lift.number != job.first)
+      rest.cover_lifts.retain(lift => lift.number != job.first)
+      stuck = rest.replay().unexplained
+      expect (job.cause is :line(_)) == stuck.any(lift => lift.container == story.container("RED0"))
+    }
+  }
+}
+
+// Each is recorded whether it's possible or not. A box with no place goes to the quay.
+type Attempt = carry(BoxIndex, Place?) | open(Row) | close(Row)
+type Attempts = List<Attempt> where 10 <= it.size <= 25
+
+// What's really on a ship that has covers.
+type Hull { laid: List<Cover>, aboard: Map<Int, Slot> = Map(), open: Set<Text> = Set() }
+
+fn Hull.problem_carrying(self, others: [Slot], from: Slot?, to: Slot?) -> Problem? {
+  ends = [from, to].filter_map(end => end)
+  if ends.any(end => others.any(other => other.shares_stack(end) and other.tier > end.tier)) {
+    return :under_another_box
+  }
+
+  closed = @laid.filter(cover => not @open.has(cover.name))
+  if ends.any(end => end.tier < 70 and closed.any(cover => cover.meets(end.bay, end.row))) {
+    return :cover_closed
+  }
+
+  slot = try to
+  is_open = @laid.any(cover => @open.has(cover.name) and cover.meets(slot.bay, slot.row))
+  if slot.tier >= 70 and is_open { :cover_open } else { none }
+}
+
+// Makes the lift if it can be made. Returns it as a story's step, with what stopped it.
+fn Hull.attempt(edit self, attempt: Attempt) -> (Text, Problem?)? {
+  match attempt {
+    :carry(box, place) => {
+      others = @aboard.filter_map((other, slot) => if other == box { none } else { some(slot) })
+      (from, to) = (copy @aboard.get(box), place.map(found => found.slot_among(others)))
+      step = match try Move.between(from, to) {
+        :on(slot) => "on BLU{box} {slot}"
+        :off(slot) => "off BLU{box} {slot}"
+        :shift(start, end) => "shift BLU{box} {start} {end}"
+      }
+
+      if @problem_carrying(others, from, to) is some(problem) { return (step, problem) }
+      @aboard.swap_remove(box)
+      if to is some(slot) { @aboard[box] = slot }
+      (step, none)
+    }
+    :open(index) => {
+      step = "open H{index}"
+      cover = @laid.get(index) else return (step, :no_such_cover)
+      if @open.has(cover.name) { return (step, :cover_open) }
+      if @aboard.any((_, slot) => slot.tier >= 70 and cover.meets(slot.bay, slot.row)) {
+        return (step, :under_another_box)
+      }
+
+      @open.add(cover.name)
+      (step, none)
+    }
+    :close(index) => {
+      step = "close H{index}"
+      cover = @laid.get(index) else return (step, :no_such_cover)
+      if not @open.has(cover.name) { return (step, :cover_closed) }
+      @open.swap_remove(cover.name)
+      (step, none)
+    }
+  }
+}
+
+test "each lift among covers gets the problem that would really stop it, and open covers remain" (
+  layout: Layout,
+  arrivals: [Place; 3],
+  attempts: Attempts,
+) {
+  var hull = Hull { laid: covers_in(layout) }, steps = List<Text>()
+  for box, slot in stowed(arrivals) {
+    hull.aboard[box] = slot
+    steps.push("arrives BLU{box} {slot}")
+  }
+
+  var expected = List<(Int, Problem)>()
+  for attempt in attempts {
+    (step, problem) = hull.attempt(attempt) else continue
+    steps.push(step)
+    if problem is some(found) { expected.push((steps.size - arrivals.size, found)) }
+  }
+
+  outcome = with_covers(hull.laid, steps).replay()
+  expect outcome.unexplained.map(found => (found.lift, found.problem)) == expected
+  expect Set.of(outcome.tasks.filter_map(task => "{try task.cover}")) == hull.open
+}
+
+test "covers that nothing is on or under change no job and no task" (steps: List<Step>) {
+  history = history_after(steps)
+  laid = [Cover { name: "A", bay: 2, rows: [3, 4] }, Cover { name: "B", bay: 5, rows: [0, 1, 2] }]
+  expect History { ..history, covers: copy laid[..] }.replay() == history.replay()
 }
