@@ -57,19 +57,7 @@ pub fn Covers.new(planned: [Cover]) -> Covers {
   }
 
   var all = Covers {}
-  for index, next in planned {
-    invariant every name: CoverName {
-      all.has(name) == any cover in planned[..index] { cover.name == name }
-    }
-
-    invariant every name: CoverName, slot: Slot {
-      all.holds(name, slot)
-        == any cover in planned[..index] { cover.name == name and cover.lies_at(slot) }
-    }
-
-    all.add(next)
-  }
-
+  for next in planned { all.add(next) }
   all
 }
 

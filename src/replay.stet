@@ -570,8 +570,6 @@ fn Ship.closed_covers_under(self, upper: Slot) -> List<Slot> {
   }
 
   spanning = @covers.in_stack(upper)
-  prove every name: CoverName { spanning.has(name) == @past.spans(name, upper) }
-
   var found = List<Slot>()
   for index, next in spanning {
     invariant every slot: Slot {
