@@ -9,6 +9,9 @@ The brief and the tickets leave these open. Each says what the service does unti
   other can guess that it wasn't alone in needing it moved. The ticket on covers bills it so, but only
   lets a line learn about a cover that's over its work. Rule 6 takes a cover to join stacks as a
   40-foot box does. The alternative is for the terminal to pay for every such move.
+- **Should a cover's width be limited?** It isn't, since the ticket gives no limit. But a cover far
+  larger than any ship's can make a call too slow to close, against rule 7, until its plan is replaced.
+  README.md has the sizes.
 
 ## Rules that must always hold
 1. Every lift belongs to exactly one job, or appears as unexplained.

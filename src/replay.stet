@@ -138,7 +138,7 @@ pub fn History.replay(self) -> Outcome {
   // The unexplained lifts are just those that couldn't have happened.
   claim result.unexplained.map(found => found.lift) == past.impossible_lifts()
 
-  // Every undone load, discharge, move and put-back is in what remains, and nothing else is.
+  // Every undone load, discharge, move, put-back and closing is in what remains, and nothing else.
   claim every task: Task { result.tasks.has(task) == past.calls_for(task) }
 
   // No line pays for a job that has a lift which corrects the terminal's mistake.
