@@ -1,5 +1,4 @@
 // Who caused a job, and so who pays for it.
-import arrays
 import json { Json }
 import sql { Row }
 import ./names { Container, LineCode }
@@ -66,7 +65,9 @@ pub fn Covered.has(self, container: Container) -> Bool { @numbers.has(packed(con
 fn packed(container: Container) -> [u8; 11] {
   claim result[..] == container.bytes
 
-  arrays.filled_by(i => container.bytes[i])
+  var bytes = [u8(0); 11]
+  for index, byte in container.bytes { bytes[index] = byte }
+  bytes
 }
 
 // Decides who caused a box or a cover to be moved out of the way. One mistake is enough to leave
