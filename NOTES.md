@@ -3,15 +3,14 @@
 ## Open questions
 The brief and the tickets leave these open. Each says what the service does until the owner decides.
 
-- **May an invoice depend on what's listed under a cover that isn't over the line's own work?** It
-  does where one deck box is in the way of both: when the line's work is on that cover, or when a
-  40-foot box stands across it and the cover over the line's work. One line pays for that box, so the
-  other can guess that it wasn't alone in needing it moved. The ticket on covers bills it so, but only
-  lets a line learn about a cover that's over its work. Rule 6 takes a cover to join stacks as a
-  40-foot box does. The alternative is for the terminal to pay for every such move.
-- **Should a cover's width be limited?** It isn't, since the ticket gives no limit. But a cover far
-  larger than any ship's can make a call too slow to close, against rule 7, until its plan is replaced.
-  README.md has the sizes.
+- **Should a cut sail with a box waiting to be put back, or with a cover open?** The ticket on cuts
+  doesn't list these among its refusals, and says that otherwise the call closes. But rules 3 and 8
+  forbid that, so the cut gets 409. The planner first has the box put back or leaves it ashore by
+  decision, and has the cover closed. The alternative is for a cut to count as that decision.
+- **Should a cut sail without a box whose discharge was done and then withdrawn?** Its line wants it
+  back aboard, but it's on no list, so there's nothing to withdraw and the reply wouldn't name it. It's
+  taken as a box that's ashore for a while under rule 3, and the cut gets 409. To sail without it, list
+  it for discharge again.
 
 ## Rules that must always hold
 1. Every lift belongs to exactly one job, or appears as unexplained.
@@ -35,12 +34,15 @@ The brief and the tickets leave these open. Each says what the service does unti
      those, and for the boxes that stood there. It also depends on whether those boxes were astray,
      and so on what was listed in the stacks that they were moved from.
    - From its invoice too, which covers were opened for it. What it pays depends on what others listed
-     on or under a cover that's over its work (and see the open question).
+     on or under a cover that's over its work. A cover joins stacks as a 40-foot box does, so that
+     also goes for a cover that its work is on, or that a 40-foot box joins to the one over its work.
 7. A call that has nothing left to do and no unexplained lift can close, and its final invoices are
    the drafts as they then stood.
 8. A call never closes while a cover is open.
 9. No job has a lift that passes through a closed cover, or leaves a box on an open one.
 10. A call without covers gets the same jobs, tasks and amounts as before covers counted.
+11. A cut is taken whole or not at all, even while cranes and agents are writing.
+12. Nobody is billed for a load or a discharge that was cut.
 
 ## Other rules
 Lists
@@ -77,6 +79,8 @@ Hatch covers
   *on* the cover if its tier is 70 or more, and otherwise *under* it. A 40-foot slot may have two covers.
 - Covers arrive closed. A plan is refused if two overlap or share a name, or if one has no rows or
   repeats a row. A new plan replaces the covers too, for the whole call, even if it has none.
+- A plan is also refused if a cover has more than 12 rows. One that was stored before that limit is
+  still shown, worked and billed, but can't be sent again as it is.
 - A cover's lift is numbered, timed, listed, voided and marked like a box's, and can be the call's first.
 - A box's lift is checked against the stacks first. Then any lift is unexplained, with the first of
   these that fits: `no_such_cover`; `cover_closed`, if it closes a closed cover or takes a box from or
@@ -125,7 +129,7 @@ Who pays
 
 Closing
 - A call also stays open while a listed load or discharge is undone, or a box is aboard against the
-  lists or hasn't reached its slot. To sail without some work, withdraw or amend it.
+  lists or hasn't reached its slot. To sail without some work, withdraw or amend it, or cut the call.
 - A different slot that's received after a decision to leave a box ashore cancels it. The box remains
   as a `put_back` to that slot, its job is an unfinished restow again, and from there all goes as if
   there had been no decision. A box that's withdrawn and listed again is a new load instead.
@@ -135,3 +139,12 @@ Closing
   time counts as later.
 - A closed call's invoices are saved, but its jobs and what remains are worked out afresh, by the
   current rules.
+
+Cutting
+- A cut withdraws each listed load or discharge that's still to be done, as the planner might have
+  just then, and closes the call. Moves that made way for those are billed as after any withdrawal.
+- It's refused if the call is closed, if a lift is unexplained, or if anything else remains: a box to
+  move, to put back or to take off against the lists, or an open cover.
+- It's also refused while a box that was loaded on this call has to be taken off, even if that box
+  arrived aboard and is listed for discharge. Putting a restowed box back isn't loading it.
+- A load that was left ashore by decision isn't still to be done, so it stays listed.
