@@ -18,6 +18,10 @@ pub fn add_routes(edit router: http.Router<Text>) {
   router.query("GET /calls/:id/arrival", show_plan)
 }
 
+// Wider covers make a call slow to replay. This isn't in Cover's type, since a plan that was stored
+// before the limit may have them.
+const max_cover_rows = 12
+
 data Plan is Json { boxes: List<Arrival>, covers: List<Cover>? = none }
 data ArrivalRow is Row { call_id: Int, box: Arrival }
 data CoverRow is Row { call_id: Int, cover: Cover }
@@ -36,6 +40,10 @@ fn replace_plan(planner: Planner, edit tx: Tx, id: Int, plan: Plan) {
   }
 
   planned = plan.covers else []
+  error.check(
+    planned.all(cover => cover.rows.size <= max_cover_rows),
+    "a cover has more than {max_cover_rows} rows",
+  )
   error.check(not names.has_repeat(planned.map(cover => cover.name)), "two covers share a name")
   error.check(not covers.has_overlap(planned), "two covers overlap")
 

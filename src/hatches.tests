@@ -177,7 +177,7 @@ test "clearing a cover to reach a misplaced box is free" {
   ])[3] == "restow BLU1 5...: over_misplaced"
 }
 
-// NOTES.md asks the owner about this.
+// Rule 6 in NOTES.md allows this.
 test "work under a cover can take the bill for a box from work that the cover isn't over" {
   (red, blue) = each(("020482", "020484"), ("060202", "040482"))
   start: List<Text> = ["arrives RED1 {red}", "arrives BLU1 {blue}", "arrives GRN1 020202"]

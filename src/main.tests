@@ -746,6 +746,24 @@ test "each cover has a name and a place of its own, and has each of its rows onc
   })
 }
 
+fn cover_with(rows: Int) -> Text {
+  json.object()
+    .put("name", "P")
+    .put("bay", 2)
+    .put("rows", List.filled_by(rows, row => row))
+    .finish()
+}
+
+test "a cover has 12 rows at most" {
+  with_server(() => {
+    berth = Berth()
+    expect berth.send_plan(in_hold, cover_with(rows: 12)) == 204
+    expect berth.send_plan("", cover_with(rows: 13)) == 400
+    expect berth.send_plan("", `{"name":"A","bay":6,"rows":[2]},` + cover_with(rows: 13)) == 400
+    expect berth.clerk.get("{berth.call}/arrival").body == plan_of(in_hold, cover_with(rows: 12))
+  })
+}
+
 fn cover_body(cover: Str, move: Str, at: Moment? = none) -> Text {
   var body = json.object().put("crane", "QC1").put("cover", cover).put("move", move)
   if at is some(time) { body = body.put("at", time) }
@@ -1065,6 +1083,17 @@ test "a plan that drops a cover leaves its lifts unexplained, until they're void
     }
 
     expect berth.close().status() == 204
+  })
+}
+
+test "a plan that was stored with a wider cover is still shown, worked and billed" {
+  with_server(() => {
+    berth = berth_after(["arrives RED1 020202", "arrives BLU1 022482"])
+    expect is_allowed("insert into cover values (1, 'P', 2, array(select generate_series(0, 24)))")
+    expect berth.clerk.get("{berth.call}/arrival").json_at("covers.0") == cover_with(rows: 25)
+
+    berth.play(["discharge RED1", "off BLU1 022482"] + work_hold + ["on BLU1 022482"])
+    expect berth.close().status() == 204 and berth.total("RED") == "450.50"
   })
 }
 

@@ -24,8 +24,12 @@ STACKS = [f"{bay:02}{row:02}" for bay in range(1, 100, 2) for row in range(25)]
 WORKED = STACKS if "--all" in sys.argv else STACKS[::5]
 HOLD = range(2, 22, 2)
 DECK = range(72, 92, 2)
-COVERS = [{"name": f"H{bay}", "bay": bay, "rows": list(range(25))} for bay in range(2, 100, 4)]
-OPENED = COVERS if "--all" in sys.argv else COVERS[:3]
+COVERS = [
+    {"name": f"H{bay:02}{rows[0]:02}", "bay": bay, "rows": list(rows)}
+    for bay in range(2, 100, 4)
+    for rows in [range(12), range(12, 24), range(24, 25)]
+]
+OPENED = COVERS if "--all" in sys.argv else COVERS[:9]
 
 
 class Client:
@@ -107,8 +111,13 @@ def work_call():
 
 def boxes_at(prefix, covers, tiers):
     """Fills these tiers on or under the covers, from the bottom up."""
-    bays = {cover["bay"] + end for cover in covers for end in [-1, 1]}
-    return [box(prefix, stack, tier) for tier in tiers for stack in STACKS if int(stack[:2]) in bays]
+    stacks = [
+        f"{cover['bay'] + end:02}{row:02}"
+        for cover in covers
+        for end in [-1, 1]
+        for row in cover["rows"]
+    ]
+    return [box(prefix, stack, tier) for tier in tiers for stack in stacks]
 
 
 def work_hatch(call, cover):
@@ -130,7 +139,7 @@ def work_hatch(call, cover):
 
 
 def work_covered_call():
-    """Each cover is as wide as the ship, with 500 of BLUE's boxes on it and 500 of RED's under it."""
+    """The covers are as wide as they may be, with BLUE's boxes on them and RED's under them."""
     call = f"/calls/{timed('POST', '/calls', {'ship': 'Leviathan'}, 201)['id']}"
     timed("PUT", f"{call}/lines/RED/rates", RATES, 204)
     plan = [{**spot, "line": "RED"} for spot in boxes_at("RED", COVERS, HOLD)]
@@ -138,7 +147,7 @@ def work_covered_call():
 
     # No more covers than these fit on a ship.
     places = [(bay, row) for bay in range(1, 100, 2) for row in range(100)]
-    most = [{"name": f"H{bay:02}{row:02}", "bay": bay, "rows": [row]} for bay, row in places]
+    most = [{"name": f"M{bay:02}{row:02}", "bay": bay, "rows": [row]} for bay, row in places]
     timed("PUT", f"{call}/arrival", {"boxes": plan, "covers": most + COVERS}, 400)
     timed("PUT", f"{call}/arrival", {"boxes": plan, "covers": most}, 204)
     assert timed("GET", f"{call}/arrival")["covers"] == most
@@ -150,12 +159,12 @@ def work_covered_call():
     with ThreadPoolExecutor(CRANES) as cranes:
         list(cranes.map(lambda cover: work_hatch(call, cover), OPENED))
 
-    assert len(timed("GET", f"{call}/jobs")["jobs"]) == len(OPENED) * 1501
+    assert len(timed("GET", f"{call}/jobs")["jobs"]) == 3 * len(imports) + len(OPENED)
     assert timed("GET", f"{call}/remaining")["can_close"]
     draft = timed("GET", f"{call}/lines/RED/invoice")
     timed("POST", f"{call}/close", None, 204)
     assert timed("GET", f"{call}/invoices")["invoices"] == [{**draft, "is_final": True}]
-    assert draft["total"] == len(OPENED) * (500 * (100 + 110 + 150.5) + 200)
+    assert draft["total"] == len(imports) * (100 + 110 + 150.5) + len(OPENED) * 200
 
 
 def add_agent(line):
