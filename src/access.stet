@@ -244,6 +244,11 @@ pub fn changes_to_add(caller: ForLine, open: OpenCall) -> sql.Writable<Changes, 
   Changes.rows().restrict_to("call_id = {open.call.id} and line = {caller.line}")
 }
 
+// Any line's, for a cut.
+pub fn withdrawals_to_add(_: Planner, open: OpenCall) -> sql.Writable<Changes, sql.Everyone> {
+  Changes.rows().restrict_to("call_id = {open.call.id} and action = 'withdraw'")
+}
+
 pub type Lifts {}
 Lifts is tables.Shared { name = "lift" }
 

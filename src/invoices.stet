@@ -5,10 +5,13 @@ import json { Json }
 import sql { Row }
 import server/db { Tx }
 import server/http
+import server/row_ids
 import server/verbs { Verbs }
 import ./access { Call, ForLine, OpenCall, Planner }
 import ./billing { Invoice, Item, LineRates, Money }
 import ./calls
+import ./cuts { Withdrawal }
+import ./lists
 import ./names { LineCode }
 import ./progress
 import ./replay
@@ -17,6 +20,7 @@ pub fn add_routes(edit router: http.Router<Text>) {
   router.query("GET /calls/:id/lines/:line/invoice", show_invoice)
   router.query("GET /calls/:id/invoices", list_invoices)
   router.change("POST /calls/:id/close", close_call)
+  router.change("POST /calls/:id/cut", cut_call)
 }
 
 data ItemRow is Row { call_id: Int, line: LineCode, item: Item }
@@ -76,7 +80,33 @@ fn close_call(planner: Planner, edit tx: Tx, id: Int) {
     lines_of failed _ or progress.history_of failed _ or replay.History.replay called
   }
 
+  close(edit tx, planner, access.lock_open_call(edit tx, planner.user, id))
+}
+
+data Cut is Json { withdrawn: List<Withdrawal> }
+
+// A list change is never deleted, so a repeated request may always be shown these.
+Cut is row_ids.Searchable { skip withdrawn }
+
+// The call stays locked from before its record is read until it has closed, so nothing comes
+// between.
+fn cut_call(planner: Planner, edit tx: Tx, id: Int) -> Cut {
   open = access.lock_open_call(edit tx, planner.user, id)
+  withdrawn = work_to_give_up(edit tx, open.call)
+  lists.withdraw_all(edit tx, planner, open, withdrawn)
+  close(edit tx, planner, open)
+  Cut { withdrawn }
+}
+
+fn work_to_give_up(edit tx: Tx, call: Call) -> List<Withdrawal> {
+  outcome = progress.history_of(edit tx, call).replay()
+  cuts.withdrawals(lists.read_listed(edit tx, call), outcome) else fail error.conflict(
+    "there's still a lift to explain, or work that can't be given up",
+    code: "work_remains",
+  )
+}
+
+fn close(edit tx: Tx, planner: Planner, open: OpenCall) {
   lines = lines_of(edit tx, planner, open.call)
   outcome = progress.history_of(edit tx, open.call).replay()
   if not outcome.can_close() {

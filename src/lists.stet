@@ -6,10 +6,11 @@ import server/db { Tx }
 import server/http
 import server/row
 import server/verbs { Verbs }
-import ./access { Call, ForLine }
+import ./access { Call, ForLine, OpenCall, Planner }
 import ./amendments { Entry, Refusal }
 import ./arrival
 import ./calls
+import ./cuts { Withdrawal }
 import ./events { Change, Order }
 import ./names { Container, LineCode }
 import ./slots { Slot, Spot }
@@ -66,6 +67,19 @@ fn amend(caller: ForLine, edit tx: Tx, id: Int, amendment: Amendment) -> Amended
   }
 
   Amended { changes: tx.insert_all(access.changes_to_add(caller, open), changes) }
+}
+
+// Records these as the planner's own amendments would be.
+pub fn withdraw_all(edit tx: Tx, planner: Planner, open: OpenCall, withdrawn: [Withdrawal]) {
+  stamp = access.stamp(edit tx, open, withdrawn.size)
+  var changes = List<SavedChange>()
+  for index, withdrawal in withdrawn {
+    entry = Entry { container: withdrawal.container, order: :withdraw }
+    change = ChangeRow.new(stamp.first_entry + index, stamp.at, withdrawal.line, entry)
+    changes.push(SavedChange { call_id: open.call.id, recorded_by: planner.user.id, change })
+  }
+
+  _ = tx.insert_all(access.withdrawals_to_add(planner, open), changes)
 }
 
 data ChangeCounts is Row { by_line: Int, by_call: Int }

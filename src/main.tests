@@ -1097,6 +1097,157 @@ test "a plan that was stored with a wider cover is still shown, worked and bille
   })
 }
 
+// ## Cutting a call
+
+fn Berth.cut(self, by: TestClient = planner()) -> Reply { by.post("{@call}/cut", "") }
+
+// Each entry's line, action and box.
+fn withdrawn_in(reply: Reply) -> List<Text> {
+  expect reply.status() == 200
+  List.filled_by(reply.int_at("withdrawn.size"), i => {
+    box = story.short_name(reply.text_at("withdrawn.{i}.container"))
+    "{reply.text_at("withdrawn.{i}.line")} {reply.text_at("withdrawn.{i}.action")} {box}"
+  })
+}
+
+fn Berth.final_total(self, line: Str) -> Text {
+  expect @invoice(line).json_at("is_final") == "true"
+  @total(line)
+}
+
+// The call's own row, its list changes and its invoices.
+fn Berth.record(self) -> Text {
+  calls = test_db.rows("select call::text from call")
+  changes = test_db.rows("select list_change::text from list_change order by number")
+  "{calls} {changes} {planner().get("{@call}/invoices").body}"
+}
+
+fn Berth.expect_cut_refused(self) {
+  before = @record()
+  refused = @cut()
+  expect refused.status() == 409 and refused.text_at("code") == "work_remains"
+  expect @record() == before
+}
+
+test "a cut withdraws every line's undone work, and closes the call" {
+  with_server(() => {
+    berth = Berth()
+    second = `{"container":"REDU0000002","line":"RED","slot":"020282"}`
+    expect berth.send_plan("{in_hold.replace("020202", "020182")},{second}", none) == 204
+    berth.play(["discharge RED1", "discharge RED2", "load RED3 060182"])
+    expect berth.amend("BLUE", load_list("BLUU0000001", "100182")).status() == 200
+    berth.play(["off RED1 020182"])
+
+    reply = berth.cut()
+    expect reply.status() == 200
+    expect reply.body
+      == `{"withdrawn":[{"line":"BLUE","container":"BLUU0000001","action":"load"},`
+        + `{"line":"RED","container":"REDU0000002","action":"discharge"},`
+        + `{"line":"RED","container":"REDU0000003","action":"load"}]}`
+    expect berth.red.get(berth.call).json_at("closed_at") != "null"
+    expect berth.clerk.get("{berth.call}/remaining").body
+      == `{"can_close":true,"tasks":[],"unexplained":[]}`
+    expect berth.red.get("{berth.call}/lines/RED/lists").body
+      == `{"discharge":["REDU0000001"],"load":[]}`
+    expect berth.blue.get("{berth.call}/lines/BLUE/lists").body == `{"discharge":[],"load":[]}`
+    expect berth.final_total("RED") == "100.00" and berth.final_total("BLUE") == "0.00"
+    expect test_db.rows(
+      "select number from list_change where action = 'withdraw' and recorded_by = 1"
+    ).size == 3
+  })
+}
+
+const stacked: List<Str> = ["arrives RED1 020182", "arrives BLU1 020184", "discharge RED1"]
+
+test "a line still pays for a shift that made way for what was cut" {
+  with_server(() => {
+    berth = berth_after(stacked + ["shift BLU1 020184 020282"])
+    expect withdrawn_in(berth.cut()) == ["RED discharge RED1"]
+    expect berth.final_total("RED") == "60.00"
+  })
+}
+
+test "a cut gives up the work that's left in a hold, once its cover is closed" {
+  with_server(() => {
+    berth = berth_after(["cover P 2 2,4", "arrives RED2 020402", "discharge RED2"] + left_open)
+    berth.expect_cut_refused()
+    berth.play(["close P"])
+    expect withdrawn_in(berth.cut()) == ["RED discharge RED2"]
+    expect berth.final_total("RED") == "300.00"
+  })
+}
+
+const two_loads: List<Str> = ["load RED1 020182", "load RED2 060182"]
+
+test "a cut waits for a box that was loaded into the wrong slot" {
+  with_server(() => {
+    berth = berth_after(two_loads + ["on RED1 020282"])
+    berth.expect_cut_refused()
+    expect berth.red.get("{berth.call}/lines/RED/lists").text_at("load.1.container")
+      == "REDU0000002"
+    berth.play(["shift RED1 020282 020182"])
+    expect withdrawn_in(berth.cut()) == ["RED load RED2"]
+    expect berth.final_total("RED") == "110.00"
+  })
+}
+
+test "a cut waits for a box that was loaded and then withdrawn" {
+  with_server(() => {
+    berth = berth_after(two_loads + ["on RED1 020182", "withdraw RED1"])
+    berth.expect_cut_refused()
+    berth.play(["off RED1 020182"])
+    expect withdrawn_in(berth.cut()) == ["RED load RED2"]
+    expect berth.final_total("RED") == "210.00"
+  })
+}
+
+test "a cut waits for a discharged box that was put on again, and doesn't bill that as a load" {
+  with_server(() => {
+    berth =
+      berth_after(["arrives RED1 020182", "discharge RED1", "off RED1 020182", "on RED1 020182"])
+    berth.expect_cut_refused()
+    berth.play(["off RED1 020182"])
+    expect withdrawn_in(berth.cut()) == [] and berth.final_total("RED") == "100.00"
+  })
+}
+
+test "a cut waits for an unexplained lift" {
+  with_server(() => {
+    berth = berth_after(["arrives RED1 020182", "discharge RED1", "off RED1 020282"])
+    berth.expect_cut_refused()
+    expect berth.clerk.post("{berth.call}/lifts/1/void", why).status() == 204
+    expect withdrawn_in(berth.cut()) == ["RED discharge RED1"]
+    expect berth.final_total("RED") == "0.00"
+  })
+}
+
+test "a cut waits for a box on the quay to be put back, or to be left ashore by decision" {
+  is_put_back = each(true, false)
+  with_server(() => {
+    berth = berth_after(stacked + ["off BLU1 020184"])
+    berth.expect_cut_refused()
+    if is_put_back {
+      berth.play(["on BLU1 020184"])
+    } else {
+      expect planner().post("{berth.call}/left-ashore", leave_blue).status() == 204
+    }
+
+    expect withdrawn_in(berth.cut()) == ["RED discharge RED1"]
+    expect berth.final_total("RED") == if is_put_back { "150.50" } else { "100.00" }
+  })
+}
+
+test "only a planner cuts a call, and only once" {
+  with_server(() => {
+    berth = Berth()
+    berth.play(["discharge RED2", "off RED2 060182"])
+    for client in [berth.clerk, berth.red] { expect berth.cut(by: client).status() == 403 }
+    expect planner().post("/calls/99/cut", "").status() == 404
+    expect berth.cut().body == `{"withdrawn":[]}` and berth.final_total("RED") == "100.00"
+    expect berth.cut().status() == 409
+  })
+}
+
 // ## Closed calls
 
 test "closing makes the drafts final, and nothing changes afterward" {
@@ -1112,6 +1263,7 @@ test "closing makes the drafts final, and nothing changes afterward" {
 
     for (method, path, body) in [
       ("POST", "close", ""),
+      ("POST", "cut", ""),
       ("PUT", "arrival", plan),
       ("PUT", "lines/RED/rates", rates),
       ("POST", "lines/RED/lists", `{"discharge":["REDU0000002"]}`),
@@ -1379,6 +1531,7 @@ fn set_up_line(name: Str) -> Customer {
       "/calls/:id/left-ashore",
       "/calls/:id/invoices",
       "/calls/:id/close",
+      "/calls/:id/cut",
     ],
   }
 }
