@@ -1248,6 +1248,88 @@ test "only a planner cuts a call, and only once" {
   })
 }
 
+test "what a crane and an agent write during a cut comes wholly before it, or is refused" {
+  set_time_limit(120s)
+  first = each(0..4)
+  with_server(() => {
+    berth = berth_after(["arrives RED1 020182", "discharge RED1", "load RED2 060182"])
+    replies = simulate(only: [], () => tasks.map_index(4, i => match (first + i) % 4 {
+      0 => berth.clerk.post("{berth.call}/lifts", lift_body("REDU0000001", "020182", "quay"))
+      1 => berth.amend("BLU", load_list("BLUU0000001", "100182"))
+      else => berth.cut()
+    }))
+
+    [lift, amendment, cut, other_cut] =
+      List.filled_by(4, i => replies[(4 + i - first) % 4]) else panic("there are four")
+    expect [cut.status(), other_cut.status()].sorted() == [200, 409]
+    var expected = List<Text>()
+    if amendment.status() == 200 {
+      expected.push("BLU load BLU1")
+    } else {
+      expect amendment.text_at("code") == "call_closed"
+    }
+
+    if lift.status() != 201 {
+      expect lift.text_at("code") == "call_closed"
+      expected.push("RED discharge RED1")
+    }
+
+    expect withdrawn_in(if cut.status() == 200 { cut } else { other_cut })
+      == expected + ["RED load RED2"]
+    expect berth.tasks() == "[]" and berth.final_total("BLU") == "0.00"
+    expect berth.final_total("RED") == if lift.status() == 201 { "100.00" } else { "0.00" }
+  })
+}
+
+fn count_withdrawals() -> Int {
+  test_db.rows("select number from list_change where action = 'withdraw'").size
+}
+
+test "if a box is lifted off during a cut, just one of the two is accepted" {
+  with_server(() => {
+    berth = berth_after(stacked)
+    (body, cutter) = (lift_body("BLUU0000001", "020184", "quay"), each(0, 1))
+    statuses = simulate(only: [], () => tasks.map_index(2, i => {
+      reply = if i == cutter { berth.cut() } else { berth.clerk.post("{berth.call}/lifts", body) }
+      reply.status()
+    }))
+
+    expect statuses.sorted() == [201, 409] or statuses.sorted() == [200, 409]
+    expect count_withdrawals() == Int(statuses[cutter] == 200)
+  })
+}
+
+test "whatever fails during a cut, it's whole or not at all, and a retry is told what was cut" {
+  set_time_limit(5m)
+  with_server(() => {
+    berth = berth_after(stacked + ["load BLU2 060182", "shift BLU1 020184 020282"])
+    cutter = planner().with_header("idempotency-key", "cut")
+    _ = simulate(() => berth.cut(by: cutter))
+    stored = test_db.rows("""
+      select closed_at from call
+      where (closed_at is not null) = exists (select from invoice_item)
+        and (select count(*) from list_change) = case when closed_at is null then 2 else 4 end
+      """)
+    expect stored.size == 1
+
+    expect withdrawn_in(berth.cut(by: cutter)) == ["BLU load BLU2", "RED discharge RED1"]
+    expect count_withdrawals() == 2 and berth.final_total("RED") == "60.00"
+  })
+}
+
+test "a cut that fails at its last step withdraws nothing" {
+  with_server(() => {
+    berth = berth_after(stacked + ["shift BLU1 020184 020282"])
+    with db.Pool = db.new_pool(), db.Db = test_db.of_scene() {
+      _ = db.execute("alter table call add constraint stays_open check (closed_at is null)")
+    }
+
+    before = berth.record()
+    expect berth.cut().status() == 400
+    expect berth.record() == before
+  })
+}
+
 // ## Closed calls
 
 test "closing makes the drafts final, and nothing changes afterward" {
@@ -1639,40 +1721,87 @@ fn Mirror.expect_same_reports(self) -> Text {
   drafts
 }
 
+// Opens a call for BLU and RED, and sends it these steps.
+fn Mirror.new(steps: [Step], leads: [Lead]) -> Mirror {
+  (told, decisions) = (generated.history_after(steps), generated.decisions_in(steps))
+  var mirror = Mirror {
+    call: open_call(["BLU", "RED"]),
+    history: History { plan: told.plan, changes: [], lifts: [] },
+    leads,
+  }
+
+  boxes = json.object().put("boxes", told.plan).finish()
+  expect planner().put("{mirror.call}/arrival", boxes).status() == 204
+
+  for entry in 1..=told.changes.size + told.lifts.size + decisions.size {
+    if told.changes.first_where(change => change.number == entry) is some(change) {
+      mirror.amend(change)
+    } else if told.lifts.first_where(lift => lift.entry == entry) is some(lift) {
+      mirror.lift(lift.container, lift.move)
+      if lift.is_mistake { mirror.admit_last_lift() }
+    } else {
+      mirror.leave_ashore(decisions[entry])
+    }
+  }
+
+  mirror
+}
+
 test "any call is stored as it was sent, can be finished, and closes with its last drafts" (
   steps: Steps,
   leads: List<Lead>,
 ) {
   set_time_limit(5m)
-  (told, decisions) = (generated.history_after(steps), generated.decisions_in(steps))
   with_server(() => {
     for line in ["BLU", "RED"] { expect add_line(line).status() == 201 }
-    var mirror = Mirror {
-      call: open_call(["BLU", "RED"]),
-      history: History { plan: told.plan, changes: [], lifts: [] },
-      leads,
-    }
-
-    boxes = json.object().put("boxes", told.plan).finish()
-    expect planner().put("{mirror.call}/arrival", boxes).status() == 204
-
-    for entry in 1..=told.changes.size + told.lifts.size + decisions.size {
-      if told.changes.first_where(change => change.number == entry) is some(change) {
-        mirror.amend(change)
-      } else if told.lifts.first_where(lift => lift.entry == entry) is some(lift) {
-        mirror.lift(lift.container, lift.move)
-        if lift.is_mistake { mirror.admit_last_lift() }
-      } else {
-        mirror.leave_ashore(decisions[entry])
-      }
-    }
-
+    var mirror = Mirror(steps, leads)
     _ = mirror.expect_same_reports()
     mirror.finish_work()
     drafts = mirror.expect_same_reports()
     expect planner().post("{mirror.call}/close", "").status() == 204
     expect planner().get("{mirror.call}/invoices").json_at("invoices")
       == drafts.replace(`"is_final":false`, `"is_final":true`)
+  })
+}
+
+test "any cut ends as withdrawing by hand and closing does, or else changes nothing" (
+  steps: Steps,
+) {
+  set_time_limit(5m)
+
+  // Few calls can be cut after many steps, so this also tries the last stage at which one can be.
+  last = List
+      .filled_by(steps.size + 1, count => generated.history_after(steps[..count]).replay())
+      .find_last_where(outcome => {
+        outcome.unexplained.is_empty() and outcome.jobs.all(job => job.is_complete())
+      })
+    else panic("nothing is wrong before the first step")
+  sent = steps[..each(last, steps.size)]
+  with_server(() => {
+    for line in ["BLU", "RED"] { expect add_line(line).status() == 201 }
+    mirror = Mirror(sent, [])
+    berth = Berth { call: mirror.call, clerk: planner(), red: planner(), blue: planner() }
+    (before, drafts) = (berth.record(), mirror.expect_same_reports())
+    reply = berth.cut()
+    if reply.status() == 409 {
+      expect berth.record() == before
+      return
+    }
+
+    expect planner().get("{mirror.call}/invoices").json_at("invoices")
+      == drafts.replace(`"is_final":false`, `"is_final":true`)
+
+    twin = Mirror(sent, [])
+    for i in 0..reply.int_at("withdrawn.size") {
+      amendment = json.object().put("withdraw", [reply.text_at("withdrawn.{i}.container")]).finish()
+      path = "{twin.call}/lines/{reply.text_at("withdrawn.{i}.line")}/lists"
+      expect planner().post(path, amendment).int_at("changes") == 1
+    }
+
+    expect planner().post("{twin.call}/close", "").status() == 204
+    for part in ["invoices", "jobs", "remaining", "lines/RED/lists", "lines/BLU/lists"] {
+      expect planner().get("{mirror.call}/{part}").body == planner().get("{twin.call}/{part}").body
+    }
   })
 }
 
