@@ -4,7 +4,8 @@
 Each of its 1,250 stacks is 20 boxes high. RED discharges the lower 19 and loads 19 more, and BLUE's
 box on top is restowed. That's 25,000 boxes on arrival and 50,000 lifts, from six cranes at once.
 To save time, RED withdraws all but every fifth stack before work begins, unless --all is given.
-It then calls again with hatch covers, and with the upper half of each stack on deck.
+It then calls again with hatch covers, and with the upper half of each stack on deck. A third call
+is cut with work left under some of those covers.
 """
 import http.client
 import json
@@ -138,12 +139,16 @@ def work_hatch(call, cover):
         client.send("POST", f"{call}/lifts", {"crane": "QC1", **lift}, 201)
 
 
-def work_covered_call():
+def covered_plan():
     """The covers are as wide as they may be, with BLUE's boxes on them and RED's under them."""
+    plan = [{**spot, "line": "RED"} for spot in boxes_at("RED", COVERS, HOLD)]
+    return plan + [{**spot, "line": "BLUE"} for spot in boxes_at("BLU", COVERS, DECK)]
+
+
+def work_covered_call():
     call = f"/calls/{timed('POST', '/calls', {'ship': 'Leviathan'}, 201)['id']}"
     timed("PUT", f"{call}/lines/RED/rates", RATES, 204)
-    plan = [{**spot, "line": "RED"} for spot in boxes_at("RED", COVERS, HOLD)]
-    plan += [{**spot, "line": "BLUE"} for spot in boxes_at("BLU", COVERS, DECK)]
+    plan = covered_plan()
 
     # No more covers than these fit on a ship.
     places = [(bay, row) for bay in range(1, 100, 2) for row in range(100)]
@@ -165,6 +170,32 @@ def work_covered_call():
     timed("POST", f"{call}/close", None, 204)
     assert timed("GET", f"{call}/invoices")["invoices"] == [{**draft, "is_final": True}]
     assert draft["total"] == len(imports) * (100 + 110 + 150.5) + len(OPENED) * 200
+
+
+def withdrawals(line, spots, action):
+    numbers = sorted(spot["container"] for spot in spots)
+    return [{"line": line, "container": number, "action": action} for number in numbers]
+
+
+def cut_covered_call():
+    """Every hold is listed, and the ship sails with at least the first of them untouched."""
+    call = f"/calls/{timed('POST', '/calls', {'ship': 'Leviathan'}, 201)['id']}"
+    timed("PUT", f"{call}/lines/RED/rates", RATES, 204)
+    timed("PUT", f"{call}/arrival", {"boxes": covered_plan(), "covers": COVERS}, 204)
+    imports = [spot["container"] for spot in boxes_at("RED", COVERS, HOLD)]
+    lists = {"discharge": imports, "load": boxes_at("NEW", COVERS, HOLD)}
+    timed("POST", f"{call}/lines/RED/lists", lists)
+    worked = COVERS[1:] if "--all" in sys.argv else COVERS[1:3]
+    with ThreadPoolExecutor(CRANES) as cranes:
+        list(cranes.map(lambda cover: work_hatch(call, cover), worked))
+
+    left = [cover for cover in COVERS if cover not in worked]
+    expected = withdrawals("RED", boxes_at("NEW", left, HOLD), "load")
+    expected += withdrawals("RED", boxes_at("RED", left, HOLD), "discharge")
+    assert timed("POST", f"{call}/cut")["withdrawn"] == expected
+    invoice = timed("GET", f"{call}/lines/RED/invoice")
+    total = len(boxes_at("RED", worked, HOLD)) * (100 + 110 + 150.5) + len(worked) * 200
+    assert invoice["is_final"] and invoice["total"] == total
 
 
 def add_agent(line):
@@ -194,35 +225,47 @@ def fill_quota():
     timed("POST", f"{call}/close", None, 204)
 
 
-def fill_call():
-    """Agents make the largest record that they can, and a planner still gets the call closed."""
+def join(call, line):
+    Client().send("POST", "/lines", {"code": line, "name": line}, 201)
+    Client().send("PUT", f"{call}/lines/{line}/rates", RATES, 204)
+    return add_agent(line)
+
+
+def fill_call(lines):
+    """Five lines' agents make the largest record that they can. Returns the call and their loads."""
     call = f"/calls/{timed('POST', '/calls', {'ship': 'Colossus'}, 201)['id']}"
-
-    def join(line):
-        Client().send("POST", "/lines", {"code": line, "name": line}, 201)
-        Client().send("PUT", f"{call}/lines/{line}/rates", RATES, 204)
-        return add_agent(line)
-
     listed = {}
-    for index, line in enumerate(["AAA", "BBB", "CCC", "DDD", "EEE"]):
-        agent = join(line)
+    for index, line in enumerate(lines):
+        agent = join(call, line)
         stacks = [f"{bay:02}{row:02}" for bay in range(1, 100, 2) for row in range(index, 100, 5)]
         loads = [box(line, stack, tier) for stack in stacks for tier in range(100)]
         for half in [loads[:50_000], loads[50_000:]]:
             timed("POST", f"{call}/lines/{line}/lists", {"load": half}, token=agent)
-        listed[line] = [spot["container"] for spot in loads]
+        listed[line] = loads
+    return call, listed
 
+
+def close_full_call():
+    call, listed = fill_call(["AAA", "BBB", "CCC", "DDD", "EEE"])
     assert len(timed("GET", f"{call}/remaining")["tasks"]) == 500_000
-    for line, numbers in listed.items():
+    for line, loads in listed.items():
+        numbers = [spot["container"] for spot in loads]
         timed("POST", f"{call}/lines/{line}/lists", {"withdraw": numbers})
 
     # However many more lines there are, their agents can't add to it.
     one_more = {"load": [box("FFF", "0100", 2)]}
-    refusal = timed("POST", f"{call}/lines/FFF/lists", one_more, 409, token=join("FFF"))
+    refusal = timed("POST", f"{call}/lines/FFF/lists", one_more, 409, token=join(call, "FFF"))
     assert refusal["code"] == "too_many_changes"
 
     assert timed("GET", f"{call}/remaining")["can_close"]
     timed("POST", f"{call}/close", None, 204)
+
+
+def cut_full_call():
+    call, listed = fill_call(["GGG", "HHH", "III", "JJJ", "KKK"])
+    expected = [entry for line in listed for entry in withdrawals(line, listed[line], "load")]
+    assert timed("POST", f"{call}/cut")["withdrawn"] == expected
+    assert timed("GET", call)["closed_at"] is not None
 
 
 def wait_until_up():
@@ -242,8 +285,11 @@ with open("server.log", "w") as log:
         wait_until_up()
         work_call()
         work_covered_call()
+        cut_covered_call()
         fill_quota()
-        fill_call()
+        close_full_call()
+        if "--all" in sys.argv:
+            cut_full_call()
     finally:
         server.terminate()
         server.wait()
