@@ -92,6 +92,9 @@ Cut is row_ids.Searchable { skip withdrawn }
 // between.
 fn cut_call(planner: Planner, edit tx: Tx, id: Int) -> Cut {
   open = access.lock_open_call(edit tx, planner.user, id)
+
+  // Postgres would end the transaction 3 s into a replay. This gives one the route's CPU limit.
+  tx.execute("set local idle_in_transaction_session_timeout = '10s'")
   withdrawn = work_to_give_up(edit tx, open.call)
   lists.withdraw_all(edit tx, planner, open, withdrawn)
   close(edit tx, planner, open)

@@ -178,19 +178,25 @@ def withdrawals(line, spots, action):
 
 
 def cut_covered_call():
-    """Every hold is listed, and the ship sails with at least the first of them untouched."""
+    """Every hold is listed, and the ship sails with at least the first of them untouched.
+
+    With --all, loads are listed for the holds' empty tiers too, so that a replay takes over 3 s.
+    """
     call = f"/calls/{timed('POST', '/calls', {'ship': 'Leviathan'}, 201)['id']}"
     timed("PUT", f"{call}/lines/RED/rates", RATES, 204)
     timed("PUT", f"{call}/arrival", {"boxes": covered_plan(), "covers": COVERS}, 204)
     imports = [spot["container"] for spot in boxes_at("RED", COVERS, HOLD)]
     lists = {"discharge": imports, "load": boxes_at("NEW", COVERS, HOLD)}
     timed("POST", f"{call}/lines/RED/lists", lists)
+    empty_tiers = [tier for tier in range(70) if tier not in HOLD and "--all" in sys.argv]
+    extra = boxes_at("NEW", COVERS, empty_tiers)
+    timed("POST", f"{call}/lines/RED/lists", {"load": extra})
     worked = COVERS[1:] if "--all" in sys.argv else COVERS[1:3]
     with ThreadPoolExecutor(CRANES) as cranes:
         list(cranes.map(lambda cover: work_hatch(call, cover), worked))
 
     left = [cover for cover in COVERS if cover not in worked]
-    expected = withdrawals("RED", boxes_at("NEW", left, HOLD), "load")
+    expected = withdrawals("RED", boxes_at("NEW", left, HOLD) + extra, "load")
     expected += withdrawals("RED", boxes_at("RED", left, HOLD), "discharge")
     assert timed("POST", f"{call}/cut")["withdrawn"] == expected
     invoice = timed("GET", f"{call}/lines/RED/invoice")
