@@ -91,6 +91,23 @@ Cut is row_ids.Searchable { skip withdrawn }
 // The call stays locked from before its record is read until it has closed, so nothing comes
 // between.
 fn cut_call(planner: Planner, edit tx: Tx, id: Int) -> Cut {
+  // The reply has just what was withdrawn, and is only sent if the call closed.
+  claim if succeeds {
+    access.mark_closed returned _
+      and work_to_give_up returned result.withdrawn
+      and any lists.withdraw_all(_, _, _, saved) returned _ { saved == result.withdrawn }
+  }
+
+  // The invoices come from a record that's read after the withdrawals.
+  claim before save_invoices(_, _, _, _) {
+    lists.withdraw_all returned _
+      and after lists.withdraw_all(_, _, _, _) returned _ { progress.history_of returned _ }
+  }
+
+  claim before work_to_give_up(_, call) {
+    any access.lock_open_call(_, _, _) returned locked { locked.call == call }
+  }
+
   open = access.lock_open_call(edit tx, planner.user, id)
 
   // Postgres would end the transaction 3 s into a replay. This gives one the route's CPU limit.
@@ -102,6 +119,14 @@ fn cut_call(planner: Planner, edit tx: Tx, id: Int) -> Cut {
 }
 
 fn work_to_give_up(edit tx: Tx, call: Call) -> List<Withdrawal> {
+  claim if succeeds {
+    any progress.history_of(_, asked) returned history {
+      asked == call and any lists.read_listed(_, same) returned listed {
+        same == call and cuts.withdrawals(listed, history.replay()) == result
+      }
+    }
+  }
+
   outcome = progress.history_of(edit tx, call).replay()
   cuts.withdrawals(lists.read_listed(edit tx, call), outcome) else fail error.conflict(
     "there's still a lift to explain, or work that can't be given up",

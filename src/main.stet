@@ -23,22 +23,22 @@ import ./lists
 import ./progress
 import ./replay
 
-// A call only closes if its record, as read in the same transaction, leaves nothing to do.
+// A call only closes if its record, as last read in the same transaction, leaves nothing to do.
 claim before access.mark_closed(_, _, open) inside db.change {
-  any progress.history_of(_, call) returned history {
-    call.id == open.call.id and any replay.History.replay(replayed) returned outcome {
+  last progress.history_of(_, call) returned history
+    and call.id == open.call.id
+    and any replay.History.replay(replayed) returned outcome {
       replayed == history and outcome.can_close()
     }
-  }
 }
 
 // The invoices that are saved are the drafts, for that same record and the rates read with it.
 claim before invoices.save_invoices(_, _, open, saved) inside db.change {
-  any progress.history_of(_, call) returned history {
-    call == open.call and any invoices.lines_of(_, _, rated) returned parties {
+  last progress.history_of(_, call) returned history
+    and call == open.call
+    and any invoices.lines_of(_, _, rated) returned parties {
       rated == call and saved == billing.drafts(parties, history.replay().jobs)
     }
-  }
 }
 
 // A call doesn't close without them, and nothing else adds an item.
@@ -47,6 +47,9 @@ claim before access.mark_closed(_, _, open) inside db.change {
 }
 
 claim never uses access.invoice_items_to_add except [invoices.save_invoices]
+
+// Only a cut withdraws for every line at once.
+claim never uses access.withdrawals_to_add except [invoices.cut_call]
 
 fn add_routes(edit router: http.Router<Text>) {
   lines.add_routes(edit router)
