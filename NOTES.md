@@ -11,6 +11,9 @@ The brief and the tickets leave these open. Each says what the service does unti
   back aboard, but it's on no list, so there's nothing to withdraw and the reply wouldn't name it. It's
   taken as a box that's ashore for a while under rule 3, and the cut gets 409. To sail without it, list
   it for discharge again.
+- **Should ordinary closing get as long to replay a call as a cut does?** It has 3 s, as the ticket on
+  cuts leaves it alone, and a cut has 10 s. So even with 12-row covers, a very large call that's finished
+  can get 503 from closing, against rule 7, and has to be cut instead. README.md has the sizes.
 
 ## Rules that must always hold
 1. Every lift belongs to exactly one job, or appears as unexplained.
