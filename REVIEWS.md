@@ -66,3 +66,69 @@ These are as README.md or NOTES.md describes them, but could hurt a user. Each w
   the ticket's case 5, but RED may read it as a bill for what was cut.
 - **A cut ignores any body.** One sent with `{"dry_run":true}` closed the call for good, whereas a
   lift with an unknown field gets 400.
+
+## 2027-01-09, of 90dbbfb
+
+The code is as in the review above, so its bugs stand, and weren't tried again. This one also went
+through the built server and Postgres, with the same rates. G1 is GRN's box.
+
+Tried, and found right:
+- 3,000 random calls against a plain model of NOTES.md, which was written after reading the code. Most
+  had covers, and they had late-recorded lifts, marks, voids, decisions, and plans that moved a box or
+  changed the covers in mid-call. Every job, payer, reason, problem and total agreed. None used tier 69.
+- Upgrading databases that 6bff32d, 193f392 and 0005b78 had written, with 120 open calls each. The
+  records, final invoices, tokens and retry keys survived, and the jobs agreed with the model.
+- Two copies on one database, one of which kept losing its connections. In 25 cuts among cranes that
+  sent each lift twice, no lift was lost or doubled. A replaced token ended on both copies at once.
+- An agent sending 128 amendments or invoice reads at once, on a worked ship of 11,520 boxes. Every
+  lift was still recorded in under a second.
+- Paging 1,202 lifts and 2,412 notes of the greatest length, repeated and unknown JSON fields, one key
+  from two callers, and changing a closed call in SQL by upsert, `merge` and cascading `truncate`.
+
+### Bugs
+
+**1. After a plan is corrected, a line pays for another's moves, because of a load that it withdrew.**
+The plan has B1 at 020182, but omits G1, which stands on it at 020184.
+
+1. RED lists G1 for 100182, which is accepted as G1 isn't in the plan. BLUE lists B1.
+2. G1 is taken off, B1 is discharged, and G1 is put back at 020182.
+3. The planner adds G1 to the plan, as GRN's, and gets 409 `arrived_aboard`. So RED withdraws G1, the
+   plan is accepted, and the call closes.
+
+BLUE should pay 250.50 and RED 0.00. G1 was only moved to reach B1, it isn't RED's, and nothing was
+lifted in the bay that RED asked for. Rule 4 has a line pay only for what its lists caused, and NOTES.md
+lets no line load a box that's in the plan. The final invoices are BLUE 100.00 and RED 150.50, for
+G1's restow as `cargo` for G1, and nothing warns of it. With another box on G1, RED pays for that too,
+301.00 in all, and BLUE 100.00. Without RED's entry the same lifts cost BLUE 401.00. It takes a wrong
+list and a wrong plan about one box, and work in that stack before they're put right.
+
+**2. A line pays to reload a box whose discharge was marked, in a case that rule 2 doesn't except.**
+B1 arrives at 020182 and R1 at 020184, and RED lists R1.
+
+1. R1 is discharged, and a planner marks that as a mistake. R1 is put back at 020184.
+2. BLUE lists B1. R1 is taken off, and B1 is discharged.
+3. RED withdraws R1, it's put back at 020182, and the call closes.
+
+RED should pay 0.00, as it does if its withdrawal comes just before R1 is taken off for BLUE. Rule 2
+frees the load that undoes a marked discharge, but for two cases. Here the marked job is no load, and
+began with its box at home, so it's neither. RED's final invoice is 110.00, for the last lift as a
+`late_change` load. The rule about homes does give this, and the ticket on covers has a planner mark
+such reversals. But NOTES.md tells planners of only two, so the fault may be in that list. A search of
+one box's histories of up to seven steps, in the model, found no fourth case.
+
+### For the owner to decide
+Each was tried.
+
+- **Correcting a marked lift drops its mark.** R1's discharge is marked, RED withdraws it, and it's
+  reloaded, for 0.00. A clerk voids the discharge and records it again with the same time, as they
+  would to mend the crane's name. RED now pays 210.00, and nobody is told. Marking a voided lift gets
+  204, and frees nothing.
+- **A line pays to dig out a box that the terminal buried.** B1 is shifted from the deck into a hold,
+  and that's marked. The cover is closed, and G1 is loaded on it. BLUE then lists B1, and pays 450.50
+  for a discharge that would have cost 100.00. README.md leaves such consequences for a planner to mark.
+- **A line isn't shown that its box was left ashore.** B1 is only passing through, is taken off to reach
+  R1, and is left ashore by decision. RED's invoice names it, but BLUE's invoice and lists are empty.
+- **An older copy that's still running can close a call by its own rules.** With 193f392 left running
+  beside this build, R1 was discharged through a closed cover. This build refused to close the call,
+  and the older one closed it, against rule 9. An older build can't start on the upgraded database, but
+  README.md doesn't say to stop those that are running.
