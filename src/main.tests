@@ -877,11 +877,15 @@ fn berth_after(steps: [Str]) -> Berth {
   lines: List<Str> = ["RED", "BLU", "GRN"]
   for line in lines { expect add_line(line).status() == 201 }
   berth = Berth { call: open_call(lines), clerk: add_clerk(), red: planner(), blue: planner() }
-  told = story.history(steps)
-  body = json.object().put("boxes", told.plan).put("covers", told.covers).finish()
-  expect planner().put("{berth.call}/arrival", body).status() == 204
+  berth.send_plan_in(steps)
   berth.play(steps)
   berth
+}
+
+fn Berth.send_plan_in(self, steps: [Str]) {
+  told = story.history(steps)
+  body = json.object().put("boxes", told.plan).put("covers", told.covers).finish()
+  expect planner().put("{@call}/arrival", body).status() == 204
 }
 
 // Sends a story's list changes and lifts.
@@ -1094,6 +1098,38 @@ test "a plan that was stored with a wider cover is still shown, worked and bille
 
     berth.play(["discharge RED1", "off BLU1 022482"] + work_hold + ["on BLU1 022482"])
     expect berth.close().status() == 204 and berth.total("RED") == "450.50"
+  })
+}
+
+// ## A box that was missing from the plan
+
+// RED lists GRN1, which is really aboard, and BLU lists the box under it.
+const crossed_lists: List<Str> = ["load GRN1 100182 by RED", "discharge BLU1"]
+
+fn Berth.close_with_grn1_in(self, arrivals: [Str]) {
+  @play(["withdraw GRN1 by RED"])
+  @send_plan_in(arrivals + ["arrives GRN1 020184"])
+  expect @close().status() == 204
+}
+
+test "once the plan has a box, the line that had listed it for loading doesn't pay to restow it" {
+  with_server(() => {
+    arrivals: List<Str> = ["arrives BLU1 020182"]
+    berth = berth_after(arrivals + crossed_lists)
+    berth.play(["off GRN1 020184", "off BLU1 020182", "on GRN1 020182"])
+    berth.close_with_grn1_in(arrivals)
+    expect (berth.final_total("BLU"), berth.final_total("RED")) == ("250.50", "0.00")
+  })
+}
+
+test "nor to reach it, but it does pay for clearing the slot that it asked for" {
+  with_server(() => {
+    arrivals: List<Str> = ["arrives BLU1 020182", "arrives GRN2 020186", "arrives BLU2 100182"]
+    berth = berth_after(arrivals + crossed_lists + ["shift BLU2 100182 100282"])
+    berth.play(["off GRN2 020186", "off GRN1 020184", "off BLU1 020182"])
+    berth.play(["on GRN1 020182", "on GRN2 020184"])
+    berth.close_with_grn1_in(arrivals)
+    expect (berth.final_total("BLU"), berth.final_total("RED")) == ("401.00", "60.00")
   })
 }
 

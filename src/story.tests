@@ -23,7 +23,8 @@ pub fn slot(text: Str) -> Slot { Slot.read(text) else panic("that's a slot") }
 //     open COVER          close COVER      cover COVER BAY ROW,ROW
 //
 // "leave" is a decision to leave the last lift's box ashore, and "admit" says that the last lift
-// was down to the terminal. Lifts are numbered from 1, and changes from 101.
+// was down to the terminal. A load or a withdrawal that ends in "by LINE" is that line's, and not
+// the box's own. Lifts are numbered from 1, and changes from 101.
 pub fn history(steps: [Str]) -> History {
   var told = History { plan: [], changes: [], lifts: [] }
   for index, step in steps {
@@ -34,6 +35,8 @@ pub fn history(steps: [Str]) -> History {
       ["discharge", box] => add_change(edit told, at, box, :discharge)
       ["load", box, place] => add_change(edit told, at, box, :load(slot(place)))
       ["withdraw", box] => add_change(edit told, at, box, :withdraw)
+      ["load", box, place, "by", line] => add_change(edit told, at, box, :load(slot(place)), line)
+      ["withdraw", box, "by", line] => add_change(edit told, at, box, :withdraw, line)
       ["off", box, from] => add_lift(edit told, at, box, :off(slot(from)))
       ["on", box, to] => add_lift(edit told, at, box, :on(slot(to)))
       ["shift", box, from, to] => add_lift(edit told, at, box, :shift(slot(from), slot(to)))
@@ -49,9 +52,9 @@ pub fn history(steps: [Str]) -> History {
   told
 }
 
-fn add_change(edit told: History, at: Moment, box: Str, order: Order) {
-  number = 101 + told.changes.size
-  told.changes.push(Change { number, at, line: line_of(box), container: container(box), order })
+fn add_change(edit told: History, at: Moment, box: Str, order: Order, by: Str? = none) {
+  (number, line) = (101 + told.changes.size, line_of(by else box))
+  told.changes.push(Change { number, at, line, container: container(box), order })
 }
 
 fn add_lift(edit told: History, at: Moment, box: Str, move: Move) {
