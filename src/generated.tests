@@ -395,6 +395,76 @@ test "a line's invoice doesn't depend on another's lists for other stacks" (
   }
 }
 
+// ## Loads of boxes that the plan has since gained
+
+type ArrivedIndex = Int where 0 <= it < 4
+
+// Adds an entry of TAN's, which no route would accept under this plan.
+fn Model.list_for_tan(edit self, container: Container, order: Order) {
+  change = Change { number: @next_entry(), at: Moment.epoch(), line: "TAN", container, order }
+  @history.changes.push(change)
+}
+
+test "a load that's listed for a box in the plan changes nothing, if nothing is over its slot" (
+  rounds: List<(List<Step>, ArrivedIndex, List<Step>)>,
+) {
+  var model = Model()
+  for (before, box, during) in rounds {
+    container = story.container(boxes[box])
+    for step in before { model.take_step(step) }
+    if not model.due.has(container) { continue }
+
+    model.list_for_tan(container, :load(in_next_bay(slot_at(0, 0))))
+    for step in during {
+      if step != :discharge(box) and step != :withdraw(box) { model.take_step(step) }
+    }
+
+    model.list_for_tan(container, :withdraw)
+  }
+
+  listed = model.history
+  unlisted = History { ..listed, changes: listed.changes.filter(change => change.line != "TAN") }
+  expect listed.replay() == unlisted.replay()
+}
+
+// The slot is under one end of a pile, so no box ever stands exactly there.
+test "and otherwise it only costs what asking for that slot for some other box would" (
+  steps: [List<Step>; 3],
+  box: ArrivedIndex,
+  row: Row,
+  tier: Tier,
+) {
+  (aboard, other) = (story.container(boxes[box]), story.container("TAN1"))
+  var model = Model()
+  for stage, some_steps in steps {
+    if stage == 1 {
+      model.list_for_tan(aboard, :load(Slot { bay: 3, row, tier }))
+    }
+
+    if stage == 2 { model.list_for_tan(aboard, :withdraw) }
+    for step in some_steps {
+      is_about_it = step == :discharge(box) or step == :withdraw(box)
+      if step != :admit and (stage == 2 or not is_about_it) { model.take_step(step) }
+    }
+  }
+
+  var twin = copy model.history
+  for edit change in twin.changes {
+    if change.line == "TAN" { change.container = other }
+  }
+
+  (ours, theirs) = (model.history.replay().jobs, twin.replay().jobs)
+  expect ours.size == theirs.size
+  for index, job in ours {
+    cause = story.describe_cause(job.cause)
+    if job.is_on_box(aboard) {
+      expect not cause.starts_with("TAN")
+    } else {
+      expect cause == story.describe_cause(theirs[index].cause).replace("TAN1", boxes[box])
+    }
+  }
+}
+
 // ## Boxes of both sizes
 
 type Bay = Int where 1 <= it <= 7
