@@ -3,6 +3,9 @@
 ## Open questions
 The brief and the tickets leave these open. Each says what the service does until the owner decides.
 
+- **Who pays to move a box that's in the plan, if it stood over the very slot that it was listed to be
+  loaded into?** The ticket on wrong bills has its moves billed as if nobody had listed it, but has a move
+  that cleared the slot stay the line's. The first is taken to win, since no box is in its own way.
 - **Should a cut sail with a box waiting to be put back, or with a cover open?** The ticket on cuts
   doesn't list these among its refusals, and says that otherwise the call closes. But rules 3 and 8
   forbid that, so the cut gets 409. The planner first has the box put back or leaves it ashore by
@@ -43,7 +46,7 @@ The brief and the tickets leave these open. Each says what the service does unti
    the drafts as they then stood.
 8. A call never closes while a cover is open.
 9. No job has a lift that passes through a closed cover, or leaves a box on an open one.
-10. A call without covers gets the same jobs, tasks and amounts as before covers counted.
+10. The rules for covers change no job, task or amount on a call that has none.
 11. A cut is taken whole or not at all, even while cranes and agents are writing.
 12. Nobody is billed for a load or a discharge that was cut.
 
@@ -103,6 +106,9 @@ Who pays
 - A load or a discharge is paid by the line that listed it, and so is undoing one that it withdraws.
   A load into the wrong slot is still billed as one load.
 - The line that listed a discharge pays for it, even if the plan had the wrong owner and is corrected.
+- Once the plan has a box aboard, its moves and those made to reach it are billed as if nobody had
+  listed it for loading. The line that did still pays to clear the slot that it asked for, until it
+  withdrew the load or the box got there. Putting a box or a cover over that slot is still a mistake.
 - A lift that's listed afterward is billed as an ordinary load or discharge, unless it was a
   correction or its box was left ashore by decision. The moves that made way for it aren't billed.
 - A shift or a restow is paid by the line whose listed box or slot it was in the way of at that

@@ -2,6 +2,7 @@
 import json { Json }
 import sql { Row }
 import ./names { Container, LineCode }
+import ./slots { Slot }
 
 pub type Cause = line(Charge) | terminal(Fault)
 
@@ -35,11 +36,16 @@ pub table Fault  | is_correction: Bool {
 
 pub Fault is Json
 
+// A load that's listed for a box which the plan has since gained can't be carried out. All that's
+// left of it is that its line asked for the slot.
+pub data Booking { slot: Slot, charge: Charge }
+
 // Some work that can't be done until a box is moved.
 pub data Need {
   container: Container,
   tier: Int,
   is_for_slot: Bool,  // The crane has to reach the slot that it's listed for, and not the box.
+  is_booking: Bool,   // It's for a Booking, and so is no work on the box itself.
   charge: Charge?,    // It's none if the work is to correct a box that the terminal misplaced.
 }
 
@@ -49,18 +55,23 @@ spec fn Need.is_nearer_than(self, other: Need) -> Bool {
 
 // The boxes whose work a box or a cover blocked at the moment that it was put down. Each box on a
 // cover may keep a whole hold's worth, so the numbers are packed, and aren't each a Text.
-pub type Covered { numbers: List<[u8; 11]> }
+pub type Covered { numbers: List<([u8; 11], Bool)> }
 pub Covered is Equal
 
 pub fn Covered.new(blocked: [Need]) -> Covered {
-  claim every container: Container {
-    result.has(container) == blocked.any(need => need.container == container)
+  claim every container: Container, is_booking: Bool {
+    result.has(container, is_booking)
+      == blocked.any(need => need.container == container and need.is_booking == is_booking)
   }
 
-  Covered { numbers: blocked.map(need => packed(need.container)) }
+  Covered { numbers: blocked.map(need => (packed(need.container), need.is_booking)) }
 }
 
-pub fn Covered.has(self, container: Container) -> Bool { @numbers.has(packed(container)) }
+pub fn Covered.has(self, container: Container, is_booking: Bool) -> Bool {
+  @numbers.has((packed(container), is_booking))
+}
+
+pub fn Covered.has_work(self, need: Need) -> Bool { @has(need.container, need.is_booking) }
 
 fn packed(container: Container) -> [u8; 11] {
   claim result[..] == container.bytes
@@ -75,7 +86,7 @@ fn packed(container: Container) -> [u8; 11] {
 pub fn blame(needs: [Need], covered: Covered) -> Cause {
   claim (result is :line(_))
     == (not needs.is_empty()
-      and needs.all(need => need.charge is not none and not covered.has(need.container)))
+      and needs.all(need => need.charge is not none and not covered.has_work(need)))
   claim if result is :line(charge) { needs.any(need => need.charge == charge) }
   claim if result is :terminal(fault) {
     if needs.is_empty() { fault is :no_need } else { fault is :over_misplaced | :covered_work }
@@ -101,7 +112,7 @@ pub fn blame(needs: [Need], covered: Covered) -> Cause {
   }
 
   if needs.any(need => need.charge is none) { return :terminal(:over_misplaced) }
-  if needs.any(need => covered.has(need.container)) { return :terminal(:covered_work) }
+  if needs.any(need => covered.has_work(need)) { return :terminal(:covered_work) }
 
   first = needs.min_by(need => precedence(need)) else return :terminal(:no_need)
   :line(first.charge else panic("none of the work is a correction"))

@@ -229,6 +229,36 @@ test "a move that two lines needed is excused only with the entry that it's char
   ]
 }
 
+// ## A load that's listed for a box in the plan
+
+// RED has asked for the slot under TAN1, for BLU1.
+const booked: List<Str> = stack + ["arrives TAN1 060184", "load BLU1 060182 by RED"]
+
+test "the line pays to clear that slot until it withdraws the load, or the box has been there" {
+  (steps, cause) = each(
+    (List<Str>(), "RED cargo BLU1"),
+    (["off BLU1 020184", "leave"], "RED cargo BLU1"),
+    (["withdraw BLU1 by RED"], "no_need"),
+    (["load BLU1 020184 by RED"], "no_need"),
+  )
+  expect causes_after(booked + steps + ["off TAN1 060184"]).last()?.ends_with(cause) == true
+  expect causes_after(
+    booked + ["off TAN1 060184", "shift BLU1 020184 060182", "on TAN1 060184", "off TAN1 060184"]
+  ) == ["restow TAN1 1+3: RED cargo BLU1", "shift BLU1 2: no_need", "restow TAN1 4...: no_need"]
+}
+
+test "it doesn't pay to move the box itself, even from over that slot" {
+  expect causes_after(stack + ["load BLU1 020182 by TAN", "off BLU1 020184", "off RED1 020182"])
+    == ["restow BLU1 1...: no_need", "restow RED1 2...: TAN cargo BLU1"]
+}
+
+test "a box that's put over that slot has covered the slot, and not the box that was listed" {
+  start = stack + ["load RED1 020186 by GRN", "load TAN1 020188", "on TAN1 020188"]
+  expect causes_after(start + ["off TAN1 020188"])[1] == "restow TAN1 2...: covered_work"
+  expect causes_after(start + ["withdraw RED1 by GRN", "discharge RED1", "off TAN1 020188"])[1]
+    == "restow TAN1 2...: RED late_change RED1"
+}
+
 // ## Boxes that are astray
 
 // BLU1 has been put on RED1 for no reason.

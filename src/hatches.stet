@@ -21,7 +21,7 @@ pub fn Hatch.is_open(self) -> Bool { @unpaired is not none }
 // Whether opening the cover over this work may be put down to the cause.
 pub spec fn Hatch.may_blame(self, below: [Need], cause: Cause) -> Bool {
   if below.is_empty() { return cause is :terminal(:no_need) }
-  if below.any(need => need.charge is none or @covered.has(need.container)) {
+  if below.any(need => need.charge is none or @covered.has_work(need)) {
     return cause is :terminal(:over_misplaced | :covered_work)
   }
 
@@ -46,14 +46,7 @@ pub fn Hatch.lift(edit self, lift: CoverLift, below: [Need]) -> Job? {
       and (old self).may_blame(below, job.cause)
   }
 
-  claim every other: Container {
-    @covered.has(other)
-      == if @is_open() {
-        (old @covered).has(other)
-      } else {
-        below.any(need => need.container == other)
-      }
-  }
+  claim @covered == if @is_open() { old @covered } else { Covered(below) }
 
   if @unpaired.take() is some(begun) {
     @covered = Covered(below)

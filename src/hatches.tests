@@ -105,6 +105,14 @@ test "so is one that's over a misplaced box, or over the slot that it belongs in
     == ["hatch S 4...: over_misplaced", "hatch P 5...: over_misplaced"]
 }
 
+test "closing a cover over a slot that was listed for a box in the plan doesn't cover that box" {
+  start: List<Str> = ["arrives RED1 020202", "load RED1 020402 by GRN", "open P", "close P"]
+  expect causes_after(start + ["open P"])
+    == ["hatch P 1+2: GRN cargo RED1", "hatch P 3...: covered_work"]
+  expect causes_after(start + ["withdraw RED1 by GRN", "discharge RED1", "open P"])[1]
+    == "hatch P 3...: RED late_change RED1"
+}
+
 test "opening a cover for a marked job is free, and so is opening it to put that right" {
   expect causes_after(
     in_hold + [

@@ -116,11 +116,13 @@ pub fn History.replay(self) -> Outcome {
   }
 
   // Nor without a box that's listed for loading, unless it was left ashore after its latest slot.
+  // One that's in the plan can't stay listed for loading.
   spec past = Past { plan: @plan, covers: @covers, events: @events() }
   claim every container: Container {
     if result.can_close()
         and past.latest_change(container) is some(change)
         and change.order is :load(_)
+        and not past.standing(container).has_arrived
         and past.standing(container).slot is none {
       past.was_left_ashore_after(change)
     }
@@ -216,7 +218,7 @@ pub fn History.replay(self) -> Outcome {
 type Ship {
   units: Map<Container, Unit> = Map(),
   aboard: Stacks = Stacks(),   // each unit's slot
-  awaited: Stacks = Stacks(),  // each unit's target
+  awaited: Stacks = Stacks(),  // each unit's target or booked slot
   covers: Covers,
   hatches: Map<CoverName, Hatch> = Map(),  // the covers that have been lifted
   has_work_begun: Bool = false,
@@ -228,9 +230,9 @@ type Ship {
   claim @unexplained.map(found => found.lift) == @past.impossible_lifts()
   claim every job in @finished { job.is_complete() }
 
-  claim every container: Container, other: Container {
-    (@units.get(container) is some(unit) and unit.covered.has(other))
-      == @past.was_put_over(container, other)
+  claim every container: Container, other: Container, is_booking: Bool {
+    (@units.get(container) is some(unit) and unit.covered.has(other, is_booking))
+      == @past.was_put_over(container, other, is_booking)
   }
 
   // Only what's billable is put down to a line, or can be if the line lists it afterward.
@@ -260,7 +262,7 @@ type Ship {
     @aboard.holds(spot) == (@units.get(spot.container)?.slot == spot.slot)
   }
   claim every spot: Spot {
-    @awaited.holds(spot) == (@units.get(spot.container)?.target == spot.slot)
+    @awaited.holds(spot) == (@units.get(spot.container)?.awaited_at() == spot.slot)
   }
 
   // The covers are the plan's, and each is as the record leaves it.
@@ -270,9 +272,9 @@ type Ship {
     (@hatches.get(name) is some(hatch) and hatch.is_open()) == @past.is_open(name)
   }
 
-  claim every name: CoverName, other: Container {
-    (@hatches.get(name) is some(hatch) and hatch.covered.has(other))
-      == @past.was_closed_over(name, other)
+  claim every name: CoverName, other: Container, is_booking: Bool {
+    (@hatches.get(name) is some(hatch) and hatch.covered.has(other, is_booking))
+      == @past.was_closed_over(name, other, is_booking)
   }
 
   claim every _, hatch in @hatches {
@@ -372,9 +374,9 @@ fn Ship.amend(edit self, change: Change) {
   claim every number: Int { @uses_of(number) == (old self).uses_of(number) }
 
   edit unit = @units.get_or_insert(change.container, Unit.ashore())
-  target = unit.target
+  awaited_at = unit.awaited_at()
   if unit.amend(change, is_late: @has_work_begun) is some(job) { @finished.push(job) }
-  @awaited.move(change.container, target, unit.target)
+  @awaited.move(change.container, awaited_at, unit.awaited_at())
   @past = proof_only(@past.then(:change(change)))
 }
 
@@ -398,7 +400,7 @@ fn Ship.lift(edit self, lift: Lift) {
   spec before = @past
   spec after = before.then(:lift(lift))
   spec lifted = @units.get(lift.container) else Unit.ashore()
-  prove not lifted.covered.has(lift.container)
+  prove not lifted.covered.has(lift.container, is_booking: false)
   prove every cause: Cause {
     if lifted.may_blame(freed, cause) {
       after.has_lift_for(lift.number, :box(lift.container), cause)
@@ -419,7 +421,7 @@ fn Ship.lift(edit self, lift: Lift) {
 
   @has_work_begun = true
   edit unit = @units.get_or_insert(lift.container, Unit.ashore())
-  (slot, target) = (unit.slot, unit.target)
+  (slot, awaited_at) = (unit.slot, unit.awaited_at())
   if unit.lift(lift, freed, covered) is some(job) {
     prove after.bears_out(job)
     prove if job.cause is :line(_) { is_billable(job, after) }
@@ -427,7 +429,7 @@ fn Ship.lift(edit self, lift: Lift) {
   }
 
   @aboard.move(lift.container, slot, unit.slot)
-  @awaited.move(lift.container, target, unit.target)
+  @awaited.move(lift.container, awaited_at, unit.awaited_at())
   @past = proof_only(@past.then(:lift(lift)))
 }
 
@@ -481,12 +483,6 @@ fn Ship.is_open(self, name: CoverName) -> Bool {
   claim result == @past.is_open(name)
 
   @hatches.get(name) is some(hatch) and hatch.is_open()
-}
-
-// Whether there's work left on the box for which a crane has to get to `reach`, which is the box's
-// own slot or its listed one.
-spec fn has_work_at(unit: Unit, reach: Slot) -> Bool {
-  not unit.is_done() and (unit.slot == reach or unit.target == reach)
 }
 
 // Whether each box that's under `upper`, other than the lifted one, is shaded by one of `tops`.
@@ -583,6 +579,16 @@ fn Ship.closed_covers_under(self, upper: Slot) -> List<Slot> {
   found
 }
 
+// Work is charged to the box's booking or latest listing, unless the terminal misplaced the box.
+spec fn is_as_recorded(need: Need, box: Standing) -> Bool {
+  need.is_booking == box.is_booked()
+    and if box.is_misplaced {
+      need.charge is none
+    } else {
+      need.charge is not none and need.charge == box.charge()
+    }
+}
+
 // The work on other boxes that the lifted one blocks by standing in this slot. `lifted` is none
 // for a cover.
 fn Ship.work_below(self, lifted: Container?, place: Slot?) -> List<Need> {
@@ -591,7 +597,7 @@ fn Ship.work_below(self, lifted: Container?, place: Slot?) -> List<Need> {
     if container != lifted
         and place is some(slot)
         and @units.get(container) is some(unit)
-        and has_work_at(unit, reach)
+        and unit.has_work_at(reach)
         and @past.is_in_way(lifted, slot, reach) {
       result.has(unit.need(container, reach))
     }
@@ -603,7 +609,7 @@ fn Ship.work_below(self, lifted: Container?, place: Slot?) -> List<Need> {
       and place is some(slot)
       and @units.get(need.container) is some(unit)
       and any reach: Slot {
-        has_work_at(unit, reach)
+        unit.has_work_at(reach)
           and @past.is_in_way(lifted, slot, reach)
           and need == unit.need(need.container, reach)
       }
@@ -613,20 +619,13 @@ fn Ship.work_below(self, lifted: Container?, place: Slot?) -> List<Need> {
     result.any(need => need.container == other) == @past.blocks(lifted, place, other)
   }
 
-  // It's charged to the box's latest listing, unless the terminal misplaced the box.
-  claim every need in result {
-    if @past.standing(need.container).is_misplaced {
-      need.charge is none
-    } else {
-      need.charge is not none and need.charge == @past.standing(need.container).listing
-    }
-  }
+  claim every need in result { is_as_recorded(need, @past.standing(need.container)) }
 
   slot = place else return []
   spots = @tops_pinned_from(lifted, slot).flat_map(top => @spots_at_or_under(top))
   prove every container: Container, reach: Slot {
     if @units.get(container) is some(unit)
-        and has_work_at(unit, reach)
+        and unit.has_work_at(reach)
         and @past.is_in_way(lifted, slot, reach) {
       spots.has(Spot { container, slot: reach })
     }
@@ -634,7 +633,7 @@ fn Ship.work_below(self, lifted: Container?, place: Slot?) -> List<Need> {
 
   spots.filter_map(spot => {
     unit = @units[spot.container]
-    if spot.container == lifted or unit.is_done() { return none }
+    if spot.container == lifted or not unit.has_work_at(spot.slot) { return none }
     unit.need(spot.container, spot.slot)
   })
 }
@@ -644,13 +643,7 @@ fn Ship.work_under_cover(self, name: CoverName) -> List<Need> {
     result.any(need => need.container == other) == @past.cover_blocks(name, other)
   }
 
-  claim every need in result {
-    if @past.standing(need.container).is_misplaced {
-      need.charge is none
-    } else {
-      need.charge is not none and need.charge == @past.standing(need.container).listing
-    }
-  }
+  claim every need in result { is_as_recorded(need, @past.standing(need.container)) }
 
   places = @covers.slots_of(name)
   prove every place: Slot { places.has(place) == @past.lies_at(name, place) }
@@ -788,8 +781,8 @@ proof fn blames_rightly(ship: Ship, lift: Lift, freed: [Need], cause: Cause) {
   claim if unit.may_blame(freed, cause) { ship.past.may_blame(lift, cause) }
 
   prove unit.standing() == ship.past.standing(lift.container)
-  prove every other: Container {
-    unit.covered.has(other) == ship.past.was_put_over(lift.container, other)
+  prove every other: Container, is_booking: Bool {
+    unit.covered.has(other, is_booking) == ship.past.was_put_over(lift.container, other, is_booking)
   }
 
   prove every need in freed { ship.past.is_freed_by(lift, need.container) }
@@ -797,7 +790,7 @@ proof fn blames_rightly(ship: Ship, lift: Lift, freed: [Need], cause: Cause) {
   prove ship.past.is_corrected_by(lift)
     == (unit.is_misplaced
       or (unit.is_due_aboard
-        and freed.any(need => need.charge is none or unit.covered.has(need.container))))
+        and freed.any(need => need.charge is none or unit.covered.has_work(need))))
 }
 
 // So does a cover.
@@ -808,12 +801,12 @@ proof fn blames_opening_rightly(ship: Ship, name: CoverName, below: [Need], caus
   spec hatch = ship.hatches.get(name) else Hatch.closed()
   claim if hatch.may_blame(below, cause) { ship.past.may_blame_opening(name, cause) }
 
-  prove every other: Container {
-    hatch.covered.has(other) == ship.past.was_closed_over(name, other)
+  prove every other: Container, is_booking: Bool {
+    hatch.covered.has(other, is_booking) == ship.past.was_closed_over(name, other, is_booking)
   }
 
   prove every need in below { ship.past.cover_blocks(name, need.container) }
   prove below.is_empty() == not any other: Container { ship.past.cover_blocks(name, other) }
   prove ship.past.is_over_mistake(name)
-    == below.any(need => need.charge is none or hatch.covered.has(need.container))
+    == below.any(need => need.charge is none or hatch.covered.has_work(need))
 }

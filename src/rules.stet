@@ -1,6 +1,6 @@
 // What a call's record means, said as plainly as NOTES.md says it. None of this runs. The replay is
 // proved against it, so it mustn't share any of the replay's logic.
-import ./causes { Cause, Charge }
+import ./causes { Booking, Cause, Charge }
 import ./covers { Cover }
 import ./events { Arrival, Change, CoverLift, CoverMove, Event, Lift, Receipt }
 import ./jobs { Job, Subject }
@@ -22,6 +22,7 @@ pub data Standing {
   slot_given: Receipt? = none,  // when it was given its latest slot
   decision: Receipt? = none,    // the latest decision to leave it ashore after its last lift
   listing: Charge? = none,      // the latest change to it, as what making way for it is charged to
+  booking: Booking? = none,     // a load's slot, if the box arrived aboard and hasn't been there
   // A crane put it where the lists didn't have it, and it's still wrong.
   is_misplaced: Bool = false,
 }
@@ -36,6 +37,23 @@ pub spec fn Standing.is_let_go(self) -> Bool {
 }
 
 pub spec fn Standing.after_change(self, change: Change, is_late: Bool) -> Standing {
+  charge = Charge {
+    line: change.line,
+    ground: if is_late { :late_change } else { :cargo },
+    container: change.container,
+    change: change.number,
+  }
+
+  // For a box that's in the plan, listing a load and withdrawing it do nothing but book the slot.
+  if @has_arrived and change.order is :load(booked) {
+    booking: Booking? = if @slot == booked { none } else { Booking { slot: booked, charge } }
+    return Standing { ..self, booking }
+  }
+
+  if @has_arrived and @is_due_aboard and change.order is :withdraw {
+    return Standing { ..self, booking: none }
+  }
+
   is_due_aboard = change.order is :load(_) or (change.order is :withdraw and @has_arrived)
   after = Standing {
     ..self,
@@ -46,12 +64,8 @@ pub spec fn Standing.after_change(self, change: Change, is_late: Bool) -> Standi
     } else {
       @slot_given
     },
-    listing: Charge {
-      line: change.line,
-      ground: if is_late { :late_change } else { :cargo },
-      container: change.container,
-      change: change.number,
-    },
+    listing: charge,
+    booking: none,
   }
 
   absence: Absence? = if @absence == :left_ashore and not after.is_let_go() {
@@ -73,6 +87,7 @@ pub spec fn Standing.after_lift(self, lift: Lift) -> Standing {
     ..self,
     slot,
     target: if @target == slot { none } else { @target },
+    booking: if @booking?.slot == slot { none } else { @booking },
     decision: lift.decision,
   }
 
@@ -92,6 +107,11 @@ pub spec fn Standing.is_as_listed(self) -> Bool {
 }
 
 pub spec fn Standing.is_finished(self) -> Bool { @is_as_listed() or @absence == :left_ashore }
+
+pub spec fn Standing.is_booked(self) -> Bool { @booking is not none }
+
+// What making way for its work is charged to.
+pub spec fn Standing.charge(self) -> Charge? { @booking?.charge else @listing }
 
 pub spec fn Standing.calls_for(self, task: Task) -> Bool {
   task.from == @slot and task.to == @target and match task.action {
@@ -336,14 +356,19 @@ pub spec fn Past.is_in_way(self, lifted: Container?, upper: Slot, lower: Slot) -
 }
 
 // Whether the lifted box, by standing in `place`, is in the way of work that's left on the other,
-// for which a crane has to get to that one's slot or its listed slot.
+// for which a crane has to get to that one's slot or its listed slot. For a booking, it only has to
+// get to the booked slot.
 pub spec fn Past.blocks(self, lifted: Container?, place: Slot?, other: Container) -> Bool {
   box = @standing(other)
   other != lifted
-    and not box.is_finished()
     and place is some(upper)
-    and ((box.slot is some(slot) and @is_in_way(lifted, upper, slot))
-      or (box.target is some(target) and @is_in_way(lifted, upper, target)))
+    and if box.booking is some(booking) {
+      @is_in_way(lifted, upper, booking.slot)
+    } else {
+      not box.is_finished()
+        and ((box.slot is some(slot) and @is_in_way(lifted, upper, slot))
+          or (box.target is some(target) and @is_in_way(lifted, upper, target)))
+    }
 }
 
 // Whether the cover, if it were a box, would be in the way of work on this one.
@@ -353,8 +378,14 @@ pub spec fn Past.cover_blocks(self, name: CoverName, other: Container) -> Bool {
 
 // ## The terminal's mistakes
 
-// Whether the box, when it was last put down, was put in the way of work on the other.
-pub spec fn Past.was_put_over(self, container: Container, other: Container) -> Bool {
+// Whether the box, when it was last put down, was put in the way of work on the other. Being put
+// over its booked slot doesn't count as being put over the box, nor the other way around.
+pub spec fn Past.was_put_over(
+  self,
+  container: Container,
+  other: Container,
+  is_booking: Bool,
+) -> Bool {
   decreases @events.size
   claim if result { other != container }
 
@@ -362,8 +393,9 @@ pub spec fn Past.was_put_over(self, container: Container, other: Container) -> B
   earlier = @before_last()
   if last is :lift(lift) and lift.container == container and earlier.allows(lift) {
     earlier.blocks(container, lift.move.destination(), other)
+      and earlier.standing(other).is_booked() == is_booking
   } else {
-    earlier.was_put_over(container, other)
+    earlier.was_put_over(container, other, is_booking)
   }
 }
 
@@ -378,12 +410,18 @@ pub spec fn Past.is_corrected_by(self, lift: Lift) -> Bool {
   box.is_misplaced
     or (box.is_due_aboard and any other: Container {
       @is_freed_by(lift, other)
-        and (@standing(other).is_misplaced or @was_put_over(lift.container, other))
+        and (@standing(other).is_misplaced
+          or @was_put_over(lift.container, other, @standing(other).is_booked()))
     })
 }
 
 // Whether the cover, when it was last closed, was closed over work on the box.
-pub spec fn Past.was_closed_over(self, name: CoverName, other: Container) -> Bool {
+pub spec fn Past.was_closed_over(
+  self,
+  name: CoverName,
+  other: Container,
+  is_booking: Bool,
+) -> Bool {
   decreases @events.size
 
   last = @events.last() else return false
@@ -392,16 +430,18 @@ pub spec fn Past.was_closed_over(self, name: CoverName, other: Container) -> Boo
       and lift.cover == name
       and lift.move == :close
       and earlier.allows_cover(lift) {
-    earlier.cover_blocks(name, other)
+    earlier.cover_blocks(name, other) and earlier.standing(other).is_booked() == is_booking
   } else {
-    earlier.was_closed_over(name, other)
+    earlier.was_closed_over(name, other, is_booking)
   }
 }
 
 // Whether opening the cover next would correct the terminal's own mistake.
 pub spec fn Past.is_over_mistake(self, name: CoverName) -> Bool {
   any other: Container {
-    @cover_blocks(name, other) and (@standing(other).is_misplaced or @was_closed_over(name, other))
+    @cover_blocks(name, other)
+      and (@standing(other).is_misplaced
+        or @was_closed_over(name, other, @standing(other).is_booked()))
   }
 }
 
@@ -439,7 +479,7 @@ pub spec fn Past.may_blame(self, lift: Lift, cause: Cause) -> Bool {
   if not is_needed { return cause is :terminal(:no_need) }
 
   cause is :line(charge)
-    and @standing(charge.container).listing == charge
+    and @standing(charge.container).charge() == charge
     and @is_needed_for(lift, charge.container)
     and if charge.ground == :late_change { @is_first_to_need(lift, charge) }
 }
@@ -452,7 +492,7 @@ pub spec fn Past.is_needed_for(self, lift: Lift, other: Container) -> Bool {
 // Whether all the work that needs the lift was listed late, and none of it before this change.
 pub spec fn Past.is_first_to_need(self, lift: Lift, charge: Charge) -> Bool {
   every other: Container {
-    if @is_needed_for(lift, other) and @standing(other).listing is some(theirs) {
+    if @is_needed_for(lift, other) and @standing(other).charge() is some(theirs) {
       theirs.ground == :late_change and theirs.change >= charge.change
     }
   }
@@ -466,11 +506,11 @@ pub spec fn Past.may_blame_opening(self, name: CoverName, cause: Cause) -> Bool 
   if not is_needed { return cause is :terminal(:no_need) }
 
   cause is :line(charge)
-    and @standing(charge.container).listing == charge
+    and @standing(charge.container).charge() == charge
     and @cover_blocks(name, charge.container)
     and if charge.ground == :late_change {
       every other: Container {
-        if @cover_blocks(name, other) and @standing(other).listing is some(theirs) {
+        if @cover_blocks(name, other) and @standing(other).charge() is some(theirs) {
           theirs.ground == :late_change and theirs.change >= charge.change
         }
       }
@@ -571,7 +611,9 @@ pub proof fn standing_keeps_latest(past: Past, container: Container) {
   spec box = past.standing(container)
   claim box.decision == past.latest_lift(container)?.decision
   claim if box.absence == :left_ashore { box.is_let_go() }
-  claim if past.latest_change(container) is some(change) and change.order is :load(_) {
+  claim if past.latest_change(container) is some(change)
+      and change.order is :load(_)
+      and not box.has_arrived {
     change.container == container
       and box.is_due_aboard
       and box.slot_given == Receipt { at: change.at, entry: change.number }

@@ -1,6 +1,6 @@
 // Follows one box through a call, and pairs its lifts into jobs.
 import json { Json }
-import ./causes { Cause, Charge, Covered, Ground, Need }
+import ./causes { Booking, Cause, Charge, Covered, Ground, Need }
 import ./events { Change, Lift, Receipt }
 import ./jobs { Job, uses_if_any }
 import ./names { Container, CoverName }
@@ -20,6 +20,9 @@ pub type Unit {
   // What's charged for making way for the latest change to its listing.
   listing: Charge? = none,
 
+  // It lasts until the load is withdrawn, or the box gets to that slot.
+  booking: Booking? = none,
+
   slot_given: Receipt? = none,  // when it was given its latest slot
   decision: Receipt? = none,    // its last lift's
 
@@ -37,7 +40,8 @@ pub type Unit {
       and (@slot is not none) != @is_due_aboard
       and if @is_due_aboard { job.kind is :restow | :left_ashore } else { job.kind is :wrong_load }
   }
-  claim if @target is not none { @is_due_aboard and @target != @slot }
+  claim if @target is not none { @is_due_aboard and @target != @slot and not @has_arrived }
+  claim if @booking is not none { @has_arrived }
 
   // A box that was never listed is only out of place because a crane put it there.
   claim if @listing is none {
@@ -64,6 +68,7 @@ pub spec fn Unit.standing(self) -> Standing {
     slot_given: @slot_given,
     decision: @decision,
     listing: @listing,
+    booking: @booking,
     is_misplaced: @is_misplaced,
   }
 }
@@ -83,14 +88,23 @@ fn Unit.has_standing_decision(self) -> Bool {
   given < decision
 }
 
-pub fn Unit.is_done(self) -> Bool { @is_as_listed() or @unpaired?.kind == :left_ashore }
+fn Unit.is_done(self) -> Bool { @is_as_listed() or @unpaired?.kind == :left_ashore }
+
+pub fn Unit.awaited_at(self) -> Slot? { @booking?.slot else @target }
+
+// Whether a line is waiting for a crane to get to `reach`.
+pub fn Unit.has_work_at(self, reach: Slot) -> Bool {
+  if @booking is some(booking) { return booking.slot == reach }
+  not @is_done() and (@slot == reach or @target == reach)
+}
 
 // The work that's left to do on this box, for which the crane has to reach `slot`.
 pub fn Unit.need(self, container: Container, slot: Slot) -> Need {
   claim if @is_misplaced { result.charge is none }
 
-  charge = if @is_misplaced { none } else { @listing }
-  Need { container, tier: slot.tier, is_for_slot: @slot != slot, charge }
+  charge = if @is_misplaced { none } else { @booking?.charge else @listing }
+  is_booking = @booking is not none
+  Need { container, tier: slot.tier, is_for_slot: @slot != slot, is_booking, charge }
 }
 
 // Whether moving the box off this work may be put down to the cause.
@@ -101,7 +115,7 @@ pub spec fn Unit.may_blame(self, freed: [Need], cause: Cause) -> Bool {
     return cause is :terminal(:no_need)
   }
 
-  if freed.any(need => need.charge is none or @covered.has(need.container)) {
+  if freed.any(need => need.charge is none or @covered.has_work(need)) {
     return cause is :terminal(:over_misplaced | :covered_work)
   }
 
@@ -146,13 +160,13 @@ pub fn Unit.lift(edit self, lift: Lift, freed: [Need], covered: Covered) -> Job?
   spec is_second = lift.move is not :shift(_, _) and old @unpaired is not none
   spec is_clearing_a_mistake = (old @is_due_aboard)
     and lift.move is not :on(_)
-    and freed.any(need => need.charge is none or (old @covered).has(need.container))
+    and freed.any(need => need.charge is none or (old @covered).has_work(need))
   claim if not is_second and (old @is_misplaced or is_clearing_a_mistake) {
     (result else @unpaired) is some(job) and job.is_correction()
   }
 
   // A listed load or discharge is its own line's. Any other job goes by what the lift frees.
-  claim if not is_second and not (old @covered).has(lift.container) {
+  claim if not is_second and not (old @covered).has(lift.container, is_booking: false) {
     (result else @unpaired) is some(job)
       and job.subject == :box(lift.container)
       and job.first == lift.number
@@ -189,6 +203,7 @@ pub fn Unit.lift(edit self, lift: Lift, freed: [Need], covered: Covered) -> Job?
 
   @slot = lift.move.destination()
   if @target == @slot { @target = none }
+  if @booking?.slot == @slot { @booking = none }
   @unpaired = unpaired
   @covered = copy covered
   is_wrong_load = lift.move is :on(_) and not @is_due_aboard
@@ -199,7 +214,7 @@ pub fn Unit.lift(edit self, lift: Lift, freed: [Need], covered: Covered) -> Job?
 
 // Who pays for moving the box, unless that's the load or discharge that the lists ask for.
 fn Unit.cause_of_moving(self, container: Container, freed: [Need]) -> Cause {
-  claim if not @covered.has(container) { @may_blame(freed, result) }
+  claim if not @covered.has(container, is_booking: false) { @may_blame(freed, result) }
 
   if @is_misplaced { return :terminal(:misplaced) }
   slot = @slot else return :terminal(:not_listed)
@@ -263,13 +278,16 @@ pub fn Unit.amend(edit self, change: Change, is_late: Bool) -> Job? {
   }
 
   ground: Ground = if is_late { :late_change } else { :cargo }
-  @listing = Charge {
-    line: change.line,
-    ground,
-    container: change.container,
-    change: change.number,
+  charge = Charge { line: change.line, ground, container: change.container, change: change.number }
+  asked: Slot? = if change.order is :load(slot) and @slot != slot { slot } else { none }
+
+  // A box that arrived aboard only has a discharge to list or to withdraw.
+  @booking = if @has_arrived { asked.map(slot => Booking { slot, charge }) } else { none }
+  if @has_arrived and (change.order is :load(_) or (change.order is :withdraw and @is_due_aboard)) {
+    return none
   }
 
+  @listing = charge
   is_due_aboard = match change.order {
     :discharge => false
     :load(_) => true
@@ -278,7 +296,7 @@ pub fn Unit.amend(edit self, change: Change, is_late: Bool) -> Job? {
 
   asked_for = if @is_aboard() == is_due_aboard { @unpaired.take() } else { none }
   @is_due_aboard = is_due_aboard
-  @target = if change.order is :load(slot) and @slot != slot { slot } else { none }
+  @target = asked
   if change.order is :load(_) {
     @slot_given = Receipt { at: change.at, entry: change.number }
   }
