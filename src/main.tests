@@ -483,6 +483,31 @@ test "putting a mistake right is free, whether it's marked before or afterward" 
   })
 }
 
+// `kind` is "void" or "mistake".
+fn Berth.note(self, lift: Int, kind: Str, by: TestClient = planner()) -> Reply {
+  by.post("{@call}/lifts/{lift}/{kind}", why)
+}
+
+test "only a planner voids a marked lift, and one that's recorded again has to be marked again" {
+  with_server(() => {
+    berth = berth_after(["arrives RED1 020182", "discharge RED1"])
+    wait(1m)
+    at = Clock.now()
+    expect berth.note(berth.lift("REDU0000001", "020182", "quay", at), "mistake").status() == 204
+    wait(1m)
+    berth.play(["withdraw RED1", "on RED1 020182"])
+
+    refused = berth.note(1, "void", by: berth.clerk)
+    expect refused.status() == 409 and berth.total("RED") == "0.00"
+    expect refused.text_at("error") == "only a planner may void a lift that's marked as a mistake"
+
+    expect berth.note(1, "void").status() == 204
+    expect berth.lift("REDU0000001", "020182", "quay", at) == 3 and berth.total("RED") == "210.00"
+    expect berth.note(1, "mistake").status() == 409
+    expect berth.note(3, "mistake").status() == 204 and berth.total("RED") == "0.00"
+  })
+}
+
 fn Berth.close(self) -> Reply { planner().post("{@call}/close", "") }
 
 test "a call doesn't close while a box is ashore with no decision" {
