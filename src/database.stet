@@ -263,5 +263,26 @@ pub Migrations is db.Schema {
             end) not valid
         """,
     ).block_rollback(),
+    // A void takes a lift's mark with it. These don't look at the notes that are stored already.
+    db_rules.on_insert(
+      "only_planners_void_marked_lifts",
+      "lift_note",
+      """
+        new.kind <> 'voided'
+        or exists (select 1 from account where account.id = new.recorded_by and role = 'planner')
+        or not exists (
+          select 1 from lift_note mark
+          where mark.call_id = new.call_id and mark.lift = new.lift and mark.kind = 'mistake')
+        """,
+    ),
+    db_rules.on_insert(
+      "voided_lifts_take_no_mark",
+      "lift_note",
+      """
+        new.kind <> 'mistake' or not exists (
+          select 1 from lift_note void
+          where void.call_id = new.call_id and void.lift = new.lift and void.kind = 'voided')
+        """,
+    ),
   ]
 }

@@ -508,6 +508,38 @@ test "only a planner voids a marked lift, and one that's recorded again has to b
   })
 }
 
+test "if a clerk voids a lift as a planner marks it, just one of the two is accepted" {
+  with_server(() => {
+    berth = Berth()
+    (number, voider) = (berth.dig_out(), each(0, 1))
+    statuses = simulate(only: [], () => tasks.map_index(2, i => {
+      (kind, by) = if i == voider { ("void", berth.clerk) } else { ("mistake", planner()) }
+      berth.note(number, kind, by).status()
+    }))
+
+    expect statuses.sorted() == [204, 409]
+    notes = berth.clerk.get("{berth.call}/notes")
+    expect notes.int_at("items.size") == 1
+    expect notes.text_at("items.0.kind")
+      == if statuses[voider] == 204 { "voided" } else { "mistake" }
+  })
+}
+
+test "a clerk's void of a marked lift stands, if it's from before that was refused" {
+  inserts: List<Sql> = [
+    "insert into account (name, role) values ('Cleo', 'clerk')",
+    "insert into call (ship, entries, last_lift) values ('Northern Star', 1, 1)",
+    "insert into lift values (1, 1, now(), 'QC1', 'REDU0000001', null, '020182', 2, 1)",
+    "insert into lift_note values (1, 1, 'mistake', 'why', now(), 1)",
+    "insert into lift_note values (1, 1, 'voided', 'why', now(), 2)",
+  ]
+  test_db.run(main, database.Migrations.steps[..25], inserts: inserts, () => {
+    expect planner().get("/calls/1/notes").int_at("items.size") == 2
+    expect planner().get("/calls/1/jobs").body == `{"jobs":[],"unexplained":[]}`
+    expect planner().post("/calls/1/close", "").status() == 204
+  })
+}
+
 fn Berth.close(self) -> Reply { planner().post("{@call}/close", "") }
 
 test "a call doesn't close while a box is ashore with no decision" {
@@ -1539,6 +1571,48 @@ test "the database takes a second decision on a lift, but none without its place
   })
 }
 
+// Account 1 is a planner's, and 2 a clerk's.
+test "the database lets only a planner void a marked lift, and nobody mark a voided one" {
+  with_server(() => {
+    _ = finished_berth()
+    expect is_allowed("insert into lift_note values (1, 1, 'mistake', 'why', now(), 1)")
+    expect not is_allowed("insert into lift_note values (1, 1, 'voided', 'why', now(), 2)")
+    expect is_allowed("insert into lift_note values (1, 1, 'voided', 'why', now(), 1)")
+
+    expect is_allowed("insert into lift_note values (1, 2, 'voided', 'why', now(), 2)")
+    expect not is_allowed("insert into lift_note values (1, 2, 'mistake', 'why', now(), 1)")
+  })
+}
+
+// Adds a note without the call's lock, and is slow to commit.
+fn add_carelessly(note: sql.Statement) -> Bool {
+  db.transaction(tx => {
+    _ = tx.execute_and_count(note)
+    for _ in 0..50 { _ = tx.one<Int>("select 1") }
+  }) catch _ {
+    return false
+  }
+
+  true
+}
+
+test "it takes just one of a clerk's void and a mark that come at once, even without the lock" {
+  with_server(() => {
+    _ = finished_berth()
+    with db.Pool = db.new_pool(), db.Db = test_db.of_scene() {
+      accepted = simulate(only: [], () => tasks.map_index(2, i => {
+        if i == 0 {
+          add_carelessly("insert into lift_note values (1, 2, 'voided', 'why', now(), 2)")
+        } else {
+          add_carelessly("insert into lift_note values (1, 2, 'mistake', 'why', now(), 1)")
+        }
+      }))
+
+      expect accepted[0] != accepted[1]
+    }
+  })
+}
+
 test "the database doesn't let a closed call's plan be wiped with the whole table" {
   with_server(() => {
     berth = finished_berth()
@@ -1569,18 +1643,11 @@ test "every table of a call's rows is guarded, including any that's added later"
   })
 }
 
-// Voids the lift that took BLUE's box off, without the call's lock, and is slow to commit.
+// Voids the lift that took BLUE's box off.
 fn void_carelessly() -> Bool {
-  db.transaction(tx => {
-    _ = tx.execute_and_count(
-      "insert into lift_note select call_id, lift, 'voided', 'why', at, 1 from lift_note"
-    )
-    for _ in 0..50 { _ = tx.one<Int>("select 1") }
-  }) catch _ {
-    return false
-  }
-
-  true
+  add_carelessly(
+    "insert into lift_note select call_id, lift, 'voided', 'why', at, 1 from lift_note"
+  )
 }
 
 test "even a write that forgets the call's lock can't slip in as the call closes" {
