@@ -49,6 +49,7 @@ The brief and the tickets leave these open. Each says what the service does unti
 10. The rules for covers change no job, task or amount on a call that has none.
 11. A cut is taken whole or not at all, even while cranes and agents are writing.
 12. Nobody is billed for a load or a discharge that was cut.
+13. A clerk never voids a marked lift, even if the mark arrives at the same moment.
 
 ## Other rules
 Lists
@@ -77,6 +78,8 @@ Lifts
 - A call's lifts are numbered from 1, as they're recorded. List changes leave no gaps in the numbers,
   except among lifts from before the migration number_lifts_apart.
 - A voided lift stays on record, but no longer counts as a lift. No note can be taken back.
+- A clerk's void of a marked lift gets 409 `lift_marked`, and a mark on a voided lift 409 `lift_voided`,
+  even if the lift has that note already. Notes that were stored before this rule stand.
 - A box has to reach its listed slot once. After that, like a box that arrived aboard, it may be
   shifted or put back anywhere.
 

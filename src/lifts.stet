@@ -156,12 +156,29 @@ data Why is Json { reason: Reason }
 
 fn void_lift(clerk: Clerk, edit tx: Tx, id: Int, number: Int, why: Why) {
   open = access.lock_open_call(edit tx, clerk.user, id)
+  if clerk.user.role != :planner and is_noted(edit tx, open, number, :mistake) {
+    fail error.conflict(
+      "only a planner may void a lift that's marked as a mistake",
+      code: "lift_marked",
+    )
+  }
+
   add_note(edit tx, clerk.user, open, number, :voided, why.reason)
 }
 
 fn admit_mistake(planner: Planner, edit tx: Tx, id: Int, number: Int, why: Why) {
   open = access.lock_open_call(edit tx, planner.user, id)
+  if is_noted(edit tx, open, number, :voided) {
+    fail error.conflict("a lift that was voided can't be marked", code: "lift_voided")
+  }
+
   add_note(edit tx, planner.user, open, number, :mistake, why.reason)
+}
+
+// The call's lock keeps the answer true until the transaction ends.
+fn is_noted(edit tx: Tx, open: OpenCall, lift: Int, kind: NoteKind) -> Bool {
+  notes = access.notes(open.call)
+  tx.one<Int>("select lift from {notes} where lift = {lift} and kind = {kind} limit 1") is not none
 }
 
 // If the lift has such a note already, that one stands.
