@@ -1190,6 +1190,55 @@ test "nor to reach it, but it does pay for clearing the slot that it asked for" 
   })
 }
 
+// ## A load that the terminal spoiled
+
+fn Berth.leave_red1(self) {
+  decision = `{"container":"REDU0000001","reason":"there's no time"}`
+  expect planner().post("{@call}/left-ashore", decision).status() == 204
+}
+
+const misloaded: List<Str> = [
+  "arrives BLU1 020182",
+  "load RED1 020182",
+  "shift BLU1 020182 020382",
+  "on RED1 020282",
+  "off RED1 020282",
+]
+
+test "a load that never reached its slot is free if the box is left ashore, as is making way for it" {
+  with_server(() => {
+    berth = berth_after(misloaded)
+    berth.leave_red1()
+    expect berth.reasons() == ["shift admitted", "load admitted", "left_ashore misplaced"]
+    expect berth.close().status() == 204 and berth.final_total("RED") == "0.00"
+  })
+}
+
+test "it's billed after all if a new slot cancels the decision, or the box goes back aboard" {
+  ending: List<Str> = each(["load RED1 060182", "on RED1 060182"], ["on RED1 020182"])
+  with_server(() => {
+    berth = berth_after(misloaded)
+    berth.leave_red1()
+    berth.play(ending[..1])
+    expect berth.total("RED") == "170.00"
+    berth.play(ending[1..])
+    expect berth.close().status() == 204 and berth.final_total("RED") == "170.00"
+  })
+}
+
+test "a load that did reach its slot is billed, though the box is left ashore" {
+  with_server(() => {
+    berth = berth_after([
+      "load RED1 020182",
+      "on RED1 020282",
+      "shift RED1 020282 020182",
+      "off RED1 020182",
+    ])
+    berth.leave_red1()
+    expect berth.close().status() == 204 and berth.final_total("RED") == "110.00"
+  })
+}
+
 // ## Cutting a call
 
 fn Berth.cut(self, by: TestClient = planner()) -> Reply { by.post("{@call}/cut", "") }
