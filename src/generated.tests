@@ -339,6 +339,68 @@ test "whatever came before, a box's first mistake is undone for free if it's a l
   }
 }
 
+// ## Loads that the terminal spoils
+
+// RED3 didn't arrive aboard.
+const exported: BoxIndex = 4
+
+type Twist = list(Row, Tier) | withdraw | lift(Row) | leave | other(Step)
+type Twists = List<Twist> where 4 <= it.size <= 20
+
+fn Model.slot_of(self, container: Container) -> Slot? {
+  row = try @piles.find_where(pile => pile.has(container))
+  slot_at(row, try @piles[row].find(container))
+}
+
+fn Model.step_for(self, twist: Twist) -> Step {
+  match twist {
+    :list(row, tier) => :load(exported, row, tier)
+    :withdraw => :withdraw(exported)
+    :leave => :leave(exported)
+    :other(step) => step
+    :lift(row) => {
+      slot = @slot_of(story.container(boxes[exported])) else return :put_on(exported, row)
+      if row == 0 { :shift(slot.row, 2) } else { :take_off(slot.row, is_left_ashore: row == 1) }
+    }
+  }
+}
+
+// This goes only by where the box really was, what its line had asked for, and the decisions.
+test "a load counts as marked just while its box is left ashore, without having reached its slot" (
+  twists: Twists,
+) {
+  container = story.container(boxes[exported])
+  var model = Model(), spoiled = List<Int>(), unplaced: Int? = none
+  for twist in twists {
+    step = model.step_for(twist)
+    if step == :admit { continue }
+
+    was_left = model.left.has(container)
+    is_new = not (was_left or model.waiting.has(container) or model.is_aboard(container))
+    model.take_step(step)
+    if is_new and model.is_aboard(container) { unplaced = model.next_lift() - 1 }
+    order = model.history.changes.last_where(change => change.container == container)?.order
+    if order is some(:load(slot)) and model.slot_of(container) == slot { unplaced = none }
+    if was_left and order == :withdraw and unplaced is some(number) { spoiled.push(number) }
+
+    lost = if model.left.has(container) and unplaced is some(number) {
+      [number]
+    } else {
+      List<Int>()
+    }
+
+    var marked = copy model.history
+    for number in spoiled + lost { marked.lifts[number - 1].is_mistake = true }
+    all_jobs = model.history.replay().jobs
+    expect all_jobs == marked.replay().jobs
+    for job in all_jobs {
+      if job.kind == :load and job.is_on_box(container) {
+        expect (job.cause is :terminal(:admitted)) == (spoiled + lost).has(job.first)
+      }
+    }
+  }
+}
+
 // ## What an invoice gives away
 
 fn in_next_bay(slot: Slot) -> Slot { Slot { ..slot, bay: 6 } }
