@@ -6,6 +6,9 @@ The brief and the tickets leave these open. Each says what the service does unti
 - **Who pays to move a box that's in the plan, if it stood over the very slot that it was listed to be
   loaded into?** The ticket on wrong bills has its moves billed as if nobody had listed it, but has a move
   that cleared the slot stay the line's. The first is taken to win, since no box is in its own way.
+- **Is a spoiled load billed after all, if its box is left ashore, withdrawn, and later loaded again?**
+  That ticket bills it if "the box goes back aboard anyway". This is taken to mean putting it back while
+  the decision stands. After a withdrawal it's a new load, and the line pays for that one alone.
 - **Should a cut sail with a box waiting to be put back, or with a cover open?** The ticket on cuts
   doesn't list these among its refusals, and says that otherwise the call closes. But rules 3 and 8
   forbid that, so the cut gets 409. The planner first has the box put back or leaves it ashore by
@@ -108,6 +111,10 @@ Hatch covers
 Who pays
 - A load or a discharge is paid by the line that listed it, and so is undoing one that it withdraws.
   A load into the wrong slot is still billed as one load.
+- But if a box is left ashore by decision without having reached a listed slot since it was loaded,
+  that load is billed as if a planner had marked it, and shows as `admitted`. That ends if a new slot
+  cancels the decision, or the box is put back. The reload of a box whose discharge was withdrawn has
+  no slot to miss, so it's billed.
 - The line that listed a discharge pays for it, even if the plan had the wrong owner and is corrected.
 - Once the plan has a box aboard, its moves and those made to reach it are billed as if nobody had
   listed it for loading. The line that did still pays to clear the slot that it asked for, until it

@@ -229,6 +229,37 @@ test "a move that two lines needed is excused only with the entry that it's char
   ]
 }
 
+// ## Loads that never reach their slots
+
+const misloaded: List<Str> = ["load RED1 020182", "on RED1 060182"]
+
+test "a load is free if its box is left ashore, however it was moved on the way" {
+  steps: List<Str> = each(
+    ["shift RED1 060182 100182", "off RED1 100182", "leave"],
+    ["off RED1 060182", "leave", "on RED1 100182", "off RED1 100182", "leave"],
+    ["off RED1 060182", "leave", "load RED1 100182", "leave"],
+    ["off RED1 060182", "leave", "withdraw RED1"],
+  )
+  expect causes_after(misloaded + steps)[0] == "load RED1 1: admitted"
+}
+
+test "it's billed if the box has ever stood where it was listed, or had no slot to reach" {
+  steps: List<Str> = each(
+    misloaded + ["load RED1 060182", "load RED1 020182"],
+    ["load RED1 020182", "on RED1 020182", "load RED1 100182", "shift RED1 020182 060182"],
+    ["arrives RED1 020182", "discharge RED1", "off RED1 020182", "withdraw RED1", "on RED1 060182"],
+  )
+  load =
+    causes_after(steps + ["off RED1 060182", "leave"]).first_where(job => job.starts_with("load"))
+  expect load?.contains(": RED ") == true
+}
+
+test "a box that's left ashore, withdrawn and listed again is billed for its new load alone" {
+  expect causes_after(
+    misloaded + ["off RED1 060182", "leave", "withdraw RED1", "load RED1 020182", "on RED1 020182"]
+  ) == ["load RED1 1: admitted", "left_ashore RED1 2: misplaced", "load RED1 3: RED list RED1"]
+}
+
 // ## A load that's listed for a box in the plan
 
 // RED has asked for the slot under TAN1, for BLU1.

@@ -27,8 +27,20 @@ pub fn Subject.cover_name(self) -> CoverName? {
   if self is :cover(name) { name } else { none }
 }
 
-// `first` and `second` are lifts' numbers.
-pub data Job { kind: Kind, subject: Subject, first: Int, second: Int? = none, cause: Cause }
+// `first`, `second` and `unplaced_load` are lifts' numbers.
+pub data Job {
+  kind: Kind,
+  subject: Subject,
+  first: Int,
+  second: Int? = none,
+  cause: Cause,
+  unplaced_load: Int? = none,  // its box's load, if that had yet to reach a listed slot as it began
+}
+
+// The load that came to nothing, if this job left its box ashore before it reached a listed slot.
+pub fn Job.spoiled_load(self) -> Int? {
+  if @kind == :left_ashore { @unplaced_load } else { none }
+}
 
 pub fn Job.is_complete(self) -> Bool {
   @kind is not (:restow | :wrong_load | :hatch) or @second is not none

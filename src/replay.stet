@@ -83,17 +83,19 @@ fn History.events(self) -> List<Event> {
   events
 }
 
-// The lifts that a planner has put down to the terminal.
-fn History.mistakes(self) -> Set<Int> {
+// The lifts that a planner has put down to the terminal, and the loads that count as if one had.
+fn History.mistakes(self, all_jobs: [Job]) -> Set<Int> {
   claim every number: Int {
     result.has(number)
       == (@lifts.any(lift => lift.is_mistake and lift.number == number)
-        or @cover_lifts.any(lift => lift.is_mistake and lift.number == number))
+        or @cover_lifts.any(lift => lift.is_mistake and lift.number == number)
+        or all_jobs.any(job => job.kind is :left_ashore and job.unplaced_load == number))
   }
 
   Set.of(
     @lifts.filter(lift => lift.is_mistake).map(lift => lift.number)
       + @cover_lifts.filter(lift => lift.is_mistake).map(lift => lift.number)
+      + all_jobs.filter_map(job => job.spoiled_load())
   )
 }
 
@@ -101,6 +103,10 @@ spec fn is_billable(job: Job, past: Past) -> Bool {
   job.kind is not :wrong_load
     and past.has_billable_lift(job.first)
     and if job.second is some(second) { past.has_billable_lift(second) }
+}
+
+spec fn names_its_load(job: Job, past: Past) -> Bool {
+  if job.kind is :left_ashore { past.has_lift_after_load(job.first, job.unplaced_load) }
 }
 
 pub fn History.replay(self) -> Outcome {
@@ -148,9 +154,15 @@ pub fn History.replay(self) -> Outcome {
     if job.cause is :line(_) { is_billable(job, past) }
   }
 
-  // Nor for one that begins with its box astray, unless it discharges a box whose home is aboard.
+  // A box that's left ashore has spoiled the load that the record shows it hadn't placed, if any.
+  claim every job in result.jobs { names_its_load(job, past) }
+
+  // No line pays for a job that begins with its box astray, unless it discharges a box whose home
+  // is aboard.
   claim every job in result.jobs {
-    if job.cause is :line(_) { not past.puts_right(job, result.jobs, @mistakes()) }
+    if job.cause is :line(_) {
+      not past.puts_right(job, result.jobs, @mistakes(result.jobs))
+    }
   }
 
   // Each job is put down to a cause that the lists and the stacks bear out, or is let off.
@@ -159,17 +171,17 @@ pub fn History.replay(self) -> Outcome {
   }
 
   claim every job in result.jobs {
-    if job.has_any_of(@mistakes()) { job.cause is :terminal(_) }
+    if job.has_any_of(@mistakes(result.jobs)) { job.cause is :terminal(_) }
   }
 
   claim every job in result.jobs {
-    if job.cause is :terminal(:admitted) { not @mistakes().is_empty() }
+    if job.cause is :terminal(:admitted) { not @mistakes(result.jobs).is_empty() }
   }
 
   // The jobs that are let off are those that the planners' notes free, then those that are freed by
   // a box that's astray, and no others.
-  claim any jobs.excuse(_, marked, first_fault) returned noted {
-    marked == @mistakes()
+  claim any jobs.excuse(unexcused, marked, first_fault) returned noted {
+    marked == @mistakes(unexcused)
       and first_fault == :admitted
       and any jobs.excuse(given, freeing, second_fault) returned excused {
         given == noted
@@ -198,18 +210,19 @@ pub fn History.replay(self) -> Outcome {
   }
 
   tasks = ship.tasks()
-  mistakes = @mistakes()
-  admitted = jobs.excuse(ship.jobs(), mistakes, :admitted)
+  paired = ship.jobs()
+  mistakes = @mistakes(paired)
+  admitted = jobs.excuse(paired, mistakes, :admitted)
   astray = homes.putting_right(@plan, events, admitted, mistakes)
   all_jobs = jobs.excuse(admitted, astray, :put_right)
 
   // For the proof: letting those jobs off has moved no home.
   prove every job: Job {
-    past.puts_right(job, all_jobs, mistakes)
+    past.puts_right(job, all_jobs, @mistakes(all_jobs))
       == Past { plan: @plan, events }.puts_right(job, admitted, mistakes)
   } by {
     rules.homes_ignore_covers(past, job, admitted, mistakes)
-    rules.same_homes(past, job, all_jobs, admitted, mistakes)
+    rules.same_homes(past, job, all_jobs, @mistakes(all_jobs), admitted, mistakes)
   }
 
   Outcome { jobs: all_jobs, unexplained: ship.unexplained, tasks }
@@ -255,6 +268,11 @@ type Ship {
     if unit.standing().listing is some(charge) {
       charge.container == container and @past.has_entry(charge.line, charge.change, container)
     }
+  }
+
+  claim every job in @finished { names_its_load(job, @past) }
+  claim every _, unit in @units {
+    if unit.unpaired is some(job) { names_its_load(job, @past) }
   }
 
   // The stacks have each box just where it is, and just where it's listed to go.

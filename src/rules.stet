@@ -25,6 +25,7 @@ pub data Standing {
   booking: Booking? = none,     // a load's slot, if the box arrived aboard and hasn't been there
   // A crane put it where the lists didn't have it, and it's still wrong.
   is_misplaced: Bool = false,
+  unplaced_load: Int? = none,  // the lift that loaded it, until it's as the lists have it
 }
 
 spec fn is_before(first: Receipt, second: Receipt) -> Bool {
@@ -78,6 +79,7 @@ pub spec fn Standing.after_change(self, change: Change, is_late: Bool) -> Standi
     ..after,
     absence: if is_due_aboard { absence } else { none },
     is_misplaced: @is_misplaced and not after.is_as_listed(),
+    unplaced_load: if after.is_as_listed() { none } else { @unplaced_load },
   }
 }
 
@@ -95,10 +97,12 @@ pub spec fn Standing.after_lift(self, lift: Lift) -> Standing {
   is_wrong_load = lift.move is :on(_) and not @is_due_aboard
   is_wrong_slot = slot is not none and after.target is not none
   is_misplaced = is_wrong_load or is_wrong_slot or (@is_misplaced and not after.is_as_listed())
+  load: Int? = if lift.move is :on(_) and @absence is none { lift.number } else { @unplaced_load }
   Standing {
     ..after,
     absence: if slot is none and @is_due_aboard { absence } else { none },
     is_misplaced,
+    unplaced_load: if after.is_as_listed() { none } else { load },
   }
 }
 
@@ -462,6 +466,19 @@ pub spec fn Past.has_billable_lift(self, number: Int) -> Bool {
       and not (lift.move == :open and earlier.is_over_mistake(lift.cover)))
 }
 
+// Whether a lift with this number happened, and found its box with that load still unplaced.
+pub spec fn Past.has_lift_after_load(self, number: Int, unplaced_load: Int?) -> Bool {
+  decreases @events.size
+
+  last = @events.last() else return false
+  earlier = @before_last()
+  earlier.has_lift_after_load(number, unplaced_load)
+    or (last is :lift(lift)
+      and lift.number == number
+      and earlier.allows(lift)
+      and earlier.standing(lift.container).unplaced_load == unplaced_load)
+}
+
 // ## Who pays
 
 // Whether the lift, if it came next, would begin a job that may be put down to this cause, as
@@ -623,19 +640,28 @@ pub proof fn standing_keeps_latest(past: Past, container: Container) {
 }
 
 // Two lists of jobs that move homes at the same lifts have the same boxes astray.
-pub proof fn same_homes(past: Past, job: Job, ours: [Job], theirs: [Job], mistakes: Set<Int>) {
+pub proof fn same_homes(
+  past: Past,
+  job: Job,
+  ours: [Job],
+  our_marks: Set<Int>,
+  theirs: [Job],
+  their_marks: Set<Int>,
+) {
   require every number: Int {
-    moves_home(number, ours, mistakes) == moves_home(number, theirs, mistakes)
+    moves_home(number, ours, our_marks) == moves_home(number, theirs, their_marks)
   }
 
   decreases past.events.size
   claim every container: Container {
-    past.home(container, ours, mistakes) == past.home(container, theirs, mistakes)
+    past.home(container, ours, our_marks) == past.home(container, theirs, their_marks)
   }
 
-  claim past.puts_right(job, ours, mistakes) == past.puts_right(job, theirs, mistakes)
+  claim past.puts_right(job, ours, our_marks) == past.puts_right(job, theirs, their_marks)
 
-  if past.events.size > 0 { same_homes(past.before_last(), job, ours, theirs, mistakes) }
+  if past.events.size > 0 {
+    same_homes(past.before_last(), job, ours, our_marks, theirs, their_marks)
+  }
 }
 
 pub proof fn homes_ignore_covers(past: Past, job: Job, all_jobs: [Job], mistakes: Set<Int>) {

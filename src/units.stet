@@ -29,6 +29,9 @@ pub type Unit {
   // The terminal put it where the lists didn't have it, and that hasn't been set right yet.
   pub readonly is_misplaced: Bool = false,
 
+  // The lift that loaded it, until it reaches a listed slot or is no longer to be loaded.
+  unplaced_load: Int? = none,
+
   // The boxes whose work it blocked at the moment that it was last put down.
   pub readonly covered: Covered = Covered([]),
 
@@ -70,6 +73,7 @@ pub spec fn Unit.standing(self) -> Standing {
     listing: @listing,
     booking: @booking,
     is_misplaced: @is_misplaced,
+    unplaced_load: @unplaced_load,
   }
 }
 
@@ -197,7 +201,15 @@ pub fn Unit.lift(edit self, lift: Lift, freed: [Need], covered: Covered) -> Job?
   claim if lift.move is :shift(_, _) { @unpaired == old @unpaired }
 
   cause = @cause_of_moving(lift.container, freed)
-  job = Job { kind: :shift, subject: :box(lift.container), first: lift.number, cause }
+  job = Job {
+    kind: :shift,
+    subject: :box(lift.container),
+    first: lift.number,
+    cause,
+    unplaced_load: @unplaced_load,
+  }
+
+  if lift.move is :on(_) and @unpaired is none { @unplaced_load = lift.number }
   @decision = lift.decision
   (finished, unpaired) = @pair(lift, job)
 
@@ -312,7 +324,9 @@ pub fn Unit.amend(edit self, change: Change, is_late: Bool) -> Job? {
 }
 
 fn Unit.settle(edit self) {
-  if @is_as_listed() { @is_misplaced = false }
+  if not @is_as_listed() { return }
+  @is_misplaced = false
+  @unplaced_load = none
 }
 
 // Makes the job into the load or the discharge that the lists ask for. A correction stays unbilled.
