@@ -5,7 +5,8 @@ Each of its 1,250 stacks is 20 boxes high. RED discharges the lower 19 and loads
 box on top is restowed. That's 25,000 boxes on arrival and 50,000 lifts, from six cranes at once.
 To save time, RED withdraws all but every fifth stack before work begins, unless --all is given.
 It then calls again with hatch covers, and with the upper half of each stack on deck. A third call
-is cut with work left under some of those covers.
+is cut with work left under some of those covers, and two more have loads listed for every tier of
+the holds.
 """
 import http.client
 import json
@@ -180,7 +181,7 @@ def withdrawals(line, spots, action):
 def cut_covered_call():
     """Every hold is listed, and the ship sails with at least the first of them untouched.
 
-    With --all, loads are listed for the holds' empty tiers too, so that a replay takes over 3 s.
+    With --all, loads are listed for the holds' empty tiers too.
     """
     call = f"/calls/{timed('POST', '/calls', {'ship': 'Leviathan'}, 201)['id']}"
     timed("PUT", f"{call}/lines/RED/rates", RATES, 204)
@@ -202,6 +203,49 @@ def cut_covered_call():
     invoice = timed("GET", f"{call}/lines/RED/invoice")
     total = len(boxes_at("RED", worked, HOLD)) * (100 + 110 + 150.5) + len(worked) * 200
     assert invoice["is_final"] and invoice["total"] == total
+
+
+def work_deep_call():
+    """Loads are listed for all 70 tiers of the holds, and ten are loaded. Returns the other loads."""
+    call = f"/calls/{timed('POST', '/calls', {'ship': 'Leviathan'}, 201)['id']}"
+    timed("PUT", f"{call}/lines/RED/rates", RATES, 204)
+    timed("PUT", f"{call}/arrival", {"boxes": covered_plan(), "covers": COVERS}, 204)
+    imports = [spot["container"] for spot in boxes_at("RED", OPENED, HOLD)]
+    lists = {"discharge": imports, "load": boxes_at("NEW", OPENED, HOLD)}
+    timed("POST", f"{call}/lines/RED/lists", lists)
+    undone = boxes_at("NEW", COVERS, [tier for tier in range(70) if tier not in HOLD])
+    timed("POST", f"{call}/lines/RED/lists", {"load": undone})
+    with ThreadPoolExecutor(CRANES) as cranes:
+        list(cranes.map(lambda cover: work_hatch(call, cover), OPENED))
+
+    top = boxes_at("BLU", COVERS[:1], DECK)[-1]
+    lift = {"crane": "QC1", "container": top["container"]}
+    timed("POST", f"{call}/lifts", {**lift, "from": top["slot"]}, 201)
+    timed("POST", f"{call}/left-ashore", {"container": top["container"], "reason": "dented"}, 204)
+    timed("POST", f"{call}/lifts", {**lift, "to": top["slot"]}, 201)
+    return call, undone
+
+
+def expect_deep_invoice(call):
+    """With --all, that's 4,521,250.00."""
+    invoice = timed("GET", f"{call}/lines/RED/invoice")
+    total = len(boxes_at("RED", OPENED, HOLD)) * (100 + 110 + 150.5) + len(OPENED) * 200
+    assert invoice["is_final"] and invoice["total"] == total
+
+
+def cut_deep_call():
+    call, undone = work_deep_call()
+    assert len(undone) == 75_000
+    assert timed("POST", f"{call}/cut")["withdrawn"] == withdrawals("RED", undone, "load")
+    expect_deep_invoice(call)
+
+
+def close_deep_call():
+    call, undone = work_deep_call()
+    timed("POST", f"{call}/lines/RED/lists", {"withdraw": [spot["container"] for spot in undone]})
+    assert timed("GET", f"{call}/remaining")["can_close"]
+    timed("POST", f"{call}/close", None, 204)
+    expect_deep_invoice(call)
 
 
 def add_agent(line):
@@ -292,6 +336,8 @@ with open("server.log", "w") as log:
         work_call()
         work_covered_call()
         cut_covered_call()
+        cut_deep_call()
+        close_deep_call()
         fill_quota()
         close_full_call()
         if "--all" in sys.argv:
