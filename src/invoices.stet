@@ -109,9 +109,6 @@ fn cut_call(planner: Planner, edit tx: Tx, id: Int) -> Cut {
   }
 
   open = access.lock_open_call(edit tx, planner.user, id)
-
-  // Postgres would end the transaction 3 s into a replay. This gives one the route's CPU limit.
-  tx.execute("set local idle_in_transaction_session_timeout = '10s'")
   withdrawn = work_to_give_up(edit tx, open.call)
   lists.withdraw_all(edit tx, planner, open, withdrawn)
   close(edit tx, planner, open)
@@ -127,7 +124,7 @@ fn work_to_give_up(edit tx: Tx, call: Call) -> List<Withdrawal> {
     }
   }
 
-  outcome = progress.history_of(edit tx, call).replay()
+  outcome = progress.outcome_in_change(edit tx, call)
   cuts.withdrawals(lists.read_listed(edit tx, call), outcome) else fail error.conflict(
     "there's still a lift to explain, or work that can't be given up",
     code: "work_remains",

@@ -48,6 +48,9 @@ claim before access.mark_closed(_, _, open) inside db.change {
 
 claim never uses access.invoice_items_to_add except [invoices.save_invoices]
 
+// Every change that replays a call gets as long to do that as any other.
+claim never uses replay.History.replay except [progress.outcome_of, progress.outcome_in_change]
+
 // Only a cut withdraws for every line at once.
 claim never uses access.withdrawals_to_add except [invoices.cut_call]
 

@@ -43,6 +43,12 @@ pub fn outcome_of(edit tx: Tx, call: Call) -> Outcome {
     else fail error.unavailable("there was no time to replay the call")
 }
 
+// Postgres would end the transaction 3 s into a replay. This gives one the route's CPU limit.
+pub fn outcome_in_change(edit tx: Tx, call: Call) -> Outcome {
+  tx.execute("set local idle_in_transaction_session_timeout = '10s'")
+  history_of(edit tx, call).replay()
+}
+
 type CauseView = line(LineCause) | terminal(TerminalCause)
 CauseView is Json { tag = :member("payer") }
 
