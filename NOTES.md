@@ -9,17 +9,6 @@ The brief and the tickets leave these open. Each says what the service does unti
 - **Is a spoiled load billed after all, if its box is left ashore, withdrawn, and later loaded again?**
   That ticket bills it if "the box goes back aboard anyway". This is taken to mean putting it back while
   the decision stands. After a withdrawal it's a new load, and the line pays for that one alone.
-- **Should a cut sail with a box waiting to be put back, or with a cover open?** The ticket on cuts
-  doesn't list these among its refusals, and says that otherwise the call closes. But rules 3 and 8
-  forbid that, so the cut gets 409. The planner first has the box put back or leaves it ashore by
-  decision, and has the cover closed. The alternative is for a cut to count as that decision.
-- **Should a cut sail without a box whose discharge was done and then withdrawn?** Its line wants it
-  back aboard, but it's on no list, so there's nothing to withdraw and the reply wouldn't name it. It's
-  taken as a box that's ashore for a while under rule 3, and the cut gets 409. To sail without it, list
-  it for discharge again.
-- **Should ordinary closing get as long to replay a call as a cut does?** It has 3 s, as the ticket on
-  cuts leaves it alone, and a cut has 10 s. So even with 12-row covers, a very large call that's finished
-  can get 503 from closing, against rule 7, and has to be cut instead. README.md has the sizes.
 
 ## Rules that must always hold
 1. Every lift belongs to exactly one job, or appears as unexplained.
@@ -46,7 +35,7 @@ The brief and the tickets leave these open. Each says what the service does unti
      on or under a cover that's over its work. A cover joins stacks as a 40-foot box does, so that
      also goes for a cover that its work is on, or that a 40-foot box joins to the one over its work.
 7. A call that has nothing left to do and no unexplained lift can close, and its final invoices are
-   the drafts as they then stood.
+   the drafts as they then stood. Closing and leaving a box ashore work on any call that a cut can close.
 8. A call never closes while a cover is open.
 9. No job has a lift that passes through a closed cover, or leaves a box on an open one.
 10. The rules for covers change no job, task or amount on a call that has none.
@@ -164,6 +153,10 @@ Cutting
   just then, and closes the call. Moves that made way for those are billed as after any withdrawal.
 - It's refused if the call is closed, if a lift is unexplained, or if anything else remains: a box to
   move, to put back or to take off against the lists, or an open cover.
+- So a cut is no decision to leave a box ashore. The planner first has the box put back or decides on
+  it, and has the cover closed.
+- It's refused while a discharge that was done and then withdrawn hasn't been undone. To sail without
+  that box, list it for discharge again.
 - It's also refused while a box that was loaded on this call has to be taken off, even if that box
   arrived aboard and is listed for discharge. Putting a restowed box back isn't loading it.
 - A load that was left ashore by decision isn't still to be done, so it stays listed.

@@ -19,8 +19,10 @@ import ./replay
 pub fn add_routes(edit router: http.Router<Text>) {
   router.query("GET /calls/:id/lines/:line/invoice", show_invoice)
   router.query("GET /calls/:id/invoices", list_invoices)
-  router.change("POST /calls/:id/close", close_call)
-  router.change("POST /calls/:id/cut", cut_call)
+  router.with(progress.replaying_change, group => {
+    group.change("POST /calls/:id/close", close_call)
+    group.change("POST /calls/:id/cut", cut_call)
+  })
 }
 
 data ItemRow is Row { call_id: Int, line: LineCode, item: Item }
@@ -133,7 +135,7 @@ fn work_to_give_up(edit tx: Tx, call: Call) -> List<Withdrawal> {
 
 fn close(edit tx: Tx, planner: Planner, open: OpenCall) {
   lines = lines_of(edit tx, planner, open.call)
-  outcome = progress.history_of(edit tx, open.call).replay()
+  outcome = progress.outcome_in_change(edit tx, open.call)
   if not outcome.can_close() {
     fail error.conflict("there's still work to do or a lift to explain", code: "work_remains")
   }

@@ -19,8 +19,12 @@ import ./units { Task }
 pub fn add_routes(edit router: http.Router<Text>) {
   router.query("GET /calls/:id/jobs", show_jobs)
   router.query("GET /calls/:id/remaining", show_remaining)
-  router.change("POST /calls/:id/left-ashore", leave_ashore)
+  router.with(replaying_change, group => group.change("POST /calls/:id/left-ashore", leave_ashore))
 }
+
+// The limits of each route that calls `outcome_in_change`. They're only for planners, and a ship
+// can't sail without them, so they get all the CPU time that a request can.
+pub const replaying_change = http.Options { cpu: 60s, time_limit: 3m }
 
 // The transaction has to be a snapshot or hold the call's lock, so that the reads agree.
 pub fn history_of(edit tx: Tx, call: Call) -> History {
@@ -31,7 +35,7 @@ pub fn history_of(edit tx: Tx, call: Call) -> History {
   History { plan, covers, changes, lifts: box_lifts, cover_lifts }
 }
 
-// A large call takes a few tenths of a second to replay, so reads, which screens may poll, do that
+// A large call takes a second or two to replay, so reads, which screens may poll, do that
 // on a helper thread. A change isn't allowed to.
 pub fn outcome_of(edit tx: Tx, call: Call) -> Outcome {
   claim if succeeds {
@@ -45,7 +49,7 @@ pub fn outcome_of(edit tx: Tx, call: Call) -> Outcome {
 
 // Postgres would end the transaction 3 s into a replay. This gives one the route's CPU limit.
 pub fn outcome_in_change(edit tx: Tx, call: Call) -> Outcome {
-  tx.execute("set local idle_in_transaction_session_timeout = '10s'")
+  tx.execute("set local idle_in_transaction_session_timeout = '60s'")
   history_of(edit tx, call).replay()
 }
 
@@ -106,7 +110,7 @@ data Decision is Json { container: Container, reason: Reason }
 // new slot has canceled it, the box is waiting again, and that lift can be given another.
 fn leave_ashore(planner: Planner, edit tx: Tx, id: Int, decision: Decision) {
   open = access.lock_open_call(edit tx, planner.user, id)
-  outcome = history_of(edit tx, open.call).replay()
+  outcome = outcome_in_change(edit tx, open.call)
   job = outcome.jobs.first_where(job => {
     job.is_on_box(decision.container) and job.kind == :restow and not job.is_complete()
   })
