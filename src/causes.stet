@@ -40,13 +40,14 @@ pub Fault is Json
 // left of it is that its line asked for the slot.
 pub data Booking { slot: Slot, charge: Charge }
 
-// Some work that can't be done until a box is moved.
+// Some work that can't be done until a box is moved. Each lift of a box on a cover finds a whole
+// hold's worth, so this borrows its texts.
 pub data Need {
-  container: Container,
+  container: read Container,
   tier: Int,
-  is_for_slot: Bool,  // The crane has to reach the slot that it's listed for, and not the box.
-  is_booking: Bool,   // It's for a Booking, and so is no work on the box itself.
-  charge: Charge?,    // It's none if the work is to correct a box that the terminal misplaced.
+  is_for_slot: Bool,     // The crane has to reach the slot that it's listed for, and not the box.
+  is_booking: Bool,      // It's for a Booking, and so is no work on the box itself.
+  charge: read Charge?,  // It's none if the work is to correct a box that the terminal misplaced.
 }
 
 spec fn Need.is_nearer_than(self, other: Need) -> Bool {

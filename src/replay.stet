@@ -437,8 +437,8 @@ fn Ship.lift(edit self, lift: Lift) {
 
   prove if not before.is_corrected_by(lift) { after.has_billable_lift(lift.number) }
 
-  @has_work_begun = true
-  edit unit = @units.get_or_insert(lift.container, Unit.ashore())
+  // It's a copy, since `freed` borrows from the other units.
+  var unit = copy @units.get(lift.container) else Unit.ashore()
   (slot, awaited_at) = (unit.slot, unit.awaited_at())
   if unit.lift(lift, freed, covered) is some(job) {
     prove after.bears_out(job)
@@ -448,6 +448,8 @@ fn Ship.lift(edit self, lift: Lift) {
 
   @aboard.move(lift.container, slot, unit.slot)
   @awaited.move(lift.container, awaited_at, unit.awaited_at())
+  @units[lift.container] = unit
+  @has_work_begun = true
   @past = proof_only(@past.then(:lift(lift)))
 }
 
@@ -486,14 +488,15 @@ fn Ship.lift_cover(edit self, lift: CoverLift) {
     if is_billable(job, before) { is_billable(job, after) }
   }
 
-  @has_work_begun = true
-  edit hatch = @hatches.get_or_insert(lift.cover, Hatch.closed())
+  var hatch = copy @hatches.get(lift.cover) else Hatch.closed()
   if hatch.lift(lift, below) is some(job) {
     prove after.bears_out(job)
     prove if job.cause is :line(_) { is_billable(job, after) }
     @finished.push(job)
   }
 
+  @hatches[lift.cover] = hatch
+  @has_work_begun = true
   @past = proof_only(@past.then(:cover_lift(lift)))
 }
 
@@ -610,6 +613,8 @@ spec fn is_as_recorded(need: Need, box: Standing) -> Bool {
 // The work on other boxes that the lifted one blocks by standing in this slot. `lifted` is none
 // for a cover.
 fn Ship.work_below(self, lifted: Container?, place: Slot?) -> List<Need> {
+  from self
+
   // None of it is missed.
   claim every container: Container, reach: Slot {
     if container != lifted
@@ -649,11 +654,15 @@ fn Ship.work_below(self, lifted: Container?, place: Slot?) -> List<Need> {
     }
   }
 
-  spots.filter_map(spot => {
+  var found = List<Need>()
+  for spot in spots {
     unit = @units[spot.container]
-    if spot.container == lifted or not unit.has_work_at(spot.slot) { return none }
-    unit.need(spot.container, spot.slot)
-  })
+    if spot.container != lifted and unit.has_work_at(spot.slot) {
+      found.push(unit.need(spot.container, spot.slot))
+    }
+  }
+
+  found
 }
 
 fn Ship.work_under_cover(self, name: CoverName) -> List<Need> {
@@ -680,7 +689,8 @@ fn Ship.work_under_cover(self, name: CoverName) -> List<Need> {
 }
 
 // Where boxes stand, and where they're listed to go.
-fn Ship.spots_at_or_under(self, top: Slot) -> List<Spot> {
+fn Ship.spots_at_or_under(self, top: Slot) -> List<read Spot> {
+  from self
   claim every spot: Spot {
     result.has(spot)
       == ((@aboard.holds(spot) or @awaited.holds(spot)) and spot.slot.is_at_or_under(top))

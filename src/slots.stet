@@ -117,19 +117,22 @@ pub fn Stacks.move(edit self, container: Container, from: Slot?, to: Slot?) {
 }
 
 // The boxes that are over, under or in the slot.
-pub fn Stacks.in_stack(self, slot: Slot) -> List<Spot> {
+pub fn Stacks.in_stack(self, slot: Slot) -> List<read Spot> {
+  from self
   claim every spot: Spot {
     result.has(spot) == (@holds(spot) and spot.slot.is_in_line_with(slot))
   }
 
-  var found = List<Spot>()
+  var found = List<read Spot>()
   for bay in slot.bay - 2..slot.bay + 3 {
     invariant every spot: Spot {
       found.has(spot) == (@holds(spot) and spot.slot.is_in_line_with(slot) and spot.slot.bay < bay)
     }
 
     spots = @by_bay_and_row.get((bay, slot.row)) else continue
-    found.append(spots.filter(spot => spot.slot.shares_stack(slot)))
+    for spot in spots {
+      if spot.slot.shares_stack(slot) { found.push(spot) }
+    }
   }
 
   found

@@ -106,7 +106,7 @@ pub fn Unit.has_work_at(self, reach: Slot) -> Bool {
 pub fn Unit.need(self, container: Container, slot: Slot) -> Need {
   claim if @is_misplaced { result.charge is none }
 
-  charge = if @is_misplaced { none } else { @booking?.charge else @listing }
+  charge: read Charge? = if @is_misplaced { none } else { @booking?.charge else @listing }
   is_booking = @booking is not none
   Need { container, tier: slot.tier, is_for_slot: @slot != slot, is_booking, charge }
 }
