@@ -1132,6 +1132,30 @@ test "a load pays for a box on the far end of its cover, but not for one in the 
   })
 }
 
+test "a 40-foot box in any tier of the hold joins both of its covers to the work under it" {
+  slot = each("020268", "020269")
+  with_server(() => {
+    berth = berth_after([
+      "cover P 1 2,4",
+      "cover Q 3 2,4",
+      "arrives RED1 030202",
+      "arrives BLU1 {slot}"[..],
+      "arrives BLU2 010482",
+      "discharge RED1",
+      "off BLU2 010482",
+      "open P",
+      "open Q",
+      "off BLU1 {slot}"[..],
+      "off RED1 030202",
+      "on BLU1 {slot}"[..],
+      "close P",
+      "close Q",
+      "on BLU2 010482",
+    ])
+    expect berth.close().status() == 204 and berth.final_total("RED") == "801.00"
+  })
+}
+
 test "a plan that drops a cover leaves its lifts unexplained, until they're voided" {
   with_server(() => {
     berth = berth_after(p_and_s + left_open + ["close P"])
