@@ -644,6 +644,12 @@ fn dig_through(laid: [Cover], piled: [Slot], wanted: Int, is_for_slot: Bool) -> 
   with_covers(laid, steps)
 }
 
+// Raises the boxes in the hold, so that the highest are in its top tier.
+fn raised(piled: [Slot]) -> List<Slot> {
+  top = piled.map(slot => slot.tier).filter(tier => tier < 70).max() else return copy piled
+  piled.map(slot => if slot.tier < 70 { Slot { ..slot, tier: slot.tier + 69 - top } } else { slot })
+}
+
 // Again, this leaves out one lift, and sees if the work gets done.
 test "a line pays for just the covers and the boxes that its work can't be done without moving" (
   layout: Layout,
@@ -651,7 +657,8 @@ test "a line pays for just the covers and the boxes that its work can't be done 
   is_for_slot: Bool,
 ) {
   set_time_limit(120s)
-  (laid, piled) = (covers_in(layout), stowed(places))
+  laid = covers_in(layout)
+  piled = if each(false, true) { raised(stowed(places)) } else { stowed(places) }
   for wanted in 0..piled.size {
     whole = dig_through(laid, piled, wanted, is_for_slot)
     outcome = whole.replay()

@@ -707,3 +707,22 @@ pub proof fn closed_hold_stays(past: Past, event: Event, container: Container, s
     (past.then(event).standing(container).slot == slot) == (past.standing(container).slot == slot)
   }
 }
+
+// A cover is in the way of whatever a box under it is in the way of, however high that box stands.
+// So is any box on that cover, while it's closed.
+pub proof fn cover_pins_its_hold(past: Past, name: CoverName, box: Container, slot: Slot) {
+  require past.standing(box).slot == slot and slot.tier < 70 and past.spans(name, slot)
+  claim every other: Container {
+    if past.blocks(none, slot, other) { past.cover_blocks(name, other) }
+  }
+
+  claim every lifted: Container, upper: Slot, lower: Slot {
+    if lifted != box
+        and upper.tier >= 70
+        and past.spans(name, upper)
+        and not past.is_open(name)
+        and past.is_in_way(lifted, slot, lower) {
+      past.is_in_way(lifted, upper, lower)
+    }
+  }
+}
