@@ -64,7 +64,8 @@ test "the line whose box or slot is under a cover pays for it" {
 }
 
 test "so does a line whose box is pinned by a 40-foot box that reaches under it" {
-  steps = ["arrives RED1 050202", "arrives BLU1 040204", "discharge RED1", "open P"]
+  pinning = each("arrives BLU1 040204", "arrives BLU1 040269")
+  steps = ["arrives RED1 050202", pinning, "discharge RED1", "open P"]
   expect causes_after(steps) == ["hatch P 1...: RED cargo RED1"]
 }
 

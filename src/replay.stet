@@ -582,7 +582,7 @@ fn Ship.slots_under(self, lifted: Container?, upper: Slot) -> List<Slot> {
 fn Ship.closed_covers_under(self, upper: Slot) -> List<Slot> {
   claim every slot: Slot {
     result.has(slot) == any name: CoverName {
-      @past.spans(name, upper) and not @past.is_open(name) and @past.lies_at(name, slot)
+      @past.spans(name, upper) and not @past.is_open(name) and @past.lies_at_or_on(name, slot)
     }
   }
 
@@ -590,14 +590,33 @@ fn Ship.closed_covers_under(self, upper: Slot) -> List<Slot> {
   var found = List<Slot>()
   for index, next in spanning {
     invariant every slot: Slot {
-      found.has(slot)
-        == any name in spanning[..index] { not @past.is_open(name) and @past.lies_at(name, slot) }
+      found.has(slot) == any name in spanning[..index] {
+        not @past.is_open(name) and @past.lies_at_or_on(name, slot)
+      }
     }
 
-    if not @is_open(next) { found.extend(@covers.slots_of(next)) }
+    if not @is_open(next) { found.append(@tops_under(next)) }
   }
 
   found
+}
+
+// Where the cover lies, and the boxes in the hold's top tier, which may reach beyond it.
+fn Ship.tops_under(self, name: CoverName) -> List<Slot> {
+  claim every slot: Slot { result.has(slot) == @past.lies_at_or_on(name, slot) }
+
+  places = @covers.slots_of(name)
+  places + places.flat_map(place => @boxes_level_with(place))
+}
+
+fn Ship.boxes_level_with(self, place: Slot) -> List<Slot> {
+  claim every slot: Slot {
+    result.has(slot)
+      == (slot.overlaps(place) and any box: Container { @past.standing(box).slot == slot })
+  }
+
+  @aboard.in_stack(place)
+    .filter_map(spot => if spot.slot.tier == place.tier { spot.slot } else { none })
 }
 
 // Work is charged to the box's booking or latest listing, unless the terminal misplaced the box.
@@ -672,9 +691,7 @@ fn Ship.work_under_cover(self, name: CoverName) -> List<Need> {
 
   claim every need in result { is_as_recorded(need, @past.standing(need.container)) }
 
-  places = @covers.slots_of(name)
-  prove every place: Slot { places.has(place) == @past.lies_at(name, place) }
-
+  places = @tops_under(name)
   var found = List<Need>()
   for index, slot in places {
     invariant every other: Container {

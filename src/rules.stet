@@ -281,6 +281,17 @@ pub spec fn Past.spans(self, name: CoverName, slot: Slot) -> Bool {
   any place: Slot { @lies_at(name, place) and place.is_in_line_with(slot) }
 }
 
+// Whether the cover lies at the slot, or on a box that stands there. A box in the hold's top tier
+// is under the cover like any other, though their slots are level.
+pub spec fn Past.lies_at_or_on(self, name: CoverName, slot: Slot) -> Bool {
+  claim if result { slot.tier == 69 }
+
+  @lies_at(name, slot)
+    or (slot.tier == 69
+      and @spans(name, slot)
+      and any box: Container { @standing(box).slot == slot })
+}
+
 pub spec fn Past.is_open(self, name: CoverName) -> Bool {
   decreases (@events.size, 0)
 
@@ -345,7 +356,7 @@ pub spec fn Past.has_under(self, lifted: Container?, upper: Slot, slot: Slot) ->
   (slot.is_under(upper)
       and any other: Container { other != lifted and @standing(other).slot == slot })
     or (upper.tier >= 70 and any name: CoverName {
-      @spans(name, upper) and not @is_open(name) and @lies_at(name, slot)
+      @spans(name, upper) and not @is_open(name) and @lies_at_or_on(name, slot)
     })
 }
 
@@ -377,7 +388,7 @@ pub spec fn Past.blocks(self, lifted: Container?, place: Slot?, other: Container
 
 // Whether the cover, if it were a box, would be in the way of work on this one.
 pub spec fn Past.cover_blocks(self, name: CoverName, other: Container) -> Bool {
-  any place: Slot { @lies_at(name, place) and @blocks(none, place, other) }
+  any place: Slot { @lies_at_or_on(name, place) and @blocks(none, place, other) }
 }
 
 // ## The terminal's mistakes
