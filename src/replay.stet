@@ -159,9 +159,9 @@ pub fn History.replay(self) -> Outcome {
 
   // No line pays for a job that begins with its box astray, unless it discharges a box whose home
   // is aboard.
-  claim every job in result.jobs {
-    if job.cause is :line(_) {
-      not past.puts_right(job, result.jobs, @mistakes(result.jobs))
+  claim if @mistakes(result.jobs) returns marks {
+    every job in result.jobs {
+      if job.cause is :line(_) { not past.puts_right(job, result.jobs, marks) }
     }
   }
 
@@ -170,12 +170,16 @@ pub fn History.replay(self) -> Outcome {
     job.cause is :terminal(:admitted | :put_right) or past.bears_out(job)
   }
 
-  claim every job in result.jobs {
-    if job.has_any_of(@mistakes(result.jobs)) { job.cause is :terminal(_) }
+  claim if @mistakes(result.jobs) returns marks {
+    every job in result.jobs {
+      if job.has_any_of(marks) { job.cause is :terminal(_) }
+    }
   }
 
-  claim every job in result.jobs {
-    if job.cause is :terminal(:admitted) { not @mistakes(result.jobs).is_empty() }
+  claim if @mistakes(result.jobs) returns marks {
+    every job in result.jobs {
+      if job.cause is :terminal(:admitted) { not marks.is_empty() }
+    }
   }
 
   // The jobs that are let off are those that the planners' notes free, then those that are freed by
@@ -216,13 +220,28 @@ pub fn History.replay(self) -> Outcome {
   astray = homes.putting_right(@plan, events, admitted, mistakes)
   all_jobs = jobs.excuse(admitted, astray, :put_right)
 
-  // For the proof: letting those jobs off has moved no home.
+  // For the proof: letting those jobs off has spoiled no load, and moved no home.
+  prove every i, job in paired {
+    (all_jobs[i].kind, all_jobs[i].unplaced_load) == (job.kind, job.unplaced_load)
+  }
+
+  prove if @mistakes(all_jobs) returns marks {
+    every number: Int { marks.has(number) == mistakes.has(number) }
+  }
+
   prove every job: Job {
-    past.puts_right(job, all_jobs, @mistakes(all_jobs))
-      == Past { plan: @plan, events }.puts_right(job, admitted, mistakes)
+    if @mistakes(all_jobs) returns _ {
+      past.puts_right(job, all_jobs, @mistakes(all_jobs))
+        == Past { plan: @plan, events }.puts_right(job, admitted, mistakes)
+    }
   } by {
+    spec marks = @mistakes(all_jobs)
+    prove every number: Int {
+      rules.moves_home(number, all_jobs, marks) == rules.moves_home(number, admitted, mistakes)
+    }
+
     rules.homes_ignore_covers(past, job, admitted, mistakes)
-    rules.same_homes(past, job, all_jobs, @mistakes(all_jobs), admitted, mistakes)
+    rules.same_homes(past, job, all_jobs, marks, admitted, mistakes)
   }
 
   Outcome { jobs: all_jobs, unexplained: ship.unexplained, tasks }
@@ -268,6 +287,10 @@ type Ship {
     if unit.standing().listing is some(charge) {
       charge.container == container and @past.has_entry(charge.line, charge.change, container)
     }
+  }
+
+  claim every container, unit in @units {
+    if unit.standing().booking is some(booking) { booking.charge.container == container }
   }
 
   claim every job in @finished { names_its_load(job, @past) }
@@ -323,6 +346,9 @@ fn Ship.new(plan: [Arrival], all_covers: [Cover]) -> Ship {
 
   for index, box in plan {
     invariant ship.past == Past { plan: plan[..index], covers: all_covers, events: [] }
+    invariant every spot: Spot {
+      ship.aboard.holds(spot) == (ship.units.get(spot.container)?.slot == spot.slot)
+    }
 
     ship.past = proof_only(Past { plan: plan[..index + 1], covers: all_covers, events: [] })
     ship.aboard.move(box.container, ship.units.get(box.container)?.slot, box.slot)
@@ -435,7 +461,34 @@ fn Ship.lift(edit self, lift: Lift) {
     if is_billable(job, before) { is_billable(job, after) }
   }
 
+  prove every job: Job {
+    if names_its_load(job, before) { names_its_load(job, after) }
+  }
+
+  prove every other: Container, is_booking: Bool {
+    covered.has(other, is_booking)
+      == (before.blocks(lift.container, lift.move.destination(), other)
+        and before.standing(other).is_booked() == is_booking)
+  }
+
+  prove every container: Container, other: Container, is_booking: Bool {
+    after.was_put_over(container, other, is_booking)
+      == if container == lift.container {
+        covered.has(other, is_booking)
+      } else {
+        before.was_put_over(container, other, is_booking)
+      }
+  }
+
+  prove after.has_lift_after_load(lift.number, lifted.standing().unplaced_load)
   prove if not before.is_corrected_by(lift) { after.has_billable_lift(lift.number) }
+  prove if before.is_corrected_by(lift) {
+    lifted.is_misplaced
+      or (lifted.is_due_aboard
+        and freed.any(need => need.charge is none or lifted.covered.has_work(need)))
+  } by {
+    blames_rightly(self, lift, freed, :terminal(:no_need))
+  }
 
   // It's a copy, since `freed` borrows from the other units.
   var unit = copy @units.get(lift.container) else Unit.ashore()
@@ -606,17 +659,41 @@ fn Ship.tops_under(self, name: CoverName) -> List<Slot> {
   claim every slot: Slot { result.has(slot) == @past.lies_at_or_on(name, slot) }
 
   places = @covers.slots_of(name)
-  places + places.flat_map(place => @boxes_level_with(place))
+  prove every place: Slot { places.has(place) == @past.lies_at(name, place) }
+
+  var found = copy places
+  for index, place in places {
+    invariant every slot: Slot {
+      found.has(slot)
+        == (places.has(slot)
+          or (@past.has_box_at(slot) and any done in places[..index] { slot.overlaps(done) }))
+    }
+
+    found.append(@boxes_level_with(place))
+  }
+
+  prove every place in places { place.tier == 69 }
+  prove every slot: Slot {
+    (any place in places { slot.overlaps(place) }) == (slot.tier == 69 and @past.spans(name, slot))
+  }
+
+  found
 }
 
 fn Ship.boxes_level_with(self, place: Slot) -> List<Slot> {
   claim every slot: Slot {
-    result.has(slot)
-      == (slot.overlaps(place) and any box: Container { @past.standing(box).slot == slot })
+    result.has(slot) == (slot.overlaps(place) and @past.has_box_at(slot))
   }
 
-  @aboard.in_stack(place)
-    .filter_map(spot => if spot.slot.tier == place.tier { spot.slot } else { none })
+  spots = @aboard.in_stack(place)
+  prove every spot in spots { @past.standing(spot.container).slot == spot.slot }
+  prove every container: Container {
+    if @past.standing(container).slot is some(its) and its.is_in_line_with(place) {
+      spots.has(Spot { container, slot: its })
+    }
+  }
+
+  spots.filter_map(spot => if spot.slot.tier == place.tier { spot.slot } else { none })
 }
 
 // Work is charged to the box's booking or latest listing, unless the terminal misplaced the box.
@@ -673,8 +750,26 @@ fn Ship.work_below(self, lifted: Container?, place: Slot?) -> List<Need> {
     }
   }
 
+  prove every spot in spots { @past.is_in_way(lifted, slot, spot.slot) }
+
   var found = List<Need>()
-  for spot in spots {
+  for index, spot in spots {
+    invariant every done in spots[..index] {
+      if done.container != lifted
+          and @units.get(done.container) is some(box)
+          and box.has_work_at(done.slot) {
+        found.has(box.need(done.container, done.slot))
+      }
+    }
+
+    invariant every need in found {
+      need.container != lifted and @units.get(need.container) is some(box) and any reach: Slot {
+        box.has_work_at(reach)
+          and @past.is_in_way(lifted, slot, reach)
+          and need == box.need(need.container, reach)
+      }
+    }
+
     unit = @units[spot.container]
     if spot.container != lifted and unit.has_work_at(spot.slot) {
       found.push(unit.need(spot.container, spot.slot))
@@ -824,6 +919,10 @@ proof fn blames_rightly(ship: Ship, lift: Lift, freed: [Need], cause: Cause) {
 
   spec unit = ship.units.get(lift.container) else Unit.ashore()
   claim if unit.may_blame(freed, cause) { ship.past.may_blame(lift, cause) }
+  claim ship.past.is_corrected_by(lift)
+    == (unit.is_misplaced
+      or (unit.is_due_aboard
+        and freed.any(need => need.charge is none or unit.covered.has_work(need))))
 
   prove unit.standing() == ship.past.standing(lift.container)
   prove every other: Container, is_booking: Bool {
@@ -831,6 +930,14 @@ proof fn blames_rightly(ship: Ship, lift: Lift, freed: [Need], cause: Cause) {
   }
 
   prove every need in freed { ship.past.is_freed_by(lift, need.container) }
+  prove every need in freed { is_as_recorded(need, ship.past.standing(need.container)) }
+  prove every other: Container {
+    if ship.past.is_freed_by(lift, other) {
+      any need in freed { need.container == other }
+    }
+  }
+
+  prove if unit.target is not none { unit.standing().charge() == unit.standing().listing }
   prove freed.is_empty() == not any other: Container { ship.past.is_freed_by(lift, other) }
   prove ship.past.is_corrected_by(lift)
     == (unit.is_misplaced
@@ -851,6 +958,13 @@ proof fn blames_opening_rightly(ship: Ship, name: CoverName, below: [Need], caus
   }
 
   prove every need in below { ship.past.cover_blocks(name, need.container) }
+  prove every need in below { is_as_recorded(need, ship.past.standing(need.container)) }
+  prove every other: Container {
+    if ship.past.cover_blocks(name, other) {
+      any need in below { need.container == other }
+    }
+  }
+
   prove below.is_empty() == not any other: Container { ship.past.cover_blocks(name, other) }
   prove ship.past.is_over_mistake(name)
     == below.any(need => need.charge is none or hatch.covered.has_work(need))

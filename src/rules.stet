@@ -286,10 +286,11 @@ pub spec fn Past.spans(self, name: CoverName, slot: Slot) -> Bool {
 pub spec fn Past.lies_at_or_on(self, name: CoverName, slot: Slot) -> Bool {
   claim if result { slot.tier == 69 }
 
-  @lies_at(name, slot)
-    or (slot.tier == 69
-      and @spans(name, slot)
-      and any box: Container { @standing(box).slot == slot })
+  @lies_at(name, slot) or (slot.tier == 69 and @spans(name, slot) and @has_box_at(slot))
+}
+
+pub spec fn Past.has_box_at(self, slot: Slot) -> Bool {
+  any box: Container { @standing(box).slot == slot }
 }
 
 pub spec fn Past.is_open(self, name: CoverName) -> Bool {

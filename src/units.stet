@@ -183,6 +183,8 @@ pub fn Unit.lift(edit self, lift: Lift, freed: [Need], covered: Covered) -> Job?
       }
   }
 
+  claim if not is_second { (result else @unpaired)?.unplaced_load == old @unplaced_load }
+
   claim if is_second { result?.cause == (old @unpaired)?.cause }
   claim if is_second {
     result?.first == (old @unpaired)?.first and result?.second == lift.number
