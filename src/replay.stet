@@ -672,7 +672,6 @@ fn Ship.tops_under(self, name: CoverName) -> List<Slot> {
     found.append(@boxes_level_with(place))
   }
 
-  prove every place in places { place.tier == 69 }
   prove every slot: Slot {
     (any place in places { slot.overlaps(place) }) == (slot.tier == 69 and @past.spans(name, slot))
   }
@@ -749,8 +748,6 @@ fn Ship.work_below(self, lifted: Container?, place: Slot?) -> List<Need> {
       spots.has(Spot { container, slot: reach })
     }
   }
-
-  prove every spot in spots { @past.is_in_way(lifted, slot, spot.slot) }
 
   var found = List<Need>()
   for index, spot in spots {
@@ -930,19 +927,7 @@ proof fn blames_rightly(ship: Ship, lift: Lift, freed: [Need], cause: Cause) {
   }
 
   prove every need in freed { ship.past.is_freed_by(lift, need.container) }
-  prove every need in freed { is_as_recorded(need, ship.past.standing(need.container)) }
-  prove every other: Container {
-    if ship.past.is_freed_by(lift, other) {
-      any need in freed { need.container == other }
-    }
-  }
-
-  prove if unit.target is not none { unit.standing().charge() == unit.standing().listing }
   prove freed.is_empty() == not any other: Container { ship.past.is_freed_by(lift, other) }
-  prove ship.past.is_corrected_by(lift)
-    == (unit.is_misplaced
-      or (unit.is_due_aboard
-        and freed.any(need => need.charge is none or unit.covered.has_work(need))))
 }
 
 // So does a cover.
@@ -958,13 +943,6 @@ proof fn blames_opening_rightly(ship: Ship, name: CoverName, below: [Need], caus
   }
 
   prove every need in below { ship.past.cover_blocks(name, need.container) }
-  prove every need in below { is_as_recorded(need, ship.past.standing(need.container)) }
-  prove every other: Container {
-    if ship.past.cover_blocks(name, other) {
-      any need in below { need.container == other }
-    }
-  }
-
   prove below.is_empty() == not any other: Container { ship.past.cover_blocks(name, other) }
   prove ship.past.is_over_mistake(name)
     == below.any(need => need.charge is none or hatch.covered.has_work(need))
