@@ -14,7 +14,7 @@ The brief and the tickets leave these open. Each says what the service does unti
 1. Every lift belongs to exactly one job, or appears as unexplained.
 2. No line is billed for a move that corrects the terminal's own mistake. That includes a shift or a
    restow that begins with its box astray, and the load or discharge that undoes a marked one
-   (but for the two cases under "Who pays" that a planner has to mark).
+   (but for the three cases under "Who pays" that a planner has to mark).
 3. A call can't close while a box that was taken off for a while is ashore with no recorded decision.
    Nor without a box that's listed for loading, unless a planner left it ashore after it was given its
    latest slot.
@@ -127,9 +127,10 @@ Who pays
 - A job that begins with its box astray is free, whoever needed it, except the discharge of a box
   whose home is aboard. So are the moves that made way for it, as for a marked job. They show as
   `put_right`, unless they're the terminal's for another reason. When a mark is made doesn't matter.
-- That still bills the reversal of a marked job in two cases, so a planner marks those too. One is a box
-  that's loaded by mistake and then shifted or restowed, which gives it a home aboard. The other is a
-  marked job that itself began with its box astray.
+- That still bills the reversal of a marked job in three cases, so a planner marks those too. One is a
+  box that's loaded by mistake and then shifted or restowed, which gives it a home aboard. Another is a
+  marked job that itself began with its box astray. The third is the reload after a marked discharge
+  whose box was put back, taken off again while it was still listed, and then withdrawn.
 - A line that isn't billed for moving a box may guess that it was astray.
 - A box that's left ashore is billed at the discharge rate, to whoever caused it to be taken off. The
   decision covers that one stay ashore, from its start.

@@ -364,7 +364,7 @@ test "a lift that's listed afterward moves its box's home, so undoing it is bill
   ])[2] == "shift RED1 3: RED late_change RED1"
 }
 
-// In these two, a planner has to mark the reversal as well.
+// In these three, a planner has to mark the reversal as well.
 test "a box that's loaded by mistake and then moved is at home, so its discharge is billed" {
   expect causes_after([
     "load RED1 020182",
@@ -387,4 +387,23 @@ test "marking both a mistake and its undoing doesn't free the real work that fol
     "load RED1 020182", "on RED1 020182", "admit", "withdraw RED1", "off RED1 020182", "admit",
     "load RED1 020182", "on RED1 020182",
   ])[2] == "load RED1 3: RED list RED1"
+}
+
+test "a marked discharge that's put back and made again is at home ashore, so its reload is billed" {
+  steps: List<Str> = [
+    "arrives RED1 020182",
+    "discharge RED1",
+    "off RED1 020182",
+    "admit",
+    "on RED1 020182",
+    "off RED1 020182",
+    "withdraw RED1",
+    "on RED1 020182",
+  ]
+  expect causes_after(steps) == [
+    "discharge RED1 1: admitted",
+    "wrong_load RED1 2+3: not_listed",
+    "load RED1 4: RED late_change RED1",
+  ]
+  expect causes_after(steps + ["admit"])[2] == "load RED1 4: admitted"
 }
