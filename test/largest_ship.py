@@ -205,9 +205,8 @@ def cut_covered_call():
     assert invoice["is_final"] and invoice["total"] == total
 
 
-def work_deep_call():
+def work_deep_call(call):
     """Loads are listed for all 70 tiers of the holds, and ten are loaded. Returns the other loads."""
-    call = f"/calls/{timed('POST', '/calls', {'ship': 'Leviathan'}, 201)['id']}"
     timed("PUT", f"{call}/lines/RED/rates", RATES, 204)
     timed("PUT", f"{call}/arrival", {"boxes": covered_plan(), "covers": COVERS}, 204)
     imports = [spot["container"] for spot in boxes_at("RED", OPENED, HOLD)]
@@ -223,7 +222,7 @@ def work_deep_call():
     timed("POST", f"{call}/lifts", {**lift, "from": top["slot"]}, 201)
     timed("POST", f"{call}/left-ashore", {"container": top["container"], "reason": "dented"}, 204)
     timed("POST", f"{call}/lifts", {**lift, "to": top["slot"]}, 201)
-    return call, undone
+    return undone
 
 
 def expect_deep_invoice(call):
@@ -234,14 +233,16 @@ def expect_deep_invoice(call):
 
 
 def cut_deep_call():
-    call, undone = work_deep_call()
+    call = f"/calls/{timed('POST', '/calls', {'ship': 'Leviathan'}, 201)['id']}"
+    undone = work_deep_call(call)
     assert len(undone) == 75_000
     assert timed("POST", f"{call}/cut")["withdrawn"] == withdrawals("RED", undone, "load")
     expect_deep_invoice(call)
 
 
 def close_deep_call():
-    call, undone = work_deep_call()
+    call = f"/calls/{timed('POST', '/calls', {'ship': 'Leviathan'}, 201)['id']}"
+    undone = work_deep_call(call)
     timed("POST", f"{call}/lines/RED/lists", {"withdraw": [spot["container"] for spot in undone]})
     assert timed("GET", f"{call}/remaining")["can_close"]
     timed("POST", f"{call}/close", None, 204)
@@ -281,13 +282,17 @@ def join(call, line):
     return add_agent(line)
 
 
-def fill_call(lines):
-    """Five lines' agents make the largest record that they can. Returns the call and their loads."""
+def fill_call(lines, first_row=0):
+    """Five lines' agents list every slot from this row on. Returns the call and their loads.
+
+    From row 0, that's the largest record that they can make.
+    """
     call = f"/calls/{timed('POST', '/calls', {'ship': 'Colossus'}, 201)['id']}"
     listed = {}
     for index, line in enumerate(lines):
         agent = join(call, line)
-        stacks = [f"{bay:02}{row:02}" for bay in range(1, 100, 2) for row in range(index, 100, 5)]
+        rows = range(first_row + index, 100, 5)
+        stacks = [f"{bay:02}{row:02}" for bay in range(1, 100, 2) for row in rows]
         loads = [box(line, stack, tier) for stack in stacks for tier in range(100)]
         for half in [loads[:50_000], loads[50_000:]]:
             timed("POST", f"{call}/lines/{line}/lists", {"load": half}, token=agent)
@@ -318,6 +323,14 @@ def cut_full_call():
     assert timed("GET", call)["closed_at"] is not None
 
 
+def cut_largest_call():
+    """The deep call, with 375,000 more loads listed in the rows beside its covers."""
+    call, _ = fill_call(["LLL", "MMM", "NNN", "OOO", "PPP"], first_row=25)
+    work_deep_call(call)
+    assert len(timed("POST", f"{call}/cut")["withdrawn"]) == 450_000
+    expect_deep_invoice(call)
+
+
 def wait_until_up():
     for _ in range(300):
         try:
@@ -342,6 +355,7 @@ with open("server.log", "w") as log:
         close_full_call()
         if "--all" in sys.argv:
             cut_full_call()
+            cut_largest_call()
     finally:
         server.terminate()
         server.wait()
