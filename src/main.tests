@@ -1263,6 +1263,24 @@ test "a load that did reach its slot is billed, though the box is left ashore" {
   })
 }
 
+test "a call that closed before such loads were free keeps its invoice" {
+  inserts: List<Sql> = [
+    "insert into line values ('RED', 'Red Line')",
+    "insert into call (ship, entries, closed_at) values ('Northern Star', 3, now())",
+    "insert into rate values (1, 'RED', 100, 110, 60, 150.50)",
+    "insert into list_change values (1, 1, now(), 'RED', 'REDU0000001', 'load', '020182', 1)",
+    "insert into lift values (1, 2, now(), 'QC1', 'REDU0000001', null, '020282', 1)",
+    "insert into lift values (1, 3, now(), 'QC1', 'REDU0000001', '020282', null, 1)",
+    "insert into lift_note values (1, 3, 'left_ashore', 'why', now() + interval '1 min', 1)",
+    "insert into invoice_item values (1, 'RED', 'load', 'REDU0000001', 2, null, 'list', 'REDU0000001', 110)",
+  ]
+  test_db.run(main, database.Migrations.steps[..12], inserts: inserts, () => {
+    berth = Berth { call: "/calls/1", clerk: planner(), red: planner(), blue: planner() }
+    expect berth.reasons() == ["load admitted", "left_ashore misplaced"]
+    expect berth.final_total("RED") == "110.00"
+  })
+}
+
 // ## Cutting a call
 
 fn Berth.cut(self, by: TestClient = planner()) -> Reply { by.post("{@call}/cut", "") }
