@@ -255,9 +255,9 @@ test "it's billed if the box has ever stood where it was listed, or had no slot 
 }
 
 test "a box that's left ashore, withdrawn and listed again is billed for its new load alone" {
-  expect causes_after(
-    misloaded + ["off RED1 060182", "leave", "withdraw RED1", "load RED1 020182", "on RED1 020182"]
-  ) == ["load RED1 1: admitted", "left_ashore RED1 2: misplaced", "load RED1 3: RED list RED1"]
+  left: List<Str> = each(["off RED1 060182", "leave"], ["off RED1 060182", "admit", "leave"])
+  expect causes_after(misloaded + left + ["withdraw RED1", "load RED1 020182", "on RED1 020182"])
+    == ["load RED1 1: admitted", "left_ashore RED1 2: misplaced", "load RED1 3: RED list RED1"]
 }
 
 // ## A load that's listed for a box in the plan

@@ -46,6 +46,8 @@ type Model {
   left: Set<Container> = Set(),            // those that would be waiting, but for a decision
   impossible: List<Int> = [],              // lifts' numbers
   decisions: Map<Int, Container> = Map(),  // by their entries
+  unplaced: Map<Container, Int> = Map(),   // each box's load, until it stands where it's listed
+  given_up: List<Int> = [],                // those whose box was left ashore, and then withdrawn
   history: History = History { plan: [], changes: [], lifts: [] },
 }
 
@@ -72,6 +74,29 @@ fn Model.next_lift(self) -> Int { 1 + @history.lifts.size }
 
 fn Model.is_aboard(self, container: Container) -> Bool { @piles.any(pile => pile.has(container)) }
 
+fn Model.slot_of(self, container: Container) -> Slot? {
+  row = try @piles.find_where(pile => pile.has(container))
+  slot_at(row, try @piles[row].find(container))
+}
+
+// A box that's in the plan has no slot to miss.
+fn Model.note_if_placed(edit self, container: Container) {
+  order = @history.changes.last_where(change => change.container == container)?.order
+  is_placed = order is some(:load(slot)) and @slot_of(container) == slot
+  if is_placed or @arrived.has(container) { @unplaced.swap_remove(container) }
+}
+
+// The loads whose boxes were left ashore without ever standing where they were listed.
+fn Model.spoiled_loads(self) -> List<Int> {
+  @given_up + @left.keys().filter_map(container => @unplaced.get(container))
+}
+
+fn Model.with_spoiled_marked(self) -> History {
+  var marked = copy @history
+  for number in @spoiled_loads() { marked.lifts[number - 1].is_mistake = true }
+  marked
+}
+
 fn Model.list(edit self, box: BoxIndex, order: Order) {
   container = story.container(boxes[box])
   has_arrived = @arrived.has(container)
@@ -89,6 +114,7 @@ fn Model.list(edit self, box: BoxIndex, order: Order) {
   if order is :load(_) or (order is :withdraw and has_arrived) {
     @due.add(container)
   } else {
+    if @left.has(container) and @unplaced.get(container) is some(load) { @given_up.push(load) }
     @due.swap_remove(container)
     @waiting.swap_remove(container)
     @left.swap_remove(container)
@@ -98,6 +124,8 @@ fn Model.list(edit self, box: BoxIndex, order: Order) {
     @left.swap_remove(container)
     @waiting.add(container)
   }
+
+  @note_if_placed(container)
 }
 
 // The decision goes on the box's last lift, whatever that was for.
@@ -138,8 +166,13 @@ fn Model.take_step(edit self, step: Step) {
     :put_on(box, row) => {
       container = story.container(boxes[box])
       if @is_aboard(container) { return }
+      if not @waiting.has(container) and not @left.has(container) {
+        @unplaced[container] = @next_lift()
+      }
+
       @record(container, :on(slot_at(row, @piles[row].size)))
       @piles[row].push(container)
+      @note_if_placed(container)
       @waiting.swap_remove(container)
       @left.swap_remove(container)
     }
@@ -148,6 +181,7 @@ fn Model.take_step(edit self, step: Step) {
       container = @piles[from].pop() else return
       @record(container, :shift(slot_at(from, @piles[from].size), slot_at(to, @piles[to].size)))
       @piles[to].push(container)
+      @note_if_placed(container)
     }
     :garbled(box, row, tier, is_off) => {
       (container, height) = (story.container(boxes[box]), @piles[row].size)
@@ -296,8 +330,8 @@ fn home_before(history: History, all_jobs: [Job], job: Job) -> Slot? {
 test "no line pays for a job that begins with its box astray, but to discharge it from the ship" (
   steps: List<Step>,
 ) {
-  history = model_after(steps).history
-  all_jobs = history.replay().jobs
+  model = model_after(steps)
+  (history, all_jobs) = (model.with_spoiled_marked(), model.history.replay().jobs)
   for job in all_jobs {
     home = home_before(history, all_jobs, job)
     if job.cause is :line(_) and history.lifts[job.first - 1].move.origin() != home {
@@ -333,7 +367,8 @@ test "whatever came before, a box's first mistake is undone for free if it's a l
   model.take_step(:admit)
   model.carry_across(box, row)
   own = model.history.replay().jobs.filter(job => job.is_on_box(container))
-  first = own.find_where(job => is_mistaken(model.history, job)) else panic("one was just marked")
+  marked = model.with_spoiled_marked()
+  first = own.find_where(job => is_mistaken(marked, job)) else panic("one was just marked")
   if first == own.size - 2 and own[first].kind is :load | :discharge {
     expect own[first + 1].cause is :terminal(_)
   }
@@ -346,11 +381,6 @@ const exported: BoxIndex = 4
 
 type Twist = list(Row, Tier) | withdraw | lift(Row) | leave | other(Step)
 type Twists = List<Twist> where 4 <= it.size <= 20
-
-fn Model.slot_of(self, container: Container) -> Slot? {
-  row = try @piles.find_where(pile => pile.has(container))
-  slot_at(row, try @piles[row].find(container))
-}
 
 fn Model.step_for(self, twist: Twist) -> Step {
   match twist {
@@ -369,34 +399,16 @@ fn Model.step_for(self, twist: Twist) -> Step {
 test "a load counts as marked just while its box is left ashore, without having reached its slot" (
   twists: Twists,
 ) {
-  container = story.container(boxes[exported])
-  var model = Model(), spoiled = List<Int>(), unplaced: Int? = none
+  var model = Model()
   for twist in twists {
     step = model.step_for(twist)
     if step == :admit { continue }
 
-    was_left = model.left.has(container)
-    is_new = not (was_left or model.waiting.has(container) or model.is_aboard(container))
     model.take_step(step)
-    if is_new and model.is_aboard(container) { unplaced = model.next_lift() - 1 }
-    order = model.history.changes.last_where(change => change.container == container)?.order
-    if order is some(:load(slot)) and model.slot_of(container) == slot { unplaced = none }
-    if was_left and order == :withdraw and unplaced is some(number) { spoiled.push(number) }
-
-    lost = if model.left.has(container) and unplaced is some(number) {
-      [number]
-    } else {
-      List<Int>()
-    }
-
-    var marked = copy model.history
-    for number in spoiled + lost { marked.lifts[number - 1].is_mistake = true }
     all_jobs = model.history.replay().jobs
-    expect all_jobs == marked.replay().jobs
-    for job in all_jobs {
-      if job.kind == :load and job.is_on_box(container) {
-        expect (job.cause is :terminal(:admitted)) == (spoiled + lost).has(job.first)
-      }
+    expect all_jobs == model.with_spoiled_marked().replay().jobs
+    for job in all_jobs.filter(job => job.kind == :load) {
+      expect (job.cause is :terminal(:admitted)) == model.spoiled_loads().has(job.first)
     }
   }
 }
