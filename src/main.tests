@@ -15,26 +15,22 @@ import ./generated { Step }
 import ./replay { History }
 import ./slots { Slot }
 import ./story
+import ./scenes/berth {
+  Berth, amendment_for, berth_after, cover_body, in_hold, leave_blue, left_open, lift_body,
+  load_list, open_call, p_and_s, place, plan, plan_of, rates, rates_without_hatch, stacked,
+  two_covers, why, work_hold,
+}
+import ./scenes/clients {
+  add_agent, add_clerk, add_line, admin_token, is_allowed, planner, sign_up,
+}
 
 with scenarios
-
-const admin_token: Str = "the admin's token for tests"
 
 // The test database accepts any client, so its password is empty.
 with Keys, KeyChecks =
   FakeKeys.with_keys([("DATABASE_URL", "".bytes), ("ADMIN_TOKEN", admin_token.bytes)])
 
 fn with_server(scene: fn()) { test_db.run(main, database.Migrations.steps, scene) }
-
-fn with_token(name: Str, token: Str) -> TestClient {
-  as_user(name).with_header("authorization", "Bearer {token}")
-}
-
-fn planner() -> TestClient { with_token("planner", admin_token) }
-
-fn add_line(code: Str, by: TestClient = planner()) -> Reply {
-  by.post("/lines", json.object().put("code", code).put("name", "{code} Line").finish())
-}
 
 test "a line's code is well formed, and is used once" {
   with_server(() => {
@@ -47,19 +43,6 @@ test "a line's code is well formed, and is used once" {
       expect add_line("TAN", by: client).status() == 403
     }
   })
-}
-
-fn sign_up(name: Str, account: Str) -> TestClient {
-  id = planner().post("/accounts", account).int_at("id")
-  with_token(name, planner().post("/accounts/{id}/token", "").text_at("token"))
-}
-
-fn add_clerk() -> TestClient { sign_up("clerk", `{"name":"Cleo","role":"clerk"}`) }
-
-// Adds the line too.
-fn add_agent(line: Str) -> TestClient {
-  expect add_line(line).status() == 201
-  sign_up(line, json.object().put("name", line).put("role", "agent").put("line", line).finish())
 }
 
 test "only planners hand out tokens, and a new token ends the last one" {
@@ -89,18 +72,6 @@ test "an agent has a known line, and staff have none" {
     expect planner().post("/accounts", `{"name":"Al","role":"clerk","line":"RED"}`).status() == 400
     expect planner().post("/accounts", `{"name":"Al","role":"agent","line":"TAN"}`).status() == 404
   })
-}
-
-const rates: Str = `{"discharge":100.00,"load":110.00,"shift":60.00,"restow":150.50,"hatch":200.00}`
-
-// Returns the call's path.
-fn open_call(lines: [Str]) -> Text {
-  call = "/calls/{planner().post("/calls", `{"ship":"Northern Star"}`).int_at("id")}"
-  for line in lines {
-    expect planner().put("{call}/lines/{line}/rates", rates).status() == 204
-  }
-
-  call
 }
 
 test "an agent sees only their line's calls and rates" {
@@ -134,8 +105,6 @@ test "only a planner sets rates, which are whole cents and never negative" {
   })
 }
 
-const rates_without_hatch: Text = rates.replace(`,"hatch":200.00`, "")
-
 test "the hatch rate is 0.00 where it's left out, and is limited as the others are" {
   with_server(() => {
     red = add_agent("RED")
@@ -148,14 +117,6 @@ test "the hatch rate is 0.00 where it's left out, and is limited as the others a
     expect red.get(path).json_at("hatch") == "0.00"
   })
 }
-
-// RED's first box is under BLUE's, and its second stands alone.
-const plan: Str = """
-  \{"boxes":[
-    \{"container":"REDU0000001","line":"RED","slot":"020182"},
-    \{"container":"BLUU0000001","line":"BLUE","slot":"020184"},
-    \{"container":"REDU0000002","line":"RED","slot":"060182"}]}
-  """
 
 test "an arrival plan has each box once, in a slot of its own, and can be replaced" {
   with_server(() => {
@@ -173,25 +134,6 @@ test "an arrival plan has each box once, in a slot of its own, and can be replac
     expect clerk.get(path).int_at("boxes.size") == 3
     expect clerk.get(path).text_at("boxes.2.slot") == "060282"
   })
-}
-
-// A call that has the usual plan, and everyone who works on it.
-type Berth { call: Text, clerk: TestClient, red: TestClient, blue: TestClient }
-
-fn Berth.new() -> Berth {
-  (clerk, red, blue) = (add_clerk(), add_agent("RED"), add_agent("BLUE"))
-  call = open_call(["RED", "BLUE"])
-  expect planner().put("{call}/arrival", plan).status() == 204
-  Berth { call, clerk, red, blue }
-}
-
-fn Berth.amend(self, line: Str, amendment: Str) -> Reply {
-  agent = if line == "RED" { @red } else { @blue }
-  agent.post("{@call}/lines/{line}/lists", amendment)
-}
-
-fn load_list(container: Str, slot: Str) -> Text {
-  `{"load":[` + json.object().put("container", container).put("slot", slot).finish() + "]}"
 }
 
 test "a line amends its own lists, and an amendment is taken whole or not at all" {
@@ -237,22 +179,6 @@ test "when two lines ask for one slot at once, only one gets it" {
 
     expect statuses.sorted() == [200, 409]
   })
-}
-
-const why: Str = `{"reason":"as the foreman says"}`
-
-// The quay is written "quay".
-fn lift_body(container: Str, from: Str, to: Str, at: Moment? = none) -> Text {
-  var body = json.object().put("crane", "QC1").put("container", container)
-  if from != "quay" { body = body.put("from", from) }
-  if to != "quay" { body = body.put("to", to) }
-  if at is some(time) { body = body.put("at", time) }
-  body.finish()
-}
-
-// Returns the lift's number.
-fn Berth.lift(self, container: Str, from: Str, to: Str, at: Moment? = none) -> Int {
-  @clerk.post("{@call}/lifts", lift_body(container, from, to, at)).int_at("number")
 }
 
 test "a lift goes somewhere, at a time during the call, and is recorded by staff" {
@@ -366,19 +292,6 @@ test "a retry doesn't record a lift twice, even if a reply is lost" {
   })
 }
 
-// Discharges RED's first box from under BLUE's, which is left on the quay. Returns the lift that
-// took BLUE's off.
-fn Berth.dig_out(self) -> Int {
-  expect @amend("RED", `{"discharge":["REDU0000001"]}`).status() == 200
-  number = @lift("BLUU0000001", "020184", "quay")
-  _ = @lift("REDU0000001", "020182", "quay")
-  number
-}
-
-fn Berth.put_back(self) { _ = @lift("BLUU0000001", "quay", "020182") }
-
-fn Berth.jobs(self) -> Reply { @clerk.get("{@call}/jobs") }
-
 test "staff see each job with its lifts and its cause" {
   with_server(() => {
     berth = Berth()
@@ -411,8 +324,6 @@ test "an unexplained lift is cleared by recording the missing one, or by voiding
   })
 }
 
-const leave_blue: Str = `{"container":"BLUU0000001","reason":"its door is broken"}`
-
 test "a box that was taken off remains to be put back, until a planner decides otherwise" {
   with_server(() => {
     berth = Berth()
@@ -431,8 +342,6 @@ test "a box that was taken off remains to be put back, until a planner decides o
     expect berth.clerk.get("{berth.call}/notes").int_at("items.0.lift") == number
   })
 }
-
-fn Berth.invoice(self, line: Str) -> Reply { planner().get("{@call}/lines/{line}/invoice") }
 
 test "a line sees its own invoice grow, at its own rates" {
   with_server(() => {
@@ -481,11 +390,6 @@ test "putting a mistake right is free, whether it's marked before or afterward" 
     expect berth.jobs().json_at("jobs.0.cause") == `{"payer":"terminal","reason":"admitted"}`
     expect berth.jobs().json_at("jobs.1.cause") == `{"payer":"terminal","reason":"put_right"}`
   })
-}
-
-// `kind` is "void" or "mistake".
-fn Berth.note(self, lift: Int, kind: Str, by: TestClient = planner()) -> Reply {
-  by.post("{@call}/lifts/{lift}/{kind}", why)
 }
 
 test "only a planner voids a marked lift, and one that's recorded again has to be marked again" {
@@ -540,8 +444,6 @@ test "a clerk's void of a marked lift stands, if it's from before that was refus
   })
 }
 
-fn Berth.close(self) -> Reply { planner().post("{@call}/close", "") }
-
 test "a call doesn't close while a box is ashore with no decision" {
   with_server(() => {
     berth = Berth()
@@ -571,20 +473,8 @@ fn berth_with_a_load_waiting() -> Berth {
 
 fn Berth.give_slot(self, slot: Str) -> Reply { @amend("RED", load_list("REDU0000003", slot)) }
 
-fn Berth.leave_load(self, reason: Str = "no room", by: TestClient = planner()) -> Reply {
-  decision = json.object().put("container", "REDU0000003").put("reason", reason).finish()
-  by.post("{@call}/left-ashore", decision)
-}
-
-fn Berth.tasks(self) -> Text { @clerk.get("{@call}/remaining").json_at("tasks") }
-
 fn put_back_to(slot: Str) -> Text {
   `[{"action":"put_back","container":"REDU0000003","to":"` + slot + `"}]`
-}
-
-// RED's and BLUE's.
-fn Berth.totals(self) -> (Text, Text) {
-  (@invoice("RED").json_at("total"), @invoice("BLUE").json_at("total"))
 }
 
 test "a new slot cancels the decision to leave a box ashore" {
@@ -756,20 +646,6 @@ test "a call never closes without a listed load, unless it was left ashore after
 
 // ## Hatch covers
 
-const two_covers: Str = `{"name":"P","bay":2,"rows":[2,4]},{"name":"S","bay":2,"rows":[1,3]}`
-
-// RED's first box, under P.
-const in_hold: Str = `{"container":"REDU0000001","line":"RED","slot":"020202"}`
-
-fn plan_of(boxes: Str, covers: Str?) -> Text {
-  rest = if covers is some(listed) { `,"covers":[` + listed + "]" } else { "" }
-  `{"boxes":[` + boxes + "]" + rest + "}"
-}
-
-fn Berth.send_plan(self, boxes: Str, covers: Str? = two_covers) -> Int {
-  planner().put("{@call}/arrival", plan_of(boxes, covers)).status()
-}
-
 test "a plan shows its covers, and a new plan replaces them" {
   with_server(() => {
     berth = Berth()
@@ -819,17 +695,6 @@ test "a cover has 12 rows at most" {
     expect berth.send_plan("", `{"name":"A","bay":6,"rows":[2]},` + cover_with(rows: 13)) == 400
     expect berth.clerk.get("{berth.call}/arrival").body == plan_of(in_hold, cover_with(rows: 12))
   })
-}
-
-fn cover_body(cover: Str, move: Str, at: Moment? = none) -> Text {
-  var body = json.object().put("crane", "QC1").put("cover", cover).put("move", move)
-  if at is some(time) { body = body.put("at", time) }
-  body.finish()
-}
-
-// Returns the lift's number.
-fn Berth.lift_cover(self, cover: Str, move: Str, at: Moment? = none) -> Int {
-  @clerk.post("{@call}/lifts", cover_body(cover, move, at)).int_at("number")
 }
 
 test "a lift is wholly a cover's or wholly a box's" {
@@ -927,51 +792,6 @@ test "a call from before covers has none, and a hatch rate of 0.00" {
 
 // ## Whole calls with covers
 
-const p_and_s: List<Str> = ["cover P 2 2,4", "cover S 2 1,3"]
-
-// A call for RED, BLU and GRN that begins with this story.
-fn berth_after(steps: [Str]) -> Berth {
-  lines: List<Str> = ["RED", "BLU", "GRN"]
-  for line in lines { expect add_line(line).status() == 201 }
-  berth = Berth { call: open_call(lines), clerk: add_clerk(), red: planner(), blue: planner() }
-  berth.send_plan_in(steps)
-  berth.play(steps)
-  berth
-}
-
-fn Berth.send_plan_in(self, steps: [Str]) {
-  told = story.history(steps)
-  body = json.object().put("boxes", told.plan).put("covers", told.covers).finish()
-  expect planner().put("{@call}/arrival", body).status() == 204
-}
-
-// Sends a story's list changes and lifts.
-fn Berth.play(self, steps: [Str]) {
-  for step in steps {
-    told = story.history([step])
-    for change in told.changes {
-      expect planner().post("{@call}/lines/{change.line}/lists", amendment_for(change)).status()
-        == 200
-    }
-
-    for lift in told.lifts {
-      _ = @lift(lift.container, place(lift.move.origin()), place(lift.move.destination()))
-    }
-
-    for lift in told.cover_lifts { _ = @lift_cover(lift.cover, lift.move.name) }
-  }
-}
-
-fn Berth.total(self, line: Str) -> Text { @invoice(line).json_at("total") }
-
-// Each job's kind and reason.
-fn Berth.reasons(self) -> List<Text> {
-  reply = @jobs()
-  List.filled_by(reply.int_at("jobs.size"), i => {
-    "{reply.text_at("jobs.{i}.kind")} {reply.text_at("jobs.{i}.cause.reason")}"
-  })
-}
-
 const decked: List<Str> = [
   "arrives RED1 020202",
   "arrives BLU1 020282",
@@ -981,7 +801,7 @@ const decked: List<Str> = [
 ]
 
 const clear_deck: List<Str> = ["off BLU1 020282", "off BLU2 020482"]
-const work_hold: List<Str> = ["open P", "off RED1 020202", "close P"]
+
 const restore_deck: List<Str> = ["on BLU1 020282", "on BLU2 020482"]
 
 test "a line pays for the cover over its box, and for every box on that cover" {
@@ -1014,8 +834,6 @@ test "without covers, it pays only for the boxes in its own row" {
     expect berth.close().status() == 204 and berth.total("RED") == "250.50"
   })
 }
-
-const left_open: List<Str> = ["arrives RED1 020202", "discharge RED1", "open P", "off RED1 020202"]
 
 fn Berth.expect_only_cover_remains(self) {
   expect @tasks() == `[{"action":"close_cover","cover":"P"}]`
@@ -1216,11 +1034,6 @@ test "nor to reach it, but it does pay for clearing the slot that it asked for" 
 
 // ## A load that the terminal spoiled
 
-fn Berth.leave_red1(self) {
-  decision = `{"container":"REDU0000001","reason":"there's no time"}`
-  expect planner().post("{@call}/left-ashore", decision).status() == 204
-}
-
 const misloaded: List<Str> = [
   "arrives BLU1 020182",
   "load RED1 020182",
@@ -1283,8 +1096,6 @@ test "a call that closed before such loads were free keeps its invoice" {
 
 // ## Cutting a call
 
-fn Berth.cut(self, by: TestClient = planner()) -> Reply { by.post("{@call}/cut", "") }
-
 // Each entry's line, action and box.
 fn withdrawn_in(reply: Reply) -> List<Text> {
   expect reply.status() == 200
@@ -1292,18 +1103,6 @@ fn withdrawn_in(reply: Reply) -> List<Text> {
     box = story.short_name(reply.text_at("withdrawn.{i}.container"))
     "{reply.text_at("withdrawn.{i}.line")} {reply.text_at("withdrawn.{i}.action")} {box}"
   })
-}
-
-fn Berth.final_total(self, line: Str) -> Text {
-  expect @invoice(line).json_at("is_final") == "true"
-  @total(line)
-}
-
-// The call's own row, its list changes and its invoices.
-fn Berth.record(self) -> Text {
-  calls = test_db.rows("select call::text from call")
-  changes = test_db.rows("select list_change::text from list_change order by number")
-  "{calls} {changes} {planner().get("{@call}/invoices").body}"
 }
 
 fn Berth.expect_cut_refused(self) {
@@ -1340,8 +1139,6 @@ test "a cut withdraws every line's undone work, and closes the call" {
     ).size == 3
   })
 }
-
-const stacked: List<Str> = ["arrives RED1 020182", "arrives BLU1 020184", "discharge RED1"]
 
 test "a line still pays for a shift that made way for what was cut" {
   with_server(() => {
@@ -1574,16 +1371,6 @@ test "the database refuses to reopen a call or to alter its invoices" {
       expect db.execute("delete from invoice_item") fails _
     }
   })
-}
-
-// Sends a statement straight to the database, as a route that skipped every check would.
-fn is_allowed(statement: sql.Statement) -> Bool {
-  with db.Pool = db.new_pool(), db.Db = test_db.of_scene() {
-    changed = db.execute(statement) catch _ { return false }
-    expect changed > 0
-  }
-
-  true
 }
 
 // A call that's ready to close, with rows in each table but the invoices'. TAN has rates on it, and
@@ -1859,19 +1646,7 @@ type Lead = Int where 0 <= it <= 60
 // that have these leads, and the rest by the server.
 type Mirror { call: Text, history: History, leads: List<Lead>, decisions: Int = 0 }
 
-fn place(slot: Slot?) -> Text {
-  if slot is some(found) { "{found}" } else { "quay" }
-}
-
 fn Mirror.next_entry(self) -> Int { 1 + @history.changes.size + @history.lifts.size + @decisions }
-
-fn amendment_for(change: Change) -> Text {
-  match change.order {
-    :load(slot) => load_list(change.container, "{slot}")
-    :discharge => json.object().put("discharge", [change.container]).finish()
-    :withdraw => json.object().put("withdraw", [change.container]).finish()
-  }
-}
 
 fn Mirror.amend(edit self, change: Change) {
   reply = planner().post("{@call}/lines/{change.line}/lists", amendment_for(change))
