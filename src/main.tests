@@ -1,17 +1,17 @@
 // These tests run the real server beside an empty database, on a simulated network and clock.
 import json
-import keys { FakeKeys }
 import sql
 import tasks
 import server/access_test { Customer }
 import server/db { Schema }
-import server/scenarios { Reply, TestClient, anonymous, as_user, kill, start, wait }
+import server/scenarios { Reply, kill, start, wait }
 import server/test_db
 import server/two_worlds
 import ./billing { LineRates }
+import ./database
 import ./events { Change, Lift, Move, Receipt }
-import ./names { Container }
 import ./generated { Step }
+import ./names { Container }
 import ./replay { History }
 import ./slots { Slot }
 import ./story
@@ -20,251 +20,9 @@ import ./scenes/berth {
   load_list, open_call, p_and_s, place, plan, plan_of, rates, rates_without_hatch, stacked,
   two_covers, why, work_hold,
 }
-import ./scenes/clients {
-  add_agent, add_clerk, add_line, admin_token, is_allowed, planner, sign_up,
-}
+import ./scenes/clients { add_agent, add_line, is_allowed, planner, sign_up }
 
-with scenarios
-
-// The test database accepts any client, so its password is empty.
-with Keys, KeyChecks =
-  FakeKeys.with_keys([("DATABASE_URL", "".bytes), ("ADMIN_TOKEN", admin_token.bytes)])
-
-fn with_server(scene: fn()) { test_db.run(main, database.Migrations.steps, scene) }
-
-test "a line's code is well formed, and is used once" {
-  with_server(() => {
-    expect add_line("RED", by: anonymous()).status() == 401
-    added = add_line("RED")
-    expect added.status() == 201 and added.body == ""
-    expect add_line("RED").text_at("code") == "code_taken"
-    expect add_line("red").status() == 400
-    for client in [add_clerk(), add_agent("BLUE")] {
-      expect add_line("TAN", by: client).status() == 403
-    }
-  })
-}
-
-test "only planners hand out tokens, and a new token ends the last one" {
-  with_server(() => {
-    (clerk, red) = (add_clerk(), add_agent("RED"))
-    for client in [clerk, red] { expect client.post("/accounts/2/token", "").status() == 403 }
-    for client in [clerk, red] {
-      expect client.post("/accounts", `{"name":"Al","role":"planner"}`).status() == 403
-    }
-
-    expect planner().post("/accounts/2/token", "").status() == 201
-    expect clerk.post("/accounts/2/token", "").status() == 401
-  })
-}
-
-test "the first planner gets no new token, since it couldn't end the one in ADMIN_TOKEN" {
-  with_server(() => {
-    refused = planner().post("/accounts/1/token", "")
-    expect refused.status() == 409 and refused.text_at("code") == "token_is_a_setting"
-  })
-}
-
-test "an agent has a known line, and staff have none" {
-  with_server(() => {
-    _ = add_line("RED")
-    expect planner().post("/accounts", `{"name":"Al","role":"agent"}`).status() == 400
-    expect planner().post("/accounts", `{"name":"Al","role":"clerk","line":"RED"}`).status() == 400
-    expect planner().post("/accounts", `{"name":"Al","role":"agent","line":"TAN"}`).status() == 404
-  })
-}
-
-test "an agent sees only their line's calls and rates" {
-  with_server(() => {
-    (red, blue, clerk) = (add_agent("RED"), add_agent("BLUE"), add_clerk())
-    (both, only_red) = (open_call(["RED", "BLUE"]), open_call(["RED"]))
-
-    expect clerk.get("/calls").int_at("items.size") == 2
-    expect blue.get("/calls").int_at("items.size") == 1
-    expect red.get(only_red).text_at("ship") == "Northern Star"
-    expect blue.get(only_red).status() == 404
-
-    expect red.get("{both}/lines/RED/rates").body == rates
-    for client in [blue, clerk] { expect client.get("{both}/lines/RED/rates").status() == 403 }
-    expect planner().get("{only_red}/lines/BLUE/rates").status() == 404
-  })
-}
-
-test "only a planner sets rates, which are whole cents and never negative" {
-  with_server(() => {
-    red = add_agent("RED")
-    call = open_call(["RED"])
-    path = "{call}/lines/RED/rates"
-
-    expect red.put(path, rates).status() == 403
-    expect planner().put(path, rates.replace("60.00", "-1")).status() == 400
-    expect planner().put(path, rates.replace("60.00", "0.001")).status() == 400
-    expect planner().put("{call}/lines/TAN/rates", rates).status() == 404
-    expect planner().put(path, rates.replace("60.00", "1000000")).status() == 204
-    expect red.get(path).json_at("shift") == "1000000.00"
-  })
-}
-
-test "the hatch rate is 0.00 where it's left out, and is limited as the others are" {
-  with_server(() => {
-    red = add_agent("RED")
-    path = "{open_call(["RED"])}/lines/RED/rates"
-    for refused in ["-1", "0.001", "1000000.01"] {
-      expect planner().put(path, rates.replace("200.00", refused)).status() == 400
-    }
-
-    expect planner().put(path, rates_without_hatch).status() == 204
-    expect red.get(path).json_at("hatch") == "0.00"
-  })
-}
-
-test "an arrival plan has each box once, in a slot of its own, and can be replaced" {
-  with_server(() => {
-    (red, clerk) = (add_agent("RED"), add_clerk())
-    path = "{open_call(["RED"])}/arrival"
-
-    expect clerk.put(path, plan).status() == 403 and red.get(path).status() == 403
-    expect planner().put(path, plan.replace("BLUU", "REDU")).status() == 400
-    expect planner().put(path, plan.replace("BLUU", "BLU")).status() == 400
-    clash = planner().put(path, plan.replace("060182", "030182"))
-    expect clash.status() == 400 and clash.text_at("error") == "two boxes overlap at 030182"
-
-    expect planner().put(path, plan).status() == 204
-    expect planner().put(path, plan.replace("060182", "060282")).status() == 204
-    expect clerk.get(path).int_at("boxes.size") == 3
-    expect clerk.get(path).text_at("boxes.2.slot") == "060282"
-  })
-}
-
-test "a line amends its own lists, and an amendment is taken whole or not at all" {
-  with_server(() => {
-    berth = Berth()
-    path = "{berth.call}/lines/RED/lists"
-    first = `{"discharge":["REDU0000001"],"load":[{"container":"REDU0000003","slot":"100182"}]}`
-    expect berth.amend("RED", first).int_at("changes") == 2
-    expect berth.amend("RED", first).int_at("changes") == 0
-    expect berth.red.get(path).body == first
-    expect berth.blue.get("{berth.call}/lines/BLUE/lists").body == `{"discharge":[],"load":[]}`
-    for client in [berth.blue, berth.clerk] {
-      expect client.get(path).status() == 403 and client.post(path, first).status() == 403
-    }
-
-    refused = berth.amend("RED", `{"discharge":["REDU0000002"],"withdraw":["REDU0000009"]}`)
-    expect refused.status() == 409 and refused.text_at("code") == "not_listed"
-    expect refused.text_at("error") == "REDU0000009 isn't on this line's lists"
-    twice = `{"discharge":["REDU0000001"],"withdraw":["REDU0000001"]}`
-    expect berth.amend("RED", twice).status() == 400
-    expect berth.red.get(path).body == first
-
-    expect planner().post(path, `{"withdraw":["REDU0000001"]}`).int_at("changes") == 1
-    expect berth.red.get(path).int_at("discharge.size") == 0
-  })
-}
-
-test "a new arrival plan can't contradict the lists" {
-  with_server(() => {
-    berth = Berth()
-    _ = berth.amend("BLUE", `{"discharge":["BLUU0000001"]}`)
-    refused = planner().put("{berth.call}/arrival", plan.replace("BLUE", "RED"))
-    expect refused.text_at("code") == "not_in_plan"
-  })
-}
-
-test "when two lines ask for one slot at once, only one gets it" {
-  with_server(() => {
-    (berth, lines) = (Berth(), ["RED", "BLUE"])
-    statuses = tasks.map_index(2, i => {
-      berth.amend(lines[i], load_list("NEWU000000{i}", "100182")).status()
-    })
-
-    expect statuses.sorted() == [200, 409]
-  })
-}
-
-test "a lift goes somewhere, at a time during the call, and is recorded by staff" {
-  with_server(() => {
-    berth = Berth()
-    path = "{berth.call}/lifts"
-    wait(1h)
-    expect berth.red.post(path, lift_body("REDU0000002", "060182", "quay")).status() == 403
-    expect berth.red.get(path).status() == 403
-    for refused in [
-      lift_body("REDU0000002", "quay", "quay"),
-      lift_body("REDU0000002", "060182", "060182"),
-      lift_body("REDU0000002", "060182", "quay", Clock.now() - 2h),
-      lift_body("REDU0000002", "060182", "quay", Clock.now() + 2m),
-    ] {
-      expect berth.clerk.post(path, refused).status() == 400
-    }
-
-    unknown = berth.clerk.post("/calls/99/lifts", lift_body("REDU0000002", "060182", "quay"))
-    expect unknown.status() == 404
-    expect berth.lift("REDU0000002", "060182", "quay", Clock.now() - 30m) == 1
-    expect berth.clerk.get(path).text_at("items.0.from") == "060182"
-  })
-}
-
-test "a voided lift stays on record, with who voided it and why" {
-  with_server(() => {
-    berth = Berth()
-    number = berth.lift("REDU0000002", "060182", "quay")
-    expect berth.clerk.post("{berth.call}/lifts/{number}/void", `{"reason":" "}`).status() == 400
-    expect berth.clerk.post("{berth.call}/lifts/99/void", why).status() == 404
-    expect berth.clerk.post("{berth.call}/lifts/{number}/void", why).status() == 204
-
-    notes = berth.clerk.get("{berth.call}/notes")
-    expect notes.text_at("items.0.reason") == "as the foreman says"
-    expect notes.int_at("items.0.recorded_by") == 2
-    expect berth.clerk.get("{berth.call}/lifts").int_at("items.size") == 1
-  })
-}
-
-test "a lift that's voided or marked twice keeps the first note" {
-  kind = each("void", "mistake")
-  with_server(() => {
-    berth = Berth()
-    path = "{berth.call}/lifts/{berth.lift("REDU0000002", "060182", "quay")}/{kind}"
-    for body in [why, `{"reason":"again"}`] { expect planner().post(path, body).status() == 204 }
-    notes = berth.clerk.get("{berth.call}/notes")
-    expect notes.int_at("items.size") == 1 and notes.text_at("items.0.reason") != "again"
-  })
-}
-
-test "cranes that record at once each get a number of their own" {
-  with_server(() => {
-    berth = Berth()
-    numbers = tasks.map_index(4, i => berth.lift("NEWU000000{i}", "quay", "100{i}82"))
-    expect numbers.sorted() == [1, 2, 3, 4]
-  })
-}
-
-test "a lift and a change that have the same time go in the order that they were recorded" {
-  is_listed_first = each(false, true)
-  with_server(() => {
-    berth = Berth()
-    _ = berth.amend("RED", `{"discharge":["REDU0000002"]}`)
-
-    // Entries get this time until the clock catches up with it.
-    expect is_allowed("update call set last_entry_at = now() + interval '1 hour'")
-    if is_listed_first { _ = berth.amend("RED", `{"discharge":["REDU0000001"]}`) }
-    expect berth.lift("BLUU0000001", "020184", "quay") == 1
-    if not is_listed_first { _ = berth.amend("RED", `{"discharge":["REDU0000001"]}`) }
-    expect berth.jobs().text_at("jobs.0.cause.payer")
-      == if is_listed_first { "line" } else { "terminal" }
-  })
-}
-
-test "a lift from a fast clock comes before whatever is recorded after it" {
-  with_server(() => {
-    berth = Berth()
-    _ = berth.lift("BLUU0000001", "020184", "quay", Clock.now() + 40s)
-    wait(10s)
-    _ = berth.amend("RED", `{"discharge":["REDU0000001"]}`)
-    _ = berth.lift("REDU0000001", "020182", "quay")
-    expect berth.jobs().json_at("jobs.0.cause") == `{"payer":"terminal","reason":"no_need"}`
-    expect berth.jobs().int_at("unexplained.size") == 0
-  })
-}
+with main
 
 test "a call that was open before lifts had their own numbers keeps its order, and carries on" {
   inserts: List<Sql> = [
@@ -279,48 +37,6 @@ test "a call that was open before lifts had their own numbers keeps its order, a
     put_back = planner().post("/calls/1/lifts", lift_body("BLUU0000001", "quay", "060182"))
     expect put_back.int_at("number") == 3
     expect planner().get("/calls/1/lines/RED/invoice").int_at("items.0.first_lift") == 2
-  })
-}
-
-test "a retry doesn't record a lift twice, even if a reply is lost" {
-  with_server(() => {
-    (clerk, path) = (add_clerk().with_header("idempotency-key", "k"), "{open_call([])}/lifts")
-    body = lift_body("NEWU0000001", "quay", "100182")
-    _ = simulate(only: [:lost_reply], () => clerk.post(path, body))
-    expect clerk.post(path, body).status() == 201
-    expect clerk.get(path).int_at("items.size") == 1
-  })
-}
-
-test "staff see each job with its lifts and its cause" {
-  with_server(() => {
-    berth = Berth()
-    _ = berth.dig_out()
-    expect berth.jobs().json_at("jobs.0.is_complete") == "false"
-    berth.put_back()
-    expect berth.jobs().json_at("jobs.0")
-      == `{"kind":"restow","container":"BLUU0000001","lifts":[1,3],"is_complete":true,`
-        + `"cause":{"payer":"line","line":"RED","reason":"cargo","for_container":"REDU0000001"}}`
-
-    _ = berth.lift("REDU0000002", "060182", "060282")
-    expect berth.jobs().json_at("jobs.2.cause") == `{"payer":"terminal","reason":"no_need"}`
-    expect berth.red.get("{berth.call}/jobs").status() == 403
-  })
-}
-
-test "an unexplained lift is cleared by recording the missing one, or by voiding it" {
-  with_server(() => {
-    berth = Berth()
-    _ = berth.amend("RED", `{"discharge":["REDU0000001"]}`)
-    wait(10m)
-    _ = berth.lift("REDU0000001", "020182", "quay")
-    mistyped = berth.lift("REDU0000009", "060182", "quay")
-    expect berth.jobs().int_at("unexplained.size") == 2 and berth.jobs().int_at("jobs.size") == 0
-    expect berth.jobs().text_at("unexplained.0.problem") == "under_another_box"
-
-    _ = berth.lift("BLUU0000001", "020184", "quay", Clock.now() - 5m)
-    _ = berth.clerk.post("{berth.call}/lifts/{mistyped}/void", why)
-    expect berth.jobs().int_at("unexplained.size") == 0 and berth.jobs().int_at("jobs.size") == 2
   })
 }
 
@@ -340,92 +56,6 @@ test "a box that was taken off remains to be put back, until a planner decides o
     expect berth.clerk.get(remaining).json_at("can_close") == "true"
     expect berth.jobs().text_at("jobs.0.kind") == "left_ashore"
     expect berth.clerk.get("{berth.call}/notes").int_at("items.0.lift") == number
-  })
-}
-
-test "a line sees its own invoice grow, at its own rates" {
-  with_server(() => {
-    berth = Berth()
-    _ = planner().put("{berth.call}/lines/BLUE/rates", rates.replace("150.50", "999"))
-    _ = berth.dig_out()
-    expect berth.invoice("RED").json_at("total") == "100.00"
-    berth.put_back()
-
-    path = "{berth.call}/lines/RED/invoice"
-    expect berth.red.get(path).json_at("total") == "250.50"
-    expect berth.red.get(path).json_at("items.0")
-      == `{"kind":"restow","container":"BLUU0000001","first_lift":1,"second_lift":3,`
-        + `"reason":"cargo","for_container":"REDU0000001","amount":150.50}`
-    expect berth.invoice("BLUE").body == `{"line":"BLUE","is_final":false,"total":0.00,"items":[]}`
-    for client in [berth.blue, berth.clerk] { expect client.get(path).status() == 403 }
-  })
-}
-
-test "a job that a planner puts down to the terminal leaves the invoice" {
-  with_server(() => {
-    berth = Berth()
-    path = "{berth.call}/lifts/{berth.dig_out()}/mistake"
-    berth.put_back()
-    for client in [berth.clerk, berth.red] { expect client.post(path, why).status() == 403 }
-    expect planner().post(path, why).status() == 204
-    expect berth.invoice("RED").json_at("total") == "100.00"
-  })
-}
-
-test "putting a mistake right is free, whether it's marked before or afterward" {
-  is_marked_first = each(true, false)
-  with_server(() => {
-    berth = Berth()
-    _ = berth.amend("RED", `{"discharge":["REDU0000002"]}`)
-    mark = "{berth.call}/lifts/{berth.lift("REDU0000002", "060182", "quay")}/mistake"
-    if is_marked_first { expect planner().post(mark, why).status() == 204 }
-    _ = berth.amend("RED", `{"withdraw":["REDU0000002"]}`)
-    _ = berth.lift("REDU0000002", "quay", "060182")
-    if not is_marked_first {
-      expect berth.invoice("RED").json_at("total") == "210.00"
-      expect planner().post(mark, why).status() == 204
-    }
-
-    expect berth.invoice("RED").json_at("total") == "0.00"
-    expect berth.jobs().json_at("jobs.0.cause") == `{"payer":"terminal","reason":"admitted"}`
-    expect berth.jobs().json_at("jobs.1.cause") == `{"payer":"terminal","reason":"put_right"}`
-  })
-}
-
-test "only a planner voids a marked lift, and one that's recorded again has to be marked again" {
-  with_server(() => {
-    berth = berth_after(["arrives RED1 020182", "discharge RED1"])
-    wait(1m)
-    at = Clock.now()
-    expect berth.note(berth.lift("REDU0000001", "020182", "quay", at), "mistake").status() == 204
-    wait(1m)
-    berth.play(["withdraw RED1", "on RED1 020182"])
-
-    refused = berth.note(1, "void", by: berth.clerk)
-    expect refused.status() == 409 and berth.total("RED") == "0.00"
-    expect refused.text_at("error") == "only a planner may void a lift that's marked as a mistake"
-
-    expect berth.note(1, "void").status() == 204
-    expect berth.lift("REDU0000001", "020182", "quay", at) == 3 and berth.total("RED") == "210.00"
-    expect berth.note(1, "mistake").status() == 409
-    expect berth.note(3, "mistake").status() == 204 and berth.total("RED") == "0.00"
-  })
-}
-
-test "if a clerk voids a lift as a planner marks it, just one of the two is accepted" {
-  with_server(() => {
-    berth = Berth()
-    (number, voider) = (berth.dig_out(), each(0, 1))
-    statuses = simulate(only: [], () => tasks.map_index(2, i => {
-      (kind, by) = if i == voider { ("void", berth.clerk) } else { ("mistake", planner()) }
-      berth.note(number, kind, by).status()
-    }))
-
-    expect statuses.sorted() == [204, 409]
-    notes = berth.clerk.get("{berth.call}/notes")
-    expect notes.int_at("items.size") == 1
-    expect notes.text_at("items.0.kind")
-      == if statuses[voider] == 204 { "voided" } else { "mistake" }
   })
 }
 
@@ -645,109 +275,6 @@ test "a call never closes without a listed load, unless it was left ashore after
 }
 
 // ## Hatch covers
-
-test "a plan shows its covers, and a new plan replaces them" {
-  with_server(() => {
-    berth = Berth()
-    for covers in [some(two_covers), some(`{"name":"P","bay":99,"rows":[99,0]}`), none] {
-      expect berth.send_plan(in_hold, covers) == 204
-      expect berth.clerk.get("{berth.call}/arrival").body == plan_of(in_hold, covers)
-    }
-  })
-}
-
-test "each cover has a name and a place of its own, and has each of its rows once" {
-  with_server(() => {
-    berth = Berth()
-    for (third, status) in [
-      (`{"name":"T","bay":3,"rows":[4]}`, 400),
-      (`{"name":"T","bay":4,"rows":[6,4]}`, 400),
-      (`{"name":"P","bay":6,"rows":[4]}`, 400),
-      (`{"name":"T","bay":6,"rows":[]}`, 400),
-      (`{"name":"T","bay":6,"rows":[4,2,4]}`, 400),
-      (`{"name":"T","bay":0,"rows":[6]}`, 400),
-      (`{"name":"T","bay":6,"rows":[100]}`, 400),
-      (`{"name":"t","bay":6,"rows":[4]}`, 400),
-      (`{"name":"","bay":6,"rows":[4]}`, 400),
-      (`{"name":"T12345678901234567890","bay":6,"rows":[4]}`, 400),
-      (`{"name":"T1234567890123456789","bay":5,"rows":[4]}`, 204),
-      (`{"name":"T","bay":2,"rows":[0]}`, 204),
-      (`{"name":"T","bay":6,"rows":[4]}`, 204),
-    ] {
-      expect berth.send_plan(in_hold, "{two_covers},{third}") == status
-    }
-  })
-}
-
-fn cover_with(rows: Int) -> Text {
-  json.object()
-    .put("name", "P")
-    .put("bay", 2)
-    .put("rows", List.filled_by(rows, row => row))
-    .finish()
-}
-
-test "a cover has 12 rows at most" {
-  with_server(() => {
-    berth = Berth()
-    expect berth.send_plan(in_hold, cover_with(rows: 12)) == 204
-    expect berth.send_plan("", cover_with(rows: 13)) == 400
-    expect berth.send_plan("", `{"name":"A","bay":6,"rows":[2]},` + cover_with(rows: 13)) == 400
-    expect berth.clerk.get("{berth.call}/arrival").body == plan_of(in_hold, cover_with(rows: 12))
-  })
-}
-
-test "a lift is wholly a cover's or wholly a box's" {
-  with_server(() => {
-    berth = Berth()
-    for fields in [
-      `"cover":"P","move":"open","container":"REDU0000001"`,
-      `"cover":"P","move":"open","from":"020202"`,
-      `"cover":"P","move":"close","to":"020202"`,
-      `"container":"REDU0000001","from":"020202","move":"open"`,
-      `"container":"REDU0000001","from":"020202","cover":"P"`,
-      `"cover":"P"`,
-      `"move":"open"`,
-      `"from":"020202"`,
-      `"cover":"P","move":"lift"`,
-      `"cover":"p","move":"open"`,
-    ] {
-      expect berth.clerk.post("{berth.call}/lifts", `{"crane":"QC1",` + fields + "}").status()
-        == 400
-    }
-
-    expect is_allowed(
-      "insert into lift values (1, 1, now(), 'Q', null, null, null, 1, 1, 'P', 'open')"
-    )
-    expect not is_allowed("insert into lift values (1, 2, now(), 'Q', null, null, null, 1, 2, 'P')")
-    expect not is_allowed("insert into lift values (1, 2, now(), 'Q', null, null, '020202', 1, 2)")
-    expect not is_allowed("insert into lift values (1, 2, now(), 'Q', 'C', null, null, 1, 2)")
-    expect not is_allowed(
-      "insert into lift values (1, 2, now(), 'Q', 'C', null, null, 1, 2, 'P', 'open')"
-    )
-  })
-}
-
-test "a cover's lift is numbered, timed and listed with the boxes'" {
-  with_server(() => {
-    berth = Berth()
-    _ = berth.send_plan(in_hold)
-    path = "{berth.call}/lifts"
-    wait(1h)
-    expect berth.red.post(path, cover_body("P", "open")).status() == 403
-    for at in [Clock.now() - 2h, Clock.now() + 2m] {
-      expect berth.clerk.post(path, cover_body("P", "open", at)).status() == 400
-    }
-
-    expect berth.lift("REDU0000001", "020202", "quay") == 1
-    expect berth.jobs().text_at("unexplained.0.problem") == "cover_closed"
-    expect berth.lift_cover("P", "open", Clock.now() - 5m) == 2
-    expect berth.jobs().int_at("unexplained.size") == 0
-    expect berth.clerk.get(path)
-      .json_at("items.1")
-      .ends_with(`"crane":"QC1","cover":"P","move":"open","recorded_by":2}`)
-  })
-}
 
 test "no decision leaves a cover open, even if it's named like a container" {
   with_server(() => {
@@ -986,49 +513,6 @@ test "a plan that drops a cover leaves its lifts unexplained, until they're void
     }
 
     expect berth.close().status() == 204
-  })
-}
-
-test "a plan that was stored with a wider cover is still shown, worked and billed" {
-  with_server(() => {
-    berth = berth_after(["arrives RED1 020202", "arrives BLU1 022482"])
-    expect is_allowed("insert into cover values (1, 'P', 2, array(select generate_series(0, 24)))")
-    expect berth.clerk.get("{berth.call}/arrival").json_at("covers.0") == cover_with(rows: 25)
-
-    berth.play(["discharge RED1", "off BLU1 022482"] + work_hold + ["on BLU1 022482"])
-    expect berth.close().status() == 204 and berth.total("RED") == "450.50"
-  })
-}
-
-// ## A box that was missing from the plan
-
-// RED lists GRN1, which is really aboard, and BLU lists the box under it.
-const crossed_lists: List<Str> = ["load GRN1 100182 by RED", "discharge BLU1"]
-
-fn Berth.close_with_grn1_in(self, arrivals: [Str]) {
-  @play(["withdraw GRN1 by RED"])
-  @send_plan_in(arrivals + ["arrives GRN1 020184"])
-  expect @close().status() == 204
-}
-
-test "once the plan has a box, the line that had listed it for loading doesn't pay to restow it" {
-  with_server(() => {
-    arrivals: List<Str> = ["arrives BLU1 020182"]
-    berth = berth_after(arrivals + crossed_lists)
-    berth.play(["off GRN1 020184", "off BLU1 020182", "on GRN1 020182"])
-    berth.close_with_grn1_in(arrivals)
-    expect (berth.final_total("BLU"), berth.final_total("RED")) == ("250.50", "0.00")
-  })
-}
-
-test "nor to reach it, but it does pay for clearing the slot that it asked for" {
-  with_server(() => {
-    arrivals: List<Str> = ["arrives BLU1 020182", "arrives GRN2 020186", "arrives BLU2 100182"]
-    berth = berth_after(arrivals + crossed_lists + ["shift BLU2 100182 100282"])
-    berth.play(["off GRN2 020186", "off GRN1 020184", "off BLU1 020182"])
-    berth.play(["on GRN1 020182", "on GRN2 020184"])
-    berth.close_with_grn1_in(arrivals)
-    expect (berth.final_total("BLU"), berth.final_total("RED")) == ("401.00", "60.00")
   })
 }
 

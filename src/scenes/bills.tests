@@ -1,0 +1,103 @@
+// Jobs and draft invoices.
+import ../main { with_server }
+import ./berth { Berth, berth_after, rates, why }
+import ./clients { planner }
+
+with main
+
+test "staff see each job with its lifts and its cause" {
+  with_server(() => {
+    berth = Berth()
+    _ = berth.dig_out()
+    expect berth.jobs().json_at("jobs.0.is_complete") == "false"
+    berth.put_back()
+    expect berth.jobs().json_at("jobs.0")
+      == `{"kind":"restow","container":"BLUU0000001","lifts":[1,3],"is_complete":true,`
+        + `"cause":{"payer":"line","line":"RED","reason":"cargo","for_container":"REDU0000001"}}`
+
+    _ = berth.lift("REDU0000002", "060182", "060282")
+    expect berth.jobs().json_at("jobs.2.cause") == `{"payer":"terminal","reason":"no_need"}`
+    expect berth.red.get("{berth.call}/jobs").status() == 403
+  })
+}
+
+test "a line sees its own invoice grow, at its own rates" {
+  with_server(() => {
+    berth = Berth()
+    _ = planner().put("{berth.call}/lines/BLUE/rates", rates.replace("150.50", "999"))
+    _ = berth.dig_out()
+    expect berth.invoice("RED").json_at("total") == "100.00"
+    berth.put_back()
+
+    path = "{berth.call}/lines/RED/invoice"
+    expect berth.red.get(path).json_at("total") == "250.50"
+    expect berth.red.get(path).json_at("items.0")
+      == `{"kind":"restow","container":"BLUU0000001","first_lift":1,"second_lift":3,`
+        + `"reason":"cargo","for_container":"REDU0000001","amount":150.50}`
+    expect berth.invoice("BLUE").body == `{"line":"BLUE","is_final":false,"total":0.00,"items":[]}`
+    for client in [berth.blue, berth.clerk] { expect client.get(path).status() == 403 }
+  })
+}
+
+test "a job that a planner puts down to the terminal leaves the invoice" {
+  with_server(() => {
+    berth = Berth()
+    path = "{berth.call}/lifts/{berth.dig_out()}/mistake"
+    berth.put_back()
+    for client in [berth.clerk, berth.red] { expect client.post(path, why).status() == 403 }
+    expect planner().post(path, why).status() == 204
+    expect berth.invoice("RED").json_at("total") == "100.00"
+  })
+}
+
+test "putting a mistake right is free, whether it's marked before or afterward" {
+  is_marked_first = each(true, false)
+  with_server(() => {
+    berth = Berth()
+    _ = berth.amend("RED", `{"discharge":["REDU0000002"]}`)
+    mark = "{berth.call}/lifts/{berth.lift("REDU0000002", "060182", "quay")}/mistake"
+    if is_marked_first { expect planner().post(mark, why).status() == 204 }
+    _ = berth.amend("RED", `{"withdraw":["REDU0000002"]}`)
+    _ = berth.lift("REDU0000002", "quay", "060182")
+    if not is_marked_first {
+      expect berth.invoice("RED").json_at("total") == "210.00"
+      expect planner().post(mark, why).status() == 204
+    }
+
+    expect berth.invoice("RED").json_at("total") == "0.00"
+    expect berth.jobs().json_at("jobs.0.cause") == `{"payer":"terminal","reason":"admitted"}`
+    expect berth.jobs().json_at("jobs.1.cause") == `{"payer":"terminal","reason":"put_right"}`
+  })
+}
+
+// ## A box that was missing from the plan
+
+// RED lists GRN1, which is really aboard, and BLU lists the box under it.
+const crossed_lists: List<Str> = ["load GRN1 100182 by RED", "discharge BLU1"]
+
+fn Berth.close_with_grn1_in(self, arrivals: [Str]) {
+  @play(["withdraw GRN1 by RED"])
+  @send_plan_in(arrivals + ["arrives GRN1 020184"])
+  expect @close().status() == 204
+}
+
+test "once the plan has a box, the line that had listed it for loading doesn't pay to restow it" {
+  with_server(() => {
+    arrivals: List<Str> = ["arrives BLU1 020182"]
+    berth = berth_after(arrivals + crossed_lists)
+    berth.play(["off GRN1 020184", "off BLU1 020182", "on GRN1 020182"])
+    berth.close_with_grn1_in(arrivals)
+    expect (berth.final_total("BLU"), berth.final_total("RED")) == ("250.50", "0.00")
+  })
+}
+
+test "nor to reach it, but it does pay for clearing the slot that it asked for" {
+  with_server(() => {
+    arrivals: List<Str> = ["arrives BLU1 020182", "arrives GRN2 020186", "arrives BLU2 100182"]
+    berth = berth_after(arrivals + crossed_lists + ["shift BLU2 100182 100282"])
+    berth.play(["off GRN2 020186", "off GRN1 020184", "off BLU1 020182"])
+    berth.play(["on GRN1 020182", "on GRN2 020184"])
+    berth.close_with_grn1_in(arrivals)
+    expect (berth.final_total("BLU"), berth.final_total("RED")) == ("401.00", "60.00")
+  })
+}
