@@ -104,6 +104,8 @@ pub fn Berth.amend(self, line: Str, amendment: Str) -> Reply {
   agent.post("{@call}/lines/{line}/lists", amendment)
 }
 
+pub fn Berth.give_slot(self, slot: Str) -> Reply { @amend("RED", load_list("REDU0000003", slot)) }
+
 pub fn place(slot: Slot?) -> Text {
   if slot is some(found) { "{found}" } else { "quay" }
 }
@@ -199,6 +201,10 @@ pub fn Berth.reasons(self) -> List<Text> {
 }
 
 pub fn Berth.tasks(self) -> Text { @clerk.get("{@call}/remaining").json_at("tasks") }
+
+pub fn put_back_to(slot: Str) -> Text {
+  `[{"action":"put_back","container":"REDU0000003","to":"` + slot + `"}]`
+}
 
 pub fn Berth.invoice(self, line: Str) -> Reply { planner().get("{@call}/lines/{line}/invoice") }
 
