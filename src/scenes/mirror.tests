@@ -1,0 +1,175 @@
+// Generated calls, sent through the routes and the database.
+import json
+import ../billing { LineRates }
+import ../events { Change, Lift, Move, Receipt }
+import ../generated { Step }
+import ../main { with_server }
+import ../names { Container }
+import ../replay { History }
+import ../slots { Slot }
+import ./berth { Berth, amendment_for, lift_body, open_call, place, why }
+import ./clients { add_line, planner }
+
+with main
+
+type Steps = List<Step> where it.size <= 30
+
+// How many seconds fast a clerk's clock is.
+type Lead = Int where 0 <= it <= 60
+
+// A call on the server, and the record that it has accepted. Its first lifts are timed by clocks
+// that have these leads, and the rest by the server.
+type Mirror { call: Text, history: History, leads: List<Lead>, decisions: Int = 0 }
+
+fn Mirror.next_entry(self) -> Int { 1 + @history.changes.size + @history.lifts.size + @decisions }
+
+fn Mirror.amend(edit self, change: Change) {
+  reply = planner().post("{@call}/lines/{change.line}/lists", amendment_for(change))
+  if reply.status() != 409 and reply.int_at("changes") == 1 {
+    @history.changes.push(Change { ..change, number: @next_entry() })
+  }
+}
+
+fn Mirror.lift(edit self, container: Container, move: Move) {
+  at = @leads.get(@history.lifts.size).map(lead => Clock.now() + 1s * lead)
+  body = lift_body(container, place(move.origin()), place(move.destination()), at)
+  number = planner().post("{@call}/lifts", body).int_at("number")
+  expect number == 1 + @history.lifts.size
+  @history.lifts.push(Lift { number, entry: @next_entry(), at: Moment.epoch(), container, move })
+}
+
+fn Mirror.leave_ashore(edit self, container: Container) {
+  decision = json.object().put("container", container).put("reason", "damaged").finish()
+  if planner().post("{@call}/left-ashore", decision).status() != 204 { return }
+
+  job = @history.replay().jobs.last_where(job => job.is_on_box(container))
+    else panic("it was taken off")
+  @history.lifts[job.first - 1].decision = Receipt { at: Moment.epoch(), entry: @next_entry() }
+  @decisions += 1
+}
+
+fn Mirror.admit_last_lift(edit self) {
+  number = @history.lifts.size
+  expect planner().post("{@call}/lifts/{number}/mistake", why).status() == 204
+  @history.lifts[number - 1].is_mistake = true
+}
+
+// Empties the ship from the top down, and then puts back what remains from the bottom up.
+fn Mirror.finish_work(edit self) {
+  unexplained = @history.replay().unexplained.map(found => found.lift)
+  var aboard = Map.of(@history.plan, box => (box.container, some(box.slot)))
+  for lift in @history.lifts {
+    if not unexplained.has(lift.number) { aboard[lift.container] = lift.move.destination() }
+  }
+
+  spots = aboard.filter_map((container, slot) => (container, try slot))
+  for (container, slot) in spots.sorted_by(spot => -spot.1.tier) { @lift(container, :off(slot)) }
+  for row, task in @history.replay().tasks.sorted_by(task => task.to?.tier else 0) {
+    container = task.container else panic("every cover is closed")
+    @lift(container, :on(task.to else Slot { bay: 10, row, tier: 2 }))
+  }
+
+  for number in unexplained {
+    expect planner().post("{@call}/lifts/{number}/void", why).status() == 204
+  }
+
+  @history.lifts.retain(lift => not unexplained.has(lift.number))
+}
+
+// Returns the drafts.
+fn Mirror.expect_same_reports(self) -> Text {
+  outcome = @history.replay()
+  remaining = planner().get("{@call}/remaining")
+  expect remaining.int_at("tasks.size") == outcome.tasks.size
+  expect outcome.tasks.all(task => remaining.body.contains(json.encode(task)))
+  expect remaining.json_at("unexplained") == json.encode(outcome.unexplained)
+
+  parties = ["BLU", "RED"].map(line => LineRates { line, rates: generated.rates })
+  drafts = planner().get("{@call}/invoices").json_at("invoices")
+  expect drafts == json.encode(billing.drafts(parties, outcome.jobs))
+  drafts
+}
+
+// Opens a call for BLU and RED, and sends it these steps.
+fn Mirror.new(steps: [Step], leads: [Lead]) -> Mirror {
+  (told, decisions) = (generated.history_after(steps), generated.decisions_in(steps))
+  var mirror = Mirror {
+    call: open_call(["BLU", "RED"]),
+    history: History { plan: told.plan, changes: [], lifts: [] },
+    leads,
+  }
+
+  boxes = json.object().put("boxes", told.plan).finish()
+  expect planner().put("{mirror.call}/arrival", boxes).status() == 204
+
+  for entry in 1..=told.changes.size + told.lifts.size + decisions.size {
+    if told.changes.first_where(change => change.number == entry) is some(change) {
+      mirror.amend(change)
+    } else if told.lifts.first_where(lift => lift.entry == entry) is some(lift) {
+      mirror.lift(lift.container, lift.move)
+      if lift.is_mistake { mirror.admit_last_lift() }
+    } else {
+      mirror.leave_ashore(decisions[entry])
+    }
+  }
+
+  mirror
+}
+
+test "any call is stored as it was sent, can be finished, and closes with its last drafts" (
+  steps: Steps,
+  leads: List<Lead>,
+) {
+  set_time_limit(5m)
+  with_server(() => {
+    for line in ["BLU", "RED"] { expect add_line(line).status() == 201 }
+    var mirror = Mirror(steps, leads)
+    _ = mirror.expect_same_reports()
+    mirror.finish_work()
+    drafts = mirror.expect_same_reports()
+    expect planner().post("{mirror.call}/close", "").status() == 204
+    expect planner().get("{mirror.call}/invoices").json_at("invoices")
+      == drafts.replace(`"is_final":false`, `"is_final":true`)
+  })
+}
+
+test "any cut ends as withdrawing by hand and closing does, or else changes nothing" (
+  steps: Steps,
+) {
+  set_time_limit(5m)
+
+  // Few calls can be cut after many steps, so this also tries the last stage at which one can be.
+  last = List
+      .filled_by(steps.size + 1, count => generated.history_after(steps[..count]).replay())
+      .find_last_where(outcome => {
+        outcome.unexplained.is_empty() and outcome.jobs.all(job => job.is_complete())
+      })
+    else panic("nothing is wrong before the first step")
+  sent = steps[..each(last, steps.size)]
+  with_server(() => {
+    for line in ["BLU", "RED"] { expect add_line(line).status() == 201 }
+    mirror = Mirror(sent, [])
+    berth = Berth { call: mirror.call, clerk: planner(), red: planner(), blue: planner() }
+    (before, drafts) = (berth.record(), mirror.expect_same_reports())
+    reply = berth.cut()
+    if reply.status() == 409 {
+      expect berth.record() == before
+      return
+    }
+
+    expect planner().get("{mirror.call}/invoices").json_at("invoices")
+      == drafts.replace(`"is_final":false`, `"is_final":true`)
+
+    twin = Mirror(sent, [])
+    for i in 0..reply.int_at("withdrawn.size") {
+      amendment = json.object().put("withdraw", [reply.text_at("withdrawn.{i}.container")]).finish()
+      path = "{twin.call}/lines/{reply.text_at("withdrawn.{i}.line")}/lists"
+      expect planner().post(path, amendment).int_at("changes") == 1
+    }
+
+    expect planner().post("{twin.call}/close", "").status() == 204
+    for part in ["invoices", "jobs", "remaining", "lines/RED/lists", "lines/BLU/lists"] {
+      expect planner().get("{mirror.call}/{part}").body == planner().get("{twin.call}/{part}").body
+    }
+  })
+}

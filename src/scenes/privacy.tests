@@ -1,0 +1,182 @@
+// What one line can reach or learn of another's.
+import json
+import server/access_test { Customer }
+import server/two_worlds
+import ../main { with_server }
+import ./berth {
+  Berth, cover_body, in_hold, lift_body, load_list, open_call, plan_of, rates, two_covers,
+  work_hold,
+}
+import ./clients { add_agent, planner }
+
+with main
+
+// ## Access
+
+// A line with a call of its own, on which one box was loaded and then left ashore, and another is
+// waiting to be put back.
+fn set_up_line(name: Str) -> Customer {
+  line = name.upper_ascii()
+  agent = add_agent(line)
+  call = open_call([line])
+  (arrived, loaded) = ("{line[..3]}U0000001", "{line[..3]}U0000002")
+  box = json.object().put("container", arrived).put("line", line).put("slot", "020182").finish()
+  covers = two_covers.replace(`"name":"`, `"name":"` + line)
+  expect planner().put("{call}/arrival", plan_of(box, covers)).status() == 204
+
+  for amendment in [
+    json.object().put("discharge", [arrived]).finish(),
+    json.object().put("withdraw", [arrived]).finish(),
+    load_list(loaded, "060182"),
+  ] {
+    expect agent.post("{call}/lines/{line}/lists", amendment).status() == 200
+  }
+
+  for lift in [
+    lift_body(arrived, "020182", "quay"),
+    lift_body(loaded, "quay", "060182"),
+    lift_body(loaded, "060182", "quay"),
+    cover_body("{line}P", "open"),
+  ] {
+    expect planner().post("{call}/lifts", lift).status() == 201
+  }
+
+  decision = json.object().put("container", loaded).put("reason", name).finish()
+  expect planner().post("{call}/left-ashore", decision).status() == 204
+  for part in ["rates", "lists", "invoice"] {
+    expect agent.get("{call}/lines/{line}/{part}").status() == 200
+  }
+
+  Customer {
+    people: [agent],
+    staff: [planner()],
+    staff_only: [
+      "POST /calls",
+      "PUT /calls/:id/lines/:line/rates",
+      "/calls/:id/arrival",
+      "/calls/:id/lifts/*",
+      "/calls/:id/notes",
+      "/calls/:id/jobs",
+      "/calls/:id/remaining",
+      "/calls/:id/left-ashore",
+      "/calls/:id/invoices",
+      "/calls/:id/close",
+      "/calls/:id/cut",
+    ],
+  }
+}
+
+// This finds each route by itself, and fails if one line's agent can see or change another's data.
+test "each route keeps the lines apart" {
+  set_time_limit(10m)
+  access_test.run(with_server, set_up_line, [
+    :untested("/lines"),  // These are only for planners, which the first tests above check.
+    :untested("/accounts/*"),
+    // Lines lease boxes, so any of them may load one that another carried on a different call.
+    :shared_input("POST /calls/:id/lines/:line/lists", "container"),
+  ])
+}
+
+// ## What a line may learn
+
+// An amendment is meant to tell a line if its own box or slot is taken, so the scenes send theirs.
+const telling_writes: List<Str> = ["POST /calls/:id/lines/:line/lists"]
+
+test "a line can't tell what another has listed away from its own work, or how often" {
+  set_time_limit(10m)
+  is_closed = each(false, true)
+  two_worlds.run(with_server, except: telling_writes, worlds => {
+    berth = Berth()
+    _ = worlds.secretly(owner: berth.blue, outsiders: [berth.red], () => {
+      _ = berth.amend("BLUE", load_list("BLUU0000002", "100182"))
+      berth.amend("BLUE", load_list("BLUU0000002", "140182"))
+    })
+
+    // None of these loads that box, or asks for its slot.
+    for amendment in [
+      `{"withdraw":["BLUU0000002"]}`,
+      `{"discharge":["BLUU0000002"]}`,
+      load_list("REDU0000003", "100182")[..],
+      load_list("REDU0000003", "140184")[..],
+      `{"withdraw":["REDU0000003"]}`,
+    ] {
+      _ = berth.amend("RED", amendment)
+    }
+
+    _ = berth.dig_out()
+    berth.put_back()
+    _ = berth.lift("BLUU0000002", "quay", "140182")
+    if is_closed {
+      _ = berth.amend("BLUE", load_list("BLUU0000002", "140182"))
+      expect berth.close().status() == 204
+    }
+
+    expect berth.red.get("{berth.call}/lines/RED/invoice").int_at("items.size") == 2
+  })
+}
+
+test "nor what another has listed under the cover beside its own" {
+  set_time_limit(5m)
+  two_worlds.run(with_server, except: telling_writes, worlds => {
+    berth = Berth()
+    _ = berth.send_plan(in_hold)
+    _ = worlds.secretly(owner: berth.blue, outsiders: [berth.red], () => {
+      berth.amend("BLUE", load_list("BLUU0000002", "020104"))
+    })
+
+    berth.play(["open S", "discharge RED1"] + work_hold + ["close S"])
+    expect berth.red.get("{berth.call}/lines/RED/invoice").int_at("items.size") == 2
+  })
+}
+
+test "a refusal doesn't show what another line will discharge" {
+  set_time_limit(5m)
+  two_worlds.run(with_server, worlds => {
+    berth = Berth()
+    _ = worlds.secretly(owner: berth.blue, outsiders: [berth.red], () => {
+      berth.amend("BLUE", `{"discharge":["BLUU0000001"]}`)
+    })
+
+    for amendment in [
+      `{"discharge":["BLUU0000001"]}`,
+      `{"withdraw":["BLUU0000001"]}`,
+      load_list("BLUU0000001", "100182")[..],
+    ] {
+      expect berth.amend("RED", amendment).status() == 409
+    }
+  })
+}
+
+test "a refusal doesn't show which box has taken a slot, or which slot a listed box has" {
+  set_time_limit(5m)
+  (other_load, asked) = each(
+    (load_list("TANU0000002", "110182"), load_list("REDU0000003", "100182")),
+    (load_list("BLUU0000002", "140182"), load_list("BLUU0000002", "180182")),
+  )
+  two_worlds.run(with_server, except: telling_writes, worlds => {
+    berth = Berth()
+    _ = berth.amend("RED", load_list("REDU0000003", "220182"))
+    _ = worlds.secretly_either(
+      owner: berth.blue,
+      outsiders: [berth.red],
+      () => berth.amend("BLUE", load_list("BLUU0000002", "090182")),
+      () => berth.amend("BLUE", other_load),
+    )
+    expect berth.amend("RED", asked).status() == 409
+  })
+}
+
+test "a line can't tell what another is charged" {
+  set_time_limit(5m)
+  is_closed = each(false, true)
+  two_worlds.run(with_server, worlds => {
+    berth = Berth()
+    _ = worlds.secretly(owner: berth.blue, outsiders: [berth.red], () => {
+      planner().put("{berth.call}/lines/BLUE/rates", rates.replace("100.00", "77.00"))
+    })
+
+    _ = berth.amend("BLUE", `{"discharge":["BLUU0000001"]}`)
+    _ = berth.dig_out()
+    if is_closed { expect berth.close().status() == 204 }
+  })
+}
