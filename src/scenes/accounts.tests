@@ -13,7 +13,7 @@ test "a line's code is well formed, and is used once" {
     expect added.status() == 201 and added.body == ""
     expect add_line("RED").text_at("code") == "code_taken"
     expect add_line("red").status() == 400
-    for client in [add_clerk(), add_agent("BLUE")] {
+    for client in [add_clerk(), add_agent("BLU")] {
       expect add_line("TAN", by: client).status() == 403
     }
   })
@@ -50,8 +50,8 @@ test "an agent has a known line, and staff have none" {
 
 test "an agent sees only their line's calls and rates" {
   with_server(() => {
-    (red, blue, clerk) = (add_agent("RED"), add_agent("BLUE"), add_clerk())
-    (both, only_red) = (open_call(["RED", "BLUE"]), open_call(["RED"]))
+    (red, blue, clerk) = (add_agent("RED"), add_agent("BLU"), add_clerk())
+    (both, only_red) = (open_call(["RED", "BLU"]), open_call(["RED"]))
 
     expect clerk.get("/calls").int_at("items.size") == 2
     expect blue.get("/calls").int_at("items.size") == 1
@@ -60,7 +60,7 @@ test "an agent sees only their line's calls and rates" {
 
     expect red.get("{both}/lines/RED/rates").body == rates
     for client in [blue, clerk] { expect client.get("{both}/lines/RED/rates").status() == 403 }
-    expect planner().get("{only_red}/lines/BLUE/rates").status() == 404
+    expect planner().get("{only_red}/lines/BLU/rates").status() == 404
   })
 }
 

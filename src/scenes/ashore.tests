@@ -4,7 +4,7 @@ import server/scenarios { wait }
 import server/test_db
 import ../generated
 import ../main { with_server }
-import ./berth { Berth, berth_after, in_hold, leave_blue, load_list, put_back_to }
+import ./berth { Berth, leave_blue, load_list, put_back_to }
 import ./clients { is_allowed, planner, sign_up }
 
 with main
@@ -44,8 +44,7 @@ test "a call doesn't close while a box is ashore with no decision" {
 
 test "no decision leaves a cover open, even if it's named like a container" {
   with_server(() => {
-    berth = Berth()
-    _ = berth.send_plan(in_hold, `{"name":"BLUU0000001","bay":2,"rows":[2]}`)
+    berth = Berth(["arrives RED1 020202", "cover BLUU0000001 2 2"])
     _ = berth.lift_cover("BLUU0000001", "open")
     expect planner().post("{berth.call}/left-ashore", leave_blue).text_at("code") == "not_waiting"
     expect berth.close().status() == 409
@@ -54,12 +53,12 @@ test "no decision leaves a cover open, even if it's named like a container" {
 
 // ## A new slot for a box that was left ashore
 
-// RED's third box is loaded onto BLUE's, and then taken off so that BLUE's can be discharged.
+// RED's third box is loaded onto BLU's, and then taken off so that BLU's can be discharged.
 fn berth_with_a_load_waiting() -> Berth {
   berth = Berth()
   _ = berth.give_slot("020186")
   _ = berth.lift("REDU0000003", "quay", "020186")
-  _ = berth.amend("BLUE", `{"discharge":["BLUU0000001"]}`)
+  _ = berth.amend("BLU", `{"discharge":["BLUU0000001"]}`)
   _ = berth.lift("REDU0000003", "020186", "quay")
   _ = berth.lift("BLUU0000001", "020184", "quay")
   berth
@@ -102,9 +101,9 @@ test "a planner may decide again, and only another new slot cancels that" {
     expect berth.clerk.get("{berth.call}/notes?after={next}").json_at("items.0")
       == notes.json_at("items.1")
 
-    _ = berth.amend("BLUE", load_list("BLUU0000002", "100182"))
+    _ = berth.amend("BLU", load_list("BLUU0000002", "100182"))
     expect berth.give_slot("100182").text_at("code") == "slot_taken"
-    _ = berth.amend("BLUE", `{"withdraw":["BLUU0000002"]}`)
+    _ = berth.amend("BLU", `{"withdraw":["BLUU0000002"]}`)
     expect berth.give_slot("020282").int_at("changes") == 0
     expect berth.leave_load().text_at("code") == "not_waiting"
     expect berth.clerk.get("{berth.call}/notes").body == notes.body
@@ -207,7 +206,7 @@ const misloaded: List<Str> = [
 
 test "a load that never reached its slot is free if the box is left ashore, as is making way for it" {
   with_server(() => {
-    berth = berth_after(misloaded)
+    berth = Berth(misloaded)
     berth.leave_red1()
     expect berth.reasons() == ["shift admitted", "load admitted", "left_ashore misplaced"]
     expect berth.close().status() == 204 and berth.final_total("RED") == "0.00"
@@ -217,7 +216,7 @@ test "a load that never reached its slot is free if the box is left ashore, as i
 test "it's billed after all if a new slot cancels the decision, or the box goes back aboard" {
   ending: List<Str> = each(["load RED1 060182", "on RED1 060182"], ["on RED1 020182"])
   with_server(() => {
-    berth = berth_after(misloaded)
+    berth = Berth(misloaded)
     berth.leave_red1()
     berth.play(ending[..1])
     expect berth.total("RED") == "170.00"
@@ -228,12 +227,8 @@ test "it's billed after all if a new slot cancels the decision, or the box goes 
 
 test "a load that did reach its slot is billed, though the box is left ashore" {
   with_server(() => {
-    berth = berth_after([
-      "load RED1 020182",
-      "on RED1 020282",
-      "shift RED1 020282 020182",
-      "off RED1 020182",
-    ])
+    berth =
+      Berth(["load RED1 020182", "on RED1 020282", "shift RED1 020282 020182", "off RED1 020182"])
     berth.leave_red1()
     expect berth.close().status() == 204 and berth.final_total("RED") == "110.00"
   })

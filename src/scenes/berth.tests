@@ -1,11 +1,12 @@
-// One call on the server, and the steps that scenes take on it.
+// One call on the server, and the steps that scenes take on it. ../story.tests has the
+// words for those steps.
 import json
 import server/scenarios { Reply, TestClient }
 import server/test_db
 import ../events { Change }
 import ../slots { Slot }
 import ../story
-import ./clients { add_agent, add_clerk, add_line, planner }
+import ./clients { add_clerk, add_line, planner, sign_up_agent }
 
 // ## Setting up
 
@@ -14,20 +15,16 @@ pub const rates: Str =
 
 pub const rates_without_hatch: Text = rates.replace(`,"hatch":200.00`, "")
 
-// RED's first box is under BLUE's, and its second stands alone.
-pub const plan: Str = """
-  \{"boxes":[
-    \{"container":"REDU0000001","line":"RED","slot":"020182"},
-    \{"container":"BLUU0000001","line":"BLUE","slot":"020184"},
-    \{"container":"REDU0000002","line":"RED","slot":"060182"}]}
-  """
-
-pub const two_covers: Str = `{"name":"P","bay":2,"rows":[2,4]},{"name":"S","bay":2,"rows":[1,3]}`
-
-// RED's first box, under P.
-pub const in_hold: Str = `{"container":"REDU0000001","line":"RED","slot":"020202"}`
+// RED1 is under BLU1, and RED2 stands alone.
+pub const usual_plan: List<Str> = [
+  "arrives RED1 020182",
+  "arrives BLU1 020184",
+  "arrives RED2 060182",
+]
 
 pub const p_and_s: List<Str> = ["cover P 2 2,4", "cover S 2 1,3"]
+
+pub const red1_under_p: List<Str> = p_and_s + ["arrives RED1 020202"]
 
 pub const work_hold: List<Str> = ["open P", "off RED1 020202", "close P"]
 
@@ -50,39 +47,34 @@ pub fn open_call(lines: [Str]) -> Text {
   call
 }
 
-// A call that has the usual plan, and everyone who works on it.
+// A call, with a clerk and the agents of RED and BLU.
 pub data Berth { call: Text, clerk: TestClient, red: TestClient, blue: TestClient }
 
-pub fn Berth.new() -> Berth {
-  (clerk, red, blue) = (add_clerk(), add_agent("RED"), add_agent("BLUE"))
-  call = open_call(["RED", "BLUE"])
-  expect planner().put("{call}/arrival", plan).status() == 204
-  Berth { call, clerk, red, blue }
-}
-
-// A call for RED, BLU and GRN that begins with this story.
-pub fn berth_after(steps: [Str]) -> Berth {
-  lines: List<Str> = ["RED", "BLU", "GRN"]
+// Opens a call that begins with this story. Any other line that owns a box in it has rates too.
+pub fn Berth.new(steps: [Str] = usual_plan) -> Berth {
+  owners = story.history(steps).plan.map(box => box.line[..])
+  lines = Set.of(["RED", "BLU"] + owners).keys()
   for line in lines { expect add_line(line).status() == 201 }
-  berth = Berth { call: open_call(lines), clerk: add_clerk(), red: planner(), blue: planner() }
-  berth.send_plan_in(steps)
+  berth = Berth.of(open_call(lines))
+  expect berth.send_plan(steps).status() == 204
   berth.play(steps)
   berth
 }
 
-pub fn plan_of(boxes: Str, covers: Str?) -> Text {
-  rest = if covers is some(listed) { `,"covers":[` + listed + "]" } else { "" }
-  `{"boxes":[` + boxes + "]" + rest + "}"
+// Signs people up to work on a call that's there already. The clerk's is the first new account.
+pub fn Berth.of(call: Str) -> Berth {
+  Berth { call, clerk: add_clerk(), red: sign_up_agent("RED"), blue: sign_up_agent("BLU") }
 }
 
-pub fn Berth.send_plan(self, boxes: Str, covers: Str? = two_covers) -> Int {
-  planner().put("{@call}/arrival", plan_of(boxes, covers)).status()
-}
-
-pub fn Berth.send_plan_in(self, steps: [Str]) {
+// Has a story's arrivals and covers.
+pub fn plan_body(steps: [Str]) -> Text {
   told = story.history(steps)
-  body = json.object().put("boxes", told.plan).put("covers", told.covers).finish()
-  expect planner().put("{@call}/arrival", body).status() == 204
+  body = json.object().put("boxes", told.plan)
+  if told.covers.is_empty() { body.finish() } else { body.put("covers", told.covers).finish() }
+}
+
+pub fn Berth.send_plan(self, steps: [Str]) -> Reply {
+  planner().put("{@call}/arrival", plan_body(steps))
 }
 
 // ## Lists and lifts
@@ -152,8 +144,8 @@ pub fn Berth.play(self, steps: [Str]) {
   }
 }
 
-// Discharges RED's first box from under BLUE's, which is left on the quay. Returns the lift that
-// took BLUE's off.
+// Discharges RED's first box from under BLU's, which is left on the quay. Returns the lift that
+// took BLU's off.
 pub fn Berth.dig_out(self) -> Int {
   expect @amend("RED", `{"discharge":["REDU0000001"]}`).status() == 200
   number = @lift("BLUU0000001", "020184", "quay")
@@ -210,9 +202,9 @@ pub fn Berth.invoice(self, line: Str) -> Reply { planner().get("{@call}/lines/{l
 
 pub fn Berth.total(self, line: Str) -> Text { @invoice(line).json_at("total") }
 
-// RED's and BLUE's.
+// RED's and BLU's.
 pub fn Berth.totals(self) -> (Text, Text) {
-  (@invoice("RED").json_at("total"), @invoice("BLUE").json_at("total"))
+  (@invoice("RED").json_at("total"), @invoice("BLU").json_at("total"))
 }
 
 pub fn Berth.final_total(self, line: Str) -> Text {

@@ -1,6 +1,6 @@
 // Jobs and draft invoices.
 import ../main { with_server }
-import ./berth { Berth, berth_after, rates, why }
+import ./berth { Berth, rates, why }
 import ./clients { planner }
 
 with main
@@ -24,7 +24,7 @@ test "staff see each job with its lifts and its cause" {
 test "a line sees its own invoice grow, at its own rates" {
   with_server(() => {
     berth = Berth()
-    _ = planner().put("{berth.call}/lines/BLUE/rates", rates.replace("150.50", "999"))
+    _ = planner().put("{berth.call}/lines/BLU/rates", rates.replace("150.50", "999"))
     _ = berth.dig_out()
     expect berth.invoice("RED").json_at("total") == "100.00"
     berth.put_back()
@@ -34,7 +34,7 @@ test "a line sees its own invoice grow, at its own rates" {
     expect berth.red.get(path).json_at("items.0")
       == `{"kind":"restow","container":"BLUU0000001","first_lift":1,"second_lift":3,`
         + `"reason":"cargo","for_container":"REDU0000001","amount":150.50}`
-    expect berth.invoice("BLUE").body == `{"line":"BLUE","is_final":false,"total":0.00,"items":[]}`
+    expect berth.invoice("BLU").body == `{"line":"BLU","is_final":false,"total":0.00,"items":[]}`
     for client in [berth.blue, berth.clerk] { expect client.get(path).status() == 403 }
   })
 }
@@ -77,14 +77,14 @@ const crossed_lists: List<Str> = ["load GRN1 100182 by RED", "discharge BLU1"]
 
 fn Berth.close_with_grn1_in(self, arrivals: [Str]) {
   @play(["withdraw GRN1 by RED"])
-  @send_plan_in(arrivals + ["arrives GRN1 020184"])
+  expect @send_plan(arrivals + ["arrives GRN1 020184"]).status() == 204
   expect @close().status() == 204
 }
 
 test "once the plan has a box, the line that had listed it for loading doesn't pay to restow it" {
   with_server(() => {
     arrivals: List<Str> = ["arrives BLU1 020182"]
-    berth = berth_after(arrivals + crossed_lists)
+    berth = Berth(arrivals + crossed_lists)
     berth.play(["off GRN1 020184", "off BLU1 020182", "on GRN1 020182"])
     berth.close_with_grn1_in(arrivals)
     expect (berth.final_total("BLU"), berth.final_total("RED")) == ("250.50", "0.00")
@@ -94,7 +94,7 @@ test "once the plan has a box, the line that had listed it for loading doesn't p
 test "nor to reach it, but it does pay for clearing the slot that it asked for" {
   with_server(() => {
     arrivals: List<Str> = ["arrives BLU1 020182", "arrives GRN2 020186", "arrives BLU2 100182"]
-    berth = berth_after(arrivals + crossed_lists + ["shift BLU2 100182 100282"])
+    berth = Berth(arrivals + crossed_lists + ["shift BLU2 100182 100282"])
     berth.play(["off GRN2 020186", "off GRN1 020184", "off BLU1 020182"])
     berth.play(["on GRN1 020182", "on GRN2 020184"])
     berth.close_with_grn1_in(arrivals)

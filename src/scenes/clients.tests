@@ -24,10 +24,14 @@ pub fn sign_up(name: Str, account: Str) -> TestClient {
 
 pub fn add_clerk() -> TestClient { sign_up("clerk", `{"name":"Cleo","role":"clerk"}`) }
 
+pub fn sign_up_agent(line: Str) -> TestClient {
+  sign_up(line, json.object().put("name", line).put("role", "agent").put("line", line).finish())
+}
+
 // Adds the line too.
 pub fn add_agent(line: Str) -> TestClient {
   expect add_line(line).status() == 201
-  sign_up(line, json.object().put("name", line).put("role", "agent").put("line", line).finish())
+  sign_up_agent(line)
 }
 
 // Sends a statement straight to the database, as a route that skipped every check would.

@@ -2,7 +2,9 @@
 import tasks
 import server/scenarios { kill, start }
 import ../main { with_server }
-import ./berth { Berth, cover_body, in_hold, leave_blue, lift_body, plan, rates, why }
+import ./berth {
+  Berth, cover_body, leave_blue, lift_body, plan_body, rates, red1_under_p, usual_plan, why,
+}
 import ./clients { planner }
 
 with main
@@ -21,7 +23,7 @@ test "closing makes the drafts final, and nothing changes afterward" {
     for (method, path, body) in [
       ("POST", "close", ""),
       ("POST", "cut", ""),
-      ("PUT", "arrival", plan),
+      ("PUT", "arrival", plan_body(usual_plan)[..]),
       ("PUT", "lines/RED/rates", rates),
       ("POST", "lines/RED/lists", `{"discharge":["REDU0000002"]}`),
       ("POST", "lifts", lift_body("REDU0000002", "060182", "quay")[..]),
@@ -35,7 +37,7 @@ test "closing makes the drafts final, and nothing changes afterward" {
     expect planner().get("{berth.call}/invoices").body
       == drafts.body.replace(`"is_final":false`, `"is_final":true`)
     expect berth.invoice("RED").json_at("total") == "250.50"
-    expect berth.invoice("BLUE").int_at("items.size") == 0
+    expect berth.invoice("BLU").int_at("items.size") == 0
     expect berth.red.get("{berth.call}/invoices").status() == 403
   })
 }
@@ -56,8 +58,7 @@ test "if a box is lifted off as the call closes, just one of the two is accepted
 
 test "if a cover is opened as the call closes, just one of the two is accepted" {
   with_server(() => {
-    berth = Berth()
-    _ = berth.send_plan(in_hold)
+    berth = Berth(red1_under_p)
     (body, closer) = (cover_body("P", "open"), each(0, 1))
     statuses = simulate(only: [], () => tasks.map_index(2, i => {
       reply = if i == closer { berth.close() } else { berth.clerk.post("{berth.call}/lifts", body) }

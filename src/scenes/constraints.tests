@@ -33,7 +33,7 @@ fn add_carelessly(note: sql.Statement) -> Bool {
   true
 }
 
-// Voids the lift that took BLUE's box off.
+// Voids the lift that took BLU's box off.
 fn void_carelessly() -> Bool {
   add_carelessly(
     "insert into lift_note select call_id, lift, 'voided', 'why', at, 1 from lift_note"

@@ -1,8 +1,6 @@
 // Whole calls of a ship with hatch covers.
 import ../main { with_server }
-import ./berth {
-  Berth, berth_after, in_hold, left_open, p_and_s, rates_without_hatch, why, work_hold,
-}
+import ./berth { Berth, left_open, p_and_s, rates_without_hatch, why, work_hold }
 import ./clients { planner }
 
 with main
@@ -27,7 +25,7 @@ fn Berth.expect_only_cover_remains(self) {
 test "a line pays for the cover over its box, and for every box on that cover" {
   has_hatch_rate = each(true, false)
   with_server(() => {
-    berth = berth_after(p_and_s + decked + clear_deck + work_hold + restore_deck)
+    berth = Berth(p_and_s + decked + clear_deck + work_hold + restore_deck)
     if not has_hatch_rate {
       _ = planner().put("{berth.call}/lines/RED/rates", rates_without_hatch)
     }
@@ -50,14 +48,14 @@ test "a line pays for the cover over its box, and for every box on that cover" {
 
 test "without covers, it pays only for the boxes in its own row" {
   with_server(() => {
-    berth = berth_after(decked + clear_deck + ["off RED1 020202"] + restore_deck)
+    berth = Berth(decked + clear_deck + ["off RED1 020202"] + restore_deck)
     expect berth.close().status() == 204 and berth.total("RED") == "250.50"
   })
 }
 
 test "an open cover holds the call, and isn't billed until it's closed" {
   with_server(() => {
-    berth = berth_after(p_and_s + left_open)
+    berth = Berth(p_and_s + left_open)
     berth.expect_only_cover_remains()
 
     closing = berth.lift_cover("P", "close")
@@ -71,7 +69,7 @@ test "an open cover holds the call, and isn't billed until it's closed" {
 
 test "lifts that contradict the covers are unexplained, and aren't billed" {
   with_server(() => {
-    berth = berth_after(p_and_s + decked + ["open Q", "close P", "open P", "off RED1 020202"])
+    berth = Berth(p_and_s + decked + ["open Q", "close P", "open P", "off RED1 020202"])
     berth.play(clear_deck + ["off RED1 020202", "open P", "open P", "on BLU1 020282"])
     reply = berth.jobs()
     expect List.filled_by(
@@ -90,7 +88,7 @@ test "lifts that contradict the covers are unexplained, and aren't billed" {
 test "the highest box under a cover pays for it, and of two in one tier, the first to be listed" {
   (slot, red, green) = each(("020404", "100.00", "450.50"), ("020402", "450.50", "100.00"))
   with_server(() => {
-    berth = berth_after(
+    berth = Berth(
       p_and_s + [
         "arrives RED1 020202",
         "arrives GRN1 {slot}"[..],
@@ -112,7 +110,7 @@ test "the highest box under a cover pays for it, and of two in one tier, the fir
 test "reopening a hold is free if it was closed over listed work, and otherwise a late change" {
   is_listed_first = each(true, false)
   with_server(() => {
-    berth = berth_after(p_and_s + ["arrives RED1 020202", "arrives RED2 020402", "discharge RED1"])
+    berth = Berth(p_and_s + ["arrives RED1 020202", "arrives RED2 020402", "discharge RED1"])
     if is_listed_first { berth.play(["discharge RED2"]) }
     berth.play(["load BLU1 020282"] + work_hold + ["on BLU1 020282"])
     if not is_listed_first { berth.play(["discharge RED2"]) }
@@ -132,8 +130,7 @@ test "reopening a hold is free if it was closed over listed work, and otherwise 
 test "a needless hatch job begins the work, and marks free hatch jobs as they do restows" {
   (marked, red) = each((6, "250.50"), (5, "0.00"))
   with_server(() => {
-    berth =
-      berth_after(p_and_s + ["arrives RED1 020202", "arrives BLU2 020482", "open S", "close S"])
+    berth = Berth(p_and_s + ["arrives RED1 020202", "arrives BLU2 020482", "open S", "close S"])
     berth.play(["discharge RED1", "off BLU2 020482"] + work_hold + ["on BLU2 020482"])
     expect berth.reasons()
       == ["hatch no_need", "restow late_change", "hatch late_change", "discharge list"]
@@ -146,7 +143,7 @@ test "a needless hatch job begins the work, and marks free hatch jobs as they do
 
 test "a load pays for a box on the far end of its cover, but not for one in the next bay" {
   with_server(() => {
-    berth = berth_after(
+    berth = Berth(
       p_and_s + [
         "arrives BLU1 010472",
         "arrives BLU2 050282",
@@ -168,7 +165,7 @@ test "a load pays for a box on the far end of its cover, but not for one in the 
 test "a 40-foot box in any tier of the hold joins both of its covers to the work under it" {
   slot = each("020268", "020269")
   with_server(() => {
-    berth = berth_after([
+    berth = Berth([
       "cover P 1 2,4",
       "cover Q 3 2,4",
       "arrives RED1 030202",
@@ -191,8 +188,8 @@ test "a 40-foot box in any tier of the hold joins both of its covers to the work
 
 test "a plan that drops a cover leaves its lifts unexplained, until they're voided" {
   with_server(() => {
-    berth = berth_after(p_and_s + left_open + ["close P"])
-    expect berth.send_plan(in_hold, none) == 204
+    berth = Berth(p_and_s + left_open + ["close P"])
+    expect berth.send_plan(["arrives RED1 020202"]).status() == 204
     expect berth.total("RED") == "100.00"
     for number in [1, 3] {
       expect berth.jobs().text_at("unexplained.0.problem") == "no_such_cover"

@@ -5,9 +5,7 @@ import server/scenarios { Reply }
 import server/test_db
 import ../main { with_server }
 import ../story
-import ./berth {
-  Berth, berth_after, in_hold, leave_blue, left_open, lift_body, load_list, stacked, why,
-}
+import ./berth { Berth, leave_blue, left_open, lift_body, load_list, stacked, why }
 import ./clients { planner }
 
 with main
@@ -36,17 +34,15 @@ const two_loads: List<Str> = ["load RED1 020182", "load RED2 060182"]
 
 test "a cut withdraws every line's undone work, and closes the call" {
   with_server(() => {
-    berth = Berth()
-    second = `{"container":"REDU0000002","line":"RED","slot":"020282"}`
-    expect berth.send_plan("{in_hold.replace("020202", "020182")},{second}", none) == 204
+    berth = Berth(["arrives RED1 020182", "arrives RED2 020282"])
     berth.play(["discharge RED1", "discharge RED2", "load RED3 060182"])
-    expect berth.amend("BLUE", load_list("BLUU0000001", "100182")).status() == 200
+    expect berth.amend("BLU", load_list("BLUU0000001", "100182")).status() == 200
     berth.play(["off RED1 020182"])
 
     reply = berth.cut()
     expect reply.status() == 200
     expect reply.body
-      == `{"withdrawn":[{"line":"BLUE","container":"BLUU0000001","action":"load"},`
+      == `{"withdrawn":[{"line":"BLU","container":"BLUU0000001","action":"load"},`
         + `{"line":"RED","container":"REDU0000002","action":"discharge"},`
         + `{"line":"RED","container":"REDU0000003","action":"load"}]}`
     expect berth.red.get(berth.call).json_at("closed_at") != "null"
@@ -54,8 +50,8 @@ test "a cut withdraws every line's undone work, and closes the call" {
       == `{"can_close":true,"tasks":[],"unexplained":[]}`
     expect berth.red.get("{berth.call}/lines/RED/lists").body
       == `{"discharge":["REDU0000001"],"load":[]}`
-    expect berth.blue.get("{berth.call}/lines/BLUE/lists").body == `{"discharge":[],"load":[]}`
-    expect berth.final_total("RED") == "100.00" and berth.final_total("BLUE") == "0.00"
+    expect berth.blue.get("{berth.call}/lines/BLU/lists").body == `{"discharge":[],"load":[]}`
+    expect berth.final_total("RED") == "100.00" and berth.final_total("BLU") == "0.00"
     expect test_db.rows(
       "select number from list_change where action = 'withdraw' and recorded_by = 1"
     ).size == 3
@@ -64,7 +60,7 @@ test "a cut withdraws every line's undone work, and closes the call" {
 
 test "a line still pays for a shift that made way for what was cut" {
   with_server(() => {
-    berth = berth_after(stacked + ["shift BLU1 020184 020282"])
+    berth = Berth(stacked + ["shift BLU1 020184 020282"])
     expect withdrawn_in(berth.cut()) == ["RED discharge RED1"]
     expect berth.final_total("RED") == "60.00"
   })
@@ -72,7 +68,7 @@ test "a line still pays for a shift that made way for what was cut" {
 
 test "a cut gives up the work that's left in a hold, once its cover is closed" {
   with_server(() => {
-    berth = berth_after(["cover P 2 2,4", "arrives RED2 020402", "discharge RED2"] + left_open)
+    berth = Berth(["cover P 2 2,4", "arrives RED2 020402", "discharge RED2"] + left_open)
     berth.expect_cut_refused()
     berth.play(["close P"])
     expect withdrawn_in(berth.cut()) == ["RED discharge RED2"]
@@ -82,7 +78,7 @@ test "a cut gives up the work that's left in a hold, once its cover is closed" {
 
 test "a cut waits for a box that was loaded into the wrong slot" {
   with_server(() => {
-    berth = berth_after(two_loads + ["on RED1 020282"])
+    berth = Berth(two_loads + ["on RED1 020282"])
     berth.expect_cut_refused()
     expect berth.red.get("{berth.call}/lines/RED/lists").text_at("load.1.container")
       == "REDU0000002"
@@ -94,7 +90,7 @@ test "a cut waits for a box that was loaded into the wrong slot" {
 
 test "a cut waits for a box that was loaded and then withdrawn" {
   with_server(() => {
-    berth = berth_after(two_loads + ["on RED1 020182", "withdraw RED1"])
+    berth = Berth(two_loads + ["on RED1 020182", "withdraw RED1"])
     berth.expect_cut_refused()
     berth.play(["off RED1 020182"])
     expect withdrawn_in(berth.cut()) == ["RED load RED2"]
@@ -104,8 +100,7 @@ test "a cut waits for a box that was loaded and then withdrawn" {
 
 test "a cut waits for a discharged box that was put on again, and doesn't bill that as a load" {
   with_server(() => {
-    berth =
-      berth_after(["arrives RED1 020182", "discharge RED1", "off RED1 020182", "on RED1 020182"])
+    berth = Berth(["arrives RED1 020182", "discharge RED1", "off RED1 020182", "on RED1 020182"])
     berth.expect_cut_refused()
     berth.play(["off RED1 020182"])
     expect withdrawn_in(berth.cut()) == [] and berth.final_total("RED") == "100.00"
@@ -114,7 +109,7 @@ test "a cut waits for a discharged box that was put on again, and doesn't bill t
 
 test "a cut waits for an unexplained lift" {
   with_server(() => {
-    berth = berth_after(["arrives RED1 020182", "discharge RED1", "off RED1 020282"])
+    berth = Berth(["arrives RED1 020182", "discharge RED1", "off RED1 020282"])
     berth.expect_cut_refused()
     expect berth.clerk.post("{berth.call}/lifts/1/void", why).status() == 204
     expect withdrawn_in(berth.cut()) == ["RED discharge RED1"]
@@ -125,7 +120,7 @@ test "a cut waits for an unexplained lift" {
 test "a cut waits for a box on the quay to be put back, or to be left ashore by decision" {
   is_put_back = each(true, false)
   with_server(() => {
-    berth = berth_after(stacked + ["off BLU1 020184"])
+    berth = Berth(stacked + ["off BLU1 020184"])
     berth.expect_cut_refused()
     if is_put_back {
       berth.play(["on BLU1 020184"])
@@ -153,7 +148,7 @@ test "what a crane and an agent write during a cut comes wholly before it, or is
   set_time_limit(120s)
   first = each(0..4)
   with_server(() => {
-    berth = berth_after(["arrives RED1 020182", "discharge RED1", "load RED2 060182"])
+    berth = Berth(["arrives RED1 020182", "discharge RED1", "load RED2 060182"])
     replies = simulate(only: [], () => tasks.map_index(4, i => match (first + i) % 4 {
       0 => berth.clerk.post("{berth.call}/lifts", lift_body("REDU0000001", "020182", "quay"))
       1 => berth.amend("BLU", load_list("BLUU0000001", "100182"))
@@ -184,7 +179,7 @@ test "what a crane and an agent write during a cut comes wholly before it, or is
 
 test "if a box is lifted off during a cut, just one of the two is accepted" {
   with_server(() => {
-    berth = berth_after(stacked)
+    berth = Berth(stacked)
     (body, cutter) = (lift_body("BLUU0000001", "020184", "quay"), each(0, 1))
     statuses = simulate(only: [], () => tasks.map_index(2, i => {
       reply = if i == cutter { berth.cut() } else { berth.clerk.post("{berth.call}/lifts", body) }
@@ -199,7 +194,7 @@ test "if a box is lifted off during a cut, just one of the two is accepted" {
 test "whatever fails during a cut, it's whole or not at all, and a retry is told what was cut" {
   set_time_limit(5m)
   with_server(() => {
-    berth = berth_after(stacked + ["load BLU2 060182", "shift BLU1 020184 020282"])
+    berth = Berth(stacked + ["load BLU2 060182", "shift BLU1 020184 020282"])
     cutter = planner().with_header("idempotency-key", "cut")
     _ = simulate(() => berth.cut(by: cutter))
     stored = test_db.rows("""
@@ -216,7 +211,7 @@ test "whatever fails during a cut, it's whole or not at all, and a retry is told
 
 test "a cut that fails at its last step withdraws nothing" {
   with_server(() => {
-    berth = berth_after(stacked + ["shift BLU1 020184 020282"])
+    berth = Berth(stacked + ["shift BLU1 020184 020282"])
     with db.Pool = db.new_pool(), db.Db = test_db.of_scene() {
       _ = db.execute("alter table call add constraint stays_open check (closed_at is null)")
     }

@@ -2,7 +2,7 @@
 import tasks
 import server/scenarios { wait }
 import ../main { with_server }
-import ./berth { Berth, berth_after, cover_body, in_hold, lift_body, open_call, why }
+import ./berth { Berth, cover_body, lift_body, open_call, red1_under_p, why }
 import ./clients { add_clerk, is_allowed, planner }
 
 with main
@@ -65,8 +65,7 @@ test "a lift is wholly a cover's or wholly a box's" {
 
 test "a cover's lift is numbered, timed and listed with the boxes'" {
   with_server(() => {
-    berth = Berth()
-    _ = berth.send_plan(in_hold)
+    berth = Berth(red1_under_p)
     path = "{berth.call}/lifts"
     wait(1h)
     expect berth.red.post(path, cover_body("P", "open")).status() == 403
@@ -176,7 +175,7 @@ test "a lift that's voided or marked twice keeps the first note" {
 
 test "only a planner voids a marked lift, and one that's recorded again has to be marked again" {
   with_server(() => {
-    berth = berth_after(["arrives RED1 020182", "discharge RED1"])
+    berth = Berth(["arrives RED1 020182", "discharge RED1"])
     wait(1m)
     at = Clock.now()
     expect berth.note(berth.lift("REDU0000001", "020182", "quay", at), "mistake").status() == 204

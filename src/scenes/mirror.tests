@@ -8,7 +8,7 @@ import ../names { Container }
 import ../replay { History }
 import ../slots { Slot }
 import ./berth { Berth, amendment_for, lift_body, open_call, place, why }
-import ./clients { add_line, planner }
+import ./clients { planner }
 
 with main
 
@@ -19,12 +19,12 @@ type Lead = Int where 0 <= it <= 60
 
 // A call on the server, and the record that it has accepted. Its first lifts are timed by clocks
 // that have these leads, and the rest by the server.
-type Mirror { call: Text, history: History, leads: List<Lead>, decisions: Int = 0 }
+type Mirror { berth: Berth, history: History, leads: List<Lead>, decisions: Int = 0 }
 
 fn Mirror.next_entry(self) -> Int { 1 + @history.changes.size + @history.lifts.size + @decisions }
 
 fn Mirror.amend(edit self, change: Change) {
-  reply = planner().post("{@call}/lines/{change.line}/lists", amendment_for(change))
+  reply = planner().post("{@berth.call}/lines/{change.line}/lists", amendment_for(change))
   if reply.status() != 409 and reply.int_at("changes") == 1 {
     @history.changes.push(Change { ..change, number: @next_entry() })
   }
@@ -33,14 +33,14 @@ fn Mirror.amend(edit self, change: Change) {
 fn Mirror.lift(edit self, container: Container, move: Move) {
   at = @leads.get(@history.lifts.size).map(lead => Clock.now() + 1s * lead)
   body = lift_body(container, place(move.origin()), place(move.destination()), at)
-  number = planner().post("{@call}/lifts", body).int_at("number")
+  number = planner().post("{@berth.call}/lifts", body).int_at("number")
   expect number == 1 + @history.lifts.size
   @history.lifts.push(Lift { number, entry: @next_entry(), at: Moment.epoch(), container, move })
 }
 
 fn Mirror.leave_ashore(edit self, container: Container) {
   decision = json.object().put("container", container).put("reason", "damaged").finish()
-  if planner().post("{@call}/left-ashore", decision).status() != 204 { return }
+  if planner().post("{@berth.call}/left-ashore", decision).status() != 204 { return }
 
   job = @history.replay().jobs.last_where(job => job.is_on_box(container))
     else panic("it was taken off")
@@ -50,7 +50,7 @@ fn Mirror.leave_ashore(edit self, container: Container) {
 
 fn Mirror.admit_last_lift(edit self) {
   number = @history.lifts.size
-  expect planner().post("{@call}/lifts/{number}/mistake", why).status() == 204
+  expect planner().post("{@berth.call}/lifts/{number}/mistake", why).status() == 204
   @history.lifts[number - 1].is_mistake = true
 }
 
@@ -70,7 +70,7 @@ fn Mirror.finish_work(edit self) {
   }
 
   for number in unexplained {
-    expect planner().post("{@call}/lifts/{number}/void", why).status() == 204
+    expect planner().post("{@berth.call}/lifts/{number}/void", why).status() == 204
   }
 
   @history.lifts.retain(lift => not unexplained.has(lift.number))
@@ -79,28 +79,24 @@ fn Mirror.finish_work(edit self) {
 // Returns the drafts.
 fn Mirror.expect_same_reports(self) -> Text {
   outcome = @history.replay()
-  remaining = planner().get("{@call}/remaining")
+  remaining = planner().get("{@berth.call}/remaining")
   expect remaining.int_at("tasks.size") == outcome.tasks.size
   expect outcome.tasks.all(task => remaining.body.contains(json.encode(task)))
   expect remaining.json_at("unexplained") == json.encode(outcome.unexplained)
 
   parties = ["BLU", "RED"].map(line => LineRates { line, rates: generated.rates })
-  drafts = planner().get("{@call}/invoices").json_at("invoices")
+  drafts = planner().get("{@berth.call}/invoices").json_at("invoices")
   expect drafts == json.encode(billing.drafts(parties, outcome.jobs))
   drafts
 }
 
-// Opens a call for BLU and RED, and sends it these steps.
-fn Mirror.new(steps: [Step], leads: [Lead]) -> Mirror {
+// Sends these steps to a call that's empty.
+fn Mirror.new(berth: Berth, steps: [Step], leads: [Lead]) -> Mirror {
   (told, decisions) = (generated.history_after(steps), generated.decisions_in(steps))
-  var mirror = Mirror {
-    call: open_call(["BLU", "RED"]),
-    history: History { plan: told.plan, changes: [], lifts: [] },
-    leads,
-  }
+  var mirror = Mirror { berth, history: History { plan: told.plan, changes: [], lifts: [] }, leads }
 
   boxes = json.object().put("boxes", told.plan).finish()
-  expect planner().put("{mirror.call}/arrival", boxes).status() == 204
+  expect planner().put("{berth.call}/arrival", boxes).status() == 204
 
   for entry in 1..=told.changes.size + told.lifts.size + decisions.size {
     if told.changes.first_where(change => change.number == entry) is some(change) {
@@ -122,13 +118,13 @@ test "any call is stored as it was sent, can be finished, and closes with its la
 ) {
   set_time_limit(5m)
   with_server(() => {
-    for line in ["BLU", "RED"] { expect add_line(line).status() == 201 }
-    var mirror = Mirror(steps, leads)
+    berth = Berth([])
+    var mirror = Mirror(berth, steps, leads)
     _ = mirror.expect_same_reports()
     mirror.finish_work()
     drafts = mirror.expect_same_reports()
-    expect planner().post("{mirror.call}/close", "").status() == 204
-    expect planner().get("{mirror.call}/invoices").json_at("invoices")
+    expect planner().post("{berth.call}/close", "").status() == 204
+    expect planner().get("{berth.call}/invoices").json_at("invoices")
       == drafts.replace(`"is_final":false`, `"is_final":true`)
   })
 }
@@ -147,9 +143,8 @@ test "any cut ends as withdrawing by hand and closing does, or else changes noth
     else panic("nothing is wrong before the first step")
   sent = steps[..each(last, steps.size)]
   with_server(() => {
-    for line in ["BLU", "RED"] { expect add_line(line).status() == 201 }
-    mirror = Mirror(sent, [])
-    berth = Berth { call: mirror.call, clerk: planner(), red: planner(), blue: planner() }
+    berth = Berth([])
+    mirror = Mirror(berth, sent, [])
     (before, drafts) = (berth.record(), mirror.expect_same_reports())
     reply = berth.cut()
     if reply.status() == 409 {
@@ -157,19 +152,20 @@ test "any cut ends as withdrawing by hand and closing does, or else changes noth
       return
     }
 
-    expect planner().get("{mirror.call}/invoices").json_at("invoices")
+    expect planner().get("{berth.call}/invoices").json_at("invoices")
       == drafts.replace(`"is_final":false`, `"is_final":true`)
 
-    twin = Mirror(sent, [])
+    twin = Mirror(Berth { ..berth, call: open_call(["BLU", "RED"]) }, sent, [])
     for i in 0..reply.int_at("withdrawn.size") {
       amendment = json.object().put("withdraw", [reply.text_at("withdrawn.{i}.container")]).finish()
-      path = "{twin.call}/lines/{reply.text_at("withdrawn.{i}.line")}/lists"
+      path = "{twin.berth.call}/lines/{reply.text_at("withdrawn.{i}.line")}/lists"
       expect planner().post(path, amendment).int_at("changes") == 1
     }
 
-    expect planner().post("{twin.call}/close", "").status() == 204
+    expect planner().post("{twin.berth.call}/close", "").status() == 204
     for part in ["invoices", "jobs", "remaining", "lines/RED/lists", "lines/BLU/lists"] {
-      expect planner().get("{mirror.call}/{part}").body == planner().get("{twin.call}/{part}").body
+      expect planner().get("{berth.call}/{part}").body
+        == planner().get("{twin.berth.call}/{part}").body
     }
   })
 }

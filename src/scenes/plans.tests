@@ -2,12 +2,35 @@
 import json
 import tasks
 import ../main { with_server }
-import ./berth {
-  Berth, berth_after, in_hold, load_list, open_call, plan, plan_of, two_covers, work_hold,
-}
+import ./berth { Berth, load_list, open_call, plan_body, usual_plan, work_hold }
 import ./clients { add_agent, add_clerk, is_allowed, planner }
 
 with main
+
+const plan: Text = plan_body(usual_plan)
+
+const two_covers: Str = `{"name":"P","bay":2,"rows":[2,4]},{"name":"S","bay":2,"rows":[1,3]}`
+
+// RED's first box, under P.
+const in_hold: Str = `{"container":"REDU0000001","line":"RED","slot":"020202"}`
+
+fn plan_of(boxes: Str, covers: Str?) -> Text {
+  rest = if covers is some(listed) { `,"covers":[` + listed + "]" } else { "" }
+  `{"boxes":[` + boxes + "]" + rest + "}"
+}
+
+// Takes JSON, so that it can send what no story has. Returns the status.
+fn Berth.send_raw_plan(self, boxes: Str, covers: Str?) -> Int {
+  planner().put("{@call}/arrival", plan_of(boxes, covers)).status()
+}
+
+fn cover_with(rows: Int) -> Text {
+  json.object()
+    .put("name", "P")
+    .put("bay", 2)
+    .put("rows", List.filled_by(rows, row => row))
+    .finish()
+}
 
 // ## Plans
 
@@ -33,9 +56,12 @@ test "a plan shows its covers, and a new plan replaces them" {
   with_server(() => {
     berth = Berth()
     for covers in [some(two_covers), some(`{"name":"P","bay":99,"rows":[99,0]}`), none] {
-      expect berth.send_plan(in_hold, covers) == 204
+      expect berth.send_raw_plan(in_hold, covers) == 204
       expect berth.clerk.get("{berth.call}/arrival").body == plan_of(in_hold, covers)
     }
+
+    expect berth.send_raw_plan(in_hold, covers: "") == 204
+    expect berth.clerk.get("{berth.call}/arrival").body == plan_of(in_hold, none)
   })
 }
 
@@ -57,32 +83,24 @@ test "each cover has a name and a place of its own, and has each of its rows onc
       (`{"name":"T","bay":2,"rows":[0]}`, 204),
       (`{"name":"T","bay":6,"rows":[4]}`, 204),
     ] {
-      expect berth.send_plan(in_hold, "{two_covers},{third}") == status
+      expect berth.send_raw_plan(in_hold, "{two_covers},{third}") == status
     }
   })
-}
-
-fn cover_with(rows: Int) -> Text {
-  json.object()
-    .put("name", "P")
-    .put("bay", 2)
-    .put("rows", List.filled_by(rows, row => row))
-    .finish()
 }
 
 test "a cover has 12 rows at most" {
   with_server(() => {
     berth = Berth()
-    expect berth.send_plan(in_hold, cover_with(rows: 12)) == 204
-    expect berth.send_plan("", cover_with(rows: 13)) == 400
-    expect berth.send_plan("", `{"name":"A","bay":6,"rows":[2]},` + cover_with(rows: 13)) == 400
+    expect berth.send_raw_plan(in_hold, cover_with(rows: 12)) == 204
+    expect berth.send_raw_plan("", cover_with(rows: 13)) == 400
+    expect berth.send_raw_plan("", `{"name":"A","bay":6,"rows":[2]},` + cover_with(rows: 13)) == 400
     expect berth.clerk.get("{berth.call}/arrival").body == plan_of(in_hold, cover_with(rows: 12))
   })
 }
 
 test "a plan that was stored with a wider cover is still shown, worked and billed" {
   with_server(() => {
-    berth = berth_after(["arrives RED1 020202", "arrives BLU1 022482"])
+    berth = Berth(["arrives RED1 020202", "arrives BLU1 022482"])
     expect is_allowed("insert into cover values (1, 'P', 2, array(select generate_series(0, 24)))")
     expect berth.clerk.get("{berth.call}/arrival").json_at("covers.0") == cover_with(rows: 25)
 
@@ -101,7 +119,7 @@ test "a line amends its own lists, and an amendment is taken whole or not at all
     expect berth.amend("RED", first).int_at("changes") == 2
     expect berth.amend("RED", first).int_at("changes") == 0
     expect berth.red.get(path).body == first
-    expect berth.blue.get("{berth.call}/lines/BLUE/lists").body == `{"discharge":[],"load":[]}`
+    expect berth.blue.get("{berth.call}/lines/BLU/lists").body == `{"discharge":[],"load":[]}`
     for client in [berth.blue, berth.clerk] {
       expect client.get(path).status() == 403 and client.post(path, first).status() == 403
     }
@@ -121,15 +139,15 @@ test "a line amends its own lists, and an amendment is taken whole or not at all
 test "a new arrival plan can't contradict the lists" {
   with_server(() => {
     berth = Berth()
-    _ = berth.amend("BLUE", `{"discharge":["BLUU0000001"]}`)
-    refused = planner().put("{berth.call}/arrival", plan.replace("BLUE", "RED"))
+    _ = berth.amend("BLU", `{"discharge":["BLUU0000001"]}`)
+    refused = planner().put("{berth.call}/arrival", plan.replace(`"BLU"`, `"RED"`))
     expect refused.text_at("code") == "not_in_plan"
   })
 }
 
 test "when two lines ask for one slot at once, only one gets it" {
   with_server(() => {
-    (berth, lines) = (Berth(), ["RED", "BLUE"])
+    (berth, lines) = (Berth(), ["RED", "BLU"])
     statuses = tasks.map_index(2, i => {
       berth.amend(lines[i], load_list("NEWU000000{i}", "100182")).status()
     })

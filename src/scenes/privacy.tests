@@ -4,8 +4,7 @@ import server/access_test { Customer }
 import server/two_worlds
 import ../main { with_server }
 import ./berth {
-  Berth, cover_body, in_hold, lift_body, load_list, open_call, plan_of, rates, two_covers,
-  work_hold,
+  Berth, cover_body, lift_body, load_list, open_call, plan_body, rates, red1_under_p, work_hold,
 }
 import ./clients { add_agent, planner }
 
@@ -20,9 +19,13 @@ fn set_up_line(name: Str) -> Customer {
   agent = add_agent(line)
   call = open_call([line])
   (arrived, loaded) = ("{line[..3]}U0000001", "{line[..3]}U0000002")
-  box = json.object().put("container", arrived).put("line", line).put("slot", "020182").finish()
-  covers = two_covers.replace(`"name":"`, `"name":"` + line)
-  expect planner().put("{call}/arrival", plan_of(box, covers)).status() == 204
+  plan = plan_body([
+    "arrives {line[..3]}1 020182"[..],
+    "cover {line}P 2 2,4"[..],
+    "cover {line}S 2 1,3"[..],
+  ])
+  owned = plan.replace(json.quote(line[..3]), json.quote(line))
+  expect planner().put("{call}/arrival", owned).status() == 204
 
   for amendment in [
     json.object().put("discharge", [arrived]).finish(),
@@ -70,7 +73,7 @@ fn set_up_line(name: Str) -> Customer {
 test "each route keeps the lines apart" {
   set_time_limit(10m)
   access_test.run(with_server, set_up_line, [
-    :untested("/lines"),  // These are only for planners, which the first tests above check.
+    :untested("/lines"),  // These are only for planners, which accounts.tests checks.
     :untested("/accounts/*"),
     // Lines lease boxes, so any of them may load one that another carried on a different call.
     :shared_input("POST /calls/:id/lines/:line/lists", "container"),
@@ -88,8 +91,8 @@ test "a line can't tell what another has listed away from its own work, or how o
   two_worlds.run(with_server, except: telling_writes, worlds => {
     berth = Berth()
     _ = worlds.secretly(owner: berth.blue, outsiders: [berth.red], () => {
-      _ = berth.amend("BLUE", load_list("BLUU0000002", "100182"))
-      berth.amend("BLUE", load_list("BLUU0000002", "140182"))
+      _ = berth.amend("BLU", load_list("BLUU0000002", "100182"))
+      berth.amend("BLU", load_list("BLUU0000002", "140182"))
     })
 
     // None of these loads that box, or asks for its slot.
@@ -107,7 +110,7 @@ test "a line can't tell what another has listed away from its own work, or how o
     berth.put_back()
     _ = berth.lift("BLUU0000002", "quay", "140182")
     if is_closed {
-      _ = berth.amend("BLUE", load_list("BLUU0000002", "140182"))
+      _ = berth.amend("BLU", load_list("BLUU0000002", "140182"))
       expect berth.close().status() == 204
     }
 
@@ -118,10 +121,9 @@ test "a line can't tell what another has listed away from its own work, or how o
 test "nor what another has listed under the cover beside its own" {
   set_time_limit(5m)
   two_worlds.run(with_server, except: telling_writes, worlds => {
-    berth = Berth()
-    _ = berth.send_plan(in_hold)
+    berth = Berth(red1_under_p)
     _ = worlds.secretly(owner: berth.blue, outsiders: [berth.red], () => {
-      berth.amend("BLUE", load_list("BLUU0000002", "020104"))
+      berth.amend("BLU", load_list("BLUU0000002", "020104"))
     })
 
     berth.play(["open S", "discharge RED1"] + work_hold + ["close S"])
@@ -134,7 +136,7 @@ test "a refusal doesn't show what another line will discharge" {
   two_worlds.run(with_server, worlds => {
     berth = Berth()
     _ = worlds.secretly(owner: berth.blue, outsiders: [berth.red], () => {
-      berth.amend("BLUE", `{"discharge":["BLUU0000001"]}`)
+      berth.amend("BLU", `{"discharge":["BLUU0000001"]}`)
     })
 
     for amendment in [
@@ -159,8 +161,8 @@ test "a refusal doesn't show which box has taken a slot, or which slot a listed 
     _ = worlds.secretly_either(
       owner: berth.blue,
       outsiders: [berth.red],
-      () => berth.amend("BLUE", load_list("BLUU0000002", "090182")),
-      () => berth.amend("BLUE", other_load),
+      () => berth.amend("BLU", load_list("BLUU0000002", "090182")),
+      () => berth.amend("BLU", other_load),
     )
     expect berth.amend("RED", asked).status() == 409
   })
@@ -172,10 +174,10 @@ test "a line can't tell what another is charged" {
   two_worlds.run(with_server, worlds => {
     berth = Berth()
     _ = worlds.secretly(owner: berth.blue, outsiders: [berth.red], () => {
-      planner().put("{berth.call}/lines/BLUE/rates", rates.replace("100.00", "77.00"))
+      planner().put("{berth.call}/lines/BLU/rates", rates.replace("100.00", "77.00"))
     })
 
-    _ = berth.amend("BLUE", `{"discharge":["BLUU0000001"]}`)
+    _ = berth.amend("BLU", `{"discharge":["BLUU0000001"]}`)
     _ = berth.dig_out()
     if is_closed { expect berth.close().status() == 204 }
   })

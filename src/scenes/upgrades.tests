@@ -2,17 +2,17 @@
 import sql { Sql }
 import server/test_db
 import ../main { with_upgraded_server }
-import ./berth { Berth, in_hold, lift_body, plan_of, put_back_to, why }
+import ./berth { Berth, lift_body, plan_body, put_back_to, red1_under_p, why }
 import ./clients { is_allowed, planner }
 
 with main
 
 test "a call that was open before lifts had their own numbers keeps its order, and carries on" {
   inserts: List<Sql> = [
-    "insert into line values ('RED', 'Red Line')",
+    "insert into line values ('RED', 'Red Line'), ('BLU', 'Blue Line')",
     "insert into call (ship, entries) values ('Northern Star', 2)",
     "insert into rate values (1, 'RED', 1, 1, 1, 1)",
-    "insert into arrival values (1, 'BLUU0000001', 'BLUE', '020182')",
+    "insert into arrival values (1, 'BLUU0000001', 'BLU', '020182')",
     "insert into list_change values (1, 1, now(), 'RED', 'REDU0000001', 'load', '020182', 1)",
     "insert into lift values (1, 2, now(), 'QC1', 'BLUU0000001', '020182', null, 1)",
   ]
@@ -33,7 +33,7 @@ test "the database keeps no second token for the first planner, even one from an
 
 test "a call that closed before such loads were free keeps its invoice" {
   inserts: List<Sql> = [
-    "insert into line values ('RED', 'Red Line')",
+    "insert into line values ('RED', 'Red Line'), ('BLU', 'Blue Line')",
     "insert into call (ship, entries, closed_at) values ('Northern Star', 3, now())",
     "insert into rate values (1, 'RED', 100, 110, 60, 150.50)",
     "insert into list_change values (1, 1, now(), 'RED', 'REDU0000001', 'load', '020182', 1)",
@@ -43,7 +43,7 @@ test "a call that closed before such loads were free keeps its invoice" {
     "insert into invoice_item values (1, 'RED', 'load', 'REDU0000001', 2, null, 'list', 'REDU0000001', 110)",
   ]
   with_upgraded_server(12, inserts, () => {
-    berth = Berth { call: "/calls/1", clerk: planner(), red: planner(), blue: planner() }
+    berth = Berth.of("/calls/1")
     expect berth.reasons() == ["load admitted", "left_ashore misplaced"]
     expect berth.final_total("RED") == "110.00"
   })
@@ -53,7 +53,7 @@ test "a call that closed before such loads were free keeps its invoice" {
 // left ashore two minutes after the call opened.
 fn old_call(new_slot: Sql) -> List<Sql> {
   [
-    "insert into line values ('RED', 'Red Line')",
+    "insert into line values ('RED', 'Red Line'), ('BLU', 'Blue Line')",
     "insert into call (ship, entries, last_lift) values ('Northern Star', 4, 2)",
     "insert into rate values (1, 'RED', 1, 1, 1, 1)",
     "insert into list_change values (1, 1, now(), 'RED', 'REDU0000003', 'load', '020182', 1)",
@@ -76,7 +76,7 @@ test "on a call that was open already, a decision and a slot go by their times" 
   is_after = each(false, true)
   inserts = old_call(if is_after { slot_after } else { slot_before })
   with_upgraded_server(24, inserts, () => {
-    berth = Berth { call: "/calls/1", clerk: planner(), red: planner(), blue: planner() }
+    berth = Berth.of("/calls/1")
     expect berth.tasks() == if is_after { put_back_to("020282") } else { "[]" }
 
     _ = berth.give_slot("020382")
@@ -103,16 +103,16 @@ test "a clerk's void of a marked lift stands, if it's from before that was refus
 
 test "a call from before covers has none, and a hatch rate of 0.00" {
   inserts: List<Sql> = [
-    "insert into line values ('RED', 'Red Line')",
+    "insert into line values ('RED', 'Red Line'), ('BLU', 'Blue Line')",
     "insert into call (ship, entries) values ('Northern Star', 1)",
     "insert into rate values (1, 'RED', 1, 1, 1, 1)",
     "insert into arrival values (1, 'REDU0000001', 'RED', '020202')",
     "insert into list_change values (1, 1, now(), 'RED', 'REDU0000001', 'discharge', null, 1)",
   ]
   with_upgraded_server(25, inserts, () => {
-    berth = Berth { call: "/calls/1", clerk: planner(), red: planner(), blue: planner() }
-    expect berth.clerk.get("/calls/1/arrival").body == plan_of(in_hold, none)
-    _ = berth.send_plan(in_hold)
+    berth = Berth.of("/calls/1")
+    expect berth.clerk.get("/calls/1/arrival").body == plan_body(["arrives RED1 020202"])
+    _ = berth.send_plan(red1_under_p)
     for move in ["open", "close"] { _ = berth.lift_cover("P", move) }
     expect berth.invoice("RED").json_at("items.0.amount") == "0.00"
   })
