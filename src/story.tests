@@ -23,7 +23,7 @@ pub fn slot(text: Str) -> Slot { Slot.read(text) else panic("that's a slot") }
 //     open COVER          close COVER      cover COVER BAY ROW,ROW
 //
 // "leave" is a decision to leave the last lift's box ashore, and "admit" says that the last lift
-// was down to the terminal. A load or a withdrawal that ends in "by LINE" is that line's, and not
+// was down to the terminal. A list change that ends in "by LINE" is that line's, and not
 // the box's own. Lifts are numbered from 1, and changes from 101.
 pub fn history(steps: [Str]) -> History {
   var told = History { plan: [], changes: [], lifts: [] }
@@ -35,6 +35,7 @@ pub fn history(steps: [Str]) -> History {
       ["discharge", box] => add_change(edit told, at, box, :discharge)
       ["load", box, place] => add_change(edit told, at, box, :load(slot(place)))
       ["withdraw", box] => add_change(edit told, at, box, :withdraw)
+      ["discharge", box, "by", line] => add_change(edit told, at, box, :discharge, line)
       ["load", box, place, "by", line] => add_change(edit told, at, box, :load(slot(place)), line)
       ["withdraw", box, "by", line] => add_change(edit told, at, box, :withdraw, line)
       ["off", box, from] => add_lift(edit told, at, box, :off(slot(from)))

@@ -4,7 +4,7 @@ import server/scenarios { wait }
 import server/test_db
 import ../generated
 import ../main { with_server }
-import ./berth { Berth, leave_blue, load_list, put_back_to }
+import ./berth { Berth, leave_blue, put_back_to, usual_plan }
 import ./clients { is_allowed, planner, sign_up }
 
 with main
@@ -44,8 +44,7 @@ test "a call doesn't close while a box is ashore with no decision" {
 
 test "no decision leaves a cover open, even if it's named like a container" {
   with_server(() => {
-    berth = Berth(["arrives RED1 020202", "cover BLUU0000001 2 2"])
-    _ = berth.lift_cover("BLUU0000001", "open")
+    berth = Berth(["arrives RED1 020202", "cover BLUU0000001 2 2", "open BLUU0000001"])
     expect planner().post("{berth.call}/left-ashore", leave_blue).text_at("code") == "not_waiting"
     expect berth.close().status() == 409
   })
@@ -53,30 +52,23 @@ test "no decision leaves a cover open, even if it's named like a container" {
 
 // ## A new slot for a box that was left ashore
 
-// RED's third box is loaded onto BLU's, and then taken off so that BLU's can be discharged.
-fn berth_with_a_load_waiting() -> Berth {
-  berth = Berth()
-  _ = berth.give_slot("020186")
-  _ = berth.lift("REDU0000003", "quay", "020186")
-  _ = berth.amend("BLU", `{"discharge":["BLUU0000001"]}`)
-  _ = berth.lift("REDU0000003", "020186", "quay")
-  _ = berth.lift("BLUU0000001", "020184", "quay")
-  berth
-}
+// RED3 is loaded onto BLU1, and then taken off so that BLU1 can be discharged.
+const load_waiting: List<Str> = usual_plan
+  + ["load RED3 020186", "on RED3 020186", "discharge BLU1", "off RED3 020186", "off BLU1 020184"]
 
 test "a new slot cancels the decision to leave a box ashore" {
   with_server(() => {
-    berth = berth_with_a_load_waiting()
+    berth = Berth(load_waiting)
     expect berth.leave_load().status() == 204
     expect berth.totals() == ("110.00", "200.00")
 
-    expect berth.give_slot("020282").int_at("changes") == 1
+    expect berth.amend("load RED3 020282").int_at("changes") == 1
     expect berth.tasks() == put_back_to("020282")
     expect berth.close().status() == 409
     expect berth.jobs().text_at("jobs.1.kind") == "restow"
     expect berth.totals() == ("110.00", "100.00")
 
-    _ = berth.lift("REDU0000003", "quay", "020282")
+    berth.play(["on RED3 020282"])
     expect berth.close().status() == 204
     expect berth.totals() == ("110.00", "250.50")
   })
@@ -84,10 +76,10 @@ test "a new slot cancels the decision to leave a box ashore" {
 
 test "a planner may decide again, and only another new slot cancels that" {
   with_server(() => {
-    berth = berth_with_a_load_waiting()
+    berth = Berth(load_waiting)
     other = sign_up("other", `{"name":"Pat","role":"planner"}`)
     _ = berth.leave_load()
-    _ = berth.give_slot("020282")
+    berth.play(["load RED3 020282"])
     wait(1h)
     expect berth.leave_load("still no room", by: other).status() == 204
 
@@ -101,24 +93,24 @@ test "a planner may decide again, and only another new slot cancels that" {
     expect berth.clerk.get("{berth.call}/notes?after={next}").json_at("items.0")
       == notes.json_at("items.1")
 
-    _ = berth.amend("BLU", load_list("BLUU0000002", "100182"))
-    expect berth.give_slot("100182").text_at("code") == "slot_taken"
-    _ = berth.amend("BLU", `{"withdraw":["BLUU0000002"]}`)
-    expect berth.give_slot("020282").int_at("changes") == 0
+    berth.play(["load BLU2 100182"])
+    expect berth.amend("load RED3 100182").text_at("code") == "slot_taken"
+    berth.play(["withdraw BLU2"])
+    expect berth.amend("load RED3 020282").int_at("changes") == 0
     expect berth.leave_load().text_at("code") == "not_waiting"
     expect berth.clerk.get("{berth.call}/notes").body == notes.body
     expect berth.clerk.get("{berth.call}/remaining").json_at("can_close") == "true"
     expect berth.totals() == ("110.00", "200.00")
 
-    _ = berth.give_slot("020382")
+    berth.play(["load RED3 020382"])
     expect berth.tasks() == put_back_to("020382")
   })
 }
 
 test "a slot that's received before the decision doesn't cancel it" {
   with_server(() => {
-    berth = berth_with_a_load_waiting()
-    _ = berth.give_slot("020282")
+    berth = Berth(load_waiting)
+    berth.play(["load RED3 020282"])
     expect berth.leave_load().status() == 204
     expect berth.tasks() == "[]" and berth.close().status() == 204
     expect berth.totals() == ("110.00", "200.00")
@@ -127,10 +119,10 @@ test "a slot that's received before the decision doesn't cancel it" {
 
 test "if a new slot and a decision come at once, the box remains unless the decision was last" {
   with_server(() => {
-    berth = berth_with_a_load_waiting()
+    berth = Berth(load_waiting)
     first = each(0, 1)
     statuses = simulate(only: [], () => tasks.map_index(3, i => {
-      reply = if i == first { berth.give_slot("020282") } else { berth.leave_load() }
+      reply = if i == first { berth.amend("load RED3 020282") } else { berth.leave_load() }
       reply.status()
     }))
 
@@ -155,7 +147,7 @@ test "a call never closes without a listed load, unless it was left ashore after
 ) {
   set_time_limit(5m)
   with_server(() => {
-    berth = berth_with_a_load_waiting()
+    berth = Berth(load_waiting)
     if is_clock_stopped {
       expect is_allowed("update call set last_entry_at = now() + interval '1 hour'")
     }
@@ -166,17 +158,18 @@ test "a call never closes without a listed load, unless it was left ashore after
       match twist {
         :give_slot(row) => {
           slot = "100{row}82"
-          expect berth.give_slot(slot).status() == 200
+          expect berth.amend("load RED3 {slot}").status() == 200
           if listed != slot { is_left = false }
           listed = slot
         }
         :withdraw => {
-          _ = berth.amend("RED", `{"withdraw":["REDU0000003"]}`)
+          _ = berth.amend("withdraw RED3")
           listed = none
         }
         :lift => {
           to: Text? = if aboard is none { listed else "140182" } else { none }
-          _ = berth.lift("REDU0000003", aboard else "quay", to else "quay")
+          if to is some(slot) { berth.play(["on RED3 {slot}"[..]]) }
+          if aboard is some(slot) { berth.play(["off RED3 {slot}"[..]]) }
           (aboard, is_left) = (to, false)
         }
         :leave => if berth.leave_load().status() == 204 {

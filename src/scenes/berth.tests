@@ -1,10 +1,11 @@
 // One call on the server, and the steps that scenes take on it. ../story.tests has the
 // words for those steps.
-import json
+import json { Json }
 import server/scenarios { Reply, TestClient }
 import server/test_db
-import ../events { Change }
-import ../slots { Slot }
+import ../events { Change, CoverMove, Move }
+import ../names { Container, CoverName }
+import ../slots { Slot, Spot }
 import ../story
 import ./clients { add_clerk, add_line, planner, sign_up_agent }
 
@@ -79,81 +80,80 @@ pub fn Berth.send_plan(self, steps: [Str]) -> Reply {
 
 // ## Lists and lifts
 
-pub fn load_list(container: Str, slot: Str) -> Text {
-  `{"load":[` + json.object().put("container", container).put("slot", slot).finish() + "]}"
-}
-
 pub fn amendment_for(change: Change) -> Text {
   match change.order {
-    :load(slot) => load_list(change.container, "{slot}")
+    :load(slot) => json.object().put("load", [Spot { container: change.container, slot }]).finish()
     :discharge => json.object().put("discharge", [change.container]).finish()
     :withdraw => json.object().put("withdraw", [change.container]).finish()
   }
 }
 
-pub fn Berth.amend(self, line: Str, amendment: Str) -> Reply {
-  agent = if line == "RED" { @red } else { @blue }
-  agent.post("{@call}/lines/{line}/lists", amendment)
+// A planner sends the lists of a line that has no agent.
+pub fn Berth.send_lists(self, line: Str, amendment: Str) -> Reply {
+  by = match line {
+    "RED" => @red
+    "BLU" => @blue
+    else => planner()
+  }
+
+  by.post("{@call}/lines/{line}/lists", amendment)
 }
 
-pub fn Berth.give_slot(self, slot: Str) -> Reply { @amend("RED", load_list("REDU0000003", slot)) }
-
-pub fn place(slot: Slot?) -> Text {
-  if slot is some(found) { "{found}" } else { "quay" }
+pub fn Berth.amend(self, step: Str) -> Reply {
+  change = story.history([step]).changes.first() else panic("the step is a list change")
+  @send_lists(change.line, amendment_for(change))
 }
 
-// The quay is written "quay".
-pub fn lift_body(container: Str, from: Str, to: Str, at: Moment? = none) -> Text {
-  var body = json.object().put("crane", "QC1").put("container", container)
-  if from != "quay" { body = body.put("from", from) }
-  if to != "quay" { body = body.put("to", to) }
-  if at is some(time) { body = body.put("at", time) }
-  body.finish()
+// A field that's none is left out.
+data LiftBody is Json {
+  crane: Text = "QC1",
+  container: Container? = none,
+  from: Slot? = none,
+  to: Slot? = none,
+  cover: CoverName? = none,
+  move: CoverMove? = none,
+  at: Moment? = none,
+}
+
+pub fn box_lift_body(container: Container, move: Move, at: Moment? = none) -> Text {
+  json.encode(LiftBody { container, from: move.origin(), to: move.destination(), at })
+}
+
+// The step is a box's lift or a cover's.
+pub fn lift_body(step: Str, at: Moment? = none) -> Text {
+  told = story.history([step])
+  if told.lifts.first() is some(lift) { return box_lift_body(lift.container, lift.move, at) }
+  lift = told.cover_lifts.first() else panic("the step is a lift")
+  json.encode(LiftBody { cover: lift.cover, move: lift.move, at })
+}
+
+pub fn Berth.send_lift(self, step: Str, at: Moment? = none) -> Reply {
+  @clerk.post("{@call}/lifts", lift_body(step, at))
 }
 
 // Returns the lift's number.
-pub fn Berth.lift(self, container: Str, from: Str, to: Str, at: Moment? = none) -> Int {
-  @clerk.post("{@call}/lifts", lift_body(container, from, to, at)).int_at("number")
-}
-
-pub fn cover_body(cover: Str, move: Str, at: Moment? = none) -> Text {
-  var body = json.object().put("crane", "QC1").put("cover", cover).put("move", move)
-  if at is some(time) { body = body.put("at", time) }
-  body.finish()
-}
-
-// Returns the lift's number.
-pub fn Berth.lift_cover(self, cover: Str, move: Str, at: Moment? = none) -> Int {
-  @clerk.post("{@call}/lifts", cover_body(cover, move, at)).int_at("number")
+pub fn Berth.lift(self, step: Str, at: Moment? = none) -> Int {
+  @send_lift(step, at).int_at("number")
 }
 
 // Sends a story's list changes and lifts.
 pub fn Berth.play(self, steps: [Str]) {
   for step in steps {
     told = story.history([step])
-    for change in told.changes {
-      expect planner().post("{@call}/lines/{change.line}/lists", amendment_for(change)).status()
-        == 200
-    }
-
-    for lift in told.lifts {
-      _ = @lift(lift.container, place(lift.move.origin()), place(lift.move.destination()))
-    }
-
-    for lift in told.cover_lifts { _ = @lift_cover(lift.cover, lift.move.name) }
+    if not told.changes.is_empty() { expect @amend(step).status() == 200 }
+    if not told.lifts.is_empty() or not told.cover_lifts.is_empty() { _ = @lift(step) }
   }
 }
 
-// Discharges RED's first box from under BLU's, which is left on the quay. Returns the lift that
-// took BLU's off.
+// Discharges RED1 from under BLU1, which is left on the quay. Returns the lift that took BLU1 off.
 pub fn Berth.dig_out(self) -> Int {
-  expect @amend("RED", `{"discharge":["REDU0000001"]}`).status() == 200
-  number = @lift("BLUU0000001", "020184", "quay")
-  _ = @lift("REDU0000001", "020182", "quay")
+  expect @amend("discharge RED1").status() == 200
+  number = @lift("off BLU1 020184")
+  _ = @lift("off RED1 020182")
   number
 }
 
-pub fn Berth.put_back(self) { _ = @lift("BLUU0000001", "quay", "020182") }
+pub fn Berth.put_back(self) { _ = @lift("on BLU1 020182") }
 
 // ## Notes and decisions
 

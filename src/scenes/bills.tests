@@ -1,6 +1,6 @@
 // Jobs and draft invoices.
 import ../main { with_server }
-import ./berth { Berth, rates, why }
+import ./berth { Berth, rates, usual_plan, why }
 import ./clients { planner }
 
 with main
@@ -15,7 +15,7 @@ test "staff see each job with its lifts and its cause" {
       == `{"kind":"restow","container":"BLUU0000001","lifts":[1,3],"is_complete":true,`
         + `"cause":{"payer":"line","line":"RED","reason":"cargo","for_container":"REDU0000001"}}`
 
-    _ = berth.lift("REDU0000002", "060182", "060282")
+    berth.play(["shift RED2 060182 060282"])
     expect berth.jobs().json_at("jobs.2.cause") == `{"payer":"terminal","reason":"no_need"}`
     expect berth.red.get("{berth.call}/jobs").status() == 403
   })
@@ -53,12 +53,10 @@ test "a job that a planner puts down to the terminal leaves the invoice" {
 test "putting a mistake right is free, whether it's marked before or afterward" {
   is_marked_first = each(true, false)
   with_server(() => {
-    berth = Berth()
-    _ = berth.amend("RED", `{"discharge":["REDU0000002"]}`)
-    mark = "{berth.call}/lifts/{berth.lift("REDU0000002", "060182", "quay")}/mistake"
+    berth = Berth(usual_plan + ["discharge RED2"])
+    mark = "{berth.call}/lifts/{berth.lift("off RED2 060182")}/mistake"
     if is_marked_first { expect planner().post(mark, why).status() == 204 }
-    _ = berth.amend("RED", `{"withdraw":["REDU0000002"]}`)
-    _ = berth.lift("REDU0000002", "quay", "060182")
+    berth.play(["withdraw RED2", "on RED2 060182"])
     if not is_marked_first {
       expect berth.invoice("RED").json_at("total") == "210.00"
       expect planner().post(mark, why).status() == 204

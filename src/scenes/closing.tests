@@ -2,9 +2,7 @@
 import tasks
 import server/scenarios { kill, start }
 import ../main { with_server }
-import ./berth {
-  Berth, cover_body, leave_blue, lift_body, plan_body, rates, red1_under_p, usual_plan, why,
-}
+import ./berth { Berth, leave_blue, lift_body, plan_body, rates, red1_under_p, usual_plan, why }
 import ./clients { planner }
 
 with main
@@ -26,7 +24,7 @@ test "closing makes the drafts final, and nothing changes afterward" {
       ("PUT", "arrival", plan_body(usual_plan)[..]),
       ("PUT", "lines/RED/rates", rates),
       ("POST", "lines/RED/lists", `{"discharge":["REDU0000002"]}`),
-      ("POST", "lifts", lift_body("REDU0000002", "060182", "quay")[..]),
+      ("POST", "lifts", lift_body("off RED2 060182")[..]),
       ("POST", "lifts/{number}/void"[..], why),
       ("POST", "lifts/{number}/mistake"[..], why),
       ("POST", "left-ashore", leave_blue),
@@ -45,7 +43,7 @@ test "closing makes the drafts final, and nothing changes afterward" {
 test "if a box is lifted off as the call closes, just one of the two is accepted" {
   with_server(() => {
     berth = Berth()
-    body = lift_body("BLUU0000001", "020184", "quay")
+    body = lift_body("off BLU1 020184")
     closer = each(0, 1)
     statuses = simulate(only: [], () => tasks.map_index(2, i => {
       reply = if i == closer { berth.close() } else { berth.clerk.post("{berth.call}/lifts", body) }
@@ -59,7 +57,7 @@ test "if a box is lifted off as the call closes, just one of the two is accepted
 test "if a cover is opened as the call closes, just one of the two is accepted" {
   with_server(() => {
     berth = Berth(red1_under_p)
-    (body, closer) = (cover_body("P", "open"), each(0, 1))
+    (body, closer) = (lift_body("open P"), each(0, 1))
     statuses = simulate(only: [], () => tasks.map_index(2, i => {
       reply = if i == closer { berth.close() } else { berth.clerk.post("{berth.call}/lifts", body) }
       reply.status()

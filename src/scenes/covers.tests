@@ -58,7 +58,7 @@ test "an open cover holds the call, and isn't billed until it's closed" {
     berth = Berth(p_and_s + left_open)
     berth.expect_only_cover_remains()
 
-    closing = berth.lift_cover("P", "close")
+    closing = berth.lift("close P")
     expect berth.total("RED") == "300.00"
     expect berth.clerk.get("{berth.call}/remaining").json_at("can_close") == "true"
 

@@ -5,7 +5,7 @@ import server/scenarios { Reply }
 import server/test_db
 import ../main { with_server }
 import ../story
-import ./berth { Berth, leave_blue, left_open, lift_body, load_list, stacked, why }
+import ./berth { Berth, leave_blue, left_open, lift_body, stacked, usual_plan, why }
 import ./clients { planner }
 
 with main
@@ -36,7 +36,7 @@ test "a cut withdraws every line's undone work, and closes the call" {
   with_server(() => {
     berth = Berth(["arrives RED1 020182", "arrives RED2 020282"])
     berth.play(["discharge RED1", "discharge RED2", "load RED3 060182"])
-    expect berth.amend("BLU", load_list("BLUU0000001", "100182")).status() == 200
+    expect berth.amend("load BLU1 100182").status() == 200
     berth.play(["off RED1 020182"])
 
     reply = berth.cut()
@@ -135,8 +135,7 @@ test "a cut waits for a box on the quay to be put back, or to be left ashore by 
 
 test "only a planner cuts a call, and only once" {
   with_server(() => {
-    berth = Berth()
-    berth.play(["discharge RED2", "off RED2 060182"])
+    berth = Berth(usual_plan + ["discharge RED2", "off RED2 060182"])
     for client in [berth.clerk, berth.red] { expect berth.cut(by: client).status() == 403 }
     expect planner().post("/calls/99/cut", "").status() == 404
     expect berth.cut().body == `{"withdrawn":[]}` and berth.final_total("RED") == "100.00"
@@ -150,8 +149,8 @@ test "what a crane and an agent write during a cut comes wholly before it, or is
   with_server(() => {
     berth = Berth(["arrives RED1 020182", "discharge RED1", "load RED2 060182"])
     replies = simulate(only: [], () => tasks.map_index(4, i => match (first + i) % 4 {
-      0 => berth.clerk.post("{berth.call}/lifts", lift_body("REDU0000001", "020182", "quay"))
-      1 => berth.amend("BLU", load_list("BLUU0000001", "100182"))
+      0 => berth.send_lift("off RED1 020182")
+      1 => berth.amend("load BLU1 100182")
       else => berth.cut()
     }))
 
@@ -180,7 +179,7 @@ test "what a crane and an agent write during a cut comes wholly before it, or is
 test "if a box is lifted off during a cut, just one of the two is accepted" {
   with_server(() => {
     berth = Berth(stacked)
-    (body, cutter) = (lift_body("BLUU0000001", "020184", "quay"), each(0, 1))
+    (body, cutter) = (lift_body("off BLU1 020184"), each(0, 1))
     statuses = simulate(only: [], () => tasks.map_index(2, i => {
       reply = if i == cutter { berth.cut() } else { berth.clerk.post("{berth.call}/lifts", body) }
       reply.status()

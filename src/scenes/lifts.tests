@@ -2,7 +2,7 @@
 import tasks
 import server/scenarios { wait }
 import ../main { with_server }
-import ./berth { Berth, cover_body, lift_body, open_call, red1_under_p, why }
+import ./berth { Berth, lift_body, open_call, red1_under_p, usual_plan, why }
 import ./clients { add_clerk, is_allowed, planner }
 
 with main
@@ -14,20 +14,20 @@ test "a lift goes somewhere, at a time during the call, and is recorded by staff
     berth = Berth()
     path = "{berth.call}/lifts"
     wait(1h)
-    expect berth.red.post(path, lift_body("REDU0000002", "060182", "quay")).status() == 403
+    expect berth.red.post(path, lift_body("off RED2 060182")).status() == 403
     expect berth.red.get(path).status() == 403
     for refused in [
-      lift_body("REDU0000002", "quay", "quay"),
-      lift_body("REDU0000002", "060182", "060182"),
-      lift_body("REDU0000002", "060182", "quay", Clock.now() - 2h),
-      lift_body("REDU0000002", "060182", "quay", Clock.now() + 2m),
+      `{"crane":"QC1","container":"REDU0000002"}`,
+      lift_body("shift RED2 060182 060182"),
+      lift_body("off RED2 060182", Clock.now() - 2h),
+      lift_body("off RED2 060182", Clock.now() + 2m),
     ] {
       expect berth.clerk.post(path, refused).status() == 400
     }
 
-    unknown = berth.clerk.post("/calls/99/lifts", lift_body("REDU0000002", "060182", "quay"))
+    unknown = berth.clerk.post("/calls/99/lifts", lift_body("off RED2 060182"))
     expect unknown.status() == 404
-    expect berth.lift("REDU0000002", "060182", "quay", Clock.now() - 30m) == 1
+    expect berth.lift("off RED2 060182", Clock.now() - 30m) == 1
     expect berth.clerk.get(path).text_at("items.0.from") == "060182"
   })
 }
@@ -68,14 +68,14 @@ test "a cover's lift is numbered, timed and listed with the boxes'" {
     berth = Berth(red1_under_p)
     path = "{berth.call}/lifts"
     wait(1h)
-    expect berth.red.post(path, cover_body("P", "open")).status() == 403
+    expect berth.red.post(path, lift_body("open P")).status() == 403
     for at in [Clock.now() - 2h, Clock.now() + 2m] {
-      expect berth.clerk.post(path, cover_body("P", "open", at)).status() == 400
+      expect berth.clerk.post(path, lift_body("open P", at)).status() == 400
     }
 
-    expect berth.lift("REDU0000001", "020202", "quay") == 1
+    expect berth.lift("off RED1 020202") == 1
     expect berth.jobs().text_at("unexplained.0.problem") == "cover_closed"
-    expect berth.lift_cover("P", "open", Clock.now() - 5m) == 2
+    expect berth.lift("open P", Clock.now() - 5m) == 2
     expect berth.jobs().int_at("unexplained.size") == 0
     expect berth.clerk.get(path)
       .json_at("items.1")
@@ -86,7 +86,7 @@ test "a cover's lift is numbered, timed and listed with the boxes'" {
 test "cranes that record at once each get a number of their own" {
   with_server(() => {
     berth = Berth()
-    numbers = tasks.map_index(4, i => berth.lift("NEWU000000{i}", "quay", "100{i}82"))
+    numbers = tasks.map_index(4, i => berth.lift("on NEW{i} 100{i}82"))
     expect numbers.sorted() == [1, 2, 3, 4]
   })
 }
@@ -94,14 +94,13 @@ test "cranes that record at once each get a number of their own" {
 test "a lift and a change that have the same time go in the order that they were recorded" {
   is_listed_first = each(false, true)
   with_server(() => {
-    berth = Berth()
-    _ = berth.amend("RED", `{"discharge":["REDU0000002"]}`)
+    berth = Berth(usual_plan + ["discharge RED2"])
 
     // Entries get this time until the clock catches up with it.
     expect is_allowed("update call set last_entry_at = now() + interval '1 hour'")
-    if is_listed_first { _ = berth.amend("RED", `{"discharge":["REDU0000001"]}`) }
-    expect berth.lift("BLUU0000001", "020184", "quay") == 1
-    if not is_listed_first { _ = berth.amend("RED", `{"discharge":["REDU0000001"]}`) }
+    if is_listed_first { _ = berth.amend("discharge RED1") }
+    expect berth.lift("off BLU1 020184") == 1
+    if not is_listed_first { _ = berth.amend("discharge RED1") }
     expect berth.jobs().text_at("jobs.0.cause.payer")
       == if is_listed_first { "line" } else { "terminal" }
   })
@@ -110,10 +109,9 @@ test "a lift and a change that have the same time go in the order that they were
 test "a lift from a fast clock comes before whatever is recorded after it" {
   with_server(() => {
     berth = Berth()
-    _ = berth.lift("BLUU0000001", "020184", "quay", Clock.now() + 40s)
+    _ = berth.lift("off BLU1 020184", Clock.now() + 40s)
     wait(10s)
-    _ = berth.amend("RED", `{"discharge":["REDU0000001"]}`)
-    _ = berth.lift("REDU0000001", "020182", "quay")
+    berth.play(["discharge RED1", "off RED1 020182"])
     expect berth.jobs().json_at("jobs.0.cause") == `{"payer":"terminal","reason":"no_need"}`
     expect berth.jobs().int_at("unexplained.size") == 0
   })
@@ -122,7 +120,7 @@ test "a lift from a fast clock comes before whatever is recorded after it" {
 test "a retry doesn't record a lift twice, even if a reply is lost" {
   with_server(() => {
     (clerk, path) = (add_clerk().with_header("idempotency-key", "k"), "{open_call([])}/lifts")
-    body = lift_body("NEWU0000001", "quay", "100182")
+    body = lift_body("on NEW1 100182")
     _ = simulate(only: [:lost_reply], () => clerk.post(path, body))
     expect clerk.post(path, body).status() == 201
     expect clerk.get(path).int_at("items.size") == 1
@@ -131,15 +129,14 @@ test "a retry doesn't record a lift twice, even if a reply is lost" {
 
 test "an unexplained lift is cleared by recording the missing one, or by voiding it" {
   with_server(() => {
-    berth = Berth()
-    _ = berth.amend("RED", `{"discharge":["REDU0000001"]}`)
+    berth = Berth(usual_plan + ["discharge RED1"])
     wait(10m)
-    _ = berth.lift("REDU0000001", "020182", "quay")
-    mistyped = berth.lift("REDU0000009", "060182", "quay")
+    berth.play(["off RED1 020182"])
+    mistyped = berth.lift("off RED9 060182")
     expect berth.jobs().int_at("unexplained.size") == 2 and berth.jobs().int_at("jobs.size") == 0
     expect berth.jobs().text_at("unexplained.0.problem") == "under_another_box"
 
-    _ = berth.lift("BLUU0000001", "020184", "quay", Clock.now() - 5m)
+    _ = berth.lift("off BLU1 020184", Clock.now() - 5m)
     _ = berth.clerk.post("{berth.call}/lifts/{mistyped}/void", why)
     expect berth.jobs().int_at("unexplained.size") == 0 and berth.jobs().int_at("jobs.size") == 2
   })
@@ -150,7 +147,7 @@ test "an unexplained lift is cleared by recording the missing one, or by voiding
 test "a voided lift stays on record, with who voided it and why" {
   with_server(() => {
     berth = Berth()
-    number = berth.lift("REDU0000002", "060182", "quay")
+    number = berth.lift("off RED2 060182")
     expect berth.clerk.post("{berth.call}/lifts/{number}/void", `{"reason":" "}`).status() == 400
     expect berth.clerk.post("{berth.call}/lifts/99/void", why).status() == 404
     expect berth.clerk.post("{berth.call}/lifts/{number}/void", why).status() == 204
@@ -166,7 +163,7 @@ test "a lift that's voided or marked twice keeps the first note" {
   kind = each("void", "mistake")
   with_server(() => {
     berth = Berth()
-    path = "{berth.call}/lifts/{berth.lift("REDU0000002", "060182", "quay")}/{kind}"
+    path = "{berth.call}/lifts/{berth.lift("off RED2 060182")}/{kind}"
     for body in [why, `{"reason":"again"}`] { expect planner().post(path, body).status() == 204 }
     notes = berth.clerk.get("{berth.call}/notes")
     expect notes.int_at("items.size") == 1 and notes.text_at("items.0.reason") != "again"
@@ -178,7 +175,7 @@ test "only a planner voids a marked lift, and one that's recorded again has to b
     berth = Berth(["arrives RED1 020182", "discharge RED1"])
     wait(1m)
     at = Clock.now()
-    expect berth.note(berth.lift("REDU0000001", "020182", "quay", at), "mistake").status() == 204
+    expect berth.note(berth.lift("off RED1 020182", at), "mistake").status() == 204
     wait(1m)
     berth.play(["withdraw RED1", "on RED1 020182"])
 
@@ -187,7 +184,7 @@ test "only a planner voids a marked lift, and one that's recorded again has to b
     expect refused.text_at("error") == "only a planner may void a lift that's marked as a mistake"
 
     expect berth.note(1, "void").status() == 204
-    expect berth.lift("REDU0000001", "020182", "quay", at) == 3 and berth.total("RED") == "210.00"
+    expect berth.lift("off RED1 020182", at) == 3 and berth.total("RED") == "210.00"
     expect berth.note(1, "mistake").status() == 409
     expect berth.note(3, "mistake").status() == 204 and berth.total("RED") == "0.00"
   })

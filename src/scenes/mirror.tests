@@ -7,7 +7,7 @@ import ../main { with_server }
 import ../names { Container }
 import ../replay { History }
 import ../slots { Slot }
-import ./berth { Berth, amendment_for, lift_body, open_call, place, why }
+import ./berth { Berth, amendment_for, box_lift_body, open_call, why }
 import ./clients { planner }
 
 with main
@@ -24,7 +24,7 @@ type Mirror { berth: Berth, history: History, leads: List<Lead>, decisions: Int 
 fn Mirror.next_entry(self) -> Int { 1 + @history.changes.size + @history.lifts.size + @decisions }
 
 fn Mirror.amend(edit self, change: Change) {
-  reply = planner().post("{@berth.call}/lines/{change.line}/lists", amendment_for(change))
+  reply = @berth.send_lists(change.line, amendment_for(change))
   if reply.status() != 409 and reply.int_at("changes") == 1 {
     @history.changes.push(Change { ..change, number: @next_entry() })
   }
@@ -32,8 +32,8 @@ fn Mirror.amend(edit self, change: Change) {
 
 fn Mirror.lift(edit self, container: Container, move: Move) {
   at = @leads.get(@history.lifts.size).map(lead => Clock.now() + 1s * lead)
-  body = lift_body(container, place(move.origin()), place(move.destination()), at)
-  number = planner().post("{@berth.call}/lifts", body).int_at("number")
+  body = box_lift_body(container, move, at)
+  number = @berth.clerk.post("{@berth.call}/lifts", body).int_at("number")
   expect number == 1 + @history.lifts.size
   @history.lifts.push(Lift { number, entry: @next_entry(), at: Moment.epoch(), container, move })
 }

@@ -2,7 +2,7 @@
 import json
 import tasks
 import ../main { with_server }
-import ./berth { Berth, load_list, open_call, plan_body, usual_plan, work_hold }
+import ./berth { Berth, open_call, plan_body, usual_plan, work_hold }
 import ./clients { add_agent, add_clerk, is_allowed, planner }
 
 with main
@@ -116,19 +116,19 @@ test "a line amends its own lists, and an amendment is taken whole or not at all
     berth = Berth()
     path = "{berth.call}/lines/RED/lists"
     first = `{"discharge":["REDU0000001"],"load":[{"container":"REDU0000003","slot":"100182"}]}`
-    expect berth.amend("RED", first).int_at("changes") == 2
-    expect berth.amend("RED", first).int_at("changes") == 0
+    expect berth.send_lists("RED", first).int_at("changes") == 2
+    expect berth.send_lists("RED", first).int_at("changes") == 0
     expect berth.red.get(path).body == first
     expect berth.blue.get("{berth.call}/lines/BLU/lists").body == `{"discharge":[],"load":[]}`
     for client in [berth.blue, berth.clerk] {
       expect client.get(path).status() == 403 and client.post(path, first).status() == 403
     }
 
-    refused = berth.amend("RED", `{"discharge":["REDU0000002"],"withdraw":["REDU0000009"]}`)
+    refused = berth.send_lists("RED", `{"discharge":["REDU0000002"],"withdraw":["REDU0000009"]}`)
     expect refused.status() == 409 and refused.text_at("code") == "not_listed"
     expect refused.text_at("error") == "REDU0000009 isn't on this line's lists"
     twice = `{"discharge":["REDU0000001"],"withdraw":["REDU0000001"]}`
-    expect berth.amend("RED", twice).status() == 400
+    expect berth.send_lists("RED", twice).status() == 400
     expect berth.red.get(path).body == first
 
     expect planner().post(path, `{"withdraw":["REDU0000001"]}`).int_at("changes") == 1
@@ -138,8 +138,7 @@ test "a line amends its own lists, and an amendment is taken whole or not at all
 
 test "a new arrival plan can't contradict the lists" {
   with_server(() => {
-    berth = Berth()
-    _ = berth.amend("BLU", `{"discharge":["BLUU0000001"]}`)
+    berth = Berth(usual_plan + ["discharge BLU1"])
     refused = planner().put("{berth.call}/arrival", plan.replace(`"BLU"`, `"RED"`))
     expect refused.text_at("code") == "not_in_plan"
   })
@@ -148,9 +147,7 @@ test "a new arrival plan can't contradict the lists" {
 test "when two lines ask for one slot at once, only one gets it" {
   with_server(() => {
     (berth, lines) = (Berth(), ["RED", "BLU"])
-    statuses = tasks.map_index(2, i => {
-      berth.amend(lines[i], load_list("NEWU000000{i}", "100182")).status()
-    })
+    statuses = tasks.map_index(2, i => { berth.amend("load NEW{i} 100182 by {lines[i]}").status() })
 
     expect statuses.sorted() == [200, 409]
   })

@@ -3,9 +3,9 @@ import json
 import server/access_test { Customer }
 import server/two_worlds
 import ../main { with_server }
-import ./berth {
-  Berth, cover_body, lift_body, load_list, open_call, plan_body, rates, red1_under_p, work_hold,
-}
+import ../slots { Spot }
+import ../story
+import ./berth { Berth, lift_body, open_call, plan_body, rates, red1_under_p, work_hold }
 import ./clients { add_agent, planner }
 
 with main
@@ -18,30 +18,23 @@ fn set_up_line(name: Str) -> Customer {
   line = name.upper_ascii()
   agent = add_agent(line)
   call = open_call([line])
-  (arrived, loaded) = ("{line[..3]}U0000001", "{line[..3]}U0000002")
-  plan = plan_body([
-    "arrives {line[..3]}1 020182"[..],
-    "cover {line}P 2 2,4"[..],
-    "cover {line}S 2 1,3"[..],
-  ])
-  owned = plan.replace(json.quote(line[..3]), json.quote(line))
+  box = line[..3]
+  (arrived, loaded) = (story.container("{box}1"), story.container("{box}2"))
+  plan =
+    plan_body(["arrives {box}1 020182"[..], "cover {line}P 2 2,4"[..], "cover {line}S 2 1,3"[..]])
+  owned = plan.replace(json.quote(box), json.quote(line))
   expect planner().put("{call}/arrival", owned).status() == 204
 
   for amendment in [
     json.object().put("discharge", [arrived]).finish(),
     json.object().put("withdraw", [arrived]).finish(),
-    load_list(loaded, "060182"),
+    json.object().put("load", [Spot { container: loaded, slot: story.slot("060182") }]).finish(),
   ] {
     expect agent.post("{call}/lines/{line}/lists", amendment).status() == 200
   }
 
-  for lift in [
-    lift_body(arrived, "020182", "quay"),
-    lift_body(loaded, "quay", "060182"),
-    lift_body(loaded, "060182", "quay"),
-    cover_body("{line}P", "open"),
-  ] {
-    expect planner().post("{call}/lifts", lift).status() == 201
+  for step in ["off {box}1 020182", "on {box}2 060182", "off {box}2 060182", "open {line}P"] {
+    expect planner().post("{call}/lifts", lift_body(step)).status() == 201
   }
 
   decision = json.object().put("container", loaded).put("reason", name).finish()
@@ -91,26 +84,26 @@ test "a line can't tell what another has listed away from its own work, or how o
   two_worlds.run(with_server, except: telling_writes, worlds => {
     berth = Berth()
     _ = worlds.secretly(owner: berth.blue, outsiders: [berth.red], () => {
-      _ = berth.amend("BLU", load_list("BLUU0000002", "100182"))
-      berth.amend("BLU", load_list("BLUU0000002", "140182"))
+      _ = berth.amend("load BLU2 100182")
+      berth.amend("load BLU2 140182")
     })
 
     // None of these loads that box, or asks for its slot.
-    for amendment in [
-      `{"withdraw":["BLUU0000002"]}`,
-      `{"discharge":["BLUU0000002"]}`,
-      load_list("REDU0000003", "100182")[..],
-      load_list("REDU0000003", "140184")[..],
-      `{"withdraw":["REDU0000003"]}`,
+    for step in [
+      "withdraw BLU2 by RED",
+      "discharge BLU2 by RED",
+      "load RED3 100182",
+      "load RED3 140184",
+      "withdraw RED3",
     ] {
-      _ = berth.amend("RED", amendment)
+      _ = berth.amend(step)
     }
 
     _ = berth.dig_out()
     berth.put_back()
-    _ = berth.lift("BLUU0000002", "quay", "140182")
+    _ = berth.lift("on BLU2 140182")
     if is_closed {
-      _ = berth.amend("BLU", load_list("BLUU0000002", "140182"))
+      _ = berth.amend("load BLU2 140182")
       expect berth.close().status() == 204
     }
 
@@ -123,7 +116,7 @@ test "nor what another has listed under the cover beside its own" {
   two_worlds.run(with_server, except: telling_writes, worlds => {
     berth = Berth(red1_under_p)
     _ = worlds.secretly(owner: berth.blue, outsiders: [berth.red], () => {
-      berth.amend("BLU", load_list("BLUU0000002", "020104"))
+      berth.amend("load BLU2 020104")
     })
 
     berth.play(["open S", "discharge RED1"] + work_hold + ["close S"])
@@ -136,15 +129,11 @@ test "a refusal doesn't show what another line will discharge" {
   two_worlds.run(with_server, worlds => {
     berth = Berth()
     _ = worlds.secretly(owner: berth.blue, outsiders: [berth.red], () => {
-      berth.amend("BLU", `{"discharge":["BLUU0000001"]}`)
+      berth.amend("discharge BLU1")
     })
 
-    for amendment in [
-      `{"discharge":["BLUU0000001"]}`,
-      `{"withdraw":["BLUU0000001"]}`,
-      load_list("BLUU0000001", "100182")[..],
-    ] {
-      expect berth.amend("RED", amendment).status() == 409
+    for step in ["discharge BLU1", "withdraw BLU1", "load BLU1 100182"] {
+      expect berth.amend("{step} by RED").status() == 409
     }
   })
 }
@@ -152,19 +141,19 @@ test "a refusal doesn't show what another line will discharge" {
 test "a refusal doesn't show which box has taken a slot, or which slot a listed box has" {
   set_time_limit(5m)
   (other_load, asked) = each(
-    (load_list("TANU0000002", "110182"), load_list("REDU0000003", "100182")),
-    (load_list("BLUU0000002", "140182"), load_list("BLUU0000002", "180182")),
+    ("load TAN2 110182 by BLU", "load RED3 100182"),
+    ("load BLU2 140182", "load BLU2 180182 by RED"),
   )
   two_worlds.run(with_server, except: telling_writes, worlds => {
     berth = Berth()
-    _ = berth.amend("RED", load_list("REDU0000003", "220182"))
+    _ = berth.amend("load RED3 220182")
     _ = worlds.secretly_either(
       owner: berth.blue,
       outsiders: [berth.red],
-      () => berth.amend("BLU", load_list("BLUU0000002", "090182")),
-      () => berth.amend("BLU", other_load),
+      () => berth.amend("load BLU2 090182"),
+      () => berth.amend(other_load),
     )
-    expect berth.amend("RED", asked).status() == 409
+    expect berth.amend(asked).status() == 409
   })
 }
 
@@ -177,7 +166,7 @@ test "a line can't tell what another is charged" {
       planner().put("{berth.call}/lines/BLU/rates", rates.replace("100.00", "77.00"))
     })
 
-    _ = berth.amend("BLU", `{"discharge":["BLUU0000001"]}`)
+    _ = berth.amend("discharge BLU1")
     _ = berth.dig_out()
     if is_closed { expect berth.close().status() == 204 }
   })

@@ -17,7 +17,7 @@ test "a call that was open before lifts had their own numbers keeps its order, a
     "insert into lift values (1, 2, now(), 'QC1', 'BLUU0000001', '020182', null, 1)",
   ]
   with_upgraded_server(12, inserts, () => {
-    put_back = planner().post("/calls/1/lifts", lift_body("BLUU0000001", "quay", "060182"))
+    put_back = planner().post("/calls/1/lifts", lift_body("on BLU1 060182"))
     expect put_back.int_at("number") == 3
     expect planner().get("/calls/1/lines/RED/invoice").int_at("items.0.first_lift") == 2
   })
@@ -79,7 +79,7 @@ test "on a call that was open already, a decision and a slot go by their times" 
     berth = Berth.of("/calls/1")
     expect berth.tasks() == if is_after { put_back_to("020282") } else { "[]" }
 
-    _ = berth.give_slot("020382")
+    berth.play(["load RED3 020382"])
     expect berth.tasks() == put_back_to("020382")
     expect berth.leave_load().status() == 204 and berth.close().status() == 204
     expect berth.clerk.get("/calls/1/notes").int_at("items.size") == 2
@@ -113,7 +113,7 @@ test "a call from before covers has none, and a hatch rate of 0.00" {
     berth = Berth.of("/calls/1")
     expect berth.clerk.get("/calls/1/arrival").body == plan_body(["arrives RED1 020202"])
     _ = berth.send_plan(red1_under_p)
-    for move in ["open", "close"] { _ = berth.lift_cover("P", move) }
+    for move in ["open", "close"] { _ = berth.lift("{move} P") }
     expect berth.invoice("RED").json_at("items.0.amount") == "0.00"
   })
 }
