@@ -4,24 +4,24 @@ import server/scenarios { wait }
 import server/test_db
 import ../generated
 import ../main { with_server }
-import ./berth { Berth, leave_blue, put_back_to, usual_plan }
-import ./clients { is_allowed, planner, sign_up }
+import ./berth { Berth, put_back_to, usual_plan }
+import ./clients { is_allowed, sign_up }
 
 with main
 
 test "a box that was taken off remains to be put back, until a planner decides otherwise" {
   with_server(() => {
     berth = Berth()
-    (remaining, decide) = ("{berth.call}/remaining", "{berth.call}/left-ashore")
-    expect planner().post(decide, leave_blue).text_at("code") == "not_waiting"
+    remaining = "{berth.call}/remaining"
+    expect berth.leave_ashore("BLU1").text_at("code") == "not_waiting"
 
     number = berth.dig_out()
     expect berth.clerk.get(remaining).body
       == `{"can_close":false,"tasks":[{"action":"put_back","container":"BLUU0000001"}],"unexplained":[]}`
     expect berth.red.get(remaining).status() == 403
 
-    expect berth.clerk.post(decide, leave_blue).status() == 403
-    expect planner().post(decide, leave_blue).status() == 204
+    expect berth.leave_ashore("BLU1", by: berth.clerk).status() == 403
+    expect berth.leave_ashore("BLU1").status() == 204
     expect berth.clerk.get(remaining).json_at("can_close") == "true"
     expect berth.jobs().text_at("jobs.0.kind") == "left_ashore"
     expect berth.clerk.get("{berth.call}/notes").int_at("items.0.lift") == number
@@ -35,7 +35,7 @@ test "a call doesn't close while a box is ashore with no decision" {
     expect berth.close().text_at("code") == "work_remains"
     expect berth.red.get(berth.call).json_at("closed_at") == "null"
 
-    _ = planner().post("{berth.call}/left-ashore", leave_blue)
+    _ = berth.leave_ashore("BLU1")
     expect berth.clerk.post("{berth.call}/close", "").status() == 403
     expect berth.close().status() == 204
     expect berth.invoice("RED").text_at("items.0.kind") == "left_ashore"
@@ -45,7 +45,7 @@ test "a call doesn't close while a box is ashore with no decision" {
 test "no decision leaves a cover open, even if it's named like a container" {
   with_server(() => {
     berth = Berth(["arrives RED1 020202", "cover BLUU0000001 2 2", "open BLUU0000001"])
-    expect planner().post("{berth.call}/left-ashore", leave_blue).text_at("code") == "not_waiting"
+    expect berth.leave_ashore("BLU1").text_at("code") == "not_waiting"
     expect berth.close().status() == 409
   })
 }
@@ -59,18 +59,18 @@ const load_waiting: List<Str> = usual_plan
 test "a new slot cancels the decision to leave a box ashore" {
   with_server(() => {
     berth = Berth(load_waiting)
-    expect berth.leave_load().status() == 204
-    expect berth.totals() == ("110.00", "200.00")
+    expect berth.leave_ashore("RED3").status() == 204
+    expect berth.total("RED") == "110.00" and berth.total("BLU") == "200.00"
 
     expect berth.amend("load RED3 020282").int_at("changes") == 1
     expect berth.tasks() == put_back_to("020282")
     expect berth.close().status() == 409
     expect berth.jobs().text_at("jobs.1.kind") == "restow"
-    expect berth.totals() == ("110.00", "100.00")
+    expect berth.total("RED") == "110.00" and berth.total("BLU") == "100.00"
 
     berth.play(["on RED3 020282"])
     expect berth.close().status() == 204
-    expect berth.totals() == ("110.00", "250.50")
+    expect berth.total("RED") == "110.00 final" and berth.total("BLU") == "250.50 final"
   })
 }
 
@@ -78,10 +78,10 @@ test "a planner may decide again, and only another new slot cancels that" {
   with_server(() => {
     berth = Berth(load_waiting)
     other = sign_up("other", `{"name":"Pat","role":"planner"}`)
-    _ = berth.leave_load()
+    _ = berth.leave_ashore("RED3")
     berth.play(["load RED3 020282"])
     wait(1h)
-    expect berth.leave_load("still no room", by: other).status() == 204
+    expect berth.leave_ashore("RED3", "still no room", by: other).status() == 204
 
     notes = berth.clerk.get("{berth.call}/notes")
     expect notes.int_at("items.size") == 2
@@ -97,10 +97,10 @@ test "a planner may decide again, and only another new slot cancels that" {
     expect berth.amend("load RED3 100182").text_at("code") == "slot_taken"
     berth.play(["withdraw BLU2"])
     expect berth.amend("load RED3 020282").int_at("changes") == 0
-    expect berth.leave_load().text_at("code") == "not_waiting"
+    expect berth.leave_ashore("RED3").text_at("code") == "not_waiting"
     expect berth.clerk.get("{berth.call}/notes").body == notes.body
     expect berth.clerk.get("{berth.call}/remaining").json_at("can_close") == "true"
-    expect berth.totals() == ("110.00", "200.00")
+    expect berth.total("RED") == "110.00" and berth.total("BLU") == "200.00"
 
     berth.play(["load RED3 020382"])
     expect berth.tasks() == put_back_to("020382")
@@ -111,9 +111,9 @@ test "a slot that's received before the decision doesn't cancel it" {
   with_server(() => {
     berth = Berth(load_waiting)
     berth.play(["load RED3 020282"])
-    expect berth.leave_load().status() == 204
+    expect berth.leave_ashore("RED3").status() == 204
     expect berth.tasks() == "[]" and berth.close().status() == 204
-    expect berth.totals() == ("110.00", "200.00")
+    expect berth.total("RED") == "110.00 final" and berth.total("BLU") == "200.00 final"
   })
 }
 
@@ -122,7 +122,7 @@ test "if a new slot and a decision come at once, the box remains unless the deci
     berth = Berth(load_waiting)
     first = each(0, 1)
     statuses = simulate(only: [], () => tasks.map_index(3, i => {
-      reply = if i == first { berth.amend("load RED3 020282") } else { berth.leave_load() }
+      reply = if i == first { berth.amend("load RED3 020282") } else { berth.leave_ashore("RED3") }
       reply.status()
     }))
 
@@ -172,7 +172,7 @@ test "a call never closes without a listed load, unless it was left ashore after
           if aboard is some(slot) { berth.play(["off RED3 {slot}"[..]]) }
           (aboard, is_left) = (to, false)
         }
-        :leave => if berth.leave_load().status() == 204 {
+        :leave => if berth.leave_ashore("RED3").status() == 204 {
           expect not is_left
           is_left = true
           decisions += 1
@@ -200,9 +200,9 @@ const misloaded: List<Str> = [
 test "a load that never reached its slot is free if the box is left ashore, as is making way for it" {
   with_server(() => {
     berth = Berth(misloaded)
-    berth.leave_red1()
+    expect berth.leave_ashore("RED1").status() == 204
     expect berth.reasons() == ["shift admitted", "load admitted", "left_ashore misplaced"]
-    expect berth.close().status() == 204 and berth.final_total("RED") == "0.00"
+    expect berth.close().status() == 204 and berth.total("RED") == "0.00 final"
   })
 }
 
@@ -210,11 +210,11 @@ test "it's billed after all if a new slot cancels the decision, or the box goes 
   ending: List<Str> = each(["load RED1 060182", "on RED1 060182"], ["on RED1 020182"])
   with_server(() => {
     berth = Berth(misloaded)
-    berth.leave_red1()
+    expect berth.leave_ashore("RED1").status() == 204
     berth.play(ending[..1])
     expect berth.total("RED") == "170.00"
     berth.play(ending[1..])
-    expect berth.close().status() == 204 and berth.final_total("RED") == "170.00"
+    expect berth.close().status() == 204 and berth.total("RED") == "170.00 final"
   })
 }
 
@@ -222,7 +222,7 @@ test "a load that did reach its slot is billed, though the box is left ashore" {
   with_server(() => {
     berth =
       Berth(["load RED1 020182", "on RED1 020282", "shift RED1 020282 020182", "off RED1 020182"])
-    berth.leave_red1()
-    expect berth.close().status() == 204 and berth.final_total("RED") == "110.00"
+    expect berth.leave_ashore("RED1").status() == 204
+    expect berth.close().status() == 204 and berth.total("RED") == "110.00 final"
   })
 }

@@ -1,6 +1,7 @@
 // One call on the server, and the steps that scenes take on it. ../story.tests has the
 // words for those steps.
 import json { Json }
+import tasks
 import server/scenarios { Reply, TestClient }
 import server/test_db
 import ../events { Change, CoverMove, Move }
@@ -164,21 +165,39 @@ pub fn Berth.note(self, lift: Int, kind: Str, by: TestClient = planner()) -> Rep
   by.post("{@call}/lifts/{lift}/{kind}", why)
 }
 
-pub const leave_blue: Str = `{"container":"BLUU0000001","reason":"its door is broken"}`
-
-pub fn Berth.leave_load(self, reason: Str = "no room", by: TestClient = planner()) -> Reply {
-  decision = json.object().put("container", "REDU0000003").put("reason", reason).finish()
-  by.post("{@call}/left-ashore", decision)
+pub fn decision_body(container: Container, reason: Str = "no room") -> Text {
+  json.object().put("container", container).put("reason", reason).finish()
 }
 
-pub fn Berth.leave_red1(self) {
-  decision = `{"container":"REDU0000001","reason":"there's no time"}`
-  expect planner().post("{@call}/left-ashore", decision).status() == 204
+pub fn Berth.leave_ashore(
+  self,
+  box: Str,
+  reason: Str = "no room",
+  by: TestClient = planner(),
+) -> Reply {
+  by.post("{@call}/left-ashore", decision_body(story.container(box), reason))
 }
+
+// ## Closing and cutting
 
 pub fn Berth.close(self) -> Reply { planner().post("{@call}/close", "") }
 
 pub fn Berth.cut(self, by: TestClient = planner()) -> Reply { by.post("{@call}/cut", "") }
+
+// Has a clerk record the lift just as `finish` closes or cuts the call, in each order, and expects
+// one of the two to be refused. `success` is the status that `finish` gets if it wins, and this
+// returns whether it did.
+pub fn Berth.race_lift(self, step: Str, success: Int, finish: concurrent fn() -> Reply) -> Bool {
+  finisher = each(0, 1)
+  statuses = simulate(only: [], () => tasks.map_index(2, i => {
+    reply = if i == finisher { finish() } else { @send_lift(step) }
+    reply.status()
+  }))
+
+  (finished, lifted) = (statuses[finisher], statuses[1 - finisher])
+  expect (finished, lifted) == (success, 409) or (finished, lifted) == (409, 201)
+  finished == success
+}
 
 // ## Reports
 
@@ -200,16 +219,11 @@ pub fn put_back_to(slot: Str) -> Text {
 
 pub fn Berth.invoice(self, line: Str) -> Reply { planner().get("{@call}/lines/{line}/invoice") }
 
-pub fn Berth.total(self, line: Str) -> Text { @invoice(line).json_at("total") }
-
-// RED's and BLU's.
-pub fn Berth.totals(self) -> (Text, Text) {
-  (@invoice("RED").json_at("total"), @invoice("BLU").json_at("total"))
-}
-
-pub fn Berth.final_total(self, line: Str) -> Text {
-  expect @invoice(line).json_at("is_final") == "true"
-  @total(line)
+// As in "250.50" for a draft, or "250.50 final".
+pub fn Berth.total(self, line: Str) -> Text {
+  invoice = @invoice(line)
+  total = invoice.json_at("total")
+  if invoice.json_at("is_final") == "true" { "{total} final" } else { total }
 }
 
 // The call's own row, its list changes and its invoices.

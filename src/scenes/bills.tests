@@ -26,7 +26,7 @@ test "a line sees its own invoice grow, at its own rates" {
     berth = Berth()
     _ = planner().put("{berth.call}/lines/BLU/rates", rates.replace("150.50", "999"))
     _ = berth.dig_out()
-    expect berth.invoice("RED").json_at("total") == "100.00"
+    expect berth.total("RED") == "100.00"
     berth.put_back()
 
     path = "{berth.call}/lines/RED/invoice"
@@ -46,7 +46,7 @@ test "a job that a planner puts down to the terminal leaves the invoice" {
     berth.put_back()
     for client in [berth.clerk, berth.red] { expect client.post(path, why).status() == 403 }
     expect planner().post(path, why).status() == 204
-    expect berth.invoice("RED").json_at("total") == "100.00"
+    expect berth.total("RED") == "100.00"
   })
 }
 
@@ -58,11 +58,11 @@ test "putting a mistake right is free, whether it's marked before or afterward" 
     if is_marked_first { expect planner().post(mark, why).status() == 204 }
     berth.play(["withdraw RED2", "on RED2 060182"])
     if not is_marked_first {
-      expect berth.invoice("RED").json_at("total") == "210.00"
+      expect berth.total("RED") == "210.00"
       expect planner().post(mark, why).status() == 204
     }
 
-    expect berth.invoice("RED").json_at("total") == "0.00"
+    expect berth.total("RED") == "0.00"
     expect berth.jobs().json_at("jobs.0.cause") == `{"payer":"terminal","reason":"admitted"}`
     expect berth.jobs().json_at("jobs.1.cause") == `{"payer":"terminal","reason":"put_right"}`
   })
@@ -85,7 +85,7 @@ test "once the plan has a box, the line that had listed it for loading doesn't p
     berth = Berth(arrivals + crossed_lists)
     berth.play(["off GRN1 020184", "off BLU1 020182", "on GRN1 020182"])
     berth.close_with_grn1_in(arrivals)
-    expect (berth.final_total("BLU"), berth.final_total("RED")) == ("250.50", "0.00")
+    expect berth.total("BLU") == "250.50 final" and berth.total("RED") == "0.00 final"
   })
 }
 
@@ -96,6 +96,6 @@ test "nor to reach it, but it does pay for clearing the slot that it asked for" 
     berth.play(["off GRN2 020186", "off GRN1 020184", "off BLU1 020182"])
     berth.play(["on GRN1 020182", "on GRN2 020184"])
     berth.close_with_grn1_in(arrivals)
-    expect (berth.final_total("BLU"), berth.final_total("RED")) == ("401.00", "60.00")
+    expect berth.total("BLU") == "401.00 final" and berth.total("RED") == "60.00 final"
   })
 }

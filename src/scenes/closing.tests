@@ -1,8 +1,7 @@
 // Closing a call.
-import tasks
 import server/scenarios { kill, start }
 import ../main { with_server }
-import ./berth { Berth, leave_blue, lift_body, plan_body, rates, red1_under_p, usual_plan, why }
+import ./berth { Berth, decision_body, lift_body, plan_body, rates, red1_under_p, usual_plan, why }
 import ./clients { planner }
 
 with main
@@ -27,14 +26,14 @@ test "closing makes the drafts final, and nothing changes afterward" {
       ("POST", "lifts", lift_body("off RED2 060182")[..]),
       ("POST", "lifts/{number}/void"[..], why),
       ("POST", "lifts/{number}/mistake"[..], why),
-      ("POST", "left-ashore", leave_blue),
+      ("POST", "left-ashore", decision_body("BLUU0000001")[..]),
     ] {
       expect planner().call(method, "{berth.call}/{path}", body).text_at("code") == "call_closed"
     }
 
     expect planner().get("{berth.call}/invoices").body
       == drafts.body.replace(`"is_final":false`, `"is_final":true`)
-    expect berth.invoice("RED").json_at("total") == "250.50"
+    expect berth.total("RED") == "250.50 final"
     expect berth.invoice("BLU").int_at("items.size") == 0
     expect berth.red.get("{berth.call}/invoices").status() == 403
   })
@@ -43,27 +42,14 @@ test "closing makes the drafts final, and nothing changes afterward" {
 test "if a box is lifted off as the call closes, just one of the two is accepted" {
   with_server(() => {
     berth = Berth()
-    body = lift_body("off BLU1 020184")
-    closer = each(0, 1)
-    statuses = simulate(only: [], () => tasks.map_index(2, i => {
-      reply = if i == closer { berth.close() } else { berth.clerk.post("{berth.call}/lifts", body) }
-      reply.status()
-    }))
-
-    expect statuses.sorted() == [201, 409] or statuses.sorted() == [204, 409]
+    _ = berth.race_lift("off BLU1 020184", success: 204, () => berth.close())
   })
 }
 
 test "if a cover is opened as the call closes, just one of the two is accepted" {
   with_server(() => {
     berth = Berth(red1_under_p)
-    (body, closer) = (lift_body("open P"), each(0, 1))
-    statuses = simulate(only: [], () => tasks.map_index(2, i => {
-      reply = if i == closer { berth.close() } else { berth.clerk.post("{berth.call}/lifts", body) }
-      reply.status()
-    }))
-
-    expect statuses.sorted() == [201, 409] or statuses.sorted() == [204, 409]
+    _ = berth.race_lift("open P", success: 204, () => berth.close())
   })
 }
 
@@ -77,7 +63,6 @@ test "whatever fails as a call closes, a retry leaves it closed with each job bi
     _ = simulate(() => closer.post("{berth.call}/close", ""))
     expect closer.post("{berth.call}/close", "").status() == 204
 
-    invoice = berth.invoice("RED")
-    expect invoice.json_at("is_final") == "true" and invoice.json_at("total") == "250.50"
+    expect berth.total("RED") == "250.50 final"
   })
 }

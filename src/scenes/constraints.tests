@@ -4,7 +4,7 @@ import tasks
 import server/db
 import server/test_db
 import ../main { with_server }
-import ./berth { Berth, leave_blue, open_call, rates, why }
+import ./berth { Berth, open_call, rates, why }
 import ./clients { add_line, is_allowed, planner }
 
 with main
@@ -14,7 +14,7 @@ with main
 fn finished_berth() -> Berth {
   berth = Berth()
   _ = berth.dig_out()
-  expect planner().post("{berth.call}/left-ashore", leave_blue).status() == 204
+  expect berth.leave_ashore("BLU1").status() == 204
   for line in ["TAN", "GREEN"] { expect add_line(line).status() == 201 }
   expect planner().put("{berth.call}/lines/TAN/rates", rates).status() == 204
   _ = open_call([])

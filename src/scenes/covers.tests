@@ -1,6 +1,6 @@
 // Whole calls of a ship with hatch covers.
 import ../main { with_server }
-import ./berth { Berth, left_open, p_and_s, rates_without_hatch, why, work_hold }
+import ./berth { Berth, left_open, p_and_s, rates_without_hatch, work_hold }
 import ./clients { planner }
 
 with main
@@ -37,7 +37,7 @@ test "a line pays for the cover over its box, and for every box on that cover" {
 
     expect berth.close().status() == 204
     (total, amount) = if has_hatch_rate { ("601.00", "200.00") } else { ("401.00", "0.00") }
-    expect berth.total("RED") == total
+    expect berth.total("RED") == "{total} final"
     expect berth.invoice("RED").json_at("items.2")
       == `{"kind":"hatch","cover":"P","first_lift":3,"second_lift":5,`
         + `"reason":"cargo","for_container":"REDU0000001","amount":`
@@ -49,7 +49,7 @@ test "a line pays for the cover over its box, and for every box on that cover" {
 test "without covers, it pays only for the boxes in its own row" {
   with_server(() => {
     berth = Berth(decked + clear_deck + ["off RED1 020202"] + restore_deck)
-    expect berth.close().status() == 204 and berth.total("RED") == "250.50"
+    expect berth.close().status() == 204 and berth.total("RED") == "250.50 final"
   })
 }
 
@@ -62,7 +62,7 @@ test "an open cover holds the call, and isn't billed until it's closed" {
     expect berth.total("RED") == "300.00"
     expect berth.clerk.get("{berth.call}/remaining").json_at("can_close") == "true"
 
-    expect berth.clerk.post("{berth.call}/lifts/{closing}/void", why).status() == 204
+    expect berth.note(closing, "void", by: berth.clerk).status() == 204
     berth.expect_only_cover_remains()
   })
 }
@@ -136,7 +136,7 @@ test "a needless hatch job begins the work, and marks free hatch jobs as they do
       == ["hatch no_need", "restow late_change", "hatch late_change", "discharge list"]
     expect berth.total("RED") == "450.50"
 
-    expect planner().post("{berth.call}/lifts/{marked}/mistake", why).status() == 204
+    expect berth.note(marked, "mistake").status() == 204
     expect berth.total("RED") == red
   })
 }
@@ -182,7 +182,7 @@ test "a 40-foot box in any tier of the hold joins both of its covers to the work
       "close Q",
       "on BLU2 010482",
     ])
-    expect berth.close().status() == 204 and berth.final_total("RED") == "801.00"
+    expect berth.close().status() == 204 and berth.total("RED") == "801.00 final"
   })
 }
 
@@ -194,7 +194,7 @@ test "a plan that drops a cover leaves its lifts unexplained, until they're void
     for number in [1, 3] {
       expect berth.jobs().text_at("unexplained.0.problem") == "no_such_cover"
       expect berth.close().status() == 409
-      expect berth.clerk.post("{berth.call}/lifts/{number}/void", why).status() == 204
+      expect berth.note(number, "void", by: berth.clerk).status() == 204
     }
 
     expect berth.close().status() == 204

@@ -5,7 +5,7 @@ import server/scenarios { Reply }
 import server/test_db
 import ../main { with_server }
 import ../story
-import ./berth { Berth, leave_blue, left_open, lift_body, stacked, usual_plan, why }
+import ./berth { Berth, left_open, stacked, usual_plan }
 import ./clients { planner }
 
 with main
@@ -51,7 +51,7 @@ test "a cut withdraws every line's undone work, and closes the call" {
     expect berth.red.get("{berth.call}/lines/RED/lists").body
       == `{"discharge":["REDU0000001"],"load":[]}`
     expect berth.blue.get("{berth.call}/lines/BLU/lists").body == `{"discharge":[],"load":[]}`
-    expect berth.final_total("RED") == "100.00" and berth.final_total("BLU") == "0.00"
+    expect berth.total("RED") == "100.00 final" and berth.total("BLU") == "0.00 final"
     expect test_db.rows(
       "select number from list_change where action = 'withdraw' and recorded_by = 1"
     ).size == 3
@@ -62,7 +62,7 @@ test "a line still pays for a shift that made way for what was cut" {
   with_server(() => {
     berth = Berth(stacked + ["shift BLU1 020184 020282"])
     expect withdrawn_in(berth.cut()) == ["RED discharge RED1"]
-    expect berth.final_total("RED") == "60.00"
+    expect berth.total("RED") == "60.00 final"
   })
 }
 
@@ -72,7 +72,7 @@ test "a cut gives up the work that's left in a hold, once its cover is closed" {
     berth.expect_cut_refused()
     berth.play(["close P"])
     expect withdrawn_in(berth.cut()) == ["RED discharge RED2"]
-    expect berth.final_total("RED") == "300.00"
+    expect berth.total("RED") == "300.00 final"
   })
 }
 
@@ -84,7 +84,7 @@ test "a cut waits for a box that was loaded into the wrong slot" {
       == "REDU0000002"
     berth.play(["shift RED1 020282 020182"])
     expect withdrawn_in(berth.cut()) == ["RED load RED2"]
-    expect berth.final_total("RED") == "110.00"
+    expect berth.total("RED") == "110.00 final"
   })
 }
 
@@ -94,7 +94,7 @@ test "a cut waits for a box that was loaded and then withdrawn" {
     berth.expect_cut_refused()
     berth.play(["off RED1 020182"])
     expect withdrawn_in(berth.cut()) == ["RED load RED2"]
-    expect berth.final_total("RED") == "210.00"
+    expect berth.total("RED") == "210.00 final"
   })
 }
 
@@ -103,7 +103,7 @@ test "a cut waits for a discharged box that was put on again, and doesn't bill t
     berth = Berth(["arrives RED1 020182", "discharge RED1", "off RED1 020182", "on RED1 020182"])
     berth.expect_cut_refused()
     berth.play(["off RED1 020182"])
-    expect withdrawn_in(berth.cut()) == [] and berth.final_total("RED") == "100.00"
+    expect withdrawn_in(berth.cut()) == [] and berth.total("RED") == "100.00 final"
   })
 }
 
@@ -111,9 +111,9 @@ test "a cut waits for an unexplained lift" {
   with_server(() => {
     berth = Berth(["arrives RED1 020182", "discharge RED1", "off RED1 020282"])
     berth.expect_cut_refused()
-    expect berth.clerk.post("{berth.call}/lifts/1/void", why).status() == 204
+    expect berth.note(1, "void", by: berth.clerk).status() == 204
     expect withdrawn_in(berth.cut()) == ["RED discharge RED1"]
-    expect berth.final_total("RED") == "0.00"
+    expect berth.total("RED") == "0.00 final"
   })
 }
 
@@ -125,11 +125,11 @@ test "a cut waits for a box on the quay to be put back, or to be left ashore by 
     if is_put_back {
       berth.play(["on BLU1 020184"])
     } else {
-      expect planner().post("{berth.call}/left-ashore", leave_blue).status() == 204
+      expect berth.leave_ashore("BLU1").status() == 204
     }
 
     expect withdrawn_in(berth.cut()) == ["RED discharge RED1"]
-    expect berth.final_total("RED") == if is_put_back { "150.50" } else { "100.00" }
+    expect berth.total("RED") == if is_put_back { "150.50 final" } else { "100.00 final" }
   })
 }
 
@@ -138,7 +138,7 @@ test "only a planner cuts a call, and only once" {
     berth = Berth(usual_plan + ["discharge RED2", "off RED2 060182"])
     for client in [berth.clerk, berth.red] { expect berth.cut(by: client).status() == 403 }
     expect planner().post("/calls/99/cut", "").status() == 404
-    expect berth.cut().body == `{"withdrawn":[]}` and berth.final_total("RED") == "100.00"
+    expect berth.cut().body == `{"withdrawn":[]}` and berth.total("RED") == "100.00 final"
     expect berth.cut().status() == 409
   })
 }
@@ -171,22 +171,16 @@ test "what a crane and an agent write during a cut comes wholly before it, or is
 
     expect withdrawn_in(if cut.status() == 200 { cut } else { other_cut })
       == expected + ["RED load RED2"]
-    expect berth.tasks() == "[]" and berth.final_total("BLU") == "0.00"
-    expect berth.final_total("RED") == if lift.status() == 201 { "100.00" } else { "0.00" }
+    expect berth.tasks() == "[]" and berth.total("BLU") == "0.00 final"
+    expect berth.total("RED") == if lift.status() == 201 { "100.00 final" } else { "0.00 final" }
   })
 }
 
 test "if a box is lifted off during a cut, just one of the two is accepted" {
   with_server(() => {
     berth = Berth(stacked)
-    (body, cutter) = (lift_body("off BLU1 020184"), each(0, 1))
-    statuses = simulate(only: [], () => tasks.map_index(2, i => {
-      reply = if i == cutter { berth.cut() } else { berth.clerk.post("{berth.call}/lifts", body) }
-      reply.status()
-    }))
-
-    expect statuses.sorted() == [201, 409] or statuses.sorted() == [200, 409]
-    expect count_withdrawals() == Int(statuses[cutter] == 200)
+    was_cut = berth.race_lift("off BLU1 020184", success: 200, () => berth.cut())
+    expect count_withdrawals() == Int(was_cut)
   })
 }
 
@@ -204,7 +198,7 @@ test "whatever fails during a cut, it's whole or not at all, and a retry is told
     expect stored.size == 1
 
     expect withdrawn_in(berth.cut(by: cutter)) == ["BLU load BLU2", "RED discharge RED1"]
-    expect count_withdrawals() == 2 and berth.final_total("RED") == "60.00"
+    expect count_withdrawals() == 2 and berth.total("RED") == "60.00 final"
   })
 }
 

@@ -137,7 +137,7 @@ test "an unexplained lift is cleared by recording the missing one, or by voiding
     expect berth.jobs().text_at("unexplained.0.problem") == "under_another_box"
 
     _ = berth.lift("off BLU1 020184", Clock.now() - 5m)
-    _ = berth.clerk.post("{berth.call}/lifts/{mistyped}/void", why)
+    _ = berth.note(mistyped, "void", by: berth.clerk)
     expect berth.jobs().int_at("unexplained.size") == 0 and berth.jobs().int_at("jobs.size") == 2
   })
 }
@@ -149,8 +149,8 @@ test "a voided lift stays on record, with who voided it and why" {
     berth = Berth()
     number = berth.lift("off RED2 060182")
     expect berth.clerk.post("{berth.call}/lifts/{number}/void", `{"reason":" "}`).status() == 400
-    expect berth.clerk.post("{berth.call}/lifts/99/void", why).status() == 404
-    expect berth.clerk.post("{berth.call}/lifts/{number}/void", why).status() == 204
+    expect berth.note(99, "void", by: berth.clerk).status() == 404
+    expect berth.note(number, "void", by: berth.clerk).status() == 204
 
     notes = berth.clerk.get("{berth.call}/notes")
     expect notes.text_at("items.0.reason") == "as the foreman says"

@@ -7,7 +7,8 @@ import ../main { with_server }
 import ../names { Container }
 import ../replay { History }
 import ../slots { Slot }
-import ./berth { Berth, amendment_for, box_lift_body, open_call, why }
+import ../story
+import ./berth { Berth, amendment_for, box_lift_body, open_call }
 import ./clients { planner }
 
 with main
@@ -39,8 +40,7 @@ fn Mirror.lift(edit self, container: Container, move: Move) {
 }
 
 fn Mirror.leave_ashore(edit self, container: Container) {
-  decision = json.object().put("container", container).put("reason", "damaged").finish()
-  if planner().post("{@berth.call}/left-ashore", decision).status() != 204 { return }
+  if @berth.leave_ashore(story.short_name(container)).status() != 204 { return }
 
   job = @history.replay().jobs.last_where(job => job.is_on_box(container))
     else panic("it was taken off")
@@ -50,7 +50,7 @@ fn Mirror.leave_ashore(edit self, container: Container) {
 
 fn Mirror.admit_last_lift(edit self) {
   number = @history.lifts.size
-  expect planner().post("{@berth.call}/lifts/{number}/mistake", why).status() == 204
+  expect @berth.note(number, "mistake").status() == 204
   @history.lifts[number - 1].is_mistake = true
 }
 
@@ -69,9 +69,7 @@ fn Mirror.finish_work(edit self) {
     @lift(container, :on(task.to else Slot { bay: 10, row, tier: 2 }))
   }
 
-  for number in unexplained {
-    expect planner().post("{@berth.call}/lifts/{number}/void", why).status() == 204
-  }
+  for number in unexplained { expect @berth.note(number, "void").status() == 204 }
 
   @history.lifts.retain(lift => not unexplained.has(lift.number))
 }
@@ -123,7 +121,7 @@ test "any call is stored as it was sent, can be finished, and closes with its la
     _ = mirror.expect_same_reports()
     mirror.finish_work()
     drafts = mirror.expect_same_reports()
-    expect planner().post("{berth.call}/close", "").status() == 204
+    expect berth.close().status() == 204
     expect planner().get("{berth.call}/invoices").json_at("invoices")
       == drafts.replace(`"is_final":false`, `"is_final":true`)
   })
@@ -162,7 +160,7 @@ test "any cut ends as withdrawing by hand and closing does, or else changes noth
       expect planner().post(path, amendment).int_at("changes") == 1
     }
 
-    expect planner().post("{twin.berth.call}/close", "").status() == 204
+    expect twin.berth.close().status() == 204
     for part in ["invoices", "jobs", "remaining", "lines/RED/lists", "lines/BLU/lists"] {
       expect planner().get("{berth.call}/{part}").body
         == planner().get("{twin.berth.call}/{part}").body

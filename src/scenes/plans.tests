@@ -105,7 +105,7 @@ test "a plan that was stored with a wider cover is still shown, worked and bille
     expect berth.clerk.get("{berth.call}/arrival").json_at("covers.0") == cover_with(rows: 25)
 
     berth.play(["discharge RED1", "off BLU1 022482"] + work_hold + ["on BLU1 022482"])
-    expect berth.close().status() == 204 and berth.total("RED") == "450.50"
+    expect berth.close().status() == 204 and berth.total("RED") == "450.50 final"
   })
 }
 

@@ -5,7 +5,9 @@ import server/two_worlds
 import ../main { with_server }
 import ../slots { Spot }
 import ../story
-import ./berth { Berth, lift_body, open_call, plan_body, rates, red1_under_p, work_hold }
+import ./berth {
+  Berth, decision_body, lift_body, open_call, plan_body, rates, red1_under_p, work_hold,
+}
 import ./clients { add_agent, planner }
 
 with main
@@ -37,8 +39,7 @@ fn set_up_line(name: Str) -> Customer {
     expect planner().post("{call}/lifts", lift_body(step)).status() == 201
   }
 
-  decision = json.object().put("container", loaded).put("reason", name).finish()
-  expect planner().post("{call}/left-ashore", decision).status() == 204
+  expect planner().post("{call}/left-ashore", decision_body(loaded, name)).status() == 204
   for part in ["rates", "lists", "invoice"] {
     expect agent.get("{call}/lines/{line}/{part}").status() == 200
   }

@@ -45,7 +45,7 @@ test "a call that closed before such loads were free keeps its invoice" {
   with_upgraded_server(12, inserts, () => {
     berth = Berth.of("/calls/1")
     expect berth.reasons() == ["load admitted", "left_ashore misplaced"]
-    expect berth.final_total("RED") == "110.00"
+    expect berth.total("RED") == "110.00 final"
   })
 }
 
@@ -81,7 +81,7 @@ test "on a call that was open already, a decision and a slot go by their times" 
 
     berth.play(["load RED3 020382"])
     expect berth.tasks() == put_back_to("020382")
-    expect berth.leave_load().status() == 204 and berth.close().status() == 204
+    expect berth.leave_ashore("RED3").status() == 204 and berth.close().status() == 204
     expect berth.clerk.get("/calls/1/notes").int_at("items.size") == 2
   })
 }
