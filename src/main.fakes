@@ -15,7 +15,14 @@ with Keys, KeyChecks =
 // The database starts empty.
 pub fn with_server(scene: fn()) { test_db.run(main, database.Migrations.steps, scene) }
 
-// The database starts with that many migrations and then those rows. The server runs the rest.
-pub fn with_upgraded_server(migrations: Int, rows: [Sql], scene: fn()) {
-  test_db.run(main, database.Migrations.steps[..migrations], inserts: rows, scene)
+// Each is named for the first migration that it lacks, and has had all those before that one.
+pub table OldDatabase                | migrations: Int {
+  before_closed_call_takes_no_writes | 12
+  before_number_decisions            | 24
+  before_create_cover                | 25
+}
+
+// The old database starts with these rows, and the server then runs the rest of the migrations.
+pub fn with_upgraded_server(from: OldDatabase, rows: [Sql], scene: fn()) {
+  test_db.run(main, database.Migrations.steps[..from.migrations], inserts: rows, scene)
 }

@@ -16,7 +16,7 @@ test "a call that was open before lifts had their own numbers keeps its order, a
     "insert into list_change values (1, 1, now(), 'RED', 'REDU0000001', 'load', '020182', 1)",
     "insert into lift values (1, 2, now(), 'QC1', 'BLUU0000001', '020182', null, 1)",
   ]
-  with_upgraded_server(12, inserts, () => {
+  with_upgraded_server(:before_closed_call_takes_no_writes, inserts, () => {
     put_back = planner().post("/calls/1/lifts", lift_body("on BLU1 060182"))
     expect put_back.int_at("number") == 3
     expect planner().get("/calls/1/lines/RED/invoice").int_at("items.0.first_lift") == 2
@@ -25,7 +25,7 @@ test "a call that was open before lifts had their own numbers keeps its order, a
 
 test "the database keeps no second token for the first planner, even one from an older build" {
   inserts: List<Sql> = ["update account set token_hash = 'old'"]
-  with_upgraded_server(12, inserts, () => {
+  with_upgraded_server(:before_closed_call_takes_no_writes, inserts, () => {
     expect test_db.rows("select id from account where token_hash is not null").is_empty()
     expect not is_allowed("update account set token_hash = 'new'")
   })
@@ -42,7 +42,7 @@ test "a call that closed before such loads were free keeps its invoice" {
     "insert into lift_note values (1, 3, 'left_ashore', 'why', now() + interval '1 min', 1)",
     "insert into invoice_item values (1, 'RED', 'load', 'REDU0000001', 2, null, 'list', 'REDU0000001', 110)",
   ]
-  with_upgraded_server(12, inserts, () => {
+  with_upgraded_server(:before_closed_call_takes_no_writes, inserts, () => {
     berth = Berth.of("/calls/1")
     expect berth.reasons() == ["load admitted", "left_ashore misplaced"]
     expect berth.total("RED") == "110.00 final"
@@ -75,7 +75,7 @@ test "on a call that was open already, a decision and a slot go by their times" 
     """
   is_after = each(false, true)
   inserts = old_call(if is_after { slot_after } else { slot_before })
-  with_upgraded_server(24, inserts, () => {
+  with_upgraded_server(:before_number_decisions, inserts, () => {
     berth = Berth.of("/calls/1")
     expect berth.tasks() == if is_after { put_back_to("020282") } else { "[]" }
 
@@ -94,7 +94,7 @@ test "a clerk's void of a marked lift stands, if it's from before that was refus
     "insert into lift_note values (1, 1, 'mistake', 'why', now(), 1)",
     "insert into lift_note values (1, 1, 'voided', 'why', now(), 2)",
   ]
-  with_upgraded_server(25, inserts, () => {
+  with_upgraded_server(:before_create_cover, inserts, () => {
     expect planner().get("/calls/1/notes").int_at("items.size") == 2
     expect planner().get("/calls/1/jobs").body == `{"jobs":[],"unexplained":[]}`
     expect planner().post("/calls/1/close", "").status() == 204
@@ -109,7 +109,7 @@ test "a call from before covers has none, and a hatch rate of 0.00" {
     "insert into arrival values (1, 'REDU0000001', 'RED', '020202')",
     "insert into list_change values (1, 1, now(), 'RED', 'REDU0000001', 'discharge', null, 1)",
   ]
-  with_upgraded_server(25, inserts, () => {
+  with_upgraded_server(:before_create_cover, inserts, () => {
     berth = Berth.of("/calls/1")
     expect berth.clerk.get("/calls/1/arrival").body == plan_body(["arrives RED1 020202"])
     _ = berth.send_plan(red1_under_p)
