@@ -4,7 +4,7 @@ import server/scenarios { wait }
 import server/test_db
 import ../generated
 import ../main { with_server }
-import ./berth { Berth, put_back_to, usual_plan }
+import ./berth { Berth, put_back_to, red1_listed, usual_plan }
 import ./clients { is_allowed, sign_up }
 
 with main
@@ -39,6 +39,26 @@ test "a call doesn't close while a box is ashore with no decision" {
     expect berth.clerk.post("{berth.call}/close", "").status() == 403
     expect berth.close().status() == 204
     expect berth.invoice("RED").text_at("items.0.kind") == "left_ashore"
+  })
+}
+
+test "a decision goes with its lift, so a lift that's voided and recorded again needs a new one" {
+  with_server(() => {
+    berth = Berth(red1_listed)
+    wait(1m)
+    at = Clock.now()
+    expect berth.lift("off BLU1 020184", at) == 1
+    wait(1m)
+    berth.play(["off RED1 020182"])
+    expect berth.leave_ashore("BLU1").status() == 204
+
+    expect berth.note(1, "void", by: berth.clerk).status() == 204
+    expect berth.lift("off BLU1 020184", at) == 3
+    expect berth.tasks() == `[{"action":"put_back","container":"BLUU0000001"}]`
+    expect berth.close().status() == 409
+
+    expect berth.leave_ashore("BLU1").status() == 204 and berth.close().status() == 204
+    expect berth.total("RED") == "200.00 final" and berth.invoice("BLU").int_at("items.size") == 0
   })
 }
 

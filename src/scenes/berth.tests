@@ -17,12 +17,10 @@ pub const rates: Str =
 
 pub const rates_without_hatch: Text = rates.replace(`,"hatch":200.00`, "")
 
+pub const stack: List<Str> = ["arrives RED1 020182", "arrives BLU1 020184"]
+
 // RED1 is under BLU1, and RED2 stands alone.
-pub const usual_plan: List<Str> = [
-  "arrives RED1 020182",
-  "arrives BLU1 020184",
-  "arrives RED2 060182",
-]
+pub const usual_plan: List<Str> = stack + ["arrives RED2 060182"]
 
 pub const p_and_s: List<Str> = ["cover P 2 2,4", "cover S 2 1,3"]
 
@@ -37,7 +35,11 @@ pub const left_open: List<Str> = [
   "off RED1 020202",
 ]
 
-pub const stacked: List<Str> = ["arrives RED1 020182", "arrives BLU1 020184", "discharge RED1"]
+pub const red1_listed: List<Str> = stack + ["discharge RED1"]
+
+// BLU1 is shifted off RED1, and needlessly shifted again once RED1 has gone.
+pub const shifted_twice: List<Str> =
+  red1_listed + ["shift BLU1 020184 020282", "off RED1 020182", "shift BLU1 020282 020182"]
 
 // Returns the call's path.
 pub fn open_call(lines: [Str]) -> Text {

@@ -1,6 +1,6 @@
 // Jobs and draft invoices.
 import ../main { with_server }
-import ./berth { Berth, rates, usual_plan, why }
+import ./berth { Berth, plan_body, rates, shifted_twice, usual_plan, why }
 import ./clients { planner }
 
 with main
@@ -36,6 +36,26 @@ test "a line sees its own invoice grow, at its own rates" {
         + `"reason":"cargo","for_container":"REDU0000001","amount":150.50}`
     expect berth.invoice("BLU").body == `{"line":"BLU","is_final":false,"total":0.00,"items":[]}`
     for client in [berth.blue, berth.clerk] { expect client.get(path).status() == 403 }
+  })
+}
+
+test "a line pays for the shift that reaches its box, but not for shifting that box back" {
+  with_server(() => {
+    berth = Berth(shifted_twice)
+    expect berth.close().status() == 204
+    expect berth.reasons() == ["shift cargo", "discharge list", "shift no_need"]
+    expect berth.total("RED") == "160.00 final" and berth.total("BLU") == "0.00 final"
+  })
+}
+
+test "a discharge is paid by the line that listed it, though the plan had the wrong owner" {
+  with_server(() => {
+    berth = Berth(["arrives RED1 020182", "discharge RED1", "off RED1 020182", "withdraw RED1"])
+    corrected = plan_body(["arrives RED1 020182"]).replace(`"RED"`, `"BLU"`)
+    expect planner().put("{berth.call}/arrival", corrected).status() == 204
+    berth.play(["discharge RED1 by BLU"])
+    expect berth.close().status() == 204
+    expect berth.total("RED") == "100.00 final" and berth.total("BLU") == "0.00 final"
   })
 }
 

@@ -1,7 +1,9 @@
 // Closing a call.
 import server/scenarios { kill, start }
 import ../main { with_server }
-import ./berth { Berth, decision_body, lift_body, plan_body, rates, red1_under_p, usual_plan, why }
+import ./berth {
+  Berth, decision_body, lift_body, open_call, plan_body, rates, red1_under_p, usual_plan, why,
+}
 import ./clients { planner }
 
 with main
@@ -36,6 +38,14 @@ test "closing makes the drafts final, and nothing changes afterward" {
     expect berth.total("RED") == "250.50 final"
     expect berth.invoice("BLU").int_at("items.size") == 0
     expect berth.red.get("{berth.call}/invoices").status() == 403
+  })
+}
+
+test "closing ignores its body" {
+  with_server(() => {
+    call = open_call([])
+    expect planner().post("{call}/close", `{"dry_run":true}`).status() == 204
+    expect planner().get(call).json_at("closed_at") != "null"
   })
 }
 

@@ -5,7 +5,7 @@ import server/scenarios { Reply }
 import server/test_db
 import ../main { with_server }
 import ../story
-import ./berth { Berth, left_open, stacked, usual_plan }
+import ./berth { Berth, left_open, lift_body, red1_listed, usual_plan }
 import ./clients { planner }
 
 with main
@@ -60,7 +60,7 @@ test "a cut withdraws every line's undone work, and closes the call" {
 
 test "a line still pays for a shift that made way for what was cut" {
   with_server(() => {
-    berth = Berth(stacked + ["shift BLU1 020184 020282"])
+    berth = Berth(red1_listed + ["shift BLU1 020184 020282"])
     expect withdrawn_in(berth.cut()) == ["RED discharge RED1"]
     expect berth.total("RED") == "60.00 final"
   })
@@ -98,6 +98,28 @@ test "a cut waits for a box that was loaded and then withdrawn" {
   })
 }
 
+test "a spoiled load stays listed after a cut, and is free" {
+  with_server(() => {
+    berth = Berth(two_loads + ["on RED1 020282", "off RED1 020282"])
+    expect berth.leave_ashore("RED1").status() == 204
+    expect withdrawn_in(berth.cut()) == ["RED load RED2"]
+    expect berth.red.get("{berth.call}/lines/RED/lists").body
+      == `{"discharge":[],"load":[{"container":"REDU0000001","slot":"020182"}]}`
+    expect berth.total("RED") == "0.00 final"
+  })
+}
+
+test "a cut gives up a load that's listed again, and the first load and its undoing are billed" {
+  with_server(() => {
+    berth = Berth([
+      "load RED1 020182", "on RED1 020182", "withdraw RED1", "off RED1 020182", "load RED1 020182",
+    ])
+    expect withdrawn_in(berth.cut()) == ["RED load RED1"]
+    expect berth.reasons() == ["load list", "discharge late_change"]
+    expect berth.total("RED") == "210.00 final"
+  })
+}
+
 test "a cut waits for a discharged box that was put on again, and doesn't bill that as a load" {
   with_server(() => {
     berth = Berth(["arrives RED1 020182", "discharge RED1", "off RED1 020182", "on RED1 020182"])
@@ -120,7 +142,7 @@ test "a cut waits for an unexplained lift" {
 test "a cut waits for a box on the quay to be put back, or to be left ashore by decision" {
   is_put_back = each(true, false)
   with_server(() => {
-    berth = Berth(stacked + ["off BLU1 020184"])
+    berth = Berth(red1_listed + ["off BLU1 020184"])
     berth.expect_cut_refused()
     if is_put_back {
       berth.play(["on BLU1 020184"])
@@ -140,6 +162,18 @@ test "only a planner cuts a call, and only once" {
     expect planner().post("/calls/99/cut", "").status() == 404
     expect berth.cut().body == `{"withdrawn":[]}` and berth.total("RED") == "100.00 final"
     expect berth.cut().status() == 409
+  })
+}
+
+test "a cut ignores its body, though a lift with an unknown field is refused" {
+  with_server(() => {
+    berth = Berth(red1_listed)
+    lift = lift_body("off BLU1 020184").replace("}", `,"dry_run":true}`)
+    expect berth.clerk.post("{berth.call}/lifts", lift).status() == 400
+
+    reply = planner().post("{berth.call}/cut", `{"dry_run":true}`)
+    expect withdrawn_in(reply) == ["RED discharge RED1"]
+    expect berth.red.get(berth.call).json_at("closed_at") != "null"
   })
 }
 
@@ -178,7 +212,7 @@ test "what a crane and an agent write during a cut comes wholly before it, or is
 
 test "if a box is lifted off during a cut, just one of the two is accepted" {
   with_server(() => {
-    berth = Berth(stacked)
+    berth = Berth(red1_listed)
     was_cut = berth.race_lift("off BLU1 020184", success: 200, () => berth.cut())
     expect count_withdrawals() == Int(was_cut)
   })
@@ -187,7 +221,7 @@ test "if a box is lifted off during a cut, just one of the two is accepted" {
 test "whatever fails during a cut, it's whole or not at all, and a retry is told what was cut" {
   set_time_limit(5m)
   with_server(() => {
-    berth = Berth(stacked + ["load BLU2 060182", "shift BLU1 020184 020282"])
+    berth = Berth(red1_listed + ["load BLU2 060182", "shift BLU1 020184 020282"])
     cutter = planner().with_header("idempotency-key", "cut")
     _ = simulate(() => berth.cut(by: cutter))
     stored = test_db.rows("""
@@ -204,7 +238,7 @@ test "whatever fails during a cut, it's whole or not at all, and a retry is told
 
 test "a cut that fails at its last step withdraws nothing" {
   with_server(() => {
-    berth = Berth(stacked + ["shift BLU1 020184 020282"])
+    berth = Berth(red1_listed + ["shift BLU1 020184 020282"])
     with db.Pool = db.new_pool(), db.Db = test_db.of_scene() {
       _ = db.execute("alter table call add constraint stays_open check (closed_at is null)")
     }

@@ -1,8 +1,8 @@
 // Recording lifts, and voiding and marking them.
 import tasks
-import server/scenarios { wait }
+import server/scenarios { anonymous, wait }
 import ../main { with_server }
-import ./berth { Berth, lift_body, open_call, red1_under_p, usual_plan, why }
+import ./berth { Berth, lift_body, open_call, red1_under_p, shifted_twice, stack, usual_plan, why }
 import ./clients { add_clerk, is_allowed, planner }
 
 with main
@@ -80,6 +80,21 @@ test "a cover's lift is numbered, timed and listed with the boxes'" {
     expect berth.clerk.get(path)
       .json_at("items.1")
       .ends_with(`"crane":"QC1","cover":"P","move":"open","recorded_by":2}`)
+  })
+}
+
+test "a closed call's lifts come in pages, and need a token as the health check doesn't" {
+  with_server(() => {
+    berth = Berth(shifted_twice)
+    expect berth.close().status() == 204
+    path = "{berth.call}/lifts"
+    first = berth.clerk.get("{path}?limit=2")
+    expect first.int_at("items.size") == 2
+    expect first.int_at("items.0.number") == 1 and first.int_at("items.1.number") == 2
+    rest = berth.clerk.get("{path}?after={first.text_at("next")}")
+    expect rest.int_at("items.size") == 1 and rest.int_at("items.0.number") == 3
+
+    expect anonymous().get(path).status() == 401 and anonymous().get("/healthz").status() == 200
   })
 }
 
@@ -187,6 +202,19 @@ test "only a planner voids a marked lift, and one that's recorded again has to b
     expect berth.lift("off RED1 020182", at) == 3 and berth.total("RED") == "210.00"
     expect berth.note(1, "mistake").status() == 409
     expect berth.note(3, "mistake").status() == 204 and berth.total("RED") == "0.00"
+  })
+}
+
+test "once a planner has marked a lift and voided it, it takes no more notes" {
+  with_server(() => {
+    berth = Berth(stack + ["off BLU1 020184"])
+    for kind in ["mistake", "void"] { expect berth.note(1, kind).status() == 204 }
+
+    (voided, marked) = (berth.note(1, "void", by: berth.clerk), berth.note(1, "mistake"))
+    expect voided.status() == 409 and voided.text_at("code") == "lift_marked"
+    expect marked.status() == 409 and marked.text_at("code") == "lift_voided"
+    expect berth.note(1, "void").status() == 204
+    expect berth.clerk.get("{berth.call}/notes").int_at("items.size") == 2
   })
 }
 
