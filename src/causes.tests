@@ -1,11 +1,5 @@
 // Whole stories, each of which ends in who pays for what.
-import ./story
-
-fn causes_after(steps: [Str]) -> List<Text> {
-  outcome = story.history(steps).replay()
-  expect outcome.unexplained.is_empty()
-  outcome.jobs.map(job => "{story.describe(job)}: {story.describe_cause(job.cause)}")
-}
+import ./story { causes_after }
 
 // BLU1 stands on RED1.
 const stack: List<Str> = ["arrives RED1 020182", "arrives BLU1 020184"]

@@ -539,6 +539,48 @@ test "and otherwise it only costs what asking for that slot for some other box w
   }
 }
 
+// ## Digging for one box
+
+fn with_covers(laid: [Cover], steps: [Text]) -> History {
+  History { ..story.history(steps.map(step => step[..])), covers: copy laid }
+}
+
+// RED wants one box off, or wants its slot. A crane then goes for every box from the top down, and
+// opens the covers once it has cleared the deck.
+fn dig(laid: [Cover], piled: [Slot], wanted: Int, is_for_slot: Bool) -> History {
+  names =
+    List.filled_by(piled.size, i => if i == wanted and not is_for_slot { "RED0" } else { "BLU{i}" })
+  var steps = List<Text>(), in_hold = List<Text>()
+  for i, slot in piled { steps.push("arrives {names[i]} {slot}") }
+  steps.push(if is_for_slot { "load RED0 {piled[wanted]}" } else { "discharge RED0" })
+  for i, slot in reverse piled {
+    step = "off {names[i]} {slot}"
+    if slot.tier >= 70 { steps.push(step) } else { in_hold.push(step) }
+  }
+
+  steps += laid.map(cover => "open {cover.name}") + in_hold
+  if is_for_slot and piled[wanted].tier >= 70 { steps += laid.map(cover => "close {cover.name}") }
+  if is_for_slot { steps.push("on RED0 {piled[wanted]}") }
+  with_covers(laid, steps)
+}
+
+// This doesn't say what's in whose way. It leaves out one lift, and sees if the work gets done.
+fn expect_just_needed_moves_billed(laid: [Cover], piled: [Slot], is_for_slot: Bool) {
+  for wanted in 0..piled.size {
+    whole = dig(laid, piled, wanted, is_for_slot)
+    outcome = whole.replay()
+    expect outcome.unexplained.is_empty()
+    for job in outcome.jobs {
+      if job.kind is not (:restow | :hatch) { continue }
+      var rest = copy whole
+      rest.lifts.retain(lift => lift.number != job.first)
+      rest.cover_lifts.retain(lift => lift.number != job.first)
+      stuck = rest.replay().unexplained
+      expect (job.cause is :line(_)) == stuck.any(lift => lift.container == story.container("RED0"))
+    }
+  }
+}
+
 // ## Boxes of both sizes
 
 type Bay = Int where 1 <= it <= 7
@@ -556,38 +598,11 @@ fn piled_up(bays: [Bay]) -> List<Slot> {
   piled
 }
 
-// RED wants one box off, or wants its slot. A crane then goes for every box but `kept`, from the
-// top down.
-fn dig(piled: [Slot], wanted: Int, is_for_slot: Bool, kept: Int? = none) -> History {
-  names =
-    List.filled_by(piled.size, i => if i == wanted and not is_for_slot { "RED0" } else { "BLU{i}" })
-  var steps = List<Text>()
-  for i, slot in piled { steps.push("arrives {names[i]} {slot}") }
-  steps.push(if is_for_slot { "load RED0 {piled[wanted]}" } else { "discharge RED0" })
-  for i, slot in reverse piled {
-    if i != kept { steps.push("off {names[i]} {slot}") }
-  }
-
-  if is_for_slot { steps.push("on RED0 {piled[wanted]}") }
-  story.history(steps.map(step => step[..]))
-}
-
-// This doesn't say what's in whose way. It leaves a box where it is, and sees if the work gets
-// done.
 test "a line pays to move just the boxes that its work can't be done without moving" (
   bays: Bays,
   is_for_slot: Bool,
 ) {
-  piled = piled_up(bays)
-  for wanted in 0..piled.size {
-    for job in dig(piled, wanted, is_for_slot).replay().jobs {
-      if job.kind != :restow { continue }
-      :box(moved) = job.subject else panic("only a box is restowed")
-      kept = moved[10..].to_int() else panic("a box's name ends in its place in the pile")
-      stuck = dig(piled, wanted, is_for_slot, kept).replay().unexplained
-      expect (job.cause is :line(_)) == stuck.any(lift => lift.container == story.container("RED0"))
-    }
-  }
+  expect_just_needed_moves_billed([], piled_up(bays), is_for_slot)
 }
 
 // ## Hatch covers
@@ -634,35 +649,12 @@ fn stowed(places: [Place]) -> List<Slot> {
   piled.sorted_by(slot => slot.tier)
 }
 
-fn with_covers(laid: [Cover], steps: [Text]) -> History {
-  History { ..story.history(steps.map(step => step[..])), covers: copy laid }
-}
-
-// As `dig` does, but the crane opens the covers once it has cleared the deck.
-fn dig_through(laid: [Cover], piled: [Slot], wanted: Int, is_for_slot: Bool) -> History {
-  names =
-    List.filled_by(piled.size, i => if i == wanted and not is_for_slot { "RED0" } else { "BLU{i}" })
-  var steps = List<Text>(), in_hold = List<Text>()
-  for i, slot in piled { steps.push("arrives {names[i]} {slot}") }
-  steps.push(if is_for_slot { "load RED0 {piled[wanted]}" } else { "discharge RED0" })
-  for i, slot in reverse piled {
-    step = "off {names[i]} {slot}"
-    if slot.tier >= 70 { steps.push(step) } else { in_hold.push(step) }
-  }
-
-  steps += laid.map(cover => "open {cover.name}") + in_hold
-  if is_for_slot and piled[wanted].tier >= 70 { steps += laid.map(cover => "close {cover.name}") }
-  if is_for_slot { steps.push("on RED0 {piled[wanted]}") }
-  with_covers(laid, steps)
-}
-
 // Raises the boxes in the hold, so that the highest are in its top tier.
 fn raised(piled: [Slot]) -> List<Slot> {
   top = piled.map(slot => slot.tier).filter(tier => tier < 70).max() else return copy piled
   piled.map(slot => if slot.tier < 70 { Slot { ..slot, tier: slot.tier + 69 - top } } else { slot })
 }
 
-// Again, this leaves out one lift, and sees if the work gets done.
 test "a line pays for just the covers and the boxes that its work can't be done without moving" (
   layout: Layout,
   places: Places,
@@ -671,19 +663,7 @@ test "a line pays for just the covers and the boxes that its work can't be done 
   set_time_limit(120s)
   laid = covers_in(layout)
   piled = if each(false, true) { raised(stowed(places)) } else { stowed(places) }
-  for wanted in 0..piled.size {
-    whole = dig_through(laid, piled, wanted, is_for_slot)
-    outcome = whole.replay()
-    expect outcome.unexplained.is_empty()
-    for job in outcome.jobs {
-      if job.kind is not (:restow | :hatch) { continue }
-      var rest = copy whole
-      rest.lifts.retain(lift => lift.number != job.first)
-      rest.cover_lifts.retain(lift => lift.number != job.first)
-      stuck = rest.replay().unexplained
-      expect (job.cause is :line(_)) == stuck.any(lift => lift.container == story.container("RED0"))
-    }
-  }
+  expect_just_needed_moves_billed(laid, piled, is_for_slot)
 }
 
 // Each is recorded whether it's possible or not. A box with no place goes to the quay.

@@ -7,17 +7,13 @@ const covers: List<Str> = ["cover P 2 2,4", "cover S 2 1,3", "cover Q 6 2,4"]
 
 fn outcome_after(steps: [Str]) -> Outcome { story.history(covers + steps).replay() }
 
-fn causes_after(steps: [Str]) -> List<Text> {
-  outcome = outcome_after(steps)
-  expect outcome.unexplained.is_empty()
-  outcome.jobs.map(job => "{story.describe(job)}: {story.describe_cause(job.cause)}")
-}
+fn causes_among_covers(steps: [Str]) -> List<Text> { story.causes_after(covers + steps) }
 
 // ## Lifts
 
 test "opening a cover and next closing it are one job, which holds the ship until it ends" {
   steps: List<Str> = ["open P", "open S", "close P", "open P", "close S"]
-  expect causes_after(steps)
+  expect causes_among_covers(steps)
     == ["hatch P 1+3: no_need", "hatch S 2+5: no_need", "hatch P 4...: no_need"]
   expect outcome_after(steps).tasks == [Task { action: :close_cover, cover: "P" }]
   expect outcome_after(steps + ["close P"]).can_close()
@@ -59,18 +55,18 @@ test "a lift that contradicts the covers gets the first problem that fits, and m
 const in_hold: List<Str> = ["arrives RED1 020202", "discharge RED1"]
 
 test "the line whose box or slot is under a cover pays for it" {
-  expect causes_after(in_hold + ["load BLU1 030302", "open P", "open S", "open Q"])
+  expect causes_among_covers(in_hold + ["load BLU1 030302", "open P", "open S", "open Q"])
     == ["hatch P 1...: RED cargo RED1", "hatch S 2...: BLU cargo BLU1", "hatch Q 3...: no_need"]
 }
 
 test "so does a line whose box is pinned by a 40-foot box that reaches under it" {
   pinning = each("arrives BLU1 040204", "arrives BLU1 040269")
   steps = ["arrives RED1 050202", pinning, "discharge RED1", "open P"]
-  expect causes_after(steps) == ["hatch P 1...: RED cargo RED1"]
+  expect causes_among_covers(steps) == ["hatch P 1...: RED cargo RED1"]
 }
 
 test "work on a cover doesn't need it opened" {
-  expect causes_after(["load RED1 020282", "open P"]) == ["hatch P 1...: no_need"]
+  expect causes_among_covers(["load RED1 020282", "open P"]) == ["hatch P 1...: no_need"]
 }
 
 test "a box goes ahead of a slot, then the highest tier in any row, and then the first entry" {
@@ -79,43 +75,45 @@ test "a box goes ahead of a slot, then the highest tier in any row, and then the
     ("arrives GRN1 020402,discharge GRN1", "RED cargo RED1"),
     ("load GRN1 020408", "RED cargo RED1"),
   )
-  expect causes_after(in_hold + rival.split(',').list() + ["open P"]) == ["hatch P 1...: {payer}"]
+  expect causes_among_covers(in_hold + rival.split(',').list() + ["open P"])
+    == ["hatch P 1...: {payer}"]
 }
 
 test "a cover's lift can be the call's first, unless it's unexplained" {
-  expect causes_after(["open S"] + in_hold + ["open P"])[1] == "hatch P 2...: RED late_change RED1"
+  expect causes_among_covers(["open S"] + in_hold + ["open P"])[1]
+    == "hatch P 2...: RED late_change RED1"
   job = outcome_after(["close S"] + in_hold + ["open P"]).jobs[0]
   expect story.describe_cause(job.cause) == "RED cargo RED1"
 }
 
 test "a hatch job goes by how things stood when the cover was opened" {
-  expect causes_after(in_hold + ["open P", "withdraw RED1", "close P"])
+  expect causes_among_covers(in_hold + ["open P", "withdraw RED1", "close P"])
     == ["hatch P 1+2: RED cargo RED1"]
-  expect causes_after(["open P"] + in_hold + ["off RED1 020202", "close P"])[0]
+  expect causes_among_covers(["open P"] + in_hold + ["off RED1 020202", "close P"])[0]
     == "hatch P 1+3: no_need"
 }
 
 test "a cover that's closed over listed work is opened again for free, whoever else needs it" {
-  expect causes_after(in_hold + ["open P", "close P", "load BLU1 020402", "open P"])
+  expect causes_among_covers(in_hold + ["open P", "close P", "load BLU1 020402", "open P"])
     == ["hatch P 1+2: RED cargo RED1", "hatch P 3...: covered_work"]
 }
 
 test "so is one that's over a misplaced box, or over the slot that it belongs in" {
   steps = ["load RED1 020202", "open S", "on RED1 020102", "close S", "open S", "open P"]
-  expect causes_after(steps)[2..]
+  expect causes_among_covers(steps)[2..]
     == ["hatch S 4...: over_misplaced", "hatch P 5...: over_misplaced"]
 }
 
 test "closing a cover over a slot that was listed for a box in the plan doesn't cover that box" {
   start: List<Str> = ["arrives RED1 020202", "load RED1 020402 by GRN", "open P", "close P"]
-  expect causes_after(start + ["open P"])
+  expect causes_among_covers(start + ["open P"])
     == ["hatch P 1+2: GRN cargo RED1", "hatch P 3...: covered_work"]
-  expect causes_after(start + ["withdraw RED1 by GRN", "discharge RED1", "open P"])[1]
+  expect causes_among_covers(start + ["withdraw RED1 by GRN", "discharge RED1", "open P"])[1]
     == "hatch P 3...: RED late_change RED1"
 }
 
 test "opening a cover for a marked job is free, and so is opening it to put that right" {
-  expect causes_after(
+  expect causes_among_covers(
     in_hold + [
       "open P", "off RED1 020202", "admit", "close P", "load RED2 020202", "open P",
       "on RED2 020202", "admit", "close P", "withdraw RED2", "open P", "off RED2 020202",
@@ -129,7 +127,7 @@ test "a mark on either of a cover's lifts frees that job alone, and leaves nothi
     ["open P", "admit", "off RED1 020202", "close P"],
     ["open P", "off RED1 020202", "close P", "admit"],
   )
-  expect causes_after(in_hold + marked + ["load BLU1 020202", "open P"]) == [
+  expect causes_among_covers(in_hold + marked + ["load BLU1 020202", "open P"]) == [
     "hatch P 1+3: admitted",
     "discharge RED1 2: RED list RED1",
     "hatch P 4...: BLU late_change BLU1",
@@ -137,7 +135,7 @@ test "a mark on either of a cover's lifts frees that job alone, and leaves nothi
 }
 
 test "a cover that's named like a container isn't taken for it" {
-  expect causes_after([
+  expect causes_among_covers([
     "cover REDU0000001 10 1",
     "arrives RED1 100102",
     "discharge RED1",
@@ -157,30 +155,31 @@ test "every box on a cover is in the way of all the work under it, and no other 
     ("020182", "no_need"),
     ("050282", "no_need"),
   )
-  expect causes_after(in_hold + ["arrives BLU1 {slot}"[..], "off BLU1 {slot}"[..]])
+  expect causes_among_covers(in_hold + ["arrives BLU1 {slot}"[..], "off BLU1 {slot}"[..]])
     == ["restow BLU1 1...: {cause}"]
 }
 
 test "so is one over the far end of a 40-foot box that's on the cover" {
-  expect causes_after(in_hold + ["arrives BLU1 040482", "arrives BLU2 050484", "off BLU2 050484"])
-    == ["restow BLU2 1...: RED cargo RED1"]
+  expect causes_among_covers(
+    in_hold + ["arrives BLU1 040482", "arrives BLU2 050484", "off BLU2 050484"]
+  ) == ["restow BLU2 1...: RED cargo RED1"]
 }
 
 test "a box isn't in the way of another row's work on its own side of the cover" {
-  expect causes_after(in_hold + ["arrives BLU1 020469", "open P", "off BLU1 020469"])[1]
+  expect causes_among_covers(in_hold + ["arrives BLU1 020469", "open P", "off BLU1 020469"])[1]
     == "restow BLU1 2...: no_need"
-  expect causes_after(["arrives BLU1 020484", "load RED1 020282", "off BLU1 020484"])
+  expect causes_among_covers(["arrives BLU1 020484", "load RED1 020282", "off BLU1 020484"])
     == ["restow BLU1 1...: no_need"]
 }
 
 test "a box that's put on a cover over listed work is moved again for free, but the cover isn't" {
-  expect causes_after(
+  expect causes_among_covers(
     in_hold + ["load BLU1 020482", "on BLU1 020482", "off BLU1 020482", "open P"]
   )[1..] == ["restow BLU1 2...: covered_work", "hatch P 3...: RED cargo RED1"]
 }
 
 test "clearing a cover to reach a misplaced box is free" {
-  expect causes_after([
+  expect causes_among_covers([
     "load RED1 100282", "load BLU1 020482", "open P", "on RED1 020202", "close P", "on BLU1 020482",
     "off BLU1 020482",
   ])[3] == "restow BLU1 5...: over_misplaced"
@@ -192,6 +191,7 @@ test "work under a cover can take the bill for a box from work that the cover is
   start: List<Text> = ["arrives RED1 {red}", "arrives BLU1 {blue}", "arrives GRN1 020202"]
   rest: List<Text> = ["open S", "discharge RED1", "off BLU1 {blue}"]
   (alone, shared) = (start + rest, start + ["discharge GRN1"] + rest)
-  expect causes_after(alone.map(step => step[..]))[1] == "restow BLU1 2...: RED late_change RED1"
-  expect causes_after(shared.map(step => step[..]))[1] == "restow BLU1 2...: GRN cargo GRN1"
+  expect causes_among_covers(alone.map(step => step[..]))[1]
+    == "restow BLU1 2...: RED late_change RED1"
+  expect causes_among_covers(shared.map(step => step[..]))[1] == "restow BLU1 2...: GRN cargo GRN1"
 }

@@ -116,3 +116,10 @@ pub fn describe_cause(cause: Cause) -> Text {
     :terminal(fault) => copy fault.name
   }
 }
+
+// Each job with its cause, as in "restow BLU1 1+3: RED cargo RED1". Every lift has to be explained.
+pub fn causes_after(steps: [Str]) -> List<Text> {
+  outcome = history(steps).replay()
+  expect outcome.unexplained.is_empty()
+  outcome.jobs.map(job => "{describe(job)}: {describe_cause(job.cause)}")
+}
