@@ -1,12 +1,11 @@
 #!/usr/bin/env python3
-"""Works a whole call of a ship that's larger than any afloat, through the built server.
+"""Works calls of a ship that's larger than any afloat, through the built server.
 
-Each of its 1,250 stacks is 20 boxes high. RED discharges the lower 19 and loads 19 more, and BLUE's
-box on top is restowed. That's 25,000 boxes on arrival and 50,000 lifts, from six cranes at once.
-To save time, RED withdraws all but every fifth stack before work begins, unless --all is given.
-It then calls again with hatch covers, and with the upper half of each stack on deck. A third call
-is cut with work left under some of those covers, and two more have loads listed for every tier of
-the holds.
+The ship has 1,250 stacks, each 20 boxes high, and six cranes work at once. Each function in CALLS
+works one call, and says what that's for. None of them relies on another.
+
+To save time, only some of the stacks and covers are worked, and the two largest calls are left out.
+With --all, everything is done.
 """
 import http.client
 import json
@@ -16,14 +15,17 @@ import sys
 import time
 from concurrent.futures import ThreadPoolExecutor
 
+IS_WHOLE = "--all" in sys.argv
 PORT = int(os.environ["PORT"])
 TOKEN = "a token for the largest ship"
 RATES = {"discharge": 100, "load": 110, "shift": 60, "restow": 150.5, "hatch": 200}
+FILLING_LINES = ["AAA", "BBB", "CCC", "DDD", "EEE"]
+LINES = ["RED", "BLUE", "FFF", *FILLING_LINES]
 CRANES = 6
 TOP = 40
 LOWER = range(2, TOP, 2)
 STACKS = [f"{bay:02}{row:02}" for bay in range(1, 100, 2) for row in range(25)]
-WORKED = STACKS if "--all" in sys.argv else STACKS[::5]
+WORKED = STACKS if IS_WHOLE else STACKS[::5]
 HOLD = range(2, 22, 2)
 DECK = range(72, 92, 2)
 COVERS = [
@@ -31,7 +33,7 @@ COVERS = [
     for bay in range(2, 100, 4)
     for rows in [range(12), range(12, 24), range(24, 25)]
 ]
-OPENED = COVERS if "--all" in sys.argv else COVERS[:9]
+OPENED = COVERS if IS_WHOLE else COVERS[:9]
 
 
 class Client:
@@ -56,6 +58,19 @@ def timed(method, path, body=None, status=200, token=TOKEN):
     return reply
 
 
+def open_call(lines):
+    """Returns the path of a new call, on which these lines have rates."""
+    call = f"/calls/{timed('POST', '/calls', {'ship': 'Leviathan'}, 201)['id']}"
+    for line in lines:
+        Client().send("PUT", f"{call}/lines/{line}/rates", RATES, 204)
+    return call
+
+
+def add_agent(line):
+    account = Client().send("POST", "/accounts", {"name": line, "role": "agent", "line": line}, 201)
+    return Client().send("POST", f"/accounts/{account['id']}/token", None, 201)["token"]
+
+
 def box(prefix, stack, tier):
     return {"container": f"{prefix}U0{stack}{tier:02}", "slot": f"{stack}{tier:02}"}
 
@@ -77,11 +92,11 @@ def work_stacks(call, crane):
 
 
 def work_call():
-    call = f"/calls/{timed('POST', '/calls', {'ship': 'Leviathan'}, 201)['id']}"
-    for line in ["RED", "BLUE"]:
-        timed("POST", "/lines", {"code": line, "name": line}, 201)
-        timed("PUT", f"{call}/lines/{line}/rates", RATES, 204)
+    """RED discharges the lower 19 boxes of each stack and loads 19 more, and BLUE's on top is restowed.
 
+    That's 25,000 boxes on arrival and 50,000 lifts, less the stacks that RED withdraws to save time.
+    """
+    call = open_call(["RED", "BLUE"])
     imports = [box("RED", stack, tier) for stack in STACKS for tier in LOWER]
     exports = [box("NEW", stack, tier) for stack in STACKS for tier in LOWER]
     plan = [{**spot, "line": "RED"} for spot in imports]
@@ -147,8 +162,8 @@ def covered_plan():
 
 
 def work_covered_call():
-    call = f"/calls/{timed('POST', '/calls', {'ship': 'Leviathan'}, 201)['id']}"
-    timed("PUT", f"{call}/lines/RED/rates", RATES, 204)
+    """The ship has hatch covers, with the upper half of each stack on deck."""
+    call = open_call(["RED"])
     plan = covered_plan()
 
     # No more covers than these fit on a ship.
@@ -183,16 +198,15 @@ def cut_covered_call():
 
     With --all, loads are listed for the holds' empty tiers too.
     """
-    call = f"/calls/{timed('POST', '/calls', {'ship': 'Leviathan'}, 201)['id']}"
-    timed("PUT", f"{call}/lines/RED/rates", RATES, 204)
+    call = open_call(["RED"])
     timed("PUT", f"{call}/arrival", {"boxes": covered_plan(), "covers": COVERS}, 204)
     imports = [spot["container"] for spot in boxes_at("RED", COVERS, HOLD)]
     lists = {"discharge": imports, "load": boxes_at("NEW", COVERS, HOLD)}
     timed("POST", f"{call}/lines/RED/lists", lists)
-    empty_tiers = [tier for tier in range(70) if tier not in HOLD and "--all" in sys.argv]
+    empty_tiers = [tier for tier in range(70) if tier not in HOLD and IS_WHOLE]
     extra = boxes_at("NEW", COVERS, empty_tiers)
     timed("POST", f"{call}/lines/RED/lists", {"load": extra})
-    worked = COVERS[1:] if "--all" in sys.argv else COVERS[1:3]
+    worked = COVERS[1:] if IS_WHOLE else COVERS[1:3]
     with ThreadPoolExecutor(CRANES) as cranes:
         list(cranes.map(lambda cover: work_hatch(call, cover), worked))
 
@@ -207,7 +221,6 @@ def cut_covered_call():
 
 def work_deep_call(call):
     """Loads are listed for all 70 tiers of the holds, and ten are loaded. Returns the other loads."""
-    timed("PUT", f"{call}/lines/RED/rates", RATES, 204)
     timed("PUT", f"{call}/arrival", {"boxes": covered_plan(), "covers": COVERS}, 204)
     imports = [spot["container"] for spot in boxes_at("RED", OPENED, HOLD)]
     lists = {"discharge": imports, "load": boxes_at("NEW", OPENED, HOLD)}
@@ -233,7 +246,8 @@ def expect_deep_invoice(call):
 
 
 def cut_deep_call():
-    call = f"/calls/{timed('POST', '/calls', {'ship': 'Leviathan'}, 201)['id']}"
+    """A cut gives up the loads for the other 60 tiers."""
+    call = open_call(["RED"])
     undone = work_deep_call(call)
     assert len(undone) == 75_000
     assert timed("POST", f"{call}/cut")["withdrawn"] == withdrawals("RED", undone, "load")
@@ -241,7 +255,8 @@ def cut_deep_call():
 
 
 def close_deep_call():
-    call = f"/calls/{timed('POST', '/calls', {'ship': 'Leviathan'}, 201)['id']}"
+    """A planner withdraws the loads for the other 60 tiers, and closes."""
+    call = open_call(["RED"])
     undone = work_deep_call(call)
     timed("POST", f"{call}/lines/RED/lists", {"withdraw": [spot["container"] for spot in undone]})
     assert timed("GET", f"{call}/remaining")["can_close"]
@@ -249,15 +264,9 @@ def close_deep_call():
     expect_deep_invoice(call)
 
 
-def add_agent(line):
-    account = Client().send("POST", "/accounts", {"name": line, "role": "agent", "line": line}, 201)
-    return Client().send("POST", f"/accounts/{account['id']}/token", None, 201)["token"]
-
-
 def fill_quota():
     """Sends the largest bodies, for the tallest stacks, until an agent has used up their quota."""
-    call = f"/calls/{timed('POST', '/calls', {'ship': 'Behemoth'}, 201)['id']}"
-    timed("PUT", f"{call}/lines/RED/rates", RATES, 204)
+    call = open_call(["RED"])
     agent = add_agent("RED")
 
     plan = [box("OLD", stack, tier) for stack in STACKS[:650] for tier in range(100)]
@@ -276,32 +285,27 @@ def fill_quota():
     timed("POST", f"{call}/close", None, 204)
 
 
-def join(call, line):
-    Client().send("POST", "/lines", {"code": line, "name": line}, 201)
-    Client().send("PUT", f"{call}/lines/{line}/rates", RATES, 204)
-    return add_agent(line)
-
-
-def fill_call(lines, first_row=0):
-    """Five lines' agents list every slot from this row on. Returns the call and their loads.
+def fill_call(call, first_row=0):
+    """Five lines' agents list every slot from this row on. Returns their loads.
 
     From row 0, that's the largest record that they can make.
     """
-    call = f"/calls/{timed('POST', '/calls', {'ship': 'Colossus'}, 201)['id']}"
     listed = {}
-    for index, line in enumerate(lines):
-        agent = join(call, line)
+    for index, line in enumerate(FILLING_LINES):
+        agent = add_agent(line)
         rows = range(first_row + index, 100, 5)
         stacks = [f"{bay:02}{row:02}" for bay in range(1, 100, 2) for row in rows]
         loads = [box(line, stack, tier) for stack in stacks for tier in range(100)]
         for half in [loads[:50_000], loads[50_000:]]:
             timed("POST", f"{call}/lines/{line}/lists", {"load": half}, token=agent)
         listed[line] = loads
-    return call, listed
+    return listed
 
 
 def close_full_call():
-    call, listed = fill_call(["AAA", "BBB", "CCC", "DDD", "EEE"])
+    """Agents make as many changes as a call takes, and a planner withdraws them all and closes."""
+    call = open_call([*FILLING_LINES, "FFF"])
+    listed = fill_call(call)
     assert len(timed("GET", f"{call}/remaining")["tasks"]) == 500_000
     for line, loads in listed.items():
         numbers = [spot["container"] for spot in loads]
@@ -309,7 +313,7 @@ def close_full_call():
 
     # However many more lines there are, their agents can't add to it.
     one_more = {"load": [box("FFF", "0100", 2)]}
-    refusal = timed("POST", f"{call}/lines/FFF/lists", one_more, 409, token=join(call, "FFF"))
+    refusal = timed("POST", f"{call}/lines/FFF/lists", one_more, 409, token=add_agent("FFF"))
     assert refusal["code"] == "too_many_changes"
 
     assert timed("GET", f"{call}/remaining")["can_close"]
@@ -317,7 +321,9 @@ def close_full_call():
 
 
 def cut_full_call():
-    call, listed = fill_call(["GGG", "HHH", "III", "JJJ", "KKK"])
+    """Agents make as many changes as a call takes, and a cut gives them all up."""
+    call = open_call(FILLING_LINES)
+    listed = fill_call(call)
     expected = [entry for line in listed for entry in withdrawals(line, listed[line], "load")]
     assert timed("POST", f"{call}/cut")["withdrawn"] == expected
     assert timed("GET", call)["closed_at"] is not None
@@ -325,10 +331,23 @@ def cut_full_call():
 
 def cut_largest_call():
     """The deep call, with 375,000 more loads listed in the rows beside its covers."""
-    call, _ = fill_call(["LLL", "MMM", "NNN", "OOO", "PPP"], first_row=25)
+    call = open_call([*FILLING_LINES, "RED"])
+    fill_call(call, first_row=25)
     work_deep_call(call)
     assert len(timed("POST", f"{call}/cut")["withdrawn"]) == 450_000
     expect_deep_invoice(call)
+
+
+CALLS = [
+    work_call,
+    work_covered_call,
+    cut_covered_call,
+    cut_deep_call,
+    close_deep_call,
+    fill_quota,
+    close_full_call,
+    *([cut_full_call, cut_largest_call] if IS_WHOLE else []),
+]
 
 
 def wait_until_up():
@@ -346,16 +365,11 @@ with open("server.log", "w") as log:
     )
     try:
         wait_until_up()
-        work_call()
-        work_covered_call()
-        cut_covered_call()
-        cut_deep_call()
-        close_deep_call()
-        fill_quota()
-        close_full_call()
-        if "--all" in sys.argv:
-            cut_full_call()
-            cut_largest_call()
+        for line in LINES:
+            Client().send("POST", "/lines", {"code": line, "name": line}, 201)
+        for work in CALLS:
+            print(f"# {work.__name__}")
+            work()
     finally:
         server.terminate()
         server.wait()
