@@ -4,7 +4,8 @@ import ./covers { Cover }
 import ./events { Arrival, Change, Lift, Move, Order, Receipt }
 import ./jobs { Job, Subject }
 import ./names { Container }
-import ./replay { History, Problem }
+import ./replay { History }
+import ./ship { Problem }
 import ./slots { Slot }
 import ./story
 

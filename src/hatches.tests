@@ -1,5 +1,6 @@
 // Stories of a ship with hatch covers.
-import ./replay { Outcome, Problem }
+import ./replay { Outcome }
+import ./ship { Problem }
 import ./story
 
 // P and S lie side by side, and Q lies end to end with P.

@@ -13,7 +13,8 @@ import ./jobs { Job, Kind }
 import ./lifts
 import ./lists
 import ./names { Container, CoverName, LineCode, Reason }
-import ./replay { History, Outcome, Unexplained }
+import ./replay { History, Outcome }
+import ./ship { Unexplained }
 import ./units { Task }
 
 pub fn add_routes(edit router: http.Router<Text>) {

@@ -1,3 +1,4 @@
+import ./ship { Problem }
 import ./story
 
 // BLU1 stands on RED1.

@@ -491,6 +491,18 @@ pub spec fn Past.has_lift_after_load(self, number: Int, unplaced_load: Int?) -> 
       and earlier.standing(lift.container).unplaced_load == unplaced_load)
 }
 
+// Whether none of the job's lifts corrected a mistake, and it's of a kind that has a price.
+pub spec fn Past.is_billable(self, job: Job) -> Bool {
+  job.kind is not :wrong_load
+    and @has_billable_lift(job.first)
+    and if job.second is some(second) { @has_billable_lift(second) }
+}
+
+// Whether a job that left its box ashore has the load that the box hadn't placed, if there was one.
+pub spec fn Past.names_its_load(self, job: Job) -> Bool {
+  if job.kind is :left_ashore { @has_lift_after_load(job.first, job.unplaced_load) }
+}
+
 // ## Who pays
 
 // Whether the lift, if it came next, would begin a job that may be put down to this cause, as
