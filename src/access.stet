@@ -157,20 +157,20 @@ pub fn mark_closed(edit tx: Tx, planner: Planner, open: OpenCall) {
     """)
 }
 
-pub data Stamp is Row { first_entry: Int, at: Moment }
+pub data Stamp is Row { first_sequence: Int, at: Moment }
 
-// Numbers a call's next entries, and gives them a time that's never before an earlier entry's, even
+// Takes the next places in a call's record, and a time that's never before an earlier one's, even
 // if this transaction began first or the clock was set back.
 pub fn stamp(edit tx: Tx, open: OpenCall, count: Int) -> Stamp {
   row.required(tx.execute_one<Stamp>("""
     update {Calls.rows()}
     set entries = entries + {count}, last_entry_at = greatest(last_entry_at, now())
     where id = {open.call.id}
-    returning entries - {count} + 1 as first_entry, last_entry_at as at
+    returning entries - {count} + 1 as first_sequence, last_entry_at as at
     """))
 }
 
-pub data LiftStamp is Row { number: Int, entry: Int, at: Moment }
+pub data LiftStamp is Row { number: Int, sequence: Int, at: Moment }
 data StampedCall is Row { call: CallRow, stamp: LiftStamp }
 
 // Does the work of `lock_open_call` and `stamp` for one lift, and numbers it. That's one statement,
@@ -181,7 +181,8 @@ pub fn lock_for_lift(edit tx: Tx, clerk: Clerk, id: Int) -> (OpenCall, LiftStamp
     set entries = entries + 1, last_lift = last_lift + 1,
       last_entry_at = greatest(last_entry_at, now())
     where id = {id} and closed_at is null
-    returning id, opened_at, closed_at, last_lift as number, entries as entry, last_entry_at as at
+    returning id, opened_at, closed_at, last_lift as number, entries as sequence,
+      last_entry_at as at
     """) else {
     fail if find_call(edit tx, clerk.user, id).is_closed {
       call_closed()

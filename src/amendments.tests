@@ -11,7 +11,7 @@ const plan: List<Arrival> = [
 ]
 
 fn listing(container: Container, order: Order) -> Change {
-  Change { number: 1, at: Moment.epoch(), line: "RED", container, order }
+  Change { sequence: 1, at: Moment.epoch(), line: "RED", container, order }
 }
 
 fn entry(container: Container, order: Order) -> Entry { Entry { container, order } }

@@ -14,7 +14,7 @@ pub type Ground =
 pub Ground is Json
 pub Ground is Row
 
-// `change` is the number of the list entry that caused the job, which is about `container`.
+// `change` is the `sequence` of the list entry that caused the job, which is about `container`.
 pub data Charge { line: LineCode, ground: Ground, container: Container, change: Int }
 
 pub table Fault  | is_correction: Bool {

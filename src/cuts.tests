@@ -81,7 +81,7 @@ fn stages_of(steps: [Step]) -> List<History> {
 fn with_withdrawn(take history: History, entries: [Withdrawal]) -> History {
   for entry in entries {
     history.changes.push(Change {
-      number: 1_000_000 + history.changes.size,
+      sequence: 1_000_000 + history.changes.size,
       at: Moment.epoch() + 1h,
       line: entry.line,
       container: entry.container,

@@ -1,4 +1,7 @@
 // The tables. Every statement in the program is checked against them.
+//
+// The tables have older names for what the code calls a `sequence`. It's a list change's `number`,
+// and a lift's or a note's `entry`, and a call's `entries` is the last one that it has given out.
 import server/db
 import server/db_rules
 import server/idempotency_sql

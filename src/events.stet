@@ -1,4 +1,7 @@
 // What's recorded about a call. Jobs and bills are all worked out from these.
+//
+// A call's list changes, lifts and decisions share one series, in the order that they're received.
+// The `sequence` of each is its place in that, and orders those that have the same time.
 import json { Json }
 import sql { Row }
 import ./names { Container, CoverName, LineCode }
@@ -10,11 +13,11 @@ pub data Arrival is Json, Row { container: Container, line: LineCode, slot: Slot
 // What a line asks for one box. Withdrawing takes it off the line's lists.
 pub type Order = discharge | load(Slot) | withdraw
 
-// One entry of a list or of an amendment. A call's entries are numbered as they're received.
-pub data Change { number: Int, at: Moment, line: LineCode, container: Container, order: Order }
+// One entry of a list or of an amendment.
+pub data Change { sequence: Int, at: Moment, line: LineCode, container: Container, order: Order }
 
-// When a change or a decision was received. The entry orders those that have the same time.
-pub data Receipt { at: Moment, entry: Int }
+// When a change or a decision was received.
+pub data Receipt { at: Moment, sequence: Int }
 pub Receipt is Ordered
 
 pub type Move = off(Slot) | on(Slot) | shift(from: Slot, to: Slot)
@@ -45,11 +48,10 @@ pub fn Move.destination(self) -> Slot? {
   }
 }
 
-// Lines see a lift's `number`, so that only counts lifts. Its `entry` is in one series with the
-// changes' numbers, and orders those that have the same time.
+// Lines see a lift's `number`, so that only counts lifts. They never see its `sequence`.
 pub data Lift {
   number: Int,
-  entry: Int,
+  sequence: Int,
   at: Moment,
   container: Container,
   move: Move,
@@ -64,7 +66,7 @@ pub CoverMove is Row
 // It's numbered, timed and marked as a box's lift is, and in the same series.
 pub data CoverLift {
   number: Int,
-  entry: Int,
+  sequence: Int,
   at: Moment,
   cover: CoverName,
   move: CoverMove,

@@ -46,7 +46,7 @@ type Model {
   waiting: Set<Container> = Set(),         // taken off while due, and not put back or decided on
   left: Set<Container> = Set(),            // those that would be waiting, but for a decision
   impossible: List<Int> = [],              // lifts' numbers
-  decisions: Map<Int, Container> = Map(),  // by their entries
+  decisions: Map<Int, Container> = Map(),  // by their sequences
   unplaced: Map<Container, Int> = Map(),   // each box's load, until it stands where it's listed
   given_up: List<Int> = [],                // those whose box was left ashore, and then withdrawn
   history: History = History { plan: [], changes: [], lifts: [] },
@@ -67,7 +67,7 @@ fn Model.new() -> Model {
   model
 }
 
-fn Model.next_entry(self) -> Int {
+fn Model.next_sequence(self) -> Int {
   1 + @history.changes.size + @history.lifts.size + @decisions.size
 }
 
@@ -105,7 +105,7 @@ fn Model.list(edit self, box: BoxIndex, order: Order) {
 
   line = copy boxes[box][..3]
   @history.changes.push(Change {
-    number: @next_entry(),
+    sequence: @next_sequence(),
     at: Moment.epoch(),
     line,
     container,
@@ -135,8 +135,8 @@ fn Model.decide(edit self, container: Container) {
     lift.container == container and not @impossible.has(lift.number)
   }) else panic("it was taken off")
 
-  @history.lifts[index].decision = Receipt { at: Moment.epoch(), entry: @next_entry() }
-  @decisions[@next_entry()] = container
+  @history.lifts[index].decision = Receipt { at: Moment.epoch(), sequence: @next_sequence() }
+  @decisions[@next_sequence()] = container
   if @waiting.has(container) {
     @waiting.swap_remove(container)
     @left.add(container)
@@ -146,7 +146,7 @@ fn Model.decide(edit self, container: Container) {
 fn Model.record(edit self, container: Container, move: Move) {
   @history.lifts.push(Lift {
     number: @next_lift(),
-    entry: @next_entry(),
+    sequence: @next_sequence(),
     at: Moment.epoch(),
     container,
     move,
@@ -256,7 +256,7 @@ test "a line pays only for its own list entries, and each buys one load or disch
   for job in all_jobs {
     :line(charge) = job.cause else continue
     expect history.changes.any(change => {
-      (change.number, change.line, change.container)
+      (change.sequence, change.line, change.container)
         == (charge.change, charge.line, charge.container)
     })
 
@@ -429,9 +429,9 @@ fn side_by_side(ours: History, theirs: History) -> History {
       line: "TAN",
       slot: in_next_bay(box.slot),
     }),
-    changes: ours.changes.map(change => Change { ..change, number: 2 * change.number })
+    changes: ours.changes.map(change => Change { ..change, sequence: 2 * change.sequence })
       + theirs.changes.map(change => Change {
-        number: 2 * change.number + 1,
+        sequence: 2 * change.sequence + 1,
         at: change.at,
         line: "TAN",
         container: renamed(change.container),
@@ -440,14 +440,14 @@ fn side_by_side(ours: History, theirs: History) -> History {
     lifts: ours.lifts.map(lift => Lift {
       ..lift,
       number: 2 * lift.number,
-      entry: 2 * lift.entry,
-      decision: lift.decision.map(made => Receipt { ..made, entry: 2 * made.entry }),
+      sequence: 2 * lift.sequence,
+      decision: lift.decision.map(made => Receipt { ..made, sequence: 2 * made.sequence }),
     })
       + theirs.lifts.map(lift => Lift {
         ..lift,
         number: 2 * lift.number + 1,
-        entry: 2 * lift.entry + 1,
-        decision: lift.decision.map(made => Receipt { ..made, entry: 2 * made.entry + 1 }),
+        sequence: 2 * lift.sequence + 1,
+        decision: lift.decision.map(made => Receipt { ..made, sequence: 2 * made.sequence + 1 }),
         container: renamed(lift.container),
         move: match lift.move {
           :on(to) => :on(in_next_bay(to))
@@ -476,7 +476,7 @@ type ArrivedIndex = Int where 0 <= it < 4
 
 // Adds an entry of TAN's, which no route would accept under this plan.
 fn Model.list_for_tan(edit self, container: Container, order: Order) {
-  change = Change { number: @next_entry(), at: Moment.epoch(), line: "TAN", container, order }
+  change = Change { sequence: @next_sequence(), at: Moment.epoch(), line: "TAN", container, order }
   @history.changes.push(change)
 }
 

@@ -66,7 +66,7 @@ fn record_lift(clerk: Clerk, edit tx: Tx, id: Int, new: NewLift) -> Created<Reco
   tx.execute("""
     insert into {access.lifts_to_add(clerk, open)}
       (call_id, number, entry, at, crane, container, from_slot, to_slot, cover, move, recorded_by)
-    values ({id}, {stamp.number}, {stamp.entry}, {at}, {new.crane}, {new.container}, {new.from},
+    values ({id}, {stamp.number}, {stamp.sequence}, {at}, {new.crane}, {new.container}, {new.from},
       {new.to}, {new.cover}, {new.move}, {clerk.user.id})
     """)
   Created(Recorded { number: stamp.number })
@@ -113,13 +113,13 @@ fn has_note(notes: Set<NoteRow>, lift: LiftRow, kind: NoteKind) -> Bool {
 
 data DecisionRow is Row { lift: Int, at: Moment, entry: Int }
 
-// The latest for each lift. One that has no entry goes before a change that has the same time.
+// The latest for each lift. One that has no sequence goes before a change that has the same time.
 fn read_decisions(edit tx: Tx, call: Call) -> Map<Int, Receipt> {
   latest = tx.all<DecisionRow>("""
     select distinct on (lift) lift, at, entry from {access.notes(call)}
     where kind = {NoteKind.left_ashore} order by lift, entry desc
     """)
-  Map.of(latest, found => (found.lift, Receipt { at: found.at, entry: found.entry }))
+  Map.of(latest, found => (found.lift, Receipt { at: found.at, sequence: found.entry }))
 }
 
 // Returns the boxes' lifts and the covers', without those that were voided.
@@ -129,17 +129,17 @@ pub fn read_lifts(edit tx: Tx, call: Call) -> (List<Lift>, List<CoverLift>) {
   var box_lifts = List<Lift>(), cover_lifts = List<CoverLift>()
   for found in tx.all<LiftRow>("select * from {access.lifts(call)}") {
     if has_note(notes, found, :voided) { continue }
-    (number, entry, at) = (found.number, found.entry else found.number, found.at)
+    (number, sequence, at) = (found.number, found.entry else found.number, found.at)
     is_mistake = has_note(notes, found, :mistake)
     if found.cover is some(cover) {
       move = found.move else panic("a constraint makes every cover's lift open or close it")
-      cover_lifts.push(CoverLift { number, entry, at, cover, move, is_mistake })
+      cover_lifts.push(CoverLift { number, sequence, at, cover, move, is_mistake })
     } else {
       container = found.container else panic("a constraint gives every other lift a container")
       move = Move.between(found.from_slot, found.to_slot)
         else panic("a constraint makes every lift go somewhere")
       decision = decisions.get(number)
-      box_lifts.push(Lift { number, entry, at, container, move, decision, is_mistake })
+      box_lifts.push(Lift { number, sequence, at, container, move, decision, is_mistake })
     }
   }
 
@@ -196,7 +196,7 @@ pub fn add_decision(edit tx: Tx, planner: Planner, open: OpenCall, lift: Int, re
   stamp = access.stamp(edit tx, open, 1)
   tx.execute("""
     insert into {access.notes_to_add(open)} (call_id, lift, kind, entry, at, reason, recorded_by)
-    values ({open.call.id}, {lift}, {NoteKind.left_ashore}, {stamp.first_entry}, {stamp.at}, {reason},
+    values ({open.call.id}, {lift}, {NoteKind.left_ashore}, {stamp.first_sequence}, {stamp.at}, {reason},
       {planner.user.id})
     """)
 }

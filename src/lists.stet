@@ -62,7 +62,7 @@ fn amend(caller: ForLine, edit tx: Tx, id: Int, amendment: Amendment) -> Amended
   stamp = access.stamp(edit tx, open, accepted.size)
   var changes = List<SavedChange>()
   for index, entry in accepted {
-    change = ChangeRow.new(stamp.first_entry + index, stamp.at, caller.line, entry)
+    change = ChangeRow.new(stamp.first_sequence + index, stamp.at, caller.line, entry)
     changes.push(SavedChange { call_id: id, recorded_by: caller.user.id, change })
   }
 
@@ -75,7 +75,7 @@ pub fn withdraw_all(edit tx: Tx, planner: Planner, open: OpenCall, withdrawn: [W
   var changes = List<SavedChange>()
   for index, withdrawal in withdrawn {
     entry = Entry { container: withdrawal.container, order: :withdraw }
-    change = ChangeRow.new(stamp.first_entry + index, stamp.at, withdrawal.line, entry)
+    change = ChangeRow.new(stamp.first_sequence + index, stamp.at, withdrawal.line, entry)
     changes.push(SavedChange { call_id: open.call.id, recorded_by: planner.user.id, change })
   }
 
@@ -151,8 +151,16 @@ data ChangeRow is Row {
 
 data SavedChange is Row { call_id: Int, recorded_by: Int, change: ChangeRow }
 
-fn ChangeRow.new(number: Int, at: Moment, line: LineCode, entry: Entry) -> ChangeRow {
-  blank = ChangeRow { number, at, line, container: entry.container, action: :withdraw, slot: none }
+fn ChangeRow.new(sequence: Int, at: Moment, line: LineCode, entry: Entry) -> ChangeRow {
+  blank = ChangeRow {
+    number: sequence,
+    at,
+    line,
+    container: entry.container,
+    action: :withdraw,
+    slot: none,
+  }
+
   match entry.order {
     :discharge => ChangeRow { ..blank, action: :discharge }
     :load(slot) => ChangeRow { ..blank, action: :load, slot }
@@ -167,7 +175,7 @@ fn ChangeRow.change(self) -> Change {
     :withdraw => :withdraw
   }
 
-  Change { number: @number, at: @at, line: @line, container: @container, order }
+  Change { sequence: @number, at: @at, line: @line, container: @container, order }
 }
 
 pub fn read_changes(edit tx: Tx, call: Call) -> List<Change> {

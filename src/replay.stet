@@ -24,9 +24,9 @@ pub data History {
 
 fn order_of(event: Event) -> (Moment, Int) {
   match event {
-    :change(change) => (change.at, change.number)
-    :lift(lift) => (lift.at, lift.entry)
-    :cover_lift(lift) => (lift.at, lift.entry)
+    :change(change) => (change.at, change.sequence)
+    :lift(lift) => (lift.at, lift.sequence)
+    :cover_lift(lift) => (lift.at, lift.sequence)
   }
 }
 

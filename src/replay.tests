@@ -56,7 +56,7 @@ test "a lift that contradicts the stacks is unexplained, and moves nothing" {
   expect outcome.jobs.map(job => story.describe(job)) == ["restow BLU1 2..."]
 }
 
-test "lifts go by their times, and by their entries only when those tie" {
+test "lifts go by their times, and by their sequences only when those tie" {
   var history = story.history(stack + ["off RED1 020182", "off BLU1 020184"])
   history.lifts[1].at = history.lifts[0].at
   expect history.replay().unexplained.size == 1

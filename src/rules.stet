@@ -29,7 +29,7 @@ pub data Standing {
 }
 
 spec fn is_before(first: Receipt, second: Receipt) -> Bool {
-  first.at < second.at or (first.at == second.at and first.entry < second.entry)
+  first.at < second.at or (first.at == second.at and first.sequence < second.sequence)
 }
 
 // Whether a planner left it ashore after it was given its latest slot.
@@ -42,7 +42,7 @@ pub spec fn Standing.after_change(self, change: Change, is_late: Bool) -> Standi
     line: change.line,
     ground: if is_late { :late_change } else { :cargo },
     container: change.container,
-    change: change.number,
+    change: change.sequence,
   }
 
   // For a box that's in the plan, listing a load and withdrawing it do nothing but book the slot.
@@ -61,7 +61,7 @@ pub spec fn Standing.after_change(self, change: Change, is_late: Bool) -> Standi
     is_due_aboard,
     target: if change.order is :load(slot) and @slot != slot { slot } else { none },
     slot_given: if change.order is :load(_) {
-      Receipt { at: change.at, entry: change.number }
+      Receipt { at: change.at, sequence: change.sequence }
     } else {
       @slot_given
     },
@@ -137,18 +137,18 @@ spec fn time_of(event: Event) -> Moment {
   }
 }
 
-spec fn entry_of(event: Event) -> Int {
+spec fn sequence_of(event: Event) -> Int {
   match event {
-    :change(change) => change.number
-    :lift(lift) => lift.entry
-    :cover_lift(lift) => lift.entry
+    :change(change) => change.sequence
+    :lift(lift) => lift.sequence
+    :cover_lift(lift) => lift.sequence
   }
 }
 
 // Events go by their times, and ties by the order that they were recorded in.
 pub spec fn may_precede(first: Event, second: Event) -> Bool {
   time_of(first) < time_of(second)
-    or (time_of(first) == time_of(second) and entry_of(first) <= entry_of(second))
+    or (time_of(first) == time_of(second) and sequence_of(first) <= sequence_of(second))
 }
 
 // A call's plan, and its events so far in the order that they happened.
@@ -263,7 +263,7 @@ spec fn Past.latest_lift(self, container: Container) -> Lift? {
 // Whether a planner decided, after this change, that its box should stay where a lift left it.
 pub spec fn Past.was_left_ashore_after(self, change: Change) -> Bool {
   @latest_lift(change.container)?.decision is some(decided)
-    and is_before(Receipt { at: change.at, entry: change.number }, decided)
+    and is_before(Receipt { at: change.at, sequence: change.sequence }, decided)
 }
 
 // ## Hatch covers
@@ -580,14 +580,14 @@ pub spec fn Past.has_lift_for(self, number: Int, subject: Subject, cause: Cause)
 }
 
 // Whether the line that's charged made that list entry, about that box.
-pub spec fn Past.has_entry(self, line: LineCode, number: Int, container: Container) -> Bool {
+pub spec fn Past.has_entry(self, line: LineCode, sequence: Int, container: Container) -> Bool {
   decreases @events.size
 
   last = @events.last() else return false
-  @before_last().has_entry(line, number, container)
+  @before_last().has_entry(line, sequence, container)
     or (last is :change(change)
       and change.line == line
-      and change.number == number
+      and change.sequence == sequence
       and change.container == container)
 }
 
@@ -657,7 +657,7 @@ pub proof fn standing_keeps_latest(past: Past, container: Container) {
       and not box.has_arrived {
     change.container == container
       and box.is_due_aboard
-      and box.slot_given == Receipt { at: change.at, entry: change.number }
+      and box.slot_given == Receipt { at: change.at, sequence: change.sequence }
   }
 
   if past.events.size > 0 { standing_keeps_latest(past.before_last(), container) }

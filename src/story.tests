@@ -24,7 +24,7 @@ pub fn slot(text: Str) -> Slot { Slot.read(text) else panic("that's a slot") }
 //
 // "leave" is a decision to leave the last lift's box ashore, and "admit" says that the last lift
 // was down to the terminal. A list change that ends in "by LINE" is that line's, and not
-// the box's own. Lifts are numbered from 1, and changes from 101.
+// the box's own. Lifts are numbered from 1, and the changes' sequences begin at 101.
 pub fn history(steps: [Str]) -> History {
   var told = History { plan: [], changes: [], lifts: [] }
   for index, step in steps {
@@ -44,7 +44,7 @@ pub fn history(steps: [Str]) -> History {
       ["cover", name, bay, rows] => add_cover(edit told, name, bay, rows)
       ["open", name] => add_cover_lift(edit told, at, name, :open)
       ["close", name] => add_cover_lift(edit told, at, name, :close)
-      ["leave"] => told.lifts[told.lifts.size - 1].decision = Receipt { at, entry: 0 }
+      ["leave"] => told.lifts[told.lifts.size - 1].decision = Receipt { at, sequence: 0 }
       ["admit"] => mark_last_lift(edit told)
       else => panic("that's not a step")
     }
@@ -54,13 +54,13 @@ pub fn history(steps: [Str]) -> History {
 }
 
 fn add_change(edit told: History, at: Moment, box: Str, order: Order, by: Str? = none) {
-  (number, line) = (101 + told.changes.size, line_of(by else box))
-  told.changes.push(Change { number, at, line, container: container(box), order })
+  (sequence, line) = (101 + told.changes.size, line_of(by else box))
+  told.changes.push(Change { sequence, at, line, container: container(box), order })
 }
 
 fn add_lift(edit told: History, at: Moment, box: Str, move: Move) {
   number = next_lift(told)
-  told.lifts.push(Lift { number, entry: number, at, container: container(box), move })
+  told.lifts.push(Lift { number, sequence: number, at, container: container(box), move })
 }
 
 fn add_cover(edit told: History, name: Str, bay: Str, rows: Str) {
@@ -75,7 +75,7 @@ fn two_digits(text: Str) -> TwoDigits { text.to_int() else panic("that's a numbe
 
 fn add_cover_lift(edit told: History, at: Moment, name: Str, move: CoverMove) {
   number = next_lift(told)
-  told.cover_lifts.push(CoverLift { number, entry: number, at, cover: copy name, move })
+  told.cover_lifts.push(CoverLift { number, sequence: number, at, cover: copy name, move })
 }
 
 pub fn next_lift(told: History) -> Int { 1 + told.lifts.size + told.cover_lifts.size }

@@ -292,7 +292,13 @@ pub fn Unit.amend(edit self, change: Change, is_late: Bool) -> Job? {
   }
 
   ground: Ground = if is_late { :late_change } else { :cargo }
-  charge = Charge { line: change.line, ground, container: change.container, change: change.number }
+  charge = Charge {
+    line: change.line,
+    ground,
+    container: change.container,
+    change: change.sequence,
+  }
+
   asked: Slot? = if change.order is :load(slot) and @slot != slot { slot } else { none }
 
   // A box that arrived aboard only has a discharge to list or to withdraw.
@@ -312,7 +318,7 @@ pub fn Unit.amend(edit self, change: Change, is_late: Bool) -> Job? {
   @is_due_aboard = is_due_aboard
   @target = asked
   if change.order is :load(_) {
-    @slot_given = Receipt { at: change.at, entry: change.number }
+    @slot_given = Receipt { at: change.at, sequence: change.sequence }
   }
 
   if @unpaired is some(job) and job.kind == :left_ashore and not @has_standing_decision() {

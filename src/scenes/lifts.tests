@@ -111,7 +111,7 @@ test "a lift and a change that have the same time go in the order that they were
   with_server(() => {
     berth = Berth(usual_plan + ["discharge RED2"])
 
-    // Entries get this time until the clock catches up with it.
+    // Changes and lifts get this time until the clock catches up with it.
     expect is_allowed("update call set last_entry_at = now() + interval '1 hour'")
     if is_listed_first { _ = berth.amend("discharge RED1") }
     expect berth.lift("off BLU1 020184") == 1

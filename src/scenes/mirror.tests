@@ -22,12 +22,14 @@ type Lead = Int where 0 <= it <= 60
 // that have these leads, and the rest by the server.
 type Mirror { berth: Berth, history: History, leads: List<Lead>, decisions: Int = 0 }
 
-fn Mirror.next_entry(self) -> Int { 1 + @history.changes.size + @history.lifts.size + @decisions }
+fn Mirror.next_sequence(self) -> Int {
+  1 + @history.changes.size + @history.lifts.size + @decisions
+}
 
 fn Mirror.amend(edit self, change: Change) {
   reply = @berth.send_lists(change.line, amendment_for(change))
   if reply.status() != 409 and reply.int_at("changes") == 1 {
-    @history.changes.push(Change { ..change, number: @next_entry() })
+    @history.changes.push(Change { ..change, sequence: @next_sequence() })
   }
 }
 
@@ -36,7 +38,13 @@ fn Mirror.lift(edit self, container: Container, move: Move) {
   body = box_lift_body(container, move, at)
   number = @berth.clerk.post("{@berth.call}/lifts", body).int_at("number")
   expect number == 1 + @history.lifts.size
-  @history.lifts.push(Lift { number, entry: @next_entry(), at: Moment.epoch(), container, move })
+  @history.lifts.push(Lift {
+    number,
+    sequence: @next_sequence(),
+    at: Moment.epoch(),
+    container,
+    move,
+  })
 }
 
 fn Mirror.leave_ashore(edit self, container: Container) {
@@ -44,7 +52,11 @@ fn Mirror.leave_ashore(edit self, container: Container) {
 
   job = @history.replay().jobs.last_where(job => job.is_on_box(container))
     else panic("it was taken off")
-  @history.lifts[job.first - 1].decision = Receipt { at: Moment.epoch(), entry: @next_entry() }
+  @history.lifts[job.first - 1].decision = Receipt {
+    at: Moment.epoch(),
+    sequence: @next_sequence(),
+  }
+
   @decisions += 1
 }
 
@@ -96,14 +108,14 @@ fn Mirror.new(berth: Berth, steps: [Step], leads: [Lead]) -> Mirror {
   boxes = json.object().put("boxes", told.plan).finish()
   expect planner().put("{berth.call}/arrival", boxes).status() == 204
 
-  for entry in 1..=told.changes.size + told.lifts.size + decisions.size {
-    if told.changes.first_where(change => change.number == entry) is some(change) {
+  for sequence in 1..=told.changes.size + told.lifts.size + decisions.size {
+    if told.changes.first_where(change => change.sequence == sequence) is some(change) {
       mirror.amend(change)
-    } else if told.lifts.first_where(lift => lift.entry == entry) is some(lift) {
+    } else if told.lifts.first_where(lift => lift.sequence == sequence) is some(lift) {
       mirror.lift(lift.container, lift.move)
       if lift.is_mistake { mirror.admit_last_lift() }
     } else {
-      mirror.leave_ashore(decisions[entry])
+      mirror.leave_ashore(decisions[sequence])
     }
   }
 

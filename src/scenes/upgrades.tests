@@ -49,7 +49,7 @@ test "a call that closed before such loads were free keeps its invoice" {
   })
 }
 
-// A call from before decisions had entries. RED's box was given a new slot at some time, and was
+// A call from before decisions had a sequence. RED's box was given a new slot at some time, and was
 // left ashore two minutes after the call opened.
 fn old_call(new_slot: Sql) -> List<Sql> {
   [
