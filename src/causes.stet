@@ -28,7 +28,7 @@ pub table Fault  | is_correction: Bool {
   not_listed     | false
   // The lists and the stacks show no reason to move it.
   no_need        | false
-  // A planner has said so, of a mistake that the stacks can't show.
+  // A planner has marked it, it's a spoiled load, or it made way for one of those.
   admitted       | true
   // It began with its box astray, or made way for a job that did.
   put_right      | true

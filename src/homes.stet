@@ -11,23 +11,23 @@ pub fn putting_right(
   plan: [Arrival],
   events: [Event],
   all_jobs: [Job],
-  mistakes: Set<Int>,
+  admitted: Set<Int>,
 ) -> Set<Int> {
   spec past = Past { plan, events }
   claim every number: Int {
     result.has(number) == any job in all_jobs {
-      job.first == number and past.puts_right(job, all_jobs, mistakes)
+      job.first == number and past.puts_right(job, all_jobs, admitted)
     }
   }
 
   moving_home = Set.of(
     all_jobs
-      .filter(job => job.cause is not :terminal(:no_need) and not job.has_lift_in(mistakes))
+      .filter(job => job.cause is not :terminal(:no_need) and not job.has_lift_in(admitted))
       .map(job => job.second else job.first)
   )
 
   prove every number: Int {
-    moving_home.has(number) == rules.moves_home(number, all_jobs, mistakes)
+    moving_home.has(number) == rules.moves_home(number, all_jobs, admitted)
   }
 
   // A box that isn't in here has its home on the quay.
@@ -37,11 +37,11 @@ pub fn putting_right(
     spec done = Past { plan, events: events[..index] }
 
     invariant every container: Container {
-      homes.get(container) == done.home(container, all_jobs, mistakes)
+      homes.get(container) == done.home(container, all_jobs, admitted)
     }
 
     invariant every job: Job {
-      done.puts_right(job, all_jobs, mistakes)
+      done.puts_right(job, all_jobs, admitted)
         == if job.kind is :discharge {
           astray_from_quay.has(job.first)
         } else {

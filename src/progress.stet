@@ -36,8 +36,8 @@ pub fn history_of(edit tx: Tx, call: Call) -> History {
   History { plan, covers, changes, lifts: box_lifts, cover_lifts }
 }
 
-// A large call takes a second or two to replay, so reads, which screens may poll, do that
-// on a helper thread. A change isn't allowed to.
+// A large call takes about three seconds to replay, so reads, which screens may poll, do that on a
+// helper thread. A change isn't allowed to.
 pub fn outcome_of(edit tx: Tx, call: Call) -> Outcome {
   claim if succeeds {
     any history_of(_, asked) returned history { asked == call and result == history.replay() }

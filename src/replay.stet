@@ -60,8 +60,8 @@ fn History.events(self) -> List<Event> {
   events
 }
 
-// The lifts that a planner has put down to the terminal, and the loads that count as if one had.
-fn History.mistakes(self, all_jobs: [Job]) -> Set<Int> {
+// The lifts that the terminal admits to: those that a planner has marked, and the spoiled loads.
+fn History.admitted_lifts(self, all_jobs: [Job]) -> Set<Int> {
   claim every number: Int {
     result.has(number)
       == (@lifts.any(lift => lift.is_mistake and lift.number == number)
@@ -126,9 +126,9 @@ pub fn History.replay(self) -> Outcome {
 
   // No line pays for a job that begins with its box astray, unless it discharges a box whose home
   // is aboard.
-  claim if @mistakes(result.jobs) returns marks {
+  claim if @admitted_lifts(result.jobs) returns admitted {
     every job in result.jobs {
-      if job.cause is :line(_) { not past.puts_right(job, result.jobs, marks) }
+      if job.cause is :line(_) { not past.puts_right(job, result.jobs, admitted) }
     }
   }
 
@@ -137,26 +137,26 @@ pub fn History.replay(self) -> Outcome {
     job.cause is :terminal(:admitted | :put_right) or past.bears_out(job)
   }
 
-  claim if @mistakes(result.jobs) returns marks {
+  claim if @admitted_lifts(result.jobs) returns admitted {
     every job in result.jobs {
-      if job.has_any_of(marks) { job.cause is :terminal(_) }
+      if job.has_any_of(admitted) { job.cause is :terminal(_) }
     }
   }
 
-  claim if @mistakes(result.jobs) returns marks {
+  claim if @admitted_lifts(result.jobs) returns admitted {
     every job in result.jobs {
-      if job.cause is :terminal(:admitted) { not marks.is_empty() }
+      if job.cause is :terminal(:admitted) { not admitted.is_empty() }
     }
   }
 
   // The jobs that are let off are those that the planners' notes free, then those that are freed by
   // a box that's astray, and no others.
-  claim any jobs.excuse(unexcused, marked, first_fault) returned noted {
-    marked == @mistakes(unexcused)
+  claim any jobs.excuse(unexcused, admitted, first_fault) returned noted {
+    admitted == @admitted_lifts(unexcused)
       and first_fault == :admitted
       and any jobs.excuse(given, freeing, second_fault) returned excused {
         given == noted
-          and freeing == homes.putting_right(@plan, @events(), noted, marked)
+          and freeing == homes.putting_right(@plan, @events(), noted, admitted)
           and second_fault == :put_right
           and result.jobs == excused
       }
@@ -182,33 +182,34 @@ pub fn History.replay(self) -> Outcome {
 
   tasks = ship.tasks()
   paired = ship.jobs()
-  mistakes = @mistakes(paired)
-  admitted = jobs.excuse(paired, mistakes, :admitted)
-  astray = homes.putting_right(@plan, events, admitted, mistakes)
-  all_jobs = jobs.excuse(admitted, astray, :put_right)
+  admitted = @admitted_lifts(paired)
+  noted = jobs.excuse(paired, admitted, :admitted)
+  astray = homes.putting_right(@plan, events, noted, admitted)
+  all_jobs = jobs.excuse(noted, astray, :put_right)
 
   // For the proof: letting those jobs off has spoiled no load, and moved no home.
   prove every i, job in paired {
     (all_jobs[i].kind, all_jobs[i].unplaced_load) == (job.kind, job.unplaced_load)
   }
 
-  prove if @mistakes(all_jobs) returns marks {
-    every number: Int { marks.has(number) == mistakes.has(number) }
+  prove if @admitted_lifts(all_jobs) returns still_admitted {
+    every number: Int { still_admitted.has(number) == admitted.has(number) }
   }
 
   prove every job: Job {
-    if @mistakes(all_jobs) returns _ {
-      past.puts_right(job, all_jobs, @mistakes(all_jobs))
-        == Past { plan: @plan, events }.puts_right(job, admitted, mistakes)
+    if @admitted_lifts(all_jobs) returns _ {
+      past.puts_right(job, all_jobs, @admitted_lifts(all_jobs))
+        == Past { plan: @plan, events }.puts_right(job, noted, admitted)
     }
   } by {
-    spec marks = @mistakes(all_jobs)
+    spec still_admitted = @admitted_lifts(all_jobs)
     prove every number: Int {
-      rules.moves_home(number, all_jobs, marks) == rules.moves_home(number, admitted, mistakes)
+      rules.moves_home(number, all_jobs, still_admitted)
+        == rules.moves_home(number, noted, admitted)
     }
 
-    rules.homes_ignore_covers(past, job, admitted, mistakes)
-    rules.same_homes(past, job, all_jobs, marks, admitted, mistakes)
+    rules.homes_ignore_covers(past, job, noted, admitted)
+    rules.same_homes(past, job, all_jobs, still_admitted, noted, admitted)
   }
 
   Outcome { jobs: all_jobs, unexplained: ship.unexplained, tasks }

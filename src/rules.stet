@@ -605,39 +605,40 @@ pub spec fn Past.bears_out(self, job: Job) -> Bool {
 
 // ## Homes
 
-// Whether this lift ends a job that moves its box's home.
-pub spec fn moves_home(number: Int, all_jobs: [Job], mistakes: Set<Int>) -> Bool {
+// Whether this lift ends a job that moves its box's home. `admitted` has the marked lifts and the
+// spoiled loads.
+pub spec fn moves_home(number: Int, all_jobs: [Job], admitted: Set<Int>) -> Bool {
   any job in all_jobs {
     (job.second else job.first) == number
-      and not job.has_any_of(mistakes)
+      and not job.has_any_of(admitted)
       and job.cause is not :terminal(:no_need)
   }
 }
 
 // None stands for the quay. The jobs are those of the whole call.
-pub spec fn Past.home(self, container: Container, all_jobs: [Job], mistakes: Set<Int>) -> Slot? {
+pub spec fn Past.home(self, container: Container, all_jobs: [Job], admitted: Set<Int>) -> Slot? {
   decreases @events.size
 
   last = @events.last() else return on_arrival(@plan, container).slot
   if last is :lift(lift)
       and lift.container == container
-      and moves_home(lift.number, all_jobs, mistakes) {
+      and moves_home(lift.number, all_jobs, admitted) {
     lift.move.destination()
   } else {
-    @before_last().home(container, all_jobs, mistakes)
+    @before_last().home(container, all_jobs, admitted)
   }
 }
 
 // Whether the job begins with its box astray, and isn't the discharge of one whose home is aboard.
-pub spec fn Past.puts_right(self, job: Job, all_jobs: [Job], mistakes: Set<Int>) -> Bool {
+pub spec fn Past.puts_right(self, job: Job, all_jobs: [Job], admitted: Set<Int>) -> Bool {
   decreases @events.size
 
   last = @events.last() else return false
   earlier = @before_last()
-  if earlier.puts_right(job, all_jobs, mistakes) { return true }
+  if earlier.puts_right(job, all_jobs, admitted) { return true }
 
   :lift(lift) = last else return false
-  home = earlier.home(lift.container, all_jobs, mistakes)
+  home = earlier.home(lift.container, all_jobs, admitted)
   lift.number == job.first
     and lift.move.origin() != home
     and not (job.kind is :discharge and home is not none)
@@ -668,38 +669,38 @@ pub proof fn same_homes(
   past: Past,
   job: Job,
   ours: [Job],
-  our_marks: Set<Int>,
+  our_admitted: Set<Int>,
   theirs: [Job],
-  their_marks: Set<Int>,
+  their_admitted: Set<Int>,
 ) {
   require every number: Int {
-    moves_home(number, ours, our_marks) == moves_home(number, theirs, their_marks)
+    moves_home(number, ours, our_admitted) == moves_home(number, theirs, their_admitted)
   }
 
   decreases past.events.size
   claim every container: Container {
-    past.home(container, ours, our_marks) == past.home(container, theirs, their_marks)
+    past.home(container, ours, our_admitted) == past.home(container, theirs, their_admitted)
   }
 
-  claim past.puts_right(job, ours, our_marks) == past.puts_right(job, theirs, their_marks)
+  claim past.puts_right(job, ours, our_admitted) == past.puts_right(job, theirs, their_admitted)
 
   if past.events.size > 0 {
-    same_homes(past.before_last(), job, ours, our_marks, theirs, their_marks)
+    same_homes(past.before_last(), job, ours, our_admitted, theirs, their_admitted)
   }
 }
 
-pub proof fn homes_ignore_covers(past: Past, job: Job, all_jobs: [Job], mistakes: Set<Int>) {
+pub proof fn homes_ignore_covers(past: Past, job: Job, all_jobs: [Job], admitted: Set<Int>) {
   decreases past.events.size
 
   spec bare = Past { plan: past.plan, events: past.events }
   claim every container: Container {
-    past.home(container, all_jobs, mistakes) == bare.home(container, all_jobs, mistakes)
+    past.home(container, all_jobs, admitted) == bare.home(container, all_jobs, admitted)
   }
 
-  claim past.puts_right(job, all_jobs, mistakes) == bare.puts_right(job, all_jobs, mistakes)
+  claim past.puts_right(job, all_jobs, admitted) == bare.puts_right(job, all_jobs, admitted)
 
   if past.events.size > 0 {
-    homes_ignore_covers(past.before_last(), job, all_jobs, mistakes)
+    homes_ignore_covers(past.before_last(), job, all_jobs, admitted)
   }
 }
 
