@@ -2,18 +2,20 @@
 import ./events { Arrival, Event }
 import ./jobs { Job }
 import ./names { Container }
+import ./replay { History }
 import ./rules { Past }
 import ./slots { Slot }
 
 // Returns the first lifts of the jobs that are free because they begin with their box astray. It
 // takes all of the call's jobs, since a later list or mark can change whether one moves a home.
+// `events` are the history's, in order.
 pub fn putting_right(
-  plan: [Arrival],
+  history: History,
   events: [Event],
   all_jobs: [Job],
   admitted: Set<Int>,
 ) -> Set<Int> {
-  spec past = Past { plan, events }
+  spec past = Past { plan: history.plan, covers: history.covers, events }
   claim every number: Int {
     result.has(number) == any job in all_jobs {
       job.first == number and past.puts_right(job, all_jobs, admitted)
@@ -31,10 +33,10 @@ pub fn putting_right(
   }
 
   // A box that isn't in here has its home on the quay.
-  var homes = slots_in(plan)
+  var homes = slots_in(history.plan)
   var astray = Set<Int>(), astray_from_quay = Set<Int>()
   for index, event in events {
-    spec done = Past { plan, events: events[..index] }
+    spec done = Past { ..past, events: events[..index] }
 
     invariant every container: Container {
       homes.get(container) == done.home(container, all_jobs, admitted)

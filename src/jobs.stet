@@ -105,9 +105,6 @@ pub fn excuse(jobs: [Job], lifts: Set<Int>, fault: Fault) -> List<Job> {
           or any other in jobs { other.has_any_of(lifts) and other.is_purpose_of(job) }))
   }
 
-  // The terminal never loses a bill without a lift to excuse.
-  claim if lifts.is_empty() { result == jobs }
-
   changes = Set.of(jobs.filter_map(job => {
     :line(charge) = job.cause else return none
     if job.has_lift_in(lifts) and job.is_on_box(charge.container) { charge.change } else { none }

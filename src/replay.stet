@@ -156,7 +156,7 @@ pub fn History.replay(self) -> Outcome {
       and first_fault == :admitted
       and any jobs.excuse(given, freeing, second_fault) returned excused {
         given == noted
-          and freeing == homes.putting_right(@plan, @events(), noted, admitted)
+          and freeing == homes.putting_right(self, @events(), noted, admitted)
           and second_fault == :put_right
           and result.jobs == excused
       }
@@ -184,7 +184,7 @@ pub fn History.replay(self) -> Outcome {
   paired = ship.jobs()
   admitted = @admitted_lifts(paired)
   noted = jobs.excuse(paired, admitted, :admitted)
-  astray = homes.putting_right(@plan, events, noted, admitted)
+  astray = homes.putting_right(self, events, noted, admitted)
   all_jobs = jobs.excuse(noted, astray, :put_right)
 
   // For the proof: letting those jobs off has spoiled no load, and moved no home.
@@ -199,7 +199,7 @@ pub fn History.replay(self) -> Outcome {
   prove every job: Job {
     if @admitted_lifts(all_jobs) returns _ {
       past.puts_right(job, all_jobs, @admitted_lifts(all_jobs))
-        == Past { plan: @plan, events }.puts_right(job, noted, admitted)
+        == past.puts_right(job, noted, admitted)
     }
   } by {
     spec still_admitted = @admitted_lifts(all_jobs)
@@ -208,7 +208,6 @@ pub fn History.replay(self) -> Outcome {
         == rules.moves_home(number, noted, admitted)
     }
 
-    rules.homes_ignore_covers(past, job, noted, admitted)
     rules.same_homes(past, job, all_jobs, still_admitted, noted, admitted)
   }
 

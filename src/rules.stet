@@ -152,7 +152,7 @@ pub spec fn may_precede(first: Event, second: Event) -> Bool {
 }
 
 // A call's plan, and its events so far in the order that they happened.
-pub spec data Past { plan: List<Arrival>, covers: List<Cover> = [], events: List<Event> }
+pub spec data Past { plan: List<Arrival>, covers: List<Cover>, events: List<Event> }
 
 pub spec fn Past.then(self, event: Event) -> Past { Past { ..self, events: @events + [event] } }
 
@@ -686,21 +686,6 @@ pub proof fn same_homes(
 
   if past.events.size > 0 {
     same_homes(past.before_last(), job, ours, our_admitted, theirs, their_admitted)
-  }
-}
-
-pub proof fn homes_ignore_covers(past: Past, job: Job, all_jobs: [Job], admitted: Set<Int>) {
-  decreases past.events.size
-
-  spec bare = Past { plan: past.plan, events: past.events }
-  claim every container: Container {
-    past.home(container, all_jobs, admitted) == bare.home(container, all_jobs, admitted)
-  }
-
-  claim past.puts_right(job, all_jobs, admitted) == bare.puts_right(job, all_jobs, admitted)
-
-  if past.events.size > 0 {
-    homes_ignore_covers(past.before_last(), job, all_jobs, admitted)
   }
 }
 
