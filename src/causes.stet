@@ -40,13 +40,19 @@ pub Fault is Json
 // left of it is that its line asked for the slot.
 pub data Booking { slot: Slot, charge: Charge }
 
+// Clearing a booked slot does nothing for the box that it was booked for, so the two are separate
+// pieces of work. Being put over one doesn't count as being put over the other.
+pub type Aim = box | booked_slot
+
+// Names a piece of work, whichever slots a crane has to reach for it.
+pub data WorkId { container: read Container, aim: Aim }
+
 // Some work that can't be done until a box is moved. Each lift of a box on a cover finds a whole
 // hold's worth, so this borrows its texts.
 pub data Need {
-  container: read Container,
+  work: WorkId,
   tier: Int,
   is_for_slot: Bool,     // The crane has to reach the slot that it's listed for, and not the box.
-  is_booking: Bool,      // It's for a Booking, and so is no work on the box itself.
   charge: read Charge?,  // It's none if the work is to correct a box that the terminal misplaced.
 }
 
@@ -54,25 +60,18 @@ spec fn Need.is_nearer_than(self, other: Need) -> Bool {
   if @is_for_slot == other.is_for_slot { @tier > other.tier } else { other.is_for_slot }
 }
 
-// The boxes whose work a box or a cover blocked at the moment that it was put down. Each box on a
-// cover may keep a whole hold's worth, so the numbers are packed, and aren't each a Text.
-pub type Covered { numbers: List<([u8; 11], Bool)> }
-pub Covered is Equal
+// The work that a box or a cover blocked at the moment that it was put down. Each box on a cover
+// may keep a whole hold's worth, so the containers' numbers are packed, and aren't each a Text.
+pub type BlockedWork { ids: List<([u8; 11], Aim)> }
+pub BlockedWork is Equal
 
-pub fn Covered.new(blocked: [Need]) -> Covered {
-  claim every container: Container, is_booking: Bool {
-    result.has(container, is_booking)
-      == blocked.any(need => need.container == container and need.is_booking == is_booking)
-  }
+pub fn BlockedWork.new(needs: [Need]) -> BlockedWork {
+  claim every work: WorkId { result.has(work) == needs.any(need => need.work == work) }
 
-  Covered { numbers: blocked.map(need => (packed(need.container), need.is_booking)) }
+  BlockedWork { ids: needs.map(need => (packed(need.work.container), need.work.aim)) }
 }
 
-pub fn Covered.has(self, container: Container, is_booking: Bool) -> Bool {
-  @numbers.has((packed(container), is_booking))
-}
-
-pub fn Covered.has_work(self, need: Need) -> Bool { @has(need.container, need.is_booking) }
+pub fn BlockedWork.has(self, work: WorkId) -> Bool { @ids.has((packed(work.container), work.aim)) }
 
 fn packed(container: Container) -> [u8; 11] {
   claim result[..] == container.bytes
@@ -84,10 +83,10 @@ fn packed(container: Container) -> [u8; 11] {
 
 // Decides who caused a box or a cover to be moved out of the way. One mistake is enough to leave
 // the move unbilled.
-pub fn blame(needs: [Need], covered: Covered) -> Cause {
+pub fn blame(needs: [Need], blocked: BlockedWork) -> Cause {
   claim (result is :line(_))
     == (not needs.is_empty()
-      and needs.all(need => need.charge is not none and not covered.has_work(need)))
+      and needs.all(need => need.charge is not none and not blocked.has(need.work)))
   claim if result is :line(charge) { needs.any(need => need.charge == charge) }
   claim if result is :terminal(fault) {
     if needs.is_empty() { fault is :no_need } else { fault is :over_misplaced | :covered_work }
@@ -113,7 +112,7 @@ pub fn blame(needs: [Need], covered: Covered) -> Cause {
   }
 
   if needs.any(need => need.charge is none) { return :terminal(:over_misplaced) }
-  if needs.any(need => covered.has_work(need)) { return :terminal(:covered_work) }
+  if needs.any(need => blocked.has(need.work)) { return :terminal(:covered_work) }
 
   first = needs.min_by(need => precedence(need)) else return :terminal(:no_need)
   :line(first.charge else panic("none of the work is a correction"))

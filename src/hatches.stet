@@ -1,13 +1,13 @@
 // Follows one hatch cover through a call, and pairs its lifts into jobs.
-import ./causes { Cause, Covered, Need }
+import ./causes { Cause, BlockedWork, Need }
 import ./events { CoverLift }
 import ./jobs { Job, uses_if_any }
 import ./names { Container, CoverName }
 import ./units { Task, is_no_earlier }
 
 pub type Hatch {
-  // The boxes whose work it blocked at the moment that it was last closed.
-  pub readonly covered: Covered = Covered([]),
+  // The work that it blocked at the moment that it was last closed.
+  pub readonly blocked: BlockedWork = BlockedWork([]),
 
   // The job of the lift that opened it, until it's closed.
   pub readonly unpaired: Job? = none,
@@ -21,7 +21,7 @@ pub fn Hatch.is_open(self) -> Bool { @unpaired is not none }
 // Whether opening the cover over this work may be put down to the cause.
 pub spec fn Hatch.may_blame(self, below: [Need], cause: Cause) -> Bool {
   if below.is_empty() { return cause is :terminal(:no_need) }
-  if below.any(need => need.charge is none or @covered.has_work(need)) {
+  if below.any(need => need.charge is none or @blocked.has(need.work)) {
     return cause is :terminal(:over_misplaced | :covered_work)
   }
 
@@ -46,14 +46,14 @@ pub fn Hatch.lift(edit self, lift: CoverLift, below: [Need]) -> Job? {
       and (old self).may_blame(below, job.cause)
   }
 
-  claim @covered == if @is_open() { old @covered } else { Covered(below) }
+  claim @blocked == if @is_open() { old @blocked } else { BlockedWork(below) }
 
   if @unpaired.take() is some(begun) {
-    @covered = Covered(below)
+    @blocked = BlockedWork(below)
     return Job { ..begun, second: lift.number }
   }
 
-  cause = causes.blame(below, @covered)
+  cause = causes.blame(below, @blocked)
   @unpaired = Job { kind: :hatch, subject: :cover(lift.cover), first: lift.number, cause }
   none
 }

@@ -1,6 +1,6 @@
 // What a call's record means, said as plainly as NOTES.md says it. None of this runs. The replay is
 // proved against it, so it mustn't share any of the replay's logic.
-import ./causes { Booking, Cause, Charge }
+import ./causes { Aim, Booking, Cause, Charge, WorkId }
 import ./covers { Cover }
 import ./events { Arrival, Change, CoverLift, CoverMove, Event, Lift, Receipt }
 import ./jobs { Job, Subject }
@@ -112,7 +112,9 @@ pub spec fn Standing.is_as_listed(self) -> Bool {
 
 pub spec fn Standing.is_finished(self) -> Bool { @is_as_listed() or @absence == :left_ashore }
 
-pub spec fn Standing.is_booked(self) -> Bool { @booking is not none }
+pub spec fn Standing.aim(self) -> Aim {
+  if @booking is none { :box } else { :booked_slot }
+}
 
 // What making way for its work is charged to.
 pub spec fn Standing.charge(self) -> Charge? { @booking?.charge else @listing }
@@ -394,24 +396,23 @@ pub spec fn Past.cover_blocks(self, name: CoverName, other: Container) -> Bool {
 
 // ## The terminal's mistakes
 
-// Whether the box, when it was last put down, was put in the way of work on the other. Being put
-// over its booked slot doesn't count as being put over the box, nor the other way around.
-pub spec fn Past.was_put_over(
-  self,
-  container: Container,
-  other: Container,
-  is_booking: Bool,
-) -> Bool {
+// The work that a crane would now be doing for the box.
+pub spec fn Past.work_on(self, container: Container) -> WorkId {
+  WorkId { container, aim: @standing(container).aim() }
+}
+
+// Whether the box, when it was last put down, was put in the way of that work.
+pub spec fn Past.was_put_over(self, container: Container, work: WorkId) -> Bool {
   decreases @events.size
-  claim if result { other != container }
+  claim if result { work.container != container }
 
   last = @events.last() else return false
   earlier = @before_last()
   if last is :lift(lift) and lift.container == container and earlier.allows(lift) {
-    earlier.blocks(container, lift.move.destination(), other)
-      and earlier.standing(other).is_booked() == is_booking
+    earlier.blocks(container, lift.move.destination(), work.container)
+      and earlier.work_on(work.container) == work
   } else {
-    earlier.was_put_over(container, other, is_booking)
+    earlier.was_put_over(container, work)
   }
 }
 
@@ -426,18 +427,12 @@ pub spec fn Past.is_corrected_by(self, lift: Lift) -> Bool {
   box.is_misplaced
     or (box.is_due_aboard and any other: Container {
       @is_freed_by(lift, other)
-        and (@standing(other).is_misplaced
-          or @was_put_over(lift.container, other, @standing(other).is_booked()))
+        and (@standing(other).is_misplaced or @was_put_over(lift.container, @work_on(other)))
     })
 }
 
-// Whether the cover, when it was last closed, was closed over work on the box.
-pub spec fn Past.was_closed_over(
-  self,
-  name: CoverName,
-  other: Container,
-  is_booking: Bool,
-) -> Bool {
+// Whether the cover, when it was last closed, was closed over that work.
+pub spec fn Past.was_closed_over(self, name: CoverName, work: WorkId) -> Bool {
   decreases @events.size
 
   last = @events.last() else return false
@@ -446,9 +441,9 @@ pub spec fn Past.was_closed_over(
       and lift.cover == name
       and lift.move == :close
       and earlier.allows_cover(lift) {
-    earlier.cover_blocks(name, other) and earlier.standing(other).is_booked() == is_booking
+    earlier.cover_blocks(name, work.container) and earlier.work_on(work.container) == work
   } else {
-    earlier.was_closed_over(name, other, is_booking)
+    earlier.was_closed_over(name, work)
   }
 }
 
@@ -456,8 +451,7 @@ pub spec fn Past.was_closed_over(
 pub spec fn Past.is_over_mistake(self, name: CoverName) -> Bool {
   any other: Container {
     @cover_blocks(name, other)
-      and (@standing(other).is_misplaced
-        or @was_closed_over(name, other, @standing(other).is_booked()))
+      and (@standing(other).is_misplaced or @was_closed_over(name, @work_on(other)))
   }
 }
 

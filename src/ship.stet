@@ -1,6 +1,6 @@
 // The ship as it stands partway through a replay, and what each list change and lift does to it.
 import json { Json }
-import ./causes { Cause, Covered, Need }
+import ./causes { Cause, BlockedWork, Need, WorkId }
 import ./covers { Cover, Covers, is_on_deck }
 import ./events { Arrival, Change, CoverLift, Lift }
 import ./hatches { Hatch }
@@ -28,9 +28,9 @@ pub type Ship {
   claim @unexplained.map(found => found.lift) == @past.impossible_lifts()
   claim every job in @finished { job.is_complete() }
 
-  claim every container: Container, other: Container, is_booking: Bool {
-    (@units.get(container) is some(unit) and unit.covered.has(other, is_booking))
-      == @past.was_put_over(container, other, is_booking)
+  claim every container: Container, work: WorkId {
+    (@units.get(container) is some(unit) and unit.blocked.has(work))
+      == @past.was_put_over(container, work)
   }
 
   // Only what's billable is put down to a line, or can be if the line lists it afterward.
@@ -79,9 +79,9 @@ pub type Ship {
     (@hatches.get(name) is some(hatch) and hatch.is_open()) == @past.is_open(name)
   }
 
-  claim every name: CoverName, other: Container, is_booking: Bool {
-    (@hatches.get(name) is some(hatch) and hatch.covered.has(other, is_booking))
-      == @past.was_closed_over(name, other, is_booking)
+  claim every name: CoverName, work: WorkId {
+    (@hatches.get(name) is some(hatch) and hatch.blocked.has(work))
+      == @past.was_closed_over(name, work)
   }
 
   claim every _, hatch in @hatches {
@@ -149,13 +149,13 @@ pub fn Ship.lift(edit self, lift: Lift) {
   }
 
   freed = @work_below(lift.container, lift.move.origin())
-  covered = Covered(@work_below(lift.container, lift.move.destination()))
+  blocked = BlockedWork(@work_below(lift.container, lift.move.destination()))
 
   // For the proof: this lift's job is borne out once the lift is past, and earlier jobs still are.
   spec before = @past
   spec after = before.then(:lift(lift))
   spec lifted = @units.get(lift.container) else Unit.ashore()
-  prove not lifted.covered.has(lift.container, is_booking: false)
+  prove not lifted.blocked.has(WorkId { container: lift.container, aim: :box })
   prove every cause: Cause {
     if lifted.may_blame(freed, cause) {
       after.has_lift_for(lift.number, :box(lift.container), cause)
@@ -176,18 +176,18 @@ pub fn Ship.lift(edit self, lift: Lift) {
     if before.names_its_load(job) { after.names_its_load(job) }
   }
 
-  prove every other: Container, is_booking: Bool {
-    covered.has(other, is_booking)
-      == (before.blocks(lift.container, lift.move.destination(), other)
-        and before.standing(other).is_booked() == is_booking)
+  prove every work: WorkId {
+    blocked.has(work)
+      == (before.blocks(lift.container, lift.move.destination(), work.container)
+        and before.work_on(work.container) == work)
   }
 
-  prove every container: Container, other: Container, is_booking: Bool {
-    after.was_put_over(container, other, is_booking)
+  prove every container: Container, work: WorkId {
+    after.was_put_over(container, work)
       == if container == lift.container {
-        covered.has(other, is_booking)
+        blocked.has(work)
       } else {
-        before.was_put_over(container, other, is_booking)
+        before.was_put_over(container, work)
       }
   }
 
@@ -196,7 +196,7 @@ pub fn Ship.lift(edit self, lift: Lift) {
   prove if before.is_corrected_by(lift) {
     lifted.is_misplaced
       or (lifted.is_due_aboard
-        and freed.any(need => need.charge is none or lifted.covered.has_work(need)))
+        and freed.any(need => need.charge is none or lifted.blocked.has(need.work)))
   } by {
     blames_rightly(self, lift, freed, :terminal(:no_need))
   }
@@ -204,7 +204,7 @@ pub fn Ship.lift(edit self, lift: Lift) {
   // It's a copy, since `freed` borrows from the other units.
   var unit = copy @units.get(lift.container) else Unit.ashore()
   (slot, awaited_at) = (unit.slot, unit.awaited_at())
-  if unit.lift(lift, freed, covered) is some(job) {
+  if unit.lift(lift, freed, blocked) is some(job) {
     prove after.bears_out(job)
     prove if job.cause is :line(_) { after.is_billable(job) }
     @finished.push(job)

@@ -1,6 +1,6 @@
 // Follows one box through a call, and pairs its lifts into jobs.
 import json { Json }
-import ./causes { Booking, Cause, Charge, Covered, Ground, Need }
+import ./causes { Aim, Booking, Cause, Charge, BlockedWork, Ground, Need, WorkId }
 import ./events { Change, Lift, Receipt }
 import ./jobs { Job, uses_if_any }
 import ./names { Container, CoverName }
@@ -32,8 +32,8 @@ pub type Unit {
   // The lift that loaded it, until it reaches a listed slot or is no longer to be loaded.
   unplaced_load: Int? = none,
 
-  // The boxes whose work it blocked at the moment that it was last put down.
-  pub readonly covered: Covered = Covered([]),
+  // The work that it blocked at the moment that it was last put down.
+  pub readonly blocked: BlockedWork = BlockedWork([]),
 
   // The job of a lift that took it on or off against the lists, until a lift undoes that one.
   pub readonly unpaired: Job? = none,
@@ -107,8 +107,8 @@ pub fn Unit.need(self, container: Container, slot: Slot) -> Need {
   claim if @is_misplaced { result.charge is none }
 
   charge: read Charge? = if @is_misplaced { none } else { @booking?.charge else @listing }
-  is_booking = @booking is not none
-  Need { container, tier: slot.tier, is_for_slot: @slot != slot, is_booking, charge }
+  aim: Aim = if @booking is none { :box } else { :booked_slot }
+  Need { work: WorkId { container, aim }, tier: slot.tier, is_for_slot: @slot != slot, charge }
 }
 
 // Whether moving the box off this work may be put down to the cause.
@@ -119,7 +119,7 @@ pub spec fn Unit.may_blame(self, freed: [Need], cause: Cause) -> Bool {
     return cause is :terminal(:no_need)
   }
 
-  if freed.any(need => need.charge is none or @covered.has_work(need)) {
+  if freed.any(need => need.charge is none or @blocked.has(need.work)) {
     return cause is :terminal(:over_misplaced | :covered_work)
   }
 
@@ -136,11 +136,11 @@ pub spec fn is_no_earlier(listing: Charge?, late: Charge) -> Bool {
 }
 
 // Returns the job that this lift completes, if any. The lift has to start from where the box is.
-// `freed` is the work below that slot, and `covered` names the work below the slot that it goes to.
-pub fn Unit.lift(edit self, lift: Lift, freed: [Need], covered: Covered) -> Job? {
+// `freed` is the work below that slot, and `blocked` names the work below the slot that it goes to.
+pub fn Unit.lift(edit self, lift: Lift, freed: [Need], blocked: BlockedWork) -> Job? {
   proved require lift.move.origin() == @slot
   claim @standing() == (old self).standing().after_lift(lift)
-  claim @covered == covered
+  claim @blocked == blocked
   claim every number: Int {
     uses_if_any(result, number) + uses_if_any(@unpaired, number)
       == uses_if_any(old @unpaired, number) + Int(number == lift.number)
@@ -164,13 +164,14 @@ pub fn Unit.lift(edit self, lift: Lift, freed: [Need], covered: Covered) -> Job?
   spec is_second = lift.move is not :shift(_, _) and old @unpaired is not none
   spec is_clearing_a_mistake = (old @is_due_aboard)
     and lift.move is not :on(_)
-    and freed.any(need => need.charge is none or (old @covered).has_work(need))
+    and freed.any(need => need.charge is none or (old @blocked).has(need.work))
   claim if not is_second and (old @is_misplaced or is_clearing_a_mistake) {
     (result else @unpaired) is some(job) and job.is_correction()
   }
 
   // A listed load or discharge is its own line's. Any other job goes by what the lift frees.
-  claim if not is_second and not (old @covered).has(lift.container, is_booking: false) {
+  claim if not is_second
+      and not (old @blocked).has(WorkId { container: lift.container, aim: :box }) {
     (result else @unpaired) is some(job)
       and job.subject == :box(lift.container)
       and job.first == lift.number
@@ -219,7 +220,7 @@ pub fn Unit.lift(edit self, lift: Lift, freed: [Need], covered: Covered) -> Job?
   if @target == @slot { @target = none }
   if @booking?.slot == @slot { @booking = none }
   @unpaired = unpaired
-  @covered = copy covered
+  @blocked = copy blocked
   is_wrong_load = lift.move is :on(_) and not @is_due_aboard
   if is_wrong_load or (@is_aboard() and @target is not none) { @is_misplaced = true }
   @settle()
@@ -228,7 +229,7 @@ pub fn Unit.lift(edit self, lift: Lift, freed: [Need], covered: Covered) -> Job?
 
 // Who pays for moving the box, unless that's the load or discharge that the lists ask for.
 fn Unit.cause_of_moving(self, container: Container, freed: [Need]) -> Cause {
-  claim if not @covered.has(container, is_booking: false) { @may_blame(freed, result) }
+  claim if not @blocked.has(WorkId { container, aim: :box }) { @may_blame(freed, result) }
 
   if @is_misplaced { return :terminal(:misplaced) }
   slot = @slot else return :terminal(:not_listed)
@@ -236,8 +237,8 @@ fn Unit.cause_of_moving(self, container: Container, freed: [Need]) -> Cause {
   // Discharging it would have cleared the way just as well.
   if not @is_due_aboard { return :terminal(:no_need) }
 
-  if @target is none { return causes.blame(freed, @covered) }
-  causes.blame(freed + [@need(container, slot)], @covered)
+  if @target is none { return causes.blame(freed, @blocked) }
+  causes.blame(freed + [@need(container, slot)], @blocked)
 }
 
 // Returns the job that the lift completes, and the one that's unpaired after it. `job` is what the
@@ -264,7 +265,7 @@ fn Unit.pair(self, lift: Lift, job: Job) -> (Job?, Job?) {
 // Returns the job that this change completes, if it asks for a lift that has already been made.
 pub fn Unit.amend(edit self, change: Change, is_late: Bool) -> Job? {
   claim @standing() == (old self).standing().after_change(change, is_late)
-  claim @covered == old @covered
+  claim @blocked == old @blocked
   claim every number: Int {
     uses_if_any(result, number) + uses_if_any(@unpaired, number)
       == uses_if_any(old @unpaired, number)

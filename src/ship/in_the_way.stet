@@ -3,7 +3,7 @@ part of ship
 
 // Work is charged to the box's booking or latest listing, unless the terminal misplaced the box.
 spec fn is_as_recorded(need: Need, box: Standing) -> Bool {
-  need.is_booking == box.is_booked()
+  need.work.aim == box.aim()
     and if box.is_misplaced {
       need.charge is none
     } else {
@@ -29,21 +29,21 @@ fn Ship.work_below(self, lifted: Container?, place: Slot?) -> List<Need> {
 
   // None of it is made up.
   claim every need in result {
-    need.container != lifted
+    need.work.container != lifted
       and place is some(slot)
-      and @units.get(need.container) is some(unit)
+      and @units.get(need.work.container) is some(unit)
       and any reach: Slot {
         unit.has_work_at(reach)
           and @past.is_in_way(lifted, slot, reach)
-          and need == unit.need(need.container, reach)
+          and need == unit.need(need.work.container, reach)
       }
   }
 
   claim every other: Container {
-    result.any(need => need.container == other) == @past.blocks(lifted, place, other)
+    result.any(need => need.work.container == other) == @past.blocks(lifted, place, other)
   }
 
-  claim every need in result { is_as_recorded(need, @past.standing(need.container)) }
+  claim every need in result { is_as_recorded(need, @past.standing(need.work.container)) }
 
   slot = place else return []
   spots = @tops_pinned_from(lifted, slot).flat_map(top => @spots_at_or_under(top))
@@ -66,11 +66,13 @@ fn Ship.work_below(self, lifted: Container?, place: Slot?) -> List<Need> {
     }
 
     invariant every need in found {
-      need.container != lifted and @units.get(need.container) is some(box) and any reach: Slot {
-        box.has_work_at(reach)
-          and @past.is_in_way(lifted, slot, reach)
-          and need == box.need(need.container, reach)
-      }
+      need.work.container != lifted
+        and @units.get(need.work.container) is some(box)
+        and any reach: Slot {
+          box.has_work_at(reach)
+            and @past.is_in_way(lifted, slot, reach)
+            and need == box.need(need.work.container, reach)
+        }
     }
 
     unit = @units[spot.container]
@@ -84,16 +86,16 @@ fn Ship.work_below(self, lifted: Container?, place: Slot?) -> List<Need> {
 
 fn Ship.work_under_cover(self, name: CoverName) -> List<Need> {
   claim every other: Container {
-    result.any(need => need.container == other) == @past.cover_blocks(name, other)
+    result.any(need => need.work.container == other) == @past.cover_blocks(name, other)
   }
 
-  claim every need in result { is_as_recorded(need, @past.standing(need.container)) }
+  claim every need in result { is_as_recorded(need, @past.standing(need.work.container)) }
 
   places = @tops_under(name)
   var found = List<Need>()
   for index, slot in places {
     invariant every other: Container {
-      found.any(need => need.container == other)
+      found.any(need => need.work.container == other)
         == any place in places[..index] { @past.blocks(none, place, other) }
     }
 

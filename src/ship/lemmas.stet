@@ -29,14 +29,14 @@ proof fn blames_rightly(ship: Ship, lift: Lift, freed: [Need], cause: Cause) {
   claim ship.past.is_corrected_by(lift)
     == (unit.is_misplaced
       or (unit.is_due_aboard
-        and freed.any(need => need.charge is none or unit.covered.has_work(need))))
+        and freed.any(need => need.charge is none or unit.blocked.has(need.work))))
 
   prove unit.standing() == ship.past.standing(lift.container)
-  prove every other: Container, is_booking: Bool {
-    unit.covered.has(other, is_booking) == ship.past.was_put_over(lift.container, other, is_booking)
+  prove every work: WorkId {
+    unit.blocked.has(work) == ship.past.was_put_over(lift.container, work)
   }
 
-  prove every need in freed { ship.past.is_freed_by(lift, need.container) }
+  prove every need in freed { ship.past.is_freed_by(lift, need.work.container) }
   prove freed.is_empty() == not any other: Container { ship.past.is_freed_by(lift, other) }
 }
 
@@ -48,12 +48,12 @@ proof fn blames_opening_rightly(ship: Ship, name: CoverName, below: [Need], caus
   spec hatch = ship.hatches.get(name) else Hatch.closed()
   claim if hatch.may_blame(below, cause) { ship.past.may_blame_opening(name, cause) }
 
-  prove every other: Container, is_booking: Bool {
-    hatch.covered.has(other, is_booking) == ship.past.was_closed_over(name, other, is_booking)
+  prove every work: WorkId {
+    hatch.blocked.has(work) == ship.past.was_closed_over(name, work)
   }
 
-  prove every need in below { ship.past.cover_blocks(name, need.container) }
+  prove every need in below { ship.past.cover_blocks(name, need.work.container) }
   prove below.is_empty() == not any other: Container { ship.past.cover_blocks(name, other) }
   prove ship.past.is_over_mistake(name)
-    == below.any(need => need.charge is none or hatch.covered.has_work(need))
+    == below.any(need => need.charge is none or hatch.blocked.has(need.work))
 }
