@@ -36,12 +36,12 @@ pub table Fault  | is_correction: Bool {
 
 pub Fault is Json
 
-// A load that's listed for a box which the plan has since gained can't be carried out. All that's
-// left of it is that its line asked for the slot.
-pub data Booking { slot: Slot, charge: Charge }
+// The slot that a listed load asks for, and what clearing it is charged to.
+pub data SlotRequest { slot: Slot, charge: Charge }
 
-// Clearing a booked slot does nothing for the box that it was booked for, so the two are separate
-// pieces of work. Being put over one doesn't count as being put over the other.
+// A load that's listed for a box which the plan has since gained can't be carried out, and only
+// books its slot. Clearing that slot does nothing for the box, so the two are separate pieces of
+// work, and being put over one doesn't count as being put over the other.
 pub type Aim = box | booked_slot
 
 // Names a piece of work, whichever slots a crane has to reach for it.

@@ -1,6 +1,6 @@
 // What a call's record means, said as plainly as NOTES.md says it. None of this runs. The replay is
 // proved against it, so it mustn't share any of the replay's logic.
-import ./causes { Aim, Booking, Cause, Charge, WorkId }
+import ./causes { Aim, Cause, Charge, SlotRequest, WorkId }
 import ./covers { Cover }
 import ./events { Arrival, Change, CoverLift, CoverMove, Event, Lift, Receipt }
 import ./jobs { Job, Subject }
@@ -19,10 +19,10 @@ pub data Standing {
   is_due_aboard: Bool = false,
   target: Slot? = none,  // its listed slot, until it has been there
   absence: Absence? = none,
-  slot_given: Receipt? = none,  // when it was given its latest slot
-  decision: Receipt? = none,    // the latest decision to leave it ashore after its last lift
-  listing: Charge? = none,      // the latest change to it, as what making way for it is charged to
-  booking: Booking? = none,     // a load's slot, if the box arrived aboard and hasn't been there
+  slot_given: Receipt? = none,   // when it was given its latest slot
+  decision: Receipt? = none,     // the latest decision to leave it ashore after its last lift
+  listing: Charge? = none,       // the latest change to it, as what making way for it is charged to
+  booking: SlotRequest? = none,  // a load's slot, if the box arrived aboard and hasn't been there
   // A crane put it where the lists didn't have it, and it's still wrong.
   is_misplaced: Bool = false,
   unplaced_load: Int? = none,  // the lift that loaded it, until it's as the lists have it
@@ -47,7 +47,12 @@ pub spec fn Standing.after_change(self, change: Change, is_late: Bool) -> Standi
 
   // For a box that's in the plan, listing a load and withdrawing it do nothing but book the slot.
   if @has_arrived and change.order is :load(booked) {
-    booking: Booking? = if @slot == booked { none } else { Booking { slot: booked, charge } }
+    booking: SlotRequest? = if @slot == booked {
+      none
+    } else {
+      SlotRequest { slot: booked, charge }
+    }
+
     return Standing { ..self, booking }
   }
 

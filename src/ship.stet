@@ -15,7 +15,7 @@ part ship/in_the_way, ship/problems, ship/lemmas
 pub type Ship {
   units: Map<Container, Unit> = Map(),
   aboard: Stacks = Stacks(),   // each unit's slot
-  awaited: Stacks = Stacks(),  // each unit's target or booked slot
+  awaited: Stacks = Stacks(),  // each unit's requested slot
   covers: Covers,
   hatches: Map<CoverName, Hatch> = Map(),  // the covers that have been lifted
   has_work_begun: Bool = false,

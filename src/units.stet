@@ -1,7 +1,7 @@
 // Follows one box through a call, and pairs its lifts into jobs.
 import json { Json }
-import ./causes { Aim, Booking, Cause, Charge, BlockedWork, Ground, Need, WorkId }
-import ./events { Change, Lift, Receipt }
+import ./causes { Aim, BlockedWork, Cause, Charge, Ground, Need, SlotRequest, WorkId }
+import ./events { Change, Lift, Order, Receipt }
 import ./jobs { Job, uses_if_any }
 import ./names { Container, CoverName }
 import ./rules { Standing }
@@ -14,14 +14,11 @@ pub type Unit {
   // Whether the lists, as they now stand, have the ship leave with it.
   pub readonly is_due_aboard: Bool = false,
 
-  // The slot that it's listed for, until it gets there. After that it may stand anywhere aboard.
-  pub readonly target: Slot? = none,
-
   // What's charged for making way for the latest change to its listing.
   listing: Charge? = none,
 
-  // It lasts until the load is withdrawn, or the box gets to that slot.
-  booking: Booking? = none,
+  // It lasts until the load is withdrawn or the box gets there, and then it may stand anywhere.
+  request: SlotRequest? = none,
 
   slot_given: Receipt? = none,  // when it was given its latest slot
   decision: Receipt? = none,    // its last lift's
@@ -43,13 +40,13 @@ pub type Unit {
       and (@slot is not none) != @is_due_aboard
       and if @is_due_aboard { job.kind is :restow | :left_ashore } else { job.kind is :wrong_load }
   }
-  claim if @target is not none { @is_due_aboard and @target != @slot and not @has_arrived }
-  claim if @booking is not none { @has_arrived }
+  claim if @request is some(request) and not @has_arrived {
+    @is_due_aboard and request.slot != @slot and request.charge == @listing
+  }
 
   // A box that was never listed is only out of place because a crane put it there.
   claim if @listing is none {
-    @target is none
-      and @is_due_aboard == @has_arrived
+    @is_due_aboard == @has_arrived
       and (@unpaired is none) == ((@slot is not none) == @is_due_aboard)
       and if @slot is not none and not @is_due_aboard { @is_misplaced }
   }
@@ -62,7 +59,7 @@ pub spec fn Unit.standing(self) -> Standing {
     has_arrived: @has_arrived,
     slot: @slot,
     is_due_aboard: @is_due_aboard,
-    target: @target,
+    target: @target(),
     absence: match @unpaired?.kind {
       some(:restow) => :waiting
       some(:left_ashore) => :left_ashore
@@ -71,7 +68,7 @@ pub spec fn Unit.standing(self) -> Standing {
     slot_given: @slot_given,
     decision: @decision,
     listing: @listing,
-    booking: @booking,
+    booking: if @has_arrived { @request } else { none },
     is_misplaced: @is_misplaced,
     unplaced_load: @unplaced_load,
   }
@@ -83,7 +80,7 @@ pub fn Unit.arrived(slot: Slot) -> Unit { Unit { has_arrived: true, slot, is_due
 
 pub fn Unit.is_aboard(self) -> Bool { @slot is not none }
 
-fn Unit.is_as_listed(self) -> Bool { @is_aboard() == @is_due_aboard and @target is none }
+fn Unit.is_as_listed(self) -> Bool { @is_aboard() == @is_due_aboard and @target() is none }
 
 // A slot that's received after a decision to leave the box ashore cancels it.
 fn Unit.has_standing_decision(self) -> Bool {
@@ -94,28 +91,39 @@ fn Unit.has_standing_decision(self) -> Bool {
 
 fn Unit.is_done(self) -> Bool { @is_as_listed() or @unpaired?.kind == :left_ashore }
 
-pub fn Unit.awaited_at(self) -> Slot? { @booking?.slot else @target }
+pub fn Unit.awaited_at(self) -> Slot? { @request?.slot }
+
+// The slot that the box itself has to reach. A load of a box that arrived aboard gives it none.
+fn Unit.target(self) -> Slot? {
+  if @has_arrived { none } else { @awaited_at() }
+}
+
+fn Unit.aim(self) -> Aim {
+  if @has_arrived and @request is not none { :booked_slot } else { :box }
+}
 
 // Whether a line is waiting for a crane to get to `reach`.
 pub fn Unit.has_work_at(self, reach: Slot) -> Bool {
-  if @booking is some(booking) { return booking.slot == reach }
-  not @is_done() and (@slot == reach or @target == reach)
+  match @aim() {
+    :box => not @is_done() and (@slot == reach or @awaited_at() == reach)
+    :booked_slot => @awaited_at() == reach
+  }
 }
 
 // The work that's left to do on this box, for which the crane has to reach `slot`.
 pub fn Unit.need(self, container: Container, slot: Slot) -> Need {
   claim if @is_misplaced { result.charge is none }
 
-  charge: read Charge? = if @is_misplaced { none } else { @booking?.charge else @listing }
-  aim: Aim = if @booking is none { :box } else { :booked_slot }
-  Need { work: WorkId { container, aim }, tier: slot.tier, is_for_slot: @slot != slot, charge }
+  charge: read Charge? = if @is_misplaced { none } else { @request?.charge else @listing }
+  work = WorkId { container, aim: @aim() }
+  Need { work, tier: slot.tier, is_for_slot: @slot != slot, charge }
 }
 
 // Whether moving the box off this work may be put down to the cause.
 pub spec fn Unit.may_blame(self, freed: [Need], cause: Cause) -> Bool {
   if @is_misplaced { return cause is :terminal(:misplaced) }
   if @slot is none { return cause is :terminal(:not_listed) }
-  if not @is_due_aboard or (freed.is_empty() and @target is none) {
+  if not @is_due_aboard or (freed.is_empty() and @target() is none) {
     return cause is :terminal(:no_need)
   }
 
@@ -124,10 +132,10 @@ pub spec fn Unit.may_blame(self, freed: [Need], cause: Cause) -> Bool {
   }
 
   cause is :line(charge)
-    and (freed.any(need => need.charge == charge) or (@target is not none and @listing == charge))
+    and (freed.any(need => need.charge == charge) or (@target() is not none and @listing == charge))
     and if charge.ground == :late_change {
       freed.all(need => is_no_earlier(need.charge, charge))
-        and if @target is not none { is_no_earlier(@listing, charge) }
+        and if @target() is not none { is_no_earlier(@listing, charge) }
     }
 }
 
@@ -137,10 +145,10 @@ pub spec fn is_no_earlier(listing: Charge?, late: Charge) -> Bool {
 
 // Returns the job that this lift completes, if any. The lift has to start from where the box is.
 // `freed` is the work below that slot, and `blocked` names the work below the slot that it goes to.
-pub fn Unit.lift(edit self, lift: Lift, freed: [Need], blocked: BlockedWork) -> Job? {
+pub fn Unit.lift(edit self, lift: Lift, freed: [Need], take blocked: BlockedWork) -> Job? {
   proved require lift.move.origin() == @slot
   claim @standing() == (old self).standing().after_lift(lift)
-  claim @blocked == blocked
+  claim @blocked == old blocked
   claim every number: Int {
     uses_if_any(result, number) + uses_if_any(@unpaired, number)
       == uses_if_any(old @unpaired, number) + Int(number == lift.number)
@@ -156,7 +164,10 @@ pub fn Unit.lift(edit self, lift: Lift, freed: [Need], blocked: BlockedWork) -> 
 
   // A box that's put where the lists don't have it is misplaced, until it's as they have it.
   claim if lift.move is :on(_) and not @is_due_aboard { @is_misplaced }
-  claim if old @target is some(listed) and @is_aboard() and @slot != listed { @is_misplaced }
+  claim if (old self).target() is some(listed) and @is_aboard() and @slot != listed {
+    @is_misplaced
+  }
+
   claim if old @is_misplaced { @is_misplaced or @is_as_listed() }
 
   // Moving a misplaced box is never billed. Nor is moving a box that's to stay aboard, if it was in
@@ -217,12 +228,11 @@ pub fn Unit.lift(edit self, lift: Lift, freed: [Need], blocked: BlockedWork) -> 
   (finished, unpaired) = @pair(lift, job)
 
   @slot = lift.move.destination()
-  if @target == @slot { @target = none }
-  if @booking?.slot == @slot { @booking = none }
+  if @request?.slot == @slot { @request = none }
   @unpaired = unpaired
-  @blocked = copy blocked
+  @blocked = blocked
   is_wrong_load = lift.move is :on(_) and not @is_due_aboard
-  if is_wrong_load or (@is_aboard() and @target is not none) { @is_misplaced = true }
+  if is_wrong_load or (@is_aboard() and @target() is not none) { @is_misplaced = true }
   @settle()
   finished
 }
@@ -237,7 +247,7 @@ fn Unit.cause_of_moving(self, container: Container, freed: [Need]) -> Cause {
   // Discharging it would have cleared the way just as well.
   if not @is_due_aboard { return :terminal(:no_need) }
 
-  if @target is none { return causes.blame(freed, @blocked) }
+  if @target() is none { return causes.blame(freed, @blocked) }
   causes.blame(freed + [@need(container, slot)], @blocked)
 }
 
@@ -300,24 +310,40 @@ pub fn Unit.amend(edit self, change: Change, is_late: Bool) -> Job? {
     change: change.sequence,
   }
 
-  asked: Slot? = if change.order is :load(slot) and @slot != slot { slot } else { none }
-
-  // A box that arrived aboard only has a discharge to list or to withdraw.
-  @booking = if @has_arrived { asked.map(slot => Booking { slot, charge }) } else { none }
-  if @has_arrived and (change.order is :load(_) or (change.order is :withdraw and @is_due_aboard)) {
-    return none
+  if @is_relisted_by(change.order) {
+    @relist(change, charge)
+  } else {
+    @request = @request_in(change.order, charge)
+    none
   }
+}
 
-  @listing = charge
+// Every change replaces the box's request. A load makes a new one, unless the box is there already.
+fn Unit.request_in(self, order: Order, charge: Charge) -> SlotRequest? {
+  if order is :load(slot) and @slot != slot { SlotRequest { slot, charge } } else { none }
+}
+
+// A box that arrived aboard only has a discharge to list or to withdraw. Any other change to it
+// just books a slot, or gives that up.
+fn Unit.is_relisted_by(self, order: Order) -> Bool {
+  match order {
+    :discharge => true
+    :load(_) => not @has_arrived
+    :withdraw => not (@has_arrived and @is_due_aboard)
+  }
+}
+
+// Changes where the lists have the box, and returns the job that this completes, if any.
+fn Unit.relist(edit self, change: Change, take charge: Charge) -> Job? {
   is_due_aboard = match change.order {
     :discharge => false
     :load(_) => true
     :withdraw => @has_arrived
   }
 
+  request = @request_in(change.order, charge)
   asked_for = if @is_aboard() == is_due_aboard { @unpaired.take() } else { none }
-  @is_due_aboard = is_due_aboard
-  @target = asked
+  (@is_due_aboard, @listing, @request) = (is_due_aboard, charge, request)
   if change.order is :load(_) {
     @slot_given = Receipt { at: change.at, sequence: change.sequence }
   }
@@ -382,5 +408,5 @@ pub fn Unit.task(self, container: Container) -> Task? {
     (false, _) => if @unpaired is none { :load } else { :put_back }
   }
 
-  Task { action, container, from: @slot, to: @target }
+  Task { action, container, from: @slot, to: @target() }
 }
