@@ -1,4 +1,4 @@
-// Positions on a ship, and which of them lie over one another.
+// Slots on a ship, and which of them lie over one another.
 import json { Json }
 import ./names { Container }
 
@@ -23,20 +23,10 @@ pub Slot is FromText {
   }
 }
 
-// The first and last of the odd bays that a box here takes up.
-fn Slot.span(self) -> (Int, Int) {
-  if @bay % 2 == 0 { (@bay - 1, @bay + 1) } else { (@bay, @bay) }
-}
+pub fn Slot.footprint(self) -> Footprint { Footprint { bay: @bay, row: @row } }
 
-// A box takes up one odd bay or two.
-spec fn Slot.takes_up(self, bay: Int) -> Bool { bay % 2 == 1 and -1 <= bay - @bay <= 1 }
-
-// Whether some 20 feet of one row are under both slots.
 pub spec fn Slot.is_in_line_with(self, other: Slot) -> Bool {
-  @row == other.row
-    and ((@takes_up(@bay - 1) and other.takes_up(@bay - 1))
-      or (@takes_up(@bay) and other.takes_up(@bay))
-      or (@takes_up(@bay + 1) and other.takes_up(@bay + 1)))
+  @footprint().is_in_line_with(other.footprint())
 }
 
 pub spec fn Slot.overlaps(self, other: Slot) -> Bool {
@@ -51,22 +41,48 @@ pub spec fn Slot.is_at_or_under(self, other: Slot) -> Bool { @is_under(other) or
 
 // Whether the other slot is no higher than this one, and sticks out at neither end of it.
 pub fn Slot.shades(self, other: Slot) -> Bool {
-  claim if result {
-    every lower: Slot {
-      if lower.is_in_line_with(other) { lower.is_in_line_with(self) }
-    }
-  }
-
-  (ours, theirs) = (@span(), other.span())
-  @row == other.row and other.tier <= @tier and ours.0 <= theirs.0 and theirs.1 <= ours.1
+  other.tier <= @tier and @footprint().contains(other.footprint())
 }
 
-pub fn Slot.shares_stack(self, other: Slot) -> Bool {
+pub fn Slot.shares_stack(self, other: Slot) -> Bool { @footprint().shares_stack(other.footprint()) }
+
+// The length of one row that a box or a cover takes up, as it's seen from above.
+pub data Footprint { bay: Bay, row: TwoDigits }
+
+// The first and last of its odd bays.
+fn Footprint.span(self) -> (Int, Int) {
+  if @bay % 2 == 0 { (@bay - 1, @bay + 1) } else { (@bay, @bay) }
+}
+
+// It takes up one odd bay or two.
+spec fn Footprint.takes_up(self, bay: Int) -> Bool { bay % 2 == 1 and -1 <= bay - @bay <= 1 }
+
+// Whether some 20 feet of one row are in both.
+pub spec fn Footprint.is_in_line_with(self, other: Footprint) -> Bool {
+  @row == other.row
+    and ((@takes_up(@bay - 1) and other.takes_up(@bay - 1))
+      or (@takes_up(@bay) and other.takes_up(@bay))
+      or (@takes_up(@bay + 1) and other.takes_up(@bay + 1)))
+}
+
+pub fn Footprint.shares_stack(self, other: Footprint) -> Bool {
   claim result == @is_in_line_with(other)
   claim result == other.is_in_line_with(self)
 
   (ours, theirs) = (@span(), other.span())
   @row == other.row and ours.0 <= theirs.1 and theirs.0 <= ours.1
+}
+
+// Whether the other sticks out at neither end of this one.
+pub fn Footprint.contains(self, other: Footprint) -> Bool {
+  claim if result {
+    every lower: Footprint {
+      if lower.is_in_line_with(other) { lower.is_in_line_with(self) }
+    }
+  }
+
+  (ours, theirs) = (@span(), other.span())
+  @row == other.row and ours.0 <= theirs.0 and theirs.1 <= ours.1
 }
 
 pub data Spot is Json { container: Container, slot: Slot }
@@ -116,22 +132,25 @@ pub fn Stacks.move(edit self, container: Container, from: Slot?, to: Slot?) {
   if to is some(slot) { @add(container, slot) }
 }
 
-// The boxes that are over, under or in the slot.
-pub fn Stacks.in_stack(self, slot: Slot) -> List<read Spot> {
+// The boxes, in any tier, that share some of the footprint.
+pub fn Stacks.in_stack(self, footprint: Footprint) -> List<read Spot> {
   from self
   claim every spot: Spot {
-    result.has(spot) == (@holds(spot) and spot.slot.is_in_line_with(slot))
+    result.has(spot) == (@holds(spot) and spot.slot.footprint().is_in_line_with(footprint))
   }
 
   var found = List<read Spot>()
-  for bay in slot.bay - 2..slot.bay + 3 {
+  for bay in footprint.bay - 2..footprint.bay + 3 {
     invariant every spot: Spot {
-      found.has(spot) == (@holds(spot) and spot.slot.is_in_line_with(slot) and spot.slot.bay < bay)
+      found.has(spot)
+        == (@holds(spot)
+          and spot.slot.footprint().is_in_line_with(footprint)
+          and spot.slot.bay < bay)
     }
 
-    spots = @by_bay_and_row.get((bay, slot.row)) else continue
+    spots = @by_bay_and_row.get((bay, footprint.row)) else continue
     for spot in spots {
-      if spot.slot.shares_stack(slot) { found.push(spot) }
+      if spot.slot.footprint().shares_stack(footprint) { found.push(spot) }
     }
   }
 
@@ -141,7 +160,7 @@ pub fn Stacks.in_stack(self, slot: Slot) -> List<read Spot> {
 pub fn Stacks.is_taken(self, slot: Slot) -> Bool {
   claim result == any spot: Spot { @holds(spot) and spot.slot.overlaps(slot) }
 
-  @in_stack(slot).any(other => other.slot.tier == slot.tier)
+  @in_stack(slot.footprint()).any(other => other.slot.tier == slot.tier)
 }
 
 // Returns a slot that overlaps an earlier one, if there is one.

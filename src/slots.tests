@@ -22,6 +22,7 @@ test "Stacks finds what a search of every box finds" {
   }
 
   for asked in all {
-    expect stacks.in_stack(asked).map(spot => spot.slot) == all.filter(s => s.shares_stack(asked))
+    expect stacks.in_stack(asked.footprint()).map(spot => spot.slot)
+      == all.filter(s => s.shares_stack(asked))
   }
 }

@@ -113,7 +113,9 @@ fn Ship.spots_at_or_under(self, top: Slot) -> List<read Spot> {
       == ((@aboard.holds(spot) or @awaited.holds(spot)) and spot.slot.is_at_or_under(top))
   }
 
-  (@aboard.in_stack(top) + @awaited.in_stack(top)).filter(spot => spot.slot.tier <= top.tier)
+  (@aboard.in_stack(top.footprint()) + @awaited.in_stack(top.footprint())).filter(
+    spot => spot.slot.tier <= top.tier
+  )
 }
 
 // Whether each box that's under `upper`, other than the lifted one, is shaded by one of `tops`.
@@ -181,7 +183,7 @@ fn Ship.slots_under(self, lifted: Container?, upper: Slot) -> List<Slot> {
     }
   }
 
-  boxes = @aboard.in_stack(upper).filter_map(spot => {
+  boxes = @aboard.in_stack(upper.footprint()).filter_map(spot => {
     if spot.container != lifted and spot.slot.tier < upper.tier { spot.slot } else { none }
   })
 
@@ -241,7 +243,7 @@ fn Ship.boxes_level_with(self, place: Slot) -> List<Slot> {
     result.has(slot) == (slot.overlaps(place) and @past.has_box_at(slot))
   }
 
-  spots = @aboard.in_stack(place)
+  spots = @aboard.in_stack(place.footprint())
   prove every spot in spots { @past.standing(spot.container).slot == spot.slot }
   prove every container: Container {
     if @past.standing(container).slot is some(its) and its.is_in_line_with(place) {

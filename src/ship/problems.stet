@@ -42,7 +42,7 @@ fn Ship.problem_with(self, lift: Lift) -> Problem? {
 fn Ship.obstacle(self, lifted: Container, slot: Slot) -> Problem? {
   claim (result is none) == @past.is_clear(lifted, slot)
 
-  others = @aboard.in_stack(slot).filter(spot => spot.container != lifted)
+  others = @aboard.in_stack(slot.footprint()).filter(spot => spot.container != lifted)
   prove every other: Container {
     if other != lifted and @units.get(other)?.slot is some(its) and its.is_in_line_with(slot) {
       others.has(Spot { container: other, slot: its })
@@ -91,7 +91,7 @@ fn Ship.has_deck_box_over(self, slot: Slot) -> Bool {
     @past.standing(container).slot is some(its) and its.tier >= 70 and slot.is_in_line_with(its)
   }
 
-  spots = @aboard.in_stack(slot)
+  spots = @aboard.in_stack(slot.footprint())
   prove every container: Container {
     if @past.standing(container).slot is some(its) and slot.is_in_line_with(its) {
       spots.has(Spot { container, slot: its })
