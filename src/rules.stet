@@ -1,11 +1,13 @@
 // What a call's record means, said as plainly as NOTES.md says it. None of this runs. The replay is
-// proved against it, so it mustn't share any of the replay's logic.
+// proved against it, so it mustn't share any of the replay's logic. That's why it writes out 70,
+// the first tier on deck.
 import ./causes { Aim, Cause, Charge, SlotRequest, WorkId }
 import ./covers { Cover }
 import ./events { Arrival, Change, CoverLift, CoverMove, Event, Lift, Receipt }
 import ./jobs { Job, Subject }
 import ./names { Container, CoverName, LineCode }
-import ./slots { Slot }
+import ./positions { Level, Position }
+import ./slots { Footprint, Slot }
 import ./units { Task }
 
 // ## One box
@@ -279,25 +281,13 @@ pub spec fn Past.has_cover(self, name: CoverName) -> Bool {
   any cover in @covers { cover.name == name }
 }
 
-pub spec fn Past.lies_at(self, name: CoverName, slot: Slot) -> Bool {
-  any cover in @covers { cover.name == name and cover.lies_at(slot) }
+pub spec fn Past.lies_at(self, name: CoverName, footprint: Footprint) -> Bool {
+  any cover in @covers { cover.name == name and cover.lies_at(footprint) }
 }
 
-// Whether the slot is on the cover or under it.
-pub spec fn Past.spans(self, name: CoverName, slot: Slot) -> Bool {
-  any place: Slot { @lies_at(name, place) and place.is_in_line_with(slot) }
-}
-
-// Whether the cover lies at the slot, or on a box that stands there. A box in the hold's top tier
-// is under the cover like any other, though their slots are level.
-pub spec fn Past.lies_at_or_on(self, name: CoverName, slot: Slot) -> Bool {
-  claim if result { slot.tier == 69 }
-
-  @lies_at(name, slot) or (slot.tier == 69 and @spans(name, slot) and @has_box_at(slot))
-}
-
-pub spec fn Past.has_box_at(self, slot: Slot) -> Bool {
-  any box: Container { @standing(box).slot == slot }
+// Whether whatever has this footprint is on the cover or under it.
+pub spec fn Past.spans(self, name: CoverName, footprint: Footprint) -> Bool {
+  any place: Footprint { @lies_at(name, place) and place.is_in_line_with(footprint) }
 }
 
 pub spec fn Past.is_open(self, name: CoverName) -> Bool {
@@ -317,21 +307,21 @@ pub spec fn Past.is_shut_in(self, place: Slot?) -> Bool {
   decreases (@events.size, 1)
 
   slot = place else return false
-  slot.tier < 70 and any name: CoverName { @spans(name, slot) and not @is_open(name) }
+  slot.tier < 70 and any name: CoverName { @spans(name, slot.footprint()) and not @is_open(name) }
 }
 
 pub spec fn Past.is_on_open_cover(self, place: Slot?) -> Bool {
   decreases (@events.size, 1)
 
   slot = place else return false
-  slot.tier >= 70 and any name: CoverName { @spans(name, slot) and @is_open(name) }
+  slot.tier >= 70 and any name: CoverName { @spans(name, slot.footprint()) and @is_open(name) }
 }
 
 pub spec fn Past.has_box_on(self, name: CoverName) -> Bool {
   decreases (@events.size, 1)
 
   any container: Container {
-    @standing(container).slot is some(slot) and slot.tier >= 70 and @spans(name, slot)
+    @standing(container).slot is some(slot) and slot.tier >= 70 and @spans(name, slot.footprint())
   }
 }
 
@@ -356,35 +346,53 @@ pub spec fn Past.latest_move(self, name: CoverName) -> CoverMove? {
 
 // ## What's in whose way
 
-// Whether a box that's under `upper`, other than the lifted one, is at the slot. A closed cover
-// counts as one box across all its rows. `lifted` is none when a cover is lifted.
-pub spec fn Past.has_under(self, lifted: Container?, upper: Slot, slot: Slot) -> Bool {
-  claim if result { slot.tier < upper.tier }
+pub spec fn is_below(lower: Level, upper: Level) -> Bool {
+  claim result == (lower.height() < upper.height())
 
-  (slot.is_under(upper)
-      and any other: Container { other != lifted and @standing(other).slot == slot })
-    or (upper.tier >= 70 and any name: CoverName {
-      @spans(name, upper) and not @is_open(name) and @lies_at_or_on(name, slot)
-    })
+  match (lower, upper) {
+    (:tier(low), :tier(high)) => low < high
+    (:tier(low), :covers) => low < 70
+    (:covers, :tier(high)) => high >= 70
+    (:covers, :covers) => false
+  }
 }
 
-// Whether the lifted box, by standing in `upper`, keeps a crane from `lower`. It does if it's in or
-// over that slot, or over another box that keeps a crane from it.
-pub spec fn Past.is_in_way(self, lifted: Container?, upper: Slot, lower: Slot) -> Bool {
-  decreases upper.tier
+pub spec fn is_at_or_under(lower: Slot, upper: Position) -> Bool {
+  lower.footprint().is_in_line_with(upper.footprint)
+    and not is_below(upper.level, :tier(lower.tier))
+}
 
-  lower.is_at_or_under(upper) or any between: Slot {
+// Whether a box that's under `upper`, other than the lifted one, is at `lower`. A closed cover
+// counts as one box across all its rows. `lifted` is none when a cover is lifted.
+pub spec fn Past.has_under(self, lifted: Container?, upper: Position, lower: Position) -> Bool {
+  claim if result { lower.height() < upper.height() }
+
+  is_below(lower.level, upper.level) and match lower.level {
+    :tier(_) => lower.footprint.is_in_line_with(upper.footprint) and any other: Container {
+      other != lifted and @standing(other).slot is some(slot) and positions.of_box(slot) == lower
+    }
+    :covers => any name: CoverName {
+      @spans(name, upper.footprint) and not @is_open(name) and @lies_at(name, lower.footprint)
+    }
+  }
+}
+
+// Whether what's lifted, by being at `upper`, keeps a crane from `lower`. It does if it's in or
+// over that slot, or over a box or a closed cover that keeps a crane from it.
+pub spec fn Past.is_in_way(self, lifted: Container?, upper: Position, lower: Slot) -> Bool {
+  decreases upper.height()
+
+  is_at_or_under(lower, upper) or any between: Position {
     @has_under(lifted, upper, between) and @is_in_way(lifted, between, lower)
   }
 }
 
-// Whether the lifted box, by standing in `place`, is in the way of work that's left on the other,
+// Whether what's lifted, by being at `upper`, is in the way of work that's left on the other box,
 // for which a crane has to get to that one's slot or its listed slot. For a booking, it only has to
 // get to the booked slot.
-pub spec fn Past.blocks(self, lifted: Container?, place: Slot?, other: Container) -> Bool {
+pub spec fn Past.blocks(self, lifted: Container?, upper: Position, other: Container) -> Bool {
   box = @standing(other)
   other != lifted
-    and place is some(upper)
     and if box.booking is some(booking) {
       @is_in_way(lifted, upper, booking.slot)
     } else {
@@ -394,9 +402,16 @@ pub spec fn Past.blocks(self, lifted: Container?, place: Slot?, other: Container
     }
 }
 
+// A box on the quay is in nobody's way.
+pub spec fn Past.box_blocks(self, lifted: Container, place: Slot?, other: Container) -> Bool {
+  place is some(slot) and @blocks(lifted, positions.of_box(slot), other)
+}
+
 // Whether the cover, if it were a box, would be in the way of work on this one.
 pub spec fn Past.cover_blocks(self, name: CoverName, other: Container) -> Bool {
-  any place: Slot { @lies_at_or_on(name, place) and @blocks(none, place, other) }
+  any place: Footprint {
+    @lies_at(name, place) and @blocks(none, positions.of_cover(place), other)
+  }
 }
 
 // ## The terminal's mistakes
@@ -414,7 +429,7 @@ pub spec fn Past.was_put_over(self, container: Container, work: WorkId) -> Bool 
   last = @events.last() else return false
   earlier = @before_last()
   if last is :lift(lift) and lift.container == container and earlier.allows(lift) {
-    earlier.blocks(container, lift.move.destination(), work.container)
+    earlier.box_blocks(container, lift.move.destination(), work.container)
       and earlier.work_on(work.container) == work
   } else {
     earlier.was_put_over(container, work)
@@ -423,7 +438,7 @@ pub spec fn Past.was_put_over(self, container: Container, work: WorkId) -> Bool 
 
 // Whether the lift, if it came next, would clear the way for work on the other box.
 pub spec fn Past.is_freed_by(self, lift: Lift, other: Container) -> Bool {
-  @blocks(lift.container, lift.move.origin(), other)
+  @box_blocks(lift.container, lift.move.origin(), other)
 }
 
 // Whether the lift, if it came next, would correct the terminal's own mistake.
@@ -703,7 +718,7 @@ pub proof fn no_box_on_open_cover(past: Past, container: Container, name: CoverN
   decreases past.events.size
   claim if past.standing(container).slot is some(slot)
       and slot.tier >= 70
-      and past.spans(name, slot) {
+      and past.spans(name, slot.footprint()) {
     not past.is_open(name)
   }
 
@@ -720,18 +735,41 @@ pub proof fn closed_hold_stays(past: Past, event: Event, container: Container, s
 // A cover is in the way of whatever a box under it is in the way of, however high that box stands.
 // So is any box on that cover, while it's closed.
 pub proof fn cover_pins_its_hold(past: Past, name: CoverName, box: Container, slot: Slot) {
-  require past.standing(box).slot == slot and slot.tier < 70 and past.spans(name, slot)
+  require past.standing(box).slot == slot and slot.tier < 70 and past.spans(name, slot.footprint())
   claim every other: Container {
-    if past.blocks(none, slot, other) { past.cover_blocks(name, other) }
+    if past.blocks(none, positions.of_box(slot), other) { past.cover_blocks(name, other) }
   }
 
   claim every lifted: Container, upper: Slot, lower: Slot {
     if lifted != box
         and upper.tier >= 70
-        and past.spans(name, upper)
+        and past.spans(name, upper.footprint())
         and not past.is_open(name)
-        and past.is_in_way(lifted, slot, lower) {
-      past.is_in_way(lifted, upper, lower)
+        and past.is_in_way(lifted, positions.of_box(slot), lower) {
+      past.is_in_way(lifted, positions.of_box(upper), lower)
+    }
+  }
+
+  prove every place: Footprint, lifted: Container? {
+    if lifted != box and place.is_in_line_with(slot.footprint()) {
+      past.has_under(lifted, positions.of_cover(place), positions.of_box(slot))
+    }
+  }
+
+  prove every place: Footprint, lifted: Container, upper: Slot {
+    if upper.tier >= 70
+        and past.spans(name, upper.footprint())
+        and not past.is_open(name)
+        and past.lies_at(name, place) {
+      past.has_under(lifted, positions.of_box(upper), positions.of_cover(place))
+    }
+  }
+
+  prove every place: Footprint, lifted: Container?, lower: Slot {
+    if lifted != box
+        and place.is_in_line_with(slot.footprint())
+        and past.is_in_way(lifted, positions.of_box(slot), lower) {
+      past.is_in_way(lifted, positions.of_cover(place), lower)
     }
   }
 }

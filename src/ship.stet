@@ -1,13 +1,14 @@
 // The ship as it stands partway through a replay, and what each list change and lift does to it.
 import json { Json }
 import ./causes { Cause, BlockedWork, Need, WorkId }
-import ./covers { Cover, Covers, is_on_deck }
+import ./covers { Cover, Covers }
 import ./events { Arrival, Change, CoverLift, Lift }
 import ./hatches { Hatch }
 import ./jobs { Job, uses_if_any, uses_in }
 import ./names { Container, CoverName }
+import ./positions { Level, Position, is_on_deck }
 import ./rules { Past, Standing }
-import ./slots { Slot, Spot, Stacks }
+import ./slots { Footprint, Slot, Spot, Stacks }
 import ./units { Task, Unit }
 
 part ship/in_the_way, ship/problems, ship/lemmas
@@ -74,7 +75,9 @@ pub type Ship {
 
   // The covers are the plan's, and each is as the record leaves it.
   claim every name: CoverName { @covers.has(name) == @past.has_cover(name) }
-  claim every name: CoverName, slot: Slot { @covers.holds(name, slot) == @past.lies_at(name, slot) }
+  claim every name: CoverName, place: Footprint {
+    @covers.holds(name, place) == @past.lies_at(name, place)
+  }
   claim every name: CoverName {
     (@hatches.get(name) is some(hatch) and hatch.is_open()) == @past.is_open(name)
   }
@@ -148,8 +151,8 @@ pub fn Ship.lift(edit self, lift: Lift) {
     return
   }
 
-  freed = @work_below(lift.container, lift.move.origin())
-  blocked = BlockedWork(@work_below(lift.container, lift.move.destination()))
+  freed = @work_under_box(lift.container, lift.move.origin())
+  blocked = BlockedWork(@work_under_box(lift.container, lift.move.destination()))
 
   // For the proof: this lift's job is borne out once the lift is past, and earlier jobs still are.
   spec before = @past
@@ -178,7 +181,7 @@ pub fn Ship.lift(edit self, lift: Lift) {
 
   prove every work: WorkId {
     blocked.has(work)
-      == (before.blocks(lift.container, lift.move.destination(), work.container)
+      == (before.box_blocks(lift.container, lift.move.destination(), work.container)
         and before.work_on(work.container) == work)
   }
 

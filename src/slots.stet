@@ -33,17 +33,6 @@ pub spec fn Slot.overlaps(self, other: Slot) -> Bool {
   @is_in_line_with(other) and @tier == other.tier
 }
 
-pub spec fn Slot.is_under(self, other: Slot) -> Bool {
-  @is_in_line_with(other) and @tier < other.tier
-}
-
-pub spec fn Slot.is_at_or_under(self, other: Slot) -> Bool { @is_under(other) or @overlaps(other) }
-
-// Whether the other slot is no higher than this one, and sticks out at neither end of it.
-pub fn Slot.shades(self, other: Slot) -> Bool {
-  other.tier <= @tier and @footprint().contains(other.footprint())
-}
-
 pub fn Slot.shares_stack(self, other: Slot) -> Bool { @footprint().shares_stack(other.footprint()) }
 
 // The length of one row that a box or a cover takes up, as it's seen from above.

@@ -11,18 +11,50 @@ spec fn is_as_recorded(need: Need, box: Standing) -> Bool {
     }
 }
 
-// The work on other boxes that the lifted one blocks by standing in this slot. `lifted` is none
-// for a cover.
-fn Ship.work_below(self, lifted: Container?, place: Slot?) -> List<Need> {
+// The work on other boxes that this one blocks by standing in `place`, which is none for the quay.
+fn Ship.work_under_box(self, container: Container, place: Slot?) -> List<Need> {
+  from self
+  claim every other: Container {
+    result.any(need => need.work.container == other) == @past.box_blocks(container, place, other)
+  }
+
+  claim every need in result { is_as_recorded(need, @past.standing(need.work.container)) }
+
+  slot = place else return []
+  @work_below(container, positions.of_box(slot))
+}
+
+fn Ship.work_under_cover(self, name: CoverName) -> List<Need> {
+  claim every other: Container {
+    result.any(need => need.work.container == other) == @past.cover_blocks(name, other)
+  }
+
+  claim every need in result { is_as_recorded(need, @past.standing(need.work.container)) }
+
+  places = @covers.footprints_of(name)
+  var found = List<Need>()
+  for index, footprint in places {
+    invariant every other: Container {
+      found.any(need => need.work.container == other)
+        == any place in places[..index] { @past.blocks(none, positions.of_cover(place), other) }
+    }
+
+    found.append(@work_below(none, positions.of_cover(footprint)))
+  }
+
+  found
+}
+
+// The work on other boxes that's blocked from `upper`. `lifted` is none for a cover.
+fn Ship.work_below(self, lifted: Container?, upper: Position) -> List<Need> {
   from self
 
   // None of it is missed.
   claim every container: Container, reach: Slot {
     if container != lifted
-        and place is some(slot)
         and @units.get(container) is some(unit)
         and unit.has_work_at(reach)
-        and @past.is_in_way(lifted, slot, reach) {
+        and @past.is_in_way(lifted, upper, reach) {
       result.has(unit.need(container, reach))
     }
   }
@@ -30,27 +62,25 @@ fn Ship.work_below(self, lifted: Container?, place: Slot?) -> List<Need> {
   // None of it is made up.
   claim every need in result {
     need.work.container != lifted
-      and place is some(slot)
       and @units.get(need.work.container) is some(unit)
       and any reach: Slot {
         unit.has_work_at(reach)
-          and @past.is_in_way(lifted, slot, reach)
+          and @past.is_in_way(lifted, upper, reach)
           and need == unit.need(need.work.container, reach)
       }
   }
 
   claim every other: Container {
-    result.any(need => need.work.container == other) == @past.blocks(lifted, place, other)
+    result.any(need => need.work.container == other) == @past.blocks(lifted, upper, other)
   }
 
   claim every need in result { is_as_recorded(need, @past.standing(need.work.container)) }
 
-  slot = place else return []
-  spots = @tops_pinned_from(lifted, slot).flat_map(top => @spots_at_or_under(top))
+  spots = @tops_pinned_from(lifted, upper).flat_map(top => @spots_at_or_under(top))
   prove every container: Container, reach: Slot {
     if @units.get(container) is some(unit)
         and unit.has_work_at(reach)
-        and @past.is_in_way(lifted, slot, reach) {
+        and @past.is_in_way(lifted, upper, reach) {
       spots.has(Spot { container, slot: reach })
     }
   }
@@ -70,7 +100,7 @@ fn Ship.work_below(self, lifted: Container?, place: Slot?) -> List<Need> {
         and @units.get(need.work.container) is some(box)
         and any reach: Slot {
           box.has_work_at(reach)
-            and @past.is_in_way(lifted, slot, reach)
+            and @past.is_in_way(lifted, upper, reach)
             and need == box.need(need.work.container, reach)
         }
     }
@@ -84,61 +114,39 @@ fn Ship.work_below(self, lifted: Container?, place: Slot?) -> List<Need> {
   found
 }
 
-fn Ship.work_under_cover(self, name: CoverName) -> List<Need> {
-  claim every other: Container {
-    result.any(need => need.work.container == other) == @past.cover_blocks(name, other)
-  }
-
-  claim every need in result { is_as_recorded(need, @past.standing(need.work.container)) }
-
-  places = @tops_under(name)
-  var found = List<Need>()
-  for index, slot in places {
-    invariant every other: Container {
-      found.any(need => need.work.container == other)
-        == any place in places[..index] { @past.blocks(none, place, other) }
-    }
-
-    found.append(@work_below(none, slot))
-  }
-
-  found
-}
-
 // Where boxes stand, and where they're listed to go.
-fn Ship.spots_at_or_under(self, top: Slot) -> List<read Spot> {
+fn Ship.spots_at_or_under(self, top: Position) -> List<read Spot> {
   from self
   claim every spot: Spot {
     result.has(spot)
-      == ((@aboard.holds(spot) or @awaited.holds(spot)) and spot.slot.is_at_or_under(top))
+      == ((@aboard.holds(spot) or @awaited.holds(spot)) and rules.is_at_or_under(spot.slot, top))
   }
 
-  (@aboard.in_stack(top.footprint()) + @awaited.in_stack(top.footprint())).filter(
-    spot => spot.slot.tier <= top.tier
-  )
+  spots = @aboard.in_stack(top.footprint) + @awaited.in_stack(top.footprint)
+  spots.filter(spot => positions.of_box(spot.slot).height() <= top.height())
 }
 
-// Whether each box that's under `upper`, other than the lifted one, is shaded by one of `tops`.
-spec fn Ship.is_shaded_under(self, lifted: Container?, upper: Slot, tops: [Slot]) -> Bool {
-  every slot: Slot {
-    if @past.has_under(lifted, upper, slot) { tops.any(top => top.shades(slot)) }
+// Whether all that's under `upper`, other than the lifted box, is shaded by one of `tops`.
+spec fn Ship.is_shaded_under(self, lifted: Container?, upper: Position, tops: [Position]) -> Bool {
+  every lower: Position {
+    if @past.has_under(lifted, upper, lower) { tops.any(top => top.shades(lower)) }
   }
 }
 
 // A box pins down those under it, and a 40-foot one or a cover passes that on to its other stacks.
-// This returns the lifted box's slot, and those of the pinned boxes that lead to other stacks.
-fn Ship.tops_pinned_from(self, lifted: Container?, slot: Slot) -> List<Slot> {
+// This returns `start`, and the positions of the pinned boxes and covers that lead to other stacks.
+fn Ship.tops_pinned_from(self, lifted: Container?, start: Position) -> List<Position> {
   claim every lower: Slot {
-    @past.is_in_way(lifted, slot, lower) == result.any(top => lower.is_at_or_under(top))
+    @past.is_in_way(lifted, start, lower) == result.any(top => rules.is_at_or_under(lower, top))
   }
 
-  var tops: List<Slot> = [slot], searched = 0
+  var tops: List<Position> = [start], searched = 0
   while searched < tops.size {
     // Nothing is missed under the tops that have been searched, and no top reaches too far.
     invariant every i in 0..searched { @is_shaded_under(lifted, tops[i], tops) }
     invariant every top in tops {
       every lower: Slot {
-        if @past.is_in_way(lifted, top, lower) { @past.is_in_way(lifted, slot, lower) }
+        if @past.is_in_way(lifted, top, lower) { @past.is_in_way(lifted, start, lower) }
       }
     }
 
@@ -147,35 +155,41 @@ fn Ship.tops_pinned_from(self, lifted: Container?, slot: Slot) -> List<Slot> {
   }
 
   prove every lower: Slot {
-    if @past.is_in_way(lifted, slot, lower) { tops.any(top => lower.is_at_or_under(top)) }
+    if @past.is_in_way(lifted, start, lower) { tops.any(top => rules.is_at_or_under(lower, top)) }
   } by {
-    tops_cover_all(self, lifted, tops, slot, lower)
+    tops_cover_all(self, lifted, tops, start, lower)
   }
 
   tops
 }
 
-// Returns enough of the boxes under `upper` to shade all of those that `tops` don't.
-fn Ship.unshaded_under(self, lifted: Container?, upper: Slot, tops: [Slot]) -> List<Slot> {
+// Returns enough of what's under `upper` to shade all that `tops` don't.
+fn Ship.unshaded_under(
+  self,
+  lifted: Container?,
+  upper: Position,
+  tops: [Position],
+) -> List<Position> {
   claim @is_shaded_under(lifted, upper, tops + result)
-  claim every slot in result { @past.has_under(lifted, upper, slot) }
+  claim every lower in result { @past.has_under(lifted, upper, lower) }
 
-  var under = @slots_under(lifted, upper).filter(slot => not tops.any(top => top.shades(slot)))
-  under.sort_by(slot => -slot.tier)
-  var found = List<Slot>()
-  for index, slot in under {
+  var under =
+    @positions_under(lifted, upper).filter(lower => not tops.any(top => top.shades(lower)))
+  under.sort_by(lower => -lower.height())
+  var found = List<Position>()
+  for index, lower in under {
     invariant every done in under[..index] { found.any(top => top.shades(done)) }
     invariant every top in found { under.has(top) }
 
-    if not found.any(top => top.shades(slot)) { found.push(slot) }
+    if not found.any(top => top.shades(lower)) { found.push(lower) }
   }
 
   found
 }
 
 // Where the other boxes under `upper` stand. A closed cover counts as one box across all its rows.
-fn Ship.slots_under(self, lifted: Container?, upper: Slot) -> List<Slot> {
-  claim every slot: Slot { result.has(slot) == @past.has_under(lifted, upper, slot) }
+fn Ship.positions_under(self, lifted: Container?, upper: Position) -> List<Position> {
+  claim every lower: Position { result.has(lower) == @past.has_under(lifted, upper, lower) }
 
   prove every other: Container {
     if @past.standing(other).slot is some(its) {
@@ -183,73 +197,35 @@ fn Ship.slots_under(self, lifted: Container?, upper: Slot) -> List<Slot> {
     }
   }
 
-  boxes = @aboard.in_stack(upper.footprint()).filter_map(spot => {
-    if spot.container != lifted and spot.slot.tier < upper.tier { spot.slot } else { none }
+  spots = @aboard.in_stack(upper.footprint)
+  prove every spot in spots { @past.standing(spot.container).slot == spot.slot }
+  boxes = spots.filter_map(spot => {
+    lower = positions.of_box(spot.slot)
+    if spot.container != lifted and lower.height() < upper.height() { lower } else { none }
   })
 
-  if not is_on_deck(upper) { return boxes }
-  boxes + @closed_covers_under(upper)
+  if upper.height() <= Level.covers.height() { return boxes }
+  boxes + @closed_covers_across(upper.footprint).map(place => positions.of_cover(place))
 }
 
-fn Ship.closed_covers_under(self, upper: Slot) -> List<Slot> {
-  claim every slot: Slot {
-    result.has(slot) == any name: CoverName {
-      @past.spans(name, upper) and not @past.is_open(name) and @past.lies_at_or_on(name, slot)
+// Every row of each closed cover that shares some of the footprint.
+fn Ship.closed_covers_across(self, footprint: Footprint) -> List<Footprint> {
+  claim every place: Footprint {
+    result.has(place) == any name: CoverName {
+      @past.spans(name, footprint) and not @past.is_open(name) and @past.lies_at(name, place)
     }
   }
 
-  spanning = @covers.in_stack(upper)
-  var found = List<Slot>()
+  spanning = @covers.in_stack(footprint)
+  var found = List<Footprint>()
   for index, next in spanning {
-    invariant every slot: Slot {
-      found.has(slot) == any name in spanning[..index] {
-        not @past.is_open(name) and @past.lies_at_or_on(name, slot)
-      }
+    invariant every place: Footprint {
+      found.has(place)
+        == any name in spanning[..index] { not @past.is_open(name) and @past.lies_at(name, place) }
     }
 
-    if not @is_open(next) { found.append(@tops_under(next)) }
+    if not @is_open(next) { found.extend(@covers.footprints_of(next)) }
   }
 
   found
-}
-
-// Where the cover lies, and the boxes in the hold's top tier, which may reach beyond it.
-fn Ship.tops_under(self, name: CoverName) -> List<Slot> {
-  claim every slot: Slot { result.has(slot) == @past.lies_at_or_on(name, slot) }
-
-  places = @covers.slots_of(name)
-  prove every place: Slot { places.has(place) == @past.lies_at(name, place) }
-
-  var found = copy places
-  for index, place in places {
-    invariant every slot: Slot {
-      found.has(slot)
-        == (places.has(slot)
-          or (@past.has_box_at(slot) and any done in places[..index] { slot.overlaps(done) }))
-    }
-
-    found.append(@boxes_level_with(place))
-  }
-
-  prove every slot: Slot {
-    (any place in places { slot.overlaps(place) }) == (slot.tier == 69 and @past.spans(name, slot))
-  }
-
-  found
-}
-
-fn Ship.boxes_level_with(self, place: Slot) -> List<Slot> {
-  claim every slot: Slot {
-    result.has(slot) == (slot.overlaps(place) and @past.has_box_at(slot))
-  }
-
-  spots = @aboard.in_stack(place.footprint())
-  prove every spot in spots { @past.standing(spot.container).slot == spot.slot }
-  prove every container: Container {
-    if @past.standing(container).slot is some(its) and its.is_in_line_with(place) {
-      spots.has(Spot { container, slot: its })
-    }
-  }
-
-  spots.filter_map(spot => if spot.slot.tier == place.tier { spot.slot } else { none })
 }

@@ -3,15 +3,23 @@ part of ship
 
 // Once every box under the tops is shaded, a box in their shade is only in the way of what's at or
 // under one of them.
-proof fn tops_cover_all(ship: Ship, lifted: Container?, tops: [Slot], upper: Slot, lower: Slot) {
+proof fn tops_cover_all(
+  ship: Ship,
+  lifted: Container?,
+  tops: [Position],
+  upper: Position,
+  lower: Slot,
+) {
   require every top in tops { ship.is_shaded_under(lifted, top, tops) }
   require tops.any(top => top.shades(upper))
-  decreases upper.tier
-  claim if ship.past.is_in_way(lifted, upper, lower) { tops.any(top => lower.is_at_or_under(top)) }
+  decreases upper.height()
+  claim if ship.past.is_in_way(lifted, upper, lower) {
+    tops.any(top => rules.is_at_or_under(lower, top))
+  }
 
-  prove every between: Slot {
+  prove every between: Position {
     if ship.past.has_under(lifted, upper, between) and ship.past.is_in_way(lifted, between, lower) {
-      tops.any(top => lower.is_at_or_under(top))
+      tops.any(top => rules.is_at_or_under(lower, top))
     }
   } by {
     tops_cover_all(ship, lifted, tops, between, lower)
@@ -21,8 +29,8 @@ proof fn tops_cover_all(ship: Ship, lifted: Container?, tops: [Slot], upper: Slo
 // A unit that goes by the work found below it blames only what the whole record would.
 proof fn blames_rightly(ship: Ship, lift: Lift, freed: [Need], cause: Cause) {
   require ship.past.allows(lift)
-  require ship.work_below(lift.container, lift.move.origin()) returns _
-  require freed == ship.work_below(lift.container, lift.move.origin())
+  require ship.work_under_box(lift.container, lift.move.origin()) returns _
+  require freed == ship.work_under_box(lift.container, lift.move.origin())
 
   spec unit = ship.units.get(lift.container) else Unit.ashore()
   claim if unit.may_blame(freed, cause) { ship.past.may_blame(lift, cause) }

@@ -58,14 +58,14 @@ fn Ship.is_shut_in(self, place: Slot?) -> Bool {
   claim result == @past.is_shut_in(place)
 
   slot = place else return false
-  not is_on_deck(slot) and @covers.in_stack(slot).any(name => not @is_open(name))
+  not is_on_deck(slot) and @covers.in_stack(slot.footprint()).any(name => not @is_open(name))
 }
 
 fn Ship.is_on_open_cover(self, place: Slot?) -> Bool {
   claim result == @past.is_on_open_cover(place)
 
   slot = place else return false
-  is_on_deck(slot) and @covers.in_stack(slot).any(name => @is_open(name))
+  is_on_deck(slot) and @covers.in_stack(slot.footprint()).any(name => @is_open(name))
 }
 
 fn Ship.problem_with_cover(self, lift: CoverLift) -> Problem? {
@@ -83,17 +83,19 @@ fn Ship.problem_with_cover(self, lift: CoverLift) -> Problem? {
 fn Ship.has_box_on(self, name: CoverName) -> Bool {
   claim result == @past.has_box_on(name)
 
-  @covers.slots_of(name).any(slot => @has_deck_box_over(slot))
+  @covers.footprints_of(name).any(footprint => @has_deck_box_over(footprint))
 }
 
-fn Ship.has_deck_box_over(self, slot: Slot) -> Bool {
+fn Ship.has_deck_box_over(self, footprint: Footprint) -> Bool {
   claim result == any container: Container {
-    @past.standing(container).slot is some(its) and its.tier >= 70 and slot.is_in_line_with(its)
+    @past.standing(container).slot is some(its)
+      and is_on_deck(its)
+      and footprint.is_in_line_with(its.footprint())
   }
 
-  spots = @aboard.in_stack(slot.footprint())
+  spots = @aboard.in_stack(footprint)
   prove every container: Container {
-    if @past.standing(container).slot is some(its) and slot.is_in_line_with(its) {
+    if @past.standing(container).slot is some(its) and footprint.is_in_line_with(its.footprint()) {
       spots.has(Spot { container, slot: its })
     }
   }
