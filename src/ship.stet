@@ -153,65 +153,12 @@ pub fn Ship.lift(edit self, lift: Lift) {
 
   freed = @work_under_box(lift.container, lift.move.origin())
   blocked = BlockedWork(@work_under_box(lift.container, lift.move.destination()))
-
-  // For the proof: this lift's job is borne out once the lift is past, and earlier jobs still are.
-  spec before = @past
-  spec after = before.then(:lift(lift))
-  spec lifted = @units.get(lift.container) else Unit.ashore()
-  prove not lifted.blocked.has(WorkId { container: lift.container, aim: :box })
-  prove every cause: Cause {
-    if lifted.may_blame(freed, cause) {
-      after.has_lift_for(lift.number, :box(lift.container), cause)
-    }
-  } by {
-    blames_rightly(self, lift, freed, cause)
-  }
-
-  prove every job: Job {
-    if before.bears_out(job) { after.bears_out(job) }
-  }
-
-  prove every job: Job {
-    if before.is_billable(job) { after.is_billable(job) }
-  }
-
-  prove every job: Job {
-    if before.names_its_load(job) { after.names_its_load(job) }
-  }
-
-  prove every work: WorkId {
-    blocked.has(work)
-      == (before.box_blocks(lift.container, lift.move.destination(), work.container)
-        and before.work_on(work.container) == work)
-  }
-
-  prove every container: Container, work: WorkId {
-    after.was_put_over(container, work)
-      == if container == lift.container {
-        blocked.has(work)
-      } else {
-        before.was_put_over(container, work)
-      }
-  }
-
-  prove after.has_lift_after_load(lift.number, lifted.standing().unplaced_load)
-  prove if not before.is_corrected_by(lift) { after.has_billable_lift(lift.number) }
-  prove if before.is_corrected_by(lift) {
-    lifted.is_misplaced
-      or (lifted.is_due_aboard
-        and freed.any(need => need.charge is none or lifted.blocked.has(need.work)))
-  } by {
-    blames_rightly(self, lift, freed, :terminal(:no_need))
-  }
+  proof box_lift_is_borne_out(self, lift, freed, blocked)
 
   // It's a copy, since `freed` borrows from the other units.
   var unit = copy @units.get(lift.container) else Unit.ashore()
   (slot, awaited_at) = (unit.slot, unit.awaited_at())
-  if unit.lift(lift, freed, blocked) is some(job) {
-    prove after.bears_out(job)
-    prove if job.cause is :line(_) { after.is_billable(job) }
-    @finished.push(job)
-  }
+  if unit.lift(lift, freed, blocked) is some(job) { @finished.push(job) }
 
   @aboard.move(lift.container, slot, unit.slot)
   @awaited.move(lift.container, awaited_at, unit.awaited_at())
@@ -233,34 +180,10 @@ pub fn Ship.lift_cover(edit self, lift: CoverLift) {
   }
 
   below = @work_under_cover(lift.cover)
-
-  // For the proof, as for a box's lift.
-  spec before = @past
-  spec after = before.then(:cover_lift(lift))
-  spec lifted = @hatches.get(lift.cover) else Hatch.closed()
-  prove every cause: Cause {
-    if lift.move == :open and lifted.may_blame(below, cause) {
-      after.has_lift_for(lift.number, :cover(lift.cover), cause)
-        and if cause is :line(_) { after.has_billable_lift(lift.number) }
-    }
-  } by {
-    blames_opening_rightly(self, lift.cover, below, cause)
-  }
-
-  prove every job: Job {
-    if before.bears_out(job) { after.bears_out(job) }
-  }
-
-  prove every job: Job {
-    if before.is_billable(job) { after.is_billable(job) }
-  }
+  proof cover_lift_is_borne_out(self, lift, below)
 
   var hatch = copy @hatches.get(lift.cover) else Hatch.closed()
-  if hatch.lift(lift, below) is some(job) {
-    prove after.bears_out(job)
-    prove if job.cause is :line(_) { after.is_billable(job) }
-    @finished.push(job)
-  }
+  if hatch.lift(lift, below) is some(job) { @finished.push(job) }
 
   @hatches[lift.cover] = hatch
   @has_work_begun = true

@@ -212,7 +212,12 @@ pub fn Unit.lift(edit self, lift: Lift, freed: [Need], take blocked: BlockedWork
     :off(_) => if @standing().is_let_go() { job.kind is :left_ashore } else { job.kind is :restow }
   }
 
-  claim if lift.move is :shift(_, _) { @unpaired == old @unpaired }
+  // A shift is a job by itself. Any other lift completes a job, or begins one that's unpaired.
+  claim if lift.move is :shift(_, _) {
+    @unpaired == old @unpaired
+  } else {
+    (result is none) != (@unpaired is none)
+  }
 
   cause = @cause_of_moving(lift.container, freed)
   job = Job {
