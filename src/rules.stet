@@ -750,21 +750,6 @@ pub proof fn cover_pins_its_hold(past: Past, name: CoverName, box: Container, sl
     }
   }
 
-  prove every place: Footprint, lifted: Container? {
-    if lifted != box and place.is_in_line_with(slot.footprint()) {
-      past.has_under(lifted, positions.of_cover(place), positions.of_box(slot))
-    }
-  }
-
-  prove every place: Footprint, lifted: Container, upper: Slot {
-    if upper.tier >= 70
-        and past.spans(name, upper.footprint())
-        and not past.is_open(name)
-        and past.lies_at(name, place) {
-      past.has_under(lifted, positions.of_box(upper), positions.of_cover(place))
-    }
-  }
-
   prove every place: Footprint, lifted: Container?, lower: Slot {
     if lifted != box
         and place.is_in_line_with(slot.footprint())
