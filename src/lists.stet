@@ -168,7 +168,7 @@ fn ChangeRow.new(sequence: Int, at: Moment, line: LineCode, entry: Entry) -> Cha
   }
 }
 
-fn ChangeRow.change(self) -> Change {
+fn ChangeRow.change(take self) -> Change {
   order: Order = match @action {
     :discharge => :discharge
     :load => :load(@slot else panic("a constraint gives every load a slot"))
@@ -178,8 +178,16 @@ fn ChangeRow.change(self) -> Change {
   Change { sequence: @number, at: @at, line: @line, container: @container, order }
 }
 
+// A call can have a million, so this moves their texts, where `map` would copy them.
+fn changes_in(take rows: List<ChangeRow>) -> List<Change> {
+  var changes = List<Change>()
+  changes.reserve(rows.size)
+  for found in take rows { changes.push(found.change()) }
+  changes
+}
+
 pub fn read_changes(edit tx: Tx, call: Call) -> List<Change> {
-  tx.all<ChangeRow>("select * from {access.changes(call)}").map(found => found.change())
+  changes_in(tx.all<ChangeRow>("select * from {access.changes(call)}"))
 }
 
 // The latest change to each box that's on any line's lists.
@@ -187,5 +195,5 @@ pub fn read_listed(edit tx: Tx, call: Call) -> List<Change> {
   latest = tx.all<ChangeRow>("""
     select distinct on (container) * from {access.changes(call)} order by container, number desc
     """)
-  latest.filter(found => found.action != :withdraw).map(found => found.change())
+  changes_in(latest.filter(found => found.action != :withdraw))
 }

@@ -138,8 +138,10 @@ pub fn Stacks.in_stack(self, footprint: Footprint) -> List<read Spot> {
     }
 
     spots = @by_bay_and_row.get((bay, footprint.row)) else continue
-    for spot in spots {
-      if spot.slot.footprint().shares_stack(footprint) { found.push(spot) }
+
+    // These all have one footprint.
+    if spots.first() is some(first) and first.slot.footprint().shares_stack(footprint) {
+      for spot in spots { found.push(spot) }
     }
   }
 
