@@ -42,8 +42,6 @@ No question about the brief is open. README.md explains the words that are used 
 - An amendment is taken whole or not at all. An entry that's sent again unchanged is ignored.
 - A change counts from when it's received, with no time to act. So a box that's loaded to its old
   slot a moment later is the terminal's mistake. A change is late if the call's first lift came before it.
-- An agent's amendment is refused if it takes their line past 100,000 changes on a call, or the
-  call past 500,000. A planner's isn't.
 - The plan and the rates can be replaced until the call closes, and then apply to the whole call. A new
   plan replaces the covers too, even if it has none.
 - A plan is refused if it contradicts the lists, if two covers overlap or share a name, or if a cover has
@@ -75,8 +73,7 @@ No question about the brief is open. README.md explains the words that are used 
   opens a cover that has a box on it. An unexplained lift moves nothing.
 - A voided lift stays on record, but no longer counts as a lift. No note can be taken back. A second void
   or mark changes nothing, and is refused just where a first would be, as `lift_marked` or `lift_voided`.
-- Opening a cover and next closing it are one `hatch` job. Until then the job is unfinished, and a
-  `close_cover` task remains.
+- While a cover is open, its hatch job is unfinished, and a `close_cover` task remains.
 
 ### Who pays
 - A load or a discharge is paid by the line that listed it, even if the plan had the wrong owner and is
@@ -93,7 +90,7 @@ No question about the brief is open. README.md explains the words that are used 
   slot. The line pays to clear the slot, until it withdrew the load or the box got there, and putting a
   box or a cover over the slot is a mistake. The box's own moves, even from over that slot, and those
   made to reach it are billed as if nobody had listed it for loading.
-- Amounts have two decimal places, are in one currency and have no tax. A rate is at most 1,000,000.
+- Amounts have two decimal places, are in one currency and have no tax.
 
 ### The terminal's mistakes
 - Nobody is billed for a load against the lists, for a move that frees nothing, or for shifting a box
