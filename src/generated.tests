@@ -587,6 +587,15 @@ fn expect_just_needed_moves_billed(laid: [Cover], piled: [Slot], is_for_slot: Bo
 type Bay = Int where 1 <= it <= 7
 type Bays = List<Bay> where 2 <= it.size <= 10
 
+// The 20-foot lengths that a box takes up, each as a bay and a row.
+fn cells_at(bay: Int, row: Int) -> List<(Int, Int)> {
+  if bay % 2 == 0 { [(bay - 1, row), (bay + 1, row)] } else { [(bay, row)] }
+}
+
+fn Slot.shares_stack(self, other: Slot) -> Bool {
+  cells_at(@bay, @row).any(cell => cells_at(other.bay, other.row).has(cell))
+}
+
 // Lowers a box into each of these bays of one row in turn, and returns where they come to rest.
 fn piled_up(bays: [Bay]) -> List<Slot> {
   var piled = List<Slot>()
@@ -610,11 +619,6 @@ test "a line pays to move just the boxes that its work can't be done without mov
 
 type Rows = List<Row> where 1 <= it.size <= 3
 type Layout = List<(Bay, Rows)> where 2 <= it.size <= 6
-
-// The 20-foot lengths that a box takes up, each as a bay and a row.
-fn cells_at(bay: Int, row: Int) -> List<(Int, Int)> {
-  if bay % 2 == 0 { [(bay - 1, row), (bay + 1, row)] } else { [(bay, row)] }
-}
 
 fn Cover.meets(self, bay: Int, row: Int) -> Bool {
   @rows.any(own => cells_at(@bay, own).any(cell => cells_at(bay, row).has(cell)))

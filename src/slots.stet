@@ -33,8 +33,6 @@ pub spec fn Slot.overlaps(self, other: Slot) -> Bool {
   @is_in_line_with(other) and @tier == other.tier
 }
 
-pub fn Slot.shares_stack(self, other: Slot) -> Bool { @footprint().shares_stack(other.footprint()) }
-
 // The length of one row that a box or a cover takes up, as it's seen from above.
 pub data Footprint { bay: Bay, row: TwoDigits }
 

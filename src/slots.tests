@@ -1,5 +1,7 @@
 fn slot(text: Str) -> Slot { Slot.read(text) else panic("that's a slot") }
 
+fn Slot.shares_stack(self, other: Slot) -> Bool { @footprint().shares_stack(other.footprint()) }
+
 test "a slot reads back" (written: Slot) { expect Slot.read("{written}") == written }
 
 test "a slot is six digits, and there's no bay 00" {
