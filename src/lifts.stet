@@ -196,8 +196,8 @@ pub fn add_decision(edit tx: Tx, planner: Planner, open: OpenCall, lift: Int, re
   stamp = access.stamp(edit tx, open, 1)
   tx.execute("""
     insert into {access.notes_to_add(open)} (call_id, lift, kind, entry, at, reason, recorded_by)
-    values ({open.call.id}, {lift}, {NoteKind.left_ashore}, {stamp.first_sequence}, {stamp.at}, {reason},
-      {planner.user.id})
+    values ({open.call.id}, {lift}, {NoteKind.left_ashore}, {stamp.first_sequence}, {stamp.at},
+      {reason}, {planner.user.id})
     """)
 }
 

@@ -59,15 +59,23 @@ pub fn Berth.new(steps: [Str] = usual_plan) -> Berth {
   owners = story.history(steps).plan.map(box => box.line[..])
   lines = Set.of(["RED", "BLU"] + owners).keys()
   for line in lines { expect add_line(line).status() == 201 }
-  berth = Berth.of(open_call(lines))
+
+  // A simulation ends by repeating its latest writes, so those should be the call's, not sign-ups.
+  berth = Berth.of_first_call()
+  expect open_call(lines) == berth.call
   expect berth.send_plan(steps).status() == 204
   berth.play(steps)
   berth
 }
 
-// Signs people up to work on a call that's there already. The clerk's is the first new account.
-pub fn Berth.of(call: Str) -> Berth {
-  Berth { call, clerk: add_clerk(), red: sign_up_agent("RED"), blue: sign_up_agent("BLU") }
+// Signs people up to work on the database's first call. The clerk's is the first new account.
+pub fn Berth.of_first_call() -> Berth {
+  Berth {
+    call: "/calls/1",
+    clerk: add_clerk(),
+    red: sign_up_agent("RED"),
+    blue: sign_up_agent("BLU"),
+  }
 }
 
 // Has a story's arrivals and covers.

@@ -43,7 +43,7 @@ test "a call that closed before such loads were free keeps its invoice" {
     "insert into invoice_item values (1, 'RED', 'load', 'REDU0000001', 2, null, 'list', 'REDU0000001', 110)",
   ]
   with_upgraded_server(:before_closed_call_takes_no_writes, inserts, () => {
-    berth = Berth.of("/calls/1")
+    berth = Berth.of_first_call()
     expect berth.reasons() == ["load admitted", "left_ashore misplaced"]
     expect berth.total("RED") == "110.00 final"
   })
@@ -76,7 +76,7 @@ test "on a call that was open already, a decision and a slot go by their times" 
   is_after = each(false, true)
   inserts = old_call(if is_after { slot_after } else { slot_before })
   with_upgraded_server(:before_number_decisions, inserts, () => {
-    berth = Berth.of("/calls/1")
+    berth = Berth.of_first_call()
     expect berth.tasks() == if is_after { put_back_to("020282") } else { "[]" }
 
     berth.play(["load RED3 020382"])
@@ -110,7 +110,7 @@ test "a call from before covers has none, and a hatch rate of 0.00" {
     "insert into list_change values (1, 1, now(), 'RED', 'REDU0000001', 'discharge', null, 1)",
   ]
   with_upgraded_server(:before_create_cover, inserts, () => {
-    berth = Berth.of("/calls/1")
+    berth = Berth.of_first_call()
     expect berth.clerk.get("/calls/1/arrival").body == plan_body(["arrives RED1 020202"])
     _ = berth.send_plan(red1_under_p)
     for move in ["open", "close"] { _ = berth.lift("{move} P") }
